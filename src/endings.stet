@@ -1,0 +1,40 @@
+// The three kinds of line ending, and sets of them.
+
+pub const cr: u8 = '\r'
+pub const lf: u8 = '\n'
+
+pub table Ending | text: Str | label: Str {
+  cr             | "\r"      | "CR"
+  crlf           | "\r\n"    | "CRLF"
+  lf             | "\n"      | "LF"
+}
+
+// This takes one byte, since there's one for each byte of a damaged file.
+pub type Endings { bits: u8 }
+
+fn bit(ending: Ending) -> u8 { u8(1) << Int(ending) }
+
+pub fn Endings.of(endings: [Ending]) -> Endings {
+  var set = Endings { bits: 0 }
+  for ending in endings { set.add(ending) }
+  set
+}
+
+pub fn Endings.has(self, ending: Ending) -> Bool { @bits & bit(ending) != 0 }
+pub fn Endings.is_empty(self) -> Bool { @bits == 0 }
+pub fn Endings.has_several(self) -> Bool { @bits.count_ones() > 1 }
+pub fn Endings.list(self) -> List<Ending> { Ending.all.filter(ending => @has(ending)) }
+pub fn Endings.add(edit self, ending: Ending) { @bits |= bit(ending) }
+pub fn Endings.add_all(edit self, others: Endings) { @bits |= others.bits }
+pub fn Endings.remove(edit self, ending: Ending) { @bits &= ~bit(ending) }
+
+test "a set agrees with a list" (first: List<Ending>, second: List<Ending>, removed: Ending) {
+  var set = Endings.of(first)
+  set.add_all(Endings.of(second))
+  set.remove(removed)
+  added = first + second
+  expected = Ending.all.filter(ending => added.has(ending) and ending != removed)
+  expect set.list() == expected
+  expect set.is_empty() == expected.is_empty()
+  expect set.has_several() == (expected.size > 1)
+}

@@ -1,0 +1,64 @@
+// The faulty transfers whose damage can be undone.
+import ./endings { Ending, cr, lf }
+
+// A transfer writes its `target` in place of each of its `sources`, and copies all other bytes.
+// If CR LF is a source, that pair is one ending. Otherwise its two bytes are looked at separately.
+pub table Transfer | sources: [Ending] | target: Ending {
+  lf_to_crlf       | [:lf, :crlf]      | :crlf
+  every_lf_to_crlf | [:lf]             | :crlf
+  cr_to_crlf       | [:cr, :crlf]      | :crlf
+  every_cr_to_crlf | [:cr]             | :crlf
+  any_to_crlf      | [:cr, :lf, :crlf] | :crlf
+  crlf_to_lf       | [:lf, :crlf]      | :lf
+  cr_to_lf         | [:cr, :lf]        | :lf
+  any_to_lf        | [:cr, :lf, :crlf] | :lf
+  crlf_to_cr       | [:cr, :crlf]      | :cr
+  lf_to_cr         | [:cr, :lf]        | :cr
+  any_to_cr        | [:cr, :lf, :crlf] | :cr
+}
+
+// The name that the command line and the report use.
+pub fn Transfer.label(self) -> Text { @name.replace("_", "-") }
+
+// Returns the damaged file that this transfer makes of `original`.
+pub fn Transfer.apply(self, original: [u8]) -> List<u8> {
+  claim result == transferred(self, original)
+
+  var damaged = List<u8>(), at: Size = 0
+  while at < original.size {
+    invariant at <= original.size
+    invariant damaged + transferred(self, original[at..]) == transferred(self, original)
+
+    if @source_at_start(original[at..]) is some(source) {
+      damaged.extend(@target.text)
+      at += source.text.size
+    } else {
+      damaged.push(original[at])
+      at += 1
+    }
+  }
+
+  damaged
+}
+
+fn Transfer.source_at_start(self, bytes: [u8]) -> Ending? {
+  match bytes {
+    ['\r', '\n', ..] if @sources.has(:crlf) => :crlf
+    ['\r', ..] if @sources.has(:cr) => :cr
+    ['\n', ..] if @sources.has(:lf) => :lf
+    else => none
+  }
+}
+
+// What a transfer does, for claims to refer to.
+pub spec fn transferred(transfer: Transfer, original: [u8]) -> [u8] {
+  first = original.first() else return []
+  if first == cr and original.get(1) == lf and transfer.sources.has(:crlf) {
+    transfer.target.text.bytes + transferred(transfer, original[2..])
+  } else if (first == cr and transfer.sources.has(:cr))
+      or (first == lf and transfer.sources.has(:lf)) {
+    transfer.target.text.bytes + transferred(transfer, original[1..])
+  } else {
+    [first] + transferred(transfer, original[1..])
+  }
+}

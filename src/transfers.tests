@@ -1,0 +1,20 @@
+fn damage_sample(transfer: Transfer) -> Text { transfer.apply("a\rb\nc\r\nd\n\r").utf8_lossy() }
+
+test damage_sample {
+  :lf_to_crlf       => "a\rb\r\nc\r\nd\r\n\r"
+  :every_lf_to_crlf => "a\rb\r\nc\r\r\nd\r\n\r"
+  :cr_to_crlf       => "a\r\nb\nc\r\nd\n\r\n"
+  :every_cr_to_crlf => "a\r\nb\nc\r\n\nd\n\r\n"
+  :any_to_crlf      => "a\r\nb\r\nc\r\nd\r\n\r\n"
+  :crlf_to_lf       => "a\rb\nc\nd\n\r"
+  :cr_to_lf         => "a\nb\nc\n\nd\n\n"
+  :any_to_lf        => "a\nb\nc\nd\n\n"
+  :crlf_to_cr       => "a\rb\nc\rd\n\r"
+  :lf_to_cr         => "a\rb\rc\r\rd\r\r"
+  :any_to_cr        => "a\rb\rc\rd\r\r"
+}
+
+test "bytes that aren't line endings come through unchanged" (transfer: Transfer, file: List<u8>) {
+  expect transfer.apply(file).filter(byte => byte is not '\r' | '\n')
+    == file.filter(byte => byte is not '\r' | '\n')
+}
