@@ -1,0 +1,66 @@
+// The arithmetic and the conditions that a layout can state about stored numbers.
+
+// Each of a layout's names stands for a register, which holds an i128 so that sums of u64s fit.
+pub type Register = Size
+
+pub table Operator | symbol: Str | binding: Int {
+  add              | "+"         | 1
+  subtract         | "-"         | 1
+  multiply         | "*"         | 2
+  divide           | "/"         | 2
+  remainder        | "%"         | 2
+}
+
+// A divisor is always a positive constant.
+pub type Expression = constant(i128) | register(Register) | binary(Expression, Operator, Expression)
+
+// A result doesn't fit in a register.
+pub data Overflow {}
+
+pub fn Expression.value(self, registers: [i128]) -> i128 fails Overflow {
+  match self {
+    :constant(number) => number
+    :register(register) => registers[register]
+    :binary(left, operator, right) => {
+      operator.apply(left.value(registers), right.value(registers)) else fail Overflow {}
+    }
+  }
+}
+
+fn Operator.apply(self, left: i128, right: i128) -> i128? {
+  match self {
+    :add => left.checked_add(right)
+    :subtract => left.checked_sub(right)
+    :multiply => left.checked_mul(right)
+    :divide => left.floor_div(right)
+    :remainder => left.floor_mod(right)
+  }
+}
+
+// Adds the registers that the value depends on to `inputs`.
+pub fn Expression.add_inputs(self, edit inputs: Set<Register>) {
+  match self {
+    :constant(_) => {}
+    :register(register) => inputs.add(register)
+    :binary(left, _, right) => {
+      left.add_inputs(edit inputs)
+      right.add_inputs(edit inputs)
+    }
+  }
+}
+
+// A set of allowed values, as inclusive ranges.
+pub data Values { ranges: List<(i128, i128)> }
+
+pub fn Values.between(low: i128, high: i128) -> Values { Values { ranges: [(low, high)] } }
+
+pub fn Values.has(self, value: i128) -> Bool { @ranges.any(((low, high)) => low <= value <= high) }
+
+// Every comparison has this form. For example, `a < b` says that a - b is negative.
+pub data Condition { subject: Expression, allowed: Values }
+
+pub fn Condition.equal(take left: Expression, take right: Expression) -> Condition {
+  Condition { subject: :binary(left, :subtract, right), allowed: Values.between(0, 0) }
+}
+
+pub fn Condition.holds(self, registers: [i128]) -> Bool { @allowed.has(@subject.value(registers)) }
