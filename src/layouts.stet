@@ -1,0 +1,31 @@
+// A record layout, in the form of a program that reads a file from its first byte to its last.
+// A file fits the layout if the program can reach its own end just as it reaches the file's.
+import ./expressions { Condition, Expression, Register, Values }
+import ./runs { Alphabet }
+
+// Every register starts as 0.
+pub data Layout { instructions: List<Instruction>, register_count: Size }
+
+// `line` is the line of the layout's text that an instruction came from, and `field` is the name of
+// the field there, if any.
+pub data Instruction { operation: Operation, line: Int, field: Text }
+
+pub type Operation = number(NumberField) | bytes(BytesField) | check(Condition)
+
+// A place from which fields are read. `cursor` has the number of a node in the lattice.
+pub data Stream { cursor: Register, bytes_read: Register }
+
+pub const main_stream = Stream { cursor: 0, bytes_read: 1 }
+pub const fixed_registers = 2
+
+pub type Width = Int where 1 <= it <= 8
+
+pub data NumberField {
+  stream: Stream,
+  width: Width,
+  is_big_endian: Bool,
+  allowed: Values,
+  into: Register?,
+}
+
+pub data BytesField { stream: Stream, size: Expression, alphabet: Alphabet }

@@ -1,0 +1,144 @@
+// Turns a layout's text into its program, a line at a time. README.md describes the language.
+import scan { Scanner }
+import ./expressions { Condition, Expression, Register, Values }
+import ./layouts {
+  BytesField, Instruction, Layout, NumberField, Operation, Stream, Width, main_stream,
+}
+import ./runs { Alphabet }
+import ./syntax { Names }
+
+pub data BadLayout { line: Int, message: Text }
+
+table NumberType | width: Width | is_big_endian: Bool {
+  u8             | 1            | false
+  u16le          | 2            | false
+  u16be          | 2            | true
+  u24le          | 3            | false
+  u24be          | 3            | true
+  u32le          | 4            | false
+  u32be          | 4            | true
+  u64le          | 8            | false
+  u64be          | 8            | true
+}
+
+type Parser {
+  instructions: List<Instruction> = [],
+  register_count: Size = layouts.fixed_registers,
+  names: Names,
+  stream: Stream = main_stream,
+  line: Int = 0,
+}
+
+pub fn parse(text: Str) -> Layout fails BadLayout {
+  var parser = Parser { names: Map.of_pairs([("here", main_stream.bytes_read)]) }
+  for line in text.trim_prefix("\u{feff}").lines() {
+    parser.read_line(line) catch e { fail BadLayout { line: parser.line, message: e.message } }
+  }
+
+  Layout { instructions: parser.instructions, register_count: parser.register_count }
+}
+
+fn Parser.read_line(edit self, line: Str) {
+  @line += 1
+  var input = syntax.scanner(line)
+  if input.skip_to_token() is none { return }
+
+  @statement(edit input)
+  if input.skip_to_token() is not none { fail input.error("expected the end of the line") }
+}
+
+fn Parser.statement(edit self, edit input: Scanner) {
+  keyword = syntax.name(edit input)
+  if NumberType.from_name(keyword) is some(kind) { return @number_field(edit input, kind) }
+
+  match keyword {
+    "magic" => @magic(edit input)
+    "bytes" => @bytes_field(edit input)
+    "at" => @check_equal(here(), @expression(edit input))
+    else => fail input.error("a line can't begin with {keyword}")
+  }
+}
+
+fn Parser.number_field(edit self, edit input: Scanner, kind: NumberType) {
+  name = syntax.name(edit input)
+  into = @define(input, name)
+  allowed = allowed_values(edit input, kind.width)
+  field = NumberField {
+    stream: @stream,
+    width: kind.width,
+    is_big_endian: kind.is_big_endian,
+    allowed,
+    into,
+  }
+
+  @emit(:number(field), name)
+}
+
+// Fixed bytes are numbers that have one allowed value.
+fn Parser.magic(edit self, edit input: Scanner) {
+  var bytes = List<u8>()
+  while input.skip_to_token() is not none or bytes.is_empty() {
+    if input.eat("\"") {
+      bytes.extend(input.eat_until('"'))
+      input.expect_token("\"")
+    } else {
+      bytes.push(u8(syntax.number_up_to(edit input, 255)))
+    }
+  }
+
+  for chunk in bytes.chunks(8) {
+    var value: i128 = 0
+    for byte in chunk { value = value * 256 + byte }
+    allowed = Values.between(value, value)
+    field = NumberField {
+      stream: @stream,
+      width: chunk.size,
+      is_big_endian: true,
+      allowed,
+      into: none,
+    }
+
+    @emit(:number(field), "magic")
+  }
+}
+
+fn Parser.bytes_field(edit self, edit input: Scanner) {
+  name = syntax.name(edit input)
+  size = @expression(edit input)
+  allowed = allowed_values(edit input, width: 1)
+  alphabet = Alphabet.of(byte => allowed.has(byte))
+  @emit(:bytes(BytesField { stream: @stream, size, alphabet }), name)
+}
+
+// Reads a field's `in` clause. Without one, all that fits in the field is allowed.
+fn allowed_values(edit input: Scanner, width: Width) -> Values {
+  largest = (i128(1) << (8 * width)) - 1
+  if syntax.eat_keyword(edit input, "in") { return syntax.values(edit input, largest) }
+  Values.between(0, largest)
+}
+
+fn here() -> Expression { :register(main_stream.bytes_read) }
+
+fn Parser.expression(self, edit input: Scanner) -> Expression {
+  syntax.expression(edit input, @names)
+}
+
+fn Parser.define(edit self, input: Scanner, name: Str) -> Register {
+  if @names.has(name) { fail input.error("the name {name} is already in use") }
+  register = @new_register()
+  @names[name] = register
+  register
+}
+
+fn Parser.new_register(edit self) -> Register {
+  @register_count += 1
+  @register_count - 1
+}
+
+fn Parser.emit(edit self, take operation: Operation, field: Str = "") {
+  @instructions.push(Instruction { operation, line: @line, field })
+}
+
+fn Parser.check_equal(edit self, take left: Expression, take right: Expression) {
+  @emit(:check(Condition.equal(left, right)))
+}

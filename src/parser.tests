@@ -1,0 +1,23 @@
+// What a layout means is tested in search.tests, by the files that it accepts.
+
+fn problem(text: Str) -> Text {
+  _ = parse(text) catch e { return "{e.line}: {e.message}" }
+  "none"
+}
+
+test problem {
+  "u8 n\nfloat x" => "2: a line can't begin with float"
+  "u8 n\nu8 n"    => "2: the name n is already in use"
+  "u8 here"       => "1: the name here is already in use"
+  "u8 n in 256"   => "1: 256 doesn't fit here, where the most is 255"
+  "u8 n 3"        => "1: expected the end of the line"
+  "bytes 4"       => "1: expected a name"
+  "bytes text n"  => "1: no number named n is known here"
+  "magic"         => "1: expected a number of at most 64 bits"
+}
+
+test "a layout may have comments, blank lines, CR LF and a byte-order mark" {
+  layout =
+    parse("\u{feff}# header\r\n\r\nmagic \"A#\" 0x1a # end\r\nu16be n\r\nbytes text n\r\nat 9")
+  expect layout.instructions.map(instruction => instruction.line) == [3, 4, 5, 6]
+}
