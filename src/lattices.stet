@@ -15,6 +15,10 @@ pub type Phase =
 // A place between two bytes of an original.
 pub data Node { cell: Int, phase: Phase = :before }
 
+pub fn Node.next_whole_cell(self) -> Int {
+  if @phase is :halfway { @cell + 1 } else { @cell }
+}
+
 // Each node has its own number, so that it can be kept in a register. The first node's is 0.
 pub fn Node.number(self) -> Int { @cell * 4 + Int(@phase) }
 
@@ -114,7 +118,7 @@ pub inline fn Lattice.each_step(self, from: Node, visit: fn(Step)) {
 
 // Returns the fewest and the most bytes that an original can have after a node.
 pub fn Lattice.bytes_after(self, node: Node) -> Span {
-  first_whole = if node.phase is :halfway { node.cell + 1 } else { node.cell }
+  first_whole = node.next_whole_cell()
   cells_left = @cells.size - node.cell
   Span {
     low: cells_left + count_from(@forced_pairs, first_whole),

@@ -2,8 +2,8 @@
 //
 // A run with k spots has some 2^k paths, and k^2 pairs of a node and a count of bytes. But the
 // counts with which a node can be reached have no gaps, because changing a lone ending to CR LF
-// adds one byte and never spoils a path. So one Span for each node is exact, and a run takes time
-// k.
+// adds one byte and never spoils a path. So one Span for each node is exact, and the work is
+// linear.
 import ./endings { Ending, lf }
 import ./lattices { Lattice, Node, Phase }
 import ./spans { Span }
@@ -74,8 +74,7 @@ pub fn choose_readings(lattice: Lattice, run: Run, alphabet: Alphabet, visit: fn
 
 fn hops_of(lattice: Lattice, run: Run, alphabet: Alphabet) -> List<Hop> {
   var hops = List<Hop>()
-  limit = if run.to.phase is :halfway { run.to.cell + 1 } else { run.to.cell }
-  each_hop(lattice, run.from, limit, alphabet, hop => hops.push(hop))
+  each_hop(lattice, run.from, run.to.next_whole_cell(), alphabet, hop => hops.push(hop))
   hops
 }
 
