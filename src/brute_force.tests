@@ -1,4 +1,5 @@
 // Finds the originals of a damaged file the slow way, knowing nothing of spots or readings.
+import ./endings { Ending }
 import ./transfers { Transfer }
 
 pub table Symbol | byte: u8 {
@@ -29,6 +30,22 @@ pub fn originals(damaged: [u8], transfer: Transfer) -> List<List<u8>> {
   }
 
   found.sorted()
+}
+
+// Returns the endings in an original that the transfer replaces, in order.
+pub fn replaced_endings(original: [u8], transfer: Transfer) -> List<Ending> {
+  var found = List<Ending>(), at = 0
+  while at < original.size {
+    matching = transfer.sources.filter(ending => original[at..].starts_with(ending.text))
+    if matching.max_by(ending => ending.text.size) is some(longest) {
+      found.push(longest)
+      at += longest.text.size
+    } else {
+      at += 1
+    }
+  }
+
+  found
 }
 
 test "the originals of a few files, worked by hand" {

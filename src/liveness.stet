@@ -1,0 +1,33 @@
+// Works out which registers can still matter at each instruction. The search ignores the others
+// when it compares two states, and that's what lets different readings of the past share one
+// future.
+import ./expressions { Register }
+import ./layouts { Layout, Operation, main_stream }
+
+// Returns the live registers at the start of each instruction, and then at the program's end.
+pub fn live_registers(layout: Layout) -> List<List<Register>> {
+  var live = List.filled(layout.instructions.size, Set<Register>())
+  live.push(Set.of([main_stream.cursor]))
+  for at, instruction in reverse layout.instructions {
+    live[at] = live_before(instruction.operation, live[at + 1])
+  }
+
+  live.map(registers => registers.keys())
+}
+
+// A field adds to `bytes_read`, but that only matters if a later instruction looks at the sum.
+fn live_before(operation: Operation, take live: Set<Register>) -> Set<Register> {
+  match operation {
+    :number(field) => {
+      if field.into is some(register) { _ = live.swap_remove(register) }
+      live.add(field.stream.cursor)
+    }
+    :bytes(field) => {
+      field.size.add_inputs(edit live)
+      live.add(field.stream.cursor)
+    }
+    :check(condition) => condition.subject.add_inputs(edit live)
+  }
+
+  live
+}

@@ -1,0 +1,198 @@
+// Finds every reading of every spot that's part of an original which fits the layout.
+//
+// It runs the layout's program on the lattice, and backtracks wherever there's more than one move.
+// A state is an instruction and its live registers. Whether the rest of the file can fit depends
+// on nothing else, so each state's outcome is worked out once, and remembered. A move is possible
+// just when the search reaches it and the state after it fits.
+import leb128
+import ./expressions { Overflow, Register }
+import ./findings { Findings, Footprint, Move }
+import ./lattices { Lattice, Node }
+import ./layouts { BytesField, Layout, Stream, main_stream }
+import ./liveness
+import ./numbers
+import ./runs { Run }
+import ./spans { Span }
+
+// No original fits. This is where the attempt that got furthest ended. There's no line if the
+// layout ended before the file did.
+pub data DeadEnd { cell: Int, line: Int? }
+
+// The arithmetic on this line of the layout doesn't fit in a register.
+pub data OverflowAt { line: Int }
+
+// What the search found after some state.
+data Outcome { fits: Bool = false }
+
+fn Outcome.merged(self, other: Outcome) -> Outcome { Outcome { fits: @fits or other.fits } }
+
+// A state whose moves are being tried. The sizes are those of `moves` and `trail` before it.
+data Choice { instruction: Int, moves_size: Int, trail_size: Int, memo_position: Int }
+
+type Search {
+  layout: read Layout,
+  lattice: read Lattice,
+  live: List<List<Register>>,
+  instruction: Int = 0,
+  registers: List<i128>,
+  trail: List<Footprint> = [],  // The moves that led here, apart from some that enter no spot.
+  choices: List<Choice> = [],
+  saved_registers: List<i128> = [],  // The registers of each choice, one after another.
+  moves: List<Move> = [],            // The untried moves of each choice, one after another.
+  memo: Map<List<u8>, Outcome> = Map(),
+  key: List<u8> = [],  // This is only kept to save allocations.
+  findings: Findings? = none,
+  furthest: DeadEnd = DeadEnd { cell: -1, line: none },
+}
+
+pub fn search(layout: Layout, lattice: Lattice) -> Findings {
+  var state = Search {
+    layout,
+    lattice,
+    live: liveness.live_registers(layout),
+    registers: List.filled(layout.register_count, i128(0)),
+  }
+
+  loop {
+    outcome = state.advance() catch Overflow {} {
+      fail OverflowAt { line: layout.instructions[state.instruction].line }
+    }
+
+    if not state.backtrack(outcome) { return state.findings.take() else fail state.furthest }
+  }
+}
+
+// Runs the program until the outcome is known.
+fn Search.advance(edit self) -> Outcome {
+  instructions = @layout.instructions[..]
+  while instructions.get(@instruction) is some(instruction) {
+    moves_size = @moves.size
+    match instruction.operation {
+      :number(field) => numbers.each_value(@lattice, @node(field.stream), field, number => {
+        @moves.push(:number(number))
+      })
+      :bytes(field) => @list_runs(field)
+      :check(condition) => if condition.holds(@registers) {
+        @instruction += 1
+        continue
+      }
+    }
+
+    if @moves.size == moves_size { return @dead_end(instruction.line) }
+    if @moves.size > moves_size + 1 and @recall_or_open_choice(moves_size) is some(outcome) {
+      return outcome
+    }
+
+    @make_next_move()
+  }
+
+  if @node(main_stream) != @lattice.end() { return @dead_end(none) }
+  if @findings is none { @findings = Findings(@layout, @lattice, @trail) }
+  Outcome { fits: true }
+}
+
+fn Search.list_runs(edit self, field: BytesField) {
+  from = @node(field.stream)
+  size = Size.of(field.size.value(@registers)) else return  // No file has room for any other size.
+  runs.each_end(@lattice, from, size, field.alphabet, to => {
+    @moves.push(:run(Run { from, to, sizes: Span.only(size) }))
+  })
+}
+
+// Returns the outcome of the current state if it has been seen before. Otherwise it becomes a
+// choice. The program can't return to a state that's still a choice, so a remembered outcome is
+// complete.
+fn Search.recall_or_open_choice(edit self, moves_size: Int) -> Outcome? {
+  write_key(edit @key, @instruction, @live[@instruction], @registers)
+  known = @memo.size
+  memo_position = @memo.position_or_insert(@key, Outcome {})
+  if memo_position < known {
+    @moves.truncate(moves_size)
+    return @memo.value_at(memo_position)
+  }
+
+  @choices.push(Choice {
+    instruction: @instruction,
+    moves_size,
+    trail_size: @trail.size,
+    memo_position,
+  })
+
+  @saved_registers.extend(@registers)
+  none
+}
+
+fn Search.make_next_move(edit self) {
+  move = @moves.pop() else panic("there's a move to make")
+  footprint = Footprint { instruction: @instruction, move }
+  instructions = @layout.instructions[..]
+  match (move, instructions[@instruction].operation) {
+    (:number(number), :number(field)) => {
+      if field.into is some(register) { @registers[register] = number.value }
+      if number.enters_spot() { @trail.push(footprint) }
+      @pass_field(field.stream, number.to, field.width)
+    }
+    (:run(run), :bytes(field)) => {
+      @trail.push(footprint)
+      @pass_field(field.stream, run.to, run.sizes.low)
+    }
+    else => panic("a move is made at the instruction that listed it")
+  }
+}
+
+fn Search.pass_field(edit self, stream: Stream, to: Node, size: Int) {
+  @registers[stream.cursor] = to.number()
+  @registers[stream.bytes_read] += size
+  @instruction += 1
+}
+
+// Gives an outcome to the choices that led to it, closes those that have no moves left, and makes
+// the next untried move. Returns false if there's none.
+fn Search.backtrack(edit self, take outcome: Outcome) -> Bool {
+  while @choices.last() is some(choice) {
+    @retreat(choice.trail_size, outcome)
+    saved_at = @saved_registers.size - @registers.size
+    @registers.copy_from(@saved_registers[saved_at..])
+    @instruction = choice.instruction
+    outcome = outcome.merged(@memo.value_at(choice.memo_position))
+    @memo.value_at(choice.memo_position) = outcome
+    if @moves.size > choice.moves_size {
+      @make_next_move()
+      return true
+    }
+
+    @saved_registers.truncate(saved_at)
+    _ = @choices.pop()
+  }
+
+  @retreat(0, outcome)
+  false
+}
+
+// Shortens the trail. If the part that's removed led to a fit, all of its readings are possible.
+fn Search.retreat(edit self, trail_size: Int, outcome: Outcome) {
+  if outcome.fits {
+    edit found = @findings else panic("the first fit starts the findings")
+    found.allow(@layout, @lattice, @trail[trail_size..])
+  }
+
+  @trail.truncate(trail_size)
+}
+
+fn Search.dead_end(edit self, line: Int?) -> Outcome {
+  cell = @node(main_stream).cell
+  if cell > @furthest.cell { @furthest = DeadEnd { cell, line } }
+  Outcome {}
+}
+
+fn Search.node(self, stream: Stream) -> Node { Node.from_number(Size(@registers[stream.cursor])) }
+
+// Packs a state into a few bytes. Different states get different keys.
+fn write_key(edit key: List<u8>, instruction: Int, live: [Register], registers: [i128]) {
+  key.clear()
+  leb128.put(edit key, u64(instruction))
+  for register in live {
+    leb128.put(edit key, u64.wrap(registers[register]))
+    leb128.put(edit key, u64.wrap(registers[register] >> 64))
+  }
+}

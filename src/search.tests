@@ -1,0 +1,54 @@
+import random
+import ./brute_force
+import ./endings { Endings }
+import ./formats { Format }
+import ./parser
+import ./transfers { Transfer }
+
+fn check_against_brute_force(format: Format, layout: Layout, transfer: Transfer, file: [u8]) {
+  damaged = transfer.apply(file)
+  lattice = Lattice(damaged, transfer)
+  fitting = brute_force.originals(damaged, transfer)
+    .filter(original => format.accepts(original))
+    .map(original => brute_force.replaced_endings(original, transfer))
+
+  if fitting.is_empty() {
+    expect search(layout, lattice) fails DeadEnd { .. }
+    return
+  }
+
+  found = search(layout, lattice)
+  expect fitting.has(found.picks.map(pick => pick.reading))
+  expect found.possible
+    == List.filled_by(fitting[0].size, spot => Endings.of(fitting.map(readings => readings[spot])))
+}
+
+test "the readings are exactly those of the originals that fit" (seed: u64, transfer: Transfer) {
+  var rng = random.new(seed)
+  for format in Format.all {
+    layout = parser.parse(format.layout)
+    check_against_brute_force(format, layout, transfer, format.sample(edit rng))
+    check_against_brute_force(format, layout, transfer, formats.noise(edit rng))
+  }
+}
+
+// Searches a file that has had each CR LF turned into LF.
+fn search_text(layout: Str, damaged: [u8]) -> Findings {
+  search(parser.parse(layout), Lattice(damaged, :crlf_to_lf))
+}
+
+test "readings that don't matter later are merged, so 2^200 originals take no time" {
+  layout = List.filled_by(200, i => "u8 field{i}").join("\n")
+  found = search(parser.parse(layout), Lattice("\n".repeat(200), :cr_to_lf))
+  expect found.possible == List.filled(200, Endings.of([:cr, :lf]))
+}
+
+test "a file that can't fit is reported where the best attempt ended" {
+  expect search_text("u8 a\nu8 b in 0", "xy") fails DeadEnd { cell: 1, line: some(2) }
+  expect search_text("u8 a", "xy") fails DeadEnd { cell: 1, line: none }
+  expect search_text("u64le n\nbytes text n", [0xff; 8]) fails DeadEnd { cell: 8, line: some(2) }
+}
+
+test "an overflow isn't taken for a misfit" {
+  expect search_text("u64le n\nat n * n", [0xff; 8]) fails OverflowAt { line: 2 }
+}
