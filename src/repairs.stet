@@ -1,0 +1,70 @@
+// Turns what the search finds into a repaired file and a verdict on each spot.
+import ./endings { Ending, Endings }
+import ./findings { Findings }
+import ./lattices { Lattice }
+import ./layouts { Layout }
+import ./search { DeadEnd }
+import ./transfers { Transfer, transferred }
+
+// A line ending in the damaged file. `instruction` reads the field in which it was written.
+pub data Spot {
+  damaged_offset: Int,
+  repaired_offset: Int,
+  written: Ending,
+  possible: Endings,
+  instruction: Int,
+}
+
+pub fn Spot.is_in_doubt(self) -> Bool { @possible.has_several() }
+
+pub data Repair { transfer: Transfer, bytes: List<u8>, spots: List<Spot> }
+
+pub spec fn Repair.reproduces(self, damaged: [u8]) -> Bool {
+  transferred(@transfer, @bytes) == damaged
+}
+
+// Why a transfer can't have made the damaged file from one that fits the layout. The offsets are in
+// the damaged file.
+pub type Misfit =
+  | stray_ending(offset: Int, ending: Ending)
+  | line_fails(offset: Int, line: Int)
+  | bytes_left_over(offset: Int)
+
+pub fn repair(layout: Layout, damaged: [u8], transfer: Transfer) -> Repair {
+  claim if succeeds { result.transfer == transfer and result.reproduces(damaged) }
+
+  lattice = Lattice(damaged, transfer) catch e { fail Misfit.stray_ending(e.offset, e.ending) }
+  found = search.search(layout, lattice) catch DeadEnd { cell, line } {
+    offset = damaged_offset(cell, lattice.spot_at(cell), transfer)
+    if line is some(number) { fail Misfit.line_fails(offset, number) }
+    fail Misfit.bytes_left_over(offset)
+  }
+
+  (bytes, spots) = rebuild(lattice, found, transfer)
+  if transfer.apply(bytes) != damaged { panic("the repair doesn't reproduce the damaged file") }
+  Repair { transfer, bytes, spots }
+}
+
+fn rebuild(lattice: Lattice, found: Findings, transfer: Transfer) -> (List<u8>, List<Spot>) {
+  var bytes = List<u8>(), spots = List<Spot>(), next_cell = 0
+  for index, pick in found.picks {
+    bytes.extend(lattice.cells[next_cell..pick.cell])
+    spots.push(Spot {
+      damaged_offset: damaged_offset(pick.cell, index, transfer),
+      repaired_offset: bytes.size,
+      written: pick.reading,
+      possible: found.possible[index],
+      instruction: pick.instruction,
+    })
+
+    bytes.extend(pick.reading.text)
+    next_cell = pick.cell + 1
+  }
+
+  bytes.extend(lattice.cells[next_cell..])
+  (bytes, spots)
+}
+
+fn damaged_offset(cell: Int, spots_before: Int, transfer: Transfer) -> Int {
+  cell + spots_before * (transfer.target.text.size - 1)
+}
