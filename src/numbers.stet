@@ -13,7 +13,8 @@ pub fn each_value(lattice: Lattice, from: Node, field: NumberField, visit: fn(Nu
 }
 
 // Reads the rest of a number of which `done` bytes have been read.
-fn finish(lattice: Lattice, field: NumberField, take number: Number, done: Int, visit: fn(Number)) {
+fn finish(lattice: Lattice, field: NumberField, begun: Number, done: Int, visit: fn(Number)) {
+  var number = copy begun
   for index in done..field.width {
     shift = 8 * (if field.is_big_endian { field.width - 1 - index } else { index })
     byte = lattice.cells.get(number.to.cell) else return
