@@ -7,6 +7,7 @@ pub table Format | layout: Str {
   two_lengths    | "u8 a\nbytes x a % 4\nu8 b\nbytes y b - 9 in 1, 10, 13"
   values         | "magic 13\nu16be a in 0x0a00..0x0d01\nu16le b in 0..0x0a0a\nbytes x 2 in 0..10"
   offset         | "u8 end\nu8 a\nbytes x a % 4\nat end - 8\nu8 b"
+  tagged         | "u8 tag\nlet size = 1\nif tag == 13 \{\nu8 n\nset size = n % 4\n}\nbytes x size\nu8 z\ncheck z >= tag"
 }
 
 pub fn Format.accepts(self, file: [u8]) -> Bool {
@@ -30,6 +31,10 @@ fn size_read(format: Format, file: [Int]) -> Int? {
     :offset => {
       [end, a, ..] = file else return none
       if end - 8 == 2 + a % 4 { end - 7 } else { none }
+    }
+    :tagged => {
+      if (try file.last()) < file[0] { return none }
+      if file[0] == 13 { 3 + (try file.get(1)) % 4 } else { 3 }
     }
   }
 }

@@ -10,7 +10,20 @@ pub data Layout { instructions: List<Instruction>, register_count: Size }
 // the field there, if any.
 pub data Instruction { operation: Operation, line: Int, field: Text }
 
-pub type Operation = number(NumberField) | bytes(BytesField) | check(Condition)
+pub type Operation =
+  | number(NumberField)
+  | bytes(BytesField)
+  | check(Condition)
+  | set(Register, Expression)
+  | jump_unless(Condition, target: Int)
+
+// Returns the instructions that can come straight after the one at this position.
+pub fn Layout.successors(self, at: Int) -> List<Int> {
+  match @instructions[at].operation {
+    :number(_) | :bytes(_) | :check(_) | :set(_, _) => [at + 1]
+    :jump_unless(_, target) => [at + 1, target]
+  }
+}
 
 // A place from which fields are read. `cursor` has the number of a node in the lattice.
 pub data Stream { cursor: Register, bytes_read: Register }

@@ -9,7 +9,9 @@ pub fn live_registers(layout: Layout) -> List<List<Register>> {
   var live = List.filled(layout.instructions.size, Set<Register>())
   live.push(Set.of([main_stream.cursor]))
   for at, instruction in reverse layout.instructions {
-    live[at] = live_before(instruction.operation, live[at + 1])
+    var after = Set<Register>()
+    for successor in layout.successors(at) { after.add_all(live[successor]) }
+    live[at] = live_before(instruction.operation, after)
   }
 
   live.map(registers => registers.keys())
@@ -26,7 +28,8 @@ fn live_before(operation: Operation, take live: Set<Register>) -> Set<Register> 
       field.size.add_inputs(edit live)
       live.add(field.stream.cursor)
     }
-    :check(condition) => condition.subject.add_inputs(edit live)
+    :check(condition) | :jump_unless(condition, _) => condition.subject.add_inputs(edit live)
+    :set(register, value) => if live.swap_remove(register) { value.add_inputs(edit live) }
   }
 
   live

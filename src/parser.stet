@@ -21,11 +21,17 @@ table NumberType | width: Width | is_big_endian: Bool {
   u64be          | 8            | true
 }
 
+// A block whose closing brace is still to come. `head` is the position of the instruction that can
+// jump past it, and `name_count` is how many names were in scope before it.
+data Block { kind: BlockKind, line: Int, head: Int, name_count: Int }
+type BlockKind = | conditional(Condition)
+
 type Parser {
   instructions: List<Instruction> = [],
   register_count: Size = layouts.fixed_registers,
   names: Names,
   stream: Stream = main_stream,
+  blocks: List<Block> = [],
   line: Int = 0,
 }
 
@@ -33,6 +39,10 @@ pub fn parse(text: Str) -> Layout fails BadLayout {
   var parser = Parser { names: Map.of_pairs([("here", main_stream.bytes_read)]) }
   for line in text.trim_prefix("\u{feff}").lines() {
     parser.read_line(line) catch e { fail BadLayout { line: parser.line, message: e.message } }
+  }
+
+  if parser.blocks.last() is some(block) {
+    fail BadLayout { line: block.line, message: "this block is never closed" }
   }
 
   Layout { instructions: parser.instructions, register_count: parser.register_count }
@@ -43,7 +53,7 @@ fn Parser.read_line(edit self, line: Str) {
   var input = syntax.scanner(line)
   if input.skip_to_token() is none { return }
 
-  @statement(edit input)
+  if input.eat("}") { @close_block(input) } else { @statement(edit input) }
   if input.skip_to_token() is not none { fail input.error("expected the end of the line") }
 }
 
@@ -55,6 +65,10 @@ fn Parser.statement(edit self, edit input: Scanner) {
     "magic" => @magic(edit input)
     "bytes" => @bytes_field(edit input)
     "at" => @check_equal(here(), @expression(edit input))
+    "check" => @emit(:check(syntax.condition(edit input, @names)))
+    "let" => @declaration(edit input)
+    "set" => @assignment(edit input)
+    "if" => @open_block(edit input, :conditional(syntax.condition(edit input, @names)))
     else => fail input.error("a line can't begin with {keyword}")
   }
 }
@@ -115,6 +129,35 @@ fn allowed_values(edit input: Scanner, width: Width) -> Values {
   largest = (i128(1) << (8 * width)) - 1
   if syntax.eat_keyword(edit input, "in") { return syntax.values(edit input, largest) }
   Values.between(0, largest)
+}
+
+fn Parser.declaration(edit self, edit input: Scanner) {
+  name = syntax.name(edit input)
+  input.expect_token("=")
+  value = @expression(edit input)
+  @emit(:set(@define(input, name), value))
+}
+
+fn Parser.assignment(edit self, edit input: Scanner) {
+  register = syntax.known_name(edit input, @names)
+  if register == main_stream.bytes_read { fail input.error("here can't be set") }
+  input.expect_token("=")
+  @emit(:set(register, @expression(edit input)))
+}
+
+fn Parser.open_block(edit self, edit input: Scanner, take kind: BlockKind) {
+  input.expect_token("\{")
+  @blocks.push(Block { kind, line: @line, head: @instructions.size, name_count: @names.size })
+  @check_equal(:constant(0), :constant(0))  // This holds the head's place until the end is known.
+}
+
+fn Parser.close_block(edit self, input: Scanner) {
+  block = @blocks.pop() else fail input.error("there's no block to close")
+  @instructions[block.head].operation = match block.kind {
+    :conditional(condition) => :jump_unless(condition, @instructions.size)
+  }
+
+  for name in @names.keys()[block.name_count..] { @names.swap_remove(name) }
 }
 
 fn here() -> Expression { :register(main_stream.bytes_read) }

@@ -6,14 +6,20 @@ fn problem(text: Str) -> Text {
 }
 
 test problem {
-  "u8 n\nfloat x" => "2: a line can't begin with float"
-  "u8 n\nu8 n"    => "2: the name n is already in use"
-  "u8 here"       => "1: the name here is already in use"
-  "u8 n in 256"   => "1: 256 doesn't fit here, where the most is 255"
-  "u8 n 3"        => "1: expected the end of the line"
-  "bytes 4"       => "1: expected a name"
-  "bytes text n"  => "1: no number named n is known here"
-  "magic"         => "1: expected a number of at most 64 bits"
+  "if 1 \{"                    => "1: expected a comparison or `in`"
+  "if 1 < 2 \{\nu8 n"          => "1: this block is never closed"
+  "}"                          => "1: there's no block to close"
+  "if 1 < 2 \{\nu8 n\n}\nat n" => "4: no number named n is known here"
+  "let n = n"                  => "1: no number named n is known here"
+  "set here = 1"               => "1: here can't be set"
+  "u8 n\nfloat x"              => "2: a line can't begin with float"
+  "u8 n\nu8 n"                 => "2: the name n is already in use"
+  "u8 here"                    => "1: the name here is already in use"
+  "u8 n in 256"                => "1: 256 doesn't fit here, where the most is 255"
+  "u8 n 3"                     => "1: expected the end of the line"
+  "bytes 4"                    => "1: expected a name"
+  "bytes text n"               => "1: no number named n is known here"
+  "magic"                      => "1: expected a number of at most 64 bits"
 }
 
 test "a layout may have comments, blank lines, CR LF and a byte-order mark" {

@@ -8,7 +8,7 @@ import leb128
 import ./expressions { Overflow, Register }
 import ./findings { Findings, Footprint, Move }
 import ./lattices { Lattice, Node }
-import ./layouts { BytesField, Layout, Stream, main_stream }
+import ./layouts { BytesField, Instruction, Layout, Stream, main_stream }
 import ./liveness
 import ./numbers
 import ./runs { Run }
@@ -66,29 +66,44 @@ pub fn search(layout: Layout, lattice: Lattice) -> Findings {
 fn Search.advance(edit self) -> Outcome {
   instructions = @layout.instructions[..]
   while instructions.get(@instruction) is some(instruction) {
-    moves_size = @moves.size
-    match instruction.operation {
-      :number(field) => numbers.each_value(@lattice, @node(field.stream), field, number => {
-        @moves.push(:number(number))
-      })
-      :bytes(field) => @list_runs(field)
-      :check(condition) => if condition.holds(@registers) {
-        @instruction += 1
-        continue
-      }
-    }
-
-    if @moves.size == moves_size { return @dead_end(instruction.line) }
-    if @moves.size > moves_size + 1 and @recall_or_open_choice(moves_size) is some(outcome) {
-      return outcome
-    }
-
-    @make_next_move()
+    if @execute(instruction) is some(outcome) { return outcome }
   }
 
   if @node(main_stream) != @lattice.end() { return @dead_end(none) }
   if @findings is none { @findings = Findings(@layout, @lattice, @trail) }
   Outcome { fits: true }
+}
+
+// Returns none if the program has moved on to another instruction.
+fn Search.execute(edit self, instruction: Instruction) -> Outcome? {
+  next = @instruction + 1
+  moves_size = @moves.size
+  match instruction.operation {
+    :number(field) => numbers.each_value(@lattice, @node(field.stream), field, number => {
+      @moves.push(:number(number))
+    })
+    :bytes(field) => @list_runs(field)
+    :check(condition) => if condition.holds(@registers) { return @go_to(next) }
+    :set(register, value) => {
+      @registers[register] = value.value(@registers)
+      return @go_to(next)
+    }
+    :jump_unless(condition, target) =>
+      return @go_to(if condition.holds(@registers) { next } else { target })
+  }
+
+  if @moves.size == moves_size { return @dead_end(instruction.line) }
+  if @moves.size > moves_size + 1 and @recall_or_open_choice(moves_size) is some(outcome) {
+    return outcome
+  }
+
+  @make_next_move()
+  none
+}
+
+fn Search.go_to(edit self, instruction: Int) -> Outcome? {
+  @instruction = instruction
+  none
 }
 
 fn Search.list_runs(edit self, field: BytesField) {

@@ -1,6 +1,6 @@
 // Parses the pieces of a layout's line: names, numbers, allowed values and expressions.
 import scan { Scanner }
-import ./expressions { Expression, Operator, Register, Values }
+import ./expressions { Condition, Expression, Operator, Register, Values }
 
 // The names that are in scope.
 pub type Names = Map<Text, Register>
@@ -60,6 +60,38 @@ pub fn values(edit input: Scanner, largest: i128) -> Values {
     ranges.push((low, high))
     if not input.eat_token(",") { return Values { ranges } }
   }
+}
+
+// The columns say whether each holds when its left side is less than, equal to or more than its
+// right. A symbol comes before any shorter one that it begins with.
+table Comparison | symbol: Str | if_less: Bool | if_equal: Bool | if_more: Bool {
+  equal          | "=="        | false         | true           | false
+  unequal        | "!="        | true          | false          | true
+  at_most        | "<="        | true          | true           | false
+  at_least       | ">="        | false         | true           | true
+  less           | "<"         | true          | false          | false
+  more           | ">"         | false         | false          | true
+}
+
+// Reads a comparison, or a test such as `kind in 1, 2`.
+pub fn condition(edit input: Scanner, names: Names) -> Condition {
+  left = expression(edit input, names)
+  if eat_keyword(edit input, "in") {
+    return Condition { subject: left, allowed: values(edit input, u64.max_value()) }
+  }
+
+  for comparison in Comparison.all {
+    if not input.eat_token(comparison.symbol) { continue }
+
+    var ranges = List<(i128, i128)>()
+    if comparison.if_less { ranges.push((i128.min_value(), -1)) }
+    if comparison.if_equal { ranges.push((0, 0)) }
+    if comparison.if_more { ranges.push((1, i128.max_value())) }
+    right = expression(edit input, names)
+    return Condition { subject: :binary(left, :subtract, right), allowed: Values { ranges } }
+  }
+
+  fail input.error("expected a comparison or `in`")
 }
 
 pub fn expression(edit input: Scanner, names: Names) -> Expression {

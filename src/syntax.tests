@@ -35,3 +35,20 @@ test "allowed values include both ends of each range" {
   expect [0, 1, 2, 3, 4, 5, 6].filter(value => allowed.has(value)) == [1, 3, 4, 5]
   expect byte_values(each("", "1,", "5..3", "256", "1..256")) fails scan.ParseError { .. }
 }
+
+// Returns those values of `x`, from 1 to 3, for which a condition holds.
+fn solutions(text: Str) -> List<Int> {
+  var input = scanner(text)
+  parsed = condition(edit input, Map.of_pairs([("x", 0)]))
+  [1, 2, 3].filter(x => parsed.holds([x]))
+}
+
+test solutions {
+  "x == 2"           => [2]
+  "x != 2"           => [1, 3]
+  "x <= 2"           => [1, 2]
+  "x >= 2"           => [2, 3]
+  "x < 2"            => [1]
+  "x > 2"            => [3]
+  "x + 1 in 2, 4..9" => [1, 3]
+}
