@@ -63,4 +63,11 @@ pub fn Condition.equal(take left: Expression, take right: Expression) -> Conditi
   Condition { subject: :binary(left, :subtract, right), allowed: Values.between(0, 0) }
 }
 
+pub fn Condition.at_least(take left: Expression, take right: Expression) -> Condition {
+  Condition {
+    subject: :binary(left, :subtract, right),
+    allowed: Values.between(0, i128.max_value()),
+  }
+}
+
 pub fn Condition.holds(self, registers: [i128]) -> Bool { @allowed.has(@subject.value(registers)) }

@@ -6,7 +6,7 @@ import ./numbers { Number }
 import ./runs { Run }
 
 // One way to get past an instruction.
-pub type Move = number(Number) | run(Run)
+pub type Move = number(Number) | run(Run) | jump(target: Int)
 
 // A move that was made, and the instruction that it got past.
 pub data Footprint { instruction: Int, move: Move }

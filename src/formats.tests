@@ -2,13 +2,21 @@
 // Their lengths and offsets are near 10 and 13, so that those get damaged too.
 import random { Rng }
 
-pub table Format | layout: Str {
-  free_bytes     | "u16le a\nbytes b 4"
-  two_lengths    | "u8 a\nbytes x a % 4\nu8 b\nbytes y b - 9 in 1, 10, 13"
-  values         | "magic 13\nu16be a in 0x0a00..0x0d01\nu16le b in 0..0x0a0a\nbytes x 2 in 0..10"
-  offset         | "u8 end\nu8 a\nbytes x a % 4\nat end - 8\nu8 b"
-  tagged         | "u8 tag\nlet size = 1\nif tag == 13 \{\nu8 n\nset size = n % 4\n}\nbytes x size\nu8 z\ncheck z >= tag"
+// A semicolon stands for a line break.
+pub table Format | source: Str {
+  free_bytes     | `u16le a; bytes b 4`
+  two_lengths    | `u8 a; bytes x a % 4; u8 b; bytes y b - 9 in 1, 10, 13`
+  values         | `magic 13; u16be a in 0x0a00..0x0d01; u16le b in 0..0x0a0a; bytes x 2 in 0..10`
+  offset         | `u8 end; u8 a; bytes x a % 4; at end - 8; u8 b`
+  tagged         | `u8 t; let n = 1; if t == 13 {; u8 m; set n = m % 4; }; bytes x n; u8 z; check z >= t`
+  records        | `repeat {; u8 n in 1..13; bytes x n % 4; }`
+  counted        | `u8 count; repeat count % 7 - 2 {; u8 n; bytes x n % 4; }`
+  until_offset   | `u8 end; repeat until end - 6 {; u8 n; bytes x n % 4; }; u8 z`
+  nested         | `u8 a; repeat a % 4 {; u8 b; repeat b % 4 {; u8 n; bytes x n % 2; }; }`
+  rising         | `let last = 0; repeat {; u16be time; check time >= last; set last = time; }`
 }
+
+pub fn Format.layout(self) -> Text { @source.replace(";", "\n") }
 
 pub fn Format.accepts(self, file: [u8]) -> Bool {
   size_read(self, file.map(byte => Int(byte))) == file.size
@@ -36,7 +44,36 @@ fn size_read(format: Format, file: [Int]) -> Int? {
       if (try file.last()) < file[0] { return none }
       if file[0] == 13 { 3 + (try file.get(1)) % 4 } else { 3 }
     }
+    :records => {
+      var at = 0
+      while file.get(at) is some(1..=13) { at += 1 + file[at] % 4 }
+      at
+    }
+    :counted => end_of_records(file, 1, try Size.of((try file.get(0)) % 7 - 2), modulus: 4)
+    :until_offset => {
+      var at = 1
+      while at < (try file.get(0)) - 6 { at += 1 + (try file.get(at)) % 4 }
+      if at == file[0] - 6 { at + 1 } else { none }
+    }
+    :nested => {
+      var at = 1
+      for _ in 0..(try file.get(0)) % 4 {
+        at = try end_of_records(file, at + 1, (try file.get(at)) % 4, modulus: 2)
+      }
+
+      at
+    }
+    :rising => {
+      times = List.filled_by(file.size / 2, i => file[2 * i] * 256 + file[2 * i + 1])
+      if times.is_sorted() { 2 * times.size } else { none }
+    }
   }
+}
+
+fn end_of_records(file: [Int], start: Int, count: Int, modulus: Int) -> Int? {
+  var at = start
+  for _ in 0..count { at += 1 + (try file.get(at)) % modulus }
+  at
 }
 
 // Returns a short file with many line endings.

@@ -16,12 +16,16 @@ pub type Operation =
   | check(Condition)
   | set(Register, Expression)
   | jump_unless(Condition, target: Int)
+  | jump(target: Int)
+  | repeat(Repeat)
 
 // Returns the instructions that can come straight after the one at this position.
 pub fn Layout.successors(self, at: Int) -> List<Int> {
   match @instructions[at].operation {
     :number(_) | :bytes(_) | :check(_) | :set(_, _) => [at + 1]
     :jump_unless(_, target) => [at + 1, target]
+    :jump(target) => [target]
+    :repeat(head) => [at + 1, head.exit]
   }
 }
 
@@ -42,3 +46,7 @@ pub data NumberField {
 }
 
 pub data BytesField { stream: Stream, size: Expression, alphabet: Alphabet }
+
+// The head of a loop, whose body comes next and reads at least one byte. With no count, the loop
+// may end after any round.
+pub data Repeat { exit: Int, rounds_left: Register? }

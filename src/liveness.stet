@@ -8,10 +8,14 @@ import ./layouts { Layout, Operation, main_stream }
 pub fn live_registers(layout: Layout) -> List<List<Register>> {
   var live = List.filled(layout.instructions.size, Set<Register>())
   live.push(Set.of([main_stream.cursor]))
-  for at, instruction in reverse layout.instructions {
-    var after = Set<Register>()
-    for successor in layout.successors(at) { after.add_all(live[successor]) }
-    live[at] = live_before(instruction.operation, after)
+  var has_changed = true
+  while replace(edit has_changed, false) {
+    for at, instruction in reverse layout.instructions {
+      var after = Set<Register>()
+      for successor in layout.successors(at) { after.add_all(live[successor]) }
+      before = live_before(instruction.operation, after)
+      if before != live[at] { (live[at], has_changed) = (before, true) }
+    }
   }
 
   live.map(registers => registers.keys())
@@ -30,6 +34,8 @@ fn live_before(operation: Operation, take live: Set<Register>) -> Set<Register> 
     }
     :check(condition) | :jump_unless(condition, _) => condition.subject.add_inputs(edit live)
     :set(register, value) => if live.swap_remove(register) { value.add_inputs(edit live) }
+    :repeat(head) => if head.rounds_left is some(register) { live.add(register) }
+    :jump(_) => {}
   }
 
   live

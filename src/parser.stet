@@ -2,7 +2,7 @@
 import scan { Scanner }
 import ./expressions { Condition, Expression, Register, Values }
 import ./layouts {
-  BytesField, Instruction, Layout, NumberField, Operation, Stream, Width, main_stream,
+  BytesField, Instruction, Layout, NumberField, Operation, Repeat, Stream, Width, main_stream,
 }
 import ./runs { Alphabet }
 import ./syntax { Names }
@@ -23,8 +23,13 @@ table NumberType | width: Width | is_big_endian: Bool {
 
 // A block whose closing brace is still to come. `head` is the position of the instruction that can
 // jump past it, and `name_count` is how many names were in scope before it.
-data Block { kind: BlockKind, line: Int, head: Int, name_count: Int }
-type BlockKind = | conditional(Condition)
+data Block { kind: BlockKind, line: Int, head: Int, name_count: Int, reads_a_byte: Bool = false }
+
+type BlockKind =
+  | conditional(Condition)
+  | repeat_counted(rounds_left: Register)
+  | repeat_until(end: Register)
+  | repeat_freely
 
 type Parser {
   instructions: List<Instruction> = [],
@@ -69,6 +74,7 @@ fn Parser.statement(edit self, edit input: Scanner) {
     "let" => @declaration(edit input)
     "set" => @assignment(edit input)
     "if" => @open_block(edit input, :conditional(syntax.condition(edit input, @names)))
+    "repeat" => @open_repeat(edit input)
     else => fail input.error("a line can't begin with {keyword}")
   }
 }
@@ -151,13 +157,51 @@ fn Parser.open_block(edit self, edit input: Scanner, take kind: BlockKind) {
   @check_equal(:constant(0), :constant(0))  // This holds the head's place until the end is known.
 }
 
+fn Parser.open_repeat(edit self, edit input: Scanner) {
+  if input.skip_to_token() == '{' { return @open_block(edit input, :repeat_freely) }
+
+  is_until = syntax.eat_keyword(edit input, "until")
+  register = @new_register()
+  @emit(:set(register, @expression(edit input)))
+  if is_until { return @open_block(edit input, :repeat_until(register)) }
+
+  @emit(:check(Condition.at_least(:register(register), :constant(0))))
+  @open_block(edit input, :repeat_counted(register))
+  @emit(:set(register, :binary(:register(register), :subtract, :constant(1))))
+}
+
 fn Parser.close_block(edit self, input: Scanner) {
   block = @blocks.pop() else fail input.error("there's no block to close")
-  @instructions[block.head].operation = match block.kind {
-    :conditional(condition) => :jump_unless(condition, @instructions.size)
+  match block.kind {
+    :conditional(condition) =>
+      @instructions[block.head].operation = :jump_unless(condition, @instructions.size)
+    :repeat_counted(rounds_left) => @close_repeat(input, block, rounds_left)
+    :repeat_freely => @close_repeat(input, block, none)
+    :repeat_until(end) => {
+      @emit(:check(Condition.at_least(:register(end), here())))
+      @close_repeat(input, block, none)
+      @check_equal(:register(end), here())
+    }
   }
 
   for name in @names.keys()[block.name_count..] { @names.swap_remove(name) }
+}
+
+fn Parser.close_repeat(edit self, input: Scanner, block: Block, rounds_left: Register?) {
+  if not block.reads_a_byte {
+    fail input.error("a repeat needs a field that always takes a byte")
+  }
+
+  @emit(:jump(block.head))
+  @instructions[block.head].operation = :repeat(Repeat { exit: @instructions.size, rounds_left })
+}
+
+fn always_reads_a_byte(operation: Operation) -> Bool {
+  match operation {
+    :number(_) => true
+    :bytes(field) => field.size is :constant(size) and size > 0
+    else => false
+  }
 }
 
 fn here() -> Expression { :register(main_stream.bytes_read) }
@@ -179,7 +223,12 @@ fn Parser.new_register(edit self) -> Register {
 }
 
 fn Parser.emit(edit self, take operation: Operation, field: Str = "") {
+  if always_reads_a_byte(operation) { @note_byte_read() }
   @instructions.push(Instruction { operation, line: @line, field })
+}
+
+fn Parser.note_byte_read(edit self) {
+  if edit @blocks.last() is some(block) { block.reads_a_byte = true }
 }
 
 fn Parser.check_equal(edit self, take left: Expression, take right: Expression) {

@@ -22,6 +22,12 @@ test problem {
   "magic"                      => "1: expected a number of at most 64 bits"
 }
 
+test "a repeat that might never end is refused" {
+  body = each("", "bytes text n", "bytes text 0", "if n > 0 \{\nu8 x\n}", "repeat \{\nu8 x\n}")
+  expect problem("u8 n\nrepeat \{\n{body}\n}")
+    .ends_with("a repeat needs a field that always takes a byte")
+}
+
 test "a layout may have comments, blank lines, CR LF and a byte-order mark" {
   layout =
     parse("\u{feff}# header\r\n\r\nmagic \"A#\" 0x1a # end\r\nu16be n\r\nbytes text n\r\nat 9")

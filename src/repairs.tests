@@ -25,7 +25,7 @@ test "a repair fits, and is the true original up to its first doubt" (
   for format in Format.all {
     original = format.sample(edit rng)
     damaged = transfer.apply(original)
-    fixed = repair(parser.parse(format.layout), damaged, transfer)
+    fixed = repair(parser.parse(format.layout()), damaged, transfer)
     expect format.accepts(fixed.bytes) and transfer.apply(fixed.bytes) == damaged
     if fixed.spots.first_where(spot => spot.is_in_doubt()) is some(doubt) {
       expect original.starts_with(fixed.bytes[..doubt.repaired_offset])

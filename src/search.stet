@@ -8,7 +8,7 @@ import leb128
 import ./expressions { Overflow, Register }
 import ./findings { Findings, Footprint, Move }
 import ./lattices { Lattice, Node }
-import ./layouts { BytesField, Instruction, Layout, Stream, main_stream }
+import ./layouts { BytesField, Instruction, Layout, Repeat, Stream, main_stream }
 import ./liveness
 import ./numbers
 import ./runs { Run }
@@ -90,12 +90,15 @@ fn Search.execute(edit self, instruction: Instruction) -> Outcome? {
     }
     :jump_unless(condition, target) =>
       return @go_to(if condition.holds(@registers) { next } else { target })
+    :jump(target) => return @go_to(target)
+    :repeat(head) => @list_rounds(head)
   }
 
   if @moves.size == moves_size { return @dead_end(instruction.line) }
-  if @moves.size > moves_size + 1 and @recall_or_open_choice(moves_size) is some(outcome) {
-    return outcome
-  }
+
+  // States with one move are cheaper to repeat than to remember, as long as no loop is repeated.
+  is_remembered = @moves.size > moves_size + 1 or instruction.operation is :repeat(_)
+  if is_remembered and @recall_or_open_choice(moves_size) is some(outcome) { return outcome }
 
   @make_next_move()
   none
@@ -112,6 +115,12 @@ fn Search.list_runs(edit self, field: BytesField) {
   runs.each_end(@lattice, from, size, field.alphabet, to => {
     @moves.push(:run(Run { from, to, sizes: Span.only(size) }))
   })
+}
+
+fn Search.list_rounds(edit self, head: Repeat) {
+  rounds_left = head.rounds_left.map(register => @registers[register])
+  if rounds_left is none | some(0) { @moves.push(:jump(head.exit)) }
+  if rounds_left != 0 { @moves.push(:jump(@instruction + 1)) }
 }
 
 // Returns the outcome of the current state if it has been seen before. Otherwise it becomes a
@@ -151,6 +160,7 @@ fn Search.make_next_move(edit self) {
       @trail.push(footprint)
       @pass_field(field.stream, run.to, run.sizes.low)
     }
+    (:jump(target), _) => @instruction = target
     else => panic("a move is made at the instruction that listed it")
   }
 }

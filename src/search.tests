@@ -26,7 +26,7 @@ fn check_against_brute_force(format: Format, layout: Layout, transfer: Transfer,
 test "the readings are exactly those of the originals that fit" (seed: u64, transfer: Transfer) {
   var rng = random.new(seed)
   for format in Format.all {
-    layout = parser.parse(format.layout)
+    layout = parser.parse(format.layout())
     check_against_brute_force(format, layout, transfer, format.sample(edit rng))
     check_against_brute_force(format, layout, transfer, formats.noise(edit rng))
   }
