@@ -1,12 +1,12 @@
 // What the search has learned about each spot, from the originals that fit the layout.
 import ./endings { Ending, Endings }
-import ./lattices { Lattice }
+import ./lattices { Lattice, Node }
 import ./layouts { Layout }
 import ./numbers { Number }
 import ./runs { Run }
 
 // One way to get past an instruction.
-pub type Move = number(Number) | run(Run) | jump(target: Int)
+pub type Move = number(Number) | run(Run) | jump(target: Int) | guess(Node)
 
 // A move that was made, and the instruction that it got past.
 pub data Footprint { instruction: Int, move: Move }

@@ -14,6 +14,8 @@ pub table Format | source: Str {
   until_offset   | `u8 end; repeat until end - 6 {; u8 n; bytes x n % 4; }; u8 z`
   nested         | `u8 a; repeat a % 4 {; u8 b; repeat b % 4 {; u8 n; bytes x n % 2; }; }`
   rising         | `let last = 0; repeat {; u16be time; check time >= last; set last = time; }`
+  table_first    | `u8 c; table t c % 4; repeat {; from t {; u8 n; }; bytes x n % 4; }`
+  table_last     | `repeat {; from t {; u8 o; at o % 5; }; u8 n; bytes x n % 4; }; u8 c; table t c % 4`
 }
 
 pub fn Format.layout(self) -> Text { @source.replace(";", "\n") }
@@ -67,7 +69,26 @@ fn size_read(format: Format, file: [Int]) -> Int? {
       times = List.filled_by(file.size / 2, i => file[2 * i] * 256 + file[2 * i + 1])
       if times.is_sorted() { 2 * times.size } else { none }
     }
+    :table_first => {
+      sizes = try file.slice(1, 1 + (try file.get(0)) % 4)
+      1 + sizes.size + sizes.sum(n => n % 4)
+    }
+    :table_last => if [0, 1, 2, 3].any(count => ends_with_table(file, count)) {
+      file.size
+    } else {
+      none
+    }
   }
+}
+
+fn ends_with_table(file: [Int], count: Int) -> Bool {
+  end = end_of_records(file, 0, count, modulus: 4) else return false
+  if end + 1 + count != file.size or file[end] % 4 != count { return false }
+  for i, offset in file[end + 1..] {
+    if end_of_records(file, 0, i, modulus: 4) != offset % 5 { return false }
+  }
+
+  true
 }
 
 fn end_of_records(file: [Int], start: Int, count: Int, modulus: Int) -> Int? {

@@ -90,6 +90,13 @@ fn Lattice.is_copied(self, cell: Int, byte: u8) -> Bool {
 pub fn Lattice.is_spot(self, cell: Int) -> Bool { not @readings[cell].is_empty() }
 pub fn Lattice.end(self) -> Node { Node { cell: @cells.size } }
 
+// Goes through the nodes in order, including any that no path reaches.
+pub fn Lattice.next_node(self, node: Node) -> Node? {
+  if node.cell == @cells.size { return none }
+  if node.phase is :halfway or not @is_spot(node.cell) { return Node { cell: node.cell + 1 } }
+  Node.from_number(node.number() + 1)
+}
+
 // Returns the position in `spots` of the spot at this cell.
 pub fn Lattice.spot_at(self, cell: Int) -> Int { @spots.partition_point(spot => spot < cell) }
 

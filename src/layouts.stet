@@ -13,6 +13,8 @@ pub data Instruction { operation: Operation, line: Int, field: Text }
 pub type Operation =
   | number(NumberField)
   | bytes(BytesField)
+  | skip(BytesField)         // This leaves the readings of its spots to another stream.
+  | guess(cursor: Register)  // This tries every node from the main stream's onward.
   | check(Condition)
   | set(Register, Expression)
   | jump_unless(Condition, target: Int)
@@ -22,7 +24,7 @@ pub type Operation =
 // Returns the instructions that can come straight after the one at this position.
 pub fn Layout.successors(self, at: Int) -> List<Int> {
   match @instructions[at].operation {
-    :number(_) | :bytes(_) | :check(_) | :set(_, _) => [at + 1]
+    :number(_) | :bytes(_) | :skip(_) | :guess(_) | :check(_) | :set(_, _) => [at + 1]
     :jump_unless(_, target) => [at + 1, target]
     :jump(target) => [target]
     :repeat(head) => [at + 1, head.exit]

@@ -28,9 +28,13 @@ fn live_before(operation: Operation, take live: Set<Register>) -> Set<Register> 
       if field.into is some(register) { _ = live.swap_remove(register) }
       live.add(field.stream.cursor)
     }
-    :bytes(field) => {
+    :bytes(field) | :skip(field) => {
       field.size.add_inputs(edit live)
       live.add(field.stream.cursor)
+    }
+    :guess(cursor) => {
+      _ = live.swap_remove(cursor)
+      live.add(main_stream.cursor)
     }
     :check(condition) | :jump_unless(condition, _) => condition.subject.add_inputs(edit live)
     :set(register, value) => if live.swap_remove(register) { value.add_inputs(edit live) }

@@ -1,4 +1,6 @@
 // Turns a layout's text into its program, a line at a time. README.md describes the language.
+part parser_tables
+
 import scan { Scanner }
 import ./expressions { Condition, Expression, Register, Values }
 import ./layouts {
@@ -30,6 +32,7 @@ type BlockKind =
   | repeat_counted(rounds_left: Register)
   | repeat_until(end: Register)
   | repeat_freely
+  | from_table(outer: Stream)
 
 type Parser {
   instructions: List<Instruction> = [],
@@ -37,6 +40,7 @@ type Parser {
   names: Names,
   stream: Stream = main_stream,
   blocks: List<Block> = [],
+  tables: Map<Text, Table> = Map(),
   line: Int = 0,
 }
 
@@ -50,6 +54,7 @@ pub fn parse(text: Str) -> Layout fails BadLayout {
     fail BadLayout { line: block.line, message: "this block is never closed" }
   }
 
+  parser.finish_tables()
   Layout { instructions: parser.instructions, register_count: parser.register_count }
 }
 
@@ -75,6 +80,8 @@ fn Parser.statement(edit self, edit input: Scanner) {
     "set" => @assignment(edit input)
     "if" => @open_block(edit input, :conditional(syntax.condition(edit input, @names)))
     "repeat" => @open_repeat(edit input)
+    "table" => @place_table(edit input)
+    "from" => @open_table(edit input)
     else => fail input.error("a line can't begin with {keyword}")
   }
 }
@@ -154,7 +161,7 @@ fn Parser.assignment(edit self, edit input: Scanner) {
 fn Parser.open_block(edit self, edit input: Scanner, take kind: BlockKind) {
   input.expect_token("\{")
   @blocks.push(Block { kind, line: @line, head: @instructions.size, name_count: @names.size })
-  @check_equal(:constant(0), :constant(0))  // This holds the head's place until the end is known.
+  @emit(:jump(@instructions.size + 1))  // This holds the head's place until the end is known.
 }
 
 fn Parser.open_repeat(edit self, edit input: Scanner) {
@@ -181,6 +188,11 @@ fn Parser.close_block(edit self, input: Scanner) {
       @emit(:check(Condition.at_least(:register(end), here())))
       @close_repeat(input, block, none)
       @check_equal(:register(end), here())
+    }
+    :from_table(outer) => {
+      @stream = outer
+      if block.reads_a_byte { @note_byte_read() }
+      return  // The block always runs once, so its names can stay in scope.
     }
   }
 

@@ -22,6 +22,15 @@ test problem {
   "magic"                      => "1: expected a number of at most 64 bits"
 }
 
+test "a table has one place, and is read on one side of it" {
+  expect problem("table t 1") == "1: nothing is read from t"
+  expect problem("from t \{\n}") == "1: there's no table named t"
+  expect problem("table t 1\ntable t 1") == "2: there's already a table named t"
+  expect problem("repeat \{\ntable t 1") == "2: a table can't be inside a block"
+  expect problem("from t \{\n}\ntable t 1\nfrom t \{")
+    == "4: a table can't be read both before and after its place"
+}
+
 test "a repeat that might never end is refused" {
   body = each("", "bytes text n", "bytes text 0", "if n > 0 \{\nu8 x\n}", "repeat \{\nu8 x\n}")
   expect problem("u8 n\nrepeat \{\n{body}\n}")

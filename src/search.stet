@@ -82,7 +82,8 @@ fn Search.execute(edit self, instruction: Instruction) -> Outcome? {
     :number(field) => numbers.each_value(@lattice, @node(field.stream), field, number => {
       @moves.push(:number(number))
     })
-    :bytes(field) => @list_runs(field)
+    :bytes(field) | :skip(field) => @list_runs(field)
+    :guess(_) => @moves.push(:guess(@node(main_stream)))
     :check(condition) => if condition.holds(@registers) { return @go_to(next) }
     :set(register, value) => {
       @registers[register] = value.value(@registers)
@@ -97,7 +98,7 @@ fn Search.execute(edit self, instruction: Instruction) -> Outcome? {
   if @moves.size == moves_size { return @dead_end(instruction.line) }
 
   // States with one move are cheaper to repeat than to remember, as long as no loop is repeated.
-  is_remembered = @moves.size > moves_size + 1 or instruction.operation is :repeat(_)
+  is_remembered = @moves.size > moves_size + 1 or instruction.operation is :repeat(_) | :guess(_)
   if is_remembered and @recall_or_open_choice(moves_size) is some(outcome) { return outcome }
 
   @make_next_move()
@@ -159,6 +160,13 @@ fn Search.make_next_move(edit self) {
     (:run(run), :bytes(field)) => {
       @trail.push(footprint)
       @pass_field(field.stream, run.to, run.sizes.low)
+    }
+    (:run(run), :skip(field)) => @pass_field(field.stream, run.to, run.sizes.low)
+    (:guess(node), :guess(cursor)) => {
+      // There are too many guesses to list at once, so each one lists the next.
+      if @lattice.next_node(node) is some(next) { @moves.push(:guess(next)) }
+      @registers[cursor] = node.number()
+      @instruction += 1
     }
     (:jump(target), _) => @instruction = target
     else => panic("a move is made at the instruction that listed it")
