@@ -50,5 +50,5 @@ pub data NumberField {
 pub data BytesField { stream: Stream, size: Expression, alphabet: Alphabet }
 
 // The head of a loop, whose body comes next and reads at least one byte. With no count, the loop
-// may end after any round.
-pub data Repeat { exit: Int, rounds_left: Register? }
+// may end after any round. `depth` counts the blocks around it.
+pub data Repeat { exit: Int, rounds_left: Register?, depth: Int }

@@ -2,23 +2,33 @@
 // when it compares two states, and that's what lets different readings of the past share one
 // future.
 import ./expressions { Register }
-import ./layouts { Layout, Operation, main_stream }
+import ./layouts { Layout, Operation, Repeat, main_stream }
 
 // Returns the live registers at the start of each instruction, and then at the program's end.
 pub fn live_registers(layout: Layout) -> List<List<Register>> {
-  var live = List.filled(layout.instructions.size, Set<Register>())
+  live_between(layout, 0, layout.instructions.size).map(registers => registers.keys())
+}
+
+// Returns the registers that decide how many rounds a loop could go on for, if it had no count.
+pub fn loop_inputs(layout: Layout, at: Int, head: Repeat) -> List<Register> {
+  live_between(layout, at, head.exit)[at].keys().filter(register => head.rounds_left != register)
+}
+
+// Treats the instructions from `start` to `end` as if they were the whole program.
+fn live_between(layout: Layout, start: Int, end: Int) -> List<Set<Register>> {
+  var live = List.filled(end, Set<Register>())
   live.push(Set.of([main_stream.cursor]))
   var has_changed = true
   while replace(edit has_changed, false) {
-    for at, instruction in reverse layout.instructions {
+    for at in reverse start..end {
       var after = Set<Register>()
       for successor in layout.successors(at) { after.add_all(live[successor]) }
-      before = live_before(instruction.operation, after)
+      before = live_before(layout.instructions[at].operation, after)
       if before != live[at] { (live[at], has_changed) = (before, true) }
     }
   }
 
-  live.map(registers => registers.keys())
+  live
 }
 
 // A field adds to `bytes_read`, but that only matters if a later instruction looks at the sum.

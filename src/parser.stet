@@ -205,7 +205,8 @@ fn Parser.close_repeat(edit self, input: Scanner, block: Block, rounds_left: Reg
   }
 
   @emit(:jump(block.head))
-  @instructions[block.head].operation = :repeat(Repeat { exit: @instructions.size, rounds_left })
+  head = Repeat { exit: @instructions.size, rounds_left, depth: @blocks.size }
+  @instructions[block.head].operation = :repeat(head)
 }
 
 fn always_reads_a_byte(operation: Operation) -> Bool {

@@ -4,12 +4,11 @@
 // A state is an instruction and its live registers. Whether the rest of the file can fit depends
 // on nothing else, so each state's outcome is worked out once, and remembered. A move is possible
 // just when the search reaches it and the state after it fits.
-import leb128
-import ./expressions { Overflow, Register }
+import ./expressions { Overflow }
 import ./findings { Findings, Footprint, Move }
 import ./lattices { Lattice, Node }
 import ./layouts { BytesField, Instruction, Layout, Repeat, Stream, main_stream }
-import ./liveness
+import ./memos { Memo, Outcome }
 import ./numbers
 import ./runs { Run }
 import ./spans { Span }
@@ -21,26 +20,19 @@ pub data DeadEnd { cell: Int, line: Int? }
 // The arithmetic on this line of the layout doesn't fit in a register.
 pub data OverflowAt { line: Int }
 
-// What the search found after some state.
-data Outcome { fits: Bool = false }
-
-fn Outcome.merged(self, other: Outcome) -> Outcome { Outcome { fits: @fits or other.fits } }
-
 // A state whose moves are being tried. The sizes are those of `moves` and `trail` before it.
-data Choice { instruction: Int, moves_size: Int, trail_size: Int, memo_position: Int }
+data Choice { instruction: Int, moves_size: Int, trail_size: Int, entry: Int }
 
 type Search {
   layout: read Layout,
   lattice: read Lattice,
-  live: List<List<Register>>,
+  memo: Memo,
   instruction: Int = 0,
   registers: List<i128>,
   trail: List<Footprint> = [],  // The moves that led here, apart from some that enter no spot.
   choices: List<Choice> = [],
   saved_registers: List<i128> = [],  // The registers of each choice, one after another.
   moves: List<Move> = [],            // The untried moves of each choice, one after another.
-  memo: Map<List<u8>, Outcome> = Map(),
-  key: List<u8> = [],  // This is only kept to save allocations.
   findings: Findings? = none,
   furthest: DeadEnd = DeadEnd { cell: -1, line: none },
 }
@@ -49,7 +41,7 @@ pub fn search(layout: Layout, lattice: Lattice) -> Findings {
   var state = Search {
     layout,
     lattice,
-    live: liveness.live_registers(layout),
+    memo: Memo(layout),
     registers: List.filled(layout.register_count, i128(0)),
   }
 
@@ -124,27 +116,25 @@ fn Search.list_rounds(edit self, head: Repeat) {
   if rounds_left != 0 { @moves.push(:jump(@instruction + 1)) }
 }
 
-// Returns the outcome of the current state if it has been seen before. Otherwise it becomes a
-// choice. The program can't return to a state that's still a choice, so a remembered outcome is
-// complete.
+// Returns the outcome of the current state if that's known. Otherwise the state becomes a choice.
 fn Search.recall_or_open_choice(edit self, moves_size: Int) -> Outcome? {
-  write_key(edit @key, @instruction, @live[@instruction], @registers)
-  known = @memo.size
-  memo_position = @memo.position_or_insert(@key, Outcome {})
-  if memo_position < known {
-    @moves.truncate(moves_size)
-    return @memo.value_at(memo_position)
+  match @memo.look_up(@instruction, @registers) {
+    :known(outcome) => {
+      @moves.truncate(moves_size)
+      outcome
+    }
+    :opened(entry) => {
+      @choices.push(Choice {
+        instruction: @instruction,
+        moves_size,
+        trail_size: @trail.size,
+        entry,
+      })
+
+      @saved_registers.extend(@registers)
+      none
+    }
   }
-
-  @choices.push(Choice {
-    instruction: @instruction,
-    moves_size,
-    trail_size: @trail.size,
-    memo_position,
-  })
-
-  @saved_registers.extend(@registers)
-  none
 }
 
 fn Search.make_next_move(edit self) {
@@ -181,19 +171,20 @@ fn Search.pass_field(edit self, stream: Stream, to: Node, size: Int) {
 
 // Gives an outcome to the choices that led to it, closes those that have no moves left, and makes
 // the next untried move. Returns false if there's none.
-fn Search.backtrack(edit self, take outcome: Outcome) -> Bool {
+fn Search.backtrack(edit self, latest: Outcome) -> Bool {
+  var outcome = latest
   while @choices.last() is some(choice) {
     @retreat(choice.trail_size, outcome)
     saved_at = @saved_registers.size - @registers.size
     @registers.copy_from(@saved_registers[saved_at..])
     @instruction = choice.instruction
-    outcome = outcome.merged(@memo.value_at(choice.memo_position))
-    @memo.value_at(choice.memo_position) = outcome
+    @memo.add(choice.entry, outcome)
     if @moves.size > choice.moves_size {
       @make_next_move()
       return true
     }
 
+    outcome = @memo.close(choice.entry, @instruction, @registers)
     @saved_registers.truncate(saved_at)
     _ = @choices.pop()
   }
@@ -219,13 +210,3 @@ fn Search.dead_end(edit self, line: Int?) -> Outcome {
 }
 
 fn Search.node(self, stream: Stream) -> Node { Node.from_number(Size(@registers[stream.cursor])) }
-
-// Packs a state into a few bytes. Different states get different keys.
-fn write_key(edit key: List<u8>, instruction: Int, live: [Register], registers: [i128]) {
-  key.clear()
-  leb128.put(edit key, u64(instruction))
-  for register in live {
-    leb128.put(edit key, u64.wrap(registers[register]))
-    leb128.put(edit key, u64.wrap(registers[register] >> 64))
-  }
-}

@@ -91,6 +91,7 @@ def check(name, layout, original, transfers=TRANSFERS):
 def main():
     records = turns(100_000)
     check("counted", *counted(records))
+    check("any text", *counted(turns(10_000), text=""), ["lf-to-crlf", "crlf-to-lf"])
     check("index first", *indexed(records, index_first=True), ["lf-to-crlf", "crlf-to-lf"])
     check("index last", *indexed(records, index_first=False), ["lf-to-crlf", "crlf-to-lf"])
 

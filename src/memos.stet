@@ -1,0 +1,88 @@
+// The table of the dynamic program: what's known about the states that the search has been in.
+//
+// It has each state's outcome. It also has ceilings, which each rule out many states. A misread
+// length can jump over some records and land on a real one, and without them the search would read
+// the rest of the file again for each wrong count of the records that are left.
+import leb128
+import ./expressions { Register }
+import ./layouts { Layout }
+import ./liveness
+
+// A loop's depth, and the rounds that it has left.
+type Countdown = (Int, i128)
+
+// What the search found after some state. `lowest` is the least Countdown of any counted loop that
+// it reached. To get out of a loop it has to count that loop down to 0.
+pub data Outcome { fits: Bool = false, lowest: Countdown = (Int.max_value(), 0) }
+
+// A state that's opened has an entry, to which the outcomes of its moves are to be added.
+pub type Lookup = known(Outcome) | opened(entry: Int)
+
+data CountedLoop { depth: Int, rounds_left: Register, inputs: List<Register> }
+
+pub type Memo {
+  live: List<List<Register>>,  // For each instruction.
+  loops: List<CountedLoop?>,   // For each instruction.
+  outcomes: Map<List<u8>, Outcome> = Map(),
+  ceilings: Map<List<u8>, i128> = Map(),  // The most rounds that a loop can finish, by its inputs.
+  key: List<u8> = [],                     // This is only kept to save allocations.
+}
+
+pub fn Memo.new(layout: Layout) -> Memo {
+  loops = List.filled_by(layout.instructions.size, at => counted_loop(layout, at))
+  Memo { live: liveness.live_registers(layout), loops }
+}
+
+fn counted_loop(layout: Layout, at: Int) -> CountedLoop? {
+  :repeat(head) = layout.instructions[at].operation else return none
+  rounds_left = try head.rounds_left
+  CountedLoop { depth: head.depth, rounds_left, inputs: liveness.loop_inputs(layout, at, head) }
+}
+
+// Every round of a loop reads a byte, so the search can't come back to a state that's still open.
+pub fn Memo.look_up(edit self, instruction: Int, registers: [i128]) -> Lookup {
+  var outcome = Outcome {}
+  if @loops[instruction] is some(counted) {
+    rounds_left = registers[counted.rounds_left]
+    write_key(edit @key, instruction, counted.inputs, registers)
+    if @ceilings.get(@key) is some(ceiling) and rounds_left > ceiling {
+      return :known(Outcome { lowest: (counted.depth, rounds_left - ceiling) })
+    }
+
+    outcome.lowest = (counted.depth, rounds_left)
+  }
+
+  write_key(edit @key, instruction, @live[instruction], registers)
+  entry_count = @outcomes.size
+  entry = @outcomes.position_or_insert(@key, outcome)
+  if entry < entry_count { :known(@outcomes.value_at(entry)) } else { :opened(entry) }
+}
+
+pub fn Memo.add(edit self, entry: Int, outcome: Outcome) {
+  edit total = @outcomes.value_at(entry)
+  if outcome.fits { total.fits = true }
+  if outcome.lowest < total.lowest { total.lowest = outcome.lowest }
+}
+
+// Returns the outcome of a state whose moves have all been added.
+pub fn Memo.close(edit self, entry: Int, instruction: Int, registers: [i128]) -> Outcome {
+  outcome = @outcomes.value_at(entry)
+  (depth, fewest_left) = outcome.lowest
+  if @loops[instruction] is some(counted) and depth == counted.depth and fewest_left > 0 {
+    // No path used up the count, so a higher count would stop each one at the same place.
+    write_key(edit @key, instruction, counted.inputs, registers)
+    @ceilings[@key] = registers[counted.rounds_left] - fewest_left
+  }
+
+  outcome
+}
+
+// Packs an instruction and some registers into a few bytes. Different values give different keys.
+fn write_key(edit key: List<u8>, instruction: Int, chosen: [Register], registers: [i128]) {
+  key.clear()
+  leb128.put(edit key, u64(instruction))
+  for register in chosen {
+    leb128.put(edit key, u64.wrap(registers[register]))
+    leb128.put(edit key, u64.wrap(registers[register] >> 64))
+  }
+}
