@@ -25,7 +25,8 @@ pub type Memo {
   loops: List<CountedLoop?>,   // For each instruction.
   outcomes: Map<List<u8>, Outcome> = Map(),
   ceilings: Map<List<u8>, i128> = Map(),  // The most rounds that a loop can finish, by its inputs.
-  key: List<u8> = [],                     // This is only kept to save allocations.
+  leaf: Int? = none,  // The entry that the latest lookup opened, if it opened one.
+  key: List<u8> = [],  // This is only kept to save allocations.
 }
 
 pub fn Memo.new(layout: Layout) -> Memo {
@@ -41,6 +42,7 @@ fn counted_loop(layout: Layout, at: Int) -> CountedLoop? {
 
 // Every round of a loop reads a byte, so the search can't come back to a state that's still open.
 pub fn Memo.look_up(edit self, instruction: Int, registers: [i128]) -> Lookup {
+  @leaf = none
   var outcome = Outcome {}
   if @loops[instruction] is some(counted) {
     rounds_left = registers[counted.rounds_left]
@@ -55,7 +57,10 @@ pub fn Memo.look_up(edit self, instruction: Int, registers: [i128]) -> Lookup {
   write_key(edit @key, instruction, @live[instruction], registers)
   entry_count = @outcomes.size
   entry = @outcomes.position_or_insert(@key, outcome)
-  if entry < entry_count { :known(@outcomes.value_at(entry)) } else { :opened(entry) }
+  if entry < entry_count { return :known(@outcomes.value_at(entry)) }
+
+  @leaf = entry
+  :opened(entry)
 }
 
 pub fn Memo.add(edit self, entry: Int, outcome: Outcome) {
@@ -67,6 +72,15 @@ pub fn Memo.add(edit self, entry: Int, outcome: Outcome) {
 // Returns the outcome of a state whose moves have all been added.
 pub fn Memo.close(edit self, entry: Int, instruction: Int, registers: [i128]) -> Outcome {
   outcome = @outcomes.value_at(entry)
+  if @leaf == entry and not outcome.fits {
+    // Most wrong guesses end before they reach another state. Those are quick to try again, and
+    // would fill the memory. This is the last entry, so no other one moves.
+    write_key(edit @key, instruction, @live[instruction], registers)
+    @outcomes.swap_remove(@key)
+    @leaf = none
+    return outcome
+  }
+
   (depth, fewest_left) = outcome.lowest
   if @loops[instruction] is some(counted) and depth == counted.depth and fewest_left > 0 {
     // No path used up the count, so a higher count would stop each one at the same place.

@@ -32,6 +32,40 @@ test "the readings are exactly those of the originals that fit" (seed: u64, tran
   }
 }
 
+// Pairs of layouts that mean the same. The first lets the search take a shortcut, and the second
+// doesn't. A semicolon stands for a line break.
+const shortcuts: List<(Text, Text)> = [
+  (
+    `u8 c; repeat c {; u8 n; bytes x n % 9; }; repeat {; u8 z in 1..13; }`,
+    `u8 c; repeat {; set c = c - 1; u8 n; bytes x n % 9; }; check c == 0; repeat {; u8 z in 1..13; }`,
+  ),
+  (
+    `repeat 5 {; u8 c; repeat c % 4 {; u8 n; bytes x n % 9; }; }; check here % 3 == 0`,
+    `let r = 5; repeat {; set r = r - 1; u8 c; set c = c % 4;`
+      + `repeat {; set c = c - 1; u8 n; bytes x n % 9; check c >= 0; }; check c == 0; };`
+      + `check r == 0; check here % 3 == 0`,
+  ),
+]
+
+fn possible_readings(layout: Str, lattice: Lattice) -> List<Endings>? {
+  found = search(parser.parse(layout.replace(";", "\n")), lattice) catch DeadEnd { .. } {
+    return none
+  }
+
+  found.possible
+}
+
+// The shortcuts seldom come into play in files that are short enough for brute force.
+test "shortcuts change no answer in longer files" (seed: u64, transfer: Transfer) {
+  var rng = random.new(seed)
+  for (quick, plain) in shortcuts {
+    var file = List<u8>()
+    for _ in 0..7 { file.extend(formats.noise(edit rng)) }
+    lattice = Lattice(transfer.apply(file), transfer)
+    expect possible_readings(quick, lattice) == possible_readings(plain, lattice)
+  }
+}
+
 // Searches a file that has had each CR LF turned into LF.
 fn search_text(layout: Str, damaged: [u8]) -> Findings {
   search(parser.parse(layout), Lattice(damaged, :crlf_to_lf))
