@@ -4,7 +4,10 @@ import ./expressions { Condition, Expression, Register, Values }
 import ./runs { Alphabet }
 
 // Every register starts as 0.
-pub data Layout { instructions: List<Instruction>, register_count: Size }
+pub data Layout { instructions: List<Instruction>, register_count: Size, stated_size: StatedSize? }
+
+// The size of the whole original is in this register, once this instruction has run.
+pub data StatedSize { register: Register, instruction: Int }
 
 // `line` is the line of the layout's text that an instruction came from, and `field` is the name of
 // the field there, if any.

@@ -2,7 +2,7 @@
 // when it compares two states, and that's what lets different readings of the past share one
 // future.
 import ./expressions { Register }
-import ./layouts { Layout, Operation, Repeat, main_stream }
+import ./layouts { Layout, Operation, main_stream }
 
 // Returns the live registers at the start of each instruction, and then at the program's end.
 pub fn live_registers(layout: Layout) -> List<List<Register>> {
@@ -10,7 +10,8 @@ pub fn live_registers(layout: Layout) -> List<List<Register>> {
 }
 
 // Returns the registers that decide how many rounds a loop could go on for, if it had no count.
-pub fn loop_inputs(layout: Layout, at: Int, head: Repeat) -> List<Register> {
+pub fn loop_inputs(layout: Layout, at: Int) -> List<Register> {
+  :repeat(head) = layout.instructions[at].operation else return []
   live_between(layout, at, head.exit)[at].keys().filter(register => head.rounds_left != register)
 }
 

@@ -5,8 +5,9 @@
 // the rest of the file again for each wrong count of the records that are left.
 import leb128
 import ./expressions { Register }
-import ./layouts { Layout }
+import ./layouts { Layout, StatedSize, main_stream }
 import ./liveness
+import ./spans { Span }
 
 // A loop's depth, and the rounds that it has left.
 type Countdown = (Int, i128)
@@ -18,26 +19,35 @@ pub data Outcome { fits: Bool = false, lowest: Countdown = (Int.max_value(), 0) 
 // A state that's opened has an entry, to which the outcomes of its moves are to be added.
 pub type Lookup = known(Outcome) | opened(entry: Int)
 
-data CountedLoop { depth: Int, rounds_left: Register, inputs: List<Register> }
+data CountedLoop { depth: Int, rounds_left: Register }
 
 pub type Memo {
-  live: List<List<Register>>,  // For each instruction.
-  loops: List<CountedLoop?>,   // For each instruction.
+  live: List<List<Register>>,         // For each instruction.
+  loops: List<CountedLoop?>,          // For each instruction.
+  loop_inputs: List<List<Register>>,  // For each instruction.
+  stated_size: StatedSize?,
+  possible_sizes: Span,  // Those of all the originals in the lattice.
   outcomes: Map<List<u8>, Outcome> = Map(),
   ceilings: Map<List<u8>, i128> = Map(),  // The most rounds that a loop can finish, by its inputs.
   leaf: Int? = none,  // The entry that the latest lookup opened, if it opened one.
   key: List<u8> = [],  // This is only kept to save allocations.
 }
 
-pub fn Memo.new(layout: Layout) -> Memo {
+pub fn Memo.new(layout: Layout, possible_sizes: Span) -> Memo {
   loops = List.filled_by(layout.instructions.size, at => counted_loop(layout, at))
-  Memo { live: liveness.live_registers(layout), loops }
+  Memo {
+    live: liveness.live_registers(layout),
+    loops,
+    loop_inputs: List.filled_by(layout.instructions.size, at => liveness.loop_inputs(layout, at)),
+    stated_size: layout.stated_size,
+    possible_sizes,
+  }
 }
 
 fn counted_loop(layout: Layout, at: Int) -> CountedLoop? {
   :repeat(head) = layout.instructions[at].operation else return none
   rounds_left = try head.rounds_left
-  CountedLoop { depth: head.depth, rounds_left, inputs: liveness.loop_inputs(layout, at, head) }
+  CountedLoop { depth: head.depth, rounds_left }
 }
 
 // Every round of a loop reads a byte, so the search can't come back to a state that's still open.
@@ -46,7 +56,7 @@ pub fn Memo.look_up(edit self, instruction: Int, registers: [i128]) -> Lookup {
   var outcome = Outcome {}
   if @loops[instruction] is some(counted) {
     rounds_left = registers[counted.rounds_left]
-    write_key(edit @key, instruction, counted.inputs, registers)
+    @write_ceiling_key(instruction, registers)
     if @ceilings.get(@key) is some(ceiling) and rounds_left > ceiling {
       return :known(Outcome { lowest: (counted.depth, rounds_left - ceiling) })
     }
@@ -84,17 +94,40 @@ pub fn Memo.close(edit self, entry: Int, instruction: Int, registers: [i128]) ->
   (depth, fewest_left) = outcome.lowest
   if @loops[instruction] is some(counted) and depth == counted.depth and fewest_left > 0 {
     // No path used up the count, so a higher count would stop each one at the same place.
-    write_key(edit @key, instruction, counted.inputs, registers)
+    @write_ceiling_key(instruction, registers)
     @ceilings[@key] = registers[counted.rounds_left] - fewest_left
   }
 
   outcome
 }
 
+// Returns the stated size if the search may drop the paths that will miss it. Doing that ties each
+// ceiling to one offset, so it only pays if the size is near the least or the most that's possible.
+// The square root is where choosing wrongly would cost the same either way.
+pub fn Memo.tight_size(self, instruction: Int, registers: [i128]) -> StatedSize? {
+  stated = try @stated_size
+  if instruction <= stated.instruction { return none }
+
+  Span { low, high } = @possible_sizes
+  margin = (high - low).isqrt()
+  if low + margin < registers[stated.register] < high - margin { none } else { stated }
+}
+
+fn Memo.write_ceiling_key(edit self, instruction: Int, registers: [i128]) {
+  write_key(edit @key, instruction, @loop_inputs[instruction], registers)
+  if @tight_size(instruction, registers) is some(stated) {
+    extend_key(edit @key, [stated.register, main_stream.bytes_read], registers)
+  }
+}
+
 // Packs an instruction and some registers into a few bytes. Different values give different keys.
 fn write_key(edit key: List<u8>, instruction: Int, chosen: [Register], registers: [i128]) {
   key.clear()
   leb128.put(edit key, u64(instruction))
+  extend_key(edit key, chosen, registers)
+}
+
+fn extend_key(edit key: List<u8>, chosen: [Register], registers: [i128]) {
   for register in chosen {
     leb128.put(edit key, u64.wrap(registers[register]))
     leb128.put(edit key, u64.wrap(registers[register] >> 64))

@@ -4,7 +4,8 @@ part parser_tables
 import scan { Scanner }
 import ./expressions { Condition, Expression, Register, Values }
 import ./layouts {
-  BytesField, Instruction, Layout, NumberField, Operation, Repeat, Stream, Width, main_stream,
+  BytesField, Instruction, Layout, NumberField, Operation, Repeat, StatedSize, Stream, Width,
+  main_stream,
 }
 import ./runs { Alphabet }
 import ./syntax { Names }
@@ -41,6 +42,7 @@ type Parser {
   stream: Stream = main_stream,
   blocks: List<Block> = [],
   tables: Map<Text, Table> = Map(),
+  stated_size: StatedSize? = none,
   line: Int = 0,
 }
 
@@ -55,7 +57,12 @@ pub fn parse(text: Str) -> Layout fails BadLayout {
   }
 
   parser.finish_tables()
-  Layout { instructions: parser.instructions, register_count: parser.register_count }
+  parser.finish_size()
+  Layout {
+    instructions: parser.instructions,
+    register_count: parser.register_count,
+    stated_size: parser.stated_size,
+  }
 }
 
 fn Parser.read_line(edit self, line: Str) {
@@ -75,6 +82,7 @@ fn Parser.statement(edit self, edit input: Scanner) {
     "magic" => @magic(edit input)
     "bytes" => @bytes_field(edit input)
     "at" => @check_equal(here(), @expression(edit input))
+    "size" => @state_size(edit input)
     "check" => @emit(:check(syntax.condition(edit input, @names)))
     "let" => @declaration(edit input)
     "set" => @assignment(edit input)
@@ -142,6 +150,22 @@ fn allowed_values(edit input: Scanner, width: Width) -> Values {
   largest = (i128(1) << (8 * width)) - 1
   if syntax.eat_keyword(edit input, "in") { return syntax.values(edit input, largest) }
   Values.between(0, largest)
+}
+
+fn Parser.state_size(edit self, edit input: Scanner) {
+  if not @blocks.is_empty() or @stated_size is not none {
+    fail input.error("the size can only be stated once, and outside any block")
+  }
+
+  register = @new_register()
+  @stated_size = StatedSize { register, instruction: @instructions.size }
+  @emit(:set(register, @expression(edit input)))
+}
+
+fn Parser.finish_size(edit self) {
+  stated = @stated_size else return
+  @line = @instructions[stated.instruction].line
+  @check_equal(here(), :register(stated.register))
 }
 
 fn Parser.declaration(edit self, edit input: Scanner) {

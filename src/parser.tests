@@ -6,6 +6,7 @@ fn problem(text: Str) -> Text {
 }
 
 test problem {
+  "size 1\nsize 1"             => "2: the size can only be stated once, and outside any block"
   "if 1 \{"                    => "1: expected a comparison or `in`"
   "if 1 < 2 \{\nu8 n"          => "1: this block is never closed"
   "}"                          => "1: there's no block to close"

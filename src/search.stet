@@ -7,7 +7,7 @@
 import ./expressions { Overflow }
 import ./findings { Findings, Footprint, Move }
 import ./lattices { Lattice, Node }
-import ./layouts { BytesField, Instruction, Layout, Repeat, Stream, main_stream }
+import ./layouts { BytesField, Instruction, Layout, Repeat, StatedSize, Stream, main_stream }
 import ./memos { Memo, Outcome }
 import ./numbers
 import ./runs { Run }
@@ -41,7 +41,7 @@ pub fn search(layout: Layout, lattice: Lattice) -> Findings {
   var state = Search {
     layout,
     lattice,
-    memo: Memo(layout),
+    memo: Memo(layout, lattice.bytes_after(Node { cell: 0 })),
     registers: List.filled(layout.register_count, i128(0)),
   }
 
@@ -64,6 +64,13 @@ fn Search.advance(edit self) -> Outcome {
   if @node(main_stream) != @lattice.end() { return @dead_end(none) }
   if @findings is none { @findings = Findings(@layout, @lattice, @trail) }
   Outcome { fits: true }
+}
+
+// Whether the rest of the file is too short or too long to come to the stated size.
+fn Search.will_miss(self, stated: StatedSize) -> Bool {
+  bytes_read = @registers[main_stream.bytes_read]
+  rest = @lattice.bytes_after(@node(main_stream))
+  not bytes_read + rest.low <= @registers[stated.register] <= bytes_read + rest.high
 }
 
 // Returns none if the program has moved on to another instruction.
@@ -118,6 +125,11 @@ fn Search.list_rounds(edit self, head: Repeat) {
 
 // Returns the outcome of the current state if that's known. Otherwise the state becomes a choice.
 fn Search.recall_or_open_choice(edit self, moves_size: Int) -> Outcome? {
+  if @memo.tight_size(@instruction, @registers) is some(stated) and @will_miss(stated) {
+    @moves.truncate(moves_size)
+    return @dead_end(@layout.instructions[stated.instruction].line)
+  }
+
   match @memo.look_up(@instruction, @registers) {
     :known(outcome) => {
       @moves.truncate(moves_size)

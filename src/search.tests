@@ -45,6 +45,14 @@ const shortcuts: List<(Text, Text)> = [
       + `repeat {; set c = c - 1; u8 n; bytes x n % 9; check c >= 0; }; check c == 0; };`
       + `check r == 0; check here % 3 == 0`,
   ),
+  (
+    `u8 s; size s + 20; repeat 9 {; u8 n; bytes x n % 9; }`,
+    `u8 s; repeat 9 {; u8 n; bytes x n % 9; }; at s + 20`,
+  ),
+  (
+    `u8 s; size s + 20; repeat 8 {; from t {; u8 n; }; bytes x n % 9; }; table t 8; u8 z`,
+    `u8 s; repeat 8 {; from t {; u8 n; }; bytes x n % 9; }; table t 8; u8 z; at s + 20`,
+  ),
 ]
 
 fn possible_readings(layout: Str, lattice: Lattice) -> List<Endings>? {

@@ -39,7 +39,7 @@ def turn_layout(text):
 
 def counted(records, text=TEXT):
     body = b"".join(records)
-    layout = f"u32le count; u32le total; repeat count {{; {turn_layout(text)}; }}; at total"
+    layout = f"u32le count; u32le total; size total; repeat count {{; {turn_layout(text)}; }}"
     return layout, struct.pack("<II", len(records), 8 + len(body)) + body
 
 
@@ -94,6 +94,10 @@ def main():
     check("any text", *counted(turns(10_000), text=""), ["lf-to-crlf", "crlf-to-lf"])
     check("index first", *indexed(records, index_first=True), ["lf-to-crlf", "crlf-to-lf"])
     check("index last", *indexed(records, index_first=False), ["lf-to-crlf", "crlf-to-lf"])
+
+    cells = b"and so,\n" * 100_000
+    layout = "u32le count; size 4 + 8 * count; repeat count {; bytes cell 8; }"
+    check("only a size", layout, struct.pack("<I", 100_000) + cells, ["lf-to-crlf"])
 
     text = b"and then\n" * 500_000
     check("one text", "u32le n; bytes text n", struct.pack("<I", len(text)) + text, ["lf-to-crlf"])
