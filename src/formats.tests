@@ -16,6 +16,8 @@ pub table Format | source: Str {
   rising         | `let last = 0; repeat {; u16be time; check time >= last; set last = time; }`
   table_first    | `u8 c; table t c % 4; repeat {; from t {; u8 n; }; bytes x n % 4; }`
   table_last     | `repeat {; from t {; u8 o; at o % 5; }; u8 n; bytes x n % 4; }; u8 c; table t c % 4`
+  terminated     | `u8 s; size s - 5; bytes name until 0; bytes rest until eof in 1..13`
+  lines          | `repeat 2 {; bytes line until 10; }; bytes last until 13; u8 z`
 }
 
 pub fn Format.layout(self) -> Text { @source.replace(";", "\n") }
@@ -68,6 +70,15 @@ fn size_read(format: Format, file: [Int]) -> Int? {
     :rising => {
       times = List.filled_by(file.size / 2, i => file[2 * i] * 256 + file[2 * i + 1])
       if times.is_sorted() { 2 * times.size } else { none }
+    }
+    :terminated => {
+      size = (try file.get(0)) - 5
+      if file[1..].count(byte => byte == 0) == 1 { size } else { none }
+    }
+    :lines => {
+      var at = 0
+      for terminator in [10, 10, 13] { at += 1 + try file[at..].find(terminator) }
+      at + 1
     }
     :table_first => {
       sizes = try file.slice(1, 1 + (try file.get(0)) % 4)

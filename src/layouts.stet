@@ -50,7 +50,10 @@ pub data NumberField {
   into: Register?,
 }
 
-pub data BytesField { stream: Stream, size: Expression, alphabet: Alphabet }
+pub data BytesField { stream: Stream, extent: Extent, alphabet: Alphabet }
+
+// A field with no size stops just before its terminator, or at the file's end if it has none.
+pub type Extent = size(Expression) | until(terminator: u8?)
 
 // The head of a loop, whose body comes next and reads at least one byte. With no count, the loop
 // may end after any round. `depth` counts the blocks around it.

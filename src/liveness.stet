@@ -40,7 +40,7 @@ fn live_before(operation: Operation, take live: Set<Register>) -> Set<Register> 
       live.add(field.stream.cursor)
     }
     :bytes(field) | :skip(field) => {
-      field.size.add_inputs(edit live)
+      if field.extent is :size(size) { size.add_inputs(edit live) }
       live.add(field.stream.cursor)
     }
     :guess(cursor) => {

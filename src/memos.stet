@@ -50,6 +50,10 @@ fn counted_loop(layout: Layout, at: Int) -> CountedLoop? {
   CountedLoop { depth: head.depth, rounds_left }
 }
 
+pub fn Memo.is_live(self, instruction: Int, register: Register) -> Bool {
+  @live[instruction].has(register)
+}
+
 // Every round of a loop reads a byte, so the search can't come back to a state that's still open.
 pub fn Memo.look_up(edit self, instruction: Int, registers: [i128]) -> Lookup {
   @leaf = none

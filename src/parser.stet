@@ -4,8 +4,8 @@ part parser_tables
 import scan { Scanner }
 import ./expressions { Condition, Expression, Register, Values }
 import ./layouts {
-  BytesField, Instruction, Layout, NumberField, Operation, Repeat, StatedSize, Stream, Width,
-  main_stream,
+  BytesField, Extent, Instruction, Layout, NumberField, Operation, Repeat, StatedSize, Stream,
+  Width, main_stream,
 }
 import ./runs { Alphabet }
 import ./syntax { Names }
@@ -109,7 +109,6 @@ fn Parser.number_field(edit self, edit input: Scanner, kind: NumberType) {
   @emit(:number(field), name)
 }
 
-// Fixed bytes are numbers that have one allowed value.
 fn Parser.magic(edit self, edit input: Scanner) {
   var bytes = List<u8>()
   while input.skip_to_token() is not none or bytes.is_empty() {
@@ -121,6 +120,11 @@ fn Parser.magic(edit self, edit input: Scanner) {
     }
   }
 
+  @fixed_bytes(bytes, "magic")
+}
+
+// Fixed bytes are numbers that have one allowed value.
+fn Parser.fixed_bytes(edit self, bytes: [u8], name: Str) {
   for chunk in bytes.chunks(8) {
     var value: i128 = 0
     for byte in chunk { value = value * 256 + byte }
@@ -133,16 +137,24 @@ fn Parser.magic(edit self, edit input: Scanner) {
       into: none,
     }
 
-    @emit(:number(field), "magic")
+    @emit(:number(field), name)
   }
 }
 
 fn Parser.bytes_field(edit self, edit input: Scanner) {
   name = syntax.name(edit input)
-  size = @expression(edit input)
+  extent = @extent(edit input)
+  terminator = if extent is :until(byte) { byte } else { none }
   allowed = allowed_values(edit input, width: 1)
-  alphabet = Alphabet.of(byte => allowed.has(byte))
-  @emit(:bytes(BytesField { stream: @stream, size, alphabet }), name)
+  alphabet = Alphabet.of(byte => allowed.has(byte) and terminator != byte)
+  @emit(:bytes(BytesField { stream: @stream, extent, alphabet }), name)
+  if terminator is some(byte) { @fixed_bytes([byte], name) }
+}
+
+fn Parser.extent(self, edit input: Scanner) -> Extent {
+  if not syntax.eat_keyword(edit input, "until") { return :size(@expression(edit input)) }
+  if syntax.eat_keyword(edit input, "eof") { return :until(none) }
+  :until(u8(syntax.number_up_to(edit input, 255)))
 }
 
 // Reads a field's `in` clause. Without one, all that fits in the field is allowed.
@@ -236,7 +248,7 @@ fn Parser.close_repeat(edit self, input: Scanner, block: Block, rounds_left: Reg
 fn always_reads_a_byte(operation: Operation) -> Bool {
   match operation {
     :number(_) => true
-    :bytes(field) => field.size is :constant(size) and size > 0
+    :bytes(field) => field.extent is :size(:constant(size)) and size > 0
     else => false
   }
 }

@@ -46,7 +46,7 @@ fn Parser.skip_table(edit self, table: Table, size: Register) {
   @emit(:set(table.stream.cursor, :register(main_stream.cursor)))
   @emit(:skip(BytesField {
     stream: main_stream,
-    size: :register(size),
+    extent: :size(:register(size)),
     alphabet: Alphabet.of(_ => true),
   }))
 

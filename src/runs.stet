@@ -44,6 +44,30 @@ pub fn each_end(lattice: Lattice, from: Node, size: Int, alphabet: Alphabet, vis
   })
 }
 
+// Calls `visit` with runs of any size that end before the terminator, or at the end of the file if
+// there's none. They cover all such paths, and may overlap.
+pub fn each_until(
+  lattice: Lattice,
+  from: Node,
+  terminator: u8?,
+  alphabet: Alphabet,
+  visit: fn(Run),
+) {
+  if can_stop(lattice, from, terminator) { visit(Run { from, to: from, sizes: Span.only(0) }) }
+  each_hop(lattice, from, lattice.cells.size, alphabet, hop => {
+    if can_stop(lattice, hop.to, terminator) {
+      visit(Run { from, to: hop.to, sizes: hop.before.plus(hop.size) })
+    }
+  })
+}
+
+fn can_stop(lattice: Lattice, node: Node, terminator: u8?) -> Bool {
+  byte = terminator else return node == lattice.end()
+  var is_next = false
+  lattice.each_step(node, step => if step.byte == byte { is_next = true })
+  is_next
+}
+
 // Calls `visit` with a spot's cell and a reading, for each reading that some path of the run takes.
 pub fn each_reading(lattice: Lattice, run: Run, alphabet: Alphabet, visit: fn(Int, Ending)) {
   // Going backward, these have the counts from which the run can still end as it should.

@@ -111,10 +111,23 @@ fn Search.go_to(edit self, instruction: Int) -> Outcome? {
 
 fn Search.list_runs(edit self, field: BytesField) {
   from = @node(field.stream)
-  size = Size.of(field.size.value(@registers)) else return  // No file has room for any other size.
-  runs.each_end(@lattice, from, size, field.alphabet, to => {
-    @moves.push(:run(Run { from, to, sizes: Span.only(size) }))
-  })
+  match field.extent {
+    :size(stated) => {
+      size = Size.of(stated.value(@registers)) else return  // No file has room for any other size.
+      runs.each_end(@lattice, from, size, field.alphabet, to => {
+        @moves.push(:run(Run { from, to, sizes: Span.only(size) }))
+      })
+    }
+    :until(terminator) => {
+      size_matters = @memo.is_live(@instruction + 1, field.stream.bytes_read)
+      runs.each_until(@lattice, from, terminator, field.alphabet, run => {
+        if not size_matters { return @moves.push(:run(run)) }
+        for size in run.sizes.low..=run.sizes.high {
+          @moves.push(:run(Run { ..run, sizes: Span.only(size) }))
+        }
+      })
+    }
+  }
 }
 
 fn Search.list_rounds(edit self, head: Repeat) {

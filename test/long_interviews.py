@@ -101,6 +101,7 @@ def main():
 
     text = b"and then\n" * 500_000
     check("one text", "u32le n; bytes text n", struct.pack("<I", len(text)) + text, ["lf-to-crlf"])
+    check("text to the end", "bytes text until eof in 10, 32..126", text, ["any-to-crlf"])
 
 
 if __name__ == "__main__":
