@@ -4,19 +4,20 @@ import io
 import system
 import ./layouts { Layout }
 import ./parser
-import ./repairs { Misfit, Repair }
+import ./repairs { Repair }
 import ./report
 import ./search { OverflowAt }
 import ./transfers { Transfer }
+import ./verdicts { Unsettled }
 
 // Repairs a binary file whose line endings were changed by a text transfer, and lists the places
 // that are still in doubt. Exits with 0 if there are none, 1 if there are some, 3 if it can't
 // settle on a repair, and 2 for any other trouble.
 data Options {
-  layout: cli.File,    // the record layout
-  damaged: cli.File,   // the damaged file, which is only read
-  repaired: cli.File,  // the new file to write
-  transfer: Transfer,  // what the transfer did
+  layout: cli.File,     // the record layout
+  damaged: cli.File,    // the damaged file, which is only read
+  repaired: cli.File,   // the new file to write
+  transfer: Transfer?,  // what the transfer did (default: try them all)
 }
 
 Options is cli.Cli {
@@ -40,6 +41,7 @@ fn main() -> u8 {
   exit = run(options) catch e {
     stop = match e {
       Stop(reason) => reason
+      Unsettled(reason) => Stop { exit: :no_repair, message: report.explain(reason) }
       io.Error(error) => Stop { exit: :trouble, message: "{error.unquoted()}" }
       OverflowAt { line } => layout_trouble(line, "a result doesn't fit in 128 bits")
     }
@@ -54,10 +56,12 @@ fn main() -> u8 {
 fn run(options: Options) -> Exit {
   layout = read_layout(options.layout.path())
   damaged = io.read(options.damaged.path())
-  repair = find_repair(layout, damaged, options)
-  save(options.repaired.path(), repair, damaged)
-  io.write_stdout(report.summary(repair, layout))
-  if repair.spots.any(spot => spot.is_in_doubt()) { :in_doubt } else { :certain }
+  candidates =
+    Transfer.all.filter(transfer => options.transfer is none or options.transfer == transfer)
+  verdict = verdicts.settle(layout, damaged, candidates)
+  save(options.repaired.path(), verdict.repair, damaged)
+  io.write_stdout(report.summary(verdict, layout))
+  if verdict.repair.has_doubts() { :in_doubt } else { :certain }
 }
 
 fn read_layout(path: Path) -> Layout {
@@ -67,12 +71,6 @@ fn read_layout(path: Path) -> Layout {
 
 fn layout_trouble(line: Int, message: Str) -> Stop {
   Stop { exit: :trouble, message: "line {line} of the layout: {message}" }
-}
-
-fn find_repair(layout: Layout, damaged: [u8], options: Options) -> Repair {
-  repairs.repair(layout, damaged, options.transfer) catch Misfit(misfit) {
-    fail Stop { exit: :no_repair, message: "{options.transfer.label()}: {report.explain(misfit)}" }
-  }
 }
 
 fn save(path: Path, repair: Repair, damaged: [u8]) {

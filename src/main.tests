@@ -50,6 +50,22 @@ test "places in doubt are listed, and the exit code is 1" with scenarios {
   })
 }
 
+test "with no --transfer, the layout decides that too" with scenarios {
+  with_tool(() => {
+    write_file("layout", "u8 n\nbytes text n in 10, 32..126\nmagic 0")
+    answer = run_command("layout certain out")
+    expect answer.exit_code == 0 and read_file("out") == "\u{6}Hello\n\u{0}"
+    expect answer.stdout.starts_with(
+      "transfer: lf-to-crlf\nalso fits: every-lf-to-crlf, any-to-crlf\n"
+    )
+
+    write_file("layout", "bytes all until eof")
+    refusal = run_command("layout certain other")
+    expect refusal.exit_code == 3 and refusal.stderr.contains("choose one with --transfer")
+    expect read_file("other") is none
+  })
+}
+
 test "no file is ever replaced" with scenarios {
   name = each("certain", "./certain", "doubtful", "layout")
   with_tool(() => {
@@ -64,7 +80,8 @@ test "nothing is written if no repair fits" with scenarios {
   with_tool(() => {
     expect run_command("layout certain out -t cr-to-lf") == CommandResult {
       exit_code: 3,
-      stderr: "unmangle: cr-to-lf: it would have replaced the CR at byte 6\n",
+      stderr: "unmangle: no repair fits the layout\n"
+        + "  cr-to-lf: it would have replaced the CR at byte 6\n",
     }
 
     expect read_file("out") is none

@@ -19,6 +19,8 @@ pub fn Spot.is_in_doubt(self) -> Bool { @possible.has_several() }
 
 pub data Repair { transfer: Transfer, bytes: List<u8>, spots: List<Spot> }
 
+pub fn Repair.has_doubts(self) -> Bool { @spots.any(spot => spot.is_in_doubt()) }
+
 pub spec fn Repair.reproduces(self, damaged: [u8]) -> Bool {
   transferred(@transfer, @bytes) == damaged
 }

@@ -2,15 +2,20 @@
 import unicode
 import ./layouts { Layout }
 import ./repairs { Misfit, Repair, Spot }
+import ./transfers { Transfer }
+import ./verdicts { Unsettled, Verdict }
 
 const context_size = 24
 
-pub fn summary(repair: Repair, layout: Layout) -> Text {
+pub fn summary(verdict: Verdict, layout: Layout) -> Text {
+  repair = verdict.repair
+  others = verdict.fitting.filter(transfer => transfer != repair.transfer)
   doubts = repair.spots.filter(spot => spot.is_in_doubt())
   certain = repair.spots.size - doubts.size
   changed = repair.spots.count(spot => spot.written != repair.transfer.target)
 
   var text = "transfer: {repair.transfer.label()}\n"
+  if not others.is_empty() { text.add("also fits: {labels(others)}\n") }
   text.add("suspect spots: {repair.spots.size} ({certain} certain, {doubts.size} in doubt)\n")
   text.add("spots changed: {changed}\n")
   if doubts.is_empty() { return text }
@@ -36,7 +41,24 @@ fn doubt_row(spot: Spot, repair: Repair, layout: Layout) -> List<Text> {
   ]
 }
 
-pub fn explain(misfit: Misfit) -> Text {
+fn labels(transfers: [Transfer]) -> Text { transfers.map(transfer => transfer.label()).join(", ") }
+
+pub fn explain(unsettled: Unsettled) -> Text {
+  match unsettled {
+    :none_fits(misfits) => {
+      var text = "no repair fits the layout"
+      for (transfer, misfit) in misfits {
+        text.add("\n  {transfer.label()}: {explain_misfit(misfit)}")
+      }
+
+      text
+    }
+    :disagreement(fitting) =>
+      "these transfers give different repairs, so choose one with --transfer: {labels(fitting)}"
+  }
+}
+
+fn explain_misfit(misfit: Misfit) -> Text {
   match misfit {
     :stray_ending(offset, ending) => "it would have replaced the {ending.label} at byte {offset}"
     :line_fails(offset, line) =>

@@ -57,7 +57,7 @@ def indexed(records, index_first):
     return "u32le count; " + "; ".join(layouts), struct.pack("<I", len(records)) + b"".join(contents)
 
 
-def check(name, layout, original, transfers=TRANSFERS):
+def check(name, layout, original, transfers=TRANSFERS, is_transfer_known=True):
     Path("layout").write_text(layout.replace(";", "\n"))
     for transfer in transfers:
         source, target = TRANSFERS[transfer]
@@ -66,7 +66,8 @@ def check(name, layout, original, transfers=TRANSFERS):
         Path("repaired").unlink(missing_ok=True)
 
         began = time.monotonic()
-        command = [os.environ["PROGRAM"], "layout", "damaged", "repaired", "-t", transfer]
+        command = [os.environ["PROGRAM"], "layout", "damaged", "repaired"]
+        command += ["-t", transfer] if is_transfer_known else []
         run = subprocess.run(command, capture_output=True, text=True, timeout=SECONDS_ALLOWED)
         seconds = time.monotonic() - began
 
@@ -91,6 +92,7 @@ def check(name, layout, original, transfers=TRANSFERS):
 def main():
     records = turns(100_000)
     check("counted", *counted(records))
+    check("transfer unknown", *counted(records), is_transfer_known=False)
     check("any text", *counted(turns(10_000), text=""), ["lf-to-crlf", "crlf-to-lf"])
     check("index first", *indexed(records, index_first=True), ["lf-to-crlf", "crlf-to-lf"])
     check("index last", *indexed(records, index_first=False), ["lf-to-crlf", "crlf-to-lf"])

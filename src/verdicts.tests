@@ -1,0 +1,46 @@
+import random
+import ./brute_force
+import ./formats { Format }
+import ./parser
+
+test "a spot is in doubt if two transfers read it differently" {
+  verdict = settle(parser.parse("u8 a"), "\r\n", Transfer.all)
+  expect verdict.repair.transfer == :lf_to_crlf and verdict.fitting.size == 5
+  expect verdict.repair.spots.map(spot => spot.possible.list()) == [[:cr, :lf]]
+}
+
+test "an undamaged file is certain, however many transfers would have left it alone" {
+  verdict = settle(parser.parse("bytes text 3 in 10, 32..126"), "a\nb", Transfer.all)
+  expect verdict.repair.bytes == "a\nb".bytes and not verdict.repair.has_doubts()
+}
+
+test "transfers that can't be pooled are reported" {
+  expect settle(parser.parse("bytes all until eof"), "\r\n", [
+    :lf_to_crlf,
+    :crlf_to_lf,
+  ]) fails Unsettled.disagreement([:lf_to_crlf, :crlf_to_lf])
+}
+
+test "no original under any transfer differs from the repair before its first doubt" (
+  seed: u64,
+  format: Format,
+  transfer: Transfer,
+) {
+  var rng = random.new(seed)
+  damaged = transfer.apply(format.sample(edit rng))
+  verdict = settle(parser.parse(format.layout()), damaged, Transfer.all) catch :disagreement(_) {
+    return
+  }
+
+  repair = verdict.repair
+  first_doubt = repair.spots.first_where(spot => spot.is_in_doubt())
+  for other in Transfer.all {
+    for original in brute_force.originals(damaged, other).filter(file => format.accepts(file)) {
+      if first_doubt is some(doubt) {
+        expect original.starts_with(repair.bytes[..doubt.repaired_offset])
+      } else {
+        expect original == repair.bytes
+      }
+    }
+  }
+}
