@@ -50,6 +50,8 @@ fn counted_loop(layout: Layout, at: Int) -> CountedLoop? {
   CountedLoop { depth: head.depth, rounds_left }
 }
 
+pub fn Memo.state_count(self) -> Int { @outcomes.size }
+
 pub fn Memo.is_live(self, instruction: Int, register: Register) -> Bool {
   @live[instruction].has(register)
 }

@@ -13,6 +13,9 @@ import ./numbers
 import ./runs { Run }
 import ./spans { Span }
 
+// This many states take about half a gigabyte.
+const crowded_states = 4_000_000
+
 // No original fits. This is where the attempt that got furthest ended. There's no line if the
 // layout ended before the file did.
 pub data DeadEnd { cell: Int, line: Int? }
@@ -37,7 +40,7 @@ type Search {
   furthest: DeadEnd = DeadEnd { cell: -1, line: none },
 }
 
-pub fn search(layout: Layout, lattice: Lattice) -> Findings {
+pub fn search(layout: Layout, lattice: Lattice, warn_above: Int = crowded_states) -> Findings {
   var state = Search {
     layout,
     lattice,
@@ -45,9 +48,15 @@ pub fn search(layout: Layout, lattice: Lattice) -> Findings {
     registers: List.filled(layout.register_count, i128(0)),
   }
 
+  var has_warned = false
   loop {
     outcome = state.advance() catch Overflow {} {
       fail OverflowAt { line: layout.instructions[state.instruction].line }
+    }
+
+    if state.memo.state_count() > warn_above and not replace(edit has_warned, true) {
+      Log.line("unmangle: the layout rules out little, so this may take much time and memory.")
+      Log.line("unmangle: more allowed values, above all for text, would speed it up.")
     }
 
     if not state.backtrack(outcome) { return state.findings.take() else fail state.furthest }

@@ -1,4 +1,5 @@
 import random
+import system { FakeLog }
 import ./brute_force
 import ./endings { Endings }
 import ./formats { Format }
@@ -93,4 +94,11 @@ test "a file that can't fit is reported where the best attempt ended" {
 
 test "an overflow isn't taken for a misfit" {
   expect search_text("u64le n\nat n * n", [0xff; 8]) fails OverflowAt { line: 2 }
+}
+
+test "a crowded search warns once, and goes on" with Log = FakeLog.new() {
+  layout = parser.parse("repeat \{\nu8 any\n}")
+  lattice = Lattice("\n".repeat(20), :cr_to_lf)
+  expect search(layout, lattice, warn_above: 5) == search(layout, lattice)
+  expect Log.line.calls.size == 2
 }
