@@ -34,8 +34,7 @@ table Exit  | code: u8 {
 data Stop { exit: Exit, message: Text }
 
 fn main() -> u8 {
-  // `save_new` can't replace a file, so the damaged one is safe whatever names it has.
-  claim never uses files except [files.read, io.save_new]
+  claim never uses files except [files.read, save]
 
   options = cli.read<Options>("unmangle") catch e { return cli.report(e) }
   exit = run(options) catch e {
@@ -75,6 +74,10 @@ fn layout_trouble(line: Int, message: Str) -> Stop {
 
 fn save(path: Path, repair: Repair, damaged: [u8]) {
   proved require repair.reproduces(damaged)
+  claim before io.save_new(_, written, _) { written == repair.bytes }
+
+  // `save_new` can't replace a file, so the damaged one is safe whatever names it has.
+  claim never uses files except [io.save_new]
 
   io.save_new(path, repair.bytes)
 }

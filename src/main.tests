@@ -88,6 +88,19 @@ test "nothing is written if no repair fits" with scenarios {
   })
 }
 
+test "a misfit or an overflow says where it is" with scenarios {
+  (layout, exit_code, message) = each(
+    ("u8 a\nu8 b in 0", 3, "the furthest reading fails line 2 of the layout at byte 1\n"),
+    ("u8 a", 3, "the layout ends at byte 1, but the file goes on\n"),
+    ("u64le n\nat n * n * n", 2, "line 2 of the layout: a result doesn't fit in 128 bits\n"),
+  )
+  with_tool(() => {
+    write_file("layout", layout)
+    answer = run_command("layout certain out -t lf-to-crlf")
+    expect answer.exit_code == exit_code and answer.stderr.ends_with(message)
+  })
+}
+
 test "a missing file or a bad layout exits with 2" with scenarios {
   with_tool(() => {
     expect run_command("layout gone out -t lf-to-crlf")

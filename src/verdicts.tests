@@ -21,6 +21,13 @@ test "transfers that can't be pooled are reported" {
   ]) fails Unsettled.disagreement([:lf_to_crlf, :crlf_to_lf])
 }
 
+test "another transfer's doubts aren't dropped because its best guess agrees" {
+  layout = parser.parse("magic 13 0\nu8 a\nbytes rest until eof")
+  damaged = "\r\u{0}\n"
+  expect repairs.repair(layout, damaged, each(:crlf_to_cr, :crlf_to_lf)).bytes == damaged.bytes
+  expect settle(layout, damaged, [:crlf_to_cr, :crlf_to_lf]) fails :disagreement(_)
+}
+
 test "no original under any transfer differs from the repair before its first doubt" (
   seed: u64,
   format: Format,
