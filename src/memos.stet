@@ -25,6 +25,7 @@ pub type Memo {
   live: List<List<Register>>,         // For each instruction.
   loops: List<CountedLoop?>,          // For each instruction.
   loop_inputs: List<List<Register>>,  // For each instruction.
+  needs_ceilings: Bool,
   stated_size: StatedSize?,
   possible_sizes: Span,  // Those of all the originals in the lattice.
   outcomes: Map<List<u8>, Outcome> = Map(),
@@ -39,6 +40,7 @@ pub fn Memo.new(layout: Layout, possible_sizes: Span) -> Memo {
     live: liveness.live_registers(layout),
     loops,
     loop_inputs: List.filled_by(layout.instructions.size, at => liveness.loop_inputs(layout, at)),
+    needs_ceilings: counts_records_with_lengths(layout),
     stated_size: layout.stated_size,
     possible_sizes,
   }
@@ -48,6 +50,21 @@ fn counted_loop(layout: Layout, at: Int) -> CountedLoop? {
   :repeat(head) = layout.instructions[at].operation else return none
   rounds_left = try head.rounds_left
   CountedLoop { depth: head.depth, rounds_left }
+}
+
+fn counts_records_with_lengths(layout: Layout) -> Bool {
+  var counted_until = 0
+  for at, instruction in layout.instructions {
+    match instruction.operation {
+      :repeat(head) if head.rounds_left is not none => counted_until = max(counted_until, head.exit)
+      :bytes(field) if at < counted_until => {
+        if field.extent is :size(size) and size is not :constant(_) { return true }
+      }
+      else => {}
+    }
+  }
+
+  false
 }
 
 pub fn Memo.state_count(self) -> Int { @outcomes.size }
@@ -108,11 +125,13 @@ pub fn Memo.close(edit self, entry: Int, instruction: Int, registers: [i128]) ->
 }
 
 // Returns the stated size if the search may drop the paths that will miss it. Doing that ties each
-// ceiling to one offset, so it only pays if the size is near the least or the most that's possible.
-// The square root is where choosing wrongly would cost the same either way.
+// ceiling to one offset, so where those are needed it only pays if the size is near the least or
+// the most that's possible. The square root is where choosing wrongly would cost the same either
+// way.
 pub fn Memo.tight_size(self, instruction: Int, registers: [i128]) -> StatedSize? {
   stated = try @stated_size
   if instruction <= stated.instruction { return none }
+  if not @needs_ceilings { return stated }
 
   Span { low, high } = @possible_sizes
   margin = (high - low).isqrt()

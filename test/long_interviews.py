@@ -97,6 +97,10 @@ def main():
     check("index first", *indexed(records, index_first=True), ["lf-to-crlf", "crlf-to-lf"])
     check("index last", *indexed(records, index_first=False), ["lf-to-crlf", "crlf-to-lf"])
 
+    body = b"".join(record[:5] + record[9:] + b"\0" for record in turns(10_000, ["\r\n"]))
+    layout = f"u32le n; size n; repeat {{; u32le start; u8 who in 1..4; bytes text until 0 {TEXT}; }}"
+    check("terminated text", layout, struct.pack("<I", 4 + len(body)) + body, ["lf-to-crlf"])
+
     cells = b"and so,\n" * 100_000
     layout = "u32le count; size 4 + 8 * count; repeat count {; bytes cell 8; }"
     check("only a size", layout, struct.pack("<I", 100_000) + cells, ["lf-to-crlf"])
