@@ -13,8 +13,9 @@ import ./numbers
 import ./runs { Run }
 import ./spans { Span }
 
-// This many states take about half a gigabyte.
-const crowded_states = 4_000_000
+// Effort counts each attempt as 1, and each remembered state as 10. This much of it is about ten
+// seconds, or half a gigabyte.
+const heavy_effort = 50_000_000
 
 // No original fits. This is where the attempt that got furthest ended. There's no line if the
 // layout ended before the file did.
@@ -40,7 +41,7 @@ type Search {
   furthest: DeadEnd = DeadEnd { cell: -1, line: none },
 }
 
-pub fn search(layout: Layout, lattice: Lattice, warn_above: Int = crowded_states) -> Findings {
+pub fn search(layout: Layout, lattice: Lattice, warn_above: Int = heavy_effort) -> Findings {
   var state = Search {
     layout,
     lattice,
@@ -48,13 +49,15 @@ pub fn search(layout: Layout, lattice: Lattice, warn_above: Int = crowded_states
     registers: List.filled(layout.register_count, i128(0)),
   }
 
-  var has_warned = false
+  var attempts = 0, has_warned = false
   loop {
     outcome = state.advance() catch Overflow {} {
       fail OverflowAt { line: layout.instructions[state.instruction].line }
     }
 
-    if state.memo.state_count() > warn_above and not replace(edit has_warned, true) {
+    attempts += 1
+    effort = attempts + 10 * state.memo.state_count()
+    if effort > warn_above and not replace(edit has_warned, true) {
       Log.line("unmangle: the layout rules out little, so this may take much time and memory.")
       Log.line("unmangle: more allowed values, above all for text, would speed it up.")
     }
