@@ -89,13 +89,18 @@ def check(name, layout, original, transfers=TRANSFERS, is_transfer_known=True):
               f"{len(doubts)} in doubt, {seconds:.2f} s")
 
 
+def check_indexed(count):
+    records = turns(count)
+    check("index first", *indexed(records, index_first=True), ["lf-to-crlf", "crlf-to-lf"])
+    check("index last", *indexed(records, index_first=False), ["lf-to-crlf", "crlf-to-lf"])
+
+
 def main():
     records = turns(100_000)
     check("counted", *counted(records))
     check("transfer unknown", *counted(records), is_transfer_known=False)
     check("any text", *counted(turns(10_000), text=""), ["lf-to-crlf", "crlf-to-lf"])
-    check("index first", *indexed(records, index_first=True), ["lf-to-crlf", "crlf-to-lf"])
-    check("index last", *indexed(records, index_first=False), ["lf-to-crlf", "crlf-to-lf"])
+    check_indexed(30_000)
 
     body = b"".join(record[:5] + record[9:] + b"\0" for record in turns(10_000, ["\r\n"]))
     layout = f"u32le n; size n; repeat {{; u32le start; u8 who in 1..4; bytes text until 0 {TEXT}; }}"
