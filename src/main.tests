@@ -50,6 +50,18 @@ test "places in doubt are listed, and the exit code is 1" with scenarios {
   })
 }
 
+const example_layout: [u8] = embed "../example/interview.layout"
+const example_damaged: [u8] = embed "../example/damaged.oht"
+
+test "the example in README.md" with scenarios {
+  with_tool(() => {
+    write_file("layout", example_layout)
+    write_file("damaged", example_damaged)
+    answer = run_command("layout damaged out --transfer lf-to-crlf")
+    expect answer.exit_code == 1 and answer.stdout.contains("7 (5 certain, 2 in doubt)")
+  })
+}
+
 test "with no --transfer, the layout decides that too" with scenarios {
   with_tool(() => {
     write_file("layout", "u8 n\nbytes text n in 10, 32..126\nmagic 0")
