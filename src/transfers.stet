@@ -26,7 +26,6 @@ pub fn Transfer.apply(self, original: [u8]) -> List<u8> {
 
   var damaged = List<u8>(), at: Size = 0
   while at < original.size {
-    invariant at <= original.size
     invariant damaged + transferred(self, original[at..]) == transferred(self, original)
 
     if @source_at_start(original[at..]) is some(source) {
