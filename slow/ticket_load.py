@@ -1,0 +1,135 @@
+#!/usr/bin/env python3
+"""Times programs on the interviews that TICKET.md describes, and compares all that they write.
+
+usage: ticket_load.py FOLDER PATTERN PROGRAM...
+
+The interviews are made in FOLDER, unless they're already there. PATTERN is a regular expression
+that picks cases by name, such as 'plain-utf16-.*-named'. $SECONDS_ALLOWED limits each run.
+"""
+import hashlib
+import os
+import random
+import re
+import struct
+import subprocess
+import sys
+import tempfile
+import time
+from functools import cache
+from itertools import accumulate, product
+from pathlib import Path
+
+WORDS = """we lived by the mill and my mother said that winter was the hardest one, I remember. Then
+father’s café closed — nobody knew why; Zoë went to Łódź in 1953 (or was it ’54?)""".split()
+TEXTS = {
+    "printable": ("utf-8", "in 10, 13, 32..126, 128..191, 194..244"),
+    "utf8": ("utf-8", ""),
+    "utf16": ("utf-16-le", ""),
+}
+ENDINGS = {"lf": ["\n"], "mixed": ["\n", "\r\n"]}
+TRANSFERS = {
+    "lf-to-crlf": (rb"\r?\n", b"\r\n"),
+    "crlf-to-lf": (rb"\r\n", b"\n"),
+    "any-to-crlf": (rb"\r\n|\r|\n", b"\r\n"),
+}
+CHUNK = 300
+
+
+@cache
+def turns(count, encoding, endings):
+    """Returns the fixed fields and the text of each turn."""
+    rng = random.Random(count)
+    made, start = [], 0
+    for _ in range(count):
+        lines = [" ".join(rng.choices(WORDS, k=rng.randint(3, 18)))
+                 for _ in range(rng.choice([1, 1, 1, 2, 2, 3, 4, 5]))]
+        text = "".join(line + rng.choice(ENDINGS[endings]) for line in lines[:-1]) + lines[-1]
+        made.append((struct.pack("<IB", start, rng.randint(1, 4)), text.encode(encoding)))
+        start += rng.randint(500, 9000)
+    return made
+
+
+def interview(shape, text, endings):
+    """Returns a layout, with a semicolon for each line break, and a file that fits it."""
+    encoding, allowed = TEXTS[text]
+    made = turns(2000 if shape == "zero" else 100_000, encoding, endings)
+    records = [fixed + struct.pack("<H", len(words)) + words for fixed, words in made]
+    fields = "u32le start; u8 speaker in 1..4"
+    turn = f"{fields}; u16le length; bytes text length {allowed}"
+    indexed = f"repeat count {{; from index {{; u32le offset; }}; at offset; {turn}; }}"
+    chunks = [records[at:at + CHUNK] for at in range(0, len(records), CHUNK)]
+
+    def index(first):
+        offsets = accumulate(map(len, records[:-1]), initial=first)
+        return [struct.pack("<I", offset) for offset in offsets]
+
+    if shape == "plain":
+        layout, parts = f"repeat count {{; {turn}; }}", records
+    elif shape == "before":
+        layout, parts = f"table index 4 * count; {indexed}", index(12 + 4 * len(made)) + records
+    elif shape == "after":
+        layout, parts = f"{indexed}; table index 4 * count", records + index(12)
+    elif shape == "chunks":
+        layout = f"repeat (count + 299) / 300 {{; u32le n; repeat until here + n {{; {turn}; }}; }}"
+        parts = [struct.pack("<I", sum(map(len, chunk))) + b"".join(chunk) for chunk in chunks]
+    elif shape == "tallied":  # Each chunk has a count as well as a length.
+        layout = f"repeat {{; u32le n; u16le k; let end = here + n; repeat k {{; {turn}; }}; at end; }}"
+        parts = [struct.pack("<IH", sum(map(len, chunk)), len(chunk)) + b"".join(chunk)
+                 for chunk in chunks]
+    else:
+        layout = f"repeat count {{; {fields}; bytes text until 0 {allowed}; }}"
+        parts = [fixed + words + b"\0" for fixed, words in made]
+
+    body = b"".join(parts)
+    header = b"OHT1" + struct.pack("<II", 12 + len(body), len(made))
+    return f'magic "OHT1"; u32le total; size total; u32le count; {layout}', header + body
+
+
+def cases():
+    shapes = ["plain", "before", "after", "chunks", "tallied"]
+    yield from product(shapes, TEXTS, ENDINGS, TRANSFERS, ["named", "unnamed"])
+    yield from product(["zero"], ["printable", "utf8"], ["mixed"], TRANSFERS, ["named", "unnamed"])
+
+
+def run(program, arguments):
+    """Returns the seconds and the kilobytes that a run took, and a digest of what it wrote."""
+    with tempfile.TemporaryDirectory() as folder, open(f"{folder}/report", "w+b") as report:
+        repaired = Path(folder, "repaired")
+        limit = os.environ.get("SECONDS_ALLOWED", "60")
+        command = ["timeout", limit, "time", "-q", "-f", "%M", program, *arguments, repaired]
+        began = time.perf_counter()
+        done = subprocess.run(command, stdout=report, stderr=subprocess.PIPE)
+        seconds = time.perf_counter() - began
+        if done.returncode == 124:
+            return seconds, 0, "gave up"
+        report.seek(0)
+        written = report.read() + (repaired.read_bytes() if repaired.exists() else b"")
+        digest = hashlib.sha1(written).hexdigest()[:6]
+        return seconds, int(done.stderr.split()[-1]), f"exit {done.returncode} {digest}"
+
+
+def best_run(program, arguments):
+    runs = [run(program, arguments)]
+    while len(runs) < 5 and runs[0][0] < 0.25:
+        runs.append(run(program, arguments))
+    seconds, kilobytes, ending = min(runs)
+    return f"{seconds * 1000:6.0f} ms {kilobytes // 1024:5} MB {ending}"
+
+
+def main(folder, pattern, *programs):
+    for shape, text, endings, transfer, naming in cases():
+        name = f"{shape}-{text}-{endings}-{transfer}"
+        if not re.search(pattern, f"{name}-{naming}"):
+            continue
+        layout, damaged = Path(folder, f"{shape}-{text}.layout"), Path(folder, name)
+        if not damaged.exists():
+            source, original = interview(shape, text, endings)
+            layout.write_text(source.replace("; ", "\n") + "\n")
+            damaged.write_bytes(re.sub(*TRANSFERS[transfer], original))
+        options = ["-t", transfer] if naming == "named" else []
+        results = [best_run(program, [*options, layout, damaged]) for program in programs]
+        print(f"{name + '-' + naming:44}", *results, sep=" | ", flush=True)
+
+
+if __name__ == "__main__":
+    main(*sys.argv[1:])
