@@ -39,7 +39,7 @@ pub fn Findings.new(layout: Layout, lattice: Lattice, trail: [Footprint]) -> Fin
   }
 
   picks.sort_by_int(pick => pick.cell)
-  Findings { picks, possible: List.filled(lattice.spots.size, Endings.of([])) }
+  Findings { picks, possible: List.filled(lattice.spots.count, Endings.of([])) }
 }
 
 // Records the readings of moves that are known to be part of an original that fits.

@@ -3,8 +3,13 @@
 // The damaged file is cut into cells. A cell is a byte that the transfer must have copied, or else
 // a spot: a line ending of the kind that the transfer writes. A spot's readings are the endings
 // that may have been there before. Each possible original is spelled by exactly one path.
+//
+// A cell is known by its offset in the damaged file, which isn't copied.
+import hint
 import ./endings { Ending, Endings, cr, lf }
+import ./marks { Marks }
 import ./spans { Span }
+import ./surveys { Survey }
 import ./transfers { Transfer }
 
 pub type Phase =
@@ -14,10 +19,6 @@ pub type Phase =
 
 // A place between two bytes of an original.
 pub data Node { cell: Int, phase: Phase = :before }
-
-pub fn Node.next_whole_cell(self) -> Int {
-  if @phase is :halfway { @cell + 1 } else { @cell }
-}
 
 // Each node has its own number, so that it can be kept in a register. The first node's is 0.
 pub fn Node.number(self) -> Int { @cell * 4 + Int(@phase) }
@@ -29,110 +30,90 @@ pub fn Node.from_number(number: Size) -> Node {
 // An edge of the graph, which spells one byte. The first step into a spot has the reading it takes.
 pub data Step { byte: u8, to: Node, reading: Ending? = none }
 
-// The damaged file has a line ending at this offset which the transfer would have replaced.
-pub data StrayEnding { offset: Int, ending: Ending }
-
 pub type Lattice {
-  // A spot is an LF here, so a search for LF passes none of them.
-  pub readonly cells: List<u8> = [],
-  pub readonly spots: List<Int> = [],  // The cells that are spots, in order.
-  readings: List<Endings> = [],        // For each cell. It's empty if the cell isn't a spot.
-  possible_pairs: List<Int> = [],      // The spots that can be read as CR LF.
-  forced_pairs: List<Int> = [],        // The spots that can be read as nothing else.
+  pub readonly damaged: [u8],
+  pub readonly spots: Marks,
+  // The bytes that a spot has in the damaged file.
+  pub readonly spot_width: Int where 1 <= it <= 2,
+  pub readonly sources: Endings,  // The readings of a spot that isn't a forced pair.
+  forced_pairs: List<Int>,        // The spots that can only be read as CR LF.
 }
 
 pub fn Lattice.new(damaged: [u8], transfer: Transfer) -> Lattice {
-  var lattice = Lattice {}, at = 0
-  loop {
-    rest = damaged[at..]
-    copied = rest[..rest.find_bytes(transfer.target.text) else rest.size]
-    if first_stray(copied, transfer) is some(stray) {
-      fail StrayEnding { ..stray, offset: at + stray.offset }
-    }
-
-    lattice.cells.extend(copied)
-    if copied.size == rest.size { break }
-    lattice.spots.push(lattice.cells.size)
-    lattice.cells.push(lf)
-    at += copied.size + transfer.target.text.size
-  }
-
-  lattice.list_readings(Endings.of(transfer.sources))
-  lattice
-}
-
-fn first_stray(copied: [u8], transfer: Transfer) -> StrayEnding? {
-  strays = transfer.sources.filter_map(ending => {
-    some(StrayEnding { offset: try copied.find_bytes(ending.text), ending })
-  })
-
-  strays.min_by(stray => stray.offset)
-}
-
-fn Lattice.list_readings(edit self, sources: Endings) {
-  @readings = List.filled(@cells.size, Endings.of([]))
-  for cell in @spots { @readings[cell] = sources }
-  if not sources.has(:crlf) { return }
-
-  for cell in @spots {
-    // A lone ending can't have stood by its other half, as the transfer would have taken the pair.
-    if @is_copied(cell - 1, cr) { @readings[cell].remove(:lf) }
-    if @is_copied(cell + 1, lf) { @readings[cell].remove(:cr) }
-    @possible_pairs.push(cell)
-    if not @readings[cell].has_several() { @forced_pairs.push(cell) }
+  Survey { spots, forced_pairs } = take surveys.survey(damaged, transfer)
+  Lattice {
+    damaged,
+    spots,
+    spot_width: transfer.target.text.size,
+    sources: Endings.of(transfer.sources),
+    forced_pairs,
   }
 }
 
-fn Lattice.is_copied(self, cell: Int, byte: u8) -> Bool {
-  @cells.get(cell) == byte and not @is_spot(cell)
-}
-
-pub fn Lattice.is_spot(self, cell: Int) -> Bool { not @readings[cell].is_empty() }
-pub fn Lattice.end(self) -> Node { Node { cell: @cells.size } }
+pub fn Lattice.is_spot(self, cell: Int) -> Bool { @spots.has(cell) }
+pub fn Lattice.end(self) -> Node { Node { cell: @damaged.size } }
 
 // Goes through the nodes in order, including any that no path reaches.
 pub fn Lattice.next_node(self, node: Node) -> Node? {
-  if node.cell == @cells.size { return none }
-  if node.phase is :halfway or not @is_spot(node.cell) { return Node { cell: node.cell + 1 } }
+  if node.cell == @damaged.size { return none }
+  if not @is_spot(node.cell) { return Node { cell: node.cell + 1 } }
+  if node.phase is :halfway { return Node { cell: node.cell + @spot_width } }
   Node.from_number(node.number() + 1)
 }
 
-// Returns the position in `spots` of the spot at this cell.
-pub fn Lattice.spot_at(self, cell: Int) -> Int { @spots.partition_point(spot => spot < cell) }
+pub fn Lattice.next_whole_cell(self, node: Node) -> Int {
+  if node.phase is :halfway { node.cell + @spot_width } else { node.cell }
+}
+
+// Returns the number of spots before this cell.
+pub inline fn Lattice.spot_at(self, cell: Int) -> Int { @spots.rank(cell) }
 
 // Calls `visit` with each step that leaves a node.
 pub inline fn Lattice.each_step(self, from: Node, visit: fn(Step)) {
-  readings = @readings.get(from.cell) else return
-  next = Node { cell: from.cell + 1 }
-  if readings.is_empty() or from.phase is :halfway {
-    return visit(Step { byte: @cells[from.cell], to: next })
+  byte = @damaged.get(from.cell) else return
+  if not @is_spot(from.cell) {
+    return visit(Step { byte, to: Node { cell: from.cell + 1 } })
   }
 
-  if readings.has(:cr) {
-    could_pair = @readings.get(next.cell) is some(following) and following.has(:crlf)
+  next = Node { cell: from.cell + @spot_width }
+  if from.phase is :halfway { return visit(Step { byte: lf, to: next }) }
+
+  can_be_lone = @forced_between(from.cell, next.cell) == 0
+  if can_be_lone and @sources.has(:cr) {
+    could_pair = @sources.has(:crlf) and @is_spot(next.cell)
     to = if could_pair { Node { ..next, phase: :after_cr } } else { next }
     visit(Step { byte: cr, to, reading: :cr })
   }
 
-  if readings.has(:crlf) {
+  if @sources.has(:crlf) {
     visit(Step { byte: cr, to: Node { ..from, phase: :halfway }, reading: :crlf })
   }
 
-  if readings.has(:lf) and from.phase is :before {
+  if can_be_lone and @sources.has(:lf) and from.phase is :before {
     visit(Step { byte: lf, to: next, reading: :lf })
   }
 }
 
 // Returns the fewest and the most bytes that an original can have after a node.
-pub fn Lattice.bytes_after(self, node: Node) -> Span {
-  first_whole = node.next_whole_cell()
-  cells_left = @cells.size - node.cell
-  Span {
-    low: cells_left + count_from(@forced_pairs, first_whole),
-    high: cells_left + count_from(@possible_pairs, first_whole),
-  }
+pub inline fn Lattice.bytes_after(self, node: Node) -> Span {
+  first = @next_whole_cell(node)
+  whole = @bytes_between(first, @damaged.size, @spots.count - @spot_at(first))
+  whole.plus(Int(node.phase is :halfway))
 }
 
-fn count_from(cells: [Int], first: Int) -> Int {
-  cells.size - cells.partition_point(cell => cell < first)
+// The same for the cells in `from..to`, given how many of them are spots.
+pub inline fn Lattice.bytes_between(self, from: Int, to: Int, spot_count: Int) -> Span {
+  cells = to - from - spot_count * (@spot_width - 1)
+  if not @sources.has(:crlf) { return Span.only(cells) }
+  Span { low: cells + @forced_between(from, to), high: cells + spot_count }
+}
+
+// Counts the forced pairs in `from..to`. Most files have none.
+pub inline fn Lattice.forced_between(self, from: Int, to: Int) -> Int {
+  if @forced_pairs.is_empty() { 0 } else { count_between(@forced_pairs, from, to) }
+}
+
+fn count_between(cells: [Int], from: Int, to: Int) -> Int {
+  hint.no_inline()
+  cells.partition_point(cell => cell < to) - cells.partition_point(cell => cell < from)
 }

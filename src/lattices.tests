@@ -1,4 +1,5 @@
 import ./brute_force { ShortFile }
+import ./surveys { StrayEnding }
 
 // Returns what each path from a node to the end spells, and checks `bytes_after` on the way.
 fn spellings(lattice: Lattice, from: Node) -> List<List<u8>> {

@@ -17,7 +17,7 @@ fn finish(lattice: Lattice, field: NumberField, begun: Number, done: Int, visit:
   var number = copy begun
   for index in done..field.width {
     shift = 8 * (if field.is_big_endian { field.width - 1 - index } else { index })
-    byte = lattice.cells.get(number.to.cell) else return
+    byte = lattice.damaged.get(number.to.cell) else return
     if lattice.is_spot(number.to.cell) {
       return lattice.each_step(number.to, step => {
         var longer = Number {
@@ -45,10 +45,12 @@ pub fn Number.enters_spot(self) -> Bool { @readings > 0 }
 
 // Calls `visit` with the cell and the reading of each spot that the number enters.
 pub fn Number.each_reading(self, lattice: Lattice, visit: fn(Int, Ending)) {
-  var spot = lattice.spot_at(@to.next_whole_cell()), digits = @readings
+  var cell = lattice.next_whole_cell(@to), digits = @readings
   while digits > 0 {
-    spot -= 1
-    visit(lattice.spots[spot], Ending.all[digits % 4 - 1])
+    cell -= 1
+    if not lattice.is_spot(cell) { continue }
+
+    visit(cell, Ending.all[digits % 4 - 1])
     digits /= 4
   }
 }

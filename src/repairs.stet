@@ -37,22 +37,21 @@ pub fn repair(layout: Layout, damaged: [u8], transfer: Transfer) -> Repair {
 
   lattice = Lattice(damaged, transfer) catch e { fail Misfit.stray_ending(e.offset, e.ending) }
   found = search.search(layout, lattice) catch DeadEnd { cell, line } {
-    offset = damaged_offset(cell, lattice.spot_at(cell), transfer)
-    if line is some(number) { fail Misfit.line_fails(offset, number) }
-    fail Misfit.bytes_left_over(offset)
+    if line is some(number) { fail Misfit.line_fails(cell, number) }
+    fail Misfit.bytes_left_over(cell)
   }
 
-  (bytes, spots) = rebuild(lattice, found, transfer)
+  (bytes, spots) = rebuild(lattice, found)
   if transfer.apply(bytes) != damaged { panic("the repair doesn't reproduce the damaged file") }
   Repair { transfer, bytes, spots }
 }
 
-fn rebuild(lattice: Lattice, found: Findings, transfer: Transfer) -> (List<u8>, List<Spot>) {
+fn rebuild(lattice: Lattice, found: Findings) -> (List<u8>, List<Spot>) {
   var bytes = List<u8>(), spots = List<Spot>(), next_cell = 0
   for index, pick in found.picks {
-    bytes.extend(lattice.cells[next_cell..pick.cell])
+    bytes.extend(lattice.damaged[next_cell..pick.cell])
     spots.push(Spot {
-      damaged_offset: damaged_offset(pick.cell, index, transfer),
+      damaged_offset: pick.cell,
       repaired_offset: bytes.size,
       written: pick.reading,
       possible: found.possible[index],
@@ -60,13 +59,9 @@ fn rebuild(lattice: Lattice, found: Findings, transfer: Transfer) -> (List<u8>, 
     })
 
     bytes.extend(pick.reading.text)
-    next_cell = pick.cell + 1
+    next_cell = pick.cell + lattice.spot_width
   }
 
-  bytes.extend(lattice.cells[next_cell..])
+  bytes.extend(lattice.damaged[next_cell..])
   (bytes, spots)
-}
-
-fn damaged_offset(cell: Int, spots_before: Int, transfer: Transfer) -> Int {
-  cell + spots_before * (transfer.target.text.size - 1)
 }

@@ -4,7 +4,7 @@
 // counts with which a node can be reached have no gaps, because changing a lone ending to CR LF
 // adds one byte and never spoils a path. So one Span for each node is exact, and the work is
 // linear.
-import ./endings { Ending, lf }
+import ./endings { Ending }
 import ./lattices { Lattice, Node, Phase }
 import ./spans { Span }
 
@@ -34,8 +34,9 @@ pub fn each_end(lattice: Lattice, from: Node, size: Int, alphabet: Alphabet, vis
   if size == 0 { return visit(from) }
   if not 0 < size <= lattice.bytes_after(from).high { return }
 
+  limit = min(from.cell + size * lattice.spot_width, lattice.damaged.size)
   var latest = [-1; 3]  // Several hops can lead to one node. This is the last cell for each phase.
-  each_hop(lattice, from, min(from.cell + size, lattice.cells.size), alphabet, hop => {
+  each_hop(lattice, from, limit, alphabet, hop => {
     fitting = Span { low: size - hop.before.high, high: size - hop.before.low }
     for taken in max(fitting.low, 1)..=min(fitting.high, hop.size) {
       end = if taken == hop.size { hop.to } else { Node { cell: hop.from.cell + taken } }
@@ -54,7 +55,7 @@ pub fn each_until(
   visit: fn(Run),
 ) {
   if can_stop(lattice, from, terminator) { visit(Run { from, to: from, sizes: Span.only(0) }) }
-  each_hop(lattice, from, lattice.cells.size, alphabet, hop => {
+  each_hop(lattice, from, lattice.damaged.size, alphabet, hop => {
     if can_stop(lattice, hop.to, terminator) {
       visit(Run { from, to: hop.to, sizes: hop.before.plus(hop.size) })
     }
@@ -98,7 +99,7 @@ pub fn choose_readings(lattice: Lattice, run: Run, alphabet: Alphabet, visit: fn
 
 fn hops_of(lattice: Lattice, run: Run, alphabet: Alphabet) -> List<Hop> {
   var hops = List<Hop>()
-  each_hop(lattice, run.from, run.to.next_whole_cell(), alphabet, hop => hops.push(hop))
+  each_hop(lattice, run.from, lattice.next_whole_cell(run.to), alphabet, hop => hops.push(hop))
   hops
 }
 
@@ -108,7 +109,7 @@ fn each_hop(lattice: Lattice, start: Node, limit: Int, alphabet: Alphabet, visit
   var cell = start.cell, here = unreached
   here[Int(start.phase)] = Span.only(0)
   while cell < limit and not here.all(counts => counts.is_empty()) {
-    size = plain_size(lattice.cells[cell..limit], alphabet)
+    size = alphabet.span(lattice.damaged[cell..lattice.spots.next(cell, limit)])
     if size > 0 {
       edit before = here[Int(Phase.before)]
       visit(Hop {
@@ -138,12 +139,12 @@ fn each_hop(lattice: Lattice, start: Node, limit: Int, alphabet: Alphabet, visit
     }
 
     here = copy next
-    cell += 1
+    cell += lattice.spot_width
   }
 }
 
-// Counts the cells before the first that may be a spot, or is outside the alphabet.
-fn plain_size(cells: [u8], alphabet: Alphabet) -> Int {
-  if alphabet.allows_all { return cells.find_or_end(lf) }
-  cells.find_where(byte => byte == lf or not alphabet.has(byte)) else cells.size
+// Counts the bytes before the first that's outside the alphabet.
+fn Alphabet.span(self, bytes: [u8]) -> Int {
+  if @allows_all { return bytes.size }
+  bytes.find_where(byte => not @has(byte)) else bytes.size
 }

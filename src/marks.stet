@@ -1,0 +1,71 @@
+// A set of offsets in a file, with a bit for each. It counts those before any offset at once.
+import masks
+
+// A block is small enough for a u16 to count the marks in it, and is one job for a core.
+pub const block_words = 1024
+pub const block_size = 64 * block_words
+
+pub type Marks {
+  words: List<u64>,
+  word_ranks: List<u16>,   // For each word, the marks that come before it in its block.
+  block_ranks: List<Int>,  // For each block, the marks that come before it.
+  pub readonly count: Int,
+}
+
+// There's a spare word, so that a window can start at the end of the file.
+pub fn word_count(file_size: Size) -> Size { file_size / 64 + 2 }
+
+// Bit k of word i stands for the offset 64 * i + k.
+pub simd fn Marks.new(take words: List<u64>) -> Marks {
+  var word_ranks = List.filled(words.size, u16(0)), block_ranks = List<Int>(), count = 0
+  for start in 0..words.size by block_words {
+    block_ranks.push(count)
+    var in_block = 0
+    for at in start..min(start + block_words, words.size) {
+      word_ranks[at] = u16(in_block)
+      in_block += words[at].count_ones()
+    }
+
+    count += in_block
+  }
+
+  Marks { words, word_ranks, block_ranks, count }
+}
+
+pub inline fn Marks.has(self, offset: Size) -> Bool {
+  (@words[offset / 64] >> (offset % 64)) & 1 == 1
+}
+
+// Returns the number of marks before an offset.
+pub inline fn Marks.rank(self, offset: Size) -> Int {
+  below = @words[offset / 64] & ~(u64.max_value() <<% (offset % 64))
+  @block_ranks[offset / block_size] + @word_ranks[offset / 64] + below.count_ones()
+}
+
+// Returns the bits of the 64 offsets that start at this one.
+pub inline fn Marks.window(self, offset: Size) -> u64 {
+  shift = offset % 64
+  (@words[offset / 64] >> shift) | (@words[offset / 64 + 1] <<% 1 <<% (63 - shift))
+}
+
+// Returns the first mark in `from..limit`, or else `limit`.
+pub inline fn Marks.next(self, from: Size, limit: Size) -> Size {
+  for at in from..limit by 64 {
+    bits = @window(at)
+    if bits != 0 { return min(at + bits.trailing_zeros(), limit) }
+  }
+
+  limit
+}
+
+// Calls `visit` with each mark in `from..limit`, in order.
+pub inline fn Marks.each(self, from: Size, limit: Size, visit: fn(Size)) {
+  for at in from..limit by 64 {
+    var bits = @window(at)
+    if limit - at < 64 { bits &= ~(u64.max_value() <<% (limit - at)) }
+    while bits != 0 {
+      visit(at + bits.trailing_zeros())
+      bits = masks.clear_first_set_bit(bits)
+    }
+  }
+}
