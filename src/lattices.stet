@@ -68,6 +68,10 @@ pub fn Lattice.next_whole_cell(self, node: Node) -> Int {
 // Returns the number of spots before this cell.
 pub inline fn Lattice.spot_at(self, cell: Int) -> Int { @spots.rank(cell) }
 
+pub inline fn Lattice.spots_between(self, from: Int, to: Int) -> Int {
+  @spot_at(to) - @spot_at(from)
+}
+
 // Calls `visit` with each step that leaves a node.
 pub inline fn Lattice.each_step(self, from: Node, visit: fn(Step)) {
   byte = @damaged.get(from.cell) else return

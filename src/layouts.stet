@@ -1,7 +1,7 @@
 // A record layout, in the form of a program that reads a file from its first byte to its last.
 // A file fits the layout if the program can reach its own end just as it reaches the file's.
+import ./alphabets { Alphabet }
 import ./expressions { Condition, Expression, Register, Values }
-import ./runs { Alphabet }
 
 // Every register starts as 0.
 pub data Layout { instructions: List<Instruction>, register_count: Size, stated_size: StatedSize? }

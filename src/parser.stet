@@ -2,12 +2,12 @@
 part parser_tables
 
 import scan { Scanner }
+import ./alphabets { Alphabet }
 import ./expressions { Condition, Expression, Register, Values }
 import ./layouts {
   BytesField, Extent, Instruction, Layout, NumberField, Operation, Repeat, StatedSize, Stream,
   Width, main_stream,
 }
-import ./runs { Alphabet }
 import ./syntax { Names }
 
 pub data BadLayout { line: Int, message: Text }

@@ -4,19 +4,11 @@
 // counts with which a node can be reached have no gaps, because changing a lone ending to CR LF
 // adds one byte and never spoils a path. So one Span for each node is exact, and the work is
 // linear.
+import hint
+import ./alphabets { Alphabet }
 import ./endings { Ending }
 import ./lattices { Lattice, Node, Phase }
 import ./spans { Span }
-
-pub type Alphabet { allows: [Bool; 256], allows_all: Bool }
-
-pub fn Alphabet.of(is_allowed: fn(u8) -> Bool) -> Alphabet {
-  var allows = [false; 256]
-  for byte in 0..256 { allows[byte] = is_allowed(u8(byte)) }
-  Alphabet { allows, allows_all: not allows.has(false) }
-}
-
-pub fn Alphabet.has(self, byte: u8) -> Bool { @allows[byte] }
 
 // The paths from one node to another whose count of bytes is in `sizes`.
 pub data Run { from: Node, to: Node, sizes: Span }
@@ -29,20 +21,105 @@ data Hop { from: Node, to: Node, size: Int, reading: Ending?, before: Span }
 type Counts = [Span; 3]
 const unreached: Counts = [spans.empty; 3]
 
-// Calls `visit` with each node at which a run of exactly `size` bytes can end.
-pub fn each_end(lattice: Lattice, from: Node, size: Int, alphabet: Alphabet, visit: fn(Node)) {
-  if size == 0 { return visit(from) }
-  if not 0 < size <= lattice.bytes_after(from).high { return }
+// It's quicker to walk over fewer bytes than this.
+const shortest_leap = 16
 
-  limit = min(from.cell + size * lattice.spot_width, lattice.damaged.size)
+// Some nodes in a row: `first`, and those after each of the `more` copied bytes that follow it.
+pub data Stretch { first: Node, more: Int = 0 }
+
+pub fn Stretch.node(self, index: Int) -> Node { Node { ..@first, cell: @first.cell + index } }
+
+// Calls `visit` with the nodes at which a run of exactly `size` bytes can end.
+pub inline fn each_end(
+  lattice: Lattice,
+  from: Node,
+  size: Int,
+  alphabet: Alphabet,
+  visit: fn(Stretch),
+) {
+  ends = ends_clear_of_spots(lattice, from, size, alphabet)
+    else return walk_to_ends(lattice, from, size, alphabet, visit)
+
+  last = alphabet.skip(lattice.damaged, from.cell, ends.high)
+  if ends.low <= last {
+    visit(Stretch { first: Node { cell: ends.low }, more: last - ends.low })
+  }
+}
+
+// Most runs have a few spots, none of them near the end, and counting those says at which cells the
+// run can end. Returns none for any other run.
+inline fn ends_clear_of_spots(
+  lattice: Lattice,
+  from: Node,
+  size: Int,
+  alphabet: Alphabet,
+) -> Span? {
+  if from.phase is not :before or not alphabet.endings.has(:crlf) { return none }
+  if not 0 < size < lattice.damaged.size - from.cell - 64 { return none }
+
+  // This is the end if each spot was as wide as it is now.
+  nominal = from.cell + size
+  spot_count = lattice.spot_at(nominal) - lattice.spot_at(from.cell)
+  high = nominal + spot_count * (lattice.spot_width - 1)
+  low = if lattice.sources.has(:crlf) { high - spot_count } else { high }
+  margin = min(low, nominal) - 2
+  if margin < 0 or high - margin >= 64 { return none }
+  if lattice.spots.window(margin) <<% (64 - (high - margin)) != 0 { return none }
+  if lattice.forced_between(from.cell, high) > 0 { return none }
+  Span { low, high }
+}
+
+fn walk_to_ends(lattice: Lattice, from: Node, size: Int, alphabet: Alphabet, visit: fn(Stretch)) {
+  hint.no_inline()
+  if size == 0 { return visit(Stretch { first: from }) }
+
+  var cell = from.cell, here = unreached
+  here[Int(from.phase)] = Span.only(0)
   var latest = [-1; 3]  // Several hops can lead to one node. This is the last cell for each phase.
-  each_hop(lattice, from, limit, alphabet, hop => {
-    fitting = Span { low: size - hop.before.high, high: size - hop.before.low }
-    for taken in max(fitting.low, 1)..=min(fitting.high, hop.size) {
-      end = if taken == hop.size { hop.to } else { Node { cell: hop.from.cell + taken } }
-      if replace(edit latest[Int(end.phase)], end.cell) != end.cell { visit(end) }
+  while cell < lattice.damaged.size
+      and here.any(counts => not counts.is_empty() and counts.low < size) {
+    if lattice.is_spot(cell) {
+      here = cross_spot(lattice, cell, here, alphabet, hop => if hop.before.has(size - 1) {
+        if replace(edit latest[Int(hop.to.phase)], hop.to.cell) != hop.to.cell {
+          visit(Stretch { first: hop.to })
+        }
+      })
+
+      cell += lattice.spot_width
+      continue
     }
-  })
+
+    edit before = here[Int(Phase.before)]
+    landing = leap(lattice, cell, size - before.high - 1, alphabet)
+    if landing > cell {
+      if alphabet.skip(lattice.damaged, cell, landing) < landing { return }
+      passed = lattice.bytes_between(cell, landing, lattice.spots_between(cell, landing))
+      before = Span { low: before.low + passed.low, high: before.high + passed.high }
+      cell = landing
+      continue
+    }
+
+    stop = lattice.spots.next(cell, min(cell + size - before.low, lattice.damaged.size))
+    last = alphabet.skip(lattice.damaged, cell, stop)
+    first = cell + max(size - before.high, 1)
+    if first <= last {
+      visit(Stretch { first: Node { cell: first }, more: last - first })
+    }
+
+    if last < stop { return }
+    before = before.plus(stop - cell)
+    cell = stop
+  }
+}
+
+// Returns a cell that no path takes more than `most` bytes to reach, so that the spots on the way
+// need only be counted. It follows a copied byte, or else is the cell that the leap starts from.
+inline fn leap(lattice: Lattice, cell: Int, most: Int, alphabet: Alphabet) -> Int {
+  if most < shortest_leap or not alphabet.endings.has(:crlf) { return cell }
+  var landing = min(cell + most, lattice.damaged.size)
+  if lattice.spot_width == 1 { landing -= lattice.spots_between(cell, landing) }
+  while landing > cell and lattice.damaged[landing - 1] is '\r' | '\n' { landing -= 1 }
+  landing
 }
 
 // Calls `visit` with runs of any size that end before the terminator, or at the end of the file if
@@ -109,42 +186,48 @@ fn each_hop(lattice: Lattice, start: Node, limit: Int, alphabet: Alphabet, visit
   var cell = start.cell, here = unreached
   here[Int(start.phase)] = Span.only(0)
   while cell < limit and not here.all(counts => counts.is_empty()) {
-    size = alphabet.span(lattice.damaged[cell..lattice.spots.next(cell, limit)])
-    if size > 0 {
-      edit before = here[Int(Phase.before)]
-      visit(Hop {
-        from: Node { cell },
-        to: Node { cell: cell + size },
-        size,
-        reading: none,
-        before,
-      })
-
-      before = before.plus(size)
-      cell += size
+    if lattice.is_spot(cell) {
+      here = cross_spot(lattice, cell, here, alphabet, visit)
+      cell += lattice.spot_width
       continue
     }
 
-    var next = unreached
-    for phase in Phase.all {
-      from = Node { cell, phase }
-      before = here[Int(phase)]
-      if before.is_empty() { continue }
+    stop = alphabet.skip(lattice.damaged, cell, lattice.spots.next(cell, limit))
+    if stop == cell { return }
+    edit before = here[Int(Phase.before)]
+    visit(Hop {
+      from: Node { cell },
+      to: Node { cell: stop },
+      size: stop - cell,
+      reading: none,
+      before,
+    })
 
-      lattice.each_step(from, step => if alphabet.has(step.byte) {
-        visit(Hop { from, to: step.to, size: 1, reading: step.reading, before })
-        edit counts = if step.to.cell == cell { here } else { next }
-        counts[Int(step.to.phase)] = counts[Int(step.to.phase)].joined(before.plus(1))
-      })
-    }
-
-    here = copy next
-    cell += lattice.spot_width
+    before = before.plus(stop - cell)
+    cell = stop
   }
 }
 
-// Counts the bytes before the first that's outside the alphabet.
-fn Alphabet.span(self, bytes: [u8]) -> Int {
-  if @allows_all { return bytes.size }
-  bytes.find_where(byte => not @has(byte)) else bytes.size
+// Visits the hops within a spot, and returns the counts at the next cell.
+inline fn cross_spot(
+  lattice: Lattice,
+  cell: Int,
+  arriving: Counts,
+  alphabet: Alphabet,
+  visit: fn(Hop),
+) -> Counts {
+  var here = copy arriving, next = unreached
+  for phase in Phase.all {
+    from = Node { cell, phase }
+    before = here[Int(phase)]
+    if before.is_empty() { continue }
+
+    lattice.each_step(from, step => if alphabet.has(step.byte) {
+      visit(Hop { from, to: step.to, size: 1, reading: step.reading, before })
+      edit counts = if step.to.cell == cell { here } else { next }
+      counts[Int(step.to.phase)] = counts[Int(step.to.phase)].joined(before.plus(1))
+    })
+  }
+
+  next
 }

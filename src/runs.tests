@@ -1,3 +1,4 @@
+import random { Rng }
 import ./brute_force { ShortFile, Symbol }
 import ./transfers { Transfer }
 
@@ -28,6 +29,15 @@ fn check_readings(lattice: Lattice, run: Run, alphabet: Alphabet, walks: [Walk])
   expect fitting.any(walk => walk.readings == chosen)
 }
 
+fn list_ends(lattice: Lattice, from: Node, size: Int, alphabet: Alphabet) -> List<Node> {
+  var ends = List<Node>()
+  each_end(lattice, from, size, alphabet, stretch => {
+    for index in 0..=stretch.more { ends.push(stretch.node(index)) }
+  })
+
+  ends
+}
+
 test "runs agree with a list of all the paths" (
   file: ShortFile,
   transfer: Transfer,
@@ -39,13 +49,57 @@ test "runs agree with a list of all the paths" (
   for from in Set.of(starts) {
     walks = all_walks(lattice, from, alphabet)
     for size in -1..=2 * file.size + 1 {
-      var ends = List<Node>()
-      each_end(lattice, from, size, alphabet, end => ends.push(end))
+      ends = list_ends(lattice, from, size, alphabet)
       expected = Set.of(walks.filter(walk => walk.size == size).map(walk => walk.end))
       expect Set.of(ends) == expected and ends.size == expected.size
       for to in ends {
         check_readings(lattice, Run { from, to, sizes: Span.only(size) }, alphabet, walks)
       }
+    }
+  }
+}
+
+// Finds the ends by making every hop. Their order decides which repair is written.
+fn plain_ends(lattice: Lattice, from: Node, size: Int, alphabet: Alphabet) -> List<Node> {
+  if size == 0 { return [from] }
+  var ends = List<Node>()
+  each_hop(lattice, from, lattice.damaged.size, alphabet, hop => {
+    for taken in 1..=hop.size {
+      if not hop.before.has(size - taken) { continue }
+      ends.push_unique(
+        if taken == hop.size { hop.to } else { Node { cell: hop.from.cell + taken } }
+      )
+    }
+  })
+
+  ends
+}
+
+// Returns a text with a few line endings or with many.
+fn lines(edit rng: Rng) -> List<u8> {
+  rarity = 2 + rng.below(40)
+  var text = List<u8>()
+  for _ in 0..200 {
+    text.extend(if rng.below(rarity) == 0 { ["\r", "\n", "\r\n"][rng.below(3)] } else { "a" })
+  }
+
+  text[rng.below(200)] = 'b'
+  text
+}
+
+test "counting spots finds the same ends as walking" (
+  seed: u64,
+  transfer: Transfer,
+  banned: Symbol?,
+) {
+  var rng = random.new(seed)
+  damaged = transfer.apply(lines(edit rng))
+  lattice = Lattice(damaged, transfer)
+  alphabet = Alphabet.of(byte => banned?.byte != byte)
+  for from in plain_ends(lattice, Node { cell: 0 }, rng.below(40), Alphabet.of(_ => true)) {
+    for _ in 0..10 {
+      size = rng.below(220)
+      expect list_ends(lattice, from, size, alphabet) == plain_ends(lattice, from, size, alphabet)
     }
   }
 }

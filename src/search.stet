@@ -126,8 +126,10 @@ fn Search.list_runs(edit self, field: BytesField) {
   match field.extent {
     :size(stated) => {
       size = Size.of(stated.value(@registers)) else return  // No file has room for any other size.
-      runs.each_end(@lattice, from, size, field.alphabet, to => {
-        @moves.push(:run(Run { from, to, sizes: Span.only(size) }))
+      runs.each_end(@lattice, from, size, field.alphabet, ends => {
+        for index in 0..=ends.more {
+          @moves.push(:run(Run { from, to: ends.node(index), sizes: Span.only(size) }))
+        }
       })
     }
     :until(terminator) => {
