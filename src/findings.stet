@@ -1,61 +1,76 @@
 // What the search has learned about each spot, from the originals that fit the layout.
 import ./endings { Ending, Endings }
-import ./lattices { Lattice, Node }
+import ./lattices { Lattice }
 import ./layouts { Layout }
 import ./numbers { Number }
 import ./runs { Run }
 
-// One way to get past an instruction.
-pub type Move = number(Number) | run(Run) | jump(target: Int) | guess(Node)
+// One way to read a field.
+pub type Passage = number(Number) | run(Run)
 
-// A move that was made, and the instruction that it got past.
-pub data Footprint { instruction: Int, move: Move }
+// A field that was read, by its instruction.
+pub data Footprint { instruction: Int, passage: Passage }
 
-// How one original reads a spot, and the instruction in whose field the spot begins.
-pub data Pick { cell: Int, reading: Ending, instruction: Int }
-
-// Both lists have an item for each spot, in order.
+// Each list has an item for each spot, in order.
 pub data Findings {
-  picks: List<Pick>,        // These make up one original that fits.
+  picks: List<Ending>,      // These make up one original that fits.
+  instructions: List<u32>,  // The field in which that original has the spot begin.
   possible: List<Endings>,  // The readings of all the originals that fit.
 }
 
-// Starts from the first trail that fits. The trail's readings still have to be passed to `allow`.
-pub fn Findings.new(layout: Layout, lattice: Lattice, trail: [Footprint]) -> Findings {
-  var picks = List<Pick>()
-  for Footprint { instruction, move } in trail {
-    match (move, layout.instructions[instruction].operation) {
-      (:number(number), _) => number.each_reading(lattice, (cell, reading) => {
-        picks.push(Pick { cell, reading, instruction })
-      })
-      (:run(run), :bytes(field)) => runs.choose_readings(
-        lattice,
-        run,
-        field.alphabet,
-        (cell, reading) => { picks.push(Pick { cell, reading, instruction }) },
-      )
-      else => panic("a trail only has moves that read their fields")
-    }
+pub fn Findings.new(lattice: Lattice) -> Findings {
+  count = lattice.spots.count
+  Findings {
+    picks: List.filled(count, Ending.cr),
+    instructions: List.filled(count, u32(0)),
+    possible: List.filled(count, Endings.of([])),
   }
-
-  picks.sort_by_int(pick => pick.cell)
-  Findings { picks, possible: List.filled(lattice.spots.count, Endings.of([])) }
 }
 
-// Records the readings of moves that are known to be part of an original that fits.
-pub fn Findings.allow(edit self, layout: Layout, lattice: Lattice, footprints: [Footprint]) {
-  for Footprint { instruction, move } in footprints {
-    match (move, layout.instructions[instruction].operation) {
-      (:number(number), _) => number.each_reading(lattice, (cell, reading) => {
-        @possible[lattice.spot_at(cell)].add(reading)
-      })
-      (:run(run), :bytes(field)) => runs.each_reading(
-        lattice,
-        run,
-        field.alphabet,
-        (cell, reading) => { @possible[lattice.spot_at(cell)].add(reading) },
-      )
-      else => panic("a trail only has moves that read their fields")
+// Records the readings of a field that's known to be part of an original that fits.
+pub fn Findings.allow(edit self, layout: Layout, lattice: Lattice, footprint: Footprint) {
+  match footprint.passage {
+    :number(number) => number.each_reading(lattice, (cell, reading) => {
+      @possible[lattice.spot_at(cell)].add(reading)
+    })
+    :run(run) => {
+      alphabet = layout.alphabet(footprint.instruction)
+      even = runs.even_run(lattice, run, alphabet)
+        else return runs.each_reading(lattice, run, alphabet, (cell, reading) => {
+          @possible[lattice.spot_at(cell)].add(reading)
+        })
+
+      readings = even.readings()
+      for edit possible in @possible[even.first_spot..even.end_spot] { possible.add_all(readings) }
     }
   }
+}
+
+// Records how the original that will be written reads a field.
+pub fn Findings.pick(edit self, layout: Layout, lattice: Lattice, footprint: Footprint) {
+  instruction = u32(footprint.instruction)
+  match footprint.passage {
+    :number(number) => number.each_reading(lattice, (cell, reading) => {
+      @pick_spot(lattice.spot_at(cell), reading, instruction)
+    })
+    :run(run) => {
+      alphabet = layout.alphabet(footprint.instruction)
+      if runs.even_run(lattice, run, alphabet) is some(even) and even.can_choose(lattice, run) {
+        for spot in even.first_spot..even.end_spot {
+          @pick_spot(spot, even.choice(spot), instruction)
+        }
+
+        return
+      }
+
+      runs.choose_readings(lattice, run, alphabet, (cell, reading) => {
+        @pick_spot(lattice.spot_at(cell), reading, instruction)
+      })
+    }
+  }
+}
+
+fn Findings.pick_spot(edit self, spot: Int, reading: Ending, instruction: u32) {
+  @picks[spot] = reading
+  @instructions[spot] = instruction
 }

@@ -34,6 +34,12 @@ pub fn Layout.successors(self, at: Int) -> List<Int> {
   }
 }
 
+// Returns the alphabet of the run that this instruction reads.
+pub fn Layout.alphabet(self, at: Int) -> read Alphabet {
+  :bytes(field) = @instructions[at].operation else panic("only a run has an alphabet")
+  field.alphabet
+}
+
 // A place from which fields are read. `cursor` has the number of a node in the lattice.
 pub data Stream { cursor: Register, bytes_read: Register }
 

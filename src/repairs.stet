@@ -48,19 +48,20 @@ pub fn repair(layout: Layout, damaged: [u8], transfer: Transfer) -> Repair {
 
 fn rebuild(lattice: Lattice, found: Findings) -> (List<u8>, List<Spot>) {
   var bytes = List<u8>(), spots = List<Spot>(), next_cell = 0
-  for index, pick in found.picks {
-    bytes.extend(lattice.damaged[next_cell..pick.cell])
+  lattice.spots.each(0, lattice.damaged.size, cell => {
+    index = spots.size
+    bytes.extend(lattice.damaged[next_cell..cell])
     spots.push(Spot {
-      damaged_offset: pick.cell,
+      damaged_offset: cell,
       repaired_offset: bytes.size,
-      written: pick.reading,
+      written: found.picks[index],
       possible: found.possible[index],
-      instruction: pick.instruction,
+      instruction: found.instructions[index],
     })
 
-    bytes.extend(pick.reading.text)
-    next_cell = pick.cell + lattice.spot_width
-  }
+    bytes.extend(found.picks[index].text)
+    next_cell = cell + lattice.spot_width
+  })
 
   bytes.extend(lattice.damaged[next_cell..])
   (bytes, spots)

@@ -6,7 +6,7 @@
 // linear.
 import hint
 import ./alphabets { Alphabet }
-import ./endings { Ending }
+import ./endings { Ending, Endings }
 import ./lattices { Lattice, Node, Phase }
 import ./spans { Span }
 
@@ -144,6 +144,50 @@ fn can_stop(lattice: Lattice, node: Node, terminator: u8?) -> Bool {
   var is_next = false
   lattice.each_step(node, step => if step.byte == byte { is_next = true })
   is_next
+}
+
+// A run whose spots are all alike: each may be any of the `lone` endings, and any of them may be
+// among the `pairs` that are CR LF. Most runs are like that, and need no walk.
+pub data EvenRun { first_spot: Int, end_spot: Int, lone: Endings, pairs: Span }
+
+pub inline fn even_run(lattice: Lattice, run: Run, alphabet: Alphabet) -> EvenRun? {
+  Run { from, to, sizes } = run
+  if from.phase is not :before or to.phase is not :before { return none }
+  if lattice.forced_between(from.cell, to.cell) > 0 { return none }
+
+  // If there are spots on both sides of the end, its phase rules out a CR before it.
+  if lattice.is_spot(to.cell) and lattice.damaged.get(to.cell - 1) is some('\r' | '\n') {
+    return none
+  }
+
+  (first_spot, end_spot) = (lattice.spot_at(from.cell), lattice.spot_at(to.cell))
+  least = lattice.bytes_between(from.cell, to.cell, end_spot - first_spot).low
+  var lone = lattice.sources.overlap(alphabet.endings)
+  lone.remove(:crlf)
+  EvenRun { first_spot, end_spot, lone, pairs: sizes.plus(-least) }
+}
+
+// Returns what `each_reading` would give each of the spots.
+pub inline fn EvenRun.readings(self) -> Endings {
+  var readings = if @pairs.low < @end_spot - @first_spot { @lone } else { Endings.of([]) }
+  if @pairs.high > 0 { readings.add(:crlf) }
+  readings
+}
+
+// Whether `choice` agrees with `choose_readings`. It may not where a CR could pair with the next
+// spot.
+pub inline fn EvenRun.can_choose(self, lattice: Lattice, run: Run) -> Bool {
+  if not (@lone.has(:cr) and lattice.sources.has(:crlf)) { return true }
+  for at in run.from.cell..run.to.cell by 62 {
+    spots = lattice.spots.window(at)
+    if spots & (spots >> lattice.spot_width) != 0 { return false }
+  }
+
+  true
+}
+
+pub inline fn EvenRun.choice(self, spot: Int) -> Ending {
+  if spot >= @end_spot - @pairs.high { :crlf } else if @lone.has(:lf) { :lf } else { :cr }
 }
 
 // Calls `visit` with a spot's cell and a reading, for each reading that some path of the run takes.

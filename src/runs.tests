@@ -27,6 +27,13 @@ fn check_readings(lattice: Lattice, run: Run, alphabet: Alphabet, walks: [Walk])
   choose_readings(lattice, run, alphabet, (cell, reading) => chosen.insert(0, (cell, reading)))
   expect possible == Set.of(fitting.flat_map(walk => copy walk.readings))
   expect fitting.any(walk => walk.readings == chosen)
+
+  even = even_run(lattice, run, alphabet) else return
+  expect even.end_spot - even.first_spot == chosen.size
+  for (cell, reading) in chosen {
+    expect even.readings().list() == Ending.all.filter(ending => possible.has((cell, ending)))
+    if even.can_choose(lattice, run) { expect even.choice(lattice.spot_at(cell)) == reading }
+  }
 }
 
 fn list_ends(lattice: Lattice, from: Node, size: Int, alphabet: Alphabet) -> List<Node> {

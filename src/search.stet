@@ -5,11 +5,11 @@
 // on nothing else, so each state's outcome is worked out once, and remembered. A move is possible
 // just when the search reaches it and the state after it fits.
 import ./expressions { Overflow }
-import ./findings { Findings, Footprint, Move }
+import ./findings { Findings, Footprint }
 import ./lattices { Lattice, Node }
 import ./layouts { BytesField, Instruction, Layout, Repeat, StatedSize, Stream, main_stream }
 import ./memos { Memo, Outcome }
-import ./numbers
+import ./numbers { Number }
 import ./runs { Run }
 import ./spans { Span }
 
@@ -23,6 +23,9 @@ pub data DeadEnd { cell: Int, line: Int? }
 
 // The arithmetic on this line of the layout doesn't fit in a register.
 pub data OverflowAt { line: Int }
+
+// One way to get past an instruction.
+type Move = number(Number) | run(Run) | jump(target: Int) | guess(Node)
 
 // A state whose moves are being tried. The sizes are those of `moves` and `trail` before it.
 data Choice { instruction: Int, moves_size: Int, trail_size: Int, entry: Int }
@@ -74,7 +77,12 @@ fn Search.advance(edit self) -> Outcome {
   }
 
   if @node(main_stream) != @lattice.end() { return @dead_end(none) }
-  if @findings is none { @findings = Findings(@layout, @lattice, @trail) }
+  if @findings is none {
+    var found = Findings(@lattice)
+    for footprint in @trail { found.pick(@layout, @lattice, footprint) }
+    @findings = found
+  }
+
   Outcome { fits: true }
 }
 
@@ -178,16 +186,19 @@ fn Search.recall_or_open_choice(edit self, moves_size: Int) -> Outcome? {
 
 fn Search.make_next_move(edit self) {
   move = @moves.pop() else panic("there's a move to make")
-  footprint = Footprint { instruction: @instruction, move }
+  instruction = @instruction
   instructions = @layout.instructions[..]
   match (move, instructions[@instruction].operation) {
     (:number(number), :number(field)) => {
       if field.into is some(register) { @registers[register] = number.value }
-      if number.enters_spot() { @trail.push(footprint) }
+      if number.enters_spot() {
+        @trail.push(Footprint { instruction, passage: :number(number) })
+      }
+
       @pass_field(field.stream, number.to, field.width)
     }
     (:run(run), :bytes(field)) => {
-      @trail.push(footprint)
+      @trail.push(Footprint { instruction, passage: :run(run) })
       @pass_field(field.stream, run.to, run.sizes.low)
     }
     (:run(run), :skip(field)) => @pass_field(field.stream, run.to, run.sizes.low)
@@ -236,7 +247,7 @@ fn Search.backtrack(edit self, latest: Outcome) -> Bool {
 fn Search.retreat(edit self, trail_size: Int, outcome: Outcome) {
   if outcome.fits {
     edit found = @findings else panic("the first fit starts the findings")
-    found.allow(@layout, @lattice, @trail[trail_size..])
+    for footprint in @trail[trail_size..] { found.allow(@layout, @lattice, footprint) }
   }
 
   @trail.truncate(trail_size)

@@ -19,7 +19,7 @@ fn check_against_brute_force(format: Format, layout: Layout, transfer: Transfer,
   }
 
   found = search(layout, lattice)
-  expect fitting.has(found.picks.map(pick => pick.reading))
+  expect fitting.has(found.picks)
   expect found.possible
     == List.filled_by(fitting[0].size, spot => Endings.of(fitting.map(readings => readings[spot])))
 }
