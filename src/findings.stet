@@ -74,3 +74,8 @@ fn Findings.pick_spot(edit self, spot: Int, reading: Ending, instruction: u32) {
   @picks[spot] = reading
   @instructions[spot] = instruction
 }
+
+// Adds the readings that were found for the same spots under another transfer.
+pub fn Findings.pool(edit self, other: Findings) {
+  for spot, edit readings in @possible { readings.add_all(other.possible[spot]) }
+}

@@ -50,6 +50,7 @@ pub fn Lattice.new(damaged: [u8], transfer: Transfer) -> Lattice {
   }
 }
 
+pub fn Lattice.into_spots(take self) -> Marks { take @spots }
 pub fn Lattice.is_spot(self, cell: Int) -> Bool { @spots.has(cell) }
 pub fn Lattice.end(self) -> Node { Node { cell: @damaged.size } }
 

@@ -60,7 +60,7 @@ fn run(options: Options) -> Exit {
   verdict = verdicts.settle(layout, damaged, candidates)
   save(options.repaired.path(), verdict.repair, damaged)
   io.write_stdout(report.summary(verdict, layout))
-  if verdict.repair.has_doubts() { :in_doubt } else { :certain }
+  if verdict.repair.fit.has_doubts() { :in_doubt } else { :certain }
 }
 
 fn read_layout(path: Path) -> Layout {

@@ -1,10 +1,99 @@
 // Turns what the search finds into a repaired file and a verdict on each spot.
+import parallel
+import ./checks { Cut }
 import ./endings { Ending, Endings }
 import ./findings { Findings }
 import ./lattices { Lattice }
 import ./layouts { Layout }
+import ./marks { Marks }
 import ./search { DeadEnd }
 import ./transfers { Transfer, transferred }
+
+// A transfer that can have made the damaged file from one that fits the layout.
+pub data Fit { transfer: Transfer, spots: Marks, findings: Findings }
+
+pub fn Fit.has_doubts(self) -> Bool { @findings.possible.any(readings => readings.has_several()) }
+
+// Why a transfer can't have made the damaged file from one that fits the layout. The offsets are in
+// the damaged file.
+pub type Misfit =
+  | stray_ending(offset: Int, ending: Ending)
+  | line_fails(offset: Int, line: Int)
+  | bytes_left_over(offset: Int)
+
+pub fn find_fit(layout: Layout, damaged: [u8], transfer: Transfer) -> Fit {
+  var lattice = Lattice(damaged, transfer) catch e { fail Misfit.stray_ending(e.offset, e.ending) }
+  findings = search.search(layout, lattice) catch DeadEnd { cell, line } {
+    if line is some(number) { fail Misfit.line_fails(cell, number) }
+    fail Misfit.bytes_left_over(cell)
+  }
+
+  Fit { transfer, spots: lattice.into_spots(), findings }
+}
+
+// The files are cut into pieces, each of which one core can rebuild, check or report on.
+pub data Repair { fit: Fit, bytes: List<u8>, cuts: List<Cut> }
+
+pub spec fn Repair.reproduces(self, damaged: [u8]) -> Bool {
+  transferred(@fit.transfer, @bytes) == damaged
+}
+
+pub fn Repair.new(take fit: Fit, damaged: [u8], piece_size: Size = 1 << 17) -> Repair {
+  claim result.reproduces(damaged)
+
+  cuts = cut_into_pieces(fit, damaged, piece_size)
+  var bytes = List.filled(cuts[cuts.size - 1].original, u8(0))
+  parallel.parts(edit bytes, cuts.map(cut => cut.original), (piece, edit rebuilt) => {
+    rebuild(fit, damaged, cuts[piece].damaged, cuts[piece + 1].damaged, edit rebuilt)
+  })
+
+  if not checks.is_reproduced(fit.transfer, bytes, damaged, cuts) {
+    panic("the repair doesn't reproduce the damaged file")
+  }
+
+  Repair { fit, bytes, cuts }
+}
+
+// No cut comes straight after a CR or an LF, so none splits an ending in either file.
+fn cut_into_pieces(fit: Fit, damaged: [u8], piece_size: Size) -> List<Cut> {
+  require piece_size > 0
+
+  var cut = Cut { original: 0, damaged: 0 }, cuts: List<Cut> = [cut]
+  while cut.damaged < damaged.size {
+    var end = min(cut.damaged + piece_size, damaged.size)
+    while end < damaged.size and damaged[end - 1] is '\r' | '\n' { end += 1 }
+
+    picks = fit.findings.picks[fit.spots.rank(cut.damaged)..fit.spots.rank(end)]
+    added = picks.size * (fit.transfer.target.text.size - 1) - picks.count(pick => pick is :crlf)
+    cut = Cut { original: cut.original + end - cut.damaged - added, damaged: end }
+    cuts.push(cut)
+  }
+
+  cuts
+}
+
+// Writes the original of `damaged[start..end]`.
+simd fn rebuild(fit: Fit, damaged: [u8], start: Size, end: Size, edit rebuilt: [u8]) {
+  picks = fit.findings.picks[..]
+  target = fit.transfer.target
+  var spot = fit.spots.rank(start), copied = start, size = 0
+  fit.spots.each(start, end, cell => {
+    pick = picks[spot]
+    spot += 1
+    if pick != target {
+      rebuilt[size..size + cell - copied].copy_from(damaged[copied..cell])
+      size += cell - copied
+      for byte in pick.text.bytes {
+        rebuilt[size] = byte
+        size += 1
+      }
+
+      copied = cell + target.text.size
+    }
+  })
+
+  rebuilt[size..].copy_from(damaged[copied..end])
+}
 
 // A line ending in the damaged file. `instruction` reads the field in which it was written.
 pub data Spot {
@@ -17,52 +106,24 @@ pub data Spot {
 
 pub fn Spot.is_in_doubt(self) -> Bool { @possible.has_several() }
 
-pub data Repair { transfer: Transfer, bytes: List<u8>, spots: List<Spot> }
+pub fn Repair.piece_count(self) -> Int { @cuts.size - 1 }
 
-pub fn Repair.has_doubts(self) -> Bool { @spots.any(spot => spot.is_in_doubt()) }
-
-pub spec fn Repair.reproduces(self, damaged: [u8]) -> Bool {
-  transferred(@transfer, @bytes) == damaged
-}
-
-// Why a transfer can't have made the damaged file from one that fits the layout. The offsets are in
-// the damaged file.
-pub type Misfit =
-  | stray_ending(offset: Int, ending: Ending)
-  | line_fails(offset: Int, line: Int)
-  | bytes_left_over(offset: Int)
-
-pub fn repair(layout: Layout, damaged: [u8], transfer: Transfer) -> Repair {
-  claim if succeeds { result.transfer == transfer and result.reproduces(damaged) }
-
-  lattice = Lattice(damaged, transfer) catch e { fail Misfit.stray_ending(e.offset, e.ending) }
-  found = search.search(layout, lattice) catch DeadEnd { cell, line } {
-    if line is some(number) { fail Misfit.line_fails(cell, number) }
-    fail Misfit.bytes_left_over(cell)
-  }
-
-  (bytes, spots) = rebuild(lattice, found)
-  if transfer.apply(bytes) != damaged { panic("the repair doesn't reproduce the damaged file") }
-  Repair { transfer, bytes, spots }
-}
-
-fn rebuild(lattice: Lattice, found: Findings) -> (List<u8>, List<Spot>) {
-  var bytes = List<u8>(), spots = List<Spot>(), next_cell = 0
-  lattice.spots.each(0, lattice.damaged.size, cell => {
-    index = spots.size
-    bytes.extend(lattice.damaged[next_cell..cell])
-    spots.push(Spot {
+// Calls `visit` with each spot in one piece, in order.
+pub inline fn Repair.each_spot(self, piece: Int, visit: fn(Spot)) {
+  Findings { picks, instructions, possible } = @fit.findings
+  start = @cuts[piece]
+  width = @fit.transfer.target.text.size
+  var spot = @fit.spots.rank(start.damaged), shift = start.original - start.damaged
+  @fit.spots.each(start.damaged, @cuts[piece + 1].damaged, cell => {
+    visit(Spot {
       damaged_offset: cell,
-      repaired_offset: bytes.size,
-      written: found.picks[index],
-      possible: found.possible[index],
-      instruction: found.instructions[index],
+      repaired_offset: cell + shift,
+      written: picks[spot],
+      possible: possible[spot],
+      instruction: instructions[spot],
     })
 
-    bytes.extend(found.picks[index].text)
-    next_cell = cell + lattice.spot_width
+    shift += 1 + Int(picks[spot] is :crlf) - width
+    spot += 1
   })
-
-  bytes.extend(lattice.damaged[next_cell..])
-  (bytes, spots)
 }

@@ -9,14 +9,18 @@ const context_size = 24
 
 pub fn summary(verdict: Verdict, layout: Layout) -> Text {
   repair = verdict.repair
-  others = verdict.fitting.filter(transfer => transfer != repair.transfer)
-  doubts = repair.spots.filter(spot => spot.is_in_doubt())
-  certain = repair.spots.size - doubts.size
-  changed = repair.spots.count(spot => spot.written != repair.transfer.target)
+  others = verdict.fitting.filter(transfer => transfer != repair.fit.transfer)
+  var doubts = List<Spot>()
+  for piece in 0..repair.piece_count() {
+    repair.each_spot(piece, spot => if spot.is_in_doubt() { doubts.push(spot) })
+  }
 
-  var text = "transfer: {repair.transfer.label()}\n"
+  certain = repair.fit.spots.count - doubts.size
+  changed = repair.fit.findings.picks.count(pick => pick != repair.fit.transfer.target)
+
+  var text = "transfer: {repair.fit.transfer.label()}\n"
   if not others.is_empty() { text.add("also fits: {labels(others)}\n") }
-  text.add("suspect spots: {repair.spots.size} ({certain} certain, {doubts.size} in doubt)\n")
+  text.add("suspect spots: {repair.fit.spots.count} ({certain} certain, {doubts.size} in doubt)\n")
   text.add("spots changed: {changed}\n")
   if doubts.is_empty() { return text }
 

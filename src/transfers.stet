@@ -1,4 +1,5 @@
 // The faulty transfers whose damage can be undone.
+import masks
 import ./endings { Ending, cr, lf }
 
 // A transfer writes its `target` in place of each of its `sources`, and copies all other bytes.
@@ -40,7 +41,40 @@ pub fn Transfer.apply(self, original: [u8]) -> List<u8> {
   damaged
 }
 
-fn Transfer.source_at_start(self, bytes: [u8]) -> Ending? {
+// The same as comparing what `apply` returns with `damaged`, but much quicker.
+pub simd fn Transfer.turns(self, original: [u8], damaged: [u8]) -> Bool {
+  tested claim result == (transferred(self, original) == damaged)
+
+  var at: Size = 0, matched: Size = 0
+  loop {
+    copied = shared_plain_size(original[at..], damaged[matched..])
+    (at, matched) = (at + copied, matched + copied)
+    if at == original.size { return matched == damaged.size }
+
+    if @source_at_start(original[at..]) is some(source) {
+      if not damaged[matched..].starts_with(@target.text) { return false }
+      (at, matched) = (at + source.text.size, matched + @target.text.size)
+    } else {
+      if damaged.get(matched) != original[at] { return false }
+      (at, matched) = (at + 1, matched + 1)
+    }
+  }
+}
+
+// Counts some bytes at the start of both that are the same, and are neither CR nor LF.
+inline fn shared_plain_size(original: [u8], damaged: [u8]) -> Size {
+  var size: Size = 0
+  while size + 64 <= min(original.size, damaged.size) {
+    (sent, received) = (original[size..size + 64], damaged[size..size + 64])
+    stops = masks.bitmask_x64(k => (sent[k] != received[k]) | (sent[k] == cr) | (sent[k] == lf))
+    if stops != 0 { return size + masks.first_set_bit(stops) }
+    size += 64
+  }
+
+  size
+}
+
+inline fn Transfer.source_at_start(self, bytes: [u8]) -> Ending? {
   match bytes {
     ['\r', '\n', ..] if @sources.has(:crlf) => :crlf
     ['\r', ..] if @sources.has(:cr) => :cr

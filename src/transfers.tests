@@ -18,3 +18,14 @@ test "bytes that aren't line endings come through unchanged" (transfer: Transfer
   expect transfer.apply(file).filter(byte => byte is not '\r' | '\n')
     == file.filter(byte => byte is not '\r' | '\n')
 }
+
+test "a long file is compared with its damaged copy exactly" (
+  transfer: Transfer,
+  lines: List<(u8, Ending)>,
+  slip: (u16, u8)?,
+) {
+  original = lines.map(((size, ending)) => "x".repeat(size) + ending.text).join("")
+  var damaged = transfer.apply(original)
+  if slip is some((at, byte)) and not damaged.is_empty() { damaged[at % damaged.size] = byte }
+  expect transfer.turns(original, damaged) == (transfer.apply(original) == damaged)
+}

@@ -1,6 +1,6 @@
 // Settles on one repair when it isn't known which of several transfers did the damage.
 import ./layouts { Layout }
-import ./repairs { Misfit, Repair, Spot }
+import ./repairs { Fit, Misfit, Repair }
 import ./transfers { Transfer }
 
 // The repair's spots have the readings that are possible under any of the `fitting` transfers.
@@ -11,36 +11,35 @@ pub type Unsettled = none_fits(List<(Transfer, Misfit)>) | disagreement(List<Tra
 pub fn settle(layout: Layout, damaged: [u8], candidates: [Transfer]) -> Verdict {
   claim if succeeds { result.repair.reproduces(damaged) }
 
-  var found = List<Repair>(), misfits = List<(Transfer, Misfit)>()
+  var found = List<Fit>(), misfits = List<(Transfer, Misfit)>()
   for transfer in candidates {
-    repair = repairs.repair(layout, damaged, transfer) catch Misfit(misfit) {
+    fit = repairs.find_fit(layout, damaged, transfer) catch Misfit(misfit) {
       misfits.push((transfer, misfit))
       continue
     }
 
-    found.push(repair)
+    found.push(fit)
   }
 
   if found.is_empty() { fail Unsettled.none_fits(misfits) }
 
   // A transfer with no spots says that the file is undamaged, and has no place for others' doubts.
-  chosen = found[found.find_where(repair => not repair.spots.is_empty()) else 0]
-  fitting = found.map(repair => repair.transfer)
-  spots = pool_doubts(chosen, found) else fail Unsettled.disagreement(fitting)
-  Verdict { repair: Repair { ..chosen, spots }, fitting }
-}
+  fitting = found.map(fit => fit.transfer)
+  var chosen = found.remove(found.find_where(fit => fit.spots.count > 0) else 0)
 
-// Transfers with the same target have the same spots, so their readings can be pooled. Returns none
-// if any other transfer allows an original that isn't the chosen one.
-fn pool_doubts(chosen: Repair, found: [Repair]) -> List<Spot>? {
-  var spots = copy chosen.spots
+  // Transfers with the same target have the same spots, so their readings can be pooled.
   for other in found {
-    if other.transfer.target == chosen.transfer.target {
-      for index, spot in other.spots { spots[index].possible.add_all(spot.possible) }
-    } else if other.bytes != chosen.bytes or other.has_doubts() {
-      return none
+    if other.transfer.target == chosen.transfer.target { chosen.findings.pool(other.findings) }
+  }
+
+  // Any other transfer has to allow just the original that's chosen.
+  found.retain(other => other.transfer.target != chosen.transfer.target)
+  repair = Repair(chosen, damaged)
+  for other in take found {
+    if other.has_doubts() or Repair(other, damaged).bytes != repair.bytes {
+      fail Unsettled.disagreement(fitting)
     }
   }
 
-  spots
+  Verdict { repair, fitting }
 }

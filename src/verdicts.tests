@@ -5,13 +5,13 @@ import ./parser
 
 test "a spot is in doubt if two transfers read it differently" {
   verdict = settle(parser.parse("u8 a"), "\r\n", Transfer.all)
-  expect verdict.repair.transfer == :lf_to_crlf and verdict.fitting.size == 5
-  expect verdict.repair.spots.map(spot => spot.possible.list()) == [[:cr, :lf]]
+  expect verdict.repair.fit.transfer == :lf_to_crlf and verdict.fitting.size == 5
+  expect verdict.repair.fit.findings.possible.map(readings => readings.list()) == [[:cr, :lf]]
 }
 
 test "an undamaged file is certain, however many transfers would have left it alone" {
   verdict = settle(parser.parse("bytes text 3 in 10, 32..126"), "a\nb", Transfer.all)
-  expect verdict.repair.bytes == "a\nb".bytes and not verdict.repair.has_doubts()
+  expect verdict.repair.bytes == "a\nb".bytes and not verdict.repair.fit.has_doubts()
 }
 
 test "transfers that can't be pooled are reported" {
@@ -24,7 +24,7 @@ test "transfers that can't be pooled are reported" {
 test "another transfer's doubts aren't dropped because its best guess agrees" {
   layout = parser.parse("magic 13 0\nu8 a\nbytes rest until eof")
   damaged = "\r\u{0}\n"
-  expect repairs.repair(layout, damaged, each(:crlf_to_cr, :crlf_to_lf)).bytes == damaged.bytes
+  expect settle(layout, damaged, [each(:crlf_to_cr, :crlf_to_lf)]).repair.bytes == damaged.bytes
   expect settle(layout, damaged, [:crlf_to_cr, :crlf_to_lf]) fails :disagreement(_)
 }
 
@@ -40,11 +40,15 @@ test "no original under any transfer differs from the repair before its first do
   }
 
   repair = verdict.repair
-  first_doubt = repair.spots.first_where(spot => spot.is_in_doubt())
+  var doubts = List<Int>()
+  for piece in 0..repair.piece_count() {
+    repair.each_spot(piece, spot => if spot.is_in_doubt() { doubts.push(spot.repaired_offset) })
+  }
+
   for other in Transfer.all {
     for original in brute_force.originals(damaged, other).filter(file => format.accepts(file)) {
-      if first_doubt is some(doubt) {
-        expect original.starts_with(repair.bytes[..doubt.repaired_offset])
+      if doubts.first() is some(doubt) {
+        expect original.starts_with(repair.bytes[..doubt])
       } else {
         expect original == repair.bytes
       }
