@@ -9,7 +9,7 @@ pub table Ending | text: Str | label: Str {
   lf             | "\n"      | "LF"
 }
 
-// This takes one byte, since there's one for each byte of a damaged file.
+// This takes one byte, since there's one for each spot of a damaged file.
 pub type Endings { bits: u8 }
 
 fn bit(ending: Ending) -> u8 { u8(1) << Int(ending) }
@@ -20,9 +20,13 @@ pub fn Endings.of(endings: [Ending]) -> Endings {
   set
 }
 
+// Each of the eight sets has its own number, which is its position in `all`.
+pub fn Endings.all() -> List<Endings> { List.filled_by(8, number => Endings { bits: u8(number) }) }
+pub fn Endings.number(self) -> Int { @bits }
+
 pub fn Endings.has(self, ending: Ending) -> Bool { @bits & bit(ending) != 0 }
 pub fn Endings.is_empty(self) -> Bool { @bits == 0 }
-pub fn Endings.has_several(self) -> Bool { @bits.count_ones() > 1 }
+pub fn Endings.has_several(self) -> Bool { @bits & (@bits -% 1) != 0 }
 pub fn Endings.list(self) -> List<Ending> { Ending.all.filter(ending => @has(ending)) }
 pub fn Endings.overlap(self, others: Endings) -> Endings { Endings { bits: @bits & others.bits } }
 pub fn Endings.add(edit self, ending: Ending) { @bits |= bit(ending) }

@@ -59,7 +59,7 @@ fn run(options: Options) -> Exit {
     Transfer.all.filter(transfer => options.transfer is none or options.transfer == transfer)
   verdict = verdicts.settle(layout, damaged, candidates)
   save(options.repaired.path(), verdict.repair, damaged)
-  io.write_stdout(report.summary(verdict, layout))
+  report.write(verdict, layout, part => io.write_stdout(part))
   if verdict.repair.fit.has_doubts() { :in_doubt } else { :certain }
 }
 

@@ -1,48 +1,25 @@
 // Words the outcome for the person who ran the command.
-import unicode
+import ./doubts
 import ./layouts { Layout }
-import ./repairs { Misfit, Repair, Spot }
+import ./repairs { Fit, Misfit }
 import ./transfers { Transfer }
 import ./verdicts { Unsettled, Verdict }
 
-const context_size = 24
+// Passes the report to `add`, a part at a time.
+pub fn write<E>(verdict: Verdict, layout: Layout, add: fn([u8]) fails E) {
+  Fit { transfer, spots, findings } = verdict.repair.fit
+  others = verdict.fitting.filter(fitting => fitting != transfer)
+  in_doubt = findings.possible.count(readings => readings.has_several())
+  changed = findings.picks.count(pick => pick != transfer.target)
 
-pub fn summary(verdict: Verdict, layout: Layout) -> Text {
-  repair = verdict.repair
-  others = verdict.fitting.filter(transfer => transfer != repair.fit.transfer)
-  var doubts = List<Spot>()
-  for piece in 0..repair.piece_count() {
-    repair.each_spot(piece, spot => if spot.is_in_doubt() { doubts.push(spot) })
-  }
-
-  certain = repair.fit.spots.count - doubts.size
-  changed = repair.fit.findings.picks.count(pick => pick != repair.fit.transfer.target)
-
-  var text = "transfer: {repair.fit.transfer.label()}\n"
+  var text = "transfer: {transfer.label()}\n"
   if not others.is_empty() { text.add("also fits: {labels(others)}\n") }
-  text.add("suspect spots: {repair.fit.spots.count} ({certain} certain, {doubts.size} in doubt)\n")
+  text.add("suspect spots: {spots.count} ({spots.count - in_doubt} certain, {in_doubt} in doubt)\n")
   text.add("spots changed: {changed}\n")
-  if doubts.is_empty() { return text }
+  if in_doubt == 0 { return add(text) }
 
-  var rows: List<List<Text>> = [
-    ["damaged at", "repaired at", "wrote", "could be", "field", "after"],
-  ]
-  for spot in doubts { rows.push(doubt_row(spot, repair, layout)) }
-  "{text}\n{unicode.format_table(rows, [:right, :right])}"
-}
-
-fn doubt_row(spot: Spot, repair: Repair, layout: Layout) -> List<Text> {
-  others = spot.possible.list().filter(reading => reading != spot.written)
-  instruction = layout.instructions[spot.instruction]
-  context = repair.bytes[..spot.repaired_offset].last_items(context_size)
-  [
-    "{spot.damaged_offset}",
-    "{spot.repaired_offset}",
-    spot.written.label,
-    others.map(reading => reading.label).join(" or "),
-    "{instruction.field} (line {instruction.line})",
-    context.map(byte => if byte is ' '..='~' { byte } else { '.' }).utf8_lossy(),
-  ]
+  add(text + "\n")
+  doubts.write(verdict.repair, layout, add)
 }
 
 fn labels(transfers: [Transfer]) -> Text { transfers.map(transfer => transfer.label()).join(", ") }
