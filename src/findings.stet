@@ -2,11 +2,11 @@
 import ./endings { Ending, Endings }
 import ./lattices { Lattice }
 import ./layouts { Layout }
-import ./numbers { Number }
+import ./numbers { Spelling }
 import ./runs { Run }
 
 // One way to read a field.
-pub type Passage = number(Number) | run(Run)
+pub type Passage = number(Spelling) | run(Run)
 
 // A field that was read, by its instruction.
 pub data Footprint { instruction: Int, passage: Passage }
@@ -30,7 +30,7 @@ pub fn Findings.new(lattice: Lattice) -> Findings {
 // Records the readings of a field that's known to be part of an original that fits.
 pub fn Findings.allow(edit self, layout: Layout, lattice: Lattice, footprint: Footprint) {
   match footprint.passage {
-    :number(number) => number.each_reading(lattice, (cell, reading) => {
+    :number(spelling) => spelling.each_reading(lattice, (cell, reading) => {
       @possible[lattice.spot_at(cell)].add(reading)
     })
     :run(run) => {
@@ -50,7 +50,7 @@ pub fn Findings.allow(edit self, layout: Layout, lattice: Lattice, footprint: Fo
 pub fn Findings.pick(edit self, layout: Layout, lattice: Lattice, footprint: Footprint) {
   instruction = u32(footprint.instruction)
   match footprint.passage {
-    :number(number) => number.each_reading(lattice, (cell, reading) => {
+    :number(spelling) => spelling.each_reading(lattice, (cell, reading) => {
       @pick_spot(lattice.spot_at(cell), reading, instruction)
     })
     :run(run) => {

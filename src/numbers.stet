@@ -3,8 +3,11 @@ import ./endings { Ending }
 import ./lattices { Lattice, Node }
 import ./layouts { NumberField }
 
-// One way to read a number. `readings` has a digit in base 4 for each spot that it enters, with
-// the last spot lowest. A digit is one more than the position of that spot's Ending.
+// The path by which a number is read. `readings` has a digit in base 4 for each spot that it
+// enters, with the last spot lowest. A digit is one more than the position of that spot's Ending.
+pub data Spelling { to: Node, readings: Size }
+
+// One way to read a number.
 pub type Number { pub readonly value: u64, pub readonly to: Node, readings: Size }
 
 // Calls `visit` with each way to read an allowed value of the field.
@@ -42,9 +45,10 @@ fn finish(lattice: Lattice, field: NumberField, begun: Number, done: Int, visit:
 }
 
 pub fn Number.enters_spot(self) -> Bool { @readings > 0 }
+pub fn Number.spelling(self) -> Spelling { Spelling { to: @to, readings: @readings } }
 
 // Calls `visit` with the cell and the reading of each spot that the number enters.
-pub fn Number.each_reading(self, lattice: Lattice, visit: fn(Int, Ending)) {
+pub fn Spelling.each_reading(self, lattice: Lattice, visit: fn(Int, Ending)) {
   var cell = lattice.next_whole_cell(@to), digits = @readings
   while digits > 0 {
     cell -= 1

@@ -9,7 +9,7 @@ fn ways(is_big_endian: Bool, highest: Int) -> List<Text> {
   var found = List<Text>()
   each_value(lattice, Node { cell: 0 }, field, number => {
     var text = number.value.hex(4)
-    number.each_reading(lattice, (cell, reading) => text.add(" {cell}:{reading.label}"))
+    number.spelling().each_reading(lattice, (cell, reading) => text.add(" {cell}:{reading.label}"))
     found.push(text)
   })
 

@@ -192,7 +192,7 @@ fn Search.make_next_move(edit self) {
     (:number(number), :number(field)) => {
       if field.into is some(register) { @registers[register] = number.value }
       if number.enters_spot() {
-        @trail.push(Footprint { instruction, passage: :number(number) })
+        @trail.push(Footprint { instruction, passage: :number(number.spelling()) })
       }
 
       @pass_field(field.stream, number.to, field.width)
