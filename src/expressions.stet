@@ -49,6 +49,48 @@ pub fn Expression.add_inputs(self, edit inputs: Set<Register>) {
   }
 }
 
+pub fn Expression.reads(self, register: Register) -> Bool {
+  match self {
+    :constant(_) => false
+    :register(input) => input == register
+    :binary(left, _, right) => left.reads(register) or right.reads(register)
+  }
+}
+
+// If this has the form `register + x` or `register - x`, returns x.
+pub fn Expression.change_to(self, register: Register) -> read Expression? {
+  :binary(:register(input), :add | :subtract, change) = self else return none
+  if input == register { change } else { none }
+}
+
+// Returns what a register has to be for this to equal `total`. The register has to appear once, and
+// only in sums and differences.
+pub fn Expression.solve_for(take self, register: Register, take total: Expression) -> Expression? {
+  match take self {
+    :constant(_) => none
+    :register(input) => if input == register { total } else { none }
+    :binary(left, operator, right) => match (
+      left.reads(register),
+      operator,
+      right.reads(register),
+    ) {
+      (true, :add, false) => left.solve_for(register, difference(total, right))
+      (true, :subtract, false) => left.solve_for(register, sum(total, right))
+      (false, :add, true) => right.solve_for(register, difference(total, left))
+      (false, :subtract, true) => right.solve_for(register, difference(left, total))
+      else => none
+    }
+  }
+}
+
+fn sum(take left: Expression, take right: Expression) -> Expression {
+  if left == :constant(0) { right } else { :binary(left, :add, right) }
+}
+
+fn difference(take left: Expression, take right: Expression) -> Expression {
+  if right == :constant(0) { left } else { :binary(left, :subtract, right) }
+}
+
 // A set of allowed values, as inclusive ranges.
 pub data Values { ranges: List<(i128, i128)> }
 
@@ -68,6 +110,12 @@ pub fn Condition.at_least(take left: Expression, take right: Expression) -> Cond
     subject: :binary(left, :subtract, right),
     allowed: Values.between(0, i128.max_value()),
   }
+}
+
+// Returns what a register has to be, if this is an equation that can be solved for it.
+pub fn Condition.solve_for(self, register: Register) -> Expression? {
+  if @allowed != Values.between(0, 0) { return none }
+  @subject.solve_for(register, :constant(0))
 }
 
 pub fn Condition.holds(self, registers: [i128]) -> Bool { @allowed.has(@subject.value(registers)) }

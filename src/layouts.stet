@@ -34,6 +34,36 @@ pub fn Layout.successors(self, at: Int) -> List<Int> {
   }
 }
 
+// Returns the names that are given a value by the instructions in `start..end`.
+pub fn Layout.assigned_between(self, start: Int, end: Int) -> List<Register> {
+  @instructions[start..end].filter_map(instruction => match instruction.operation {
+    :number(field) => field.into
+    :set(register, _) => some(register)
+    else => none
+  })
+}
+
+pub fn Layout.counted_loops_around(self, at: Int) -> Int {
+  @instructions[..at].count(instruction => {
+    instruction.operation is :repeat(head) and head.exit > at and head.rounds_left is not none
+  })
+}
+
+pub fn Layout.table_cursors(self) -> List<Register> {
+  var cursors = List<Register>()
+  for instruction in @instructions {
+    stream = match instruction.operation {
+      :number(field) => field.stream
+      :bytes(field) => field.stream
+      else => main_stream
+    }
+
+    if stream != main_stream { cursors.push_unique(stream.cursor) }
+  }
+
+  cursors
+}
+
 // Returns the alphabet of the run that this instruction reads.
 pub fn Layout.alphabet(self, at: Int) -> read Alphabet {
   :bytes(field) = @instructions[at].operation else panic("only a run has an alphabet")

@@ -1,0 +1,241 @@
+// Rewrites a layout's program for the sweep, which only has bounds on the running totals.
+//
+// A total may be added to, and may be required to equal something, which pins it. The offset can be
+// used in any other way too, but before such a use the sweep has to tell its values apart.
+import ./expressions { Condition, Expression, Register, Values }
+import ./graphs { lane_count, offset_lane }
+import ./layouts { BytesField, Layout, NumberField, Operation, Repeat, StatedSize, main_stream }
+import ./liveness
+
+// The first steps stand for the layout's instructions, in the same order.
+pub data Plan {
+  steps: List<Step>,
+  register_count: Size,
+  lanes: [Register; lane_count],  // Each of these has the lower bound on a total.
+  cursors: List<Register>,        // Those of the tables.
+  stated_size: StatedSize?,
+  most_bytes: Int,  // No original is longer than this.
+}
+
+pub data Step {
+  action: Action,
+  next: Int,
+  instruction: Int,
+  key: List<Register>,  // Two states at this step have the same future if these are equal.
+  is_offset_live: Bool,
+  needs_place: Bool = false,  // Whether it matters where the main stream is.
+}
+
+pub type Action =
+  | number(NumberField)
+  | run(RunField)
+  | guess(cursor: Register)
+  | check(Condition)
+  | set(Register, Expression)
+  | pin(lane: Int, Expression)
+  | branch(Condition, otherwise: Int)
+  | repeat(Round)
+  | meet  // The end of a round, where a reading waits for those that are behind it.
+  | pass  // An instruction that has nothing left to do.
+  | finish
+
+pub data RunField { field: BytesField, is_skipped: Bool, sizes: Sizes }
+
+// What's done with the sizes of a run that has several.
+pub type Sizes = ignored | summed | told_apart
+
+// The head of a loop. It can only be left at the offset `limit`, if it has one.
+pub data Round {
+  exit: Int,
+  rounds_left: Register?,
+  lane: Int?,
+  limit: Expression?,
+  ends_file: Bool,
+}
+
+const here = main_stream.bytes_read
+
+pub fn Plan.new(layout: Layout, most_bytes: Int) -> Plan {
+  live = liveness.live_registers(layout)
+  end = layout.instructions.size
+  var plan = Plan {
+    steps: List.filled_by(end + 1, at => Step {
+      action: if at < end { first_action(layout, at, live[at + 1]) } else { :finish },
+      next: if at < end and layout.instructions[at].operation is :jump(head) {
+        head
+      } else {
+        at + 1
+      },
+      instruction: at,
+      key: live[at].filter(register => register != here),
+      is_offset_live: live[at].has(here),
+    }),
+    register_count: layout.register_count + lane_count,
+    lanes: [here, layout.register_count + 1, layout.register_count + 2, layout.register_count + 3],
+    cursors: layout.table_cursors(),
+    stated_size: layout.stated_size,
+    most_bytes,
+  }
+
+  for at, instruction in layout.instructions {
+    if instruction.operation is :repeat(head) { plan.arrange_loop(layout, at, head) }
+  }
+
+  plan.tell_offsets_apart()
+  plan.link()
+  plan
+}
+
+fn first_action(layout: Layout, at: Int, live_after: [Register]) -> Action {
+  match layout.instructions[at].operation {
+    :number(field) => {
+      is_needed = field.into is some(register) and live_after.has(register)
+      :number(NumberField { ..field, into: if is_needed { field.into } else { none } })
+    }
+    :bytes(field) => :run(run_field(field, is_skipped: false, live_after))
+    :skip(field) => :run(run_field(field, is_skipped: true, live_after))
+    :guess(cursor) => :guess(cursor)
+    :check(condition) => if condition.solve_for(here) is some(offset) {
+      :pin(offset_lane, offset)
+    } else {
+      :check(condition)
+    }
+    :set(register, value) => if live_after.has(register) { :set(register, value) } else { :pass }
+    :jump_unless(condition, target) => :branch(condition, target)
+    :jump(_) => :meet
+    :repeat(head) => :repeat(Round {
+      exit: head.exit,
+      rounds_left: head.rounds_left,
+      lane: none,
+      limit: limit_of(layout, at, head),
+      ends_file: head.exit == layout.instructions.size,
+    })
+  }
+}
+
+fn run_field(field: BytesField, is_skipped: Bool, live_after: [Register]) -> RunField {
+  sizes: Sizes = if not live_after.has(field.stream.bytes_read) {
+    :ignored
+  } else if field.stream == main_stream {
+    :summed
+  } else {
+    :told_apart
+  }
+
+  RunField { field, is_skipped, sizes }
+}
+
+// Returns the offset that's required straight after a loop, if the loop can't change it.
+fn limit_of(layout: Layout, at: Int, head: Repeat) -> Expression? {
+  :check(condition) = (try layout.instructions.get(head.exit)).operation else return none
+  limit = try condition.solve_for(here)
+  if layout.assigned_between(at, head.exit).any(register => limit.reads(register)) { return none }
+  limit
+}
+
+fn Plan.arrange_loop(edit self, layout: Layout, at: Int, head: Repeat) {
+  :repeat(first_round) = @steps[at].action else panic("a loop has a head")
+  var round = copy first_round
+
+  // The head keeps to the limit, so `repeat until` needn't check it again at the end of a round.
+  edit last = @steps[head.exit - 2]
+  if round.limit is some(limit)
+      and last.action == :check(Condition.at_least(limit, :register(here))) {
+    last.action = :pass
+  }
+
+  lane = 1 + layout.counted_loops_around(at)
+  if head.rounds_left is some(counter) and lane < lane_count {
+    // The parser sets the counter, checks it, and takes 1 from it after the head.
+    register = @lanes[lane]
+    :set(_, count) = layout.instructions[at - 2].operation else panic("a count is set")
+    @steps[at - 2].action = :set(register, count)
+    @steps[at - 1].action =
+      :check(Condition { subject: :register(register), allowed: Values.between(0, @most_bytes) })
+    @steps[at + 1].action = :set(register, :binary(:register(register), :subtract, :constant(1)))
+    for edit step in @steps { step.key.retain(kept => kept != counter) }
+
+    round = Round { ..round, exit: @steps.size, rounds_left: register, lane }
+    @steps.push(Step { ..@steps[head.exit], action: :pin(lane, :constant(0)), next: head.exit })
+  }
+
+  @steps[at].action = :repeat(round)
+}
+
+// Adds the offset to the key of each step that can reach a use of it without pinning it first.
+fn Plan.tell_offsets_apart(edit self) {
+  var is_used = @steps.map(step => step.action.uses(here)), has_changed = true
+  while replace(edit has_changed, false) {
+    for at, step in reverse @steps {
+      if is_used[at] or step.action is :pin(0, _) { continue }
+      if step.successors().any(next => is_used[next]) { (is_used[at], has_changed) = (true, true) }
+    }
+  }
+
+  for at, edit step in @steps {
+    if is_used[at] { step.key.push(here) }
+    if edit step.action is :run(run) and run.sizes is :summed and is_used[step.next] {
+      run.sizes = :told_apart
+    }
+  }
+}
+
+fn Step.successors(self) -> List<Int> {
+  match @action {
+    :branch(_, otherwise) => [@next, otherwise]
+    :repeat(round) => [@next, round.exit]
+    :finish => []
+    else => [@next]
+  }
+}
+
+// Whether an action needs a register's value, other than to add to it.
+fn Action.uses(self, register: Register) -> Bool {
+  match self {
+    :run(run) => run.field.extent is :size(size) and size.reads(register)
+    :check(condition) | :branch(condition, _) => condition.subject.reads(register)
+    :set(target, value) => if target == register and value.change_to(register) is some(change) {
+      change.reads(register)
+    } else {
+      value.reads(register)
+    }
+    :pin(_, value) => value.reads(register)
+    :number(_) | :guess(_) | :repeat(_) | :meet | :pass | :finish => false
+  }
+}
+
+// Has each step lead past those that do nothing.
+fn Plan.link(edit self) {
+  for at in 0..@steps.size {
+    if @steps[at].action is :finish {
+      @steps[at].needs_place = true
+      continue
+    }
+
+    var next = @past_idle_steps(@steps[at].next)
+
+    // A reading has already waited at the end of a run that has a size.
+    if @steps[at].action is :run(run)
+        and run.field.stream == main_stream
+        and run.field.extent is :size(_)
+        and @steps[next].action is :meet {
+      next = @steps[next].next
+    }
+
+    edit step = @steps[at]
+    step.next = next
+    step.needs_place = match step.action {
+      :number(field) => field.stream == main_stream
+      :run(_) | :guess(_) => true
+      :repeat(round) => round.ends_file
+      :set(register, value) => register == main_stream.cursor or value.reads(main_stream.cursor)
+      else => step.action.uses(main_stream.cursor)
+    }
+  }
+}
+
+fn Plan.past_idle_steps(self, start: Int) -> Int {
+  var at = start
+  while @steps[at].action is :pass { at = @steps[at].next }
+  at
+}

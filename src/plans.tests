@@ -1,0 +1,29 @@
+import ./parser
+
+// Has a word for each step that does something. A * means that offsets are told apart there.
+fn outline_of(source: Str) -> Text {
+  plan = Plan(parser.parse(source.replace(";", "\n")), most_bytes: 1000)
+  words = plan.steps.filter_map(step => {
+    word: Text = match step.action {
+      :number(_) => "number"
+      :run(run) => "run({run.sizes})"
+      :pin(lane, _) => "pin({lane})"
+      :repeat(round) => if round.limit is none { "repeat" } else { "limited" }
+      :check(_) => "check"
+      :set(_, _) | :guess(_) | :branch(_, _) | :meet | :pass | :finish => return none
+    }
+
+    some(if step.key.has(here) { word + "*" } else { word })
+  })
+
+  words.join(" ")
+}
+
+test outline_of {
+  `u8 n; bytes x until 0`                         => "number run(ignored) number"
+  `u8 n; bytes x until 0; check here - 1 == n`    => "number run(summed) number pin(0)"
+  `bytes x until 0; check here % 2 == 0`          => "run(told_apart)* number* check*"
+  `u8 n; repeat until here + n {; u8 a; }`        => "number* limited number pin(0)"
+  `let n = 0; repeat {; u8 a; set n = a; }; at n` => "repeat number pin(0)"
+  `repeat 2 {; u8 n; repeat n {; u8 a; }; }`      => "check repeat number check repeat number pin(1) pin(2)"
+}
