@@ -57,6 +57,7 @@ pub type Graph {
 }
 
 pub fn Graph.new() -> Graph { Graph {} }
+pub fn Graph.size(self) -> Int { @edges.size + @prints.size }
 
 // Returns the first of the new junction's edges, none of which leads anywhere yet.
 pub inline fn Graph.add_junction(edit self, bounds: Bounds, edge_count: Size) -> i32 {

@@ -7,6 +7,7 @@ import ./lattices { Lattice }
 import ./layouts { Layout }
 import ./marks { Marks }
 import ./search { DeadEnd }
+import ./sweep
 import ./transfers { Transfer, transferred }
 
 // A transfer that can have made the damaged file from one that fits the layout.
@@ -21,6 +22,19 @@ pub type Misfit =
   | line_fails(offset: Int, line: Int)
   | bytes_left_over(offset: Int)
 
+// What the sweep made of a transfer. It can't say why one doesn't fit, and it may give up.
+pub type Attempt = fits(Fit) | misfit | gave_up
+
+pub fn attempt(layout: Layout, damaged: [u8], transfer: Transfer) -> Attempt {
+  var lattice = Lattice(damaged, transfer) catch _ { return :misfit }
+  match take sweep.sweep(layout, lattice) {
+    :fits(findings) => :fits(Fit { transfer, spots: lattice.into_spots(), findings })
+    :misfit => :misfit
+    :gave_up => :gave_up
+  }
+}
+
+// Uses the plain search, which is much slower but always has an answer.
 pub fn find_fit(layout: Layout, damaged: [u8], transfer: Transfer) -> Fit {
   var lattice = Lattice(damaged, transfer) catch e { fail Misfit.stray_ending(e.offset, e.ending) }
   findings = search.search(layout, lattice) catch DeadEnd { cell, line } {

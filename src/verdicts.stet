@@ -1,4 +1,5 @@
 // Settles on one repair when it isn't known which of several transfers did the damage.
+import parallel
 import ./layouts { Layout }
 import ./repairs { Fit, Misfit, Repair }
 import ./transfers { Transfer }
@@ -11,17 +12,7 @@ pub type Unsettled = none_fits(List<(Transfer, Misfit)>) | disagreement(List<Tra
 pub fn settle(layout: Layout, damaged: [u8], candidates: [Transfer]) -> Verdict {
   claim if succeeds { result.repair.reproduces(damaged) }
 
-  var found = List<Fit>(), misfits = List<(Transfer, Misfit)>()
-  for transfer in candidates {
-    fit = repairs.find_fit(layout, damaged, transfer) catch Misfit(misfit) {
-      misfits.push((transfer, misfit))
-      continue
-    }
-
-    found.push(fit)
-  }
-
-  if found.is_empty() { fail Unsettled.none_fits(misfits) }
+  var found = find_fits(layout, damaged, candidates)
 
   // A transfer with no spots says that the file is undamaged, and has no place for others' doubts.
   fitting = found.map(fit => fit.transfer)
@@ -42,4 +33,28 @@ pub fn settle(layout: Layout, damaged: [u8], candidates: [Transfer]) -> Verdict 
   }
 
   Verdict { repair, fitting }
+}
+
+// Returns the candidates that fit, in order, and fails if there are none.
+fn find_fits(layout: Layout, damaged: [u8], candidates: [Transfer]) -> List<Fit> {
+  attempts = parallel.map(candidates, transfer => repairs.attempt(layout, damaged, transfer))
+
+  // The reasons for the misfits are only wanted if nothing fits.
+  wants_reasons = not attempts.any(attempt => attempt is :fits(_))
+  var found = List<Fit>(), misfits = List<(Transfer, Misfit)>()
+  for index, attempt in take attempts {
+    transfer = candidates[index]
+    match take attempt {
+      :fits(fit) => found.push(fit)
+      :misfit if not wants_reasons => {}
+      :misfit | :gave_up => found.push(
+        repairs.find_fit(layout, damaged, transfer)
+      ) catch Misfit(misfit) {
+        misfits.push((transfer, misfit))
+      }
+    }
+  }
+
+  if found.is_empty() { fail Unsettled.none_fits(misfits) }
+  found
 }

@@ -1,0 +1,180 @@
+// Finds the same readings as search.stet, in one pass from the start of the file to its end.
+//
+// A thread runs the plan on the lattice, and forks where there's more than one move. The thread
+// that has got least far goes first, so all those that come to the same state are there together,
+// and go on as one. That's the dynamic program, and it needs no table of past states. Threads merge
+// even if their offsets or counts differ, and keep only bounds on those. What they read is recorded
+// in a Graph, in which paths.stet then finds exactly what fits.
+part sweep_fields, sweep_threads
+
+import ./agendas { Agenda }
+import ./expressions { Expression }
+import ./findings { Findings, Footprint, Passage }
+import ./graphs { Bounds, Graph, Totals, lane_count, missing, no_totals, offset_lane }
+import ./lattices { Lattice, Node }
+import ./layouts { Layout, NumberField, Stream, main_stream }
+import ./magnitudes
+import ./numbers { Number }
+import ./paths { Paths, TooLarge }
+import ./plans { Plan, Round, RunField, Step }
+import ./runs { Run, Stretch }
+import ./spans { Span }
+
+// With files below this size, counted once for each stream, every total and node fits in an i32.
+const largest_input = (1 << 29) - 1
+
+// If the sweep gives up, the plain search has to be used. It needs less room for a layout that
+// rules out very little, and it alone can tell where arithmetic overflows.
+pub type Outcome = fits(Findings) | misfit | gave_up
+
+pub fn sweep(layout: Layout, lattice: Lattice, least_room: Int = 1 << 20) -> Outcome {
+  size = lattice.damaged.size
+  if size * (1 + layout.table_cursors().size) > largest_input { return :gave_up }
+  if not magnitudes.cannot_overflow(layout, 1 << 32) { return :gave_up }
+
+  room = least_room + size / 4 + 2 * lattice.spots.count
+  plan = Plan(layout, lattice.bytes_after(Node { cell: 0 }).high)
+  find(layout, plan, lattice, room) catch TooLarge {} { :gave_up }
+}
+
+fn find(layout: Layout, plan: Plan, lattice: Lattice, room: Int) -> Outcome {
+  graph = explore(plan, lattice, room)
+  var paths = Paths.find(graph, room) else return :misfit
+  var found = Findings(lattice)
+  paths.each_footprint((footprint, is_first) => {
+    found.allow(layout, lattice, footprint)
+    if is_first { found.pick(layout, lattice, footprint) }
+  })
+
+  :fits(found)
+}
+
+// The thread that's running has `registers`, and the lower bounds on its totals are among them.
+type Sweep {
+  plan: read Plan,
+  lattice: read Lattice,
+  room: Int,
+  graph: Graph,
+  thread: Thread,
+  registers: List<i128>,
+  agenda: Agenda,
+  key_size: Size,              // The longest key of any step.
+  parked: List<Parked> = [],   // For each of the agenda's slots.
+  keys: List<i128> = [],       // The same, with `key_size` items for each.
+  numbers: List<Number> = [],  // These three have the moves of the latest field.
+  ends: List<Node> = [],
+  runs: List<Run> = [],
+}
+
+fn explore(plan: Plan, lattice: Lattice, room: Int) -> Graph {
+  var graph = Graph()
+  edge = graph.add_junction(Bounds { low: no_totals, high: no_totals }, 1)
+  var state = Sweep {
+    plan,
+    lattice,
+    room,
+    graph,
+    thread: Thread { at: 0, edge },
+    registers: List.filled(plan.register_count, i128(0)),
+    agenda: Agenda(lattice.end().number() * (1 + plan.cursors.size)),
+    key_size: plan.steps.map(step => step.key.size).max() else 0,
+  }
+
+  for _ in 0..8 * room {
+    while state.coast(has_place: true) and state.take_step() {}
+    if not state.resume() { return take state.graph }
+    if state.graph.size() > room { break }
+  }
+
+  fail TooLarge {}
+}
+
+// Takes the steps that don't fork or read the main stream. Without `has_place`, a run has been
+// counted but its end hasn't been found. Returns false if the thread has ended or been parked.
+inline fn Sweep.coast(edit self, has_place: Bool) -> Bool {
+  steps = @plan.steps[..]
+  loop {
+    step = steps[@thread.at]
+    if step.needs_place and not has_place { return true }
+
+    var next = step.next
+    match step.action {
+      :check(condition) => if not condition.allowed.has(@value(condition.subject)) { return false }
+      :set(register, value) => @registers[register] = @value(value)
+      :pin(lane, value) => if not @pin(lane, @value(value)) { return false }
+      :branch(condition, otherwise) => if not condition.allowed.has(@value(condition.subject)) {
+        next = otherwise
+      }
+      :repeat(round) => match @ways_on(round) {
+        (true, true) => return true
+        (true, false) => next = round.exit
+        (false, true) => {}
+        (false, false) => return false
+      }
+      :meet => if has_place {
+        @thread.at = next
+        if @gives_way() { return false }
+      }
+      :pass => {}
+      :number(field) => {
+        if step.needs_place { return true }
+        @list_numbers(step, field)
+        if @numbers.size != 1 { return @numbers.size > 1 }
+        @pass_number(step, field, @numbers[0], @registers[field.stream.bytes_read])
+      }
+      :run(_) | :guess(_) | :finish => return true
+    }
+
+    @thread.at = next
+  }
+}
+
+// Takes a step at which `coast` has stopped. Returns false if the thread doesn't go on.
+inline fn Sweep.take_step(edit self) -> Bool {
+  steps = @plan.steps[..]
+  step = steps[@thread.at]
+  match step.action {
+    :number(field) => @read_number(step, field)
+    :run(run) => match run.field.extent {
+      :size(size) => @read_run(step, run, @value(size))
+      :until(terminator) => @read_until(step, run, terminator)
+    }
+    :guess(cursor) => @guess(step, cursor)
+    :repeat(round) => @fork(2, (edit sweep, move) => {
+      sweep.thread.at = if move == 0 { round.exit } else { step.next }
+    })
+    :finish => {
+      if @node(main_stream) == @lattice.end() { _ = @end_edge(@bounds(), edge_count: 0) }
+      false
+    }
+    else => panic("coasting takes every other step")
+  }
+}
+
+// Returns whether a loop can end here, and whether it can have another round.
+inline fn Sweep.ways_on(self, round: Round) -> (Bool, Bool) {
+  var can_end = not round.ends_file or @node(main_stream) == @lattice.end(), can_go_on = true
+  if round.rounds_left is some(register) {
+    fewest = @registers[register]
+    most = fewest + (if round.lane is some(lane) { @thread.spread[lane] } else { 0 })
+    (can_end, can_go_on) = (can_end and fewest <= 0 <= most, most > 0)
+  }
+
+  if round.limit is some(expression) {
+    limit = @value(expression)
+    lowest = @registers[main_stream.bytes_read]
+    if not lowest <= limit <= @plan.most_bytes { return (false, false) }
+    can_end = can_end and limit - lowest <= @thread.spread[offset_lane]
+  }
+
+  (can_end, can_go_on)
+}
+
+inline fn Sweep.value(self, expression: Expression) -> i128 {
+  if expression is :register(register) { return @registers[register] }
+  expression.value(@registers) catch _ { panic("a layout that can overflow isn't swept") }
+}
+
+inline fn Sweep.node(self, stream: Stream) -> Node {
+  Node.from_number(Size(@registers[stream.cursor]))
+}

@@ -1,0 +1,50 @@
+// The plain search is tested against brute force. The sweep has to give exactly what that does,
+// including which repair is picked.
+import random
+import ./formats { Format }
+import ./interviews { Shape }
+import ./parser
+import ./search { DeadEnd }
+import ./transfers { Transfer }
+
+fn check_against_search(source: Str, file: [u8], transfer: Transfer) {
+  layout = parser.parse(source)
+  damaged = transfer.apply(file)
+  lattice = Lattice(damaged, transfer)
+  expected: Outcome = :fits(search.search(layout, lattice)) catch DeadEnd { .. } { :misfit }
+  if sweep(layout, lattice) != expected { panic("they differ on {damaged} with\n{source}") }
+}
+
+test "short files in each format" (seed: u64, transfer: Transfer) {
+  var rng = random.new(seed)
+  for format in Format.all {
+    check_against_search(format.layout(), format.sample(edit rng), transfer)
+    check_against_search(format.layout(), formats.noise(edit rng), transfer)
+  }
+}
+
+test "small interviews in each shape" (seed: u64, transfer: Transfer, shape: Shape) {
+  var rng = random.new(seed)
+  check_against_search(shape.layout(edit rng), shape.sample(edit rng), transfer)
+}
+
+test "random layouts" (seed: u64, transfer: Transfer) {
+  var rng = random.new(seed)
+  source = interviews.any_layout(edit rng)
+  for count in 1..=4 {
+    check_against_search(
+      source,
+      List.filled_by(count, _ => formats.noise(edit rng)).flatten(),
+      transfer,
+    )
+  }
+}
+
+test "it gives up on a layout that can overflow, or that needs too much room" {
+  lattice = Lattice("\n".repeat(200), :any_to_lf)
+  expect sweep(parser.parse("u64le n\nat n * n"), lattice) is :gave_up
+
+  loose = parser.parse("repeat \{\nu8 n\nbytes x n\n}")
+  expect sweep(loose, lattice, least_room: 0) is :gave_up
+  expect sweep(loose, lattice) is :fits(_)
+}

@@ -1,0 +1,152 @@
+// How the sweep reads each kind of field. Each `read_` returns whether the same thread goes on.
+part of sweep
+
+fn Sweep.read_number(edit self, step: Step, field: NumberField) -> Bool {
+  @list_numbers(step, field)
+  bytes_read = @registers[field.stream.bytes_read]
+  @fork(@numbers.size, (edit sweep, move) => {
+    number = copy sweep.numbers[move]
+    sweep.pass_number(step, field, number, bytes_read)
+  })
+}
+
+fn Sweep.list_numbers(edit self, step: Step, field: NumberField) {
+  steps = @plan.steps[..]
+  @numbers.clear()
+  numbers.each_value(@lattice, @node(field.stream), field, number => {
+    if field.stream == main_stream {
+      if not @can_come_to_size(step, number.to, field.width) { return }
+    } else if steps[step.next].action is :pin(0, offset) and field.into is some(register) {
+      // An index says where a record is, and it's cheaper to look at that now than to fork.
+      @registers[register] = number.value
+      lowest = @registers[main_stream.bytes_read]
+      if not lowest <= @value(offset) <= lowest + @thread.spread[offset_lane] { return }
+    }
+
+    @numbers.push(number)
+  })
+}
+
+inline fn Sweep.pass_number(
+  edit self,
+  step: Step,
+  field: NumberField,
+  number: Number,
+  bytes_read: i128,
+) {
+  if field.into is some(register) { @registers[register] = number.value }
+  if number.enters_spot() { @leave_footprint(step, :number(number.spelling())) }
+  @registers[field.stream.cursor] = number.to.number()
+  @count_bytes(step, field.stream, bytes_read, field.width)
+}
+
+// Adds to a stream's count, and goes on to the next step. An offset that will never be looked at is
+// left alone, so that it doesn't spread.
+inline fn Sweep.count_bytes(edit self, step: Step, stream: Stream, before: i128, size: Int) {
+  if step.is_offset_live or stream != main_stream { @registers[stream.bytes_read] = before + size }
+  @thread.at = step.next
+}
+
+inline fn Sweep.leave_footprint(edit self, step: Step, passage: Passage) {
+  footprint = Footprint { instruction: step.instruction, passage }
+  @thread.trail = @graph.extend_trail(@thread.trail, footprint)
+}
+
+// What follows a run can often be checked without knowing where it ends, as an index entry or the
+// end of a chunk can. So that's done first, and just once for all its ends.
+inline fn Sweep.read_run(edit self, step: Step, run: RunField, stated: i128) -> Bool {
+  if not 0 <= stated <= @plan.most_bytes { return false }
+  stream = run.field.stream
+  size = Int(stated)
+  from = @node(stream)
+  @count_bytes(step, stream, @registers[stream.bytes_read], size)
+  is_main = stream == main_stream
+  if is_main and not @coast(has_place: false) { return false }
+
+  steps = @plan.steps[..]
+  waiting = steps[@thread.at]
+  @ends.clear()
+  runs.each_end(@lattice, from, size, run.field.alphabet, ends => {
+    usable = if is_main { @ends_in_reach(waiting, ends) } else { Span { low: 0, high: ends.more } }
+    for index in usable.low..usable.high + 1 { @ends.push(ends.node(index)) }
+  })
+
+  goes_on = @fork(@ends.size, (edit sweep, move) => {
+    to = copy sweep.ends[move]
+    sweep.pass_run(step, run, Run { from, to, sizes: Span.only(size) })
+  })
+
+  goes_on and not @gives_way()
+}
+
+inline fn Sweep.pass_run(edit self, step: Step, field: RunField, run: Run) {
+  @registers[field.field.stream.cursor] = run.to.number()
+  after = @lattice.next_whole_cell(run.to)
+  if not field.is_skipped and @lattice.spots_between(run.from.cell, after) > 0 {
+    @leave_footprint(step, :run(run))
+  }
+}
+
+fn Sweep.read_until(edit self, step: Step, field: RunField, terminator: u8?) -> Bool {
+  stream = field.field.stream
+  @runs.clear()
+  runs.each_until(@lattice, @node(stream), terminator, field.field.alphabet, run => {
+    if field.sizes is not :told_apart { return @runs.push(run) }
+    for size in run.sizes.low..=run.sizes.high { @runs.push(Run { ..run, sizes: Span.only(size) }) }
+  })
+
+  if @graph.size() + @runs.size > @room { fail TooLarge {} }
+  bytes_read = @registers[stream.bytes_read]
+  @fork(@runs.size, (edit sweep, move) => {
+    run = copy sweep.runs[move]
+    sweep.pass_run(step, field, run)
+    sweep.count_bytes(step, stream, bytes_read, run.sizes.low)
+    slack = i32(run.sizes.high - run.sizes.low)
+    if field.sizes is :summed and slack > 0 {
+      var bounds = sweep.bounds()
+      bounds.high[offset_lane] += slack
+      sweep.start_edge(bounds, 1, slack)
+    }
+  })
+}
+
+// Tries a table's start at each node from the main stream's onward, the earliest first.
+fn Sweep.guess(edit self, step: Step, cursor: Size) -> Bool {
+  @ends.clear()
+  var next = some(@node(main_stream))
+  while next is some(node) {
+    if @graph.size() + @ends.size > @room { fail TooLarge {} }
+    @ends.push(node)
+    next = @lattice.next_node(node)
+  }
+
+  @ends.reverse()
+  @fork(@ends.size, (edit sweep, move) => {
+    sweep.registers[cursor] = sweep.ends[move].number()
+    sweep.thread.at = step.next
+  })
+}
+
+// Whether the stated size can still be met, if the main stream gets to a node in `size` more bytes.
+inline fn Sweep.can_come_to_size(self, step: Step, node: Node, size: Int) -> Bool {
+  left = @bytes_left(step) else return true
+  not left.plus(-size).overlap(@lattice.bytes_after(node)).is_empty()
+}
+
+// Returns the positions in a stretch from which the stated size can still be met.
+inline fn Sweep.ends_in_reach(self, step: Step, ends: Stretch) -> Span {
+  all = Span { low: 0, high: ends.more }
+  left = @bytes_left(step) else return all
+  after = @lattice.bytes_after(ends.first)
+  all.overlap(Span { low: after.low - left.high, high: after.high - left.low })
+}
+
+// Returns how many more bytes the original must have, if its size has been stated by this step.
+inline fn Sweep.bytes_left(self, step: Step) -> Span? {
+  stated = try @plan.stated_size
+  if step.instruction <= stated.instruction { return none }
+  total = @registers[stated.register]
+  if not 0 <= total <= @plan.most_bytes { return Span.only(-1) }
+  most = Int(total) - Int(@registers[main_stream.bytes_read])
+  Span { low: most - @thread.spread[offset_lane], high: most }
+}
