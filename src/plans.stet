@@ -2,6 +2,7 @@
 //
 // A total may be added to, and may be required to equal something, which pins it. The offset can be
 // used in any other way too, but before such a use the sweep has to tell its values apart.
+import ./anchors { Anchor }
 import ./expressions { Condition, Expression, Register, Values }
 import ./graphs { lane_count, offset_lane }
 import ./layouts { BytesField, Layout, NumberField, Operation, Repeat, StatedSize, main_stream }
@@ -24,6 +25,7 @@ pub data Step {
   key: List<Register>,  // Two states at this step have the same future if these are equal.
   is_offset_live: Bool,
   needs_place: Bool = false,  // Whether it matters where the main stream is.
+  anchor: Anchor? = none,     // This holds there, unless the file ends.
 }
 
 pub type Action =
@@ -83,6 +85,7 @@ pub fn Plan.new(layout: Layout, most_bytes: Int) -> Plan {
 
   plan.tell_offsets_apart()
   plan.link()
+  for at in 0..plan.steps.size { plan.steps[at].anchor = anchors.best(plan.fields_ahead(at)) }
   plan
 }
 
@@ -238,4 +241,22 @@ fn Plan.past_idle_steps(self, start: Int) -> Int {
   var at = start
   while @steps[at].action is :pass { at = @steps[at].next }
   at
+}
+
+// Returns some numbers that the main stream must read next, from a step on.
+fn Plan.fields_ahead(self, start: Int) -> List<NumberField> {
+  var fields = List<NumberField>(), at = start
+  while fields.size < 16 {
+    step = @steps[at]
+    match step.action {
+      :number(field) => if field.stream == main_stream { fields.push(field) }
+      :check(_) | :set(_, _) | :pin(_, _) | :meet | :pass => if step.needs_place { break }
+      :repeat(round) => if not round.ends_file or at != start { break }
+      :run(_) | :guess(_) | :branch(_, _) | :finish => break
+    }
+
+    at = step.next
+  }
+
+  fields
 }

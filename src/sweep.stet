@@ -66,7 +66,7 @@ type Sweep {
   runs: List<Run> = [],
 }
 
-fn explore(plan: Plan, lattice: Lattice, room: Int) -> Graph {
+simd fn explore(plan: Plan, lattice: Lattice, room: Int) -> Graph {
   var graph = Graph()
   edge = graph.add_junction(Bounds { low: no_totals, high: no_totals }, 1)
   var state = Sweep {

@@ -68,7 +68,11 @@ inline fn Sweep.read_run(edit self, step: Step, run: RunField, stated: i128) -> 
   @ends.clear()
   runs.each_end(@lattice, from, size, run.field.alphabet, ends => {
     usable = if is_main { @ends_in_reach(waiting, ends) } else { Span { low: 0, high: ends.more } }
-    for index in usable.low..usable.high + 1 { @ends.push(ends.node(index)) }
+    if is_main and waiting.anchor is some(anchor) {
+      anchor.sift(@lattice, ends, usable, node => @ends.push(node))
+    } else {
+      for index in usable.low..usable.high + 1 { @ends.push(ends.node(index)) }
+    }
   })
 
   goes_on = @fork(@ends.size, (edit sweep, move) => {

@@ -1,0 +1,100 @@
+// Rules out most places where a record could begin, by looking at one byte of it.
+//
+// A misread length can end at any of hundreds of places. Few of those are followed by a speaker
+// from 1 to 4 at the right distance, and vectors can find them.
+import masks
+import ./endings { cr, lf }
+import ./lattices { Lattice, Node }
+import ./layouts { NumberField }
+import ./runs { Stretch }
+import ./spans { Span }
+
+// The byte that's `distance` bytes on in the original is from `low` to `low + spread`.
+pub data Anchor { distance: Distance, low: u8, spread: u8 }
+type Distance = Int where 0 <= it <= longest_distance
+
+// Twice this fits in a window of marks.
+const longest_distance = 30
+
+inline fn Anchor.allows(self, byte: u8) -> Bool { byte -% @low <= @spread }
+
+// Zeros are common in binary fields, and in UTF-16.
+fn Anchor.looseness(self) -> Int {
+  Int(@spread) + (if @low == 0 { 32 } else { 0 })
+}
+
+// Returns the most telling byte of some fields that come one after another.
+pub fn best(fields: [NumberField]) -> Anchor? {
+  var found = List<Anchor>(), start = 0
+  for field in fields {
+    low = field.allowed.ranges.map(range => range.0).min() else panic("some value is allowed")
+    high = field.allowed.ranges.map(range => range.1).max() else panic("some value is allowed")
+    for index in reverse 0..field.width {
+      (least, most) = (u8.wrap(low >> (8 * index)), u8.wrap(high >> (8 * index)))
+      distance = start + (if field.is_big_endian { field.width - 1 - index } else { index })
+      if distance <= longest_distance and most - least < 255 {
+        found.push(Anchor { distance, low: least, spread: most - least })
+      }
+
+      if least != most { break }  // The lower bytes can then be anything.
+    }
+
+    start += field.width
+  }
+
+  found.min_by(anchor => anchor.looseness())
+}
+
+// Calls `visit` with the nodes at some positions in a stretch, less most of those from which the
+// anchor's byte can't be read. The end of the file is always kept.
+pub inline fn Anchor.sift(self, lattice: Lattice, ends: Stretch, positions: Span, visit: fn(Node)) {
+  if ends.first.phase is :halfway {
+    if not positions.is_empty() { visit(ends.first) }
+    return
+  }
+
+  for start in positions.low..positions.high + 1 by 32 {
+    count = min(positions.high + 1 - start, 32)
+    var passing = @passing(lattice, ends.first.cell + start) & (u64.max_value() >> (64 - count))
+    while passing != 0 {
+      index = start + passing.trailing_zeros()
+      passing = masks.clear_first_set_bit(passing)
+      if @is_in_reach(lattice, ends.first.cell + index) { visit(ends.node(index)) }
+    }
+  }
+}
+
+// Returns a bit for each of 32 cells, which is set if the byte at the anchor's distance from it is
+// allowed, or if a spot is in the way.
+inline fn Anchor.passing(self, lattice: Lattice, cell: Int) -> u64 {
+  at = cell + @distance
+  if at + 32 > lattice.damaged.size { return u64.max_value() }
+
+  bytes = lattice.damaged[at..at + 32]
+  var passing = u64(masks.bitmask_x32(k => @allows(bytes[k])))
+  spots = lattice.spots.window(cell)
+  if spots != 0 {
+    for shift in 0..=@distance { passing |= spots >> shift }
+  }
+
+  passing
+}
+
+// Whether an allowed byte is at one of the places to which the spots could have moved the anchor.
+inline fn Anchor.is_in_reach(self, lattice: Lattice, cell: Int) -> Bool {
+  spot_count = (lattice.spots.window(cell) <<% (63 - 2 * @distance)).count_ones()
+  nominal = cell + @distance
+  if cell == lattice.damaged.size { return true }
+  if spot_count == 0 {
+    return lattice.damaged.get(nominal) is some(byte) and @allows(byte)
+  }
+
+  if @allows(cr) or @allows(lf) { return true }
+
+  first = if lattice.spot_width == 1 { max(nominal - spot_count, cell) } else { nominal }
+  for at in first..=nominal + spot_count * (lattice.spot_width - 1) {
+    if lattice.damaged.get(at) is some(byte) and @allows(byte) { return true }
+  }
+
+  false
+}

@@ -1,0 +1,55 @@
+import random
+import ./formats
+import ./parser
+import ./transfers { Transfer }
+
+fn best_of(source: Str) -> (Int, u8, u8)? {
+  fields = parser.parse(source.replace(";", "\n")).instructions.filter_map(instruction => {
+    if instruction.operation is :number(field) { some(field) } else { none }
+  })
+
+  anchor = try best(fields)
+  (anchor.distance, anchor.low, anchor.spread)
+}
+
+test best_of {
+  `u32le start; u16le length`            => none
+  `u32le start; u8 speaker in 1..4`      => (4, 1, 3)
+  `u32le n in 0..70000; u8 kind in 3, 9` => (4, 3, 6)
+  `u8 a; u24be n in 0x010000..0x01ffff`  => (1, 1, 0)
+  `u8 a; u24le n in 0x000500..0x0006ff`  => (2, 5, 1)
+}
+
+fn can_read(lattice: Lattice, from: Node, anchor: Anchor, distance: Int) -> Bool {
+  var is_found = false
+  lattice.each_step(from, step => {
+    if distance == 0 and anchor.allows(step.byte) { is_found = true }
+    if distance > 0 and can_read(lattice, step.to, anchor, distance - 1) { is_found = true }
+  })
+
+  is_found
+}
+
+test "no place from which the anchor can be read is sifted out" (seed: u64, transfer: Transfer) {
+  var rng = random.new(seed)
+  file = List.filled_by(12, _ => concat([formats.noise(edit rng), "x".repeat(rng.below(9))]))
+  damaged = transfer.apply(file.flatten())
+  lattice = Lattice(damaged, transfer)
+  anchor = Anchor { distance: rng.below(8), low: u8(rng.below(14)), spread: u8(rng.below(3)) }
+  var cell = 0
+  while cell < damaged.size {
+    stop = lattice.spots.next(cell, damaged.size)
+    var kept = List<Int>()
+    ends = Stretch { first: Node { cell }, more: stop - cell }
+    anchor.sift(lattice, ends, Span { low: 0, high: ends.more }, node => kept.push(node.cell))
+    expect kept.is_sorted()
+    for at in cell..=stop {
+      is_readable =
+        at == damaged.size or can_read(lattice, Node { cell: at }, anchor, anchor.distance)
+      is_clear = lattice.spots.window(at) & 0xffff == 0
+      if is_readable or is_clear { expect kept.has(at) == is_readable }
+    }
+
+    cell = stop + lattice.spot_width
+  }
+}
