@@ -3,6 +3,7 @@
 // A total may be added to, and may be required to equal something, which pins it. The offset can be
 // used in any other way too, but before such a use the sweep has to tell its values apart.
 import ./anchors { Anchor }
+import ./clues { Clue }
 import ./expressions { Condition, Expression, Register, Values }
 import ./graphs { lane_count, offset_lane }
 import ./layouts { BytesField, Layout, NumberField, Operation, Repeat, StatedSize, main_stream }
@@ -31,7 +32,7 @@ pub data Step {
 pub type Action =
   | number(NumberField)
   | run(RunField)
-  | guess(cursor: Register)
+  | guess(cursor: Register, clue: Clue?)
   | check(Condition)
   | set(Register, Expression)
   | pin(lane: Int, Expression)
@@ -97,7 +98,7 @@ fn first_action(layout: Layout, at: Int, live_after: [Register]) -> Action {
     }
     :bytes(field) => :run(run_field(field, is_skipped: false, live_after))
     :skip(field) => :run(run_field(field, is_skipped: true, live_after))
-    :guess(cursor) => :guess(cursor)
+    :guess(cursor) => :guess(cursor, clues.find(layout, at))
     :check(condition) => if condition.solve_for(here) is some(offset) {
       :pin(offset_lane, offset)
     } else {
@@ -105,7 +106,7 @@ fn first_action(layout: Layout, at: Int, live_after: [Register]) -> Action {
     }
     :set(register, value) => if live_after.has(register) { :set(register, value) } else { :pass }
     :jump_unless(condition, target) => :branch(condition, target)
-    :jump(_) => :meet
+    :jump(target) => if target < at { :meet } else { :pass }
     :repeat(head) => :repeat(Round {
       exit: head.exit,
       rounds_left: head.rounds_left,
@@ -203,7 +204,7 @@ fn Action.uses(self, register: Register) -> Bool {
       value.reads(register)
     }
     :pin(_, value) => value.reads(register)
-    :number(_) | :guess(_) | :repeat(_) | :meet | :pass | :finish => false
+    :number(_) | :guess(_, _) | :repeat(_) | :meet | :pass | :finish => false
   }
 }
 
@@ -229,7 +230,7 @@ fn Plan.link(edit self) {
     step.next = next
     step.needs_place = match step.action {
       :number(field) => field.stream == main_stream
-      :run(_) | :guess(_) => true
+      :run(_) | :guess(_, _) => true
       :repeat(round) => round.ends_file
       :set(register, value) => register == main_stream.cursor or value.reads(main_stream.cursor)
       else => step.action.uses(main_stream.cursor)
@@ -252,7 +253,7 @@ fn Plan.fields_ahead(self, start: Int) -> List<NumberField> {
       :number(field) => if field.stream == main_stream { fields.push(field) }
       :check(_) | :set(_, _) | :pin(_, _) | :meet | :pass => if step.needs_place { break }
       :repeat(round) => if not round.ends_file or at != start { break }
-      :run(_) | :guess(_) | :branch(_, _) | :finish => break
+      :run(_) | :guess(_, _) | :branch(_, _) | :finish => break
     }
 
     at = step.next

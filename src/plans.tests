@@ -10,7 +10,7 @@ fn outline_of(source: Str) -> Text {
       :pin(lane, _) => "pin({lane})"
       :repeat(round) => if round.limit is none { "repeat" } else { "limited" }
       :check(_) => "check"
-      :set(_, _) | :guess(_) | :branch(_, _) | :meet | :pass | :finish => return none
+      :set(_, _) | :guess(_, _) | :branch(_, _) | :meet | :pass | :finish => return none
     }
 
     some(if step.key.has(here) { word + "*" } else { word })

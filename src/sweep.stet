@@ -8,6 +8,7 @@
 part sweep_fields, sweep_threads
 
 import ./agendas { Agenda }
+import ./clues { Clue }
 import ./expressions { Expression }
 import ./findings { Findings, Footprint, Passage }
 import ./graphs { Bounds, Graph, Totals, lane_count, missing, no_totals, offset_lane }
@@ -122,7 +123,7 @@ inline fn Sweep.coast(edit self, has_place: Bool) -> Bool {
         if @numbers.size != 1 { return @numbers.size > 1 }
         @pass_number(step, field, @numbers[0], @registers[field.stream.bytes_read])
       }
-      :run(_) | :guess(_) | :finish => return true
+      :run(_) | :guess(_, _) | :finish => return true
     }
 
     @thread.at = next
@@ -139,7 +140,7 @@ inline fn Sweep.take_step(edit self) -> Bool {
       :size(size) => @read_run(step, run, @value(size))
       :until(terminator) => @read_until(step, run, terminator)
     }
-    :guess(cursor) => @guess(step, cursor)
+    :guess(cursor, clue) => @guess(step, cursor, clue)
     :repeat(round) => @fork(2, (edit sweep, move) => {
       sweep.thread.at = if move == 0 { round.exit } else { step.next }
     })

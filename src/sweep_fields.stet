@@ -115,14 +115,17 @@ fn Sweep.read_until(edit self, step: Step, field: RunField, terminator: u8?) -> 
 }
 
 // Tries a table's start at each node from the main stream's onward, the earliest first.
-fn Sweep.guess(edit self, step: Step, cursor: Size) -> Bool {
+fn Sweep.guess(edit self, step: Step, cursor: Size, clue: Clue?) -> Bool {
+  var landmark = clues.no_landmark()
+  if clue is some(known) and @thread.spread[offset_lane] == 0 {
+    landmark = known.landmark(@value(known.value))
+  }
+
   @ends.clear()
-  var next = some(@node(main_stream))
-  while next is some(node) {
+  landmark.each_start(@lattice, @node(main_stream), node => {
     if @graph.size() + @ends.size > @room { fail TooLarge {} }
     @ends.push(node)
-    next = @lattice.next_node(node)
-  }
+  })
 
   @ends.reverse()
   @fork(@ends.size, (edit sweep, move) => {
