@@ -69,8 +69,11 @@ def interview(shape, text, endings):
         layout, parts = f"table index 4 * count; {indexed}", index(12 + 4 * len(made)) + records
     elif shape == "after":
         layout, parts = f"{indexed}; table index 4 * count", records + index(12)
-    elif shape == "chunks":
-        layout = f"repeat (count + 299) / 300 {{; u32le n; repeat until here + n {{; {turn}; }}; }}"
+    elif shape in ("chunks", "running"):
+        chunk = f"u32le n; repeat until here + n {{; {turn}"
+        layout = f"repeat (count + 299) / 300 {{; {chunk}; }}; }}"
+        if shape == "running":  # The turns are counted, and not the chunks.
+            layout = f"let k = 0; repeat {{; {chunk}; set k = k + 1; }}; }}; check k == count"
         parts = [struct.pack("<I", sum(map(len, chunk))) + b"".join(chunk) for chunk in chunks]
     elif shape == "tallied":  # Each chunk has a count as well as a length.
         layout = f"repeat {{; u32le n; u16le k; let end = here + n; repeat k {{; {turn}; }}; at end; }}"
@@ -86,7 +89,7 @@ def interview(shape, text, endings):
 
 
 def cases():
-    shapes = ["plain", "before", "after", "chunks", "tallied"]
+    shapes = ["plain", "before", "after", "chunks", "tallied", "running"]
     yield from product(shapes, TEXTS, ENDINGS, TRANSFERS, ["named", "unnamed"])
     yield from product(["zero"], ["printable", "utf8"], ["mixed"], TRANSFERS, ["named", "unnamed"])
 

@@ -79,7 +79,8 @@ pub fn any_layout(edit rng: Rng) -> Text {
     else => body
   }
 
-  "u8 v; let w = 0; {size}; {source}; {ending}".replace(";", "\n")
+  tally = ["", "", "", "check w == v % 3"][rng.below(4)]
+  "u8 v; let w = 0; {size}; {source}; {ending}; {tally}".replace(";", "\n")
 }
 
 fn any_block(edit rng: Rng, edit names: Int, depth: Int) -> Text {

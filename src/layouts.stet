@@ -34,34 +34,40 @@ pub fn Layout.successors(self, at: Int) -> List<Int> {
   }
 }
 
-// Returns the names that are given a value by the instructions in `start..end`.
-pub fn Layout.assigned_between(self, start: Int, end: Int) -> List<Register> {
-  @instructions[start..end].filter_map(instruction => match instruction.operation {
+// Returns the name that an operation gives a value to.
+pub fn Operation.assigned(self) -> Register? {
+  match self {
     :number(field) => field.into
-    :set(register, _) => some(register)
-    else => none
-  })
+    :set(register, _) => register
+    :bytes(_) | :skip(_) | :guess(_) | :check(_) | :jump_unless(_, _) | :jump(_) | :repeat(_) =>
+      none
+  }
 }
 
-pub fn Layout.counted_loops_around(self, at: Int) -> Int {
-  @instructions[..at].count(instruction => {
-    instruction.operation is :repeat(head) and head.exit > at and head.rounds_left is not none
-  })
+// Whether an operation looks at a name.
+pub fn Operation.reads(self, register: Register) -> Bool {
+  match self {
+    :bytes(field) | :skip(field) => field.extent is :size(size) and size.reads(register)
+    :check(condition) | :jump_unless(condition, _) => condition.subject.reads(register)
+    :set(_, value) => value.reads(register)
+    :repeat(head) => head.rounds_left == register
+    :number(_) | :guess(_) | :jump(_) => false
+  }
+}
+
+// Returns the cursor of the table that an operation reads from, if it does.
+pub fn Operation.table_cursor(self) -> Register? {
+  stream = match self {
+    :number(field) => field.stream
+    :bytes(field) => field.stream
+    else => main_stream
+  }
+
+  if stream == main_stream { none } else { stream.cursor }
 }
 
 pub fn Layout.table_cursors(self) -> List<Register> {
-  var cursors = List<Register>()
-  for instruction in @instructions {
-    stream = match instruction.operation {
-      :number(field) => field.stream
-      :bytes(field) => field.stream
-      else => main_stream
-    }
-
-    if stream != main_stream { cursors.push_unique(stream.cursor) }
-  }
-
-  cursors
+  Set.of(@instructions.filter_map(instruction => instruction.operation.table_cursor())).keys()
 }
 
 // Returns the alphabet of the run that this instruction reads.

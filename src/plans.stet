@@ -8,6 +8,7 @@ import ./expressions { Condition, Expression, Register, Values }
 import ./graphs { lane_count, offset_lane }
 import ./layouts { BytesField, Layout, NumberField, Operation, Repeat, StatedSize, main_stream }
 import ./liveness
+import ./shapes { RunningCount }
 
 // The first steps stand for the layout's instructions, in the same order.
 pub data Plan {
@@ -58,6 +59,9 @@ pub data Round {
 
 const here = main_stream.bytes_read
 
+// This lane is for a running count. Those before it are for counted loops, from the outermost in.
+const last_lane = lane_count - 1
+
 pub fn Plan.new(layout: Layout, most_bytes: Int) -> Plan {
   live = liveness.live_registers(layout)
   end = layout.instructions.size
@@ -84,6 +88,7 @@ pub fn Plan.new(layout: Layout, most_bytes: Int) -> Plan {
     if instruction.operation is :repeat(head) { plan.arrange_loop(layout, at, head) }
   }
 
+  if shapes.running_count(layout) is some(count) { plan.keep_count(count) }
   plan.tell_offsets_apart()
   plan.link()
   for at in 0..plan.steps.size { plan.steps[at].anchor = anchors.best(plan.fields_ahead(at)) }
@@ -111,7 +116,7 @@ fn first_action(layout: Layout, at: Int, live_after: [Register]) -> Action {
       exit: head.exit,
       rounds_left: head.rounds_left,
       lane: none,
-      limit: limit_of(layout, at, head),
+      limit: shapes.limit_of(layout, at, head),
       ends_file: head.exit == layout.instructions.size,
     })
   }
@@ -129,12 +134,10 @@ fn run_field(field: BytesField, is_skipped: Bool, live_after: [Register]) -> Run
   RunField { field, is_skipped, sizes }
 }
 
-// Returns the offset that's required straight after a loop, if the loop can't change it.
-fn limit_of(layout: Layout, at: Int, head: Repeat) -> Expression? {
-  :check(condition) = (try layout.instructions.get(head.exit)).operation else return none
-  limit = try condition.solve_for(here)
-  if layout.assigned_between(at, head.exit).any(register => limit.reads(register)) { return none }
-  limit
+fn Plan.keep_count(edit self, count: RunningCount) {
+  register = @lanes[last_lane]
+  @steps[count.change].action = :set(register, :binary(:register(register), :add, :constant(1)))
+  @steps[count.check].action = :pin(last_lane, count.rounds)
 }
 
 fn Plan.arrange_loop(edit self, layout: Layout, at: Int, head: Repeat) {
@@ -148,8 +151,8 @@ fn Plan.arrange_loop(edit self, layout: Layout, at: Int, head: Repeat) {
     last.action = :pass
   }
 
-  lane = 1 + layout.counted_loops_around(at)
-  if head.rounds_left is some(counter) and lane < lane_count {
+  lane = 1 + shapes.loops_around(layout, at).count(outer => outer.rounds_left is not none)
+  if head.rounds_left is some(counter) and lane < last_lane {
     // The parser sets the counter, checks it, and takes 1 from it after the head.
     register = @lanes[lane]
     :set(_, count) = layout.instructions[at - 2].operation else panic("a count is set")

@@ -1,0 +1,71 @@
+// Recognizes what a layout's loops are for, so that the sweep can treat them specially.
+import ./expressions { Expression, Register }
+import ./layouts { Layout, Repeat, main_stream }
+
+// Returns the heads of the loops that an instruction is in.
+pub fn loops_around(layout: Layout, at: Int) -> List<Repeat> {
+  layout.instructions[..at].filter_map(instruction => {
+    if instruction.operation is :repeat(head) and head.exit > at { some(head) } else { none }
+  })
+}
+
+// Returns the offset that's required straight after a loop, if the loop can't change it.
+pub fn limit_of(layout: Layout, at: Int, head: Repeat) -> Expression? {
+  for instruction in layout.instructions[head.exit..] {
+    :check(condition) = instruction.operation else return none
+    limit = condition.solve_for(main_stream.bytes_read) else continue
+    assigned = layout.instructions[at..head.exit].filter_map(inner => inner.operation.assigned())
+    if not assigned.any(register => limit.reads(register)) { return limit }
+  }
+
+  none
+}
+
+// A name that only goes up or down by 1 in some loop, and is then compared once. `rounds` is how
+// often the instruction at `change` must have run, in terms of the name's value before the loop.
+pub data RunningCount { change: Int, check: Int, rounds: Expression }
+
+pub fn running_count(layout: Layout) -> RunningCount? {
+  for at, instruction in layout.instructions {
+    :set(register, value) = instruction.operation else continue
+    if value.change_to(register) != :constant(1) or loops_around(layout, at).is_empty() { continue }
+    check = only_check(layout, register, at) else continue
+    :check(condition) = layout.instructions[check].operation else continue
+    last = condition.solve_for(register) else continue
+    if last.reads(main_stream.bytes_read) { continue }
+
+    first = Expression.register(register)
+    rounds: Expression = if value is :binary(_, :add, _) {
+      :binary(last, :subtract, first)
+    } else {
+      :binary(first, :subtract, last)
+    }
+
+    return RunningCount { change: at, check, rounds }
+  }
+
+  none
+}
+
+// Returns the one other instruction that reads a register, if that always runs once after `change`,
+// and nothing else sets the register meanwhile.
+fn only_check(layout: Layout, register: Register, change: Int) -> Int? {
+  var found: Int? = none
+  for at, instruction in layout.instructions {
+    if at == change { continue }
+    if instruction.operation.assigned() == register {
+      if at > change or not loops_around(layout, at).is_empty() { return none }
+    }
+
+    if instruction.operation.reads(register) {
+      if found is not none or at < change or is_in_block(layout, at) { return none }
+      found = at
+    }
+  }
+
+  found
+}
+
+fn is_in_block(layout: Layout, at: Int) -> Bool {
+  List.filled_by(at, earlier => layout.successors(earlier)).flatten().any(next => next > at)
+}
