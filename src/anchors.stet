@@ -27,8 +27,8 @@ fn Anchor.looseness(self) -> Int {
 pub fn best(fields: [NumberField]) -> Anchor? {
   var found = List<Anchor>(), start = 0
   for field in fields {
-    low = field.allowed.ranges.map(range => range.0).min() else panic("some value is allowed")
-    high = field.allowed.ranges.map(range => range.1).max() else panic("some value is allowed")
+    low = field.allowed.ranges.map(range => range.0).min() else break
+    high = field.allowed.ranges.map(range => range.1).max() else break
     for index in reverse 0..field.width {
       (least, most) = (u8.wrap(low >> (8 * index)), u8.wrap(high >> (8 * index)))
       distance = start + (if field.is_big_endian { field.width - 1 - index } else { index })

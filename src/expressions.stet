@@ -96,6 +96,11 @@ pub data Values { ranges: List<(i128, i128)> }
 
 pub fn Values.between(low: i128, high: i128) -> Values { Values { ranges: [(low, high)] } }
 
+pub fn Values.drop_above(edit self, most: i128) {
+  @ranges.retain(((low, _)) => low <= most)
+  for edit range in @ranges { range.1 = min(range.1, most) }
+}
+
 pub fn Values.has(self, value: i128) -> Bool { @ranges.any(((low, high)) => low <= value <= high) }
 
 // Every comparison has this form. For example, `a < b` says that a - b is negative.

@@ -122,6 +122,13 @@ pub fn Paths.each_footprint(edit self, visit: fn(Footprint, Bool)) fails TooLarg
   }
 }
 
+// Whether a junction is on a path that fits, once `each_footprint` has been called.
+pub fn Paths.is_reached(self, junction: Int) -> Bool {
+  @entries[@entry_ends[junction + 1]..@entry_ends[junction]].any(
+    entry => not entry.reached.is_empty()
+  )
+}
+
 // Returns the entry that an edge leads to, if the one that it leaves has been reached.
 inline fn Paths.entry_after(self, entry: Int, edge: Edge) -> Int? {
   if @entries[entry].reached.is_empty() { return none }

@@ -55,6 +55,7 @@ pub data Round {
   lane: Int?,
   limit: Expression?,
   ends_file: Bool,
+  is_chunk: Bool = false,  // Whether an outline has, or is finding, the limits that can be met.
 }
 
 const here = main_stream.bytes_read
@@ -62,7 +63,7 @@ const here = main_stream.bytes_read
 // This lane is for a running count. Those before it are for counted loops, from the outermost in.
 const last_lane = lane_count - 1
 
-pub fn Plan.new(layout: Layout, most_bytes: Int) -> Plan {
+pub fn Plan.new(layout: Layout, most_bytes: Int, chunks: [Int] = []) -> Plan {
   live = liveness.live_registers(layout)
   end = layout.instructions.size
   var plan = Plan {
@@ -86,6 +87,15 @@ pub fn Plan.new(layout: Layout, most_bytes: Int) -> Plan {
 
   for at, instruction in layout.instructions {
     if instruction.operation is :repeat(head) { plan.arrange_loop(layout, at, head) }
+  }
+
+  for at in chunks {
+    if edit plan.steps[at].action is :repeat(round) { round.is_chunk = true }
+  }
+
+  // This gives a chunk's header an anchor.
+  for at, most in shapes.chunk_lengths(layout, most_bytes) {
+    if edit plan.steps[at].action is :number(field) { field.allowed.drop_above(most) }
   }
 
   if shapes.running_count(layout) is some(count) { plan.keep_count(count) }

@@ -69,3 +69,56 @@ fn only_check(layout: Layout, register: Register, change: Int) -> Int? {
 fn is_in_block(layout: Layout, at: Int) -> Bool {
   List.filled_by(at, earlier => layout.successors(earlier)).flatten().any(next => next > at)
 }
+
+// A limit that's the sum of some stored numbers, the offset and a constant.
+data Sum { numbers: List<Int> = [], constant: i128 = 0, term_count: Int = 0 }
+
+// Names can stand for sums of names, so a short layout can have a vast number of terms.
+const most_terms = 32
+
+// Returns the most that each chunk's length can be, by the position of its instruction.
+pub fn chunk_lengths(layout: Layout, most_bytes: Int) -> Map<Int, i128> {
+  var found = Map<Int, i128>()
+  for at, instruction in layout.instructions {
+    :repeat(head) = instruction.operation else continue
+    limit = limit_of(layout, at, head) else continue
+    var sum = Sum {}
+    if not sum.add(layout, limit) { continue }
+
+    for number in sum.numbers.filter(number => number < at) {
+      is_loop_next = layout.instructions[number..at].all(between => {
+        between.operation is :number(_) | :set(_, _) | :check(_)
+      })
+
+      if is_loop_next { found[number] = most_bytes - sum.constant }
+    }
+  }
+
+  found
+}
+
+// Returns false if the term may be negative, or is too long to look into.
+fn Sum.add(edit self, layout: Layout, term: Expression) -> Bool {
+  @term_count += 1
+  if @term_count > most_terms { return false }
+
+  match term {
+    :constant(number) => @constant += number
+    :register(register) => {
+      if register == main_stream.bytes_read { return true }
+      instructions = layout.instructions[..]
+      at = instructions.find_where(it => it.operation.assigned() == register) else return false
+      if instructions[at + 1..].any(it => it.operation.assigned() == register) { return false }
+      if instructions[at].operation is :set(_, value) { return @add(layout, value) }
+      @numbers.push(at)
+    }
+    :binary(left, :add, right) => return @add(layout, left) and @add(layout, right)
+    :binary(left, :subtract, :constant(number)) => {
+      @constant -= number
+      return @add(layout, left)
+    }
+    :binary(_, _, _) => return false
+  }
+
+  true
+}

@@ -16,3 +16,15 @@ test has_running_count {
   `repeat {; u8 a; set k = k + 1; }; check k == n; check k == 3` => false
   `repeat n {; u8 a; }`                                       => false
 }
+
+fn longest_chunk(source: Str) -> List<i128> {
+  chunk_lengths(parser.parse(source.replace(";", "\n")), most_bytes: 100).values()
+}
+
+test longest_chunk {
+  `u8 n; repeat until here + n {; u8 a; }`                    => [100]
+  `u8 n; let end = here + n - 4; repeat 2 {; u8 a; }; at end` => [104]
+  `u8 n; repeat until 200 - n {; u8 a; }`                     => []
+  `u8 n; set n = n - 9; repeat until n {; u8 a; }`            => []
+  `u8 n; if n < 9 {; repeat until n {; u8 a; }; }`            => []
+}

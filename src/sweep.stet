@@ -16,6 +16,7 @@ import ./lattices { Lattice, Node }
 import ./layouts { Layout, NumberField, Stream, main_stream }
 import ./magnitudes
 import ./numbers { Number }
+import ./outlines { Outline }
 import ./paths { Paths, TooLarge }
 import ./plans { Plan, Round, RunField, Step }
 import ./runs { Run, Stretch }
@@ -34,12 +35,21 @@ pub fn sweep(layout: Layout, lattice: Lattice, least_room: Int = 1 << 20) -> Out
   if not magnitudes.cannot_overflow(layout, 1 << 32) { return :gave_up }
 
   room = least_room + size / 4 + 2 * lattice.spots.count
-  plan = Plan(layout, lattice.bytes_after(Node { cell: 0 }).high)
-  find(layout, plan, lattice, room) catch TooLarge {} { :gave_up }
+  find(layout, lattice, room) catch TooLarge {} { :gave_up }
 }
 
-fn find(layout: Layout, plan: Plan, lattice: Lattice, room: Int) -> Outcome {
-  graph = explore(plan, lattice, room)
+fn find(layout: Layout, lattice: Lattice, room: Int) -> Outcome {
+  most_bytes = lattice.bytes_after(Node { cell: 0 }).high
+  var chunks = List<Int>(), limits = Set<Int>()
+  if Outline.of(layout) is some(outline) {
+    {
+      plan = Plan(outline.layout, most_bytes, outline.chunks)
+      limits = usable_limits(plan, lattice, room) else return :misfit
+      chunks = outline.chunks
+    } catch TooLarge {} {}  // The real layout is stricter, so it may need less room.
+  }
+
+  (graph, _) = explore(Plan(layout, most_bytes, chunks), lattice, room, :only(limits))
   var paths = Paths.find(graph, room) else return :misfit
   var found = Findings(lattice)
   paths.each_footprint((footprint, is_first) => {
@@ -50,11 +60,27 @@ fn find(layout: Layout, plan: Plan, lattice: Lattice, room: Int) -> Outcome {
   :fits(found)
 }
 
+// Returns the offsets at which chunks end in the originals that fit an outline, or none if none
+// fits.
+fn usable_limits(outline: Plan, lattice: Lattice, room: Int) -> Set<Int>? {
+  (graph, limits) = explore(outline, lattice, room, :noted([]))
+  :noted(entered) = limits else panic("the limits were noted")
+  var paths = try Paths.find(graph, room)
+  paths.each_footprint((_, _) => {})
+  Set.of(entered.filter(((junction, _)) => paths.is_reached(junction)).map(((_, limit)) => limit))
+}
+
+// An outline's sweep notes each chunk's limit with a junction on the way to it. The real sweep then
+// allows only those that turned out to be usable.
+type ChunkLimits = noted(List<(Int, Int)>) | only(Set<Int>)
+
 // The thread that's running has `registers`, and the lower bounds on its totals are among them.
 type Sweep {
   plan: read Plan,
   lattice: read Lattice,
   room: Int,
+  chunk_limits: ChunkLimits,
+  latest_limit: Int = -1,  // This one is known to be allowed.
   graph: Graph,
   thread: Thread,
   registers: List<i128>,
@@ -67,13 +93,19 @@ type Sweep {
   runs: List<Run> = [],
 }
 
-simd fn explore(plan: Plan, lattice: Lattice, room: Int) -> Graph {
+simd fn explore(
+  plan: Plan,
+  lattice: Lattice,
+  room: Int,
+  take chunk_limits: ChunkLimits,
+) -> (Graph, ChunkLimits) {
   var graph = Graph()
   edge = graph.add_junction(Bounds { low: no_totals, high: no_totals }, 1)
   var state = Sweep {
     plan,
     lattice,
     room,
+    chunk_limits,
     graph,
     thread: Thread { at: 0, edge },
     registers: List.filled(plan.register_count, i128(0)),
@@ -83,7 +115,7 @@ simd fn explore(plan: Plan, lattice: Lattice, room: Int) -> Graph {
 
   for _ in 0..8 * room {
     while state.coast(has_place: true) and state.take_step() {}
-    if not state.resume() { return take state.graph }
+    if not state.resume() { return (take state.graph, take state.chunk_limits) }
     if state.graph.size() > room { break }
   }
 
@@ -153,7 +185,7 @@ inline fn Sweep.take_step(edit self) -> Bool {
 }
 
 // Returns whether a loop can end here, and whether it can have another round.
-inline fn Sweep.ways_on(self, round: Round) -> (Bool, Bool) {
+inline fn Sweep.ways_on(edit self, round: Round) -> (Bool, Bool) {
   var can_end = not round.ends_file or @node(main_stream) == @lattice.end(), can_go_on = true
   if round.rounds_left is some(register) {
     fewest = @registers[register]
@@ -165,10 +197,27 @@ inline fn Sweep.ways_on(self, round: Round) -> (Bool, Bool) {
     limit = @value(expression)
     lowest = @registers[main_stream.bytes_read]
     if not lowest <= limit <= @plan.most_bytes { return (false, false) }
+    if round.is_chunk and limit != @latest_limit and not @enter_chunk(Int(limit)) {
+      return (false, false)
+    }
+
     can_end = can_end and limit - lowest <= @thread.spread[offset_lane]
   }
 
   (can_end, can_go_on)
+}
+
+// Returns false if the chunk can't end at this limit.
+fn Sweep.enter_chunk(edit self, limit: Int) -> Bool {
+  if edit @chunk_limits is :noted(entered) {
+    entered.push((@graph.junctions.size, limit))
+    @start_edge(@bounds(), 1)
+    return true
+  }
+
+  if @chunk_limits is :only(limits) and not limits.has(limit) { return false }
+  @latest_limit = limit
+  true
 }
 
 inline fn Sweep.value(self, expression: Expression) -> i128 {
