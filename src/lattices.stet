@@ -24,7 +24,13 @@ pub data Node { cell: Int, phase: Phase = :before }
 pub fn Node.number(self) -> Int { @cell * 4 + Int(@phase) }
 
 pub fn Node.from_number(number: Size) -> Node {
-  Node { cell: number / 4, phase: Phase.all[number % 4] }
+  phase: Phase = match number % 4 {
+    0 => :before
+    1 => :after_cr
+    else => :halfway
+  }
+
+  Node { cell: number / 4, phase }
 }
 
 // An edge of the graph, which spells one byte. The first step into a spot has the reading it takes.

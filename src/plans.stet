@@ -8,6 +8,7 @@ import ./expressions { Condition, Expression, Register, Values }
 import ./graphs { lane_count, offset_lane }
 import ./layouts { BytesField, Layout, NumberField, Operation, Repeat, StatedSize, main_stream }
 import ./liveness
+import ./rows { Row }
 import ./shapes { RunningCount }
 
 // The first steps stand for the layout's instructions, in the same order.
@@ -31,7 +32,7 @@ pub data Step {
 }
 
 pub type Action =
-  | number(NumberField)
+  | number(NumberField, row: Row, after_row: Int)
   | run(RunField)
   | guess(cursor: Register, clue: Clue?)
   | check(Condition)
@@ -95,13 +96,17 @@ pub fn Plan.new(layout: Layout, most_bytes: Int, chunks: [Int] = []) -> Plan {
 
   // This gives a chunk's header an anchor.
   for at, most in shapes.chunk_lengths(layout, most_bytes) {
-    if edit plan.steps[at].action is :number(field) { field.allowed.drop_above(most) }
+    if edit plan.steps[at].action is :number(field, _, _) { field.allowed.drop_above(most) }
   }
 
   if shapes.running_count(layout) is some(count) { plan.keep_count(count) }
   plan.tell_offsets_apart()
   plan.link()
-  for at in 0..plan.steps.size { plan.steps[at].anchor = anchors.best(plan.fields_ahead(at)) }
+  for at in 0..plan.steps.size {
+    plan.steps[at].anchor = anchors.best(plan.fields_ahead(at))
+    plan.gather_row(at)
+  }
+
   plan
 }
 
@@ -109,7 +114,7 @@ fn first_action(layout: Layout, at: Int, live_after: [Register]) -> Action {
   match layout.instructions[at].operation {
     :number(field) => {
       is_needed = field.into is some(register) and live_after.has(register)
-      :number(NumberField { ..field, into: if is_needed { field.into } else { none } })
+      :number(NumberField { ..field, into: if is_needed { field.into } else { none } }, Row(), at)
     }
     :bytes(field) => :run(run_field(field, is_skipped: false, live_after))
     :skip(field) => :run(run_field(field, is_skipped: true, live_after))
@@ -217,7 +222,7 @@ fn Action.uses(self, register: Register) -> Bool {
       value.reads(register)
     }
     :pin(_, value) => value.reads(register)
-    :number(_) | :guess(_, _) | :repeat(_) | :meet | :pass | :finish => false
+    :number(_, _, _) | :guess(_, _) | :repeat(_) | :meet | :pass | :finish => false
   }
 }
 
@@ -242,7 +247,7 @@ fn Plan.link(edit self) {
     edit step = @steps[at]
     step.next = next
     step.needs_place = match step.action {
-      :number(field) => field.stream == main_stream
+      :number(field, _, _) => field.stream == main_stream
       :run(_) | :guess(_, _) => true
       :repeat(round) => round.ends_file
       :set(register, value) => register == main_stream.cursor or value.reads(main_stream.cursor)
@@ -263,7 +268,7 @@ fn Plan.fields_ahead(self, start: Int) -> List<NumberField> {
   while fields.size < 16 {
     step = @steps[at]
     match step.action {
-      :number(field) => if field.stream == main_stream { fields.push(field) }
+      :number(field, _, _) => if field.stream == main_stream { fields.push(field) }
       :check(_) | :set(_, _) | :pin(_, _) | :meet | :pass => if step.needs_place { break }
       :repeat(round) => if not round.ends_file or at != start { break }
       :run(_) | :guess(_, _) | :branch(_, _) | :finish => break
@@ -273,4 +278,17 @@ fn Plan.fields_ahead(self, start: Int) -> List<NumberField> {
   }
 
   fields
+}
+
+// Gives a number's step the row of all the numbers that start there.
+fn Plan.gather_row(edit self, start: Int) {
+  :number(first, _, _) = copy @steps[start].action else return
+  var row = Row(), at = start
+  while @steps[at].action is :number(field, _, _)
+      and field.stream == first.stream
+      and row.add(field) {
+    at = @steps[at].next
+  }
+
+  @steps[start].action = :number(first, row, at)
 }

@@ -5,7 +5,7 @@ fn outline_of(source: Str) -> Text {
   plan = Plan(parser.parse(source.replace(";", "\n")), most_bytes: 1000)
   words = plan.steps.filter_map(step => {
     word: Text = match step.action {
-      :number(_) => "number"
+      :number(_, _, _) => "number"
       :run(run) => "run({run.sizes})"
       :pin(lane, _) => "pin({lane})"
       :repeat(round) => if round.limit is none { "repeat" } else { "limited" }

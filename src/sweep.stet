@@ -19,6 +19,7 @@ import ./numbers { Number }
 import ./outlines { Outline }
 import ./paths { Paths, TooLarge }
 import ./plans { Plan, Round, RunField, Step }
+import ./rows { Row }
 import ./runs { Run, Stretch }
 import ./spans { Span }
 
@@ -122,7 +123,7 @@ simd fn explore(
   fail TooLarge {}
 }
 
-// Takes the steps that don't fork or read the main stream. Without `has_place`, a run has been
+// Takes the steps that have one move and are quick. Without `has_place`, a run has been
 // counted but its end hasn't been found. Returns false if the thread has ended or been parked.
 inline fn Sweep.coast(edit self, has_place: Bool) -> Bool {
   steps = @plan.steps[..]
@@ -149,7 +150,10 @@ inline fn Sweep.coast(edit self, has_place: Bool) -> Bool {
         if @gives_way() { return false }
       }
       :pass => {}
-      :number(field) => {
+      :number(field, row, after_row) => if row.is_clear(@lattice, @node(field.stream).cell) {
+        if not @read_row(step, field.stream, row) { return false }
+        next = after_row
+      } else {
         if step.needs_place { return true }
         @list_numbers(step, field)
         if @numbers.size != 1 { return @numbers.size > 1 }
@@ -167,7 +171,7 @@ inline fn Sweep.take_step(edit self) -> Bool {
   steps = @plan.steps[..]
   step = steps[@thread.at]
   match step.action {
-    :number(field) => @read_number(step, field)
+    :number(field, _, _) => @read_number(step, field)
     :run(run) => match run.field.extent {
       :size(size) => @read_run(step, run, @value(size))
       :until(terminator) => @read_until(step, run, terminator)

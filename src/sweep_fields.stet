@@ -1,6 +1,14 @@
 // How the sweep reads each kind of field. Each `read_` returns whether the same thread goes on.
 part of sweep
 
+inline fn Sweep.read_row(edit self, step: Step, stream: Stream, row: Row) -> Bool {
+  cell = @node(stream).cell
+  if not row.read(@lattice.damaged[cell..], edit @registers) { return false }
+  @registers[stream.cursor] = Node { cell: cell + row.width }.number()
+  @count_bytes(step, stream, @registers[stream.bytes_read], row.width)
+  true
+}
+
 fn Sweep.read_number(edit self, step: Step, field: NumberField) -> Bool {
   @list_numbers(step, field)
   bytes_read = @registers[field.stream.bytes_read]
