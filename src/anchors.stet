@@ -64,6 +64,10 @@ pub inline fn Anchor.sift(self, lattice: Lattice, ends: Stretch, positions: Span
   }
 }
 
+pub inline fn Anchor.may_hold(self, lattice: Lattice, node: Node) -> Bool {
+  node.phase is :halfway or @is_in_reach(lattice, node.cell)
+}
+
 // Returns a bit for each of 32 cells, which is set if the byte at the anchor's distance from it is
 // allowed, or if a spot is in the way.
 inline fn Anchor.passing(self, lattice: Lattice, cell: Int) -> u64 {

@@ -3,10 +3,11 @@ import ./endings { Ending, Endings }
 import ./lattices { Lattice }
 import ./layouts { Layout }
 import ./numbers { Spelling }
-import ./runs { Run }
+import ./runs { EvenRun, Run }
+import ./alphabets { Alphabet }
 
 // One way to read a field.
-pub type Passage = number(Spelling) | run(Run)
+pub type Passage = number(Spelling) | run(Run) | even(EvenRun)
 
 // A field that was read, by its instruction.
 pub data Footprint { instruction: Int, passage: Passage }
@@ -28,46 +29,52 @@ pub fn Findings.new(lattice: Lattice) -> Findings {
 }
 
 // Records the readings of a field that's known to be part of an original that fits.
-pub fn Findings.allow(edit self, layout: Layout, lattice: Lattice, footprint: Footprint) {
+pub inline fn Findings.allow(edit self, layout: Layout, lattice: Lattice, footprint: Footprint) {
   match footprint.passage {
     :number(spelling) => spelling.each_reading(lattice, (cell, reading) => {
       @possible[lattice.spot_at(cell)].add(reading)
     })
-    :run(run) => {
-      alphabet = layout.alphabet(footprint.instruction)
-      even = runs.even_run(lattice, run, alphabet)
-        else return runs.each_reading(lattice, run, alphabet, (cell, reading) => {
-          @possible[lattice.spot_at(cell)].add(reading)
-        })
-
-      readings = even.readings()
-      for edit possible in @possible[even.first_spot..even.end_spot] { possible.add_all(readings) }
-    }
+    :run(run) => @allow_run(lattice, run, layout.alphabet(footprint.instruction))
+    :even(even) => @allow_even(even)
   }
 }
 
+fn Findings.allow_run(edit self, lattice: Lattice, run: Run, alphabet: Alphabet) {
+  if runs.even_run(lattice, run, alphabet) is some(even) { return @allow_even(even) }
+  runs.each_reading(lattice, run, alphabet, (cell, reading) => {
+    @possible[lattice.spot_at(cell)].add(reading)
+  })
+}
+
+inline fn Findings.allow_even(edit self, even: EvenRun) {
+  readings = even.readings()
+  for edit possible in @possible[even.first_spot..even.end_spot] { possible.add_all(readings) }
+}
+
 // Records how the original that will be written reads a field.
-pub fn Findings.pick(edit self, layout: Layout, lattice: Lattice, footprint: Footprint) {
+pub inline fn Findings.pick(edit self, layout: Layout, lattice: Lattice, footprint: Footprint) {
   instruction = u32(footprint.instruction)
   match footprint.passage {
     :number(spelling) => spelling.each_reading(lattice, (cell, reading) => {
       @pick_spot(lattice.spot_at(cell), reading, instruction)
     })
-    :run(run) => {
-      alphabet = layout.alphabet(footprint.instruction)
-      if runs.even_run(lattice, run, alphabet) is some(even) and even.can_choose(lattice, run) {
-        for spot in even.first_spot..even.end_spot {
-          @pick_spot(spot, even.choice(spot), instruction)
-        }
-
-        return
-      }
-
-      runs.choose_readings(lattice, run, alphabet, (cell, reading) => {
-        @pick_spot(lattice.spot_at(cell), reading, instruction)
-      })
-    }
+    :run(run) => @pick_run(lattice, run, layout.alphabet(footprint.instruction), instruction)
+    :even(even) => @pick_even(even, instruction)
   }
+}
+
+fn Findings.pick_run(edit self, lattice: Lattice, run: Run, alphabet: Alphabet, instruction: u32) {
+  if runs.even_run(lattice, run, alphabet) is some(even) and even.can_choose(lattice, run) {
+    return @pick_even(even, instruction)
+  }
+
+  runs.choose_readings(lattice, run, alphabet, (cell, reading) => {
+    @pick_spot(lattice.spot_at(cell), reading, instruction)
+  })
+}
+
+inline fn Findings.pick_even(edit self, even: EvenRun, instruction: u32) {
+  for spot in even.first_spot..even.end_spot { @pick_spot(spot, even.choice(spot), instruction) }
 }
 
 fn Findings.pick_spot(edit self, spot: Int, reading: Ending, instruction: u32) {

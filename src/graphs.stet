@@ -4,10 +4,11 @@
 // them. A junction leaves out the running totals, which are the offset and some loops' counts. It
 // only has bounds on them. A path fits the layout just when its totals are within each junction's
 // bounds.
+import ./endings { Endings }
 import ./findings { Footprint, Passage }
 import ./lattices { Node }
 import ./numbers { Spelling }
-import ./runs { Run }
+import ./runs { EvenRun, Run }
 import ./spans { Span }
 
 // Each running total has a lane. The first is the offset's.
@@ -46,7 +47,11 @@ pub data Edge { to: i32 = missing, trail: i32 = missing, slack: i32 = 0, gain: T
 
 // A Footprint in a third of the space, and the one before it on its edge.
 data Print { earlier: i32, instruction: u32, passage: ShortPassage }
-type ShortPassage = number(to: i32, readings: i32) | run(from: i32, to: i32, low: i32, high: i32)
+
+type ShortPassage =
+  | number(to: i32, readings: i32)
+  | run(from: i32, to: i32, low: i32, high: i32)
+  | even(first_spot: i32, end_spot: i32, pairs: i32, lone: Endings)
 
 // Every path begins at the first junction, and every edge leads to a later one. A junction's edges
 // are in the order that they're preferred. One that has none is an end of the layout and the file.
@@ -88,6 +93,8 @@ pub inline fn Graph.extend_trail(edit self, trail: i32, footprint: Footprint) ->
     :number(Spelling { to, readings }) => :number(i32(to.number()), i32(readings))
     :run(Run { from, to, sizes }) =>
       :run(i32(from.number()), i32(to.number()), i32(sizes.low), i32(sizes.high))
+    :even(EvenRun { first_spot, end_spot, lone, pairs }) =>
+      :even(i32(first_spot), i32(end_spot), i32(pairs.low), lone)
   }
 
   @prints.push(Print { earlier: trail, instruction: u32(footprint.instruction), passage })
@@ -104,6 +111,8 @@ pub inline fn Graph.last_footprint(self, trail: i32) -> (Footprint, i32) {
       to: Node.from_number(to),
       sizes: Span { low, high },
     })
+    :even(first_spot, end_spot, pairs, lone) =>
+      :even(EvenRun { first_spot, end_spot, lone, pairs: Span.only(pairs) })
   }
 
   (Footprint { instruction: print.instruction, passage }, print.earlier)

@@ -18,7 +18,7 @@ pub type Phase =
   | halfway   // The CR of the cell's CR LF has been read.
 
 // A place between two bytes of an original.
-pub data Node { cell: Int, phase: Phase = :before }
+pub data Node { cell: Size, phase: Phase = :before }
 
 // Each node has its own number, so that it can be kept in a register. The first node's is 0.
 pub fn Node.number(self) -> Int { @cell * 4 + Int(@phase) }

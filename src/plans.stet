@@ -6,6 +6,7 @@ import ./anchors { Anchor }
 import ./clues { Clue }
 import ./expressions { Condition, Expression, Register, Values }
 import ./graphs { lane_count, offset_lane }
+import ./laps { Lap }
 import ./layouts { BytesField, Layout, NumberField, Operation, Repeat, StatedSize, main_stream }
 import ./liveness
 import ./rows { Row }
@@ -29,6 +30,7 @@ pub data Step {
   is_offset_live: Bool,
   needs_place: Bool = false,  // Whether it matters where the main stream is.
   anchor: Anchor? = none,     // This holds there, unless the file ends.
+  lap: Box<Lap>? = none,
 }
 
 pub type Action =
@@ -105,6 +107,10 @@ pub fn Plan.new(layout: Layout, most_bytes: Int, chunks: [Int] = []) -> Plan {
   for at in 0..plan.steps.size {
     plan.steps[at].anchor = anchors.best(plan.fields_ahead(at))
     plan.gather_row(at)
+  }
+
+  for at in 0..end {
+    plan.steps[at].lap = Lap.starting_at(plan.steps, at).map(lap => Box.of(lap))
   }
 
   plan

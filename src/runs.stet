@@ -37,36 +37,38 @@ pub inline fn each_end(
   alphabet: Alphabet,
   visit: fn(Stretch),
 ) {
-  ends = ends_clear_of_spots(lattice, from, size, alphabet)
-    else return walk_to_ends(lattice, from, size, alphabet, visit)
-
-  last = alphabet.skip(lattice.damaged, from.cell, ends.high)
-  if ends.low <= last {
-    visit(Stretch { first: Node { cell: ends.low }, more: last - ends.low })
+  if from.phase is :before
+      and alphabet.endings.has(:crlf)
+      and clear_ends(lattice, from.cell, lattice.spot_at(from.cell), size) is some(ends) {
+    first = ends.cells.low
+    last = alphabet.skip(lattice.damaged, from.cell, ends.cells.high)
+    if first <= last {
+      visit(Stretch { first: Node { cell: first }, more: last - first })
+    }
+  } else {
+    walk_to_ends(lattice, from, size, alphabet, visit)
   }
 }
 
-// Most runs have a few spots, none of them near the end, and counting those says at which cells the
-// run can end. Returns none for any other run.
-inline fn ends_clear_of_spots(
-  lattice: Lattice,
-  from: Node,
-  size: Int,
-  alphabet: Alphabet,
-) -> Span? {
-  if from.phase is not :before or not alphabet.endings.has(:crlf) { return none }
-  if not 0 < size < lattice.damaged.size - from.cell - 64 { return none }
+// To end at the last of these cells, a run has no CR LF. It has one more for each cell before that.
+pub data ClearEnds { cells: Span, end_spot: Int }
+
+// Most runs have a few spots, none of them near the end, and counting those says where the run can
+// end if its bytes are allowed. Returns none for any other run. `first_spot` is the next spot's
+// number.
+pub inline fn clear_ends(lattice: Lattice, from: Size, first_spot: Int, size: Int) -> ClearEnds? {
+  if not 0 < size < lattice.damaged.size - from - 64 { return none }
 
   // This is the end if each spot was as wide as it is now.
-  nominal = from.cell + size
-  spot_count = lattice.spot_at(nominal) - lattice.spot_at(from.cell)
-  high = nominal + spot_count * (lattice.spot_width - 1)
-  low = if lattice.sources.has(:crlf) { high - spot_count } else { high }
+  nominal = from + size
+  end_spot = lattice.spot_at(nominal)
+  high = nominal + (end_spot - first_spot) * (lattice.spot_width - 1)
+  low = if lattice.sources.has(:crlf) { high - (end_spot - first_spot) } else { high }
   margin = min(low, nominal) - 2
   if margin < 0 or high - margin >= 64 { return none }
   if lattice.spots.window(margin) <<% (64 - (high - margin)) != 0 { return none }
-  if lattice.forced_between(from.cell, high) > 0 { return none }
-  Span { low, high }
+  if lattice.forced_between(from, high) > 0 { return none }
+  ClearEnds { cells: Span { low, high }, end_spot }
 }
 
 fn walk_to_ends(lattice: Lattice, from: Node, size: Int, alphabet: Alphabet, visit: fn(Stretch)) {
@@ -162,9 +164,13 @@ pub inline fn even_run(lattice: Lattice, run: Run, alphabet: Alphabet) -> EvenRu
 
   (first_spot, end_spot) = (lattice.spot_at(from.cell), lattice.spot_at(to.cell))
   least = lattice.bytes_between(from.cell, to.cell, end_spot - first_spot).low
+  EvenRun { ..EvenRun.empty(lattice, first_spot, alphabet), end_spot, pairs: sizes.plus(-least) }
+}
+
+pub inline fn EvenRun.empty(lattice: Lattice, next_spot: Int, alphabet: Alphabet) -> EvenRun {
   var lone = lattice.sources.overlap(alphabet.endings)
   lone.remove(:crlf)
-  EvenRun { first_spot, end_spot, lone, pairs: sizes.plus(-least) }
+  EvenRun { first_spot: next_spot, end_spot: next_spot, lone, pairs: Span.only(0) }
 }
 
 // Returns what `each_reading` would give each of the spots.
@@ -178,6 +184,7 @@ pub inline fn EvenRun.readings(self) -> Endings {
 // spot.
 pub inline fn EvenRun.can_choose(self, lattice: Lattice, run: Run) -> Bool {
   if not (@lone.has(:cr) and lattice.sources.has(:crlf)) { return true }
+  if @end_spot - @first_spot < 2 { return true }
   for at in run.from.cell..run.to.cell by 62 {
     spots = lattice.spots.window(at)
     if spots & (spots >> lattice.spot_width) != 0 { return false }

@@ -5,13 +5,14 @@
 // and go on as one. That's the dynamic program, and it needs no table of past states. Threads merge
 // even if their offsets or counts differ, and keep only bounds on those. What they read is recorded
 // in a Graph, in which paths.stet then finds exactly what fits.
-part sweep_fields, sweep_threads
+part sweep_fields, sweep_laps, sweep_threads
 
 import ./agendas { Agenda }
 import ./clues { Clue }
 import ./expressions { Expression }
 import ./findings { Findings, Footprint, Passage }
 import ./graphs { Bounds, Graph, Totals, lane_count, missing, no_totals, offset_lane }
+import ./laps { Lap }
 import ./lattices { Lattice, Node }
 import ./layouts { Layout, NumberField, Stream, main_stream }
 import ./magnitudes
@@ -20,7 +21,7 @@ import ./outlines { Outline }
 import ./paths { Paths, TooLarge }
 import ./plans { Plan, Round, RunField, Step }
 import ./rows { Row }
-import ./runs { Run, Stretch }
+import ./runs { EvenRun, Run, Stretch }
 import ./spans { Span }
 
 // With files below this size, counted once for each stream, every total and node fits in an i32.
@@ -130,6 +131,8 @@ inline fn Sweep.coast(edit self, has_place: Bool) -> Bool {
   loop {
     step = steps[@thread.at]
     if step.needs_place and not has_place { return true }
+
+    if step.lap is some(lap) and not @run_laps(step, lap) { return false }
 
     var next = step.next
     match step.action {

@@ -24,6 +24,9 @@ fn Sweep.list_numbers(edit self, step: Step, field: NumberField) {
   numbers.each_value(@lattice, @node(field.stream), field, number => {
     if field.stream == main_stream {
       if not @can_come_to_size(step, number.to, field.width) { return }
+      if steps[step.next].anchor is some(anchor) and not anchor.may_hold(@lattice, number.to) {
+        return
+      }
     } else if steps[step.next].action is :pin(0, offset) and field.into is some(register) {
       // An index says where a record is, and it's cheaper to look at that now than to fork.
       @registers[register] = number.value
@@ -43,7 +46,10 @@ inline fn Sweep.pass_number(
   bytes_read: i128,
 ) {
   if field.into is some(register) { @registers[register] = number.value }
-  if number.enters_spot() { @leave_footprint(step, :number(number.spelling())) }
+  if number.enters_spot() {
+    @leave_footprint(step.instruction, :number(number.spelling()))
+  }
+
   @registers[field.stream.cursor] = number.to.number()
   @count_bytes(step, field.stream, bytes_read, field.width)
 }
@@ -55,8 +61,8 @@ inline fn Sweep.count_bytes(edit self, step: Step, stream: Stream, before: i128,
   @thread.at = step.next
 }
 
-inline fn Sweep.leave_footprint(edit self, step: Step, passage: Passage) {
-  footprint = Footprint { instruction: step.instruction, passage }
+inline fn Sweep.leave_footprint(edit self, instruction: Int, passage: Passage) {
+  footprint = Footprint { instruction, passage }
   @thread.trail = @graph.extend_trail(@thread.trail, footprint)
 }
 
@@ -95,7 +101,7 @@ inline fn Sweep.pass_run(edit self, step: Step, field: RunField, run: Run) {
   @registers[field.field.stream.cursor] = run.to.number()
   after = @lattice.next_whole_cell(run.to)
   if not field.is_skipped and @lattice.spots_between(run.from.cell, after) > 0 {
-    @leave_footprint(step, :run(run))
+    @leave_footprint(step.instruction, :run(run))
   }
 }
 

@@ -1,0 +1,84 @@
+// Recognizes a loop over ordinary records, so that the sweep can go round it without taking each
+// step.
+//
+// A lap starts at a record's first number. It's a row of numbers, a run, and then the steps that
+// lead back to the row. Those may only count the round, pass the loop's head and check an index
+// entry.
+import ./alphabets { Alphabet }
+import ./expressions { Expression, Register }
+import ./layouts { Stream, main_stream }
+import ./plans { Round, Step }
+import ./rows { Row }
+
+pub data Lap {
+  row: Row,
+  size: Expression,
+  alphabet: Alphabet,
+  run_instruction: Int,
+  round: Round,
+  changes: List<(Register, i128)>,  // What a lap adds to each counter.
+  entry: IndexEntry?,
+}
+
+// The fields of a table that say where the next record is.
+pub data IndexEntry { stream: Stream, row: Row, offset: Expression }
+
+pub fn Lap.starting_at(steps: [Step], start: Int) -> Lap? {
+  :number(first, row, after_row) = steps[start].action else return none
+  :run(run) = steps[after_row].action else return none
+  :size(size) = run.field.extent else return none
+  if first.stream != main_stream or run.field.stream != main_stream or run.is_skipped {
+    return none
+  }
+
+  var head: Round? = none, changes = List<(Register, i128)>(), entry: IndexEntry? = none
+  var at = steps[after_row].next
+  while at != start {
+    step = steps[at]
+    at = step.next
+    match step.action {
+      :meet | :pass => {}
+      :repeat(round) if head is none => head = copy round
+      :set(register, value) => changes.push((register, try constant_change(register, value)))
+      :number(field, entry_row, after) if field.stream != main_stream and entry is none => {
+        :pin(0, offset) = steps[after].action else return none
+        entry = IndexEntry { stream: field.stream, row: entry_row, offset }
+        at = steps[after].next
+      }
+      else => return none
+    }
+  }
+
+  lap = Lap {
+    row,
+    size,
+    alphabet: run.field.alphabet,
+    run_instruction: steps[after_row].instruction,
+    round: try head,
+    changes,
+    entry,
+  }
+
+  if lap.can_be_hurried() { lap } else { none }
+}
+
+fn constant_change(register: Register, value: Expression) -> i128? {
+  if value.change_to(register) is none { return none }
+  :binary(_, operator, :constant(amount)) = value else return none
+  if operator is :add { amount } else { -amount }
+}
+
+// The offset and the counters are only brought up to date after the last lap, so a lap can't use
+// them. It also has to be clear when the loop can't end.
+fn Lap.can_be_hurried(self) -> Bool {
+  var late = @changes.map(((register, _)) => register)
+  late.push(main_stream.bytes_read)
+  is_used = late.any(register => {
+    @size.reads(register)
+      or (@entry is some(entry) and entry.offset.reads(register))
+      or @row.assigns(register)
+      or (@entry is some(entry) and entry.row.assigns(register))
+  })
+
+  not is_used and (@round.rounds_left is not none or @round.limit is not none or @round.ends_file)
+}
