@@ -5,7 +5,8 @@
 // lead back to the row. Those may only count the round, pass the loop's head and check an index
 // entry.
 import ./alphabets { Alphabet }
-import ./expressions { Expression, Register }
+import ./expressions { Expression }
+import ./graphs { Totals, no_totals }
 import ./layouts { Stream, main_stream }
 import ./plans { Round, Step }
 import ./rows { Row }
@@ -16,7 +17,7 @@ pub data Lap {
   alphabet: Alphabet,
   run_instruction: Int,
   round: Round,
-  changes: List<(Register, i128)>,  // What a lap adds to each counter.
+  counts: Totals,  // What a lap adds to each count.
   entry: IndexEntry?,
 }
 
@@ -31,7 +32,7 @@ pub fn Lap.starting_at(steps: [Step], start: Int) -> Lap? {
     return none
   }
 
-  var head: Round? = none, changes = List<(Register, i128)>(), entry: IndexEntry? = none
+  var head: Round? = none, counts = copy no_totals, entry: IndexEntry? = none
   var at = steps[after_row].next
   while at != start {
     step = steps[at]
@@ -39,7 +40,7 @@ pub fn Lap.starting_at(steps: [Step], start: Int) -> Lap? {
     match step.action {
       :meet | :pass => {}
       :repeat(round) if head is none => head = copy round
-      :set(register, value) => changes.push((register, try constant_change(register, value)))
+      :count(lane, change) => counts[lane] += change
       :number(field, entry_row, after) if field.stream != main_stream and entry is none => {
         :pin(0, offset) = steps[after].action else return none
         entry = IndexEntry { stream: field.stream, row: entry_row, offset }
@@ -55,30 +56,17 @@ pub fn Lap.starting_at(steps: [Step], start: Int) -> Lap? {
     alphabet: run.field.alphabet,
     run_instruction: steps[after_row].instruction,
     round: try head,
-    changes,
+    counts,
     entry,
   }
 
   if lap.can_be_hurried() { lap } else { none }
 }
 
-fn constant_change(register: Register, value: Expression) -> i128? {
-  if value.change_to(register) is none { return none }
-  :binary(_, operator, :constant(amount)) = value else return none
-  if operator is :add { amount } else { -amount }
-}
-
-// The offset and the counters are only brought up to date after the last lap, so a lap can't use
-// them. It also has to be clear when the loop can't end.
+// The offset is only brought up to date after the last lap, so a lap can't use it. It also has to
+// be clear when the loop can't end.
 fn Lap.can_be_hurried(self) -> Bool {
-  var late = @changes.map(((register, _)) => register)
-  late.push(main_stream.bytes_read)
-  is_used = late.any(register => {
-    @size.reads(register)
-      or (@entry is some(entry) and entry.offset.reads(register))
-      or @row.assigns(register)
-      or (@entry is some(entry) and entry.row.assigns(register))
-  })
-
-  not is_used and (@round.rounds_left is not none or @round.limit is not none or @round.ends_file)
+  not @size.reads(main_stream.bytes_read)
+    and @round.rounds_left is none
+    and (@round.lane is not none or @round.limit is not none or @round.ends_file)
 }

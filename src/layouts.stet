@@ -82,6 +82,8 @@ pub data Stream { cursor: Register, bytes_read: Register }
 pub const main_stream = Stream { cursor: 0, bytes_read: 1 }
 pub const fixed_registers = 2
 
+pub fn Stream.is_main(self) -> Bool { @cursor == main_stream.cursor }
+
 pub type Width = Int where 1 <= it <= 8
 
 pub data NumberField {

@@ -4,7 +4,7 @@
 // used in any other way too, but before such a use the sweep has to tell its values apart.
 import ./anchors { Anchor }
 import ./clues { Clue }
-import ./expressions { Condition, Expression, Register, Values }
+import ./expressions { Condition, Expression, Register }
 import ./graphs { lane_count, offset_lane }
 import ./laps { Lap }
 import ./layouts { BytesField, Layout, NumberField, Operation, Repeat, StatedSize, main_stream }
@@ -16,8 +16,7 @@ import ./shapes { RunningCount }
 pub data Plan {
   steps: List<Step>,
   register_count: Size,
-  lanes: [Register; lane_count],  // Each of these has the lower bound on a total.
-  cursors: List<Register>,        // Those of the tables.
+  stream_count: Size,
   stated_size: StatedSize?,
   most_bytes: Int,  // No original is longer than this.
 }
@@ -26,7 +25,10 @@ pub data Step {
   action: Action,
   next: Int,
   instruction: Int,
-  key: List<Register>,  // Two states at this step have the same future if these are equal.
+  // Two states at this step have the same future if these and the cursor are equal.
+  key: List<Register>,
+  cursors: List<Register>,  // The tables' cursors that are in the key.
+  is_offset_key: Bool = false,
   is_offset_live: Bool,
   needs_place: Bool = false,  // Whether it matters where the main stream is.
   anchor: Anchor? = none,     // This holds there, unless the file ends.
@@ -39,6 +41,9 @@ pub type Action =
   | guess(cursor: Register, clue: Clue?)
   | check(Condition)
   | set(Register, Expression)
+  | move(cursor: Expression)    // This sets the main stream's cursor.
+  | add(lane: Int, Expression)  // A negative amount doesn't fit.
+  | count(lane: Int, change: i32)
   | pin(lane: Int, Expression)
   | branch(Condition, otherwise: Int)
   | repeat(Round)
@@ -51,7 +56,8 @@ pub data RunField { field: BytesField, is_skipped: Bool, sizes: Sizes }
 // What's done with the sizes of a run that has several.
 pub type Sizes = ignored | summed | told_apart
 
-// The head of a loop. It can only be left at the offset `limit`, if it has one.
+// The head of a loop, whose count is in a register or a lane if it has one. It can only be left at
+// the offset `limit`, if it has one.
 pub data Round {
   exit: Int,
   rounds_left: Register?,
@@ -69,6 +75,7 @@ const last_lane = lane_count - 1
 pub fn Plan.new(layout: Layout, most_bytes: Int, chunks: [Int] = []) -> Plan {
   live = liveness.live_registers(layout)
   end = layout.instructions.size
+  cursors = layout.table_cursors()
   var plan = Plan {
     steps: List.filled_by(end + 1, at => Step {
       action: if at < end { first_action(layout, at, live[at + 1]) } else { :finish },
@@ -78,12 +85,12 @@ pub fn Plan.new(layout: Layout, most_bytes: Int, chunks: [Int] = []) -> Plan {
         at + 1
       },
       instruction: at,
-      key: live[at].filter(register => register != here),
+      key: live[at].filter(register => register >= layouts.fixed_registers),
+      cursors: cursors.filter(cursor => live[at].has(cursor)),
       is_offset_live: live[at].has(here),
     }),
-    register_count: layout.register_count + lane_count,
-    lanes: [here, layout.register_count + 1, layout.register_count + 2, layout.register_count + 3],
-    cursors: layout.table_cursors(),
+    register_count: layout.register_count,
+    stream_count: 1 + cursors.size,
     stated_size: layout.stated_size,
     most_bytes,
   }
@@ -130,7 +137,11 @@ fn first_action(layout: Layout, at: Int, live_after: [Register]) -> Action {
     } else {
       :check(condition)
     }
-    :set(register, value) => if live_after.has(register) { :set(register, value) } else { :pass }
+    :set(register, _) if not live_after.has(register) => :pass
+    :set(register, value) if register == main_stream.cursor => :move(value)
+    :set(register, value) if register == here =>
+      :add(offset_lane, value.change_to(here) else panic("the offset is only added to"))
+    :set(register, value) => :set(register, value)
     :jump_unless(condition, target) => :branch(condition, target)
     :jump(target) => if target < at { :meet } else { :pass }
     :repeat(head) => :repeat(Round {
@@ -156,8 +167,7 @@ fn run_field(field: BytesField, is_skipped: Bool, live_after: [Register]) -> Run
 }
 
 fn Plan.keep_count(edit self, count: RunningCount) {
-  register = @lanes[last_lane]
-  @steps[count.change].action = :set(register, :binary(:register(register), :add, :constant(1)))
+  @steps[count.change].action = :count(last_lane, 1)
   @steps[count.check].action = :pin(last_lane, count.rounds)
 }
 
@@ -175,15 +185,13 @@ fn Plan.arrange_loop(edit self, layout: Layout, at: Int, head: Repeat) {
   lane = 1 + shapes.loops_around(layout, at).count(outer => outer.rounds_left is not none)
   if head.rounds_left is some(counter) and lane < last_lane {
     // The parser sets the counter, checks it, and takes 1 from it after the head.
-    register = @lanes[lane]
     :set(_, count) = layout.instructions[at - 2].operation else panic("a count is set")
-    @steps[at - 2].action = :set(register, count)
-    @steps[at - 1].action =
-      :check(Condition { subject: :register(register), allowed: Values.between(0, @most_bytes) })
-    @steps[at + 1].action = :set(register, :binary(:register(register), :subtract, :constant(1)))
+    @steps[at - 2].action = :add(lane, count)
+    @steps[at - 1].action = :pass
+    @steps[at + 1].action = :count(lane, -1)
     for edit step in @steps { step.key.retain(kept => kept != counter) }
 
-    round = Round { ..round, exit: @steps.size, rounds_left: register, lane }
+    round = Round { ..round, exit: @steps.size, rounds_left: none, lane }
     @steps.push(Step { ..@steps[head.exit], action: :pin(lane, :constant(0)), next: head.exit })
   }
 
@@ -201,7 +209,7 @@ fn Plan.tell_offsets_apart(edit self) {
   }
 
   for at, edit step in @steps {
-    if is_used[at] { step.key.push(here) }
+    if is_used[at] { step.is_offset_key = true }
     if edit step.action is :run(run) and run.sizes is :summed and is_used[step.next] {
       run.sizes = :told_apart
     }
@@ -217,18 +225,12 @@ fn Step.successors(self) -> List<Int> {
   }
 }
 
-// Whether an action needs a register's value, other than to add to it.
 fn Action.uses(self, register: Register) -> Bool {
   match self {
     :run(run) => run.field.extent is :size(size) and size.reads(register)
     :check(condition) | :branch(condition, _) => condition.subject.reads(register)
-    :set(target, value) => if target == register and value.change_to(register) is some(change) {
-      change.reads(register)
-    } else {
-      value.reads(register)
-    }
-    :pin(_, value) => value.reads(register)
-    :number(_, _, _) | :guess(_, _) | :repeat(_) | :meet | :pass | :finish => false
+    :set(_, value) | :move(value) | :add(_, value) | :pin(_, value) => value.reads(register)
+    :number(_, _, _) | :guess(_, _) | :count(_, _) | :repeat(_) | :meet | :pass | :finish => false
   }
 }
 
@@ -254,9 +256,8 @@ fn Plan.link(edit self) {
     step.next = next
     step.needs_place = match step.action {
       :number(field, _, _) => field.stream == main_stream
-      :run(_) | :guess(_, _) => true
+      :run(_) | :guess(_, _) | :move(_) => true
       :repeat(round) => round.ends_file
-      :set(register, value) => register == main_stream.cursor or value.reads(main_stream.cursor)
       else => step.action.uses(main_stream.cursor)
     }
   }
@@ -275,9 +276,9 @@ fn Plan.fields_ahead(self, start: Int) -> List<NumberField> {
     step = @steps[at]
     match step.action {
       :number(field, _, _) => if field.stream == main_stream { fields.push(field) }
-      :check(_) | :set(_, _) | :pin(_, _) | :meet | :pass => if step.needs_place { break }
+      :check(_) | :set(_, _) | :add(_, _) | :count(_, _) | :pin(_, _) | :meet | :pass => {}
       :repeat(round) => if not round.ends_file or at != start { break }
-      :run(_) | :guess(_, _) | :branch(_, _) | :finish => break
+      :run(_) | :guess(_, _) | :move(_) | :branch(_, _) | :finish => break
     }
 
     at = step.next

@@ -10,10 +10,18 @@ fn outline_of(source: Str) -> Text {
       :pin(lane, _) => "pin({lane})"
       :repeat(round) => if round.limit is none { "repeat" } else { "limited" }
       :check(_) => "check"
-      :set(_, _) | :guess(_, _) | :branch(_, _) | :meet | :pass | :finish => return none
+      :add(_, _) => "add"
+      :set(_, _)
+        | :move(_)
+        | :count(_, _)
+        | :guess(_, _)
+        | :branch(_, _)
+        | :meet
+        | :pass
+        | :finish => return none
     }
 
-    some(if step.key.has(here) { word + "*" } else { word })
+    some(if step.is_offset_key { word + "*" } else { word })
   })
 
   words.join(" ")
@@ -25,5 +33,5 @@ test outline_of {
   `bytes x until 0; check here % 2 == 0`          => "run(told_apart)* number* check*"
   `u8 n; repeat until here + n {; u8 a; }`        => "number* limited number pin(0)"
   `let n = 0; repeat {; u8 a; set n = a; }; at n` => "repeat number pin(0)"
-  `repeat 2 {; u8 n; repeat n {; u8 a; }; }`      => "check repeat number check repeat number pin(1) pin(2)"
+  `repeat 2 {; u8 n; repeat n {; u8 a; }; }`      => "add repeat number add repeat number pin(1) pin(2)"
 }

@@ -65,5 +65,3 @@ pub inline fn Row.read(self, bytes: [u8], edit registers: [i128]) -> Bool {
 
   true
 }
-
-pub fn Row.assigns(self, register: Register) -> Bool { @cells.any(cell => cell.into == register) }

@@ -5,6 +5,7 @@ pub const empty = Span { low: 1, high: 0 }
 
 pub fn Span.only(count: Int) -> Span { Span { low: count, high: count } }
 pub fn Span.is_empty(self) -> Bool { @low > @high }
+pub fn Span.is_single(self) -> Bool { @low == @high }
 pub fn Span.has(self, count: Int) -> Bool { @low <= count <= @high }
 pub fn Span.plus(self, count: Int) -> Span { Span { low: @low + count, high: @high + count } }
 

@@ -11,7 +11,7 @@ import ./agendas { Agenda }
 import ./clues { Clue }
 import ./expressions { Expression }
 import ./findings { Findings, Footprint, Passage }
-import ./graphs { Bounds, Graph, Totals, lane_count, missing, no_totals, offset_lane }
+import ./graphs { Bounds, Graph, Totals, missing, no_totals, offset_lane }
 import ./laps { Lap }
 import ./lattices { Lattice, Node }
 import ./layouts { Layout, NumberField, Stream, main_stream }
@@ -76,7 +76,7 @@ fn usable_limits(outline: Plan, lattice: Lattice, room: Int) -> Set<Int>? {
 // allows only those that turned out to be usable.
 type ChunkLimits = noted(List<(Int, Int)>) | only(Set<Int>)
 
-// The thread that's running has `registers`, and the lower bounds on its totals are among them.
+// `registers` belong to the thread that's running.
 type Sweep {
   plan: read Plan,
   lattice: read Lattice,
@@ -88,7 +88,7 @@ type Sweep {
   registers: List<i128>,
   agenda: Agenda,
   key_size: Size,              // The longest key of any step.
-  parked: List<Parked> = [],   // For each of the agenda's slots.
+  parked: List<Thread> = [],   // For each of the agenda's slots.
   keys: List<i128> = [],       // The same, with `key_size` items for each.
   numbers: List<Number> = [],  // These three have the moves of the latest field.
   ends: List<Node> = [],
@@ -102,16 +102,17 @@ simd fn explore(
   take chunk_limits: ChunkLimits,
 ) -> (Graph, ChunkLimits) {
   var graph = Graph()
-  edge = graph.add_junction(Bounds { low: no_totals, high: no_totals }, 1)
+  bounds = Bounds { low: no_totals, high: no_totals }
+  edge = graph.add_junction(bounds, 1)
   var state = Sweep {
     plan,
     lattice,
     room,
     chunk_limits,
     graph,
-    thread: Thread { at: 0, edge },
+    thread: Thread { edge, bounds },
     registers: List.filled(plan.register_count, i128(0)),
-    agenda: Agenda(lattice.end().number() * (1 + plan.cursors.size)),
+    agenda: Agenda(lattice.end().number() * plan.stream_count),
     key_size: plan.steps.map(step => step.key.size).max() else 0,
   }
 
@@ -138,6 +139,13 @@ inline fn Sweep.coast(edit self, has_place: Bool) -> Bool {
     match step.action {
       :check(condition) => if not condition.allowed.has(@value(condition.subject)) { return false }
       :set(register, value) => @registers[register] = @value(value)
+      :move(cursor) => @thread.cursor = i32(@value(cursor))
+      :add(lane, value) => {
+        amount = @value(value)
+        if not 0 <= amount <= @plan.most_bytes { return false }
+        @thread.add(lane, i32(amount))
+      }
+      :count(lane, change) => @thread.add(lane, change)
       :pin(lane, value) => if not @pin(lane, @value(value)) { return false }
       :branch(condition, otherwise) => if not condition.allowed.has(@value(condition.subject)) {
         next = otherwise
@@ -149,7 +157,7 @@ inline fn Sweep.coast(edit self, has_place: Bool) -> Bool {
         (false, false) => return false
       }
       :meet => if has_place {
-        @thread.at = next
+        @thread.at = u32(next)
         if @gives_way() { return false }
       }
       :pass => {}
@@ -160,12 +168,12 @@ inline fn Sweep.coast(edit self, has_place: Bool) -> Bool {
         if step.needs_place { return true }
         @list_numbers(step, field)
         if @numbers.size != 1 { return @numbers.size > 1 }
-        @pass_number(step, field, @numbers[0], @registers[field.stream.bytes_read])
+        @pass_number(step, field, @numbers[0], @bytes_read(field.stream))
       }
       :run(_) | :guess(_, _) | :finish => return true
     }
 
-    @thread.at = next
+    @thread.at = u32(next)
   }
 }
 
@@ -181,10 +189,10 @@ inline fn Sweep.take_step(edit self) -> Bool {
     }
     :guess(cursor, clue) => @guess(step, cursor, clue)
     :repeat(round) => @fork(2, (edit sweep, move) => {
-      sweep.thread.at = if move == 0 { round.exit } else { step.next }
+      sweep.thread.at = u32(if move == 0 { round.exit } else { step.next })
     })
     :finish => {
-      if @node(main_stream) == @lattice.end() { _ = @end_edge(@bounds(), edge_count: 0) }
+      if @node(main_stream) == @lattice.end() { @add_junction(edge_count: 0) }
       false
     }
     else => panic("coasting takes every other step")
@@ -195,20 +203,20 @@ inline fn Sweep.take_step(edit self) -> Bool {
 inline fn Sweep.ways_on(edit self, round: Round) -> (Bool, Bool) {
   var can_end = not round.ends_file or @node(main_stream) == @lattice.end(), can_go_on = true
   if round.rounds_left is some(register) {
-    fewest = @registers[register]
-    most = fewest + (if round.lane is some(lane) { @thread.spread[lane] } else { 0 })
-    (can_end, can_go_on) = (can_end and fewest <= 0 <= most, most > 0)
+    (can_end, can_go_on) = (can_end and @registers[register] == 0, @registers[register] > 0)
+  } else if round.lane is some(lane) {
+    left = @thread.bounds.lane(lane)
+    (can_end, can_go_on) = (can_end and left.has(0), left.high > 0)
   }
 
   if round.limit is some(expression) {
     limit = @value(expression)
-    lowest = @registers[main_stream.bytes_read]
-    if not lowest <= limit <= @plan.most_bytes { return (false, false) }
+    if not @thread.offsets().low <= limit <= @plan.most_bytes { return (false, false) }
     if round.is_chunk and limit != @latest_limit and not @enter_chunk(Int(limit)) {
       return (false, false)
     }
 
-    can_end = can_end and limit - lowest <= @thread.spread[offset_lane]
+    can_end = can_end and limit <= @thread.offsets().high
   }
 
   (can_end, can_go_on)
@@ -218,7 +226,7 @@ inline fn Sweep.ways_on(edit self, round: Round) -> (Bool, Bool) {
 fn Sweep.enter_chunk(edit self, limit: Int) -> Bool {
   if edit @chunk_limits is :noted(entered) {
     entered.push((@graph.junctions.size, limit))
-    @start_edge(@bounds(), 1)
+    @add_junction(1)
     return true
   }
 
@@ -227,11 +235,25 @@ fn Sweep.enter_chunk(edit self, limit: Int) -> Bool {
   true
 }
 
-inline fn Sweep.value(self, expression: Expression) -> i128 {
-  if expression is :register(register) { return @registers[register] }
+inline fn Sweep.value(edit self, expression: Expression) -> i128 {
+  if expression is :register(register) and register >= layouts.fixed_registers {
+    return @registers[register]
+  }
+
+  // A step that looks at the offset has just one.
+  @registers[main_stream.cursor] = @thread.cursor
+  @registers[main_stream.bytes_read] = @thread.offsets().low
   expression.value(@registers) catch _ { panic("a layout that can overflow isn't swept") }
 }
 
 inline fn Sweep.node(self, stream: Stream) -> Node {
-  Node.from_number(Size(@registers[stream.cursor]))
+  Node.from_number(if stream.is_main() { @thread.cursor } else { Size(@registers[stream.cursor]) })
+}
+
+inline fn Sweep.move_to(edit self, stream: Stream, node: Node) {
+  if stream.is_main() {
+    @thread.cursor = i32(node.number())
+  } else {
+    @registers[stream.cursor] = node.number()
+  }
 }

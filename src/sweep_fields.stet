@@ -4,14 +4,14 @@ part of sweep
 inline fn Sweep.read_row(edit self, step: Step, stream: Stream, row: Row) -> Bool {
   cell = @node(stream).cell
   if not row.read(@lattice.damaged[cell..], edit @registers) { return false }
-  @registers[stream.cursor] = Node { cell: cell + row.width }.number()
-  @count_bytes(step, stream, @registers[stream.bytes_read], row.width)
+  @move_to(stream, Node { cell: cell + row.width })
+  @count_bytes(step, stream, @bytes_read(stream), row.width)
   true
 }
 
 fn Sweep.read_number(edit self, step: Step, field: NumberField) -> Bool {
   @list_numbers(step, field)
-  bytes_read = @registers[field.stream.bytes_read]
+  bytes_read = @bytes_read(field.stream)
   @fork(@numbers.size, (edit sweep, move) => {
     number = copy sweep.numbers[move]
     sweep.pass_number(step, field, number, bytes_read)
@@ -22,7 +22,7 @@ fn Sweep.list_numbers(edit self, step: Step, field: NumberField) {
   steps = @plan.steps[..]
   @numbers.clear()
   numbers.each_value(@lattice, @node(field.stream), field, number => {
-    if field.stream == main_stream {
+    if field.stream.is_main() {
       if not @can_come_to_size(step, number.to, field.width) { return }
       if steps[step.next].anchor is some(anchor) and not anchor.may_hold(@lattice, number.to) {
         return
@@ -30,8 +30,8 @@ fn Sweep.list_numbers(edit self, step: Step, field: NumberField) {
     } else if steps[step.next].action is :pin(0, offset) and field.into is some(register) {
       // An index says where a record is, and it's cheaper to look at that now than to fork.
       @registers[register] = number.value
-      lowest = @registers[main_stream.bytes_read]
-      if not lowest <= @value(offset) <= lowest + @thread.spread[offset_lane] { return }
+      stated = @value(offset)
+      if not @thread.offsets().low <= stated <= @thread.offsets().high { return }
     }
 
     @numbers.push(number)
@@ -50,16 +50,24 @@ inline fn Sweep.pass_number(
     @leave_footprint(step.instruction, :number(number.spelling()))
   }
 
-  @registers[field.stream.cursor] = number.to.number()
+  @move_to(field.stream, number.to)
   @count_bytes(step, field.stream, bytes_read, field.width)
 }
 
 // Adds to a stream's count, and goes on to the next step. An offset that will never be looked at is
 // left alone, so that it doesn't spread.
 inline fn Sweep.count_bytes(edit self, step: Step, stream: Stream, before: i128, size: Int) {
-  if step.is_offset_live or stream != main_stream { @registers[stream.bytes_read] = before + size }
-  @thread.at = step.next
+  if not stream.is_main() {
+    @registers[stream.bytes_read] = before + size
+  } else if step.is_offset_live {
+    @thread.add(offset_lane, i32(size))
+  }
+
+  @thread.at = u32(step.next)
 }
+
+// A table's count is in a register, which a fork doesn't put back between its moves.
+inline fn Sweep.bytes_read(self, stream: Stream) -> i128 { @registers[stream.bytes_read] }
 
 inline fn Sweep.leave_footprint(edit self, instruction: Int, passage: Passage) {
   footprint = Footprint { instruction, passage }
@@ -73,8 +81,8 @@ inline fn Sweep.read_run(edit self, step: Step, run: RunField, stated: i128) -> 
   stream = run.field.stream
   size = Int(stated)
   from = @node(stream)
-  @count_bytes(step, stream, @registers[stream.bytes_read], size)
-  is_main = stream == main_stream
+  @count_bytes(step, stream, @bytes_read(stream), size)
+  is_main = stream.is_main()
   if is_main and not @coast(has_place: false) { return false }
 
   steps = @plan.steps[..]
@@ -98,7 +106,7 @@ inline fn Sweep.read_run(edit self, step: Step, run: RunField, stated: i128) -> 
 }
 
 inline fn Sweep.pass_run(edit self, step: Step, field: RunField, run: Run) {
-  @registers[field.field.stream.cursor] = run.to.number()
+  @move_to(field.field.stream, run.to)
   after = @lattice.next_whole_cell(run.to)
   if not field.is_skipped and @lattice.spots_between(run.from.cell, after) > 0 {
     @leave_footprint(step.instruction, :run(run))
@@ -114,16 +122,15 @@ fn Sweep.read_until(edit self, step: Step, field: RunField, terminator: u8?) -> 
   })
 
   if @graph.size() + @runs.size > @room { fail TooLarge {} }
-  bytes_read = @registers[stream.bytes_read]
+  bytes_read = @bytes_read(stream)
   @fork(@runs.size, (edit sweep, move) => {
     run = copy sweep.runs[move]
     sweep.pass_run(step, field, run)
     sweep.count_bytes(step, stream, bytes_read, run.sizes.low)
     slack = i32(run.sizes.high - run.sizes.low)
     if field.sizes is :summed and slack > 0 {
-      var bounds = sweep.bounds()
-      bounds.high[offset_lane] += slack
-      sweep.start_edge(bounds, 1, slack)
+      sweep.thread.bounds.high[offset_lane] += slack
+      sweep.add_junction(1, slack)
     }
   })
 }
@@ -131,7 +138,7 @@ fn Sweep.read_until(edit self, step: Step, field: RunField, terminator: u8?) -> 
 // Tries a table's start at each node from the main stream's onward, the earliest first.
 fn Sweep.guess(edit self, step: Step, cursor: Size, clue: Clue?) -> Bool {
   var landmark = clues.no_landmark()
-  if clue is some(known) and @thread.spread[offset_lane] == 0 {
+  if clue is some(known) and @thread.offsets().is_single() {
     landmark = known.landmark(@value(known.value))
   }
 
@@ -144,7 +151,7 @@ fn Sweep.guess(edit self, step: Step, cursor: Size, clue: Clue?) -> Bool {
   @ends.reverse()
   @fork(@ends.size, (edit sweep, move) => {
     sweep.registers[cursor] = sweep.ends[move].number()
-    sweep.thread.at = step.next
+    sweep.thread.at = u32(step.next)
   })
 }
 
@@ -168,6 +175,5 @@ inline fn Sweep.bytes_left(self, step: Step) -> Span? {
   if step.instruction <= stated.instruction { return none }
   total = @registers[stated.register]
   if not 0 <= total <= @plan.most_bytes { return Span.only(-1) }
-  most = Int(total) - Int(@registers[main_stream.bytes_read])
-  Span { low: most - @thread.spread[offset_lane], high: most }
+  Span { low: Int(total) - @thread.offsets().high, high: Int(total) - @thread.offsets().low }
 }

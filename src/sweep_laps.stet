@@ -9,14 +9,13 @@ const prefetch_distance = 1536
 simd fn Sweep.run_laps(edit self, step: Step, lap: Lap) -> Bool {
   start = @node(main_stream)
   if start.phase is not :before or not lap.alphabet.endings.has(:crlf) { return true }
-  spread = Int(@thread.spread[offset_lane])
-  if lap.entry is not none and spread > 0 { return true }
+  offsets = @thread.offsets()
+  if lap.entry is not none and not offsets.is_single() { return true }
 
   lattice = @lattice
   damaged = lattice.damaged
-  first_offset = Int(@registers[main_stream.bytes_read])
-  most_laps = if lap.round.rounds_left is some(register) {
-    @registers[register]
+  most_laps = if lap.round.lane is some(lane) {
+    @thread.bounds.lane(lane).low
   } else {
     damaged.size
   }
@@ -36,7 +35,7 @@ simd fn Sweep.run_laps(edit self, step: Step, lap: Lap) -> Bool {
 
     (from, size) = (cell + lap.row.width, Int(stated))
     after = passed + lap.row.width + size
-    if first_offset + after + spread >= limit { break }
+    if offsets.high + after >= limit { break }
     clear = runs.clear_ends(lattice, from, all_lone.end_spot, size) else break
 
     var ends = copy clear.cells
@@ -66,7 +65,7 @@ simd fn Sweep.run_laps(edit self, step: Step, lap: Lap) -> Bool {
       entry_cell = @node(entry.stream).cell
       if not entry.row.is_clear(lattice, entry_cell) { break }
       if not entry.row.read(damaged[entry_cell..], edit @registers) { return false }
-      if @value(entry.offset) != first_offset + after { return false }
+      if @value(entry.offset) != offsets.low + after { return false }
       @registers[entry.stream.cursor] = Node { cell: entry_cell + entry.row.width }.number()
       @registers[entry.stream.bytes_read] += entry.row.width
       table_progress += Node { cell: entry.row.width }.number()
@@ -81,9 +80,9 @@ simd fn Sweep.run_laps(edit self, step: Step, lap: Lap) -> Bool {
 
   if laps == 0 { return true }
   @leave_even_run(lap, all_lone)
-  @registers[main_stream.cursor] = Node { cell }.number()
-  if step.is_offset_live { @registers[main_stream.bytes_read] += passed }
-  for (register, change) in lap.changes { @registers[register] += laps * change }
+  @move_to(main_stream, Node { cell })
+  if step.is_offset_live { @thread.add(offset_lane, i32(passed)) }
+  for lane in 1..graphs.lane_count { @thread.add(lane, i32(laps * lap.counts[lane])) }
   if gives_way { @park() }
   not gives_way
 }

@@ -1,20 +1,26 @@
 // How the sweep's threads fork, wait and merge, and what that adds to the graph.
 part of sweep
 
-import arrays
-
 data Thread {
-  at: Int,                     // Its next step.
-  edge: i32,                   // The edge that it's on.
-  trail: i32 = missing,        // What it has read on that edge.
-  origin: Totals = no_totals,  // The lower bounds where that edge began.
-  spread: Totals = no_totals,  // How far each upper bound is above the lower.
+  at: u32 = 0,               // Its next step.
+  cursor: i32 = 0,           // The number of the main stream's node.
+  edge: i32,                 // The edge that it's on.
+  trail: i32 = missing,      // What it has read on that edge.
+  gain: Totals = no_totals,  // What that has added to its totals.
+  bounds: Bounds,
 }
 
-data Parked { thread: Thread, low: Totals }
+inline fn Thread.add(edit self, lane: Int, amount: i32) {
+  @gain[lane] += amount
+  @bounds.low[lane] += amount
+  @bounds.high[lane] += amount
+}
 
-// Calls `make` for each move, last first, as the plain search tries them. Each call has to set all
-// that any move changes. Returns whether there's just one, so that the same thread goes on.
+inline fn Thread.offsets(self) -> Span { @bounds.lane(offset_lane) }
+
+// Calls `make` for each move, last first, as the plain search tries them. Each call has to set
+// every register that any move does. Returns whether there's just one, so that the same thread goes
+// on.
 inline fn Sweep.fork(edit self, move_count: Size, make: fn(edit Sweep, Int)) -> Bool {
   if move_count == 1 {
     make(edit self, 0)
@@ -22,7 +28,7 @@ inline fn Sweep.fork(edit self, move_count: Size, make: fn(edit Sweep, Int)) -> 
   }
 
   if move_count == 0 { return false }
-  @start_edge(@bounds(), move_count)
+  @add_junction(move_count)
   parent = copy @thread
   for index in 0..move_count {
     @thread = Thread { ..parent, edge: parent.edge + i32(index) }
@@ -35,47 +41,25 @@ inline fn Sweep.fork(edit self, move_count: Size, make: fn(edit Sweep, Int)) -> 
 
 // Requires a total to have one value. A count is then done with, and goes back to 0.
 inline fn Sweep.pin(edit self, lane: Int, value: i128) -> Bool {
-  register = @plan.lanes[lane]
-  lowest = @registers[register]
-  if not lowest <= value <= lowest + @thread.spread[lane] { return false }
-  if @thread.spread[lane] > 0 {
-    var bounds = @bounds()
-    (bounds.low[lane], bounds.high[lane]) = (i32(value), i32(value))
-    @start_edge(bounds, 1)
+  Span { low, high } = @thread.bounds.lane(lane)
+  if not low <= value <= high { return false }
+  if low < high {
+    @thread.bounds.low[lane] = i32(value)
+    @thread.bounds.high[lane] = i32(value)
+    @add_junction(1)
   }
 
-  if lane != offset_lane { @registers[register] = 0 }
+  if lane != offset_lane { @thread.add(lane, -i32(value)) }
   true
 }
 
-inline fn Sweep.bounds(self) -> Bounds {
-  lanes = @plan.lanes
-  low = arrays.map(lanes, register => i32(@registers[register]))
-  Bounds { low, high: graphs.plus(low, @thread.spread) }
-}
-
-// Ends the thread's edge at a new junction, and returns the first edge from there.
-inline fn Sweep.end_edge(edit self, bounds: Bounds, edge_count: Size, slack: i32 = 0) -> i32 {
-  gain = graphs.minus(@bounds().low, @thread.origin)
-  @graph.close_edge(@thread.edge, @thread.trail, gain, slack)
-  @graph.add_junction(bounds, edge_count)
-}
-
-// The same, and puts the thread on that edge.
-fn Sweep.start_edge(edit self, bounds: Bounds, edge_count: Size, slack: i32 = 0) {
-  edge = @end_edge(bounds, edge_count, slack)
-  @thread = Thread {
-    at: @thread.at,
-    edge,
-    origin: bounds.low,
-    spread: graphs.minus(bounds.high, bounds.low),
-  }
-
-  @set_totals(bounds.low)
-}
-
-inline fn Sweep.set_totals(edit self, low: Totals) {
-  for lane in 0..lane_count { @registers[@plan.lanes[lane]] = low[lane] }
+// Ends the thread's edge at a junction that has its bounds, and puts it on the first edge from
+// there.
+inline fn Sweep.add_junction(edit self, edge_count: Size, slack: i32 = 0) {
+  @graph.close_edge(@thread.edge, @thread.trail, @thread.gain, slack)
+  @thread.edge = @graph.add_junction(@thread.bounds, edge_count)
+  @thread.trail = missing
+  @thread.gain = no_totals
 }
 
 // Parks the thread if another could still catch up with it.
@@ -87,65 +71,61 @@ inline fn Sweep.gives_way(edit self) -> Bool {
 
 // No cursor ever goes back. One that's no longer needed may have been left by another thread.
 inline fn Sweep.progress(self) -> Int {
-  var sum = Int(@registers[main_stream.cursor])
-  for cursor in @plan.cursors {
-    if @plan.steps[@thread.at].key.has(cursor) { sum += Int(@registers[cursor]) }
-  }
-
+  var sum = Int(@thread.cursor)
+  for cursor in @plan.steps[@thread.at].cursors { sum += Int(@registers[cursor]) }
   sum
 }
 
-fn Sweep.park(edit self) {
+inline fn Sweep.park(edit self) {
   steps = @plan.steps[..]
-  key = steps[@thread.at].key[..]
-  var hash = u64(@thread.at)
-  for register in key {
-    hash = (hash ^ u64.wrap(@registers[register])) *% 0x9e37_79b9_7f4a_7c15
-  }
+  step = steps[@thread.at]
+  var hash = mix(@thread.at, if step.is_offset_key { u64(@thread.offsets().low) } else { 0 })
+  for register in step.key { hash = mix(hash, u64.wrap(@registers[register])) }
 
   slot = @agenda.add(u32(@progress()), u32(hash >> 32))
-  parked = Parked { thread: @thread, low: @bounds().low }
   if slot == @parked.size {
-    @parked.push(parked)
+    @parked.push(@thread)
     @keys.grow_by(@key_size, 0)
   } else {
-    @parked[slot] = parked
+    @parked[slot] = @thread
   }
 
-  for index, register in key { @keys[slot * @key_size + index] = @registers[register] }
+  for index, register in step.key { @keys[slot * @key_size + index] = @registers[register] }
+}
+
+inline fn mix(hash: u64, value: u64) -> u64 {
+  (hash.rotate_left(32) ^ value) *% 0x9e37_79b9_7f4a_7c15
 }
 
 // Makes the earliest thread the running one, merged with all that are in the same state. Returns
 // false if there's none.
-fn Sweep.resume(edit self) -> Bool {
+inline fn Sweep.resume(edit self) -> Bool {
   ticket = @agenda.pop() else return false
-  Parked { thread, low } = @parked[ticket.slot]
+  @thread = @parked[ticket.slot]
   steps = @plan.steps[..]
-  key = steps[thread.at].key[..]
-  for index, register in key {
+  step = steps[@thread.at]
+  for index, register in step.key {
     @registers[register] = @keys[ticket.slot * @key_size + index]
   }
 
-  @thread = thread
-  @set_totals(low)
-
-  var bounds = @bounds(), has_merged = false
-  while @agenda.tied_with(ticket) is some(slot) and @is_same_state(slot, key) {
+  var has_merged = false
+  while @agenda.tied_with(ticket) is some(slot) and @is_same_state(slot, step) {
     _ = @agenda.pop()
     other = @parked[slot]
-    bounds.include(Bounds { low: other.low, high: graphs.plus(other.low, other.thread.spread) })
-    gain = graphs.minus(other.low, other.thread.origin)
-    @graph.close_edge(other.thread.edge, other.thread.trail, gain, 0)
+    @thread.bounds.include(other.bounds)
+    @graph.close_edge(other.edge, other.trail, other.gain, 0)
     has_merged = true
   }
 
-  if has_merged { @start_edge(bounds, 1) }
+  if has_merged { @add_junction(1) }
   true
 }
 
-inline fn Sweep.is_same_state(self, slot: i32, key: [Size]) -> Bool {
-  if @parked[slot].thread.at != @thread.at { return false }
-  for index, register in key {
+inline fn Sweep.is_same_state(self, slot: i32, step: Step) -> Bool {
+  other = @parked[slot]
+  if other.at != @thread.at or other.cursor != @thread.cursor { return false }
+  if step.is_offset_key and other.offsets() != @thread.offsets() { return false }
+  for index, register in step.key {
     if @keys[slot * @key_size + index] != @registers[register] { return false }
   }
 
