@@ -111,12 +111,15 @@ def run(program, arguments):
         return seconds, int(done.stderr.split()[-1]), f"exit {done.returncode} {digest}"
 
 
-def best_run(program, arguments):
-    runs = [run(program, arguments)]
-    while len(runs) < 5 and runs[0][0] < 0.25:
-        runs.append(run(program, arguments))
-    seconds, kilobytes, ending = min(runs)
-    return f"{seconds * 1000:6.0f} ms {kilobytes // 1024:5} MB {ending}"
+def best_runs(programs, arguments):
+    """Runs the programs in turn, so that they all meet the same noise, and describes each one's best."""
+    runs = [[run(program, arguments)] for program in programs]
+    for _ in range(int(os.environ.get("ROUNDS", "9")) - 1):
+        for program, its_runs in zip(programs, runs):
+            if its_runs[0][0] < 0.25:
+                its_runs.append(run(program, arguments))
+    return [f"{seconds * 1000:6.0f} ms {kilobytes // 1024:5} MB {ending}"
+            for seconds, kilobytes, ending in map(min, runs)]
 
 
 def main(folder, pattern, *programs):
@@ -130,7 +133,7 @@ def main(folder, pattern, *programs):
             layout.write_text(source.replace("; ", "\n") + "\n")
             damaged.write_bytes(re.sub(*TRANSFERS[transfer], original))
         options = ["-t", transfer] if naming == "named" else []
-        results = [best_run(program, [*options, layout, damaged]) for program in programs]
+        results = best_runs(programs, [*options, layout, damaged])
         print(f"{name + '-' + naming:44}", *results, sep=" | ", flush=True)
 
 

@@ -3,6 +3,7 @@
 // A misread length can end at any of hundreds of places. Few of those are followed by a speaker
 // from 1 to 4 at the right distance, and vectors can find them.
 import masks
+import ./alphabets { Alphabet }
 import ./endings { cr, lf }
 import ./lattices { Lattice, Node }
 import ./layouts { NumberField }
@@ -15,6 +16,9 @@ type Distance = Int where 0 <= it <= longest_distance
 
 // Twice this fits in a window of marks.
 const longest_distance = 30
+
+// A shorter run has few ends.
+const shortest_scanned = 32
 
 inline fn Anchor.allows(self, byte: u8) -> Bool { byte -% @low <= @spread }
 
@@ -62,6 +66,101 @@ pub inline fn Anchor.sift(self, lattice: Lattice, ends: Stretch, positions: Span
       if @is_in_reach(lattice, ends.first.cell + index) { visit(ends.node(index)) }
     }
   }
+}
+
+// Whether `each_end` can be used for a run, and is likely to be quicker than sifting all its ends.
+pub inline fn Anchor.suits(
+  self,
+  lattice: Lattice,
+  from: Node,
+  size: Int,
+  alphabet: Alphabet,
+) -> Bool {
+  size >= shortest_scanned
+    and from.phase is :before
+    and alphabet.endings.has(:crlf)
+    and lattice.sources.has(:crlf)
+    and not @allows(cr)
+    and not @allows(lf)
+}
+
+// Calls `visit` with the ends of a long run that `sift` would keep, give or take a few that it
+// needn't. It looks for the anchor's byte first, and only then asks whether the run can end before
+// one.
+pub simd fn Anchor.each_end(
+  self,
+  lattice: Lattice,
+  from: Node,
+  size: Int,
+  alphabet: Alphabet,
+  visit: fn(Node),
+) {
+  damaged = lattice.damaged
+  first_spot = lattice.spot_at(from.cell)
+  var cells = cells_of_ends(lattice, from.cell, first_spot, size)
+  cells.high = alphabet.skip(damaged, from.cell, cells.high)
+  reach = 2 * @distance
+  if cells.high + reach + 32 >= damaged.size {
+    return @walk(lattice, from, size, alphabet, cells, visit)
+  }
+
+  for start in cells.low..cells.high + reach + 1 by 32 {
+    bytes = damaged[start..start + 32]
+    var hits = u64(masks.bitmask_x32(k => @allows(bytes[k])))
+    while hits != 0 {
+      hit = start + hits.trailing_zeros()
+      hits = masks.clear_first_set_bit(hits)
+      margin = hit - reach - 2
+      if margin < 0 or lattice.spots.window(margin) <<% (62 - reach) != 0 {
+        near = cells.overlap(Span { low: hit - reach, high: hit })
+        @walk(lattice, from, size, alphabet, near, visit)
+        cells.low = max(cells.low, hit + 1)
+        continue
+      }
+
+      cell = hit - @distance
+      if not cells.has(cell) { continue }
+      cells.low = cell + 1
+      sizes = lattice.bytes_between(from.cell, cell, lattice.spot_at(cell) - first_spot)
+      if sizes.has(size) { visit(Node { cell }) }
+    }
+  }
+}
+
+// Returns some cells among which a run has to end.
+inline fn cells_of_ends(lattice: Lattice, from: Int, first_spot: Int, size: Int) -> Span {
+  end = lattice.damaged.size
+  nominal = min(from + size, end)
+  if lattice.spot_width == 1 {
+    return Span {
+      low: max(nominal - (lattice.spot_at(nominal) - first_spot) - 1, from),
+      high: nominal,
+    }
+  }
+
+  var high = nominal
+  loop {
+    further = min(nominal + lattice.spot_at(high) - first_spot, end)
+    if further == high { return Span { low: max(nominal - 1, from), high } }
+    high = further
+  }
+}
+
+// Sifts those of a run's ends that are at some cells.
+inline fn Anchor.walk(
+  self,
+  lattice: Lattice,
+  from: Node,
+  size: Int,
+  alphabet: Alphabet,
+  cells: Span,
+  visit: fn(Node),
+) {
+  if cells.is_empty() { return }
+  runs.walk_to_ends(lattice, from, size, alphabet, cells, ends => {
+    positions = cells.plus(-ends.first.cell).overlap(Span { low: 0, high: ends.more })
+    @sift(lattice, ends, positions, visit)
+  })
 }
 
 pub inline fn Anchor.may_hold(self, lattice: Lattice, node: Node) -> Bool {

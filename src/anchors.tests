@@ -53,3 +53,35 @@ test "no place from which the anchor can be read is sifted out" (seed: u64, tran
     cell = stop + lattice.spot_width
   }
 }
+
+test "looking for the anchor first finds the same ends, in the same order" (
+  seed: u64,
+  transfer: Transfer,
+) {
+  var rng = random.new(seed)
+  gap = 1 + rng.below(30)
+  file = List.filled_by(30, _ => concat([formats.noise(edit rng), "x".repeat(rng.below(gap))]))
+  damaged = transfer.apply(file.flatten())
+  lattice = Lattice(damaged, transfer)
+  anchor = Anchor { distance: rng.below(8), low: u8(rng.below(3)), spread: u8(rng.below(2)) }
+  banned = [11, 99, 99, 99][rng.below(4)]
+  alphabet = Alphabet.of(byte => byte != banned)
+  from = Node { cell: 0 }
+  for _ in 0..20 {
+    size = rng.below(damaged.size + 20)
+    if not anchor.suits(lattice, from, size, alphabet) { continue }
+
+    var all = List<Node>(), found = List<Node>()
+    runs.each_end(lattice, from, size, alphabet, ends => {
+      for index in 0..=ends.more { all.push(ends.node(index)) }
+    })
+
+    anchor.each_end(lattice, from, size, alphabet, end => found.push(end))
+    expect found == all.filter(end => found.has(end))
+    for end in all {
+      if end == lattice.end() or can_read(lattice, end, anchor, anchor.distance) {
+        expect found.has(end)
+      }
+    }
+  }
+}

@@ -46,7 +46,8 @@ pub inline fn each_end(
       visit(Stretch { first: Node { cell: first }, more: last - first })
     }
   } else {
-    walk_to_ends(lattice, from, size, alphabet, visit)
+    anywhere = Span { low: from.cell, high: lattice.damaged.size }
+    walk_to_ends(lattice, from, size, alphabet, anywhere, visit)
   }
 }
 
@@ -71,7 +72,15 @@ pub inline fn clear_ends(lattice: Lattice, from: Size, first_spot: Int, size: In
   ClearEnds { cells: Span { low, high }, end_spot }
 }
 
-fn walk_to_ends(lattice: Lattice, from: Node, size: Int, alphabet: Alphabet, visit: fn(Stretch)) {
+// The same as `each_end`, but it may leave out the ends whose cells aren't `wanted`.
+pub simd fn walk_to_ends(
+  lattice: Lattice,
+  from: Node,
+  size: Int,
+  alphabet: Alphabet,
+  wanted: Span,
+  visit: fn(Stretch),
+) {
   hint.no_inline()
   if size == 0 { return visit(Stretch { first: from }) }
 
@@ -79,6 +88,7 @@ fn walk_to_ends(lattice: Lattice, from: Node, size: Int, alphabet: Alphabet, vis
   here[Int(from.phase)] = Span.only(0)
   var latest = [-1; 3]  // Several hops can lead to one node. This is the last cell for each phase.
   while cell < lattice.damaged.size
+      and cell <= wanted.high
       and here.any(counts => not counts.is_empty() and counts.low < size) {
     if lattice.is_spot(cell) {
       here = cross_spot(lattice, cell, here, alphabet, hop => if hop.before.has(size - 1) {
@@ -92,7 +102,7 @@ fn walk_to_ends(lattice: Lattice, from: Node, size: Int, alphabet: Alphabet, vis
     }
 
     edit before = here[Int(Phase.before)]
-    landing = leap(lattice, cell, size - before.high - 1, alphabet)
+    landing = leap(lattice, cell, size - before.high - 1, wanted.low - 1, alphabet)
     if landing > cell {
       if alphabet.skip(lattice.damaged, cell, landing) < landing { return }
       passed = lattice.bytes_between(cell, landing, lattice.spots_between(cell, landing))
@@ -114,12 +124,20 @@ fn walk_to_ends(lattice: Lattice, from: Node, size: Int, alphabet: Alphabet, vis
   }
 }
 
-// Returns a cell that no path takes more than `most` bytes to reach, so that the spots on the way
-// need only be counted. It follows a copied byte, or else is the cell that the leap starts from.
-inline fn leap(lattice: Lattice, cell: Int, most: Int, alphabet: Alphabet) -> Int {
-  if most < shortest_leap or not alphabet.endings.has(:crlf) { return cell }
-  var landing = min(cell + most, lattice.damaged.size)
-  if lattice.spot_width == 1 { landing -= lattice.spots_between(cell, landing) }
+// Returns a cell up to which the spots need only be counted, because no path takes more than `most`
+// bytes to reach it, or because it's no later than `unwanted`. It follows a copied byte, or else is
+// the cell that the leap starts from.
+inline fn leap(lattice: Lattice, cell: Int, most: Int, unwanted: Int, alphabet: Alphabet) -> Int {
+  if not alphabet.endings.has(:crlf) { return cell }
+  var landing = max(cell, unwanted)
+  if most >= shortest_leap and cell + most > landing {
+    far = min(cell + most, lattice.damaged.size)
+    landing = max(
+      landing,
+      if lattice.spot_width == 1 { far - lattice.spots_between(cell, far) } else { far },
+    )
+  }
+
   while landing > cell and lattice.damaged[landing - 1] is '\r' | '\n' { landing -= 1 }
   landing
 }

@@ -88,14 +88,27 @@ inline fn Sweep.read_run(edit self, step: Step, run: RunField, stated: i128) -> 
   steps = @plan.steps[..]
   waiting = steps[@thread.at]
   @ends.clear()
-  runs.each_end(@lattice, from, size, run.field.alphabet, ends => {
-    usable = if is_main { @ends_in_reach(waiting, ends) } else { Span { low: 0, high: ends.more } }
-    if is_main and waiting.anchor is some(anchor) {
-      anchor.sift(@lattice, ends, usable, node => @ends.push(node))
-    } else {
+  anchor = if is_main { waiting.anchor } else { none }
+  alphabet = run.field.alphabet
+  if anchor is some(known) and known.suits(@lattice, from, size, alphabet) {
+    known.each_end(@lattice, from, size, alphabet, end => {
+      if @can_come_to_size(waiting, end, 0) { @ends.push(end) }
+    })
+  } else {
+    runs.each_end(@lattice, from, size, alphabet, ends => {
+      usable = if is_main {
+        @ends_in_reach(waiting, ends)
+      } else {
+        Span { low: 0, high: ends.more }
+      }
+
+      if anchor is some(known) {
+        return known.sift(@lattice, ends, usable, end => @ends.push(end))
+      }
+
       for index in usable.low..usable.high + 1 { @ends.push(ends.node(index)) }
-    }
-  })
+    })
+  }
 
   goes_on = @fork(@ends.size, (edit sweep, move) => {
     to = copy sweep.ends[move]
