@@ -57,8 +57,9 @@ fn run(options: Options) -> Exit {
   damaged = io.read(options.damaged.path())
   candidates =
     Transfer.all.filter(transfer => options.transfer is none or options.transfer == transfer)
+  spec as_read = damaged
   verdict = verdicts.settle(layout, damaged, candidates)
-  save(options.repaired.path(), verdict.repair, damaged)
+  save(options.repaired.path(), verdict.repair, proof_only(as_read))
   report.write(verdict, layout, part => io.write_stdout(part))
   if verdict.repair.fit.has_doubts() { :in_doubt } else { :certain }
 }
@@ -72,7 +73,7 @@ fn layout_trouble(line: Int, message: Str) -> Stop {
   Stop { exit: :trouble, message: "line {line} of the layout: {message}" }
 }
 
-fn save(path: Path, repair: Repair, damaged: [u8]) {
+fn save(path: Path, repair: Repair, damaged: ProofOnly<List<u8>>) {
   proved require repair.reproduces(damaged)
   claim before io.save_new(_, written, _) { written == repair.bytes }
 

@@ -60,11 +60,15 @@ pub inline fn Marks.next(self, from: Size, limit: Size) -> Size {
 
 // Calls `visit` with each mark in `from..limit`, in order.
 pub inline fn Marks.each(self, from: Size, limit: Size, visit: fn(Size)) {
-  for at in from..limit by 64 {
-    var bits = @window(at)
-    if limit - at < 64 { bits &= ~(u64.max_value() <<% (limit - at)) }
+  if from >= limit { return }
+  (first, last) = (from / 64, (limit - 1) / 64)
+  var wanted = u64.max_value() <<% (from % 64)
+  for index, word in @words[first..last + 1] {
+    var bits = word & replace(edit wanted, u64.max_value())
     while bits != 0 {
-      visit(at + bits.trailing_zeros())
+      mark = 64 * (first + index) + bits.trailing_zeros()
+      if mark >= limit { return }
+      visit(mark)
       bits = masks.clear_first_set_bit(bits)
     }
   }

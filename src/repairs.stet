@@ -1,11 +1,10 @@
 // Turns what the search finds into a repaired file and a verdict on each spot.
-import parallel
-import ./checks { Cut }
-import ./endings { Ending, Endings }
+import ./endings { Ending, Endings, cr, lf }
 import ./findings { Findings }
 import ./lattices { Lattice }
 import ./layouts { Layout }
 import ./marks { Marks }
+import ./overwrites
 import ./search { DeadEnd }
 import ./sweep
 import ./transfers { Transfer, transferred }
@@ -45,6 +44,9 @@ pub fn find_fit(layout: Layout, damaged: [u8], transfer: Transfer) -> Fit {
   Fit { transfer, spots: lattice.into_spots(), findings }
 }
 
+// A place in the repaired file, and the same place in the damaged one.
+pub data Cut { original: Size, damaged: Size }
+
 // The files are cut into pieces, each of which one core can rebuild, check or report on.
 pub data Repair { fit: Fit, bytes: List<u8>, cuts: List<Cut> }
 
@@ -52,20 +54,18 @@ pub spec fn Repair.reproduces(self, damaged: [u8]) -> Bool {
   transferred(@fit.transfer, @bytes) == damaged
 }
 
-pub fn Repair.new(take fit: Fit, damaged: [u8], piece_size: Size = 1 << 17) -> Repair {
-  claim result.reproduces(damaged)
+// The repair takes over the memory of `file`, which has the damaged bytes.
+pub fn Repair.new(take fit: Fit, take file: List<u8>, piece_size: Size = 1 << 16) -> Repair {
+  claim result.reproduces(old file)
 
-  cuts = cut_into_pieces(fit, damaged, piece_size)
-  var bytes = List.filled(cuts[cuts.size - 1].original, u8(0))
-  parallel.parts(edit bytes, cuts.map(cut => cut.original), (piece, edit rebuilt) => {
-    rebuild(fit, damaged, cuts[piece].damaged, cuts[piece + 1].damaged, edit rebuilt)
-  })
-
-  if not checks.is_reproduced(fit.transfer, bytes, damaged, cuts) {
+  cuts = cut_into_pieces(fit, file, piece_size)
+  overwrites.overwrite(edit file, fit.transfer, cuts.map(cut => cut.damaged), (piece, damaged) => {
+    rebuild(fit, cuts[piece], cuts[piece + 1], damaged)
+  }) catch _ {
     panic("the repair doesn't reproduce the damaged file")
   }
 
-  Repair { fit, bytes, cuts }
+  Repair { fit, bytes: file, cuts }
 }
 
 // No cut comes straight after a CR or an LF, so none splits an ending in either file.
@@ -86,27 +86,25 @@ fn cut_into_pieces(fit: Fit, damaged: [u8], piece_size: Size) -> List<Cut> {
   cuts
 }
 
-// Writes the original of `damaged[start..end]`.
-simd fn rebuild(fit: Fit, damaged: [u8], start: Size, end: Size, edit rebuilt: [u8]) {
+// Returns the original of the piece between two cuts.
+simd fn rebuild(fit: Fit, start: Cut, end: Cut, damaged: [u8]) -> List<u8> {
   picks = fit.findings.picks[..]
   target = fit.transfer.target
-  var spot = fit.spots.rank(start), copied = start, size = 0
-  fit.spots.each(start, end, cell => {
+  var rebuilt = List<u8>(), spot = fit.spots.rank(start.damaged), copied = 0
+  rebuilt.reserve_exact(end.original - start.original)
+  fit.spots.each(start.damaged, end.damaged, cell => {
     pick = picks[spot]
     spot += 1
     if pick != target {
-      rebuilt[size..size + cell - copied].copy_from(damaged[copied..cell])
-      size += cell - copied
-      for byte in pick.text.bytes {
-        rebuilt[size] = byte
-        size += 1
-      }
-
-      copied = cell + target.text.size
+      rebuilt.extend(damaged[copied..cell - start.damaged])
+      if pick is :crlf { rebuilt.push(cr) }
+      rebuilt.push(if pick is :cr { cr } else { lf })
+      copied = cell - start.damaged + target.text.size
     }
   })
 
-  rebuilt[size..].copy_from(damaged[copied..end])
+  rebuilt.extend(damaged[copied..])
+  rebuilt
 }
 
 // A line ending in the damaged file. `instruction` reads the field in which it was written.

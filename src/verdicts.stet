@@ -9,8 +9,8 @@ pub data Verdict { repair: Repair, fitting: List<Transfer> }
 
 pub type Unsettled = none_fits(List<(Transfer, Misfit)>) | disagreement(List<Transfer>)
 
-pub fn settle(layout: Layout, damaged: [u8], candidates: [Transfer]) -> Verdict {
-  claim if succeeds { result.repair.reproduces(damaged) }
+pub fn settle(layout: Layout, take damaged: List<u8>, candidates: [Transfer]) -> Verdict {
+  claim if succeeds { result.repair.reproduces(old damaged) }
 
   var found = find_fits(layout, damaged, candidates)
 
@@ -24,15 +24,15 @@ pub fn settle(layout: Layout, damaged: [u8], candidates: [Transfer]) -> Verdict 
   }
 
   // Any other transfer has to allow just the original that's chosen.
-  found.retain(other => other.transfer.target != chosen.transfer.target)
-  repair = Repair(chosen, damaged)
   for other in take found {
-    if other.has_doubts() or Repair(other, damaged).bytes != repair.bytes {
+    if other.transfer.target == chosen.transfer.target { continue }
+    if other.has_doubts()
+        or Repair(other, copy damaged).bytes != Repair(copy chosen, copy damaged).bytes {
       fail Unsettled.disagreement(fitting)
     }
   }
 
-  Verdict { repair, fitting }
+  Verdict { repair: Repair(chosen, damaged), fitting }
 }
 
 // Returns the candidates that fit, in order, and fails if there are none.

@@ -24,8 +24,9 @@ test "transfers that can't be pooled are reported" {
 test "another transfer's doubts aren't dropped because its best guess agrees" {
   layout = parser.parse("magic 13 0\nu8 a\nbytes rest until eof")
   damaged = "\r\u{0}\n"
-  expect settle(layout, damaged, [each(:crlf_to_cr, :crlf_to_lf)]).repair.bytes == damaged.bytes
-  expect settle(layout, damaged, [:crlf_to_cr, :crlf_to_lf]) fails :disagreement(_)
+  expect settle(layout, damaged.bytes, [each(:crlf_to_cr, :crlf_to_lf)]).repair.bytes
+    == damaged.bytes
+  expect settle(layout, damaged.bytes, [:crlf_to_cr, :crlf_to_lf]) fails :disagreement(_)
 }
 
 test "no original under any transfer differs from the repair before its first doubt" (
