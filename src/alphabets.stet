@@ -32,11 +32,11 @@ pub inline fn Alphabet.skip(self, file: [u8], from: Size, limit: Size) -> Size {
 simd fn Alphabet.find_outsider(self, file: [u8], from: Size, limit: Size) -> Size {
   bits = @bits
   var at = from
-  while at < limit and at + 32 <= file.size {
-    bytes = file[at..at + 32]
-    outsiders = masks.bitmask_x32(k => bits[bytes[k] >> 3] & bit_at[bytes[k] & 7] == 0)
+  while at < limit and at + 64 <= file.size {
+    bytes = file[at..at + 64]
+    outsiders = masks.bitmask_x64(k => bits[bytes[k] >> 3] & bit_at[bytes[k] & 7] == 0)
     if outsiders != 0 { return min(at + outsiders.trailing_zeros(), limit) }
-    at += 32
+    at += 64
   }
 
   while at < limit and @has(file[at]) { at += 1 }
@@ -45,7 +45,7 @@ simd fn Alphabet.find_outsider(self, file: [u8], from: Size, limit: Size) -> Siz
 
 test "skipping agrees with a loop" (banned: List<u8>, drawn: List<u8>, a: u8, b: u8) {
   alphabet = Alphabet.of(byte => not banned.has(byte))
-  file = concat([drawn, "x".repeat(40), drawn])
+  file = concat([drawn, "x".repeat(70), drawn])
   (from, limit) = (min(Int(min(a, b)), file.size), min(Int(max(a, b)), file.size))
   expect alphabet.skip(file, from, limit)
     == from + (file[from..limit].find_where(byte => banned.has(byte)) else limit - from)

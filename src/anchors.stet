@@ -2,6 +2,7 @@
 //
 // A misread length can end at any of hundreds of places. Few of those are followed by a speaker
 // from 1 to 4 at the right distance, and vectors can find them.
+import hint
 import masks
 import ./alphabets { Alphabet }
 import ./endings { cr, lf }
@@ -59,11 +60,10 @@ pub inline fn Anchor.sift(self, lattice: Lattice, ends: Stretch, positions: Span
 
   for start in positions.low..positions.high + 1 by 32 {
     count = min(positions.high + 1 - start, 32)
-    var passing = @passing(lattice, ends.first.cell + start) & (u64.max_value() >> (64 - count))
+    var passing = @passing(lattice, ends.first.cell + start, count)
     while passing != 0 {
-      index = start + passing.trailing_zeros()
+      visit(ends.node(start + passing.trailing_zeros()))
       passing = masks.clear_first_set_bit(passing)
-      if @is_in_reach(lattice, ends.first.cell + index) { visit(ends.node(index)) }
     }
   }
 }
@@ -167,17 +167,25 @@ pub inline fn Anchor.may_hold(self, lattice: Lattice, node: Node) -> Bool {
   node.phase is :halfway or @is_in_reach(lattice, node.cell)
 }
 
-// Returns a bit for each of 32 cells, which is set if the byte at the anchor's distance from it is
-// allowed, or if a spot is in the way.
-inline fn Anchor.passing(self, lattice: Lattice, cell: Int) -> u64 {
+// Returns a bit for each of `count` cells in a row, which is set if the anchor may hold there.
+pub inline fn Anchor.passing(self, lattice: Lattice, cell: Size, count: Int) -> u64 {
+  require 1 <= count <= 32
+
   at = cell + @distance
-  if at + 32 > lattice.damaged.size { return u64.max_value() }
+  is_spot_near = lattice.spots.window(cell) <<% (64 - count - @distance) != 0
+  if is_spot_near or at + 32 > lattice.damaged.size {
+    return @passing_near_spots(lattice, cell, count)
+  }
 
   bytes = lattice.damaged[at..at + 32]
-  var passing = u64(masks.bitmask_x32(k => @allows(bytes[k])))
-  spots = lattice.spots.window(cell)
-  if spots != 0 {
-    for shift in 0..=@distance { passing |= spots >> shift }
+  u64(masks.bitmask_x32(k => @allows(bytes[k]))) & ((u64(1) << count) - 1)
+}
+
+simd fn Anchor.passing_near_spots(self, lattice: Lattice, cell: Size, count: Int) -> u64 {
+  hint.no_inline()
+  var passing: u64 = 0
+  for index in 0..count {
+    if @is_in_reach(lattice, cell + index) { passing |= u64(1) << index }
   }
 
   passing

@@ -1,4 +1,5 @@
 // Lays out the table of spots in doubt, which can have a row for most turns of an interview.
+import hint
 import ./endings { Ending, Endings }
 import ./layouts { Layout }
 import ./repairs { Repair, Spot }
@@ -36,9 +37,17 @@ fn Table.new(repair: Repair, layout: Layout) -> Table {
   // Only the cells that are in some row count toward a column's width.
   findings = repair.fit.findings
   var has_readings = [false; 24], has_field = List.filled(layout.instructions.size, false)
-  for spot, possible in findings.possible {
-    has_readings[readings_key(findings.picks[spot], possible)] = true
-    has_field[findings.instructions[spot]] |= possible.has_several()
+  var last_piece = 0
+  for piece in 0..repair.piece_count() {
+    spots = repair.spots_in(piece)
+    if repair.doubt_count(piece) == 0 { continue }
+
+    last_piece = piece
+    for spot in spots.low..=spots.high {
+      possible = findings.possible[spot]
+      has_readings[readings_key(findings.picks[spot], possible)] = true
+      has_field[findings.instructions[spot]] |= possible.has_several()
+    }
   }
 
   var others = List<Text>.filled(has_readings.size, "")
@@ -55,7 +64,7 @@ fn Table.new(repair: Repair, layout: Layout) -> Table {
     if has_field[at] { "{instruction.field} (line {instruction.line})" } else { "" }
   })
 
-  last = last_doubt(repair)
+  last = last_doubt(repair, last_piece)
   damaged_at = "damaged at".pad_start("{last.damaged_offset}".size)
   repaired_at = "repaired at".pad_start("{last.repaired_offset}".size)
   could_be = "could be".pad_end(widest(others))
@@ -74,57 +83,77 @@ fn Table.new(repair: Repair, layout: Layout) -> Table {
 
 fn widest(cells: [Text]) -> Size { cells.map(cell => cell.size).max() else 0 }
 
-fn last_doubt(repair: Repair) -> Spot {
+fn last_doubt(repair: Repair, piece: Int) -> Spot {
   var last: Spot? = none
-  for piece in reverse 0..repair.piece_count() {
-    repair.each_spot(piece, spot => if spot.is_in_doubt() { last = spot })
-    if last is some(spot) { return spot }
-  }
-
-  panic("a table has a doubt")
+  repair.each_spot(piece, spot => if spot.is_in_doubt() { last = spot })
+  last else panic("a table has a doubt")
 }
 
 // Replaces `rows` with those of one piece of the repair.
 simd fn Table.fill(self, repair: Repair, piece: Int, edit rows: List<u8>) {
-  offsets_width = @damaged_width + gap.size + @repaired_width
-  rows.clear()
+  count = repair.doubt_count(piece)
+  if count == 0 { return rows.clear() }
+
+  repaired_end = @damaged_width + gap.size + @repaired_width
+  fields_start = repaired_end + @readings[0].size
+  context_start = fields_start + @fields[0].size
+  rows.grow_to(count * (context_start + context_size + 1), ' ')
+  var size = 0
   repair.each_spot(piece, spot => if spot.is_in_doubt() {
-    start = rows.size
-    rows.grow_by(offsets_width, ' ')
-    end_with_digits(edit rows[start..start + @damaged_width], spot.damaged_offset)
-    end_with_digits(edit rows[start..], spot.repaired_offset)
-    rows.extend(@readings[readings_key(spot.written, spot.possible)])
-    rows.extend(@fields[spot.instruction])
-    add_context(edit rows, repair.bytes[..spot.repaired_offset])
-    rows.push('\n')
+    edit row = rows[size..size + context_start + context_size + 1]
+    put_right_aligned(edit row[..@damaged_width], spot.damaged_offset)
+    put_right_aligned(edit row[@damaged_width..repaired_end], spot.repaired_offset)
+    row[repaired_end..fields_start].copy_from(@readings[readings_key(spot.written, spot.possible)])
+    row[fields_start..context_start].copy_from(@fields[spot.instruction])
+    size += end_row(edit row, context_start, repair.bytes[..spot.repaired_offset])
   })
+
+  rows.truncate(size)
 }
 
-inline fn end_with_digits(edit cell: [u8], number: Size) {
-  var rest = u64(number), at = cell.size
-  loop {
-    at -= 1
-    cell[at] = '0' + u8(rest % 10)
-    rest /= 10
-    if rest == 0 { break }
-  }
+const eight_spaces: u64 = 0x2020_2020_2020_2020
+
+// A column of offsets is wider than eight digits, which are enough for most files.
+inline fn put_right_aligned(edit cell: [u8], number: Size) {
+  if number >= 100_000_000 or cell.size > 16 { return put_long_number(edit cell, number) }
+
+  // Each step halves the digits in each of the word's lanes, until there's one in each byte.
+  fours = u64(number / 10_000) | (u64(number % 10_000) << 32)
+  hundreds = ((fours * 10_486) >> 20) & 0x7f_0000_007f
+  twos = hundreds | ((fours - 100 * hundreds) << 16)
+  tens = ((twos * 103) >> 10) & 0x000f_000f_000f_000f
+  digits = tens | ((twos - 10 * tens) << 8)
+  leading_zeros = (digits | (1 << 56)).trailing_zeros() / 8
+  cell.store_le64(0, eight_spaces)
+  cell.store_le64(
+    cell.size - 8,
+    digits | eight_spaces | ((eight_spaces >> 1) <<% (8 * leading_zeros)),
+  )
 }
 
-inline fn add_context(edit rows: List<u8>, before: [u8]) {
-  if before.size < context_size {
-    for byte in before { rows.push(shown(byte)) }
+fn put_long_number(edit cell: [u8], number: Size) {
+  hint.no_inline()
+  cell.copy_from("{number}".pad_start(cell.size))
+}
+
+// Adds the last column, which shows the end of `before`, and returns the size of the row.
+inline fn end_row(edit row: [u8], start: Size, before: [u8]) -> Size {
+  var end = start + min(before.size, context_size)
+  if before.size >= context_size {
+    latest = before[before.size - context_size..]
+    edit context = row[start..start + context_size]
+    for k in 0..context_size { context[k] = shown(latest[k]) }
+  } else {
+    for index, byte in before { row[start + index] = shown(byte) }
 
     // No row ends in padding.
-    while before.is_empty() and rows.last() == ' ' { rows.pop() }
-    return
+    while before.is_empty() and row[end - 1] == ' ' { end -= 1 }
   }
 
-  latest = before[before.size - context_size..]
-  var context = [u8(0); context_size]
-  for k in 0..context_size { context[k] = shown(latest[k]) }
-  rows.extend(context)
+  row[end] = '\n'
+  end + 1
 }
 
-fn shown(byte: u8) -> u8 {
+inline fn shown(byte: u8) -> u8 {
   if byte is ' '..='~' { byte } else { '.' }
 }

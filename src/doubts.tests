@@ -55,3 +55,10 @@ test "the table is the one that a cell at a time gives" (
 
   check_table("bytes text until eof", concat([lines.join("\n"), " ".repeat(40), "\n"]), transfer)
 }
+
+test "an offset is written as it's printed" (drawn: u64, shift: u8, extra: u8) {
+  number = Int(drawn >> (8 + shift % 56))
+  var cell = List.filled(max(10, "{number}".size) + extra % 10, u8('x'))
+  put_right_aligned(edit cell, number)
+  expect cell.utf8_lossy() == "{number}".pad_start(cell.size)
+}

@@ -33,6 +33,8 @@ pub fn Endings.add(edit self, ending: Ending) { @bits |= bit(ending) }
 pub fn Endings.add_all(edit self, others: Endings) { @bits |= others.bits }
 pub fn Endings.remove(edit self, ending: Ending) { @bits &= ~bit(ending) }
 
+pub simd fn count_in_doubt(sets: [Endings]) -> Int { sets.count(set => set.has_several()) }
+
 test "a set agrees with a list" (first: List<Ending>, second: List<Ending>, removed: Ending) {
   var set = Endings.of(first)
   set.add_all(Endings.of(second))

@@ -48,6 +48,11 @@ pub inline fn Marks.window(self, offset: Size) -> u64 {
   (@words[offset / 64] >> shift) | (@words[offset / 64 + 1] <<% 1 <<% (63 - shift))
 }
 
+pub inline fn Marks.prefetch(self, offset: Size) {
+  @words.prefetch(offset / 64)
+  @word_ranks.prefetch(offset / 64)
+}
+
 // Returns the first mark in `from..limit`, or else `limit`.
 pub inline fn Marks.next(self, from: Size, limit: Size) -> Size {
   for at in from..limit by 64 {

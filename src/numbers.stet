@@ -16,7 +16,7 @@ pub fn each_value(lattice: Lattice, from: Node, field: NumberField, visit: fn(Nu
 }
 
 // Reads the rest of a number of which `done` bytes have been read.
-fn finish(lattice: Lattice, field: NumberField, begun: Number, done: Int, visit: fn(Number)) {
+simd fn finish(lattice: Lattice, field: NumberField, begun: Number, done: Int, visit: fn(Number)) {
   var number = copy begun
   for index in done..field.width {
     shift = 8 * (if field.is_big_endian { field.width - 1 - index } else { index })

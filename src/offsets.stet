@@ -42,8 +42,15 @@ pub inline fn Pool.overlap(edit self, first: Offsets, second: Offsets) -> Offset
   span = first.span().overlap(second.span())
   if span.is_empty() { return empty }
   if not first.has_gaps() and not second.has_gaps() { return Offsets.of(span) }
-  if not second.has_gaps() { return @trim(first, span) }
-  if not first.has_gaps() { return @trim(second, span) }
+  if first == second { return first }
+  if not second.has_gaps() {
+    return if span == first.span() { first } else { @trim(first, span) }
+  }
+
+  if not first.has_gaps() {
+    return if span == second.span() { second } else { @trim(second, span) }
+  }
+
   @build(span, (pool, at) => pool.window(first, at) & pool.window(second, at))
 }
 
@@ -99,21 +106,27 @@ inline fn Pool.window(self, set: Offsets, at: Int) -> u64 {
   (bits & (u64.max_value() >> (64 - count))) << (start - at)
 }
 
-// Returns the members within a span, of a set that has gaps.
-fn Pool.trim(self, set: Offsets, span: Span) -> Offsets {
+// Returns the members within a span, of a set that has gaps. Unless `is_exact`, its own ends
+// needn't be members.
+simd fn Pool.trim(self, set: Offsets, span: Span, is_exact: Bool = true) -> Offsets {
   var low = span.low, high = span.high
-  while low <= high and @window(set, low) == 0 { low += 64 }
-  if low <= high { low += @window(set, low).trailing_zeros() }
-  if low > high { return empty }
+  if low > set.low or not is_exact {
+    while low <= high and @window(set, low) == 0 { low += 64 }
+    if low <= high { low += @window(set, low).trailing_zeros() }
+    if low > high { return empty }
+  }
 
-  while @window(set, high - 63) == 0 { high -= 64 }
-  high -= @window(set, high - 63).leading_zeros()
+  if high < set.high or not is_exact {
+    while @window(set, high - 63) == 0 { high -= 64 }
+    high -= @window(set, high - 63).leading_zeros()
+  }
+
   first_bit = if high - low < 2 { -1 } else { set.first_bit + low - set.low }
   Offsets { low: i32(low), high: i32(high), first_bit }
 }
 
 // Makes the set whose windows are given by `window`, which has no members outside the span.
-fn Pool.build(edit self, span: Span, window: fn(Pool, Int) -> u64) -> Offsets {
+simd fn Pool.build(edit self, span: Span, window: fn(Pool, Int) -> u64) -> Offsets {
   hint.no_inline()
   start = @words.size
   var count = 0
@@ -124,7 +137,7 @@ fn Pool.build(edit self, span: Span, window: fn(Pool, Int) -> u64) -> Offsets {
   }
 
   @words.push(0)  // A window reads one word ahead.
-  set = @trim(Offsets { ..Offsets.of(span), first_bit: 64 * start }, span)
+  set = @trim(Offsets { ..Offsets.of(span), first_bit: 64 * start }, span, is_exact: false)
   if count < Int(set.high) - set.low + 1 { return set }
 
   @words.truncate(start)

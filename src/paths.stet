@@ -24,7 +24,7 @@ pub type Paths {
 }
 
 // Returns none if no path fits. `room` limits the entries and the words in the sets of offsets.
-pub fn Paths.find(graph: Graph, room: Int) -> Paths? fails TooLarge {
+pub simd fn Paths.find(graph: Graph, room: Int) -> Paths? fails TooLarge {
   entry_ends = List.filled(graph.junctions.size + 1, i32(0))
   var paths = Paths { graph, pool: Pool(), room, entry_ends }
   for junction in reverse 0..graph.junctions.size { paths.add_entries(junction) }
@@ -72,7 +72,7 @@ inline fn Paths.check_room(self) {
 
 // Calls `visit` with each footprint that's on a path which fits, and says whether that's the first
 // path. It may repeat a footprint.
-pub fn Paths.each_footprint(edit self, visit: fn(Footprint, Bool)) fails TooLarge {
+pub simd fn Paths.each_footprint(edit self, visit: fn(Footprint, Bool)) fails TooLarge {
   graph = @graph
   start = @entry_ends[1]
   @entries[start].reached = @entries[start].finishing

@@ -6,13 +6,14 @@ import ./layouts { Layout }
 import ./marks { Marks }
 import ./overwrites
 import ./search { DeadEnd }
+import ./spans { Span }
 import ./sweep
 import ./transfers { Transfer, transferred }
 
 // A transfer that can have made the damaged file from one that fits the layout.
 pub data Fit { transfer: Transfer, spots: Marks, findings: Findings }
 
-pub fn Fit.has_doubts(self) -> Bool { @findings.possible.any(readings => readings.has_several()) }
+pub fn Fit.has_doubts(self) -> Bool { endings.count_in_doubt(@findings.possible) > 0 }
 
 // Why a transfer can't have made the damaged file from one that fits the layout. The offsets are in
 // the damaged file.
@@ -119,6 +120,19 @@ pub data Spot {
 pub fn Spot.is_in_doubt(self) -> Bool { @possible.has_several() }
 
 pub fn Repair.piece_count(self) -> Int { @cuts.size - 1 }
+
+// Returns the numbers of a piece's spots.
+pub fn Repair.spots_in(self, piece: Int) -> Span {
+  Span {
+    low: @fit.spots.rank(@cuts[piece].damaged),
+    high: @fit.spots.rank(@cuts[piece + 1].damaged) - 1,
+  }
+}
+
+pub fn Repair.doubt_count(self, piece: Int) -> Int {
+  spots = @spots_in(piece)
+  endings.count_in_doubt(@fit.findings.possible[spots.low..spots.high + 1])
+}
 
 // Calls `visit` with each spot in one piece, in order.
 pub inline fn Repair.each_spot(self, piece: Int, visit: fn(Spot)) {

@@ -1,5 +1,6 @@
 // Words the outcome for the person who ran the command.
 import ./doubts
+import ./endings
 import ./layouts { Layout }
 import ./repairs { Fit, Misfit }
 import ./transfers { Transfer }
@@ -9,7 +10,7 @@ import ./verdicts { Unsettled, Verdict }
 pub fn write<E>(verdict: Verdict, layout: Layout, add: fn([u8]) fails E) {
   Fit { transfer, spots, findings } = verdict.repair.fit
   others = verdict.fitting.filter(fitting => fitting != transfer)
-  in_doubt = findings.possible.count(readings => readings.has_several())
+  in_doubt = endings.count_in_doubt(findings.possible)
   changed = findings.picks.count(pick => pick != transfer.target)
 
   var text = "transfer: {transfer.label()}\n"

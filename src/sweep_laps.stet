@@ -29,6 +29,7 @@ simd fn Sweep.run_laps(edit self, step: Step, lap: Lap) -> Bool {
   var all_lone = EvenRun.empty(lattice, lattice.spot_at(cell), lap.alphabet)
   while laps < most_laps and lap.row.is_clear(lattice, cell) {
     for line in 0..3 { damaged.prefetch(cell + prefetch_distance + 64 * line) }
+    lattice.spots.prefetch(cell + 4 * prefetch_distance)
     if not lap.row.read(damaged[cell..], edit @registers) { return false }
     stated = @value(lap.size)
     if not 0 < stated <= damaged.size { break }
@@ -49,17 +50,17 @@ simd fn Sweep.run_laps(edit self, step: Step, lap: Lap) -> Bool {
     if ends.is_empty() { return false }
     ends.high = lap.alphabet.skip(damaged, from, ends.high)
     if ends.is_empty() { return false }
-    var to = ends.low
-    if ends.high > to {
-      anchor = step.anchor else break
-      var count = 0
-      anchor.sift(lattice, Stretch { first: Node { cell: 0 } }, ends, node => {
-        (to, count) = (node.cell, count + 1)
-      })
-
-      if count == 0 { return false }
-      if count > 1 { break }
+    count = ends.high - ends.low + 1
+    if count > 32 { break }
+    passing = if step.anchor is some(anchor) {
+      anchor.passing(lattice, ends.low, count)
+    } else {
+      (u64(1) << count) - 1
     }
+
+    if passing == 0 { return false }
+    if not passing.is_power_of_two() { break }
+    to = ends.low + passing.trailing_zeros()
 
     if lap.entry is some(entry) {
       entry_cell = @node(entry.stream).cell
