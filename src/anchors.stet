@@ -54,7 +54,7 @@ pub fn best(fields: [NumberField]) -> Anchor? {
 // anchor's byte can't be read. The end of the file is always kept.
 pub inline fn Anchor.sift(self, lattice: Lattice, ends: Stretch, positions: Span, visit: fn(Node)) {
   if ends.first.phase is :halfway {
-    if not positions.is_empty() { visit(ends.first) }
+    if not positions.is_empty() and @may_hold(lattice, ends.first) { visit(ends.first) }
     return
   }
 
@@ -85,20 +85,24 @@ pub inline fn Anchor.suits(
 }
 
 // Calls `visit` with the ends of a long run that `sift` would keep, give or take a few that it
-// needn't. It looks for the anchor's byte first, and only then asks whether the run can end before
-// one.
+// needn't. It may leave out those after which the file can't have `bytes_left`. It looks for the
+// anchor's byte first, and only then asks whether the run can end before one.
 pub simd fn Anchor.each_end(
   self,
   lattice: Lattice,
   from: Node,
   size: Int,
   alphabet: Alphabet,
+  bytes_left: Span?,
   visit: fn(Node),
 ) {
   damaged = lattice.damaged
   first_spot = lattice.spot_at(from.cell)
   var cells = cells_of_ends(lattice, from.cell, first_spot, size)
   cells.high = alphabet.skip(damaged, from.cell, cells.high)
+  if bytes_left is some(left) { cells = lattice.cells_that_leave(left, cells) }
+  if cells.is_empty() { return }
+
   reach = 2 * @distance
   if cells.high + reach + 32 >= damaged.size {
     return @walk(lattice, from, size, alphabet, cells, visit)
@@ -164,7 +168,10 @@ inline fn Anchor.walk(
 }
 
 pub inline fn Anchor.may_hold(self, lattice: Lattice, node: Node) -> Bool {
-  node.phase is :halfway or @is_in_reach(lattice, node.cell)
+  if node.phase is not :halfway { return @is_in_reach(lattice, node.cell) }
+  if @distance == 0 { return @allows(lf) }
+  cell = lattice.next_whole_cell(node)
+  Anchor { ..self, distance: @distance - 1 }.is_in_reach(lattice, cell)
 }
 
 // Returns a bit for each of `count` cells in a row, which is set if the anchor may hold there.
@@ -183,9 +190,23 @@ pub inline fn Anchor.passing(self, lattice: Lattice, cell: Size, count: Int) -> 
 
 simd fn Anchor.passing_near_spots(self, lattice: Lattice, cell: Size, count: Int) -> u64 {
   hint.no_inline()
-  var passing: u64 = 0
-  for index in 0..count {
-    if @is_in_reach(lattice, cell + index) { passing |= u64(1) << index }
+  var passing = (u64(1) << count) - 1
+
+  // Spots can only move the anchor to another byte that's allowed, or make one of their own.
+  if count > 4 and cell + 96 <= lattice.damaged.size and not @allows(cr) and not @allows(lf) {
+    bytes = lattice.damaged[cell..cell + 96]
+    early = masks.bitmask_x64(k => @allows(bytes[k]))
+    late = u64(masks.bitmask_x32(k => @allows(bytes[64 + k])))
+    var near: u64 = 0
+    for shift in 0..=2 * @distance { near |= (early >> shift) | (late <<% 1 <<% (63 - shift)) }
+    passing &= near
+  }
+
+  var untried = passing
+  while untried != 0 {
+    index = untried.trailing_zeros()
+    untried = masks.clear_first_set_bit(untried)
+    if not @is_in_reach(lattice, cell + index) { passing ^= u64(1) << index }
   }
 
   passing

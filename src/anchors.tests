@@ -50,6 +50,11 @@ test "no place from which the anchor can be read is sifted out" (seed: u64, tran
       if is_readable or is_clear { expect kept.has(at) == is_readable }
     }
 
+    halfway = Node { cell: stop, phase: :halfway }
+    if stop < damaged.size and can_read(lattice, halfway, anchor, anchor.distance) {
+      expect anchor.may_hold(lattice, halfway)
+    }
+
     cell = stop + lattice.spot_width
   }
 }
@@ -76,9 +81,12 @@ test "looking for the anchor first finds the same ends, in the same order" (
       for index in 0..=ends.more { all.push(ends.node(index)) }
     })
 
-    anchor.each_end(lattice, from, size, alphabet, end => found.push(end))
+    left = Span { low: 0, high: rng.below(20) }.plus(
+      lattice.bytes_after(from).low - size + rng.below(30)
+    )
+    anchor.each_end(lattice, from, size, alphabet, left, end => found.push(end))
     expect found == all.filter(end => found.has(end))
-    for end in all {
+    for end in all.filter(end => not left.overlap(lattice.bytes_after(end)).is_empty()) {
       if end == lattice.end() or can_read(lattice, end, anchor, anchor.distance) {
         expect found.has(end)
       }

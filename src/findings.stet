@@ -6,8 +6,8 @@ import ./numbers { Spelling }
 import ./runs { EvenRun, Run }
 import ./alphabets { Alphabet }
 
-// One way to read a field.
-pub type Passage = number(Spelling) | run(Run) | even(EvenRun)
+// One way to read a field. A spare way is possible just when another is, and that one is picked.
+pub type Passage = number(Spelling) | spare(Spelling) | run(Run) | even(EvenRun)
 
 // A field that was read, by its instruction.
 pub data Footprint { instruction: Int, passage: Passage }
@@ -31,7 +31,7 @@ pub fn Findings.new(lattice: Lattice) -> Findings {
 // Records the readings of a field that's known to be part of an original that fits.
 pub inline fn Findings.allow(edit self, layout: Layout, lattice: Lattice, footprint: Footprint) {
   match footprint.passage {
-    :number(spelling) => spelling.each_reading(lattice, (cell, reading) => {
+    :number(spelling) | :spare(spelling) => spelling.each_reading(lattice, (cell, reading) => {
       @possible[lattice.spot_at(cell)].add(reading)
     })
     :run(run) => @allow_run(lattice, run, layout.alphabet(footprint.instruction))
@@ -58,6 +58,7 @@ pub inline fn Findings.pick(edit self, layout: Layout, lattice: Lattice, footpri
     :number(spelling) => spelling.each_reading(lattice, (cell, reading) => {
       @pick_spot(lattice.spot_at(cell), reading, instruction)
     })
+    :spare(_) => {}
     :run(run) => @pick_run(lattice, run, layout.alphabet(footprint.instruction), instruction)
     :even(even) => @pick_even(even, instruction)
   }

@@ -50,6 +50,7 @@ data Print { earlier: i32, instruction: u32, passage: ShortPassage }
 
 type ShortPassage =
   | number(to: i32, readings: i32)
+  | spare(to: i32, readings: i32)
   | run(from: i32, to: i32, low: i32, high: i32)
   | even(first_spot: i32, end_spot: i32, pairs: i32, lone: Endings)
 
@@ -91,6 +92,7 @@ pub inline fn Graph.edges_from(self, junction: Int) -> [Edge] {
 pub inline fn Graph.extend_trail(edit self, trail: i32, footprint: Footprint) -> i32 {
   passage: ShortPassage = match footprint.passage {
     :number(Spelling { to, readings }) => :number(i32(to.number()), i32(readings))
+    :spare(Spelling { to, readings }) => :spare(i32(to.number()), i32(readings))
     :run(Run { from, to, sizes }) =>
       :run(i32(from.number()), i32(to.number()), i32(sizes.low), i32(sizes.high))
     :even(EvenRun { first_spot, end_spot, lone, pairs }) =>
@@ -106,6 +108,7 @@ pub inline fn Graph.last_footprint(self, trail: i32) -> (Footprint, i32) {
   print = @prints[trail]
   passage: Passage = match print.passage {
     :number(to, readings) => :number(Spelling { to: Node.from_number(to), readings })
+    :spare(to, readings) => :spare(Spelling { to: Node.from_number(to), readings })
     :run(from, to, low, high) => :run(Run {
       from: Node.from_number(from),
       to: Node.from_number(to),

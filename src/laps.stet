@@ -5,7 +5,7 @@
 // lead back to the row. Those may only count the round, pass the loop's head and check an index
 // entry.
 import ./alphabets { Alphabet }
-import ./expressions { Expression }
+import ./expressions { Condition, Expression }
 import ./graphs { Totals, no_totals }
 import ./layouts { Stream, main_stream }
 import ./plans { Round, Step }
@@ -19,6 +19,7 @@ pub data Lap {
   round: Round,
   counts: Totals,  // What a lap adds to each count.
   entry: IndexEntry?,
+  needs_guess: Condition?,  // While this holds, the index hasn't been found yet.
 }
 
 // The fields of a table that say where the next record is.
@@ -33,6 +34,7 @@ pub fn Lap.starting_at(steps: [Step], start: Int) -> Lap? {
   }
 
   var head: Round? = none, counts = copy no_totals, entry: IndexEntry? = none
+  var needs_guess: Condition? = none
   var at = steps[after_row].next
   while at != start {
     step = steps[at]
@@ -46,6 +48,10 @@ pub fn Lap.starting_at(steps: [Step], start: Int) -> Lap? {
         entry = IndexEntry { stream: field.stream, row: entry_row, offset }
         at = steps[after].next
       }
+      :branch(condition, otherwise) if needs_guess is none and steps[at].action is :guess(_, _) => {
+        needs_guess = copy condition
+        at = otherwise
+      }
       else => return none
     }
   }
@@ -58,6 +64,7 @@ pub fn Lap.starting_at(steps: [Step], start: Int) -> Lap? {
     round: try head,
     counts,
     entry,
+    needs_guess,
   }
 
   if lap.can_be_hurried() { lap } else { none }

@@ -112,7 +112,18 @@ pub inline fn Lattice.bytes_after(self, node: Node) -> Span {
   whole.plus(Int(node.phase is :halfway))
 }
 
-// The same for the cells in `from..to`, given how many of them are spots.
+// Narrows some cells, keeping all that have a node after which an original can have this many
+// bytes.
+pub inline fn Lattice.cells_that_leave(self, bytes: Span, cells: Span) -> Span {
+  if cells.is_empty() { return cells }
+
+  // A node halfway through a spot is further on than its cell is, hence the margin.
+  first = cells.first_where(cell => @bytes_after(Node { cell }).low <= bytes.high) - @spot_width
+  end = cells.first_where(cell => @bytes_after(Node { cell }).high < bytes.low)
+  cells.overlap(Span { low: first, high: end - 1 })
+}
+
+// The same as `bytes_after` for the cells in `from..to`, given how many of them are spots.
 pub inline fn Lattice.bytes_between(self, from: Int, to: Int, spot_count: Int) -> Span {
   cells = to - from - spot_count * (@spot_width - 1)
   if not @sources.has(:crlf) { return Span.only(cells) }

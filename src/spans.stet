@@ -25,3 +25,17 @@ pub fn Span.joined(self, other: Span) -> Span {
   if other.is_empty() { return self }
   Span { low: min(@low, other.low), high: max(@high, other.high) }
 }
+
+// Returns the first count that passes a test, or `high + 1`. All that follow it have to pass too.
+pub inline fn Span.first_where(self, passes: fn(Int) -> Bool) -> Int {
+  if @is_empty() or passes(@low) { return @low }
+  if not passes(@high) { return @high + 1 }
+
+  var failing = @low, passing = @high
+  while passing - failing > 1 {
+    middle = failing + (passing - failing) / 2
+    if passes(middle) { passing = middle } else { failing = middle }
+  }
+
+  passing
+}

@@ -9,7 +9,7 @@ part sweep_fields, sweep_laps, sweep_threads
 
 import ./agendas { Agenda }
 import ./clues { Clue }
-import ./expressions { Expression }
+import ./expressions { Condition, Expression }
 import ./findings { Findings, Footprint, Passage }
 import ./graphs { Bounds, Graph, Totals, missing, no_totals, offset_lane }
 import ./laps { Lap }
@@ -137,7 +137,7 @@ inline fn Sweep.coast(edit self, has_place: Bool) -> Bool {
 
     var next = step.next
     match step.action {
-      :check(condition) => if not condition.allowed.has(@value(condition.subject)) { return false }
+      :check(condition) => if not @holds(condition) { return false }
       :set(register, value) => @registers[register] = @value(value)
       :move(cursor) => @thread.cursor = i32(@value(cursor))
       :add(lane, value) => {
@@ -147,9 +147,7 @@ inline fn Sweep.coast(edit self, has_place: Bool) -> Bool {
       }
       :count(lane, change) => @thread.add(lane, change)
       :pin(lane, value) => if not @pin(lane, @value(value)) { return false }
-      :branch(condition, otherwise) => if not condition.allowed.has(@value(condition.subject)) {
-        next = otherwise
-      }
+      :branch(condition, otherwise) => if not @holds(condition) { next = otherwise }
       :repeat(round) => match @ways_on(round) {
         (true, true) => return true
         (true, false) => next = round.exit
@@ -233,6 +231,10 @@ fn Sweep.enter_chunk(edit self, limit: Int) -> Bool {
   if @chunk_limits is :only(limits) and not limits.has(limit) { return false }
   @latest_limit = limit
   true
+}
+
+inline fn Sweep.holds(edit self, condition: Condition) -> Bool {
+  condition.allowed.has(@value(condition.subject))
 }
 
 inline fn Sweep.value(edit self, expression: Expression) -> i128 {

@@ -11,6 +11,18 @@ inline fn Sweep.read_row(edit self, step: Step, stream: Stream, row: Row) -> Boo
 
 fn Sweep.read_number(edit self, step: Step, field: NumberField) -> Bool {
   @list_numbers(step, field)
+
+  // Readings that nothing can tell apart need no fork. The last is the one that would be picked.
+  if field.into is none
+      and @numbers.size > 1
+      and @numbers.all(number => number.to == @numbers[0].to) {
+    for index in 0..@numbers.size - 1 {
+      @leave_footprint(step.instruction, :spare(@numbers[index].spelling()))
+    }
+
+    @numbers.remove_range(0, @numbers.size - 1)
+  }
+
   bytes_read = @bytes_read(field.stream)
   @fork(@numbers.size, (edit sweep, move) => {
     number = copy sweep.numbers[move]
@@ -91,7 +103,7 @@ inline fn Sweep.read_run(edit self, step: Step, run: RunField, stated: i128) -> 
   anchor = if is_main { waiting.anchor } else { none }
   alphabet = run.field.alphabet
   if anchor is some(known) and known.suits(@lattice, from, size, alphabet) {
-    known.each_end(@lattice, from, size, alphabet, end => {
+    known.each_end(@lattice, from, size, alphabet, @bytes_left(waiting), end => {
       if @can_come_to_size(waiting, end, 0) { @ends.push(end) }
     })
   } else {

@@ -11,6 +11,7 @@ simd fn Sweep.run_laps(edit self, step: Step, lap: Lap) -> Bool {
   if start.phase is not :before or not lap.alphabet.endings.has(:crlf) { return true }
   offsets = @thread.offsets()
   if lap.entry is not none and not offsets.is_single() { return true }
+  if lap.needs_guess is some(condition) and @holds(condition) { return true }
 
   lattice = @lattice
   damaged = lattice.damaged
