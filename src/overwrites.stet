@@ -18,27 +18,45 @@ pub fn overwrite(
   cuts: [Size],
   rebuild: pure fn(Int, [u8]) -> List<u8>,
 ) {
-  tested claim if succeeds { transferred(transfer, file) == old file }
+  claim if succeeds { transferred(transfer, file) == old file }
 
   if cuts.first() != 0 or cuts.last() != file.size { fail Mismatch {} }
-  var output = Output {}, first = 0
+  var output = Output {}, first: Size = 0
   while first < cuts.size - 1 {
-    count = min(batch_size, cuts.size - 1 - first)
-    pieces = parallel.filled_by(count, index => {
-      (start, end) = (cuts[first + index], cuts[first + index + 1])
-      checked(
-        transfer,
-        rebuild(first + index, file[start..end]),
-        file[start..end],
-        end == file.size,
-      )
+    invariant first < cuts.size and file.size == old file.size
+    invariant output.written <= cuts[first] <= file.size
+    invariant file[cuts[first]..] == (old file)[cuts[first]..]
+    invariant transferred(transfer, output.all(file)) == (old file)[..cuts[first]]
+    invariant first == cuts.size - 1 or output.all(file).last() != cr
+
+    batch = cuts[first..min(first + batch_size + 1, cuts.size)]
+    if not batch.is_sorted() or batch[batch.size - 1] > file.size { fail Mismatch {} }
+    pieces = parallel.filled_by(batch.size - 1, index => {
+      damaged = file[batch[index]..batch[index + 1]]
+      checked(transfer, rebuild(first + index, damaged), damaged, first + index == cuts.size - 2)
     })
 
-    for piece in pieces {
-      output.add(edit file[..cuts[first + count]], piece else fail Mismatch {})
+    end = batch[batch.size - 1]
+    spec before = file
+    prove every i in 0..pieces.size {
+      if pieces[i] is some(piece) {
+        transferred(transfer, piece) == before[batch[i]..batch[i + 1]]
+      }
     }
 
-    first += count
+    for index, piece in pieces {
+      invariant file.size == old file.size and output.written <= end
+      invariant file[end..] == (old file)[end..]
+      invariant transferred(transfer, output.all(file)) == (old file)[..batch[index]]
+      invariant first + index == cuts.size - 1 or output.all(file).last() != cr
+
+      rebuilt = piece else fail Mismatch {}
+      prove before[batch[index]..batch[index + 1]] == (old file)[batch[index]..batch[index + 1]]
+      proof transfers.transfers_in_parts(transfer, output.all(file), rebuilt)
+      output.add(edit file, end, rebuilt)
+    }
+
+    first += pieces.size
   }
 
   file.truncate(output.written)
@@ -47,6 +65,10 @@ pub fn overwrite(
 }
 
 fn checked(transfer: Transfer, take rebuilt: List<u8>, damaged: [u8], is_last: Bool) -> List<u8>? {
+  claim if result is some(piece) {
+    transferred(transfer, piece) == damaged and (is_last or piece.last() != cr)
+  }
+
   // A CR at the end of a piece could pair with an LF at the start of the next.
   could_pair = rebuilt.last() == cr and not is_last
   if transfer.turns(rebuilt, damaged) and not could_pair { rebuilt } else { none }
@@ -56,17 +78,23 @@ fn checked(transfer: Transfer, take rebuilt: List<u8>, damaged: [u8], is_last: B
 // room.
 type Output { written: Size = 0, held: List<u8> = [] }
 
-// `room` is the part of the file whose damaged bytes are no longer needed.
-fn Output.add(edit self, edit room: [u8], piece: [u8]) {
-  if @held.is_empty() and piece.size <= room.size - @written {
-    room[@written..@written + piece.size].copy_from(piece)
+spec fn Output.all(self, file: [u8]) -> [u8] { file[..@written] + @held }
+
+// The damaged bytes before `end` are no longer needed.
+fn Output.add(edit self, edit file: [u8], end: Size, piece: [u8]) {
+  require @written <= end <= file.size
+  claim @written <= end and file[end..] == (old file)[end..]
+  claim @all(file) == (old self).all(old file) + piece
+
+  if @held.is_empty() and piece.size <= end - @written {
+    file[@written..@written + piece.size].copy_from(piece)
     @written += piece.size
     return
   }
 
   @held.extend(piece)
-  size = min(@held.size, room.size - @written)
-  room[@written..@written + size].copy_from(@held[..size])
+  size = min(@held.size, end - @written)
+  file[@written..@written + size].copy_from(@held[..size])
   @held.remove_range(0, size)
   @written += size
 }

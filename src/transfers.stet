@@ -43,12 +43,17 @@ pub fn Transfer.apply(self, original: [u8]) -> List<u8> {
 
 // The same as comparing what `apply` returns with `damaged`, but much quicker.
 pub simd fn Transfer.turns(self, original: [u8], damaged: [u8]) -> Bool {
-  tested claim result == (transferred(self, original) == damaged)
+  claim result == (transferred(self, original) == damaged)
 
   var at: Size = 0, matched: Size = 0
   loop {
+    invariant at <= original.size and matched <= damaged.size
+    invariant transferred(self, original) == damaged[..matched] + transferred(self, original[at..])
+
     copied = shared_plain_size(original[at..], damaged[matched..])
+    proof copies_plain_bytes(self, original[at..], copied)
     (at, matched) = (at + copied, matched + copied)
+    prove transferred(self, original) == damaged[..matched] + transferred(self, original[at..])
     if at == original.size { return matched == damaged.size }
 
     if @source_at_start(original[at..]) is some(source) {
@@ -63,8 +68,13 @@ pub simd fn Transfer.turns(self, original: [u8], damaged: [u8]) -> Bool {
 
 // Counts some bytes at the start of both that are the same, and are neither CR nor LF.
 inline fn shared_plain_size(original: [u8], damaged: [u8]) -> Size {
+  claim result <= min(original.size, damaged.size)
+  claim every i in 0..result { original[i] == damaged[i] and original[i] is not '\r' | '\n' }
+
   var size: Size = 0
   while size + 64 <= min(original.size, damaged.size) {
+    invariant every i in 0..size { original[i] == damaged[i] and original[i] is not '\r' | '\n' }
+
     (sent, received) = (original[size..size + 64], damaged[size..size + 64])
     stops = masks.bitmask_x64(k => (sent[k] != received[k]) | (sent[k] == cr) | (sent[k] == lf))
     if stops != 0 { return size + masks.first_set_bit(stops) }
@@ -94,4 +104,22 @@ pub spec fn transferred(transfer: Transfer, original: [u8]) -> [u8] {
   } else {
     [first] + transferred(transfer, original[1..])
   }
+}
+
+proof fn copies_plain_bytes(transfer: Transfer, original: [u8], count: Size) {
+  require count <= original.size, every i in 0..count { original[i] is not '\r' | '\n' }
+  claim transferred(transfer, original)
+    == original[..count] + transferred(transfer, original[count..])
+
+  if count > 0 { copies_plain_bytes(transfer, original[1..], count - 1) }
+}
+
+// A file can be transferred in two parts, unless that splits a CR LF.
+pub proof fn transfers_in_parts(transfer: Transfer, first: [u8], second: [u8]) {
+  require first.last() != cr
+  claim transferred(transfer, first + second)
+    == transferred(transfer, first) + transferred(transfer, second)
+
+  if first.size >= 1 { transfers_in_parts(transfer, first[1..], second) }
+  if first.size >= 2 { transfers_in_parts(transfer, first[2..], second) }
 }
