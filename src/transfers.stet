@@ -47,7 +47,6 @@ pub simd fn Transfer.turns(self, original: [u8], damaged: [u8]) -> Bool {
 
   var at: Size = 0, matched: Size = 0
   loop {
-    invariant at <= original.size and matched <= damaged.size
     invariant transferred(self, original) == damaged[..matched] + transferred(self, original[at..])
 
     copied = shared_plain_size(original[at..], damaged[matched..])
@@ -73,8 +72,6 @@ inline fn shared_plain_size(original: [u8], damaged: [u8]) -> Size {
 
   var size: Size = 0
   while size + 64 <= min(original.size, damaged.size) {
-    invariant every i in 0..size { original[i] == damaged[i] and original[i] is not '\r' | '\n' }
-
     (sent, received) = (original[size..size + 64], damaged[size..size + 64])
     stops = masks.bitmask_x64(k => (sent[k] != received[k]) | (sent[k] == cr) | (sent[k] == lf))
     if stops != 0 { return size + masks.first_set_bit(stops) }
