@@ -2,7 +2,6 @@
 //
 // A misread length can end at any of hundreds of places. Few of those are followed by a speaker
 // from 1 to 4 at the right distance, and vectors can find them.
-import hint
 import masks
 import ./alphabets { Alphabet }
 import ./endings { cr, lf }
@@ -189,7 +188,6 @@ pub inline fn Anchor.passing(self, lattice: Lattice, cell: Size, count: Int) -> 
 }
 
 simd fn Anchor.passing_near_spots(self, lattice: Lattice, cell: Size, count: Int) -> u64 {
-  hint.no_inline()
   var passing = (u64(1) << count) - 1
 
   // Spots can only move the anchor to another byte that's allowed, or make one of their own.

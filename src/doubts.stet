@@ -1,5 +1,4 @@
 // Lays out the table of spots in doubt, which can have a row for most turns of an interview.
-import hint
 import ./endings { Ending, Endings }
 import ./layouts { Layout }
 import ./repairs { Repair, Spot }
@@ -132,7 +131,6 @@ inline fn put_right_aligned(edit cell: [u8], number: Size) {
 }
 
 fn put_long_number(edit cell: [u8], number: Size) {
-  hint.no_inline()
   cell.copy_from("{number}".pad_start(cell.size))
 }
 

@@ -5,7 +5,6 @@
 // that may have been there before. Each possible original is spelled by exactly one path.
 //
 // A cell is known by its offset in the damaged file, which isn't copied.
-import hint
 import ./endings { Ending, Endings, cr, lf }
 import ./marks { Marks }
 import ./spans { Span }
@@ -136,6 +135,5 @@ pub inline fn Lattice.forced_between(self, from: Int, to: Int) -> Int {
 }
 
 fn count_between(cells: [Int], from: Int, to: Int) -> Int {
-  hint.no_inline()
   cells.partition_point(cell => cell < to) - cells.partition_point(cell => cell < from)
 }

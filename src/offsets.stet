@@ -1,5 +1,4 @@
 // Sets of offsets that are cheap to shift, and that take no memory unless they have gaps.
-import hint
 import ./spans { Span }
 
 // `low` and `high` are members. If some offset between them isn't, then `first_bit` is where the
@@ -127,7 +126,6 @@ simd fn Pool.trim(self, set: Offsets, span: Span, is_exact: Bool = true) -> Offs
 
 // Makes the set whose windows are given by `window`, which has no members outside the span.
 simd fn Pool.build(edit self, span: Span, window: fn(Pool, Int) -> u64) -> Offsets {
-  hint.no_inline()
   start = @words.size
   var count = 0
   for at in span.low..span.high + 1 by 64 {

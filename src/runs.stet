@@ -4,7 +4,6 @@
 // counts with which a node can be reached have no gaps, because changing a lone ending to CR LF
 // adds one byte and never spoils a path. So one Span for each node is exact, and the work is
 // linear.
-import hint
 import ./alphabets { Alphabet }
 import ./endings { Ending, Endings }
 import ./lattices { Lattice, Node, Phase }
@@ -81,7 +80,6 @@ pub simd fn walk_to_ends(
   wanted: Span,
   visit: fn(Stretch),
 ) {
-  hint.no_inline()
   if size == 0 { return visit(Stretch { first: from }) }
 
   var cell = from.cell, here = unreached

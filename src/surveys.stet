@@ -1,5 +1,4 @@
 // Finds a damaged file's spots, 64 bytes at a time and on all cores.
-import hint
 import masks
 import parallel
 import ./endings { Ending, cr, lf }
@@ -87,6 +86,5 @@ inline fn endings_at(damaged: [u8], at: Size) -> (u64, u64) {
 }
 
 fn last_endings(bytes: [u8]) -> (u64, u64) {
-  hint.no_inline()
   (masks.bitmask_x64(k => bytes.get(k) == cr), masks.bitmask_x64(k => bytes.get(k) == lf))
 }
