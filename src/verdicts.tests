@@ -56,3 +56,11 @@ test "no original under any transfer differs from the repair before its first do
     }
   }
 }
+
+test "the plain search takes over where the sweep gives up" {
+  layout = parser.parse("u64le n\nbytes text n * n * n")
+  damaged = concat([u64(1).le_bytes(), "\r\n"])
+  expect repairs.attempt(layout, damaged, :lf_to_crlf) is :gave_up
+  verdict = settle(layout, damaged, [:crlf_to_cr, :lf_to_crlf])
+  expect verdict.fitting == [:lf_to_crlf] and verdict.repair.bytes[8..] == "\n".bytes
+}

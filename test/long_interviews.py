@@ -9,7 +9,9 @@ import time
 from itertools import accumulate
 from pathlib import Path
 
-# Each case takes a second or so. One whose search stopped being linear would take many minutes.
+from shaped_interviews import SHAPES, interview
+
+# Each case takes well under a second. One whose search stopped being linear would take many minutes.
 SECONDS_ALLOWED = 30
 WORDS = "we lived by the mill and my mother said that winter was the hardest one".split()
 TEXT = "in 10, 13, 32..126"
@@ -95,12 +97,21 @@ def check_indexed(count):
     check("index last", *indexed(records, index_first=False), ["lf-to-crlf", "crlf-to-lf"])
 
 
+def check_loose_text():
+    """The plain search would take minutes on some of these, and `check` allows no warning."""
+    for shape in SHAPES:
+        check(f"{shape}, UTF-8", *interview(shape, "utf8", "mixed"), ["any-to-crlf"])
+        check(f"{shape}, UTF-16", *interview(shape, "utf16", "lf"), ["crlf-to-lf"])
+    check("zero after each text", *interview("zero", "utf8", "mixed"), ["any-to-crlf"])
+
+
 def main():
     records = turns(100_000)
     check("counted", *counted(records))
     check("transfer unknown", *counted(records), is_transfer_known=False)
     check("any text", *counted(turns(10_000), text=""), ["lf-to-crlf", "crlf-to-lf"])
-    check_indexed(30_000)
+    check_indexed(100_000)
+    check_loose_text()
 
     body = b"".join(record[:5] + record[9:] + b"\0" for record in turns(10_000, ["\r\n"]))
     layout = f"u32le n; size n; repeat {{; u32le start; u8 who in 1..4; bytes text until 0 {TEXT}; }}"
