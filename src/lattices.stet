@@ -122,7 +122,7 @@ pub inline fn Lattice.cells_that_leave(self, bytes: Span, cells: Span) -> Span {
   cells.overlap(Span { low: first, high: end - 1 })
 }
 
-// The same as `bytes_after` for the cells in `from..to`, given how many of them are spots.
+// The same as `bytes_after`, for the cells in `from..to`, given how many of them are spots.
 pub inline fn Lattice.bytes_between(self, from: Int, to: Int, spot_count: Int) -> Span {
   cells = to - from - spot_count * (@spot_width - 1)
   if not @sources.has(:crlf) { return Span.only(cells) }

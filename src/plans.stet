@@ -27,11 +27,11 @@ pub data Step {
   instruction: Int,
   // Two states at this step have the same future if these and the cursor are equal.
   key: List<Register>,
-  cursors: List<Register>,  // The tables' cursors that are in the key.
-  is_offset_key: Bool = false,
-  is_offset_live: Bool,
-  needs_place: Bool = false,  // Whether it matters where the main stream is.
-  anchor: Anchor? = none,     // This holds there, unless the file ends.
+  cursors: List<Register>,      // The tables' cursors that are in the key.
+  is_offset_key: Bool = false,  // Whether the offset has to be equal too.
+  is_offset_live: Bool,         // Whether any later step looks at it.
+  needs_place: Bool = false,    // Whether it matters where the main stream is.
+  anchor: Anchor? = none,       // This holds there, unless the file ends.
   lap: Box<Lap>? = none,
 }
 
@@ -47,7 +47,7 @@ pub type Action =
   | pin(lane: Int, Expression)
   | branch(Condition, otherwise: Int)
   | repeat(Round)
-  | meet  // The end of a round, where a reading waits for those that are behind it.
+  | meet  // The end of a round, where a thread waits for those that are behind it.
   | pass  // An instruction that has nothing left to do.
   | finish
 
@@ -244,7 +244,7 @@ fn Plan.link(edit self) {
 
     var next = @past_idle_steps(@steps[at].next)
 
-    // A reading has already waited at the end of a run that has a size.
+    // A thread has already waited at the end of a run that has a size.
     if @steps[at].action is :run(run)
         and run.field.stream == main_stream
         and run.field.extent is :size(_)

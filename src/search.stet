@@ -1,5 +1,8 @@
 // Finds every reading of every spot that's part of an original which fits the layout.
 //
+// This is the plain search. sweep.stet is much faster, but this one can say where a file stops
+// fitting, handles the layouts that the sweep gives up on, and is what the sweep is tested against.
+//
 // It runs the layout's program on the lattice, and backtracks wherever there's more than one move.
 // A state is an instruction and its live registers. Whether the rest of the file can fit depends
 // on nothing else, so each state's outcome is worked out once, and remembered. A move is possible

@@ -21,7 +21,8 @@ pub table Transfer | sources: [Ending] | target: Ending {
 // The name that the command line and the report use.
 pub fn Transfer.label(self) -> Text { @name.replace("_", "-") }
 
-// Returns the damaged file that this transfer makes of `original`.
+// Returns the damaged file that this transfer makes of `original`. The tests use this, and the
+// command uses `turns`.
 pub fn Transfer.apply(self, original: [u8]) -> List<u8> {
   claim result == transferred(self, original)
 
