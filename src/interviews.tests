@@ -1,6 +1,7 @@
 // Small interviews in the usual shapes. Their numbers are near 10 and 13, and their texts are full
 // of bytes that could be a turn's first fields, so they can be misread in far more ways than real
 // ones.
+import arrays
 import random { Rng }
 
 // A semicolon stands for a line break, and TURN for the fields of a turn.
@@ -13,6 +14,7 @@ pub table Shape | source: Str {
   tallied       | `repeat {; u16le n; u8 k; let end = here + n; repeat k {; TURN; }; at end; }`
   running_count | `let seen = 0; repeat {; u16le n; repeat until here + n {; TURN; set seen = seen + 1; }; }; check seen == count`
   terminated    | `repeat count {; u8 start; u8 speaker in 1..4; bytes text until 0; }`
+  worded        | `repeat count {; u8 who in 1..4; u8 words; repeat words {; TURN; }; }`
 }
 
 pub fn Shape.layout(self, edit rng: Rng) -> Text {
@@ -35,13 +37,19 @@ pub fn Shape.sample(self, edit rng: Rng) -> List<u8> {
     }
   })
 
-  body = body_of(self, turns)
-  concat([u16(3 + body.size).le_bytes(), [u8(turns.size)], body])
+  records = if self is :worded { grouped(turns, edit rng) } else { turns }
+  body = body_of(self, records)
+  concat([u16(3 + body.size).le_bytes(), [u8(records.size)], body])
+}
+
+fn grouped(words: [List<u8>], edit rng: Rng) -> List<List<u8>> {
+  size = [1, 1, 2, 3, 10, 13][rng.below(6)]
+  words.chunks(size).map(group => concat([[u8(1 + rng.below(4)), u8(group.size)], group.flatten()]))
 }
 
 fn body_of(shape: Shape, turns: [List<u8>]) -> List<u8> {
   match shape {
-    :counted | :uncounted | :terminated => turns.flatten()
+    :counted | :uncounted | :terminated | :worded => turns.flatten()
     :index_before => index_of(turns, 3 + 2 * turns.size) + turns.flatten()
     :index_after => turns.flatten() + index_of(turns, 3)
     :chunks | :tallied | :running_count => {
@@ -81,6 +89,19 @@ pub fn any_layout(edit rng: Rng) -> Text {
 
   tally = ["", "", "", "check w == v % 3"][rng.below(4)]
   "u8 v; let w = 0; {size}; {source}; {ending}; {tally}".replace(";", "\n")
+}
+
+// The same, for a counted loop whose records have counts of their own.
+pub fn any_nest(edit rng: Rng) -> Text {
+  var names = 0
+  [before, inside, after] = arrays.map([0; 3], _ => {
+    if rng.below(2) == 0 { "" } else { any_statement(edit rng, edit names, depth: 3) }
+  })
+
+  size = ["", "", "size v + 12", "size 3 * v"][rng.below(4)]
+  ending = ["", "bytes rest until eof", "check w == v % 3; repeat \{; u8 z; }"][rng.below(3)]
+  record = "u8 c; {before}; repeat c % 4 \{; u8 d; {inside}; }; {after}"
+  "u8 v; let w = 0; {size}; repeat v % 7 \{; {record}; }; {ending}".replace(";", "\n")
 }
 
 fn any_block(edit rng: Rng, edit names: Int, depth: Int) -> Text {

@@ -70,6 +70,13 @@ pub fn Layout.table_cursors(self) -> List<Register> {
   Set.of(@instructions.filter_map(instruction => instruction.operation.table_cursor())).keys()
 }
 
+// Returns the count of the loop whose head is at this position. The parser sets the counter, checks
+// it, and takes 1 from it after the head.
+pub fn Layout.count_of_loop(self, at: Int) -> read Expression {
+  :set(_, count) = @instructions[at - 2].operation else panic("a count is set")
+  count
+}
+
 // Returns the alphabet of the run that this instruction reads.
 pub fn Layout.alphabet(self, at: Int) -> read Alphabet {
   :bytes(field) = @instructions[at].operation else panic("only a run has an alphabet")

@@ -9,6 +9,7 @@ import ./graphs { lane_count, offset_lane }
 import ./laps { Lap }
 import ./layouts { BytesField, Layout, NumberField, Operation, Repeat, StatedSize, main_stream }
 import ./liveness
+import ./nests { Nest }
 import ./rows { Row }
 import ./shapes { RunningCount }
 
@@ -65,14 +66,23 @@ pub data Round {
   limit: Expression?,
   ends_file: Bool,
   is_chunk: Bool = false,  // Whether an outline has, or is finding, the limits that can be met.
+  // The least that a round reads, if this is an inner loop of a Nest. Its count stays in a
+  // register, since threads that merged with different counts could seem to have read more records.
+  least_bytes: Int? = none,
 }
 
 const here = main_stream.bytes_read
 
 // This lane is for a running count. Those before it are for counted loops, from the outermost in.
 const last_lane = lane_count - 1
+pub const outermost_lane = 1
 
-pub fn Plan.new(layout: Layout, most_bytes: Int, chunks: [Int] = []) -> Plan {
+pub fn Plan.new(
+  layout: Layout,
+  most_bytes: Int,
+  chunks: [Int] = [],
+  nest: read Nest? = none,
+) -> Plan {
   live = liveness.live_registers(layout)
   end = layout.instructions.size
   cursors = layout.table_cursors()
@@ -96,7 +106,7 @@ pub fn Plan.new(layout: Layout, most_bytes: Int, chunks: [Int] = []) -> Plan {
   }
 
   for at, instruction in layout.instructions {
-    if instruction.operation is :repeat(head) { plan.arrange_loop(layout, at, head) }
+    if instruction.operation is :repeat(head) { plan.arrange_loop(layout, at, head, nest) }
   }
 
   for at in chunks {
@@ -171,7 +181,7 @@ fn Plan.keep_count(edit self, count: RunningCount) {
   @steps[count.check].action = :pin(last_lane, count.rounds)
 }
 
-fn Plan.arrange_loop(edit self, layout: Layout, at: Int, head: Repeat) {
+fn Plan.arrange_loop(edit self, layout: Layout, at: Int, head: Repeat, nest: read Nest?) {
   :repeat(first_round) = @steps[at].action else panic("a loop has a head")
   var round = copy first_round
 
@@ -182,11 +192,12 @@ fn Plan.arrange_loop(edit self, layout: Layout, at: Int, head: Repeat) {
     last.action = :pass
   }
 
-  lane = 1 + shapes.loops_around(layout, at).count(outer => outer.rounds_left is not none)
-  if head.rounds_left is some(counter) and lane < last_lane {
-    // The parser sets the counter, checks it, and takes 1 from it after the head.
-    :set(_, count) = layout.instructions[at - 2].operation else panic("a count is set")
-    @steps[at - 2].action = :add(lane, count)
+  lane =
+    outermost_lane + shapes.loops_around(layout, at).count(outer => outer.rounds_left is not none)
+  if nest is some(outer) and outer.inner_loop(at) is some(inner) {
+    round.least_bytes = inner.least_bytes
+  } else if head.rounds_left is some(counter) and lane < last_lane {
+    @steps[at - 2].action = :add(lane, layout.count_of_loop(at))
     @steps[at - 1].action = :pass
     @steps[at + 1].action = :count(lane, -1)
     for edit step in @steps { step.key.retain(kept => kept != counter) }
@@ -257,7 +268,7 @@ fn Plan.link(edit self) {
     step.needs_place = match step.action {
       :number(field, _, _) => field.stream == main_stream
       :run(_) | :guess(_, _) | :move(_) => true
-      :repeat(round) => round.ends_file
+      :repeat(round) => round.ends_file or round.least_bytes is not none
       else => step.action.uses(main_stream.cursor)
     }
   }

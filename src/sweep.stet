@@ -8,6 +8,7 @@
 part sweep_fields, sweep_laps, sweep_threads
 
 import ./agendas { Agenda }
+import ./ceilings { Care, Ceilings }
 import ./clues { Clue }
 import ./expressions { Condition, Expression }
 import ./findings { Findings, Footprint, Passage }
@@ -16,6 +17,7 @@ import ./laps { Lap }
 import ./lattices { Lattice, Node }
 import ./layouts { Layout, NumberField, Stream, main_stream }
 import ./magnitudes
+import ./nests { Nest }
 import ./numbers { Number }
 import ./outlines { Outline }
 import ./paths { Paths, TooLarge }
@@ -37,7 +39,26 @@ pub fn sweep(layout: Layout, lattice: Lattice, least_room: Int = 1 << 20) -> Out
   if not magnitudes.cannot_overflow(layout, 1 << 32) { return :gave_up }
 
   room = least_room + size / 4 + 2 * lattice.spots.count
+  if Nest.of(layout) is some(nest) {
+    // Ceilings take time, and aren't needed if false records soon fail by themselves.
+    { return find(layout, lattice, room / 4) } catch TooLarge {} {}
+    { return find_in_nest(layout, lattice, nest, 4 * room) } catch TooLarge {} {}
+  }
+
   find(layout, lattice, room) catch TooLarge {} { :gave_up }
+}
+
+fn find_in_nest(
+  layout: Layout,
+  lattice: Lattice,
+  nest: Nest,
+  room: Int,
+  care: Care = Care {},
+) -> Outcome {
+  most_records = Ceilings(nest, lattice, layout.register_count, 16 * room, care)
+  plan = Plan(layout, ceilings.space_after(lattice, Node { cell: 0 }), nest: nest)
+  (graph, _) = explore(plan, lattice, room, :only(Set()), most_records)
+  outcome_of(graph, layout, lattice, room)
 }
 
 fn find(layout: Layout, lattice: Lattice, room: Int) -> Outcome {
@@ -52,6 +73,10 @@ fn find(layout: Layout, lattice: Lattice, room: Int) -> Outcome {
   }
 
   (graph, _) = explore(Plan(layout, most_bytes, chunks), lattice, room, :only(limits))
+  outcome_of(graph, layout, lattice, room)
+}
+
+fn outcome_of(graph: Graph, layout: Layout, lattice: Lattice, room: Int) -> Outcome {
   var paths = Paths.find(graph, room) else return :misfit
   var found = Findings(lattice)
   paths.each_footprint((footprint, is_first) => {
@@ -82,6 +107,7 @@ type Sweep {
   lattice: read Lattice,
   room: Int,
   chunk_limits: ChunkLimits,
+  ceilings: Ceilings?,
   latest_limit: Int = -1,  // This one is known to be allowed.
   graph: Graph,
   thread: Thread,
@@ -100,6 +126,7 @@ simd fn explore(
   lattice: Lattice,
   room: Int,
   take chunk_limits: ChunkLimits,
+  take most_records: Ceilings? = none,
 ) -> (Graph, ChunkLimits) {
   var graph = Graph()
   bounds = Bounds { low: no_totals, high: no_totals }
@@ -109,6 +136,7 @@ simd fn explore(
     lattice,
     room,
     chunk_limits,
+    ceilings: most_records,
     graph,
     thread: Thread { edge, bounds },
     registers: List.filled(plan.register_count, i128(0)),
@@ -202,6 +230,7 @@ inline fn Sweep.ways_on(edit self, round: Round) -> (Bool, Bool) {
   var can_end = not round.ends_file or @node(main_stream) == @lattice.end(), can_go_on = true
   if round.rounds_left is some(register) {
     (can_end, can_go_on) = (can_end and @registers[register] == 0, @registers[register] > 0)
+    if not @leaves_space(round, @node(main_stream)) { return (false, false) }
   } else if round.lane is some(lane) {
     left = @thread.bounds.lane(lane)
     (can_end, can_go_on) = (can_end and left.has(0), left.high > 0)
@@ -218,6 +247,16 @@ inline fn Sweep.ways_on(edit self, round: Round) -> (Bool, Bool) {
   }
 
   (can_end, can_go_on)
+}
+
+// Whether a nest's other records could follow, if an inner loop's rounds go on from this node.
+inline fn Sweep.leaves_space(self, round: Round, node: Node) -> Bool {
+  least_bytes = round.least_bytes else return true
+  rounds = @registers[round.rounds_left else panic("an inner loop's count is in a register")]
+  if rounds > @plan.most_bytes { return false }
+  most_records = @ceilings else panic("a plan for a nest comes with ceilings")
+  space = ceilings.space_after(@lattice, node) - Int(rounds) * least_bytes
+  most_records.allows(@thread.bounds.lane(plans.outermost_lane).low, space)
 }
 
 // Returns false if the chunk can't end at this limit.

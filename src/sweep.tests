@@ -13,6 +13,14 @@ fn check_against_search(source: Str, file: [u8], transfer: Transfer) {
   lattice = Lattice(damaged, transfer)
   expected: Outcome = :fits(search.search(layout, lattice)) catch DeadEnd { .. } { :misfit }
   if sweep(layout, lattice) != expected { panic("they differ on {damaged} with\n{source}") }
+
+  // A short file never needs ceilings, and would never reach their usual limits.
+  nest = Nest.of(layout) else return
+  for care in [Care {}, Care { margin: 0 }, Care { margin: 1, record_effort: 8 }] {
+    if find_in_nest(layout, lattice, nest, room: 1 << 20, care) != expected {
+      panic("ceilings change the answer on {damaged} with\n{source}")
+    }
+  }
 }
 
 test "short files in each format" (seed: u64, transfer: Transfer) {
@@ -30,13 +38,11 @@ test "small interviews in each shape" (seed: u64, transfer: Transfer, shape: Sha
 
 test "random layouts" (seed: u64, transfer: Transfer) {
   var rng = random.new(seed)
-  source = interviews.any_layout(edit rng)
-  for count in 1..=4 {
-    check_against_search(
-      source,
-      List.filled_by(count, _ => formats.noise(edit rng)).flatten(),
-      transfer,
-    )
+  for source in [interviews.any_layout(edit rng), interviews.any_nest(edit rng)] {
+    for count in 1..=4 {
+      file = List.filled_by(count, _ => formats.noise(edit rng)).flatten()
+      check_against_search(source, file, transfer)
+    }
   }
 }
 

@@ -122,6 +122,10 @@ inline fn Sweep.read_run(edit self, step: Step, run: RunField, stated: i128) -> 
     })
   }
 
+  if is_main and waiting.action is :repeat(round) and round.least_bytes is not none {
+    while @ends.last() is some(end) and not @leaves_space(round, end) { _ = @ends.pop() }
+  }
+
   goes_on = @fork(@ends.size, (edit sweep, move) => {
     to = copy sweep.ends[move]
     sweep.pass_run(step, run, Run { from, to, sizes: Span.only(size) })

@@ -9,9 +9,9 @@ import time
 from itertools import accumulate
 from pathlib import Path
 
-from shaped_interviews import SHAPES, interview
+from shaped_interviews import SHAPES, interview, worded
 
-# Each case takes well under a second. One whose search stopped being linear would take many minutes.
+# Most cases take well under a second. One whose search stopped being linear would take many minutes.
 SECONDS_ALLOWED = 30
 WORDS = "we lived by the mill and my mother said that winter was the hardest one".split()
 TEXT = "in 10, 13, 32..126"
@@ -105,6 +105,15 @@ def check_loose_text():
     check("zero after each text", *interview("zero", "utf8", "mixed"), ["any-to-crlf"])
 
 
+def check_counted_words():
+    """A misread count is thousands of words, and with any bytes allowed, no false word fails."""
+    for count in 10_000, 100_000:
+        check(f"{count} turns of words", *worded(count), ["lf-to-crlf"])
+    check("words, transfer unknown", *worded(10_000), ["lf-to-crlf"], is_transfer_known=False)
+    check("words", *worded(10_000), ["crlf-to-lf", "any-to-crlf"])
+    check("printable words", *worded(100_000, "in 32..126"), ["lf-to-crlf"])
+
+
 def main():
     records = turns(100_000)
     check("counted", *counted(records))
@@ -112,6 +121,7 @@ def main():
     check("any text", *counted(turns(10_000), text=""), ["lf-to-crlf", "crlf-to-lf"])
     check_indexed(100_000)
     check_loose_text()
+    check_counted_words()
 
     body = b"".join(record[:5] + record[9:] + b"\0" for record in turns(10_000, ["\r\n"]))
     layout = f"u32le n; size n; repeat {{; u32le start; u8 who in 1..4; bytes text until 0 {TEXT}; }}"

@@ -67,3 +67,27 @@ def interview(shape, text, endings):
     body = b"".join(parts)
     header = b"OHT1" + struct.pack("<II", 12 + len(body), len(made))
     return f'magic "OHT1"; u32le total; size total; u32le count; {layout}', header + body
+
+
+@cache
+def timed_words(count):
+    """Returns turns of 1 to 40 words. Some have 10 words, and some words have 10 letters."""
+    rng = random.Random(count)
+    words = [word.encode() for word in WORDS + ["everything", "grandmother"] if word.isascii()]
+    made, start = [], 0
+    for _ in range(count):
+        spoken = rng.choices(words, k=rng.randint(1, 40))
+        made.append(struct.pack("<BH", rng.randint(1, 4), len(spoken)))
+        for word in spoken:
+            made.append(struct.pack("<IB", start, len(word)) + word)
+            start += rng.randint(150, 600)
+    return b"".join(made)
+
+
+def worded(count, allowed=""):
+    """The same as `interview`, for turns that each have a count of words."""
+    word = f"u32le start; u8 n; bytes word n {allowed}"
+    turn = f"u8 who in 1..4; u16le words; repeat words {{; {word}; }}"
+    body = timed_words(count)
+    layout = f"u32le total; size total; u32le turns; repeat turns {{; {turn}; }}"
+    return layout, struct.pack("<II", 8 + len(body), count) + body
