@@ -36,6 +36,24 @@ data Stop { exit: Exit, message: Text }
 fn main() -> u8 {
   claim never uses files except [files.read, save]
 
+  // What's saved is a repair of the file that was named, for the transfer that was asked for.
+  claim before save(_, repair) {
+    any cli.read<Options>(_, _, _, _, _) returned options {
+      (options.transfer is none or options.transfer == repair.fit.transfer)
+        and any io.read(path, _) returned damaged {
+          path == options.damaged.path() and repair.reproduces(damaged)
+        }
+    }
+  }
+
+  // The report comes after that, and begins by naming the same transfer.
+  claim save.calls.size <= 1
+  claim before io.write_stdout(part) {
+    any save(_, repair) returned _ {
+      io.write_stdout called or report.names_transfer(part, repair.fit.transfer)
+    }
+  }
+
   options = cli.read<Options>("unmangle") catch e { return cli.report(e) }
   exit = run(options) catch e {
     stop = match e {
@@ -57,9 +75,8 @@ fn run(options: Options) -> Exit {
   damaged = io.read(options.damaged.path())
   candidates =
     Transfer.all.filter(transfer => options.transfer is none or options.transfer == transfer)
-  spec as_read = damaged
   verdict = verdicts.settle(layout, damaged, candidates)
-  save(options.repaired.path(), verdict.repair, proof_only(as_read))
+  save(options.repaired.path(), verdict.repair)
   report.write(verdict, layout, part => io.write_stdout(part))
   if verdict.repair.fit.has_doubts() { :in_doubt } else { :certain }
 }
@@ -73,8 +90,7 @@ fn layout_trouble(line: Int, message: Str) -> Stop {
   Stop { exit: :trouble, message: "line {line} of the layout: {message}" }
 }
 
-fn save(path: Path, repair: Repair, damaged: ProofOnly<List<u8>>) {
-  proved require repair.reproduces(damaged)
+fn save(path: Path, repair: Repair) {
   claim before io.save_new(_, written, _) { written == repair.bytes }
 
   // `save_new` can't replace a file, so the damaged one is safe whatever names it has.

@@ -1,6 +1,7 @@
 // These tests run the real main on a simulated machine.
 import server/scenarios {
-  CommandResult, check_all_or_nothing, check_concurrent, read_file, run_command, write_file,
+  CommandResult, check_all_or_nothing, check_concurrent, read_file, read_file_bytes, run_command,
+  write_file,
 }
 
 // After lf-to-crlf. The first text's length settles its ending. The second has one added CR, which
@@ -59,6 +60,18 @@ test "the example in README.md" with scenarios {
     write_file("damaged", example_damaged)
     answer = run_command("layout damaged out --transfer lf-to-crlf")
     expect answer.exit_code == 1 and answer.stdout.contains("7 (5 certain, 2 in doubt)")
+  })
+}
+
+test "the transfer that's asked for is the one that's undone and reported" with scenarios {
+  transfer = each(Transfer.all)
+  damaged = transfer.apply("a\rb\nc\r\nd")
+  with_tool(() => {
+    write_file("layout", "bytes all 8")
+    write_file("damaged", damaged)
+    answer = run_command("layout damaged out -t {transfer.label()}")
+    expect answer.stdout.starts_with("transfer: {transfer.label()}\nsuspect spots: ")
+    expect read_file_bytes("out").map(repaired => transfer.apply(repaired)) == damaged
   })
 }
 

@@ -26,6 +26,8 @@ pub type Misfit =
 pub type Attempt = fits(Fit) | misfit | gave_up
 
 pub fn attempt(layout: Layout, damaged: [u8], transfer: Transfer) -> Attempt {
+  claim if result is :fits(fit) { fit.transfer == transfer }
+
   var lattice = Lattice(damaged, transfer) catch _ { return :misfit }
   match take sweep.sweep(layout, lattice) {
     :fits(findings) => :fits(Fit { transfer, spots: lattice.into_spots(), findings })
@@ -36,6 +38,8 @@ pub fn attempt(layout: Layout, damaged: [u8], transfer: Transfer) -> Attempt {
 
 // Uses the plain search, which is much slower but always has an answer.
 pub fn find_fit(layout: Layout, damaged: [u8], transfer: Transfer) -> Fit {
+  claim if succeeds { result.transfer == transfer }
+
   var lattice = Lattice(damaged, transfer) catch e { fail Misfit.stray_ending(e.offset, e.ending) }
   findings = search.search(layout, lattice) catch DeadEnd { cell, line } {
     if line is some(number) { fail Misfit.line_fails(cell, number) }
@@ -57,7 +61,7 @@ pub spec fn Repair.reproduces(self, damaged: [u8]) -> Bool {
 
 // The repair takes over the memory of `file`, which has the damaged bytes.
 pub fn Repair.new(take fit: Fit, take file: List<u8>, piece_size: Size = 1 << 16) -> Repair {
-  claim result.reproduces(old file)
+  claim identical(result.fit, fit) and result.reproduces(old file)
 
   cuts = cut_into_pieces(fit, file, piece_size)
   overwrites.overwrite(edit file, fit.transfer, cuts.map(cut => cut.damaged), (piece, damaged) => {

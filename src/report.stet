@@ -8,6 +8,18 @@ import ./verdicts { Unsettled, Verdict }
 
 // Passes the report to `add`, a part at a time.
 pub fn write<E>(verdict: Verdict, layout: Layout, add: fn([u8]) fails E) {
+  add(summary(verdict))
+  if verdict.repair.fit.has_doubts() { doubts.write(verdict.repair, layout, add) }
+}
+
+pub spec fn names_transfer(report: [u8], transfer: Transfer) -> Bool {
+  "transfer: {transfer.label()}\n".bytes.is_prefix_of(report)
+}
+
+// Returns all that comes before the table of doubts.
+fn summary(verdict: Verdict) -> Text {
+  claim names_transfer(result, verdict.repair.fit.transfer)
+
   Fit { transfer, spots, findings } = verdict.repair.fit
   others = verdict.fitting.filter(fitting => fitting != transfer)
   in_doubt = endings.count_in_doubt(findings.possible)
@@ -17,10 +29,8 @@ pub fn write<E>(verdict: Verdict, layout: Layout, add: fn([u8]) fails E) {
   if not others.is_empty() { text.add("also fits: {labels(others)}\n") }
   text.add("suspect spots: {spots.count} ({spots.count - in_doubt} certain, {in_doubt} in doubt)\n")
   text.add("spots changed: {changed}\n")
-  if in_doubt == 0 { return add(text) }
-
-  add(text + "\n")
-  doubts.write(verdict.repair, layout, add)
+  if in_doubt > 0 { text.add("\n") }
+  text
 }
 
 fn labels(transfers: [Transfer]) -> Text { transfers.map(transfer => transfer.label()).join(", ") }

@@ -11,6 +11,7 @@ pub type Unsettled = none_fits(List<(Transfer, Misfit)>) | disagreement(List<Tra
 
 pub fn settle(layout: Layout, take damaged: List<u8>, candidates: [Transfer]) -> Verdict {
   claim if succeeds { result.repair.reproduces(old damaged) }
+  claim if succeeds { candidates.has(result.repair.fit.transfer) }
 
   var found = find_fits(layout, damaged, candidates)
 
@@ -37,6 +38,10 @@ pub fn settle(layout: Layout, take damaged: List<u8>, candidates: [Transfer]) ->
 
 // Returns the candidates that fit, in order, and fails if there are none.
 fn find_fits(layout: Layout, damaged: [u8], candidates: [Transfer]) -> List<Fit> {
+  claim if succeeds {
+    every fit in result { candidates.has(fit.transfer) }
+  }
+
   attempts = parallel.map(candidates, transfer => repairs.attempt(layout, damaged, transfer))
 
   // The reasons for the misfits are only wanted if nothing fits.
