@@ -11,10 +11,13 @@ pub table Ending | text: Str | label: Str {
 
 // This takes one byte, since there's one for each spot of a damaged file.
 pub type Endings { bits: u8 }
+  claim @bits < 8
 
 fn bit(ending: Ending) -> u8 { u8(1) << Int(ending) }
 
 pub fn Endings.of(endings: [Ending]) -> Endings {
+  claim every ending: Ending { result.has(ending) == endings.has(ending) }
+
   var set = Endings { bits: 0 }
   for ending in endings { set.add(ending) }
   set
@@ -26,14 +29,40 @@ pub fn Endings.number(self) -> Int { @bits }
 
 pub fn Endings.has(self, ending: Ending) -> Bool { @bits & bit(ending) != 0 }
 pub fn Endings.is_empty(self) -> Bool { @bits == 0 }
-pub fn Endings.has_several(self) -> Bool { @bits & (@bits -% 1) != 0 }
 pub fn Endings.list(self) -> List<Ending> { Ending.all.filter(ending => @has(ending)) }
 pub fn Endings.overlap(self, others: Endings) -> Endings { Endings { bits: @bits & others.bits } }
-pub fn Endings.add(edit self, ending: Ending) { @bits |= bit(ending) }
-pub fn Endings.add_all(edit self, others: Endings) { @bits |= others.bits }
 pub fn Endings.remove(edit self, ending: Ending) { @bits &= ~bit(ending) }
 
-pub simd fn count_in_doubt(sets: [Endings]) -> Int { sets.count(set => set.has_several()) }
+pub fn Endings.add(edit self, ending: Ending) {
+  claim every other: Ending { @has(other) == (other == ending or (old self).has(other)) }
+
+  @bits |= bit(ending)
+}
+
+pub fn Endings.add_all(edit self, others: Endings) {
+  claim every ending: Ending {
+    @has(ending) == ((old self).has(ending) or others.has(ending))
+  }
+
+  @bits |= others.bits
+}
+
+// A spot is in doubt if it has two readings or more.
+pub spec fn Endings.leaves_doubt(self) -> Bool {
+  Int(@has(:cr)) + Int(@has(:crlf)) + Int(@has(:lf)) >= 2
+}
+
+pub fn Endings.has_several(self) -> Bool {
+  claim result == @leaves_doubt()
+
+  @bits & (@bits -% 1) != 0
+}
+
+pub simd fn count_in_doubt(sets: [Endings]) -> Int {
+  claim result == sets.count(set => set.leaves_doubt())
+
+  sets.count(set => set.has_several())
+}
 
 test "a set agrees with a list" (first: List<Ending>, second: List<Ending>, removed: Ending) {
   var set = Endings.of(first)

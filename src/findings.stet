@@ -19,6 +19,14 @@ pub data Findings {
   possible: List<Endings>,  // The readings of all the originals that fit.
 }
 
+pub spec fn Findings.allows(self, spot: Int, reading: Ending) -> Bool {
+  0 <= spot < @possible.size and @possible[spot].has(reading)
+}
+
+pub spec fn Findings.has_doubts(self) -> Bool {
+  any set in @possible { set.leaves_doubt() }
+}
+
 pub fn Findings.new(lattice: Lattice) -> Findings {
   count = lattice.spots.count
   Findings {
@@ -85,5 +93,14 @@ fn Findings.pick_spot(edit self, spot: Int, reading: Ending, instruction: u32) {
 
 // Adds the readings that were found for the same spots under another transfer.
 pub fn Findings.pool(edit self, other: Findings) {
+  require other.possible.size == @possible.size
+  claim identical(self, Findings { ..old self, possible: @possible })
+  claim @possible.size == old @possible.size
+  claim every spot in 0..@possible.size {
+    every reading: Ending {
+      @allows(spot, reading) == ((old self).allows(spot, reading) or other.allows(spot, reading))
+    }
+  }
+
   for spot, edit readings in @possible { readings.add_all(other.possible[spot]) }
 }

@@ -13,7 +13,11 @@ import ./transfers { Transfer, transferred }
 // A transfer that can have made the damaged file from one that fits the layout.
 pub data Fit { transfer: Transfer, spots: Marks, findings: Findings }
 
-pub fn Fit.has_doubts(self) -> Bool { endings.count_in_doubt(@findings.possible) > 0 }
+pub fn Fit.has_doubts(self) -> Bool {
+  claim result == @findings.has_doubts()
+
+  endings.count_in_doubt(@findings.possible) > 0
+}
 
 // Why a transfer can't have made the damaged file from one that fits the layout. The offsets are in
 // the damaged file.

@@ -1,5 +1,6 @@
 // Settles on one repair when it isn't known which of several transfers did the damage.
 import parallel
+import ./endings { Ending }
 import ./layouts { Layout }
 import ./repairs { Fit, Misfit, Repair }
 import ./transfers { Transfer }
@@ -9,24 +10,54 @@ pub data Verdict { repair: Repair, fitting: List<Transfer> }
 
 pub type Unsettled = none_fits(List<(Transfer, Misfit)>) | disagreement(List<Transfer>)
 
+// A spot isn't certain if another transfer that fits could have read it in another way.
+spec fn Verdict.accounts_for(self, other: Fit, damaged: List<u8>) -> Bool {
+  if shares_spots(@repair.fit, other) {
+    has_readings_of(@repair.fit, other)
+  } else {
+    not other.findings.has_doubts() and Repair(other, damaged).bytes == @repair.bytes
+  }
+}
+
+spec fn has_readings_of(fit: Fit, other: Fit) -> Bool {
+  every spot in 0..other.findings.possible.size {
+    every reading: Ending {
+      if other.findings.allows(spot, reading) { fit.findings.allows(spot, reading) }
+    }
+  }
+}
+
+spec fn has_only_readings_of(fit: Fit, others: [Fit]) -> Bool {
+  every spot in 0..fit.findings.possible.size {
+    every reading: Ending {
+      if fit.findings.allows(spot, reading) {
+        any other in others {
+          shares_spots(fit, other) and other.findings.allows(spot, reading)
+        }
+      }
+    }
+  }
+}
+
+fn shares_spots(fit: Fit, other: Fit) -> Bool { fit.transfer.target == other.transfer.target }
+
 pub fn settle(layout: Layout, take damaged: List<u8>, candidates: [Transfer]) -> Verdict {
   claim if succeeds { result.repair.reproduces(old damaged) }
   claim if succeeds { candidates.has(result.repair.fit.transfer) }
+  claim if succeeds {
+    any find_fits(_, _, _) returned fits {
+      (every other in fits { result.accounts_for(other, old damaged) })
+        and has_only_readings_of(result.repair.fit, fits)
+    }
+  }
 
   var found = find_fits(layout, damaged, candidates)
-
-  // A transfer with no spots says that the file is undamaged, and has no place for others' doubts.
   fitting = found.map(fit => fit.transfer)
-  var chosen = found.remove(found.find_where(fit => fit.spots.count > 0) else 0)
-
-  // Transfers with the same target have the same spots, so their readings can be pooled.
-  for other in found {
-    if other.transfer.target == chosen.transfer.target { chosen.findings.pool(other.findings) }
-  }
+  chosen = pool(edit found)
 
   // Any other transfer has to allow just the original that's chosen.
   for other in take found {
-    if other.transfer.target == chosen.transfer.target { continue }
+    if shares_spots(chosen, other) { continue }
     if other.has_doubts()
         or Repair(other, copy damaged).bytes != Repair(copy chosen, copy damaged).bytes {
       fail Unsettled.disagreement(fitting)
@@ -34,6 +65,29 @@ pub fn settle(layout: Layout, take damaged: List<u8>, candidates: [Transfer]) ->
   }
 
   Verdict { repair: Repair(chosen, damaged), fitting }
+}
+
+// Takes a fit out of `found`, and adds the readings of all the others that have the same spots.
+fn pool(edit found: List<Fit>) -> Fit {
+  claim any fit in old found { fit.transfer == result.transfer }
+  claim has_only_readings_of(result, old found)
+  claim every other in old found {
+    if shares_spots(result, other) { has_readings_of(result, other) } else { found.has(other) }
+  }
+
+  // A transfer with no spots says that the file is undamaged, and has no place for others' doubts.
+  var chosen = found.remove(found.find_where(fit => fit.spots.count > 0) else 0)
+  spec first = chosen
+  for index, other in found {
+    invariant chosen.transfer == first.transfer and has_readings_of(chosen, first)
+    invariant every done in found[..index] {
+      if shares_spots(chosen, done) { has_readings_of(chosen, done) }
+    }
+
+    if shares_spots(chosen, other) { chosen.findings.pool(other.findings) }
+  }
+
+  chosen
 }
 
 // Returns the candidates that fit, in order, and fails if there are none.

@@ -1,5 +1,6 @@
 import random
 import ./brute_force
+import ./endings { Endings }
 import ./formats { Format }
 import ./parser
 
@@ -55,6 +56,39 @@ test "no original under any transfer differs from the repair before its first do
       }
     }
   }
+}
+
+test "the transfers that fit, and their pooled readings, are those of brute force" (
+  seed: u64,
+  format: Format,
+  transfer: Transfer,
+) {
+  var rng = random.new(seed)
+  damaged = transfer.apply(format.sample(edit rng))
+  var fitting = List<Transfer>(), originals = List<(Transfer, List<u8>)>()
+  for other in Transfer.all {
+    for original in brute_force.originals(damaged, other).filter(file => format.accepts(file)) {
+      fitting.push_unique(other)
+      originals.push((other, original))
+    }
+  }
+
+  verdict = settle(
+    parser.parse(format.layout()),
+    damaged,
+    Transfer.all,
+  ) catch :disagreement(named) {
+    expect named == fitting and originals.any(((_, file)) => file != originals[0].1)
+    return
+  }
+
+  fit = verdict.repair.fit
+  pooled = originals
+    .filter(((other, _)) => other.target == fit.transfer.target)
+    .map(((other, file)) => brute_force.replaced_endings(file, other))
+  expect verdict.fitting == fitting
+  expect fit.findings.possible
+    == List.filled_by(pooled[0].size, spot => Endings.of(pooled.map(readings => readings[spot])))
 }
 
 test "the plain search takes over where the sweep gives up" {
