@@ -46,13 +46,24 @@ fn main() -> u8 {
     }
   }
 
-  // The report comes after that, and begins by naming the same transfer.
+  // The report comes after that, and begins by naming the same transfer and counting its spots.
   claim save.calls.size <= 1
   claim before io.write_stdout(part) {
-    any save(_, repair) returned _ {
-      io.write_stdout called or report.names_transfer(part, repair.fit.transfer)
-    }
+    any save(_, repair) returned _ { io.write_stdout called or report.sums_up(part, repair.fit) }
   }
+
+  // Nobody is told that all is well while a spot is in doubt, or while nothing has been saved.
+  claim if result == 0 {
+    any save(_, repair) returned _ { not repair.fit.findings.has_doubts() }
+  }
+
+  claim if result == 1 {
+    any save(_, repair) returned _ { repair.fit.findings.has_doubts() }
+  }
+
+  claim if result == 3 { save never called }
+  claim (result <= 1) == (run returned _)
+  claim if result <= 1 { io.write_stdout returned _ }
 
   options = cli.read<Options>("unmangle") catch e { return cli.report(e) }
   exit = run(options) catch e {

@@ -9,28 +9,43 @@ import ./verdicts { Unsettled, Verdict }
 // Passes the report to `add`, a part at a time.
 pub fn write<E>(verdict: Verdict, layout: Layout, add: fn([u8]) fails E) {
   add(summary(verdict))
-  if verdict.repair.fit.has_doubts() { doubts.write(verdict.repair, layout, add) }
+  if not verdict.repair.fit.has_doubts() { return }
+
+  add("\n")
+  doubts.write(verdict.repair, layout, add)
 }
 
-pub spec fn names_transfer(report: [u8], transfer: Transfer) -> Bool {
-  "transfer: {transfer.label()}\n".bytes.is_prefix_of(report)
+// Whether some lines begin with a fit's transfer, and end with the counts of its spots.
+pub spec fn sums_up(lines: [u8], fit: Fit) -> Bool {
+  "transfer: {fit.transfer.label()}\n".bytes.is_prefix_of(lines)
+    and lines.ends_with(true_counts(fit))
 }
 
-// Returns all that comes before the table of doubts.
+spec fn true_counts(fit: Fit) -> [u8] {
+  spots = fit.findings.possible
+  certain = spots.count(readings => not readings.leaves_doubt())
+  in_doubt = spots.count(readings => readings.leaves_doubt())
+  changed = fit.findings.picks.count(pick => pick != fit.transfer.target)
+  "suspect spots: {spots.size} ({certain} certain, {in_doubt} in doubt)\nspots changed: {changed}\n"
+}
+
 fn summary(verdict: Verdict) -> Text {
-  claim names_transfer(result, verdict.repair.fit.transfer)
+  claim sums_up(result, verdict.repair.fit)
 
-  Fit { transfer, spots, findings } = verdict.repair.fit
-  others = verdict.fitting.filter(fitting => fitting != transfer)
-  in_doubt = endings.count_in_doubt(findings.possible)
-  changed = findings.picks.count(pick => pick != transfer.target)
+  fit = verdict.repair.fit
+  others = verdict.fitting.filter(fitting => fitting != fit.transfer)
+  also = if others.is_empty() { "" } else { "also fits: {labels(others)}\n" }
+  "transfer: {fit.transfer.label()}\n" + also + counts(fit)
+}
 
-  var text = "transfer: {transfer.label()}\n"
-  if not others.is_empty() { text.add("also fits: {labels(others)}\n") }
-  text.add("suspect spots: {spots.count} ({spots.count - in_doubt} certain, {in_doubt} in doubt)\n")
-  text.add("spots changed: {changed}\n")
-  if in_doubt > 0 { text.add("\n") }
-  text
+fn counts(fit: Fit) -> Text {
+  claim result.bytes == true_counts(fit)
+
+  total = fit.findings.possible.size
+  in_doubt = endings.count_in_doubt(fit.findings.possible)
+  certain = total - in_doubt
+  changed = fit.findings.picks.count(pick => pick != fit.transfer.target)
+  "suspect spots: {total} ({certain} certain, {in_doubt} in doubt)\nspots changed: {changed}\n"
 }
 
 fn labels(transfers: [Transfer]) -> Text { transfers.map(transfer => transfer.label()).join(", ") }
