@@ -18,16 +18,34 @@ type Table {
   fields: List<Text>,    // The fifth, by instruction.
 }
 
-// Passes the table to `add`, a part at a time.
-pub fn write<E>(repair: Repair, layout: Layout, add: fn([u8]) fails E) {
+// The rows of one piece of the repair, and the spots that they were made from.
+type Part { rows: List<u8> = [], spots: ProofOnly<List<Spot>> = proof_only([]) }
+
+// Passes the table to `add`, a part at a time. Returns the spots of the rows that it has passed.
+pub fn write<E>(repair: Repair, layout: Layout, add: fn([u8]) fails E) -> ProofOnly<List<Spot>> {
+  claim if succeeds { repair.lists_doubts(result) }
+
   table = Table(repair, layout)
   add(table.heading)
-  var parts = List.filled(min(batch_size, repair.piece_count()), List<u8>())
-  for first in 0..repair.piece_count() by batch_size {
+  var parts = List.filled(batch_size, Part {}), first = 0
+  spec var listed = List<Spot>()
+  while first < repair.piece_count() {
+    invariant repair.has_doubts_at(listed, 0, first)
+
     parts.truncate(repair.piece_count() - first)
-    parts.parallel_each((index, edit rows) => table.fill(repair, first + index, edit rows))
-    for rows in parts { add(rows) }
+    parts.parallel_each((index, edit part) => table.fill(repair, first + index, edit part))
+    for index, part in parts {
+      invariant repair.has_doubts_at(listed, 0, first + index)
+
+      add(part.rows)
+      proof repair.joins_doubts(listed, part.spots, first + index)
+      spec listed += part.spots
+    }
+
+    first += parts.size
   }
+
+  proof_only(listed)
 }
 
 fn readings_key(written: Ending, possible: Endings) -> Int { 3 * possible.number() + Int(written) }
@@ -38,11 +56,10 @@ fn Table.new(repair: Repair, layout: Layout) -> Table {
   var has_readings = [false; 24], has_field = List.filled(layout.instructions.size, false)
   var last_piece = 0
   for piece in 0..repair.piece_count() {
-    spots = repair.spots_in(piece)
     if repair.doubt_count(piece) == 0 { continue }
 
     last_piece = piece
-    for spot in spots.low..=spots.high {
+    for spot in repair.first_spot(piece)..repair.first_spot(piece + 1) {
       possible = findings.possible[spot]
       has_readings[readings_key(findings.picks[spot], possible)] = true
       has_field[findings.instructions[spot]] |= possible.has_several()
@@ -63,7 +80,7 @@ fn Table.new(repair: Repair, layout: Layout) -> Table {
     if has_field[at] { "{instruction.field} (line {instruction.line})" } else { "" }
   })
 
-  last = last_doubt(repair, last_piece)
+  last = repair.doubts_in(last_piece).last() else panic("a table has a doubt")
   damaged_at = "damaged at".pad_start("{last.damaged_offset}".size)
   repaired_at = "repaired at".pad_start("{last.repaired_offset}".size)
   could_be = "could be".pad_end(widest(others))
@@ -82,30 +99,29 @@ fn Table.new(repair: Repair, layout: Layout) -> Table {
 
 fn widest(cells: [Text]) -> Size { cells.map(cell => cell.size).max() else 0 }
 
-fn last_doubt(repair: Repair, piece: Int) -> Spot {
-  var last: Spot? = none
-  repair.each_spot(piece, spot => if spot.is_in_doubt() { last = spot })
-  last else panic("a table has a doubt")
+simd fn Table.fill(self, repair: Repair, piece: Int, edit part: Part) {
+  claim repair.has_doubts_at(part.spots, piece, piece + 1)
+
+  spots = repair.doubts_in(piece)
+  @put_rows(spots, repair.bytes, edit part.rows)
+  part.spots = proof_only(spots)
 }
 
-// Replaces `rows` with those of one piece of the repair.
-simd fn Table.fill(self, repair: Repair, piece: Int, edit rows: List<u8>) {
-  count = repair.doubt_count(piece)
-  if count == 0 { return rows.clear() }
-
+// Replaces `rows` with one for each spot.
+inline fn Table.put_rows(self, spots: [Spot], repaired: [u8], edit rows: List<u8>) {
   repaired_end = @damaged_width + gap.size + @repaired_width
   fields_start = repaired_end + @readings[0].size
   context_start = fields_start + @fields[0].size
-  rows.grow_to(count * (context_start + context_size + 1), ' ')
+  rows.grow_to(spots.size * (context_start + context_size + 1), ' ')
   var size = 0
-  repair.each_spot(piece, spot => if spot.is_in_doubt() {
+  for spot in spots {
     edit row = rows[size..size + context_start + context_size + 1]
     put_right_aligned(edit row[..@damaged_width], spot.damaged_offset)
     put_right_aligned(edit row[@damaged_width..repaired_end], spot.repaired_offset)
     row[repaired_end..fields_start].copy_from(@readings[readings_key(spot.written, spot.possible)])
     row[fields_start..context_start].copy_from(@fields[spot.instruction])
-    size += end_row(edit row, context_start, repair.bytes[..spot.repaired_offset])
-  })
+    size += end_row(edit row, context_start, repaired[..spot.repaired_offset])
+  }
 
   rows.truncate(size)
 }

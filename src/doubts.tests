@@ -39,7 +39,7 @@ fn check_table(source: Str, original: [u8], transfer: Transfer) {
   if not repair.fit.has_doubts() { return }
 
   var table = List<u8>()
-  write(repair, layout, part => table.extend(part))
+  _ = write(repair, layout, part => table.extend(part))
   expect table.utf8_lossy() == plain_table(repair, layout)
 }
 

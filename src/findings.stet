@@ -27,6 +27,11 @@ pub spec fn Findings.has_doubts(self) -> Bool {
   any set in @possible { set.leaves_doubt() }
 }
 
+// The numbers of the spots in doubt, among some spots.
+pub spec fn Findings.doubts(self, from: Int, to: Int) -> [Int] {
+  range_list(from, to).filter(spot => 0 <= spot < @possible.size and @possible[spot].leaves_doubt())
+}
+
 pub fn Findings.new(lattice: Lattice) -> Findings {
   count = lattice.spots.count
   Findings {

@@ -63,7 +63,12 @@ fn main() -> u8 {
 
   claim if result == 3 { save never called }
   claim (result <= 1) == (run returned _)
-  claim if result <= 1 { io.write_stdout returned _ }
+  claim if result <= 1 {
+    any save(_, repair) returned _ {
+      io.write_stdout returned _
+        and any report.write(_, _, _) returned rows { repair.lists_doubts(rows) }
+    }
+  }
 
   options = cli.read<Options>("unmangle") catch e { return cli.report(e) }
   exit = run(options) catch e {
@@ -88,7 +93,7 @@ fn run(options: Options) -> Exit {
     Transfer.all.filter(transfer => options.transfer is none or options.transfer == transfer)
   verdict = verdicts.settle(layout, damaged, candidates)
   save(options.repaired.path(), verdict.repair)
-  report.write(verdict, layout, part => io.write_stdout(part))
+  _ = report.write(verdict, layout, part => io.write_stdout(part))
   if verdict.repair.fit.has_doubts() { :in_doubt } else { :certain }
 }
 

@@ -6,7 +6,6 @@ import ./layouts { Layout }
 import ./marks { Marks }
 import ./overwrites
 import ./search { DeadEnd }
-import ./spans { Span }
 import ./sweep
 import ./transfers { Transfer, transferred }
 
@@ -53,11 +52,20 @@ pub fn find_fit(layout: Layout, damaged: [u8], transfer: Transfer) -> Fit {
   Fit { transfer, spots: lattice.into_spots(), findings }
 }
 
-// A place in the repaired file, and the same place in the damaged one.
-pub data Cut { original: Size, damaged: Size }
+// A place in the repaired file, the same place in the damaged one, and the next spot's number.
+pub data Cut { original: Size, damaged: Size, spot: Size }
 
 // The files are cut into pieces, each of which one core can rebuild, check or report on.
-pub data Repair { fit: Fit, bytes: List<u8>, cuts: List<Cut> }
+pub type Repair { pub readonly fit: Fit, pub readonly bytes: List<u8>, cuts: List<Cut> }
+  claim shares_out(@cuts, @fit.findings.possible.size)
+
+// Whether each spot is in just one piece.
+spec fn shares_out(cuts: [Cut], spot_count: Int) -> Bool {
+  cuts.size > 0
+    and cuts[0].spot == 0
+    and cuts[cuts.size - 1].spot == spot_count
+    and every i in 1..cuts.size { cuts[i - 1].spot <= cuts[i].spot }
+}
 
 pub spec fn Repair.reproduces(self, damaged: [u8]) -> Bool {
   transferred(@fit.transfer, @bytes) == damaged
@@ -80,18 +88,23 @@ pub fn Repair.new(take fit: Fit, take file: List<u8>, piece_size: Size = 1 << 16
 // No cut comes straight after a CR or an LF, so none splits an ending in either file.
 fn cut_into_pieces(fit: Fit, damaged: [u8], piece_size: Size) -> List<Cut> {
   require piece_size > 0
+  claim shares_out(result, fit.findings.possible.size)
 
-  var cut = Cut { original: 0, damaged: 0 }, cuts: List<Cut> = [cut]
+  var cut = Cut { original: 0, damaged: 0, spot: 0 }, cuts: List<Cut> = [cut]
   while cut.damaged < damaged.size {
+    invariant shares_out(cuts, cut.spot)
+
     var end = min(cut.damaged + piece_size, damaged.size)
     while end < damaged.size and damaged[end - 1] is '\r' | '\n' { end += 1 }
 
-    picks = fit.findings.picks[fit.spots.rank(cut.damaged)..fit.spots.rank(end)]
+    spot = fit.spots.rank(end)
+    picks = fit.findings.picks[cut.spot..spot]
     added = picks.size * (fit.transfer.target.text.size - 1) - picks.count(pick => pick is :crlf)
-    cut = Cut { original: cut.original + end - cut.damaged - added, damaged: end }
+    cut = Cut { original: cut.original + end - cut.damaged - added, damaged: end, spot }
     cuts.push(cut)
   }
 
+  if cut.spot != fit.findings.possible.size { panic("each spot has findings") }
   cuts
 }
 
@@ -99,7 +112,7 @@ fn cut_into_pieces(fit: Fit, damaged: [u8], piece_size: Size) -> List<Cut> {
 simd fn rebuild(fit: Fit, start: Cut, end: Cut, damaged: [u8]) -> List<u8> {
   picks = fit.findings.picks[..]
   target = fit.transfer.target
-  var rebuilt = List<u8>(), spot = fit.spots.rank(start.damaged), copied = 0
+  var rebuilt = List<u8>(), spot = start.spot, copied = 0
   rebuilt.reserve_exact(end.original - start.original)
   fit.spots.each(start.damaged, end.damaged, cell => {
     pick = picks[spot]
@@ -118,6 +131,7 @@ simd fn rebuild(fit: Fit, start: Cut, end: Cut, damaged: [u8]) -> List<u8> {
 
 // A line ending in the damaged file. `instruction` reads the field in which it was written.
 pub data Spot {
+  number: Int,
   damaged_offset: Int,
   repaired_offset: Int,
   written: Ending,
@@ -129,35 +143,67 @@ pub fn Spot.is_in_doubt(self) -> Bool { @possible.has_several() }
 
 pub fn Repair.piece_count(self) -> Int { @cuts.size - 1 }
 
-// Returns the numbers of a piece's spots.
-pub fn Repair.spots_in(self, piece: Int) -> Span {
-  Span {
-    low: @fit.spots.rank(@cuts[piece].damaged),
-    high: @fit.spots.rank(@cuts[piece + 1].damaged) - 1,
-  }
-}
+// Returns the number of a piece's first spot. After the last piece, that's the count of spots.
+pub fn Repair.first_spot(self, piece: Int) -> Int { @cuts[piece].spot }
 
 pub fn Repair.doubt_count(self, piece: Int) -> Int {
-  spots = @spots_in(piece)
-  endings.count_in_doubt(@fit.findings.possible[spots.low..spots.high + 1])
+  endings.count_in_doubt(@fit.findings.possible[@first_spot(piece)..@first_spot(piece + 1)])
+}
+
+// Whether these are the spots in doubt from one piece up to another, in order, each with its own
+// readings.
+pub spec fn Repair.has_doubts_at(self, spots: [Spot], from: Int, to: Int) -> Bool {
+  findings = @fit.findings
+  0 <= from <= to < @cuts.size
+    and spots.map(spot => spot.number) == findings.doubts(@cuts[from].spot, @cuts[to].spot)
+    and every spot in spots {
+      findings.possible.get(spot.number) == spot.possible
+        and findings.picks.get(spot.number) == spot.written
+    }
+}
+
+// The same, for the whole file.
+pub spec fn Repair.lists_doubts(self, spots: [Spot]) -> Bool {
+  @has_doubts_at(spots, 0, @cuts.size - 1)
+    and spots.map(spot => spot.number) == @fit.findings.doubts(0, @fit.findings.possible.size)
+}
+
+pub inline fn Repair.doubts_in(self, piece: Int) -> List<Spot> {
+  claim @has_doubts_at(result, piece, piece + 1)
+
+  var doubts = List<Spot>()
+  @each_spot(piece, spot => if spot.is_in_doubt() { doubts.push(spot) })
+  doubts
 }
 
 // Calls `visit` with each spot in one piece, in order.
 pub inline fn Repair.each_spot(self, piece: Int, visit: fn(Spot)) {
   Findings { picks, instructions, possible } = @fit.findings
-  start = @cuts[piece]
+  (start, end) = (@cuts[piece], @cuts[piece + 1])
   width = @fit.transfer.target.text.size
-  var spot = @fit.spots.rank(start.damaged), shift = start.original - start.damaged
-  @fit.spots.each(start.damaged, @cuts[piece + 1].damaged, cell => {
+  var next_cell = start.damaged, shift = start.original - start.damaged
+  for number in start.spot..end.spot {
+    cell = @fit.spots.next(next_cell, end.damaged)
     visit(Spot {
+      number,
       damaged_offset: cell,
       repaired_offset: cell + shift,
-      written: picks[spot],
-      possible: possible[spot],
-      instruction: instructions[spot],
+      written: picks[number],
+      possible: possible[number],
+      instruction: instructions[number],
     })
 
-    shift += 1 + Int(picks[spot] is :crlf) - width
-    spot += 1
-  })
+    shift += 1 + Int(picks[number] is :crlf) - width
+    next_cell = cell + 1
+  }
+}
+
+pub proof fn Repair.joins_doubts(self, earlier: [Spot], latest: [Spot], piece: Int) {
+  require @has_doubts_at(earlier, 0, piece), @has_doubts_at(latest, piece, piece + 1)
+  claim @has_doubts_at(earlier + latest, 0, piece + 1)
+
+  (middle, end) = (@cuts[piece].spot, @cuts[piece + 1].spot)
+  prove range_list(0, end) == range_list(0, middle) + range_list(middle, end)
+  prove @fit.findings.doubts(0, end)
+    == @fit.findings.doubts(0, middle) + @fit.findings.doubts(middle, end)
 }

@@ -2,14 +2,16 @@
 import ./doubts
 import ./endings
 import ./layouts { Layout }
-import ./repairs { Fit, Misfit }
+import ./repairs { Fit, Misfit, Spot }
 import ./transfers { Transfer }
 import ./verdicts { Unsettled, Verdict }
 
-// Passes the report to `add`, a part at a time.
-pub fn write<E>(verdict: Verdict, layout: Layout, add: fn([u8]) fails E) {
+// Passes the report to `add`, a part at a time. Returns the spots that it has listed.
+pub fn write<E>(verdict: Verdict, layout: Layout, add: fn([u8]) fails E) -> ProofOnly<List<Spot>> {
+  claim if succeeds { verdict.repair.lists_doubts(result) }
+
   add(summary(verdict))
-  if not verdict.repair.fit.has_doubts() { return }
+  if not verdict.repair.fit.has_doubts() { return proof_only([]) }
 
   add("\n")
   doubts.write(verdict.repair, layout, add)
