@@ -7,6 +7,9 @@ pub type Alphabet {
   allows_all: Bool,
   pub readonly endings: Endings,  // The line endings that can be spelled.
 }
+  claim if @allows_all {
+    every part in @bits { part == 255 }
+  }
 
 const bit_at: [u8; 8] = [1, 2, 4, 8, 16, 32, 64, 128]
 
@@ -24,12 +27,22 @@ pub fn Alphabet.of(is_allowed: fn(u8) -> Bool) -> Alphabet {
 
 pub inline fn Alphabet.has(self, byte: u8) -> Bool { @bits[byte >> 3] & bit_at[byte & 7] != 0 }
 
+spec fn Alphabet.ends_at(self, file: [u8], from: Int, limit: Int, end: Int) -> Bool {
+  0 <= from <= end <= limit <= file.size
+    and (every at in from..end { @has(file[at]) })
+    and (end == limit or not @has(file[end]))
+}
+
 // Returns the first offset in `from..limit` whose byte is outside the alphabet, or else `limit`.
 pub inline fn Alphabet.skip(self, file: [u8], from: Size, limit: Size) -> Size {
+  claim if from <= limit <= file.size { @ends_at(file, from, limit, result) }
+
   if @allows_all { limit } else { @find_outsider(file, from, limit) }
 }
 
 simd fn Alphabet.find_outsider(self, file: [u8], from: Size, limit: Size) -> Size {
+  claim if from <= limit <= file.size { @ends_at(file, from, limit, result) }
+
   bits = @bits
   var at = from
   while at < limit and at + 64 <= file.size {

@@ -17,7 +17,27 @@ pub type Expression = constant(i128) | register(Register) | binary(Expression, O
 // A result doesn't fit in a register.
 pub data Overflow {}
 
+// What an expression means, for claims to refer to.
+pub spec fn exact_value(expression: Expression, registers: [i128]) -> Int {
+  match expression {
+    :constant(number) => Int(number)
+    :register(register) => if register < registers.size { Int(registers[register]) } else { 0 }
+    :binary(left, operator, right) => {
+      (a, b) = (exact_value(left, registers), exact_value(right, registers))
+      match operator {
+        :add => a + b
+        :subtract => a - b
+        :multiply => a * b
+        :divide => if b == 0 { 0 } else { a.floor_div(b) }
+        :remainder => if b == 0 { 0 } else { a.floor_mod(b) }
+      }
+    }
+  }
+}
+
 pub fn Expression.value(self, registers: [i128]) -> i128 fails Overflow {
+  claim if succeeds { result == exact_value(self, registers) }
+
   match self {
     :constant(number) => number
     :register(register) => registers[register]
@@ -101,7 +121,15 @@ pub fn Values.drop_above(edit self, most: i128) {
   for edit range in @ranges { range.1 = min(range.1, most) }
 }
 
-pub fn Values.has(self, value: i128) -> Bool { @ranges.any(((low, high)) => low <= value <= high) }
+pub spec fn Values.include(self, value: Int) -> Bool {
+  any range in @ranges { range.0 <= value <= range.1 }
+}
+
+pub fn Values.has(self, value: i128) -> Bool {
+  claim result == @include(Int(value))
+
+  @ranges.any(((low, high)) => low <= value <= high)
+}
 
 // Every comparison has this form. For example, `a < b` says that a - b is negative.
 pub data Condition { subject: Expression, allowed: Values }
@@ -123,4 +151,12 @@ pub fn Condition.solve_for(self, register: Register) -> Expression? {
   @subject.solve_for(register, :constant(0))
 }
 
-pub fn Condition.holds(self, registers: [i128]) -> Bool { @allowed.has(@subject.value(registers)) }
+pub spec fn is_true(condition: Condition, registers: [i128]) -> Bool {
+  condition.allowed.include(exact_value(condition.subject, registers))
+}
+
+pub fn Condition.holds(self, registers: [i128]) -> Bool {
+  claim if succeeds { result == is_true(self, registers) }
+
+  @allowed.has(@subject.value(registers))
+}

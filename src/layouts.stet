@@ -107,5 +107,6 @@ pub data BytesField { stream: Stream, extent: Extent, alphabet: Alphabet }
 pub type Extent = size(Expression) | until(terminator: u8?)
 
 // The head of a loop, whose body comes next and reads at least one byte. With no count, the loop
-// may end after any round. `depth` counts the blocks around it.
-pub data Repeat { exit: Int, rounds_left: Register?, depth: Int }
+// may end after any round. `depth` counts the blocks around it, and `stream` is one that every
+// round reads from.
+pub data Repeat { exit: Int, rounds_left: Register?, depth: Int, stream: Stream }

@@ -25,8 +25,9 @@ table NumberType | width: Width | is_big_endian: Bool {
 }
 
 // A block whose closing brace is still to come. `head` is the position of the instruction that can
-// jump past it, and `name_count` is how many names were in scope before it.
-data Block { kind: BlockKind, line: Int, head: Int, name_count: Int, reads_a_byte: Bool = false }
+// jump past it, and `name_count` is how many names were in scope before it. It always takes a byte
+// from the stream `reads_from`, if it has one.
+data Block { kind: BlockKind, line: Int, head: Int, name_count: Int, reads_from: Stream? = none }
 
 type BlockKind =
   | conditional(Condition)
@@ -227,7 +228,7 @@ fn Parser.close_block(edit self, input: Scanner) {
     }
     :from_table(outer) => {
       @stream = outer
-      if block.reads_a_byte { @note_byte_read() }
+      if block.reads_from is some(stream) { @note_byte_read(stream) }
       return  // The block always runs once, so its names can stay in scope.
     }
   }
@@ -236,12 +237,10 @@ fn Parser.close_block(edit self, input: Scanner) {
 }
 
 fn Parser.close_repeat(edit self, input: Scanner, block: Block, rounds_left: Register?) {
-  if not block.reads_a_byte {
-    fail input.error("a repeat needs a field that always takes a byte")
-  }
+  stream = block.reads_from else fail input.error("a repeat needs a field that always takes a byte")
 
   @emit(:jump(block.head))
-  head = Repeat { exit: @instructions.size, rounds_left, depth: @blocks.size }
+  head = Repeat { exit: @instructions.size, rounds_left, depth: @blocks.size, stream }
   @instructions[block.head].operation = :repeat(head)
 }
 
@@ -272,12 +271,12 @@ fn Parser.new_register(edit self) -> Register {
 }
 
 fn Parser.emit(edit self, take operation: Operation, field: Str = "") {
-  if always_reads_a_byte(operation) { @note_byte_read() }
+  if always_reads_a_byte(operation) { @note_byte_read(@stream) }
   @instructions.push(Instruction { operation, line: @line, field })
 }
 
-fn Parser.note_byte_read(edit self) {
-  if edit @blocks.last() is some(block) { block.reads_a_byte = true }
+fn Parser.note_byte_read(edit self, stream: Stream) {
+  if edit @blocks.last() is some(block) { block.reads_from = stream }
 }
 
 fn Parser.check_equal(edit self, take left: Expression, take right: Expression) {
