@@ -1,23 +1,27 @@
 // What the search has learned about each spot, from the originals that fit the layout.
 import ./endings { Ending, Endings }
-import ./lattices { Lattice }
+import ./lattices { Lattice, Node }
 import ./layouts { Layout }
 import ./numbers { Spelling }
 import ./runs { EvenRun, Run }
 import ./alphabets { Alphabet }
 
-// One way to read a field. A spare way is possible just when another is, and that one is picked.
-pub type Passage = number(Spelling) | spare(Spelling) | run(Run) | even(EvenRun)
+// One way to read a field. A spare way is possible just when another is, and that one is picked. A
+// choice is the node at which a loop with no count ends, or at which a table begins.
+pub type Passage = number(Spelling) | spare(Spelling) | run(Run) | even(EvenRun) | choice(Node)
 
 // A field that was read, by its instruction.
 pub data Footprint { instruction: Int, passage: Passage }
 
-// Each list has an item for each spot, in order.
+// Each of the first three lists has an item for each spot, in order.
 pub data Findings {
-  picks: List<Ending>,      // These make up one original that fits.
-  instructions: List<u32>,  // The field in which that original has the spot begin.
-  possible: List<Endings>,  // The readings of all the originals that fit.
+  picks: List<Ending>,         // These make up one original that fits.
+  instructions: List<u32>,     // The field in which that original has the spot begin.
+  possible: List<Endings>,     // The readings of all the originals that fit.
+  choices: List<Choice> = [],  // Those that the picked original makes, in no special order.
 }
+
+pub data Choice { instruction: Int, node: Node }
 
 pub spec fn Findings.allows(self, spot: Int, reading: Ending) -> Bool {
   0 <= spot < @possible.size and @possible[spot].has(reading)
@@ -49,6 +53,7 @@ pub inline fn Findings.allow(edit self, layout: Layout, lattice: Lattice, footpr
     })
     :run(run) => @allow_run(lattice, run, layout.alphabet(footprint.instruction))
     :even(even) => @allow_even(even)
+    :choice(_) => {}
   }
 }
 
@@ -74,6 +79,7 @@ pub inline fn Findings.pick(edit self, layout: Layout, lattice: Lattice, footpri
     :spare(_) => {}
     :run(run) => @pick_run(lattice, run, layout.alphabet(footprint.instruction), instruction)
     :even(even) => @pick_even(even, instruction)
+    :choice(node) => @choices.push(Choice { instruction, node })
   }
 }
 

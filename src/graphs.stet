@@ -53,6 +53,7 @@ type ShortPassage =
   | spare(to: i32, readings: i32)
   | run(from: i32, to: i32, low: i32, high: i32)
   | even(first_spot: i32, end_spot: i32, pairs: i32, lone: Endings)
+  | choice(node: i32)
 
 // Every path begins at the first junction, and every edge leads to a later one. A junction's edges
 // are in the order that they're preferred. One that has none is an end of the layout and the file.
@@ -97,6 +98,7 @@ pub inline fn Graph.extend_trail(edit self, trail: i32, footprint: Footprint) ->
       :run(i32(from.number()), i32(to.number()), i32(sizes.low), i32(sizes.high))
     :even(EvenRun { first_spot, end_spot, lone, pairs }) =>
       :even(i32(first_spot), i32(end_spot), i32(pairs.low), lone)
+    :choice(node) => :choice(i32(node.number()))
   }
 
   @prints.push(Print { earlier: trail, instruction: u32(footprint.instruction), passage })
@@ -116,6 +118,7 @@ pub inline fn Graph.last_footprint(self, trail: i32) -> (Footprint, i32) {
     })
     :even(first_spot, end_spot, pairs, lone) =>
       :even(EvenRun { first_spot, end_spot, lone, pairs: Span.only(pairs) })
+    :choice(node) => :choice(Node.from_number(node))
   }
 
   (Footprint { instruction: print.instruction, passage }, print.earlier)

@@ -3,6 +3,7 @@ import cli
 import io
 import system
 import ./layouts { Layout }
+import ./meanings
 import ./parser
 import ./repairs { Repair }
 import ./report
@@ -43,6 +44,15 @@ fn main() -> u8 {
         and any io.read(path, _) returned damaged {
           path == options.damaged.path() and repair.reproduces(damaged)
         }
+    }
+  }
+
+  // It fits the layout that was named.
+  claim before save(_, repair) {
+    any cli.read<Options>(_, _, _, _, _) returned options {
+      any read_layout(path) returned layout {
+        path == options.layout.path() and meanings.fits(layout, repair.bytes)
+      }
     }
   }
 

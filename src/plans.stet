@@ -7,7 +7,9 @@ import ./clues { Clue }
 import ./expressions { Condition, Expression, Register }
 import ./graphs { lane_count, offset_lane }
 import ./laps { Lap }
-import ./layouts { BytesField, Layout, NumberField, Operation, Repeat, StatedSize, main_stream }
+import ./layouts {
+  BytesField, Layout, NumberField, Operation, Repeat, StatedSize, Stream, main_stream,
+}
 import ./liveness
 import ./nests { Nest }
 import ./rows { Row }
@@ -65,6 +67,7 @@ pub data Round {
   lane: Int?,
   limit: Expression?,
   ends_file: Bool,
+  stream: Stream,
   is_chunk: Bool = false,  // Whether an outline has, or is finding, the limits that can be met.
   // The least that a round reads, if this is an inner loop of a Nest. Its count stays in a
   // register, since threads that merged with different counts could seem to have read more records.
@@ -160,6 +163,7 @@ fn first_action(layout: Layout, at: Int, live_after: [Register]) -> Action {
       lane: none,
       limit: shapes.limit_of(layout, at, head),
       ends_file: head.exit == layout.instructions.size,
+      stream: head.stream,
     })
   }
 }

@@ -1,10 +1,12 @@
 // Turns what the search finds into a repaired file and a verdict on each spot.
 import ./endings { Ending, Endings, cr, lf }
 import ./findings { Findings }
-import ./lattices { Lattice }
+import ./lattices { Lattice, Node }
 import ./layouts { Layout }
 import ./marks { Marks }
+import ./meanings
 import ./overwrites
+import ./readers { Route }
 import ./search { DeadEnd }
 import ./sweep
 import ./transfers { Transfer, transferred }
@@ -98,14 +100,18 @@ fn cut_into_pieces(fit: Fit, damaged: [u8], piece_size: Size) -> List<Cut> {
     while end < damaged.size and damaged[end - 1] is '\r' | '\n' { end += 1 }
 
     spot = fit.spots.rank(end)
-    picks = fit.findings.picks[cut.spot..spot]
-    added = picks.size * (fit.transfer.target.text.size - 1) - picks.count(pick => pick is :crlf)
+    added = added_bytes(fit.transfer, fit.findings.picks[cut.spot..spot])
     cut = Cut { original: cut.original + end - cut.damaged - added, damaged: end, spot }
     cuts.push(cut)
   }
 
   if cut.spot != fit.findings.possible.size { panic("each spot has findings") }
   cuts
+}
+
+// Returns how many bytes the transfer added to some spots, if they had these readings.
+inline fn added_bytes(transfer: Transfer, picks: [Ending]) -> Int {
+  picks.size * (transfer.target.text.size - 1) - picks.count(pick => pick is :crlf)
 }
 
 // Returns the original of the piece between two cuts.
@@ -127,6 +133,26 @@ simd fn rebuild(fit: Fit, start: Cut, end: Cut, damaged: [u8]) -> List<u8> {
 
   rebuilt.extend(damaged[copied..])
   rebuilt
+}
+
+// Whether the repaired bytes can be read by the layout, in the way that the search read them.
+pub fn Repair.is_confirmed(self, layout: Layout) -> Bool {
+  claim if result { meanings.fits(layout, @bytes) }
+
+  readers.confirms(layout, @bytes, route_of(@fit, layout))
+}
+
+fn route_of(fit: Fit, layout: Layout) -> Route {
+  var route = List.filled(layout.instructions.size, List<Size>()), spot = 0, shift = 0
+  for choice in fit.findings.choices.sorted_by(choice => choice.node.number()) {
+    Node { cell, phase } = choice.node
+    picks = fit.findings.picks[spot..fit.spots.rank(cell)]
+    (spot, shift) = (spot + picks.size, shift - added_bytes(fit.transfer, picks))
+    route[choice.instruction].push(cell + shift + Int(phase is :halfway))
+  }
+
+  for edit offsets in route { offsets.reverse() }
+  route
 }
 
 // A line ending in the damaged file. `instruction` reads the field in which it was written.
@@ -178,7 +204,7 @@ pub inline fn Repair.doubts_in(self, piece: Int) -> List<Spot> {
 
 // Calls `visit` with each spot in one piece, in order.
 pub inline fn Repair.each_spot(self, piece: Int, visit: fn(Spot)) {
-  Findings { picks, instructions, possible } = @fit.findings
+  Findings { picks, instructions, possible, .. } = @fit.findings
   (start, end) = (@cuts[piece], @cuts[piece + 1])
   width = @fit.transfer.target.text.size
   var next_cell = start.damaged, shift = start.original - start.damaged

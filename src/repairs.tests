@@ -1,5 +1,7 @@
 import random
+import ./brute_force
 import ./formats { Format }
+import ./interviews { Shape }
 import ./parser
 
 fn repair(layout: Layout, damaged: [u8], transfer: Transfer, piece_size: Size = 3) -> Repair {
@@ -42,5 +44,39 @@ test "a repair fits, and is the true original up to its first doubt" (
     } else {
       expect fixed.bytes == original
     }
+  }
+}
+
+fn check_confirmed(source: Str, file: [u8], transfer: Transfer) {
+  layout = parser.parse(source)
+  damaged = transfer.apply(file)
+  :fits(fit) = attempt(layout, damaged, transfer) else return
+  if not Repair(fit, damaged).is_confirmed(layout) {
+    panic("not confirmed: {damaged} with\n{source}")
+  }
+}
+
+test "the reader confirms each repair that's found" (seed: u64, transfer: Transfer, shape: Shape) {
+  var rng = random.new(seed)
+  for format in Format.all {
+    check_confirmed(format.layout(), format.sample(edit rng), transfer)
+  }
+
+  check_confirmed(shape.layout(edit rng), shape.sample(edit rng), transfer)
+  for source in [interviews.any_layout(edit rng), interviews.any_nest(edit rng)] {
+    check_confirmed(source, formats.noise(edit rng) + formats.noise(edit rng), transfer)
+  }
+}
+
+test "the reader refuses a repair with a wrong reading" (seed: u64, transfer: Transfer) {
+  var rng = random.new(seed)
+  for format in Format.all {
+    layout = parser.parse(format.layout())
+    damaged = transfer.apply(format.sample(edit rng))
+    var fit = find_fit(layout, damaged, transfer)
+    originals = brute_force.originals(damaged, transfer)
+    other = originals[rng.below(originals.size)]
+    fit.findings.picks = brute_force.replaced_endings(other, transfer)
+    if not format.accepts(other) { expect not Repair(fit, damaged).is_confirmed(layout) }
   }
 }

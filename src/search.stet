@@ -208,10 +208,17 @@ fn Search.make_next_move(edit self) {
     (:guess(node), :guess(cursor)) => {
       // There are too many guesses to list at once, so each one lists the next.
       if @lattice.next_node(node) is some(next) { @moves.push(:guess(next)) }
+      @trail.push(Footprint { instruction, passage: :choice(node) })
       @registers[cursor] = node.number()
       @instruction += 1
     }
-    (:jump(target), _) => @instruction = target
+    (:jump(target), :repeat(head)) => {
+      if target == head.exit and head.rounds_left is none {
+        @trail.push(Footprint { instruction, passage: :choice(@node(head.stream)) })
+      }
+
+      @instruction = target
+    }
     else => panic("a move is made at the instruction that listed it")
   }
 }

@@ -216,6 +216,9 @@ inline fn Sweep.take_step(edit self) -> Bool {
     :guess(cursor, clue) => @guess(step, cursor, clue)
     :repeat(round) => @fork(2, (edit sweep, move) => {
       sweep.thread.at = u32(if move == 0 { round.exit } else { step.next })
+      if move == 0 and round.rounds_left is none and round.lane is none {
+        sweep.leave_footprint(step.instruction, :choice(sweep.node(round.stream)))
+      }
     })
     :finish => {
       if @node(main_stream) == @lattice.end() { @add_junction(edge_count: 0) }

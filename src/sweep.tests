@@ -7,17 +7,30 @@ import ./parser
 import ./search { DeadEnd }
 import ./transfers { Transfer }
 
+fn agree(take first: Outcome, take second: Outcome) -> Bool {
+  var outcomes = [first, second]
+  for edit outcome in outcomes {
+    if edit outcome is :fits(found) {
+      found.choices.sort_by(it => (it.instruction, it.node.number()))
+    }
+  }
+
+  outcomes[0] == outcomes[1]
+}
+
 fn check_against_search(source: Str, file: [u8], transfer: Transfer) {
   layout = parser.parse(source)
   damaged = transfer.apply(file)
   lattice = Lattice(damaged, transfer)
   expected: Outcome = :fits(search.search(layout, lattice)) catch DeadEnd { .. } { :misfit }
-  if sweep(layout, lattice) != expected { panic("they differ on {damaged} with\n{source}") }
+  if not agree(sweep(layout, lattice), expected) {
+    panic("they differ on {damaged} with\n{source}")
+  }
 
   // A short file never needs ceilings, and would never reach their usual limits.
   nest = Nest.of(layout) else return
   for care in [Care {}, Care { margin: 0 }, Care { margin: 1, record_effort: 8 }] {
-    if find_in_nest(layout, lattice, nest, room: 1 << 20, care) != expected {
+    if not agree(find_in_nest(layout, lattice, nest, room: 1 << 20, care), expected) {
       panic("ceilings change the answer on {damaged} with\n{source}")
     }
   }

@@ -179,7 +179,9 @@ fn Sweep.guess(edit self, step: Step, cursor: Size, clue: Clue?) -> Bool {
 
   @ends.reverse()
   @fork(@ends.size, (edit sweep, move) => {
-    sweep.registers[cursor] = sweep.ends[move].number()
+    start = copy sweep.ends[move]
+    sweep.leave_footprint(step.instruction, :choice(start))
+    sweep.registers[cursor] = start.number()
     sweep.thread.at = u32(step.next)
   })
 }

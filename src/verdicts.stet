@@ -2,6 +2,7 @@
 import parallel
 import ./endings { Ending }
 import ./layouts { Layout }
+import ./meanings
 import ./repairs { Fit, Misfit, Repair }
 import ./transfers { Transfer }
 
@@ -43,6 +44,7 @@ fn shares_spots(fit: Fit, other: Fit) -> Bool { fit.transfer.target == other.tra
 
 pub fn settle(layout: Layout, take damaged: List<u8>, candidates: [Transfer]) -> Verdict {
   claim if succeeds { result.repair.reproduces(old damaged) }
+  claim if succeeds { meanings.fits(layout, result.repair.bytes) }
   claim if succeeds { candidates.has(result.repair.fit.transfer) }
   claim if succeeds {
     any find_fits(_, _, _) returned fits {
@@ -64,7 +66,9 @@ pub fn settle(layout: Layout, take damaged: List<u8>, candidates: [Transfer]) ->
     }
   }
 
-  Verdict { repair: Repair(chosen, damaged), fitting }
+  repair = Repair(chosen, damaged)
+  if not repair.is_confirmed(layout) { panic("the repair doesn't fit the layout") }
+  Verdict { repair, fitting }
 }
 
 // Takes a fit out of `found`, and adds the readings of all the others that have the same spots.
