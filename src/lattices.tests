@@ -29,6 +29,7 @@ test "a file is refused just when the transfer can't have made it" (
   bytes = file.map(symbol => symbol.byte)
   if brute_force.originals(bytes, transfer).is_empty() {
     expect Lattice(bytes, transfer) fails StrayEnding { .. }
+    _ = Lattice(bytes, transfer) catch e { expect transfer.never_leaves(bytes, e.offset) }
   } else {
     expect Lattice(bytes, transfer) succeeds
   }

@@ -8,6 +8,7 @@ import ./meanings
 import ./overwrites
 import ./readers { Route }
 import ./search { DeadEnd }
+import ./second_opinions
 import ./sweep
 import ./transfers { Transfer, transferred }
 
@@ -27,14 +28,27 @@ pub type Misfit =
   | line_fails(offset: Int, line: Int)
   | bytes_left_over(offset: Int)
 
-// What the sweep made of a transfer. It can't say why one doesn't fit, and it may give up.
-pub type Attempt = fits(Fit) | misfit | gave_up
+// What the sweep made of a transfer. It can't say why one doesn't fit, and it may give up. If it's
+// impossible, then the transfer can't have made the damaged file from any file at all.
+pub type Attempt = fits(Fit) | impossible | misfit | gave_up
 
 pub fn attempt(layout: Layout, damaged: [u8], transfer: Transfer) -> Attempt {
   claim if result is :fits(fit) { fit.transfer == transfer }
+  claim if result is :impossible {
+    every original: List<u8> { transferred(transfer, original) != damaged }
+  }
 
-  var lattice = Lattice(damaged, transfer) catch _ { return :misfit }
-  match take sweep.sweep(layout, lattice) {
+  claim if result is :fits(_) | :misfit { second_opinions.allows returned true }
+
+  var lattice = Lattice(damaged, transfer) catch e {
+    if not transfer.never_leaves(damaged, e.offset) { panic("the ending isn't a stray one") }
+    proof transfers.stray_rules_out(transfer, damaged, e.offset)
+    return :impossible
+  }
+
+  outcome = sweep.sweep(layout, lattice)
+  if not second_opinions.allows(outcome, layout, lattice) { panic("the two searches disagree") }
+  match take outcome {
     :fits(findings) => :fits(Fit { transfer, spots: lattice.into_spots(), findings })
     :misfit => :misfit
     :gave_up => :gave_up

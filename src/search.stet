@@ -16,8 +16,8 @@ import ./numbers { Number }
 import ./runs { Run }
 import ./spans { Span }
 
-// Effort counts each attempt as 1, and each remembered state as 10. This much of it is about ten
-// seconds, or half a gigabyte.
+// Effort counts each attempt as 1, each spot in a run with no size as 1, and each remembered state
+// as 10. This much of it is about ten seconds, or half a gigabyte.
 const heavy_effort = 50_000_000
 
 // No original fits. This is where the attempt that got furthest ended. There's no line if the
@@ -45,40 +45,56 @@ type Search {
   moves: List<Move> = [],            // The untried moves of each choice, one after another.
   findings: Findings? = none,
   furthest: DeadEnd = DeadEnd { cell: -1, line: none },
+  work: Int = 0,  // The effort so far, apart from the states.
 }
 
 pub fn search(layout: Layout, lattice: Lattice, warn_above: Int = heavy_effort) -> Findings {
-  var state = Search {
+  var state = Search(layout, lattice)
+  if not state.run(warn_above) {
+    Log.line("unmangle: the layout rules out little, so this may take much time and memory.")
+    Log.line("unmangle: more allowed values, above all for text, would speed it up.")
+    _ = state.run(Int.max_value())
+  }
+
+  state.findings.take() else fail state.furthest
+}
+
+// The same, but returns none if it would take more than this effort.
+pub fn search_briefly(layout: Layout, lattice: Lattice, most_effort: Int) -> Findings? {
+  var state = Search(layout, lattice)
+  if not state.run(most_effort) { return none }
+  some(state.findings.take() else fail state.furthest)
+}
+
+fn Search.new(layout: Layout, lattice: Lattice) -> Search {
+  Search {
     layout,
     lattice,
     memo: Memo(layout, lattice.bytes_after(Node { cell: 0 })),
     registers: List.filled(layout.register_count, i128(0)),
   }
-
-  var attempts = 0, has_warned = false
-  loop {
-    outcome = state.advance() catch Overflow {} {
-      fail OverflowAt { line: layout.instructions[state.instruction].line }
-    }
-
-    attempts += 1
-    effort = attempts + 10 * state.memo.state_count()
-    if effort > warn_above and not replace(edit has_warned, true) {
-      Log.line("unmangle: the layout rules out little, so this may take much time and memory.")
-      Log.line("unmangle: more allowed values, above all for text, would speed it up.")
-    }
-
-    if not state.backtrack(outcome) { return state.findings.take() else fail state.furthest }
-  }
 }
 
-// Runs the program until the outcome is known.
-fn Search.advance(edit self) -> Outcome {
+// Returns whether the search is over. If it isn't, it can be run again with a higher limit.
+fn Search.run(edit self, most_effort: Int) -> Bool {
   instructions = @layout.instructions[..]
-  while instructions.get(@instruction) is some(instruction) {
-    if @execute(instruction) is some(outcome) { return outcome }
+  while @work + 10 * @memo.state_count() <= most_effort {
+    outcome = if instructions.get(@instruction) is some(instruction) {
+      (@execute(instruction) catch Overflow {} { fail OverflowAt { line: instruction.line } })
+        else continue
+    } else {
+      @finish()
+    }
+
+    @work += 1
+    if not @backtrack(outcome) { return true }
   }
 
+  false
+}
+
+// Returns the outcome of an attempt that has got to the end of the program.
+fn Search.finish(edit self) -> Outcome {
   if @node(main_stream) != @lattice.end() { return @dead_end(none) }
   if @findings is none {
     var found = Findings(@lattice)
@@ -146,6 +162,7 @@ fn Search.list_runs(edit self, field: BytesField) {
     :until(terminator) => {
       size_matters = @memo.is_live(@instruction + 1, field.stream.bytes_read)
       runs.each_until(@lattice, from, terminator, field.alphabet, run => {
+        @work += @lattice.spots_between(from.cell, run.to.cell)
         if not size_matters { return @moves.push(:run(run)) }
         for size in run.sizes.low..=run.sizes.high {
           @moves.push(:run(Run { ..run, sizes: Span.only(size) }))

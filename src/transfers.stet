@@ -91,6 +91,22 @@ inline fn Transfer.source_at_start(self, bytes: [u8]) -> Ending? {
   }
 }
 
+// Whether a file has an ending at this offset that the transfer never leaves behind.
+pub fn Transfer.never_leaves(self, damaged: [u8], offset: Size) -> Bool {
+  claim result == is_stray(self, damaged, offset)
+
+  is_pair_written = @target is :crlf
+  match damaged.get(offset) {
+    some('\r') => @sources.has(:cr)
+      and @target is not :cr
+      and not (is_pair_written and damaged.get(offset + 1) == lf)
+    some('\n') => @sources.has(:lf)
+      and @target is not :lf
+      and not (is_pair_written and damaged.get(offset - 1) == cr)
+    else => false
+  }
+}
+
 // What a transfer does, for claims to refer to.
 pub spec fn transferred(transfer: Transfer, original: [u8]) -> [u8] {
   first = original.first() else return []
@@ -120,4 +136,31 @@ pub proof fn transfers_in_parts(transfer: Transfer, first: [u8], second: [u8]) {
 
   if first.size >= 1 { transfers_in_parts(transfer, first[1..], second) }
   if first.size >= 2 { transfers_in_parts(transfer, first[2..], second) }
+}
+
+pub spec fn is_stray(transfer: Transfer, file: [u8], at: Int) -> Bool {
+  is_in_pair =
+    transfer.target is :crlf and (appears_at(file, "\r\n", at) or appears_at(file, "\r\n", at - 1))
+  0 <= at < file.size
+    and not is_in_pair
+    and ((file[at] == cr and transfer.sources.has(:cr) and transfer.target is not :cr)
+      or (file[at] == lf and transfer.sources.has(:lf) and transfer.target is not :lf))
+}
+
+// A file with a stray ending has no original.
+pub proof fn stray_rules_out(transfer: Transfer, damaged: [u8], at: Int) {
+  require is_stray(transfer, damaged, at)
+  claim every original: List<u8> { transferred(transfer, original) != damaged } by {
+    leaves_no_stray(transfer, original, at)
+  }
+}
+
+proof fn leaves_no_stray(transfer: Transfer, original: [u8], at: Int) {
+  claim not is_stray(transfer, transferred(transfer, original), at)
+  decreases original.size
+
+  if original.size >= 1 { leaves_no_stray(transfer, original[1..], at - 1) }
+  if original.size >= 1 { leaves_no_stray(transfer, original[1..], at - 2) }
+  if original.size >= 2 { leaves_no_stray(transfer, original[2..], at - 1) }
+  if original.size >= 2 { leaves_no_stray(transfer, original[2..], at - 2) }
 }

@@ -100,6 +100,18 @@ fn find_fits(layout: Layout, damaged: [u8], candidates: [Transfer]) -> List<Fit>
     every fit in result { candidates.has(fit.transfer) }
   }
 
+  // A transfer is only left out if one of the searches has ruled it out.
+  claim if succeeds {
+    every transfer in candidates {
+      match repairs.attempt(layout, damaged, transfer) {
+        :fits(fit) => result.has(fit)
+        :impossible | :misfit => true
+        :gave_up => result.any(fit => fit.transfer == transfer)
+          or repairs.find_fit(_, _, transfer) failed Misfit
+      }
+    }
+  }
+
   attempts = parallel.map(candidates, transfer => repairs.attempt(layout, damaged, transfer))
 
   // The reasons for the misfits are only wanted if nothing fits.
@@ -109,8 +121,8 @@ fn find_fits(layout: Layout, damaged: [u8], candidates: [Transfer]) -> List<Fit>
     transfer = candidates[index]
     match take attempt {
       :fits(fit) => found.push(fit)
-      :misfit if not wants_reasons => {}
-      :misfit | :gave_up => found.push(
+      :impossible | :misfit if not wants_reasons => {}
+      :impossible | :misfit | :gave_up => found.push(
         repairs.find_fit(layout, damaged, transfer)
       ) catch Misfit(misfit) {
         misfits.push((transfer, misfit))
