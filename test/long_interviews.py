@@ -9,6 +9,7 @@ import time
 from itertools import accumulate
 from pathlib import Path
 
+from layout_reader import check_fits
 from shaped_interviews import SHAPES, interview, worded
 
 # Most cases take well under a second. One whose search stopped being linear would take many minutes.
@@ -79,6 +80,7 @@ def check(name, layout, original, transfers=TRANSFERS, is_transfer_known=True):
         repaired = Path("repaired").read_bytes()
         assert re.sub(source, target, repaired) == damaged == Path("damaged").read_bytes()
         assert len(repaired) == len(original)
+        check_fits(layout, repaired)
 
         # Wherever the repair differs from the truth, it has to have said that it wasn't sure.
         spots = [found.start() for found in re.finditer(target, damaged)]
@@ -114,7 +116,23 @@ def check_counted_words():
     check("printable words", *worded(100_000, "in 32..126"), ["lf-to-crlf"])
 
 
+def check_reader():
+    """The reader has to refuse a file with a byte added, or with a wrong byte in its first turn."""
+    records = turns(5)
+    for layout, original in counted(records), indexed(records, True), indexed(records, False):
+        check_fits(layout, original)
+        first = original.index(records[0])
+        changed = [original[:at] + b"\x63" + original[at + 1:] for at in (0, first + 4, first + 5)]
+        for wrong in [original + b"a", *changed]:
+            try:
+                check_fits(layout, wrong)
+            except AssertionError:
+                continue
+            raise AssertionError(f"{wrong} was taken to fit {layout}")
+
+
 def main():
+    check_reader()
     records = turns(100_000)
     check("counted", *counted(records))
     check("transfer unknown", *counted(records), is_transfer_known=False)
