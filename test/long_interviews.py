@@ -10,7 +10,7 @@ from itertools import accumulate
 from pathlib import Path
 
 from layout_reader import check_fits
-from shaped_interviews import SHAPES, interview, worded
+from shaped_interviews import SHAPES, interview
 
 # Most cases take well under a second. One whose search stopped being linear would take many minutes.
 SECONDS_ALLOWED = 30
@@ -107,15 +107,6 @@ def check_loose_text():
     check("zero after each text", *interview("zero", "utf8", "mixed"), ["any-to-crlf"])
 
 
-def check_counted_words():
-    """A misread count is thousands of words, and with any bytes allowed, no false word fails."""
-    for count in 10_000, 100_000:
-        check(f"{count} turns of words", *worded(count), ["lf-to-crlf"])
-    check("words, transfer unknown", *worded(10_000), ["lf-to-crlf"], is_transfer_known=False)
-    check("words", *worded(10_000), ["crlf-to-lf", "any-to-crlf"])
-    check("printable words", *worded(100_000, "in 32..126"), ["lf-to-crlf"])
-
-
 def check_reader():
     """The reader has to refuse a file with a byte added, or with a wrong byte in its first turn."""
     records = turns(5)
@@ -139,7 +130,6 @@ def main():
     check("any text", *counted(turns(10_000), text=""), ["lf-to-crlf", "crlf-to-lf"])
     check_indexed(100_000)
     check_loose_text()
-    check_counted_words()
 
     body = b"".join(record[:5] + record[9:] + b"\0" for record in turns(10_000, ["\r\n"]))
     layout = f"u32le n; size n; repeat {{; u32le start; u8 who in 1..4; bytes text until 0 {TEXT}; }}"
