@@ -63,6 +63,10 @@ test "it gives up on a layout that can overflow, or that needs too much room" {
   lattice = Lattice("\n".repeat(200), :any_to_lf)
   expect sweep(parser.parse("u64le n\nat n * n"), lattice) is :gave_up
 
+  // test/exact_readings.py relies on this to make the built program use the plain search.
+  never_run = "if 0 > 1 \{\nat 0x100000000 * 0x100000000 * 0x100000000 * 0x100000000\n}"
+  expect sweep(parser.parse(never_run), lattice) is :gave_up
+
   loose = parser.parse("repeat \{\nu8 n\nbytes x n\n}")
   expect sweep(loose, lattice, least_room: 0) is :gave_up
   expect sweep(loose, lattice) is :fits(_)

@@ -30,10 +30,10 @@ def turns(count, encoding, endings):
     return made
 
 
-def interview(shape, text, endings):
+def interview(shape, text, endings, count=100_000):
     """Returns a layout, with a semicolon for each line break, and a file that fits it."""
     encoding, allowed = TEXTS[text]
-    made = turns(2000 if shape == "zero" else 100_000, encoding, endings)
+    made = turns(2000 if shape == "zero" else count, encoding, endings)
     records = [fixed + struct.pack("<H", len(words)) + words for fixed, words in made]
     fields = "u32le start; u8 speaker in 1..4"
     turn = f"{fields}; u16le length; bytes text length {allowed}"
