@@ -102,6 +102,20 @@ fn Findings.pick_spot(edit self, spot: Int, reading: Ending, instruction: u32) {
   @instructions[spot] = instruction
 }
 
+// So every spot has a reading, and a certain spot's only reading is the one that's written.
+pub spec fn Findings.allows_picks(self) -> Bool {
+  @picks.size == @possible.size and every spot, pick in @picks { @allows(spot, pick) }
+}
+
+pub simd fn Findings.is_consistent(self) -> Bool {
+  claim result == @allows_picks()
+
+  if @picks.size != @possible.size { return false }
+  var is_allowed = true
+  for spot, pick in @picks { is_allowed &= @possible[spot].has(pick) }
+  is_allowed
+}
+
 // Adds the readings that were found for the same spots under another transfer.
 pub fn Findings.pool(edit self, other: Findings) {
   require other.possible.size == @possible.size

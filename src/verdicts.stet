@@ -45,6 +45,7 @@ fn shares_spots(fit: Fit, other: Fit) -> Bool { fit.transfer.target == other.tra
 pub fn settle(layout: Layout, take damaged: List<u8>, candidates: [Transfer]) -> Verdict {
   claim if succeeds { result.repair.reproduces(old damaged) }
   claim if succeeds { meanings.fits(layout, result.repair.bytes) }
+  claim if succeeds { result.repair.fit.findings.allows_picks() }
   claim if succeeds { candidates.has(result.repair.fit.transfer) }
   claim if succeeds {
     any find_fits(_, _, _) returned fits {
@@ -66,6 +67,7 @@ pub fn settle(layout: Layout, take damaged: List<u8>, candidates: [Transfer]) ->
     }
   }
 
+  if not chosen.findings.is_consistent() { panic("a spot lacks the reading that's picked for it") }
   repair = Repair(chosen, damaged)
   if not repair.is_confirmed(layout) { panic("the repair doesn't fit the layout") }
   Verdict { repair, fitting }
