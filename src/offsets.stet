@@ -26,18 +26,55 @@ pub type Pool { words: List<u64> = [] }
 pub fn Pool.new() -> Pool { Pool {} }
 pub fn Pool.word_count(self) -> Size { @words.size }
 
-pub fn Pool.has(self, set: Offsets, offset: Int) -> Bool { @window(set, offset) & 1 == 1 }
+pub spec fn Pool.holds(self, set: Offsets, offset: Int) -> Bool {
+  set.low <= offset <= set.high
+    and (set.first_bit < 0 or is_set(@words, set.first_bit + offset - set.low))
+}
+
+spec fn is_set(words: [u64], bit: Int) -> Bool {
+  0 <= bit < 64 * words.size and has_bit(words[bit / 64], bit % 64)
+}
+
+// Whether a set can have come from this pool.
+pub spec fn Pool.owns(self, set: Offsets) -> Bool {
+  set.low > set.high or (@holds(set, set.low) and @holds(set, set.high))
+}
+
+// So its sets still have the same members.
+pub spec fn Pool.grew_from(self, earlier: Pool) -> Bool { earlier.words.is_prefix_of(@words) }
+
+pub fn Pool.has(self, set: Offsets, offset: Int) -> Bool {
+  claim result == @holds(set, offset)
+
+  @window(set, offset) & 1 == 1
+}
 
 pub inline fn Pool.union(edit self, first: Offsets, second: Offsets) -> Offsets {
+  claim @grew_from(old self)
+  claim if (old self).owns(first) and (old self).owns(second) {
+    @owns(result) and every offset: Int {
+      @holds(result, offset)
+        == ((old self).holds(first, offset) or (old self).holds(second, offset))
+    }
+  }
+
   if first.is_empty() or first == second { return second }
   if second.is_empty() { return first }
   span = first.span().joined(second.span())
   touch = max(first.low, second.low) <= Int(min(first.high, second.high)) + 1
   if touch and not first.has_gaps() and not second.has_gaps() { return Offsets.of(span) }
-  @build(span, (pool, at) => pool.window(first, at) | pool.window(second, at))
+  @build(span, first, second, is_union: true)
 }
 
 pub inline fn Pool.overlap(edit self, first: Offsets, second: Offsets) -> Offsets {
+  claim @grew_from(old self)
+  claim if (old self).owns(first) and (old self).owns(second) {
+    @owns(result) and every offset: Int {
+      @holds(result, offset)
+        == ((old self).holds(first, offset) and (old self).holds(second, offset))
+    }
+  }
+
   span = first.span().overlap(second.span())
   if span.is_empty() { return empty }
   if not first.has_gaps() and not second.has_gaps() { return Offsets.of(span) }
@@ -50,19 +87,37 @@ pub inline fn Pool.overlap(edit self, first: Offsets, second: Offsets) -> Offset
     return if span == second.span() { second } else { @trim(second, span) }
   }
 
-  @build(span, (pool, at) => pool.window(first, at) & pool.window(second, at))
+  @build(span, first, second, is_union: false)
 }
 
 // Returns every sum of a member and a number from 0 to `slack`.
 pub inline fn Pool.widen(edit self, set: Offsets, slack: Int) -> Offsets {
+  claim @grew_from(old self)
+  claim if (old self).owns(set) and slack >= 0 {
+    @owns(result) and every offset: Int {
+      @holds(result, offset) == (old self).is_near(set, offset, slack)
+    }
+  }
+
   var wide = set, done = 0
   while done < slack {
+    invariant @grew_from(old self) and 0 <= done and (done <= slack or done == 0)
+    invariant if (old self).owns(set) {
+      @owns(wide) and every offset: Int {
+        @holds(wide, offset) == (old self).is_near(set, offset, done)
+      }
+    }
+
     shift = min(done + 1, slack - done)
     wide = @union(wide, wide.plus(shift))
     done += shift
   }
 
   wide
+}
+
+pub spec fn Pool.is_near(self, set: Offsets, offset: Int, slack: Int) -> Bool {
+  any member in offset - slack..offset + 1 { @holds(set, member) }
 }
 
 // Calls `visit` with the shifts in `0..=slack` that take some member of `from` to one of `to`, in
@@ -82,6 +137,10 @@ pub fn Pool.each_shift(self, from: Offsets, to: Offsets, slack: Int, visit: fn(S
 }
 
 fn Pool.meet(self, first: Offsets, second: Offsets) -> Bool {
+  claim result == any offset in Int(first.low)..Int(first.high) + 1 {
+    @holds(first, offset) and @holds(second, offset)
+  }
+
   span = first.span().overlap(second.span())
   for at in span.low..span.high + 1 by 64 {
     if @window(first, at) & @window(second, at) != 0 { return true }
@@ -92,6 +151,8 @@ fn Pool.meet(self, first: Offsets, second: Offsets) -> Bool {
 
 // Returns a bit for each of the 64 offsets that start at this one.
 inline fn Pool.window(self, set: Offsets, at: Int) -> u64 {
+  claim every k in 0..64 { has_bit(result, k) == @holds(set, at + k) }
+
   start = max(at, set.low)
   count = min(at + 63, set.high) - start + 1
   if count <= 0 { return 0 }
@@ -108,36 +169,115 @@ inline fn Pool.window(self, set: Offsets, at: Int) -> u64 {
 // Returns the members within a span, of a set that has gaps. Unless `is_exact`, its own ends
 // needn't be members.
 simd fn Pool.trim(self, set: Offsets, span: Span, is_exact: Bool = true) -> Offsets {
-  var low = span.low, high = span.high
-  if low > set.low or not is_exact {
-    while low <= high and @window(set, low) == 0 { low += 64 }
-    if low <= high { low += @window(set, low).trailing_zeros() }
-    if low > high { return empty }
+  claim if set.has_gaps()
+      and set.low <= span.low <= span.high <= set.high
+      and (@owns(set) or not is_exact) {
+    @owns(result) and every offset: Int {
+      @holds(result, offset) == (span.has(offset) and @holds(set, offset))
+    }
   }
 
-  if high < set.high or not is_exact {
-    while @window(set, high - 63) == 0 { high -= 64 }
-    high -= @window(set, high - 63).leading_zeros()
-  }
-
+  low = if is_exact and span.low == set.low { span.low } else { @first_member(set, span) }
+  if low > span.high { return empty }
+  high = if is_exact and span.high == set.high { span.high } else { @last_member(set, span.high) }
   first_bit = if high - low < 2 { -1 } else { set.first_bit + low - set.low }
   Offsets { low: i32(low), high: i32(high), first_bit }
 }
 
-// Makes the set whose windows are given by `window`, which has no members outside the span.
-simd fn Pool.build(edit self, span: Span, window: fn(Pool, Int) -> u64) -> Offsets {
+// Returns an offset past the span if there's none in it.
+inline fn Pool.first_member(self, set: Offsets, span: Span) -> Int {
+  claim result >= span.low and (result > span.high or @holds(set, result))
+  claim every offset in span.low..result { not @holds(set, offset) }
+
+  var low = span.low
+  while low <= span.high and @window(set, low) == 0 { low += 64 }
+  if low <= span.high { low + @window(set, low).trailing_zeros() } else { low }
+}
+
+// There has to be one that's no more than `most`.
+inline fn Pool.last_member(self, set: Offsets, most: Int) -> Int {
+  claim result <= most and @holds(set, result)
+  claim every offset in result + 1..most + 1 { not @holds(set, offset) }
+
+  var high = most
+  loop {
+    invariant high <= most and every offset in high + 1..most + 1 { not @holds(set, offset) }
+
+    bits = @window(set, high - 63)
+    prove every offset in high - 63..high + 1 {
+      @holds(set, offset) == has_bit(bits, offset - high + 63)
+    }
+
+    if bits != 0 {
+      prove every k in 64 - bits.leading_zeros()..64 { not has_bit(bits, k) }
+      return high - bits.leading_zeros()
+    }
+
+    high -= 64
+  }
+}
+
+// Makes the union or the overlap of two sets, within a span.
+simd fn Pool.build(edit self, span: Span, a: Offsets, b: Offsets, is_union: Bool) -> Offsets {
+  require not span.is_empty()
+  claim @grew_from(old self)
+  claim if (old self).owns(a) and (old self).owns(b) {
+    @owns(result) and every offset: Int {
+      @holds(result, offset) == (span.has(offset) and (old self).combines(a, b, is_union, offset))
+    }
+  }
+
   start = @words.size
-  var count = 0
-  for at in span.low..span.high + 1 by 64 {
-    bits = window(self, at)
-    count += bits.count_ones()
+  spec (before, is_owned) = (self, @owns(a) and @owns(b))
+  var at = span.low
+  while at <= span.high {
+    invariant @grew_from(before) and at - span.low == 64 * (@words.size - start)
+    invariant if is_owned {
+      every offset in span.low..at {
+        is_set(@words, 64 * start + offset - span.low) == before.combines(a, b, is_union, offset)
+      }
+    }
+
+    (in_a, in_b) = (@window(a, at), @window(b, at))
+    bits = if is_union { in_a | in_b } else { in_a & in_b }
+    prove if is_owned {
+      every k in 0..64 { has_bit(bits, k) == before.combines(a, b, is_union, at + k) }
+    }
+
     @words.push(bits)
+    at += 64
   }
 
   @words.push(0)  // A window reads one word ahead.
-  set = @trim(Offsets { ..Offsets.of(span), first_bit: 64 * start }, span, is_exact: false)
-  if count < Int(set.high) - set.low + 1 { return set }
+  untrimmed = Offsets { ..Offsets.of(span), first_bit: 64 * start }
+  prove if is_owned {
+    every offset: Int {
+      @holds(untrimmed, offset) == (span.has(offset) and before.combines(a, b, is_union, offset))
+    }
+  }
+
+  set = @trim(untrimmed, span, is_exact: false)
+  if not @is_solid(set) { return set }
 
   @words.truncate(start)
   Offsets.of(set.span())
+}
+
+spec fn Pool.combines(self, a: Offsets, b: Offsets, is_union: Bool, offset: Int) -> Bool {
+  (in_a, in_b) = (@holds(a, offset), @holds(b, offset))
+  if is_union { in_a or in_b } else { in_a and in_b }
+}
+
+// Whether every offset between a set's ends is a member.
+inline fn Pool.is_solid(self, set: Offsets) -> Bool {
+  claim if result {
+    every offset in Int(set.low)..Int(set.high) + 1 { @holds(set, offset) }
+  }
+
+  whole = Offsets { ..set, first_bit: -1 }
+  for at in Int(set.low)..Int(set.high) + 1 by 64 {
+    if @window(set, at) != @window(whole, at) { return false }
+  }
+
+  true
 }
