@@ -45,6 +45,12 @@ pub type Lattice {
 }
 
 pub fn Lattice.new(damaged: [u8], transfer: Transfer) -> Lattice {
+  claim if succeeds {
+    every offset: Int {
+      result.spots.include(offset) == surveys.is_spot(damaged, transfer, offset)
+    }
+  }
+
   Survey { spots, forced_pairs } = take surveys.survey(damaged, transfer)
   Lattice {
     damaged,

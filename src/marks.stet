@@ -17,6 +17,8 @@ pub fn word_count(file_size: Size) -> Size { file_size / 64 + 2 }
 
 // Bit k of word i stands for the offset 64 * i + k.
 pub simd fn Marks.new(take words: List<u64>) -> Marks {
+  claim every offset: Int { result.include(offset) == is_marked(words, offset) }
+
   var word_ranks = List.filled(words.size, u16(0)), block_ranks = List<Int>(), count = 0
   for start in 0..words.size by block_words {
     block_ranks.push(count)
@@ -32,7 +34,15 @@ pub simd fn Marks.new(take words: List<u64>) -> Marks {
   Marks { words, word_ranks, block_ranks, count }
 }
 
+pub spec fn is_marked(words: [u64], offset: Int) -> Bool {
+  0 <= offset < 64 * words.size and has_bit(words[offset / 64], offset % 64)
+}
+
+pub spec fn Marks.include(self, offset: Int) -> Bool { is_marked(@words, offset) }
+
 pub inline fn Marks.has(self, offset: Size) -> Bool {
+  claim result == @include(offset)
+
   (@words[offset / 64] >> (offset % 64)) & 1 == 1
 }
 
@@ -44,6 +54,8 @@ pub inline fn Marks.rank(self, offset: Size) -> Int {
 
 // Returns the bits of the 64 offsets that start at this one.
 pub inline fn Marks.window(self, offset: Size) -> u64 {
+  claim every k in 0..64 { has_bit(result, k) == @include(offset + k) }
+
   shift = offset % 64
   (@words[offset / 64] >> shift) | (@words[offset / 64 + 1] <<% 1 <<% (63 - shift))
 }
@@ -55,6 +67,9 @@ pub inline fn Marks.prefetch(self, offset: Size) {
 
 // Returns the first mark in `from..limit`, or else `limit`.
 pub inline fn Marks.next(self, from: Size, limit: Size) -> Size {
+  claim result == limit or (from <= result < limit and @include(result))
+  claim every offset in from..result { not @include(offset) }
+
   for at in from..limit by 64 {
     bits = @window(at)
     if bits != 0 { return min(at + bits.trailing_zeros(), limit) }

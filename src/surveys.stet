@@ -13,16 +13,68 @@ pub data Survey {
 // The damaged file has a line ending at this offset which the transfer would have replaced.
 pub data StrayEnding { offset: Int, ending: Ending }
 
+// A spot is wherever the file has the ending that the transfer writes.
+pub spec fn is_spot(damaged: [u8], transfer: Transfer, offset: Int) -> Bool {
+  match transfer.target {
+    :cr => has_at(damaged, offset, cr)
+    :lf => has_at(damaged, offset, lf)
+    :crlf => has_at(damaged, offset, cr) and has_at(damaged, offset + 1, lf)
+  }
+}
+
+spec fn has_at(file: [u8], offset: Int, byte: u8) -> Bool {
+  0 <= offset < file.size and file[offset] == byte
+}
+
+spec fn are_endings_at(damaged: [u8], at: Int, crs: u64, lfs: u64) -> Bool {
+  every k in 0..64 {
+    has_bit(crs, k) == has_at(damaged, at + k, cr)
+      and has_bit(lfs, k) == has_at(damaged, at + k, lf)
+  }
+}
+
+spec fn are_spots_at(damaged: [u8], transfer: Transfer, at: Int, word: u64) -> Bool {
+  every k in 0..64 { has_bit(word, k) == is_spot(damaged, transfer, at + k) }
+}
+
 pub fn survey(damaged: [u8], transfer: Transfer) -> Survey fails StrayEnding {
+  claim if succeeds {
+    every offset: Int {
+      result.spots.include(offset) == is_spot(damaged, transfer, offset)
+    }
+  }
+
   var words = List.filled(marks.word_count(damaged.size), u64(0))
-  var forced_pairs = List.filled(words.size.ceil_div(block_words), List<Int>())
-  parallel.each_index(forced_pairs.size, block => {
-    edit block_bits = words.chunk_up_to(block, block_words)
-    forced_pairs[block] = survey_block(damaged, block * block_size, transfer, edit block_bits)
+  var blocks = List.filled(words.size.ceil_div(block_words), Block.forced_pairs([]))
+  parallel.each_index(blocks.size, block => {
+    invariant every index in 0..min(block * block_words, words.size) {
+      if blocks[index / block_words] is :forced_pairs(_) {
+        are_spots_at(damaged, transfer, 64 * index, words[index])
+      }
+    }
+
+    edit bits = words.chunk_up_to(block, block_words)
+    blocks[block] = :forced_pairs(
+      survey_block(damaged, block * block_size, transfer, edit bits)
+    ) catch e {
+      :stray(e)
+    }
   })
 
-  Survey { spots: Marks(words), forced_pairs: forced_pairs.flatten() }
+  var forced_pairs = List<Int>()
+  for block in blocks {
+    match block {
+      :forced_pairs(cells) => forced_pairs.extend(cells)
+      :stray(stray) => fail stray
+    }
+  }
+
+  prove every index, word in words { are_spots_at(damaged, transfer, 64 * index, word) }
+  Survey { spots: Marks(words), forced_pairs }
 }
+
+// What's found in one block, apart from its spots.
+type Block = forced_pairs(List<Int>) | stray(StrayEnding)
 
 // Marks the spots from `start` onward in `words`, and returns the forced pairs among them.
 simd fn survey_block(
@@ -31,6 +83,10 @@ simd fn survey_block(
   transfer: Transfer,
   edit words: [u64],
 ) -> List<Int> {
+  claim if succeeds {
+    every index, word in words { are_spots_at(damaged, transfer, start + 64 * index, word) }
+  }
+
   stray_crs = all_bits_if(transfer.sources.has(:cr))
   stray_lfs = all_bits_if(transfer.sources.has(:lf))
   pairs = all_bits_if(transfer.sources.has(:crlf))
@@ -40,6 +96,11 @@ simd fn survey_block(
   var carried_cr = u64(Int(damaged.get(start - 1) == cr))
   var (crs, lfs) = endings_at(damaged, start)
   for index, edit word in words {
+    invariant are_endings_at(damaged, start + 64 * index, crs, lfs)
+    invariant every done in 0..index {
+      are_spots_at(damaged, transfer, start + 64 * done, words[done])
+    }
+
     at = start + 64 * index
     (next_crs, next_lfs) = endings_at(damaged, at + 64)
     after_cr = (crs <<% 1) | carried_cr
@@ -61,6 +122,7 @@ simd fn survey_block(
       fail StrayEnding { offset, ending: if damaged[offset] == cr { :cr } else { :lf } }
     }
 
+    prove are_spots_at(damaged, transfer, at, spots)
     word = spots
     var forced = spots & by_other_half & pairs
     while forced != 0 {
@@ -80,6 +142,8 @@ fn all_bits_if(condition: Bool) -> u64 {
 
 // Returns a bit for each CR, and one for each LF, among the 64 bytes that start at an offset.
 inline fn endings_at(damaged: [u8], at: Size) -> (u64, u64) {
+  claim are_endings_at(damaged, at, result.0, result.1)
+
   if at + 64 > damaged.size { return last_endings(damaged[min(at, damaged.size)..]) }
   bytes = damaged[at..at + 64]
   (masks.bitmask_x64(k => bytes[k] == cr), masks.bitmask_x64(k => bytes[k] == lf))
