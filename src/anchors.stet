@@ -29,24 +29,69 @@ fn Anchor.looseness(self) -> Int {
 
 // Returns the most telling byte of some fields that come one after another.
 pub fn best(fields: [NumberField]) -> Anchor? {
-  var found = List<Anchor>(), start = 0
-  for field in fields {
-    low = field.allowed.ranges.map(range => range.0).min() else break
-    high = field.allowed.ranges.map(range => range.1).max() else break
-    for index in reverse 0..field.width {
-      (least, most) = (u8.wrap(low >> (8 * index)), u8.wrap(high >> (8 * index)))
-      distance = start + (if field.is_big_endian { field.width - 1 - index } else { index })
-      if distance <= longest_distance and most - least < 255 {
-        found.push(Anchor { distance, low: least, spread: most - least })
-      }
-
-      if least != most { break }  // The lower bytes can then be anything.
+  claim if result is some(anchor) {
+    any at, field in fields {
+      anchor.holds_for(field, fields[..at].sum(earlier => earlier.width))
     }
+  }
 
+  var found = List<Anchor>(), start = 0
+  for at, field in fields {
+    invariant start == fields[..at].sum(earlier => earlier.width)
+
+    found.append(anchors_in(field, start))
     start += field.width
   }
 
   found.min_by(anchor => anchor.looseness())
+}
+
+// Whether the anchor is in a field that's `start` bytes on, and rules out none of its values.
+spec fn Anchor.holds_for(self, field: NumberField, start: Int) -> Bool {
+  place = @distance - start
+  index = if field.is_big_endian { field.width - 1 - place } else { place }
+  0 <= place < field.width and every value: u64 {
+    if field.allowed.include(value) { @allows(byte_of(value, index)) }
+  }
+}
+
+// The lowest byte is the first.
+inline fn byte_of(value: u64, index: Int) -> u8 { u8.wrap(value >> (8 * index)) }
+
+fn anchors_in(field: NumberField, start: Size) -> List<Anchor> {
+  claim every anchor in result { anchor.holds_for(field, start) }
+
+  low = u64(field.allowed.ranges.map(range => range.0).min() else return [])
+  high = u64(field.allowed.ranges.map(range => range.1).max() else return [])
+  prove every value: u64 {
+    if field.allowed.include(value) { low <= value <= high }
+  }
+
+  var found = List<Anchor>()
+  for index in reverse 0..field.width {
+    // Where a higher byte can differ, this one can be anything.
+    if index < 7 and low >> (8 * index + 8) != high >> (8 * index + 8) { break }
+
+    (least, most) = (byte_of(low, index), byte_of(high, index))
+    distance = start + (if field.is_big_endian { field.width - 1 - index } else { index })
+    if distance <= longest_distance and most - least < 255 {
+      prove every value: u64 {
+        if low <= value <= high { least <= byte_of(value, index) <= most }
+      } by {
+        byte_is_between(low, value, high, index)
+      }
+
+      found.push(Anchor { distance, low: least, spread: most - least })
+    }
+  }
+
+  found
+}
+
+proof fn byte_is_between(low: u64, value: u64, high: u64, index: Int) {
+  require low <= value <= high, 0 <= index < 8
+  require index == 7 or low >> (8 * index + 8) == high >> (8 * index + 8)
+  claim byte_of(low, index) <= byte_of(value, index) <= byte_of(high, index) by bits
 }
 
 // Calls `visit` with the nodes at some positions in a stretch, less most of those from which the

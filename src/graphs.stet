@@ -29,7 +29,16 @@ pub data Bounds { low: Totals, high: Totals }
 
 pub inline fn Bounds.lane(self, lane: Int) -> Span { Span { low: @low[lane], high: @high[lane] } }
 
+pub spec fn Bounds.allow(self, totals: Totals) -> Bool {
+  every lane in 0..lane_count { @low[lane] <= totals[lane] <= @high[lane] }
+}
+
+// Threads that merge lose none of their totals.
 pub inline fn Bounds.include(edit self, other: Bounds) {
+  claim every totals: Totals {
+    if (old self).allow(totals) or other.allow(totals) { @allow(totals) }
+  }
+
   for lane in 0..lane_count {
     @low[lane] = min(@low[lane], other.low[lane])
     @high[lane] = max(@high[lane], other.high[lane])

@@ -11,6 +11,13 @@ pub type Marks {
   block_ranks: List<Int>,  // For each block, the marks that come before it.
   pub readonly count: Int,
 }
+  claim @word_ranks.size == @words.size and @count == ones_in(@words)
+  claim every at in 0..@words.size {
+    at / block_words < @block_ranks.size
+      and @block_ranks[at / block_words] + @word_ranks[at] == ones_in(@words[..at])
+  }
+
+spec fn ones_in(words: [u64]) -> Int { words.sum(word => word.count_ones()) }
 
 // There's a spare word, so that a window can start at the end of the file.
 pub fn word_count(file_size: Size) -> Size { file_size / 64 + 2 }
@@ -21,9 +28,20 @@ pub simd fn Marks.new(take words: List<u64>) -> Marks {
 
   var word_ranks = List.filled(words.size, u16(0)), block_ranks = List<Int>(), count = 0
   for start in 0..words.size by block_words {
+    invariant count == ones_in(words[..min(start, words.size)])
+      and block_ranks.size == start.ceil_div(block_words)
+    invariant every at in 0..min(start, words.size) {
+      block_ranks[at / block_words] + word_ranks[at] == ones_in(words[..at])
+    }
+
     block_ranks.push(count)
     var in_block = 0
     for at in start..min(start + block_words, words.size) {
+      invariant count + in_block == ones_in(words[..at])
+      invariant every done in 0..at {
+        block_ranks[done / block_words] + word_ranks[done] == ones_in(words[..done])
+      }
+
       word_ranks[at] = u16(in_block)
       in_block += words[at].count_ones()
     }
@@ -48,7 +66,10 @@ pub inline fn Marks.has(self, offset: Size) -> Bool {
 
 // Returns the number of marks before an offset.
 pub inline fn Marks.rank(self, offset: Size) -> Int {
+  claim result == range_list(0, offset).count(earlier => @include(earlier))
+
   below = @words[offset / 64] & ~(u64.max_value() <<% (offset % 64))
+  proof counts_by_words(@words, offset)
   @block_ranks[offset / block_size] + @word_ranks[offset / 64] + below.count_ones()
 }
 
@@ -92,4 +113,24 @@ pub inline fn Marks.each(self, from: Size, limit: Size, visit: fn(Size)) {
       bits = masks.clear_first_set_bit(bits)
     }
   }
+}
+
+proof fn counts_by_words(words: [u64], offset: Int) {
+  require 0 <= offset < 64 * words.size
+  claim range_list(0, offset).count(earlier => is_marked(words, earlier))
+    == ones_in(words[..offset / 64]) + ones_below(words[offset / 64], offset % 64)
+
+  if offset > 0 {
+    counts_by_words(words, offset - 1)
+    counts_one_more(words[(offset - 1) / 64], (offset - 1) % 64)
+  }
+}
+
+spec fn ones_below(word: u64, bit: Int) -> Int {
+  if 0 <= bit < 64 { (word & ~(u64.max_value() <<% bit)).count_ones() } else { word.count_ones() }
+}
+
+proof fn counts_one_more(word: u64, bit: Int) {
+  require 0 <= bit < 64
+  claim ones_below(word, bit + 1) == ones_below(word, bit) + Int(has_bit(word, bit)) by bits
 }
