@@ -59,6 +59,12 @@ test "random layouts" (seed: u64, transfer: Transfer) {
   }
 }
 
+test "a nest's records can begin inside a spot, or straight after a lone CR" {
+  (first, record) = each((10, "\n\r"), (13, "\r\r"))
+  source = "repeat 6 \{\nu8 words in {first}\nrepeat words % 3 \{\nu8 last in 13\n}\n}"
+  check_against_search(source, record.repeat(6), each(Transfer.all))
+}
+
 test "it gives up on a layout that can overflow, or that needs too much room" {
   lattice = Lattice("\n".repeat(200), :any_to_lf)
   expect sweep(parser.parse("u64le n\nat n * n"), lattice) is :gave_up
