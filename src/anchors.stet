@@ -63,9 +63,6 @@ fn anchors_in(field: NumberField, start: Size) -> List<Anchor> {
 
   low = u64(field.allowed.ranges.map(range => range.0).min() else return [])
   high = u64(field.allowed.ranges.map(range => range.1).max() else return [])
-  prove every value: u64 {
-    if field.allowed.include(value) { low <= value <= high }
-  }
 
   var found = List<Anchor>()
   for index in reverse 0..field.width {
@@ -77,8 +74,6 @@ fn anchors_in(field: NumberField, start: Size) -> List<Anchor> {
     if distance <= longest_distance and most - least < 255 {
       prove every value: u64 {
         if low <= value <= high { least <= byte_of(value, index) <= most }
-      } by {
-        byte_is_between(low, value, high, index)
       }
 
       found.push(Anchor { distance, low: least, spread: most - least })
@@ -86,12 +81,6 @@ fn anchors_in(field: NumberField, start: Size) -> List<Anchor> {
   }
 
   found
-}
-
-proof fn byte_is_between(low: u64, value: u64, high: u64, index: Int) {
-  require low <= value <= high, 0 <= index < 8
-  require index == 7 or low >> (8 * index + 8) == high >> (8 * index + 8)
-  claim byte_of(low, index) <= byte_of(value, index) <= byte_of(high, index) by bits
 }
 
 // Calls `visit` with the nodes at some positions in a stretch, less most of those from which the

@@ -30,6 +30,7 @@ pub fn write<E>(repair: Repair, layout: Layout, add: fn([u8]) fails E) -> ProofO
   var parts = List.filled(batch_size, Part {}), first = 0
   spec var listed = List<Spot>()
   while first < repair.piece_count() {
+    // The rows that have been passed so far are those of the earlier pieces.
     invariant repair.has_doubts_at(listed, 0, first)
 
     parts.truncate(repair.piece_count() - first)

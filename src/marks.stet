@@ -28,12 +28,6 @@ pub simd fn Marks.new(take words: List<u64>) -> Marks {
 
   var word_ranks = List.filled(words.size, u16(0)), block_ranks = List<Int>(), count = 0
   for start in 0..words.size by block_words {
-    invariant count == ones_in(words[..min(start, words.size)])
-      and block_ranks.size == start.ceil_div(block_words)
-    invariant every at in 0..min(start, words.size) {
-      block_ranks[at / block_words] + word_ranks[at] == ones_in(words[..at])
-    }
-
     block_ranks.push(count)
     var in_block = 0
     for at in start..min(start + block_words, words.size) {

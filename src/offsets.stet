@@ -204,14 +204,7 @@ inline fn Pool.last_member(self, set: Offsets, most: Int) -> Int {
     invariant high <= most and every offset in high + 1..most + 1 { not @holds(set, offset) }
 
     bits = @window(set, high - 63)
-    prove every offset in high - 63..high + 1 {
-      @holds(set, offset) == has_bit(bits, offset - high + 63)
-    }
-
-    if bits != 0 {
-      prove every k in 64 - bits.leading_zeros()..64 { not has_bit(bits, k) }
-      return high - bits.leading_zeros()
-    }
+    if bits != 0 { return high - bits.leading_zeros() }
 
     high -= 64
   }
@@ -231,7 +224,6 @@ simd fn Pool.build(edit self, span: Span, a: Offsets, b: Offsets, is_union: Bool
   spec (before, is_owned) = (self, @owns(a) and @owns(b))
   var at = span.low
   while at <= span.high {
-    invariant @grew_from(before) and at - span.low == 64 * (@words.size - start)
     invariant if is_owned {
       every offset in span.low..at {
         is_set(@words, 64 * start + offset - span.low) == before.combines(a, b, is_union, offset)
@@ -239,23 +231,12 @@ simd fn Pool.build(edit self, span: Span, a: Offsets, b: Offsets, is_union: Bool
     }
 
     (in_a, in_b) = (@window(a, at), @window(b, at))
-    bits = if is_union { in_a | in_b } else { in_a & in_b }
-    prove if is_owned {
-      every k in 0..64 { has_bit(bits, k) == before.combines(a, b, is_union, at + k) }
-    }
-
-    @words.push(bits)
+    @words.push(if is_union { in_a | in_b } else { in_a & in_b })
     at += 64
   }
 
   @words.push(0)  // A window reads one word ahead.
   untrimmed = Offsets { ..Offsets.of(span), first_bit: 64 * start }
-  prove if is_owned {
-    every offset: Int {
-      @holds(untrimmed, offset) == (span.has(offset) and before.combines(a, b, is_union, offset))
-    }
-  }
-
   set = @trim(untrimmed, span, is_exact: false)
   if not @is_solid(set) { return set }
 

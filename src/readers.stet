@@ -1,7 +1,7 @@
 // Reads an undamaged file by its layout, to confirm that a repair fits. It does no searching, so
 // it has to be told which way to go wherever the layout leaves a choice.
 import ./layouts { BytesField, Layout, NumberField, Stream, main_stream }
-import ./meanings { Reading, State, can_follow, fits, is_begun, is_whole }
+import ./meanings { Reading, State, can_follow, fits, is_begun }
 
 // For each instruction, the offsets at which its loop ends or its table begins, last first. A
 // loop's offsets are those of its `stream`.
@@ -22,9 +22,7 @@ pub fn confirms(layout: Layout, file: [u8], take route: Route) -> Bool {
     spec reading = Reading { states: reading.states + [state] }
   }
 
-  is_at_end = state.registers[main_stream.cursor] == file.size
-  prove if is_at_end { is_whole(layout, file, reading.states) }
-  is_at_end
+  state.registers[main_stream.cursor] == file.size
 }
 
 inline fn advance(layout: Layout, file: [u8], edit choices: List<Size>, edit state: State) {

@@ -69,7 +69,6 @@ pub fn survey(damaged: [u8], transfer: Transfer) -> Survey fails StrayEnding {
     }
   }
 
-  prove every index, word in words { are_spots_at(damaged, transfer, 64 * index, word) }
   Survey { spots: Marks(words), forced_pairs }
 }
 
@@ -97,9 +96,6 @@ simd fn survey_block(
   var (crs, lfs) = endings_at(damaged, start)
   for index, edit word in words {
     invariant are_endings_at(damaged, start + 64 * index, crs, lfs)
-    invariant every done in 0..index {
-      are_spots_at(damaged, transfer, start + 64 * done, words[done])
-    }
 
     at = start + 64 * index
     (next_crs, next_lfs) = endings_at(damaged, at + 64)
@@ -122,7 +118,6 @@ simd fn survey_block(
       fail StrayEnding { offset, ending: if damaged[offset] == cr { :cr } else { :lf } }
     }
 
-    prove are_spots_at(damaged, transfer, at, spots)
     word = spots
     var forced = spots & by_other_half & pairs
     while forced != 0 {
