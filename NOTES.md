@@ -4,14 +4,16 @@
 - SPEC.md doesn't say what the faulty transfer did. The command knows the usual conversions between CR, LF and CR LF, and tries them all unless it's told which. It assumes that a file went through one of them, once.
 - SPEC.md doesn't say how a record layout is written, so README.md defines a small language for it. It has no checksums, signed numbers or tables inside records.
 - SPEC.md gives no limit on time or memory, so there is none. A layout that rules out very little gets a warning, and the search goes on. Should it stop instead?
+- The plain search gets only about 15 ms to confirm that a transfer doesn't fit. With no limit it would add 1 to 5 s or more to about one long interview in six, when no transfer is named. Is that worth an option?
 
 ## Rules that must always hold
-1. Putting a repaired file through the same faulty transfer reproduces the damaged file exactly.
+1. Putting a repaired file through the same faulty transfer reproduces the damaged file exactly. That's the transfer on the report's `transfer:` line, and the one that was asked for, if any.
 2. A spot is called certain only when the layout allows one reading of it.
 3. The damaged original is never changed.
 4. A repaired file fits the layout, and if any file does, a repair is found.
 5. Every reading that's listed for a spot in doubt is one that the layout allows.
 6. A long interview is repaired quickly.
+7. The exit code, the counts and the table all agree on which spots are in doubt.
 
 ## Other rules
 - The output has to be a new file. Nothing is replaced, not even an earlier repair.
