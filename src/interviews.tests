@@ -1,7 +1,6 @@
 // Small interviews in the usual shapes. Their numbers are near 10 and 13, and their texts are full
 // of bytes that could be a turn's first fields, so they can be misread in far more ways than real
 // ones.
-import arrays
 import random { Rng }
 
 // A semicolon stands for a line break, and TURN for the fields of a turn.
@@ -94,13 +93,13 @@ pub fn any_layout(edit rng: Rng) -> Text {
 // The same, for a counted loop whose records have counts of their own.
 pub fn any_nest(edit rng: Rng) -> Text {
   var names = 0
-  [before, inside, after] = arrays.map([0; 3], _ => {
+  extras = List.filled_by(3, _ => {
     if rng.below(2) == 0 { "" } else { any_statement(edit rng, edit names, depth: 3) }
   })
 
   size = ["", "", "size v + 12", "size 3 * v"][rng.below(4)]
   ending = ["", "bytes rest until eof", "check w == v % 3; repeat \{; u8 z; }"][rng.below(3)]
-  record = "u8 c; {before}; repeat c % 4 \{; u8 d; {inside}; }; {after}"
+  record = "u8 c; {extras[0]}; repeat c % 4 \{; u8 d; {extras[1]}; }; {extras[2]}"
   "u8 v; let w = 0; {size}; repeat v % 7 \{; {record}; }; {ending}".replace(";", "\n")
 }
 
