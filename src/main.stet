@@ -97,6 +97,16 @@ fn main() -> u8 {
 }
 
 fn run(options: Options) -> Exit {
+  // A spot could seem certain if a transfer were never tried.
+  claim before verdicts.settle(_, _, tried) {
+    options.transfer is not none or every transfer: Transfer { tried.has(transfer) }
+  }
+
+  claim before save(_, repair) {
+    repair.fit.findings.allows_picks()
+      and any verdicts.settle(_, _, _) returned settled { identical(settled.repair, repair) }
+  }
+
   layout = read_layout(options.layout.path())
   damaged = io.read(options.damaged.path())
   candidates =
