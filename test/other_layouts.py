@@ -1,0 +1,56 @@
+#!/usr/bin/env python3
+"""Has the built program, $PROGRAM, repair long interviews that are stored in less usual ways."""
+import re
+import struct
+import time
+
+from exact_readings import TRANSFERS, damage, repair
+from shaped_interviews import TEXTS, turns
+
+PRINTABLE = TEXTS["printable"][1]
+FIELDS = "u32le start; u8 speaker in 1..4"
+
+
+def u32(*numbers):
+    return struct.pack(f"<{len(numbers)}I", *numbers)
+
+
+def times_last(made, allowed):
+    entry = "from times {; u32le start; }"
+    turn = f"u8 speaker in 1..4; u16le length; bytes text length {allowed}"
+    records = [fixed[4:] + struct.pack("<H", len(text)) + text for fixed, text in made]
+    return (
+        f"u32le count; repeat count {{; {entry}; {turn}; }}; table times 4 * count",
+        [u32(len(made)), *records, *(fixed[:4] for fixed, _ in made)],
+    )
+
+
+def lengths_last(made, allowed):
+    turn = f"from lengths {{; u32le length; }}; {FIELDS}; bytes text length {allowed}"
+    return (
+        f"u32le count; repeat count {{; {turn}; }}; table lengths 4 * count",
+        [u32(len(made)), *map(b"".join, made), u32(*(len(text) for _, text in made))],
+    )
+
+
+def check(store, count, allowed, transfer="lf-to-crlf"):
+    """`repair` fails if it takes a minute, where these should take seconds at most."""
+    layout, parts = store(turns(count, "utf-8", "mixed"), allowed)
+    original = b"".join(parts)
+    damaged = damage(original, transfer)
+    name = f"{store.__name__}, {count} turns, {'printable' if allowed else 'any'} text, {transfer}"
+    began = time.monotonic()
+    _, report, repaired = repair(layout, damaged, transfer)
+    print(f"{name}: {time.monotonic() - began:.2f} s")
+    assert damage(repaired, transfer) == damaged
+
+    # Wherever the repair differs from the truth, it has to have said that it wasn't sure.
+    sources, target = TRANSFERS[transfer]
+    doubts = set(map(int, re.findall(r"^ *(\d+) ", report, re.MULTILINE)))
+    was, now = (re.findall(b"|".join(sources), file) for file in (original, repaired))
+    for spot, true, written in zip(re.finditer(target, damaged), was, now, strict=True):
+        assert true == written or spot.start() in doubts, f"{name}: wrong at {spot.start()}"
+
+
+check(times_last, 1000, PRINTABLE)
+check(lengths_last, 10_000, "")
