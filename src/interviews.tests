@@ -74,6 +74,31 @@ fn index_of(turns: [List<u8>], first: Int) -> List<u8> {
   index
 }
 
+// Returns the layout and the bytes of an interview whose table comes after its turns, and has no
+// offsets. Each text begins with `filler`.
+pub fn with_late_table(edit rng: Rng, filler: Str) -> (Text, List<u8>) {
+  count = [1, 2, 3, 10, 13][rng.below(5)]
+  texts = List.filled_by(count, _ => filler + ["", "\n", "a\r\n", "\r\r"][rng.below(4)])
+  has_lengths = rng.below(2) == 0
+  var file: List<u8> = [u8(count)], entries = List<u8>()
+  for text in texts {
+    (time, length) = (u16([1, 2, 3, 10, 13][rng.below(5)]).le_bytes(), u16(text.size).le_bytes())
+    entries.extend(if has_lengths { length } else { time })
+    file.extend(concat([[u8(1)], if has_lengths { time } else { length }, text]))
+  }
+
+  (entry, field) = if has_lengths { ("length", "time") } else { ("time", "length") }
+  turn = "from t \{; u16le {entry}; }; u8 who in 1..4; u16le {field}; bytes x length in 10, 13, 97"
+  (place, ending): (Text, List<u8>) = match rng.below(4) {
+    0 => ("table t 2 * count", entries)
+    1 => ("u8 a; table t count + count; magic 13 10; u8 b", concat(["a", entries, "\r\nb"]))
+    2 => ("table t 2 * count; bytes z count", concat([entries, "z".repeat(count)]))
+    else => ("from u \{; u8 e in 7; }; table t 2 * count; table u 1", concat([entries, "\u{7}"]))
+  }
+
+  ("u8 count; repeat count \{; {turn}; }; {place}".replace(";", "\n"), file + ending)
+}
+
 // Returns a layout that's put together at random, and that a good many files fit.
 pub fn any_layout(edit rng: Rng) -> Text {
   var names = 0

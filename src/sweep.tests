@@ -59,6 +59,19 @@ test "random layouts" (seed: u64, transfer: Transfer) {
   }
 }
 
+test "a table that comes last, with no offsets in it" (seed: u64, transfer: Transfer) {
+  var rng = random.new(seed)
+  (source, file) = interviews.with_late_table(edit rng, filler: "")
+  check_against_search(source, file, transfer)
+}
+
+test "longer texts make such a table no harder to find" (seed: u64, transfer: Transfer) {
+  var rng = random.new(seed)
+  (source, file) = interviews.with_late_table(edit rng, filler: "a".repeat(40_000))
+  damaged = transfer.apply(file)
+  expect find(parser.parse(source), Lattice(damaged, transfer), room: 30_000) is :fits(_)
+}
+
 test "a nest's records can begin inside a spot, or straight after a lone CR" {
   (first, record) = each((10, "\n\r"), (13, "\r\r"))
   source = "repeat 6 \{\nu8 words in {first}\nrepeat words % 3 \{\nu8 last in 13\n}\n}"
