@@ -48,7 +48,8 @@ pub fn Lap.starting_at(steps: [Step], start: Int) -> Lap? {
         entry = IndexEntry { stream: field.stream, row: entry_row, offset }
         at = steps[after].next
       }
-      :branch(condition, otherwise) if needs_guess is none and steps[at].action is :guess(_, _) => {
+      :branch(condition, otherwise)
+          if needs_guess is none and steps[at].action is :guess(_, _, _) => {
         needs_guess = copy condition
         at = otherwise
       }

@@ -14,6 +14,7 @@ import ./liveness
 import ./nests { Nest }
 import ./rows { Row }
 import ./shapes { RunningCount }
+import ./tails { Tail }
 
 // The first steps stand for the layout's instructions, in the same order.
 pub data Plan {
@@ -41,7 +42,7 @@ pub data Step {
 pub type Action =
   | number(NumberField, row: Row, after_row: Int)
   | run(RunField)
-  | guess(cursor: Register, clue: Clue?)
+  | guess(cursor: Register, clue: Clue?, tail: Tail?)
   | check(Condition)
   | set(Register, Expression)
   | move(cursor: Expression)    // This sets the main stream's cursor.
@@ -144,7 +145,7 @@ fn first_action(layout: Layout, at: Int, live_after: [Register]) -> Action {
     }
     :bytes(field) => :run(run_field(field, is_skipped: false, live_after))
     :skip(field) => :run(run_field(field, is_skipped: true, live_after))
-    :guess(cursor) => :guess(cursor, clues.find(layout, at))
+    :guess(cursor) => :guess(cursor, clues.find(layout, at), tails.find(layout, at))
     :check(condition) => if condition.solve_for(here) is some(offset) {
       :pin(offset_lane, offset)
     } else {
@@ -245,7 +246,8 @@ fn Action.uses(self, register: Register) -> Bool {
     :run(run) => run.field.extent is :size(size) and size.reads(register)
     :check(condition) | :branch(condition, _) => condition.subject.reads(register)
     :set(_, value) | :move(value) | :add(_, value) | :pin(_, value) => value.reads(register)
-    :number(_, _, _) | :guess(_, _) | :count(_, _) | :repeat(_) | :meet | :pass | :finish => false
+    :number(_, _, _) | :guess(_, _, _) | :count(_, _) | :repeat(_) | :meet | :pass | :finish =>
+      false
   }
 }
 
@@ -271,7 +273,7 @@ fn Plan.link(edit self) {
     step.next = next
     step.needs_place = match step.action {
       :number(field, _, _) => field.stream == main_stream
-      :run(_) | :guess(_, _) | :move(_) => true
+      :run(_) | :guess(_, _, _) | :move(_) => true
       :repeat(round) => round.ends_file or round.least_bytes is not none
       else => step.action.uses(main_stream.cursor)
     }
@@ -293,7 +295,7 @@ fn Plan.fields_ahead(self, start: Int) -> List<NumberField> {
       :number(field, _, _) => if field.stream == main_stream { fields.push(field) }
       :check(_) | :set(_, _) | :add(_, _) | :count(_, _) | :pin(_, _) | :meet | :pass => {}
       :repeat(round) => if not round.ends_file or at != start { break }
-      :run(_) | :guess(_, _) | :move(_) | :branch(_, _) | :finish => break
+      :run(_) | :guess(_, _, _) | :move(_) | :branch(_, _) | :finish => break
     }
 
     at = step.next

@@ -14,7 +14,7 @@ fn outline_of(source: Str) -> Text {
       :set(_, _)
         | :move(_)
         | :count(_, _)
-        | :guess(_, _)
+        | :guess(_, _, _)
         | :branch(_, _)
         | :meet
         | :pass

@@ -25,6 +25,7 @@ import ./plans { Plan, Round, RunField, Step }
 import ./rows { Row }
 import ./runs { EvenRun, Run, Stretch }
 import ./spans { Span }
+import ./tails { Tail }
 
 // With files below this size, counted once for each stream, every total and node fits in an i32.
 const largest_input = (1 << 29) - 1
@@ -196,7 +197,7 @@ inline fn Sweep.coast(edit self, has_place: Bool) -> Bool {
         if @numbers.size != 1 { return @numbers.size > 1 }
         @pass_number(step, field, @numbers[0], @bytes_read(field.stream))
       }
-      :run(_) | :guess(_, _) | :finish => return true
+      :run(_) | :guess(_, _, _) | :finish => return true
     }
 
     @thread.at = u32(next)
@@ -213,7 +214,7 @@ inline fn Sweep.take_step(edit self) -> Bool {
       :size(size) => @read_run(step, run, @value(size))
       :until(terminator) => @read_until(step, run, terminator)
     }
-    :guess(cursor, clue) => @guess(step, cursor, clue)
+    :guess(cursor, clue, tail) => @guess(step, cursor, clue, tail)
     :repeat(round) => @fork(2, (edit sweep, move) => {
       sweep.thread.at = u32(if move == 0 { round.exit } else { step.next })
       if move == 0 and round.rounds_left is none and round.lane is none {

@@ -164,15 +164,24 @@ fn Sweep.read_until(edit self, step: Step, field: RunField, terminator: u8?) -> 
   })
 }
 
-// Tries a table's start at each node from the main stream's onward, the earliest first.
-fn Sweep.guess(edit self, step: Step, cursor: Size, clue: Clue?) -> Bool {
+// Tries a table's start at each node from the main stream's onward, the earliest first, apart from
+// those that a clue or a tail rules out.
+fn Sweep.guess(edit self, step: Step, cursor: Size, clue: Clue?, tail: Tail?) -> Bool {
   var landmark = clues.no_landmark()
   if clue is some(known) and @thread.offsets().is_single() {
     landmark = known.landmark(@value(known.value))
   }
 
+  var first = @node(main_stream), left = Span { low: 0, high: @plan.most_bytes }
+  if tail is some(sizes) {
+    left = Span.only(@total_of(sizes) else return false)
+    earliest = @lattice.damaged.size - left.high * @lattice.spot_width
+    if earliest > first.cell { first = Node { cell: earliest } }
+  }
+
   @ends.clear()
-  landmark.each_start(@lattice, @node(main_stream), node => {
+  landmark.each_start(@lattice, first, node => {
+    if left.overlap(@lattice.bytes_after(node)).is_empty() { return }
     if @graph.size() + @ends.size > @room { fail TooLarge {} }
     @ends.push(node)
   })
@@ -184,6 +193,18 @@ fn Sweep.guess(edit self, step: Step, cursor: Size, clue: Clue?) -> Bool {
     sweep.registers[cursor] = start.number()
     sweep.thread.at = u32(step.next)
   })
+}
+
+// Returns none if no original has room for one of the sizes.
+fn Sweep.total_of(edit self, sizes: Tail) -> Int? {
+  var total = 0
+  for size in sizes {
+    value = @value(size)
+    if not 0 <= value <= @plan.most_bytes { return none }
+    total += Int(value)
+  }
+
+  total
 }
 
 // Whether the stated size can still be met, if the main stream gets to a node in `size` more bytes.
