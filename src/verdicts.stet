@@ -114,6 +114,11 @@ fn find_fits(layout: Layout, damaged: [u8], candidates: [Transfer]) -> List<Fit>
     }
   }
 
+  // Nobody waits on a search that has no limit, once the answer is known.
+  claim before repairs.find_fit(_, _, transfer) {
+    repairs.attempt(layout, damaged, transfer) is :gave_up
+  }
+
   attempts = parallel.map(candidates, transfer => repairs.attempt(layout, damaged, transfer))
 
   // The reasons for the misfits are only wanted if nothing fits.

@@ -7,7 +7,7 @@ from pathlib import Path
 
 from exact_readings import damage
 from long_interviews import SECONDS_ALLOWED
-from shaped_interviews import interview
+from shaped_interviews import SHAPES, interview
 
 
 def refusal(name, layout, damaged, *options):
@@ -23,5 +23,21 @@ def refusal(name, layout, damaged, *options):
     return run.stderr
 
 
-layout, original = interview("chunks", "utf8", "mixed")
-refusal("a byte short", layout, damage(original, "lf-to-crlf")[:-1], "-t", "lf-to-crlf")
+def spoiled(damaged):
+    """Yields other harm that an old file may have come to."""
+    late = len(damaged) * 9 // 10
+    yield "a byte short", damaged[:-1]
+    yield "padded", damaged + b"\x1a" * 100
+    yield "a blank sector", damaged[:late] + bytes(512) + damaged[late + 512:]
+
+
+for shape in SHAPES:
+    for text in "printable", "utf8":
+        layout, original = interview(shape, text, "mixed")
+        for harm, damaged in spoiled(damage(original, "lf-to-crlf")):
+            message = refusal(f"{shape}, {text}, {harm}", layout, damaged, "-t", "lf-to-crlf")
+            # With restricted text it's quick to find where the file goes wrong.
+            assert " at byte " in message or text != "printable", message
+
+layout, original = interview("running", "utf8", "mixed")
+refusal("transfer unknown", layout, damage(original, "lf-to-crlf")[:-1])
