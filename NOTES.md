@@ -18,6 +18,7 @@
 ## Other rules
 - The output has to be a new file. Nothing is replaced, not even an earlier repair.
 - The repaired file is saved before the report is printed. If the report is lost, the file stays and the exit code is 2.
+- If no repair fits, the message says for each transfer how far the best reading got. It leaves that out where finding it would take more than a second or two.
 - A spot in doubt gets a reading that fits along with all the others. It's the same on every run, but no likelier than the rest.
 - The other readings of a spot are each possible, but taking one may force a change at another spot.
 - If several transfers fit and all write the same ending, their doubts are pooled, and the repair is for the one on the `transfer:` line. If one that writes another ending allows a different original, nothing is written, and the user is asked to choose.

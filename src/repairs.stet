@@ -27,6 +27,11 @@ pub type Misfit =
   | stray_ending(offset: Int, ending: Ending)
   | line_fails(offset: Int, line: Int)
   | bytes_left_over(offset: Int)
+  | unlocated  // No reading fits, but it would take too long to find how far they get.
+
+fn misfit_at(end: DeadEnd) -> Misfit {
+  if end.line is some(line) { :line_fails(end.cell, line) } else { :bytes_left_over(end.cell) }
+}
 
 // What the sweep made of a transfer. It can't say why one doesn't fit, and it may give up. If it's
 // impossible, then the transfer can't have made the damaged file from any file at all.
@@ -60,13 +65,23 @@ pub fn find_fit(layout: Layout, damaged: [u8], transfer: Transfer) -> Fit {
   claim if succeeds { result.transfer == transfer }
 
   var lattice = Lattice(damaged, transfer) catch e { fail Misfit.stray_ending(e.offset, e.ending) }
-  findings = search.search(layout, lattice) catch DeadEnd { cell, line } {
-    if line is some(number) { fail Misfit.line_fails(cell, number) }
-    fail Misfit.bytes_left_over(cell)
-  }
-
+  findings = search.search(layout, lattice) catch DeadEnd(end) { fail misfit_at(end) }
   Fit { transfer, spots: lattice.into_spots(), findings }
 }
+
+// Says where a transfer that `attempt` has ruled out goes wrong, if that's soon found.
+pub fn locate_misfit(layout: Layout, damaged: [u8], transfer: Transfer) -> Misfit {
+  lattice = Lattice(damaged, transfer) catch e { return :stray_ending(e.offset, e.ending) }
+  answer = search.search_briefly(layout, lattice, modest_effort(lattice)) catch DeadEnd(end) {
+    return misfit_at(end)
+  }
+
+  if answer is not none { panic("the two searches disagree") }
+  :unlocated
+}
+
+// This is a second or two, and enough for a file of any size whose layout rules out a good deal.
+fn modest_effort(lattice: Lattice) -> Int { 10_000_000 + lattice.damaged.size / 2 }
 
 // A place in the repaired file, the same place in the damaged one, and the next spot's number.
 pub data Cut { original: Size, damaged: Size, spot: Size }

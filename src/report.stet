@@ -73,5 +73,6 @@ fn explain_misfit(misfit: Misfit) -> Text {
     :line_fails(offset, line) =>
       "the furthest reading fails line {line} of the layout at byte {offset}"
     :bytes_left_over(offset) => "the layout ends at byte {offset}, but the file goes on"
+    :unlocated => "no reading fits, and it would take too long to find how far they get"
   }
 }

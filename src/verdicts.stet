@@ -120,23 +120,20 @@ fn find_fits(layout: Layout, damaged: [u8], candidates: [Transfer]) -> List<Fit>
   }
 
   attempts = parallel.map(candidates, transfer => repairs.attempt(layout, damaged, transfer))
-
-  // The reasons for the misfits are only wanted if nothing fits.
-  wants_reasons = not attempts.any(attempt => attempt is :fits(_))
-  var found = List<Fit>(), misfits = List<(Transfer, Misfit)>()
+  var found = List<Fit>(), misfits = Map<Transfer, Misfit>()
   for index, attempt in take attempts {
     transfer = candidates[index]
     match take attempt {
       :fits(fit) => found.push(fit)
-      :impossible | :misfit if not wants_reasons => {}
-      :impossible | :misfit | :gave_up => found.push(
-        repairs.find_fit(layout, damaged, transfer)
-      ) catch Misfit(misfit) {
-        misfits.push((transfer, misfit))
+      :impossible | :misfit => {}
+      :gave_up => found.push(repairs.find_fit(layout, damaged, transfer)) catch Misfit(misfit) {
+        misfits[transfer] = misfit
       }
     }
   }
 
-  if found.is_empty() { fail Unsettled.none_fits(misfits) }
-  found
+  if not found.is_empty() { return found }
+  fail Unsettled.none_fits(candidates.map(transfer => {
+    (transfer, misfits.get(transfer) else repairs.locate_misfit(layout, damaged, transfer))
+  }))
 }

@@ -40,4 +40,5 @@ for shape in SHAPES:
             assert " at byte " in message or text != "printable", message
 
 layout, original = interview("running", "utf8", "mixed")
-refusal("transfer unknown", layout, damage(original, "lf-to-crlf")[:-1])
+message = refusal("transfer unknown", layout, damage(original, "lf-to-crlf")[:-1])
+assert "  lf-to-crlf: no reading fits, and it would take too long to find how far" in message, message
