@@ -33,6 +33,21 @@ def lengths_last(made, allowed):
     )
 
 
+def records_of(made):
+    return [fixed + struct.pack("<H", len(text)) + text for fixed, text in made]
+
+
+def turn_of(allowed):
+    return f"{FIELDS}; u16le length; bytes text length {allowed}"
+
+
+def count_last(made, allowed):
+    return (
+        f"let k = 0; repeat {{; {turn_of(allowed)}; set k = k + 1; }}; u32le count; check k == count",
+        [*records_of(made), u32(len(made))],
+    )
+
+
 def check(store, count, allowed, transfer="lf-to-crlf"):
     """`repair` fails if it takes a minute, where these should take seconds at most."""
     layout, parts = store(turns(count, "utf-8", "mixed"), allowed)
@@ -54,3 +69,4 @@ def check(store, count, allowed, transfer="lf-to-crlf"):
 
 check(times_last, 1000, PRINTABLE)
 check(lengths_last, 10_000, "")
+check(count_last, 100_000, "")
