@@ -3,6 +3,7 @@
 import re
 import struct
 import time
+from itertools import accumulate
 
 from exact_readings import TRANSFERS, damage, repair
 from shaped_interviews import TEXTS, turns
@@ -48,6 +49,42 @@ def count_last(made, allowed):
     )
 
 
+def lengths_first(made, allowed):
+    turn = f"from lengths {{; u32le length; }}; {FIELDS}; bytes text length {allowed}"
+    return (
+        f"u32le count; table lengths 4 * count; repeat count {{; {turn}; }}",
+        [u32(len(made), *(len(text) for _, text in made)), *map(b"".join, made)],
+    )
+
+
+def end_mark(made, allowed):
+    return f'repeat {{; {turn_of(allowed)}; }}; magic "END"', [*records_of(made), b"END"]
+
+
+def even_sizes(made, allowed):
+    return (
+        f"u32le count; repeat count {{; {turn_of(allowed)}; bytes pad length % 2 in 0; }}",
+        [u32(len(made)), *(record + bytes((len(record) - 7) % 2) for record in records_of(made))],
+    )
+
+
+def summed_lengths(made, allowed):
+    turn = f"{turn_of(allowed)}; set sum = sum + length"
+    return (
+        f"u32le count; u32le all; let sum = 0; repeat count {{; {turn}; }}; check sum == all",
+        [u32(len(made), sum(len(text) for _, text in made)), *records_of(made)],
+    )
+
+
+def linked(made, allowed):
+    records = records_of(made)
+    ends = list(accumulate((4 + len(record) for record in records), initial=4))[1:]
+    return (
+        f"u32le count; repeat count {{; u32le next; {turn_of(allowed)}; at next; }}",
+        [u32(len(made)), *(u32(end) + record for end, record in zip(ends, records))],
+    )
+
+
 def check(store, count, allowed, transfer="lf-to-crlf"):
     """`repair` fails if it takes a minute, where these should take seconds at most."""
     layout, parts = store(turns(count, "utf-8", "mixed"), allowed)
@@ -67,6 +104,13 @@ def check(store, count, allowed, transfer="lf-to-crlf"):
         assert true == written or spot.start() in doubts, f"{name}: wrong at {spot.start()}"
 
 
-check(times_last, 1000, PRINTABLE)
+for store in count_last, lengths_first, end_mark, even_sizes, summed_lengths, linked:
+    for allowed in PRINTABLE, "":
+        check(store, 10_000, allowed, "crlf-to-lf")
+        check(store, 100_000, allowed)
+
+# README.md says why these two can't be much longer.
+for count in 1000, 3000:
+    check(times_last, count, PRINTABLE)
 check(lengths_last, 10_000, "")
-check(count_last, 100_000, "")
+check(lengths_last, 100_000, PRINTABLE)
