@@ -7,7 +7,7 @@ import ./marks { Marks }
 import ./meanings
 import ./overwrites
 import ./readers { Route }
-import ./search { DeadEnd }
+import ./search { DeadEnd, Search }
 import ./second_opinions
 import ./sweep
 import ./transfers { Transfer, transferred }
@@ -60,13 +60,26 @@ pub fn attempt(layout: Layout, damaged: [u8], transfer: Transfer) -> Attempt {
   }
 }
 
-// Uses the plain search, which is much slower but always has an answer.
+// This is for when `attempt` has given up. It's much slower, but always has an answer.
 pub fn find_fit(layout: Layout, damaged: [u8], transfer: Transfer) -> Fit {
   claim if succeeds { result.transfer == transfer }
 
   var lattice = Lattice(damaged, transfer) catch e { fail Misfit.stray_ending(e.offset, e.ending) }
-  findings = search.search(layout, lattice) catch DeadEnd(end) { fail misfit_at(end) }
+  findings = persist(layout, lattice) catch DeadEnd(end) { fail misfit_at(end) }
   Fit { transfer, spots: lattice.into_spots(), findings }
+}
+
+// Either search can take seconds where the other would take minutes, so each has a turn with a
+// limit before the plain one runs with none.
+fn persist(layout: Layout, lattice: Lattice) -> Findings {
+  var plain = Search(layout, lattice)
+  if plain.run(modest_effort(lattice)) { return plain.answer() }
+
+  match take sweep.sweep_with_ample_room(layout, lattice) {
+    :fits(found) => found
+    :misfit => fail Misfit.unlocated
+    :gave_up => plain.complete()
+  }
 }
 
 // Says where a transfer that `attempt` has ruled out goes wrong, if that's soon found.

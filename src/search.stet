@@ -33,7 +33,7 @@ type Move = number(Number) | run(Run) | jump(target: Int) | guess(Node)
 // A state whose moves are being tried. The sizes are those of `moves` and `trail` before it.
 data Choice { instruction: Int, moves_size: Int, trail_size: Int, entry: Int }
 
-type Search {
+pub type Search {
   layout: read Layout,
   lattice: read Lattice,
   memo: Memo,
@@ -48,25 +48,19 @@ type Search {
   work: Int = 0,  // The effort so far, apart from the states.
 }
 
+// The whole search, which the tests use. The command runs it in parts.
 pub fn search(layout: Layout, lattice: Lattice, warn_above: Int = heavy_effort) -> Findings {
-  var state = Search(layout, lattice)
-  if not state.run(warn_above) {
-    Log.line("unmangle: the layout rules out little, so this may take much time and memory.")
-    Log.line("unmangle: more allowed values, above all for text, would speed it up.")
-    _ = state.run(Int.max_value())
-  }
-
-  state.findings.take() else fail state.furthest
+  Search(layout, lattice).complete(warn_above)
 }
 
 // The same, but returns none if it would take more than this effort.
 pub fn search_briefly(layout: Layout, lattice: Lattice, most_effort: Int) -> Findings? {
   var state = Search(layout, lattice)
   if not state.run(most_effort) { return none }
-  some(state.findings.take() else fail state.furthest)
+  some(state.answer())
 }
 
-fn Search.new(layout: Layout, lattice: Lattice) -> Search {
+pub fn Search.new(layout: Layout, lattice: Lattice) -> Search {
   Search {
     layout,
     lattice,
@@ -75,8 +69,22 @@ fn Search.new(layout: Layout, lattice: Lattice) -> Search {
   }
 }
 
+// Goes on with a search that isn't over yet, for as long as it takes.
+pub fn Search.complete(take self, warn_above: Int = heavy_effort) -> Findings {
+  if not @run(warn_above) {
+    Log.line("unmangle: the layout rules out little, so this may take much time and memory.")
+    Log.line("unmangle: more allowed values, above all for text, would speed it up.")
+    _ = @run(Int.max_value())
+  }
+
+  @answer()
+}
+
+// The search has to be over.
+pub fn Search.answer(take self) -> Findings { @findings.take() else fail @furthest }
+
 // Returns whether the search is over. If it isn't, it can be run again with a higher limit.
-fn Search.run(edit self, most_effort: Int) -> Bool {
+pub fn Search.run(edit self, most_effort: Int) -> Bool {
   instructions = @layout.instructions[..]
   while @work + 10 * @memo.state_count() <= most_effort {
     outcome = if instructions.get(@instruction) is some(instruction) {

@@ -35,11 +35,9 @@ const largest_input = (1 << 29) - 1
 pub type Outcome = fits(Findings) | misfit | gave_up
 
 pub fn sweep(layout: Layout, lattice: Lattice, least_room: Int = 1 << 20) -> Outcome {
-  size = lattice.damaged.size
-  if size * (1 + layout.table_cursors().size) > largest_input { return :gave_up }
-  if not magnitudes.cannot_overflow(layout, 1 << 32) { return :gave_up }
+  if not can_sweep(layout, lattice) { return :gave_up }
 
-  room = least_room + size / 4 + 2 * lattice.spots.count
+  room = least_room + room_for(lattice)
   if Nest.of(layout) is some(nest) {
     // Ceilings take time, and aren't needed if false records soon fail by themselves.
     { return find(layout, lattice, room / 4) } catch TooLarge {} {}
@@ -48,6 +46,20 @@ pub fn sweep(layout: Layout, lattice: Lattice, least_room: Int = 1 << 20) -> Out
 
   find(layout, lattice, room) catch TooLarge {} { :gave_up }
 }
+
+// For when `sweep` has given up. This may take a gigabyte. It does without ceilings, which have had
+// all the room that they can use.
+pub fn sweep_with_ample_room(layout: Layout, lattice: Lattice) -> Outcome {
+  if not can_sweep(layout, lattice) { return :gave_up }
+  find(layout, lattice, (1 << 24) + room_for(lattice)) catch TooLarge {} { :gave_up }
+}
+
+fn can_sweep(layout: Layout, lattice: Lattice) -> Bool {
+  lattice.damaged.size * (1 + layout.table_cursors().size) <= largest_input
+    and magnitudes.cannot_overflow(layout, 1 << 32)
+}
+
+fn room_for(lattice: Lattice) -> Int { lattice.damaged.size / 4 + 2 * lattice.spots.count }
 
 fn find_in_nest(
   layout: Layout,

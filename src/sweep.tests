@@ -89,4 +89,6 @@ test "it gives up on a layout that can overflow, or that needs too much room" {
   loose = parser.parse("repeat \{\nu8 n\nbytes x n\n}")
   expect sweep(loose, lattice, least_room: 0) is :gave_up
   expect sweep(loose, lattice) is :fits(_)
+  expect agree(sweep_with_ample_room(loose, lattice), sweep(loose, lattice))
+  expect sweep_with_ample_room(parser.parse(never_run), lattice) is :gave_up
 }

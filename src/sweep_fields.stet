@@ -182,7 +182,9 @@ fn Sweep.guess(edit self, step: Step, cursor: Size, clue: Clue?, tail: Tail?) ->
   @ends.clear()
   landmark.each_start(@lattice, first, node => {
     if left.overlap(@lattice.bytes_after(node)).is_empty() { return }
-    if @graph.size() + @ends.size > @room { fail TooLarge {} }
+
+    // Each start has a thread that's parked, as well as an edge.
+    if @graph.size() + 4 * @ends.size > @room { fail TooLarge {} }
     @ends.push(node)
   })
 
