@@ -7,6 +7,7 @@ fn has_running_count(source: Str) -> Bool {
 test has_running_count {
   `repeat {; u8 a; set k = k + 1; }; check k == n`            => true
   `repeat {; u8 a; if a > 0 {; set k = k - 1; }; }; check 0 == k` => true
+  `repeat {; u8 a; set k = 1 + k; }; check k == n`            => true
   `repeat {; u8 a; set k = k + 2; }; check k == n`            => false
   `repeat {; u8 a; set k = k + 1; }; check k <= n`            => false
   `repeat {; u8 a; set k = k + 1; }; at k`                    => false
