@@ -92,3 +92,16 @@ test "it gives up on a layout that can overflow, or that needs too much room" {
   expect agree(sweep_with_ample_room(loose, lattice), sweep(loose, lattice))
   expect sweep_with_ample_room(parser.parse(never_run), lattice) is :gave_up
 }
+
+test "a running total is swept however its sum is spelled" (seed: u64, transfer: Transfer) {
+  var rng = random.new(seed), sum: Text = "k"
+  for _ in 0..1 + rng.below(3) {
+    term = ["1", "1", "0", "a", "a % 2"][rng.below(5)]
+    sum = ["{sum} + {term}", "{term} + ({sum})", "{sum} - {term}"][rng.below(3)]
+  }
+
+  source = "u8 n; let k = n % 3; repeat \{; u8 a; set k = {sum}; }; u8 m; check k == m % 5"
+  for _ in 0..10 {
+    check_against_search(source.replace(";", "\n"), formats.noise(edit rng), transfer)
+  }
+}
