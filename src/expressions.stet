@@ -77,10 +77,29 @@ pub fn Expression.reads(self, register: Register) -> Bool {
   }
 }
 
-// If this has the form `register + x` or `register - x`, returns x.
-pub fn Expression.change_to(self, register: Register) -> read Expression? {
-  :binary(:register(input), :add | :subtract, change) = self else return none
-  if input == register { change } else { none }
+// Returns what this adds to a register. The register has to appear once, as a term of a sum.
+pub fn Expression.change_to(self, register: Register) -> Expression? {
+  claim if result is some(change) {
+    every registers: List<i128> {
+      exact_value(self, registers)
+        == exact_value(:register(register), registers) + exact_value(change, registers)
+    }
+  }
+
+  match self {
+    :constant(_) => none
+    :register(input) => if input == register { :constant(0) } else { none }
+    :binary(left, operator, right) => match (
+      left.reads(register),
+      operator,
+      right.reads(register),
+    ) {
+      (true, :add, false) => sum(try left.change_to(register), right)
+      (true, :subtract, false) => difference(try left.change_to(register), right)
+      (false, :add, true) => sum(try right.change_to(register), left)
+      else => none
+    }
+  }
 }
 
 // Returns what a register has to be for this to equal `total`. The register has to appear once, and

@@ -28,14 +28,17 @@ pub data RunningCount { change: Int, check: Int, rounds: Expression }
 pub fn running_count(layout: Layout) -> RunningCount? {
   for at, instruction in layout.instructions {
     :set(register, value) = instruction.operation else continue
-    if value.change_to(register) != :constant(1) or loops_around(layout, at).is_empty() { continue }
+    change = value.change_to(register) else continue
+    goes_up = change == :constant(1)
+    goes_down = change == :binary(:constant(0), :subtract, :constant(1))
+    if not (goes_up or goes_down) or loops_around(layout, at).is_empty() { continue }
     check = only_check(layout, register, at) else continue
     :check(condition) = layout.instructions[check].operation else continue
     last = condition.solve_for(register) else continue
     if last.reads(main_stream.bytes_read) { continue }
 
     first = Expression.register(register)
-    rounds: Expression = if value is :binary(_, :add, _) {
+    rounds: Expression = if goes_up {
       :binary(last, :subtract, first)
     } else {
       :binary(first, :subtract, last)
