@@ -3,8 +3,10 @@
 ## Open questions
 - SPEC.md doesn't say what the faulty transfer did. The command knows the usual conversions between CR, LF and CR LF, and tries them all unless it's told which. It assumes that a file went through one of them, once.
 - SPEC.md doesn't say how a record layout is written, so README.md defines a small language for it. It has no checksums, signed numbers or tables inside records.
-- SPEC.md gives no limit on time or memory, so there is none. A layout that rules out very little gets a warning, and the search goes on. Should it stop instead?
+- SPEC.md gives no limit on time or memory, so there is none. A layout that rules out very little gets a warning, and the search goes on. README.md lists layouts for which that's minutes and gigabytes. Should it stop instead?
 - The plain search gets only about 15 ms to confirm that a transfer doesn't fit. With no limit it would add 1 to 5 s or more to about one long interview in six, when no transfer is named. Is that worth an option?
+- Arithmetic beyond 128 bits stops the run even if it's only on a wrong reading, and another reading fits. That's an exception to rule 4, and takes something like the product of two 64-bit fields. Should such a reading just not fit?
+- The repaired file gets the usual permissions of a new file, so others may be able to read it even if the damaged one is private. Should it take the damaged file's permissions?
 
 ## Rules that must always hold
 1. Putting a repaired file through the same faulty transfer reproduces the damaged file exactly. That's the transfer on the report's `transfer:` line, and the one that was asked for, if any.
@@ -12,7 +14,7 @@
 3. The damaged original is never changed.
 4. A repaired file fits the layout, and if any file does, a repair is found.
 5. Every reading that's listed for a spot in doubt is one that the layout allows.
-6. A long interview is repaired quickly.
+6. A long interview is repaired quickly, or refused quickly if no repair fits.
 7. The exit code, the counts and the table all agree on which spots are in doubt.
 
 ## Other rules
