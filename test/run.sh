@@ -35,5 +35,14 @@ for name in damaged hard-link soft-link; do
   cmp kept damaged
 done
 
+# A private interview stays private.
+umask 022
+for mode in 600 640 400; do
+  chmod "$mode" damaged
+  expect_exit 0 "$PROGRAM" layout damaged "repaired-$mode" -t lf-to-crlf
+  ls -l "repaired-$mode" > listing
+  expect_text listing -rw-------
+done
+
 expect_exit 0 "$PROGRAM" --help
 expect_text out usage
