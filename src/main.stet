@@ -1,5 +1,6 @@
 // unmangle LAYOUT DAMAGED REPAIRED
 import cli
+import file_details
 import io
 import system
 import ./layouts { Layout }
@@ -45,6 +46,11 @@ fn main() -> u8 {
           path == options.damaged.path() and repair.reproduces(damaged)
         }
     }
+  }
+
+  // A file that others may read is only made if they could all read the damaged one.
+  claim before io.save_new(_, _, _) {
+    any file_details.metadata_of(_) returned details { details.mode & 0o044 == 0o044 }
   }
 
   // It fits the layout that was named.

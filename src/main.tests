@@ -1,8 +1,9 @@
 // These tests run the real main on a simulated machine.
 import server/scenarios {
-  CommandResult, check_all_or_nothing, check_concurrent, read_file, read_file_bytes, run_command,
-  write_file,
+  CommandResult, check_all_or_nothing, check_concurrent, main_host, read_file, read_file_bytes,
+  run_command, write_file,
 }
+import file_details
 
 // After lf-to-crlf. The first text's length settles its ending. The second has one added CR, which
 // could be either of its two.
@@ -98,6 +99,25 @@ test "no file is ever replaced" with scenarios {
     answer = run_command("layout certain {name} -t lf-to-crlf")
     expect answer.exit_code == 2 and answer.stderr.contains("exists") and answer.stdout == ""
     expect read_file(name) == before and read_file("certain") == certain_file
+  })
+}
+
+fn mode_of(path: Path) -> Int? {
+  main_host().run_function(() => file_details.metadata(path, follow: false)?.mode)
+}
+
+test "a repair is private unless the group and all others can read the original" with scenarios {
+  (owner, group, others) = (each(4, 7), each(0..8), each(0..8))
+  name = each("certain", "link")
+  with_tool(() => {
+    main_host().edit_disk(disk => { disk.default_umask = 0o002 })
+    main_host().run_function(() => {
+      file_details.chmod("certain", 64 * owner + 8 * group + others)
+      file_details.make_symlink("certain", "link")
+    })
+
+    expect run_command("layout {name} out -t lf-to-crlf").exit_code == 0
+    expect mode_of("out") == if group >= 4 and others >= 4 { 0o664 } else { 0o600 }
   })
 }
 
