@@ -6,7 +6,6 @@
 - SPEC.md gives no limit on time or memory, so there is none. A layout that rules out very little gets a warning, and the search goes on. README.md lists layouts for which that's minutes and gigabytes. Should it stop instead?
 - The plain search gets only about 15 ms to confirm that a transfer doesn't fit. With no limit it would add 1 to 5 s or more to about one long interview in six, when no transfer is named. Is that worth an option?
 - Arithmetic beyond 128 bits stops the run even if it's only on a wrong reading, and another reading fits. That's an exception to rule 4, and takes something like the product of two 64-bit fields. Should such a reading just not fit?
-- The repaired file gets the usual permissions of a new file, so others may be able to read it even if the damaged one is private. Should it take the damaged file's permissions?
 
 ## Rules that must always hold
 1. Putting a repaired file through the same faulty transfer reproduces the damaged file exactly. That's the transfer on the report's `transfer:` line, and the one that was asked for, if any.
@@ -16,9 +15,11 @@
 5. Every reading that's listed for a spot in doubt is one that the layout allows.
 6. A long interview is repaired quickly, or refused quickly if no repair fits.
 7. The exit code, the counts and the table all agree on which spots are in doubt.
+8. The repair of a private file is never readable by anyone else, even briefly.
 
 ## Other rules
 - The output has to be a new file. Nothing is replaced, not even an earlier repair.
+- A pipe has a mode too, so the repair of what comes through an unnamed one is private. The umask can make a private repair stricter than 0600, but never looser.
 - The repaired file is saved before the report is printed. If the report is lost, the file stays and the exit code is 2.
 - If no repair fits, the message says for each transfer how far the best reading got. It leaves that out where finding it would take more than a second or two.
 - A spot in doubt gets a reading that fits along with all the others. It's the same on every run, but no likelier than the rest.

@@ -33,17 +33,21 @@ table Exit  | code: u8 {
   no_repair | 3
 }
 
+const group_and_others_read = 0o044
+
+data Damaged { bytes: List<u8>, is_private: Bool }
+
 data Stop { exit: Exit, message: Text }
 
 fn main() -> u8 {
   claim never uses files except [files.read, save]
 
   // What's saved is a repair of the file that was named, for the transfer that was asked for.
-  claim before save(_, repair) {
+  claim before save(_, repair, _) {
     any cli.read<Options>(_, _, _, _, _) returned options {
       (options.transfer is none or options.transfer == repair.fit.transfer)
-        and any io.read(path, _) returned damaged {
-          path == options.damaged.path() and repair.reproduces(damaged)
+        and any read_damaged(path) returned damaged {
+          path == options.damaged.path() and repair.reproduces(damaged.bytes)
         }
     }
   }
@@ -53,8 +57,10 @@ fn main() -> u8 {
     any file_details.metadata_of(_) returned details { details.mode & 0o044 == 0o044 }
   }
 
+  claim read_damaged.calls.size <= 1 and file_details.metadata_of.calls.size <= 1
+
   // It fits the layout that was named.
-  claim before save(_, repair) {
+  claim before save(_, repair, _) {
     any cli.read<Options>(_, _, _, _, _) returned options {
       any read_layout(path) returned layout {
         path == options.layout.path() and meanings.fits(layout, repair.bytes)
@@ -65,22 +71,22 @@ fn main() -> u8 {
   // The report comes after that, and begins by naming the same transfer and counting its spots.
   claim save.calls.size <= 1
   claim before io.write_stdout(part) {
-    any save(_, repair) returned _ { io.write_stdout called or report.sums_up(part, repair.fit) }
+    any save(_, repair, _) returned _ { io.write_stdout called or report.sums_up(part, repair.fit) }
   }
 
   // Nobody is told that all is well while a spot is in doubt, or while nothing has been saved.
   claim if result == 0 {
-    any save(_, repair) returned _ { not repair.fit.findings.has_doubts() }
+    any save(_, repair, _) returned _ { not repair.fit.findings.has_doubts() }
   }
 
   claim if result == 1 {
-    any save(_, repair) returned _ { repair.fit.findings.has_doubts() }
+    any save(_, repair, _) returned _ { repair.fit.findings.has_doubts() }
   }
 
   claim if result == 3 { save never called }
   claim (result <= 1) == (run returned _)
   claim if result <= 1 {
-    any save(_, repair) returned _ {
+    any save(_, repair, _) returned _ {
       io.write_stdout returned _
         and any report.write(_, _, _) returned rows { repair.lists_doubts(rows) }
     }
@@ -108,17 +114,17 @@ fn run(options: Options) -> Exit {
     options.transfer is not none or every transfer: Transfer { tried.has(transfer) }
   }
 
-  claim before save(_, repair) {
+  claim before save(_, repair, _) {
     repair.fit.findings.allows_picks()
       and any verdicts.settle(_, _, _) returned settled { identical(settled.repair, repair) }
   }
 
   layout = read_layout(options.layout.path())
-  damaged = io.read(options.damaged.path())
+  Damaged { bytes, is_private } = take read_damaged(options.damaged.path())
   candidates =
     Transfer.all.filter(transfer => options.transfer is none or options.transfer == transfer)
-  verdict = verdicts.settle(layout, damaged, candidates)
-  save(options.repaired.path(), verdict.repair)
+  verdict = verdicts.settle(layout, bytes, candidates)
+  save(options.repaired.path(), verdict.repair, is_private)
   _ = report.write(verdict, layout, part => io.write_stdout(part))
   if verdict.repair.fit.has_doubts() { :in_doubt } else { :certain }
 }
@@ -132,11 +138,26 @@ fn layout_trouble(line: Int, message: Str) -> Stop {
   Stop { exit: :trouble, message: "line {line} of the layout: {message}" }
 }
 
-fn save(path: Path, repair: Repair) {
+// The mode comes from the open file, since a name may lead to another by the time it's looked up.
+fn read_damaged(path: Path) -> Damaged {
+  claim if succeeds {
+    any io.File.read_all(file, _) returned bytes {
+      file.name == path.display() and result.bytes == bytes
+    }
+  }
+
+  file = io.open(path)
+  bytes = file.read_all()
+  mode = file_details.metadata_of(file).mode
+  Damaged { bytes, is_private: mode & group_and_others_read != group_and_others_read }
+}
+
+fn save(path: Path, repair: Repair, is_private: Bool) {
   claim before io.save_new(_, written, _) { written == repair.bytes }
+  claim before io.save_new_private(_, written, _) { written == repair.bytes }
 
-  // `save_new` can't replace a file, so the damaged one is safe whatever names it has.
-  claim never uses files except [io.save_new]
+  // Neither can replace a file, so the damaged one is safe whatever names it has.
+  claim never uses files except [io.save_new, io.save_new_private]
 
-  io.save_new(path, repair.bytes)
+  if is_private { io.save_new_private(path, repair.bytes) } else { io.save_new(path, repair.bytes) }
 }
