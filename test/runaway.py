@@ -1,0 +1,55 @@
+#!/usr/bin/env python3
+"""The built program, $PROGRAM, has to give up on a search that would fill the memory."""
+import os
+import struct
+import subprocess
+import time
+from pathlib import Path
+
+from exact_readings import damage
+from shaped_interviews import turns
+
+MOST_BYTES = 2_000_000_000
+
+
+def run(layout, damaged, options, seconds_allowed):
+    """Returns the exit code, once it has checked how the run ended."""
+    Path("layout").write_text(layout.replace(";", "\n"))
+    Path("damaged").write_bytes(damaged)
+    Path("repaired").unlink(missing_ok=True)
+    command = [os.environ["PROGRAM"], "layout", "damaged", "repaired", *options]
+    began = time.monotonic()
+    with open("out", "wb") as out, open("err", "wb") as err:
+        child = subprocess.Popen(command, stdout=out, stderr=err)
+        while (ended := os.wait4(child.pid, os.WNOHANG))[0] == 0:
+            if time.monotonic() - began > seconds_allowed:
+                child.kill()
+                raise AssertionError(f"still searching after {seconds_allowed} s")
+            time.sleep(0.05)
+
+    seconds, peak = time.monotonic() - began, ended[2].ru_maxrss * 1024
+    code = child.returncode = os.waitstatus_to_exitcode(ended[1])
+    message = Path("err").read_text()
+    print(f"exit {code}, {seconds:.1f} s, {peak // 1_000_000} MB", flush=True)
+    assert peak <= MOST_BYTES, f"it took {peak} bytes"
+    assert Path("repaired").exists() == (code <= 1), message
+    if code == 4:
+        assert Path("out").read_bytes() == b"" and "no repair" not in message, message
+        assert "\nunmangle: gave up while trying " in "\n" + message, message
+        assert "more allowed values" in message and "--no-limit" in message, message
+    return code
+
+
+def times_last(count):
+    made = turns(count, "utf-8", "mixed")
+    turn = "u8 speaker in 1..4; u16le length; bytes text length in 10, 13, 32..255"
+    layout = f"u32le n; repeat n {{; from times {{; u32le start; }}; {turn}; }}; table times 4 * n"
+    records = [fixed[4:] + struct.pack("<H", len(text)) + text for fixed, text in made]
+    return layout, b"".join([struct.pack("<I", count), *records, *(fixed[:4] for fixed, _ in made)])
+
+
+if __name__ == "__main__":
+    # This takes about 20 s alone. The other scripts run beside it, and slow/runaways.py times it.
+    layout, original = times_last(10_000)
+    code = run(layout, damage(original, "lf-to-crlf"), ["-t", "lf-to-crlf"], seconds_allowed=150)
+    assert code == 4 and "trying lf-to-crlf," in Path("err").read_text()
