@@ -1,0 +1,105 @@
+#!/usr/bin/env python3
+"""Checks that $PROGRAM ends within about a minute and 2 GB, however its search runs away.
+
+usage: runaways.py [PATTERN]
+
+Each case spends its time or its memory in another part of the search. Run it in an empty folder, on
+a quiet machine with four cores. All of them take a quarter of an hour.
+"""
+import random
+import re
+import struct
+import sys
+from pathlib import Path
+
+sys.path.insert(0, str(Path(__file__).resolve().parent.parent / "test"))
+from exact_readings import ONLY_PLAIN, damage
+from runaway import run, times_last
+from shaped_interviews import interview, turns
+
+SECONDS_ALLOWED = 75
+LARGEST = 30_000_000
+TURN = "u32le start; u8 speaker in 1..4; u16le length; bytes text length"
+PRINTABLE = "in 10, 13, 32..126"
+
+
+def records(count):
+    return [fixed + struct.pack("<H", len(text)) + text for fixed, text in turns(count, "utf-8", "mixed")]
+
+
+def padded(count):
+    file = bytearray(struct.pack("<I", count))
+    for record in records(count):
+        file += record
+        file += bytes(-len(file) % 4)
+    return f"u32le n; repeat n {{; {TURN}; bytes pad (4 - here % 4) % 4 in 0; }}", bytes(file)
+
+
+def grouped(count):
+    made = records(count)
+    groups = [struct.pack("<H", 100) + b"".join(made[at:at + 100]) for at in range(0, count, 100)]
+    layout = f"u32le n; repeat n {{; u16le k; repeat k {{; {TURN}; }}; }}"
+    return layout, struct.pack("<I", len(groups)) + b"".join(groups)
+
+
+def loose(count):
+    layout = f"u32le n; repeat n {{; {TURN.replace('in 1..4', '')}; }}"
+    return layout, struct.pack("<I", count) + b"".join(records(count))
+
+
+def damaged(layout, original):
+    return layout, damage(original, "lf-to-crlf")
+
+
+def runaways():
+    """Yields a name, a transfer if it's named, and a function that makes a layout and a file."""
+    for store in times_last, padded, grouped, loose:
+        yield store.__name__, "lf-to-crlf", lambda: damaged(*store(10_000))
+        yield f"largest {store.__name__}", None, lambda: damaged(*store(200_000))
+
+    anywhere = "repeat {; u8 a; }"
+    lines = b"and then\r\n" * (LARGEST // 10)
+    yield "long walks", None, lambda: (f"{anywhere}; bytes rest until eof {PRINTABLE}; u8 z", lines)
+    yield "long scans", None, lambda: (f"{anywhere}; bytes rest until 0 {PRINTABLE}", b"a" * LARGEST)
+    yield "one run's ends", None, lambda: ("bytes x 45000000", b"\n" * LARGEST)
+    yield "one run's hops", None, lambda: ("bytes x until eof", b"\n" * LARGEST)
+    yield "one run's sizes", None, lambda: ("bytes x until 10; bytes y here", b"a\n" * 500_000)
+    yield "two guesses", None, lambda: (
+        "u8 n; repeat {; from a {; u8 x; }; from b {; u8 y; }; u8 z; }; table a n; u8 q; table b n;"
+        "bytes rest until eof", lines[:2_000_000])
+    yield "numbers", None, lambda: (
+        "let s = 0; repeat {; u64le k; set s = (s + k) % 1000003; }; check s == 5", b"\n" * 100_000)
+
+    names = [f"v{index}" for index in range(60)]
+    wide = "".join(f"u8 {name}; " for name in names) + "repeat {; u8 k; bytes x k; }; check "
+    yield "many names", None, lambda: (wide + " + ".join(names) + " == 7", b"ab\n" * 300_000)
+    yield "noise", None, lambda: (
+        "u32le n; repeat {; u16le k; bytes x k; }; check here % 7 == n % 7",
+        random.Random(1).randbytes(LARGEST))
+
+
+def finishers():
+    """The same, for runs that took up to 20 s or 1.5 GB with no limit."""
+    yield "slow loose", "lf-to-crlf", lambda: damaged(*loose(3000))
+    yield "slow padded", None, lambda: damaged(*padded(5000))
+    yield "slow times_last", None, lambda: damaged(*times_last(5000))
+
+    def huge(suffix, count):
+        layout, original = interview("plain", "printable", "lf", count)
+        return damaged(layout + suffix, original)
+
+    yield "only plain", "lf-to-crlf", lambda: huge(ONLY_PLAIN, 200_000)
+    yield "huge and strict", None, lambda: huge("", 2_000_000)
+
+
+def main(pattern=""):
+    for cases, codes in (runaways(), {4}), (finishers(), {0, 1}):
+        for name, transfer, make in cases:
+            if re.search(pattern, name):
+                print(f"{name}: ", end="")
+                code = run(*make(), ["-t", transfer] if transfer else [], SECONDS_ALLOWED)
+                assert code in codes, name
+
+
+if __name__ == "__main__":
+    main(*sys.argv[1:])
