@@ -4,7 +4,7 @@ import ./endings { Endings, cr, lf }
 
 pub type Alphabet {
   bits: [u8; 32],  // This is small enough for vectors to look up by shuffles.
-  allows_all: Bool,
+  pub readonly allows_all: Bool,
   pub readonly endings: Endings,  // The line endings that can be spelled.
 }
   claim if @allows_all {

@@ -4,6 +4,7 @@
 // from 1 to 4 at the right distance, and vectors can find them.
 import masks
 import ./alphabets { Alphabet }
+import ./budgets { Meter }
 import ./endings { cr, lf }
 import ./lattices { Lattice, Node }
 import ./layouts { NumberField }
@@ -85,13 +86,20 @@ fn anchors_in(field: NumberField, start: Size) -> List<Anchor> {
 
 // Calls `visit` with the nodes at some positions in a stretch, less most of those from which the
 // anchor's byte can't be read. The end of the file is always kept.
-pub inline fn Anchor.sift(self, lattice: Lattice, ends: Stretch, positions: Span, visit: fn(Node)) {
+pub inline fn Anchor.sift<E>(
+  self,
+  lattice: Lattice,
+  ends: Stretch,
+  positions: Span,
+  visit: fn(Node) fails E,
+) {
   if ends.first.phase is :halfway {
     if not positions.is_empty() and @may_hold(lattice, ends.first) { visit(ends.first) }
     return
   }
 
   for start in positions.low..positions.high + 1 by 32 {
+    Meter.spend(:anchor_test, 1)
     count = min(positions.high + 1 - start, 32)
     var passing = @passing(lattice, ends.first.cell + start, count)
     while passing != 0 {
@@ -120,19 +128,19 @@ pub inline fn Anchor.suits(
 // Calls `visit` with the ends of a long run that `sift` would keep, give or take a few that it
 // needn't. It may leave out those after which the file can't have `bytes_left`. It looks for the
 // anchor's byte first, and only then asks whether the run can end before one.
-pub simd fn Anchor.each_end(
+pub simd fn Anchor.each_end<E>(
   self,
   lattice: Lattice,
   from: Node,
   size: Int,
   alphabet: Alphabet,
   bytes_left: Span?,
-  visit: fn(Node),
+  visit: fn(Node) fails E,
 ) {
   damaged = lattice.damaged
   first_spot = lattice.spot_at(from.cell)
   var cells = cells_of_ends(lattice, from.cell, first_spot, size)
-  cells.high = alphabet.skip(damaged, from.cell, cells.high)
+  cells.high = runs.scan(lattice, alphabet, from.cell, cells.high)
   if bytes_left is some(left) { cells = lattice.cells_that_leave(left, cells) }
   if cells.is_empty() { return }
 
@@ -142,9 +150,11 @@ pub simd fn Anchor.each_end(
   }
 
   for start in cells.low..cells.high + reach + 1 by 32 {
+    Meter.spend(:byte_scanned, 32)
     bytes = damaged[start..start + 32]
     var hits = u64(masks.bitmask_x32(k => @allows(bytes[k])))
     while hits != 0 {
+      Meter.spend(:anchor_test, 1)
       hit = start + hits.trailing_zeros()
       hits = masks.clear_first_set_bit(hits)
       margin = hit - reach - 2
@@ -184,14 +194,14 @@ inline fn cells_of_ends(lattice: Lattice, from: Int, first_spot: Int, size: Int)
 }
 
 // Sifts those of a run's ends that are at some cells.
-inline fn Anchor.walk(
+inline fn Anchor.walk<E>(
   self,
   lattice: Lattice,
   from: Node,
   size: Int,
   alphabet: Alphabet,
   cells: Span,
-  visit: fn(Node),
+  visit: fn(Node) fails E,
 ) {
   if cells.is_empty() { return }
   runs.walk_to_ends(lattice, from, size, alphabet, cells, ends => {
@@ -236,6 +246,7 @@ simd fn Anchor.passing_near_spots(self, lattice: Lattice, cell: Size, count: Int
 
   var untried = passing
   while untried != 0 {
+    Meter.spend(:anchor_test, 1)
     index = untried.trailing_zeros()
     untried = masks.clear_first_set_bit(untried)
     if not @is_in_reach(lattice, cell + index) { passing ^= u64(1) << index }

@@ -7,6 +7,7 @@
 // A node's *space* is the most bytes that an original can have after it. A ceiling may be too high,
 // which only costs time, but never too low.
 import ./anchors
+import ./budgets { Meter }
 import ./expressions { Expression }
 import ./lattices { Lattice, Node, Phase }
 import ./layouts { Operation }
@@ -21,6 +22,8 @@ pub type Ceilings { least_space: List<Int> }
 pub inline fn Ceilings.allows(self, records: Int, space: Int) -> Bool {
   @least_space.get(max(records, 0)) is some(least) and least <= space
 }
+
+pub fn Ceilings.memory(self) -> Int { 8 * @least_space.size }
 
 fn Ceilings.highest(self) -> Int { @least_space.size - 1 }
 
@@ -53,7 +56,7 @@ pub simd fn Ceilings.new(
   register_count: Size,
   most_effort: Int,
   care: Care = Care {},
-) -> Ceilings fails TooLarge {
+) -> Ceilings {
   var scan = Scan {
     nest,
     lattice,
@@ -65,6 +68,7 @@ pub simd fn Ceilings.new(
   anchor = anchors.best(nest.first_fields())
   var effort = 0
   for cell in reverse 0..lattice.damaged.size {
+    Meter.spend(:anchor_test, 1)
     if lattice.is_spot(cell) {
       for phase in reverse Phase.all { effort += scan.try_record(Node { cell, phase }) }
     } else if anchor is not some(known) or known.may_hold(lattice, Node { cell }) {
@@ -87,6 +91,7 @@ fn Scan.try_record(edit self, start: Node) -> Int {
   var no_rounds = List<Node>()
   @read(0, start, edit no_rounds)
 
+  Meter.hold(32 * @records_from.size + @ceilings.memory())
   records = @most_after + 1
   if records > assumed { @records_from[start.number()] = records }
   if records > @ceilings.highest() { @ceilings.least_space.push(space_after(@lattice, start)) }
@@ -97,6 +102,8 @@ fn Scan.try_record(edit self, start: Node) -> Int {
 // round, and adds that node to `round_ends`.
 fn Scan.read(edit self, at: Int, node: Node, edit round_ends: List<Node>) {
   @effort += 1
+  Meter.spend(:ceiling_step, 1)
+  Meter.need(16 * round_ends.size)
   if @effort > @care.record_effort { return @give_up(space_after(@lattice, node)) }
 
   body = @nest.body[..]
@@ -171,6 +178,7 @@ fn Scan.read_rounds(edit self, inner: InnerLoop, first: Int, start: Node) {
   while @ceilings.allows(@most_after + 1, place.space) {
     if @effort > @care.record_effort { return @give_up(place.space) }
 
+    Meter.spend(:ceiling_round, 1)
     ends.clear()
     @read(
       if place.rounds_left == 0 { inner.exit } else { first },
@@ -192,5 +200,6 @@ fn Scan.place(self, inner: InnerLoop, rounds_left: Int, node: Node) -> Place {
 }
 
 fn Scan.value(self, expression: Expression) -> i128 {
+  Meter.spend(:term, expression.size())
   expression.value(@registers) catch _ { panic("a layout that can overflow isn't swept") }
 }

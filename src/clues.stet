@@ -2,6 +2,7 @@
 //
 // Its first entry has the first record's offset, and that's known when the guess is made. So the
 // bytes of that number can be searched for.
+import ./budgets { Meter }
 import ./expressions { Expression, Register }
 import ./lattices { Lattice, Node }
 import ./layouts { Layout, NumberField, main_stream }
@@ -69,12 +70,16 @@ pub fn Clue.landmark(self, value: i128) -> Landmark {
 pub fn Landmark.each_start<E>(self, lattice: Lattice, first: Node, visit: fn(Node) fails E) {
   var node = first
   while lattice.damaged[node.cell..].find_bytes(@bytes) is some(ahead) {
+    Meter.spend(:byte_scanned, ahead)
     found = node.cell + ahead
     earliest = found - @distance * lattice.spot_width
     if earliest > node.cell { node = Node { cell: earliest } }
     while node.cell <= found {
+      Meter.spend(:table_start, 1)
       visit(node)
       node = lattice.next_node(node) else return
     }
   }
+
+  Meter.spend(:byte_scanned, lattice.damaged.size - node.cell)
 }

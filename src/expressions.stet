@@ -47,6 +47,11 @@ pub fn Expression.value(self, registers: [i128]) -> i128 fails Overflow {
   }
 }
 
+// Counts the operators.
+pub fn Expression.size(self) -> Int {
+  if self is :binary(left, _, right) { 1 + left.size() + right.size() } else { 0 }
+}
+
 fn Operator.apply(self, left: i128, right: i128) -> i128? {
   match self {
     :add => left.checked_add(right)

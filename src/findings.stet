@@ -1,4 +1,5 @@
 // What the search has learned about each spot, from the originals that fit the layout.
+import ./budgets { Meter }
 import ./endings { Ending, Endings }
 import ./lattices { Lattice, Node }
 import ./layouts { Layout }
@@ -20,6 +21,9 @@ pub data Findings {
   possible: List<Endings>,     // The readings of all the originals that fit.
   choices: List<Choice> = [],  // Those that the picked original makes, in no special order.
 }
+
+pub const spot_bytes = 6
+const choice_bytes = 24
 
 pub data Choice { instruction: Int, node: Node }
 
@@ -45,8 +49,12 @@ pub fn Findings.new(lattice: Lattice) -> Findings {
   }
 }
 
+pub fn Findings.memory(self) -> Int { spot_bytes * @possible.size + choice_bytes * @choices.size }
+
 // Records the readings of a field that's known to be part of an original that fits.
 pub inline fn Findings.allow(edit self, layout: Layout, lattice: Lattice, footprint: Footprint) {
+  Meter.spend(:footprint, 1)
+  Meter.need(choice_bytes * @choices.size)
   match footprint.passage {
     :number(spelling) | :spare(spelling) => spelling.each_reading(lattice, (cell, reading) => {
       @possible[lattice.spot_at(cell)].add(reading)
@@ -65,6 +73,7 @@ fn Findings.allow_run(edit self, lattice: Lattice, run: Run, alphabet: Alphabet)
 }
 
 inline fn Findings.allow_even(edit self, even: EvenRun) {
+  Meter.spend(:byte_stepped, even.end_spot - even.first_spot)
   readings = even.readings()
   for edit possible in @possible[even.first_spot..even.end_spot] { possible.add_all(readings) }
 }

@@ -54,6 +54,9 @@ pub data Junction { bounds: Bounds, first_edge: i32 }
 // may add up to `slack` more to the offset. `trail` is its last footprint.
 pub data Edge { to: i32 = missing, trail: i32 = missing, slack: i32 = 0, gain: Totals = no_totals }
 
+// A Print is the same size.
+pub const edge_bytes = 28
+
 // A Footprint in a third of the space, and the one before it on its edge.
 data Print { earlier: i32, instruction: u32, passage: ShortPassage }
 
@@ -74,6 +77,7 @@ pub type Graph {
 
 pub fn Graph.new() -> Graph { Graph {} }
 pub fn Graph.size(self) -> Int { @edges.size + @prints.size }
+pub fn Graph.memory(self) -> Int { 36 * @junctions.size + edge_bytes * @size() }
 
 // Returns the first of the new junction's edges, none of which leads anywhere yet.
 pub inline fn Graph.add_junction(edit self, bounds: Bounds, edge_count: Size) -> i32 {

@@ -62,6 +62,7 @@ pub fn Lattice.new(damaged: [u8], transfer: Transfer) -> Lattice {
 }
 
 pub fn Lattice.into_spots(take self) -> Marks { take @spots }
+pub fn Lattice.memory(self) -> Int { @spots.memory() + 8 * @forced_pairs.size }
 pub fn Lattice.is_spot(self, cell: Int) -> Bool { @spots.has(cell) }
 pub fn Lattice.end(self) -> Node { Node { cell: @damaged.size } }
 
@@ -85,7 +86,7 @@ pub inline fn Lattice.spots_between(self, from: Int, to: Int) -> Int {
 }
 
 // Calls `visit` with each step that leaves a node.
-pub inline fn Lattice.each_step(self, from: Node, visit: fn(Step)) {
+pub inline fn Lattice.each_step<E>(self, from: Node, visit: fn(Step) fails E) {
   byte = @damaged.get(from.cell) else return
   if not @is_spot(from.cell) {
     return visit(Step { byte, to: Node { cell: from.cell + 1 } })

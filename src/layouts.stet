@@ -55,6 +55,18 @@ pub fn Operation.reads(self, register: Register) -> Bool {
   }
 }
 
+// Says how much arithmetic an operation takes. Eight allowed ranges are as slow as an operator.
+pub fn Operation.terms(self) -> Int {
+  match self {
+    :number(field) => field.allowed.ranges.size / 8
+    :bytes(field) | :skip(field) => if field.extent is :size(size) { size.size() } else { 0 }
+    :check(condition) | :jump_unless(condition, _) =>
+      condition.subject.size() + condition.allowed.ranges.size / 8
+    :set(_, value) => value.size()
+    :guess(_) | :jump(_) | :repeat(_) => 0
+  }
+}
+
 // Returns the cursor of the table that an operation reads from, if it does.
 pub fn Operation.table_cursor(self) -> Register? {
   stream = match self {

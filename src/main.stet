@@ -3,23 +3,27 @@ import cli
 import file_details
 import io
 import system
+import ./budgets { Budget }
 import ./layouts { Layout }
 import ./meanings
 import ./parser
 import ./repairs { Repair }
 import ./report
+import ./schedules { CutShort }
 import ./search { OverflowAt }
 import ./transfers { Transfer }
 import ./verdicts { Unsettled }
 
 // Repairs a binary file whose line endings were changed by a text transfer, and lists the places
 // that are still in doubt. Exits with 0 if there are none, 1 if there are some, 3 if it can't
-// settle on a repair, and 2 for any other trouble.
+// settle on a repair, 4 if it gives up, and 2 for any other trouble. It gives up after about a
+// minute or 2 GB of searching, a limit that grows with files of over 30 MB.
 data Options {
   layout: cli.File,     // the record layout
   damaged: cli.File,    // the damaged file, which is only read
   repaired: cli.File,   // the new file to write
   transfer: Transfer?,  // what the transfer did (default: try them all)
+  no_limit: Bool,       // search to the end, however much time and memory that takes
 }
 
 Options is cli.Cli {
@@ -31,6 +35,7 @@ table Exit  | code: u8 {
   in_doubt  | 1
   trouble   | 2
   no_repair | 3
+  gave_up   | 4
 }
 
 const group_and_others_read = 0o044
@@ -84,6 +89,14 @@ fn main() -> u8 {
   }
 
   claim if result == 3 { save never called }
+
+  // A search that was cut short leads to no file, no report, and no word that nothing fits.
+  claim if result == 4 { save never called and io.write_stdout never called }
+  claim (result == 4)
+    == (schedules.attempt_all failed CutShort
+      or schedules.find_fit failed CutShort
+      or schedules.locate_misfit failed CutShort)
+
   claim (result <= 1) == (run returned _)
   claim if result <= 1 {
     any save(_, repair, _) returned _ {
@@ -97,6 +110,7 @@ fn main() -> u8 {
     stop = match e {
       Stop(reason) => reason
       Unsettled(reason) => Stop { exit: :no_repair, message: report.explain(reason) }
+      CutShort { transfer } => Stop { exit: :gave_up, message: report.explain_limit(transfer) }
       io.Error(error) => Stop { exit: :trouble, message: "{error.unquoted()}" }
       OverflowAt { line } => layout_trouble(line, "a result doesn't fit in 128 bits")
     }
@@ -110,20 +124,25 @@ fn main() -> u8 {
 
 fn run(options: Options) -> Exit {
   // A spot could seem certain if a transfer were never tried.
-  claim before verdicts.settle(_, _, tried) {
+  claim before verdicts.settle(_, _, tried, _) {
     options.transfer is not none or every transfer: Transfer { tried.has(transfer) }
+  }
+
+  claim before verdicts.settle(_, damaged, _, limit) {
+    limit == if options.no_limit { Budget.unlimited() } else { Budget.for_file(damaged.size) }
   }
 
   claim before save(_, repair, _) {
     repair.fit.findings.allows_picks()
-      and any verdicts.settle(_, _, _) returned settled { identical(settled.repair, repair) }
+      and any verdicts.settle(_, _, _, _) returned settled { identical(settled.repair, repair) }
   }
 
   layout = read_layout(options.layout.path())
   Damaged { bytes, is_private } = take read_damaged(options.damaged.path())
   candidates =
     Transfer.all.filter(transfer => options.transfer is none or options.transfer == transfer)
-  verdict = verdicts.settle(layout, bytes, candidates)
+  budget = if options.no_limit { Budget.unlimited() } else { Budget.for_file(bytes.size) }
+  verdict = verdicts.settle(layout, bytes, candidates, budget)
   save(options.repaired.path(), verdict.repair, is_private)
   _ = report.write(verdict, layout, part => io.write_stdout(part))
   if verdict.repair.fit.has_doubts() { :in_doubt } else { :certain }

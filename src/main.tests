@@ -159,6 +159,57 @@ test "a missing file or a bad layout exits with 2" with scenarios {
   })
 }
 
+test "--no-limit changes no answer" with scenarios {
+  option = each("", " --no-limit")
+  text = "u8 n\nbytes text n\n"
+  padded = "u8 turns\nrepeat turns \{\nu8 length\nbytes text length\n"
+    + "bytes pad (4 - here % 4) % 4 in 0\n}\n"
+  timed = "u8 turns\nrepeat turns \{\nfrom times \{\nu8 start\n}\nu8 length\n"
+    + "bytes text length in 10, 13, 32..126\n}\ntable times turns\n"
+  doubts = """
+    2 (0 certain, 2 in doubt)
+    spots changed: 1
+
+    damaged at  repaired at  wrote  could be  field          after
+             2            2  LF     CRLF      text (line 2)  .a
+             5            4  CRLF   LF        text (line 2)  .a.b
+    """
+  cases: List<(Text, Text, Int, Text)> = [
+    (text, "\u{3}a\r\nb", 0, "1 (1 certain, 0 in doubt)\nspots changed: 1"),
+    (text, "\u{6}a\r\nb\r\nc", 1, doubts),
+    (
+      padded,
+      "\u{2}\u{3}a\r\nb\0\0\0\u{4}c\r\nd\0\0\0",
+      0,
+      "2 (2 certain, 0 in doubt)\nspots changed: 1",
+    ),
+    (timed, "\u{2}\u{3}a\r\nb\u{2}cd\u{5}\r\n", 0, "2 (2 certain, 0 in doubt)\nspots changed: 2"),
+  ]
+  (layout, damaged, exit_code, spots) = cases[each(0..cases.size)]
+  with_tool(() => {
+    write_file("l", layout)
+    write_file("d", damaged)
+    expect run_command("l d r -t lf-to-crlf{option}")
+      == CommandResult { exit_code, stdout: "transfer: lf-to-crlf\nsuspect spots: {spots}\n" }
+  })
+}
+
+test "--no-limit changes no refusal" with scenarios {
+  (layout, damaged, output, exit_code, message) = each(
+    ("u8 n\nbytes text n\n", "\u{3}a\r\nb", "earlier", 2, "exists"),
+    ("u8 n\nbytes text n\n", "\ta\r\nb", "r", 3, "no repair fits"),
+    ("u64le n\nat n * n * n\n", "zzzzzzzz", "r", 2, "128 bits"),
+  )
+  with_tool(() => {
+    write_file("l", layout)
+    write_file("d", damaged)
+    write_file("earlier", "\u{3}a\nb")
+    answer = run_command("--no-limit l d {output} -t lf-to-crlf")
+    expect answer.exit_code == exit_code and answer.stdout == "" and answer.stderr.contains(message)
+    expect read_file("r") is none and read_file("earlier") == "\u{3}a\nb"
+  })
+}
+
 test "whatever fails, the repaired file is whole or absent" with scenarios {
   with_tool(() => check_all_or_nothing("layout certain out -t lf-to-crlf"))
 }

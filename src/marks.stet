@@ -52,6 +52,8 @@ pub spec fn is_marked(words: [u64], offset: Int) -> Bool {
 
 pub spec fn Marks.include(self, offset: Int) -> Bool { is_marked(@words, offset) }
 
+pub fn Marks.memory(self) -> Int { 10 * @words.size }
+
 pub inline fn Marks.has(self, offset: Size) -> Bool {
   claim result == @include(offset)
 

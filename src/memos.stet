@@ -4,6 +4,7 @@
 // length can jump over some records and land on a real one, and without them the search would read
 // the rest of the file again for each wrong count of the records that are left.
 import leb128
+import ./budgets { Meter }
 import ./expressions { Register }
 import ./layouts { Layout, StatedSize, main_stream }
 import ./liveness
@@ -31,6 +32,7 @@ pub type Memo {
   outcomes: Map<List<u8>, Outcome> = Map(),
   ceilings: Map<List<u8>, i128> = Map(),  // The most rounds that a loop can finish, by its inputs.
   leaf: Int? = none,  // The entry that the latest lookup opened, if it opened one.
+  key_bytes: Int = 0,  // What the keys of both maps take up.
   key: List<u8> = [],  // This is only kept to save allocations.
 }
 
@@ -69,6 +71,8 @@ fn counts_records_with_lengths(layout: Layout) -> Bool {
 
 pub fn Memo.state_count(self) -> Int { @outcomes.size }
 
+pub fn Memo.memory(self) -> Int { 72 * @outcomes.size + 60 * @ceilings.size + @key_bytes }
+
 pub fn Memo.is_live(self, instruction: Int, register: Register) -> Bool {
   @live[instruction].has(register)
 }
@@ -80,6 +84,7 @@ pub fn Memo.look_up(edit self, instruction: Int, registers: [i128]) -> Lookup {
   if @loops[instruction] is some(counted) {
     rounds_left = registers[counted.rounds_left]
     @write_ceiling_key(instruction, registers)
+    count_look_up(@ceilings.size)
     if @ceilings.get(@key) is some(ceiling) and rounds_left > ceiling {
       return :known(Outcome { lowest: (counted.depth, rounds_left - ceiling) })
     }
@@ -88,10 +93,12 @@ pub fn Memo.look_up(edit self, instruction: Int, registers: [i128]) -> Lookup {
   }
 
   write_key(edit @key, instruction, @live[instruction], registers)
+  count_look_up(@outcomes.size)
   entry_count = @outcomes.size
   entry = @outcomes.position_or_insert(@key, outcome)
   if entry < entry_count { return :known(@outcomes.value_at(entry)) }
 
+  @key_bytes += @key_memory()
   @leaf = entry
   :opened(entry)
 }
@@ -110,15 +117,20 @@ pub fn Memo.close(edit self, entry: Int, instruction: Int, registers: [i128]) ->
     // would fill the memory. This is the last entry, so no other one moves.
     write_key(edit @key, instruction, @live[instruction], registers)
     @outcomes.swap_remove(@key)
+    Meter.spend(:look_up, 1)
+    @key_bytes -= @key_memory()
     @leaf = none
     return outcome
   }
 
+  Meter.spend(:state_kept, 1)
   (depth, fewest_left) = outcome.lowest
   if @loops[instruction] is some(counted) and depth == counted.depth and fewest_left > 0 {
     // No path used up the count, so a higher count would stop each one at the same place.
     @write_ceiling_key(instruction, registers)
+    count = @ceilings.size
     @ceilings[@key] = registers[counted.rounds_left] - fewest_left
+    if @ceilings.size > count { @key_bytes += @key_memory() }
   }
 
   outcome
@@ -145,6 +157,14 @@ fn Memo.write_ceiling_key(edit self, instruction: Int, registers: [i128]) {
   }
 }
 
+inline fn count_look_up(entries: Size) {
+  Meter.spend(:look_up, 1)
+  Meter.spend(:slow_look_up, budgets.doublings(entries, cached: 1 << 14))
+}
+
+// This is what the allocator gives it.
+fn Memo.key_memory(self) -> Int { @key.size.round_up(16) }
+
 // Packs an instruction and some registers into a few bytes. Different values give different keys.
 fn write_key(edit key: List<u8>, instruction: Int, chosen: [Register], registers: [i128]) {
   key.clear()
@@ -153,6 +173,7 @@ fn write_key(edit key: List<u8>, instruction: Int, chosen: [Register], registers
 }
 
 fn extend_key(edit key: List<u8>, chosen: [Register], registers: [i128]) {
+  Meter.spend(:register, chosen.size)
   for register in chosen {
     leb128.put(edit key, u64.wrap(registers[register]))
     leb128.put(edit key, u64.wrap(registers[register] >> 64))

@@ -1,4 +1,5 @@
 // Reads a stored number in each way that the lattice allows.
+import ./budgets { Meter }
 import ./endings { Ending }
 import ./lattices { Lattice, Node }
 import ./layouts { NumberField }
@@ -11,12 +12,19 @@ pub data Spelling { to: Node, readings: Size }
 pub type Number { pub readonly value: u64, pub readonly to: Node, readings: Size }
 
 // Calls `visit` with each way to read an allowed value of the field.
-pub fn each_value(lattice: Lattice, from: Node, field: NumberField, visit: fn(Number)) {
+pub fn each_value<E>(lattice: Lattice, from: Node, field: NumberField, visit: fn(Number) fails E) {
   finish(lattice, field, Number { value: 0, to: from, readings: 0 }, 0, visit)
 }
 
 // Reads the rest of a number of which `done` bytes have been read.
-simd fn finish(lattice: Lattice, field: NumberField, begun: Number, done: Int, visit: fn(Number)) {
+simd fn finish<E>(
+  lattice: Lattice,
+  field: NumberField,
+  begun: Number,
+  done: Int,
+  visit: fn(Number) fails E,
+) {
+  Meter.spend(:number_read, 1)
   var number = copy begun
   for index in done..field.width {
     shift = 8 * (if field.is_big_endian { field.width - 1 - index } else { index })

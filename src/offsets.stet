@@ -1,4 +1,5 @@
 // Sets of offsets that are cheap to shift, and that take no memory unless they have gaps.
+import ./budgets { Meter }
 import ./spans { Span }
 
 // `low` and `high` are members. If some offset between them isn't, then `first_bit` is where the
@@ -109,7 +110,20 @@ pub inline fn Pool.widen(edit self, set: Offsets, slack: Int) -> Offsets {
     }
 
     shift = min(done + 1, slack - done)
+    spec (before, narrow) = (self, wide)
     wide = @union(wide, wide.plus(shift))
+    prove if (old self).owns(set) {
+      every offset: Int {
+        @holds(wide, offset)
+          == (before.holds(narrow, offset) or before.holds(narrow, offset - shift))
+      }
+    }
+
+    prove every offset: Int {
+      (old self).is_near(set, offset, done + shift)
+        == ((old self).is_near(set, offset, done) or (old self).is_near(set, offset - shift, done))
+    }
+
     done += shift
   }
 
@@ -122,7 +136,7 @@ pub spec fn Pool.is_near(self, set: Offsets, offset: Int, slack: Int) -> Bool {
 
 // Calls `visit` with the shifts in `0..=slack` that take some member of `from` to one of `to`, in
 // rising order.
-pub fn Pool.each_shift(self, from: Offsets, to: Offsets, slack: Int, visit: fn(Span)) {
+pub fn Pool.each_shift<E>(self, from: Offsets, to: Offsets, slack: Int, visit: fn(Span) fails E) {
   bridging = Span { low: Int(to.low) - from.high, high: Int(to.high) - from.low }
   shifts = bridging.overlap(Span { low: 0, high: slack })
   if from.is_empty() or to.is_empty() or shifts.is_empty() { return }
@@ -130,6 +144,7 @@ pub fn Pool.each_shift(self, from: Offsets, to: Offsets, slack: Int, visit: fn(S
 
   var start = shifts.low
   for shift in shifts.low..=shifts.high + 1 {
+    Meter.need(0)
     if shift <= shifts.high and @meet(from.plus(shift), to) { continue }
     if start < shift { visit(Span { low: start, high: shift - 1 }) }
     start = shift + 1
@@ -143,6 +158,7 @@ fn Pool.meet(self, first: Offsets, second: Offsets) -> Bool {
 
   span = first.span().overlap(second.span())
   for at in span.low..span.high + 1 by 64 {
+    Meter.spend(:offset_word, 1)
     if @window(first, at) & @window(second, at) != 0 { return true }
   }
 
@@ -178,8 +194,10 @@ simd fn Pool.trim(self, set: Offsets, span: Span, is_exact: Bool = true) -> Offs
   }
 
   low = if is_exact and span.low == set.low { span.low } else { @first_member(set, span) }
+  Meter.spend(:offset_word, (low - span.low) / 64)
   if low > span.high { return empty }
   high = if is_exact and span.high == set.high { span.high } else { @last_member(set, span.high) }
+  Meter.spend(:offset_word, (span.high - high) / 64 + 1)
   first_bit = if high - low < 2 { -1 } else { set.first_bit + low - set.low }
   Offsets { low: i32(low), high: i32(high), first_bit }
 }
@@ -220,6 +238,7 @@ simd fn Pool.build(edit self, span: Span, a: Offsets, b: Offsets, is_union: Bool
     }
   }
 
+  Meter.spend(:offset_word, (span.high - span.low) / 64 + 1)
   start = @words.size
   spec (before, is_owned) = (self, @owns(a) and @owns(b))
   var at = span.low

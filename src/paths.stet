@@ -3,6 +3,7 @@
 // A backward pass works out the totals with which each junction can still reach an end. A forward
 // pass then keeps those that the start can reach. The bounds discard most wrong counts at once: a
 // misread length that skips some records leaves too few for the count.
+import ./budgets { Exhausted, Meter }
 import ./findings { Footprint }
 import ./graphs { Bounds, Edge, Graph, Totals, lane_count, missing, offset_lane }
 import ./offsets { Offsets, Pool }
@@ -24,7 +25,7 @@ pub type Paths {
 }
 
 // Returns none if no path fits. `room` limits the entries and the words in the sets of offsets.
-pub simd fn Paths.find(graph: Graph, room: Int) -> Paths? fails TooLarge {
+pub simd fn Paths.find(graph: Graph, room: Int) -> Paths? {
   entry_ends = List.filled(graph.junctions.size + 1, i32(0))
   var paths = Paths { graph, pool: Pool(), room, entry_ends }
   for junction in reverse 0..graph.junctions.size { paths.add_entries(junction) }
@@ -37,6 +38,7 @@ inline fn Paths.add_entries(edit self, junction: Int) {
   allowed = Offsets.of(bounds.lane(offset_lane))
   start = @entries.size
   edges = graph.edges_from(junction)
+  Meter.spend(:path_step, edges.size)
   if edges.is_empty() {
     @entries.push(Entry { counts: counts_in(bounds.low), finishing: allowed })
   }
@@ -44,6 +46,7 @@ inline fn Paths.add_entries(edit self, junction: Int) {
   for edge in edges {
     if edge.to == missing { continue }
     for at in @entry_ends[edge.to + 1]..@entry_ends[edge.to] {
+      Meter.spend(:path_step, 1)
       counts = counts_in(graphs.minus(@entries[at].counts, edge.gain))
       if not has_counts(bounds, counts) { continue }
 
@@ -51,6 +54,7 @@ inline fn Paths.add_entries(edit self, junction: Int) {
       before = @pool.widen(lowest, edge.slack)
       finishing = @pool.overlap(before, allowed)
       if not finishing.is_empty() { @add_entry(start, Entry { counts, finishing }) }
+      @report_memory()
     }
 
     @check_room()
@@ -60,10 +64,19 @@ inline fn Paths.add_entries(edit self, junction: Int) {
 }
 
 inline fn Paths.add_entry(edit self, start: Int, entry: Entry) {
+  Meter.spend(:path_step, 1)
   at = start + position(@entries[start..], entry.counts)
   if at == @entries.size { return @entries.push(entry) }
-  if @entries[at].counts != entry.counts { return @entries.insert(at, entry) }
+  if @entries[at].counts != entry.counts {
+    Meter.spend(:byte_stepped, @entries.size - at)
+    return @entries.insert(at, entry)
+  }
+
   @entries[at].finishing = @pool.union(@entries[at].finishing, entry.finishing)
+}
+
+inline fn Paths.report_memory(self) {
+  Meter.hold(@graph.memory() + 4 * @entry_ends.size + 48 * @entries.size + 8 * @pool.word_count())
 }
 
 inline fn Paths.check_room(self) {
@@ -72,7 +85,7 @@ inline fn Paths.check_room(self) {
 
 // Calls `visit` with each footprint that's on a path which fits, and says whether that's the first
 // path. It may repeat a footprint.
-pub simd fn Paths.each_footprint(edit self, visit: fn(Footprint, Bool)) fails TooLarge {
+pub simd fn Paths.each_footprint(edit self, visit: fn(Footprint, Bool) fails Exhausted) {
   graph = @graph
   start = @entry_ends[1]
   @entries[start].reached = @entries[start].finishing
@@ -85,7 +98,10 @@ pub simd fn Paths.each_footprint(edit self, visit: fn(Footprint, Bool)) fails To
 
       var is_used = false, is_first = false
       for at in @entry_ends[junction + 1]..@entry_ends[junction] {
+        Meter.spend(:path_step, 1)
         target = @entry_after(at, edge) else continue
+        Meter.spend(:path_step, 1)
+        @report_memory()
         lowest = @entries[at].reached.plus(edge.gain[offset_lane])
         finishing = @entries[target].finishing
         after = @pool.widen(lowest, edge.slack)

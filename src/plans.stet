@@ -29,6 +29,7 @@ pub data Step {
   action: Action,
   next: Int,
   instruction: Int,
+  terms: Int = 0,  // Those of its instruction.
   // Two states at this step have the same future if these and the cursor are equal.
   key: List<Register>,
   cursors: List<Register>,      // The tables' cursors that are in the key.
@@ -99,6 +100,7 @@ pub fn Plan.new(
         at + 1
       },
       instruction: at,
+      terms: if at < end { layout.instructions[at].operation.terms() } else { 0 },
       key: live[at].filter(register => register >= layouts.fixed_registers),
       cursors: cursors.filter(cursor => live[at].has(cursor)),
       is_offset_live: live[at].has(here),

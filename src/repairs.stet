@@ -1,4 +1,5 @@
 // Turns what the search finds into a repaired file and a verdict on each spot.
+import ./budgets { Meter }
 import ./endings { Ending, Endings, cr, lf }
 import ./findings { Findings }
 import ./lattices { Lattice, Node }
@@ -14,6 +15,8 @@ import ./transfers { Transfer, transferred }
 
 // A transfer that can have made the damaged file from one that fits the layout.
 pub data Fit { transfer: Transfer, spots: Marks, findings: Findings }
+
+pub fn Fit.memory(self) -> Int { @spots.memory() + @findings.memory() }
 
 pub fn Fit.has_doubts(self) -> Bool {
   claim result == @findings.has_doubts()
@@ -38,12 +41,12 @@ fn misfit_at(end: DeadEnd) -> Misfit {
 pub type Attempt = fits(Fit) | impossible | misfit | gave_up
 
 pub fn attempt(layout: Layout, damaged: [u8], transfer: Transfer) -> Attempt {
-  claim if result is :fits(fit) { fit.transfer == transfer }
-  claim if result is :impossible {
+  claim if succeeds and result is :fits(fit) { fit.transfer == transfer }
+  claim if succeeds and result is :impossible {
     every original: List<u8> { transferred(transfer, original) != damaged }
   }
 
-  claim if result is :fits(_) | :misfit { second_opinions.allows returned true }
+  claim if succeeds and result is :fits(_) | :misfit { second_opinions.allows returned true }
 
   var lattice = Lattice(damaged, transfer) catch e {
     if not transfer.never_leaves(damaged, e.offset) { panic("the ending isn't a stray one") }
@@ -51,6 +54,7 @@ pub fn attempt(layout: Layout, damaged: [u8], transfer: Transfer) -> Attempt {
     return :impossible
   }
 
+  set_aside_for(lattice)
   outcome = sweep.sweep(layout, lattice)
   if not second_opinions.allows(outcome, layout, lattice) { panic("the two searches disagree") }
   match take outcome {
@@ -60,22 +64,26 @@ pub fn attempt(layout: Layout, damaged: [u8], transfer: Transfer) -> Attempt {
   }
 }
 
-// This is for when `attempt` has given up. It's much slower, but always has an answer.
+// This is for when `attempt` has given up. It's much slower, but only the budget stops it.
 pub fn find_fit(layout: Layout, damaged: [u8], transfer: Transfer) -> Fit {
   claim if succeeds { result.transfer == transfer }
 
   var lattice = Lattice(damaged, transfer) catch e { fail Misfit.stray_ending(e.offset, e.ending) }
+  set_aside_for(lattice)
   findings = persist(layout, lattice) catch DeadEnd(end) { fail misfit_at(end) }
   Fit { transfer, spots: lattice.into_spots(), findings }
 }
 
 // Either search can take seconds where the other would take minutes, so each has a turn with a
-// limit before the plain one runs with none.
+// limit of its own before the plain one runs on.
 fn persist(layout: Layout, lattice: Lattice) -> Findings {
   var plain = Search(layout, lattice)
   if plain.run(modest_effort(lattice)) { return plain.answer() }
 
-  match take sweep.sweep_with_ample_room(layout, lattice) {
+  set_aside_for(lattice, plain.memory())
+  outcome = sweep.sweep_with_ample_room(layout, lattice)
+  set_aside_for(lattice)
+  match take outcome {
     :fits(found) => found
     :misfit => fail Misfit.unlocated
     :gave_up => plain.complete()
@@ -85,12 +93,19 @@ fn persist(layout: Layout, lattice: Lattice) -> Findings {
 // Says where a transfer that `attempt` has ruled out goes wrong, if that's soon found.
 pub fn locate_misfit(layout: Layout, damaged: [u8], transfer: Transfer) -> Misfit {
   lattice = Lattice(damaged, transfer) catch e { return :stray_ending(e.offset, e.ending) }
+  set_aside_for(lattice)
   answer = search.search_briefly(layout, lattice, modest_effort(lattice)) catch DeadEnd(end) {
     return misfit_at(end)
   }
 
   if answer is not none { panic("the two searches disagree") }
   :unlocated
+}
+
+// Any search needs its lattice, and room for what it finds.
+fn set_aside_for(lattice: Lattice, others: Int = 0) {
+  Meter.set_aside(lattice.memory() + findings.spot_bytes * lattice.spots.count + others)
+  Meter.hold(0)
 }
 
 // This is a second or two, and enough for a file of any size whose layout rules out a good deal.

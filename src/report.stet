@@ -67,6 +67,11 @@ pub fn explain(unsettled: Unsettled) -> Text {
   }
 }
 
+pub fn explain_limit(transfer: Transfer) -> Text {
+  "gave up while trying {transfer.label()}, at the limit on searching\n"
+    + "  give the layout more allowed values, above all for text and lengths, or use --no-limit"
+}
+
 fn explain_misfit(misfit: Misfit) -> Text {
   match misfit {
     :stray_ending(offset, ending) => "it would have replaced the {ending.label} at byte {offset}"

@@ -5,6 +5,7 @@
 // adds one byte and never spoils a path. So one Span for each node is exact, and the work is
 // linear.
 import ./alphabets { Alphabet }
+import ./budgets { Meter }
 import ./endings { Ending, Endings }
 import ./lattices { Lattice, Node, Phase }
 import ./spans { Span }
@@ -15,6 +16,8 @@ pub data Run { from: Node, to: Node, sizes: Span }
 // One step, or all the steps over a stretch of copied bytes. `before` has the counts of bytes with
 // which the run can arrive at `from`.
 data Hop { from: Node, to: Node, size: Int, reading: Ending?, before: Span }
+
+const hop_bytes = 48
 
 // A Span for each Phase of one cell.
 type Counts = [Span; 3]
@@ -29,18 +32,18 @@ pub data Stretch { first: Node, more: Int = 0 }
 pub fn Stretch.node(self, index: Int) -> Node { Node { ..@first, cell: @first.cell + index } }
 
 // Calls `visit` with the nodes at which a run of exactly `size` bytes can end.
-pub inline fn each_end(
+pub inline fn each_end<E>(
   lattice: Lattice,
   from: Node,
   size: Int,
   alphabet: Alphabet,
-  visit: fn(Stretch),
+  visit: fn(Stretch) fails E,
 ) {
   if from.phase is :before
       and alphabet.endings.has(:crlf)
       and clear_ends(lattice, from.cell, lattice.spot_at(from.cell), size) is some(ends) {
     first = ends.cells.low
-    last = alphabet.skip(lattice.damaged, from.cell, ends.cells.high)
+    last = scan(lattice, alphabet, from.cell, ends.cells.high)
     if first <= last {
       visit(Stretch { first: Node { cell: first }, more: last - first })
     }
@@ -72,13 +75,13 @@ pub inline fn clear_ends(lattice: Lattice, from: Size, first_spot: Int, size: In
 }
 
 // The same as `each_end`, but it may leave out the ends whose cells aren't `wanted`.
-pub simd fn walk_to_ends(
+pub simd fn walk_to_ends<E>(
   lattice: Lattice,
   from: Node,
   size: Int,
   alphabet: Alphabet,
   wanted: Span,
-  visit: fn(Stretch),
+  visit: fn(Stretch) fails E,
 ) {
   if size == 0 { return visit(Stretch { first: from }) }
 
@@ -102,15 +105,15 @@ pub simd fn walk_to_ends(
     edit before = here[Int(Phase.before)]
     landing = leap(lattice, cell, size - before.high - 1, wanted.low - 1, alphabet)
     if landing > cell {
-      if alphabet.skip(lattice.damaged, cell, landing) < landing { return }
+      if scan(lattice, alphabet, cell, landing) < landing { return }
       passed = lattice.bytes_between(cell, landing, lattice.spots_between(cell, landing))
       before = Span { low: before.low + passed.low, high: before.high + passed.high }
       cell = landing
       continue
     }
 
-    stop = lattice.spots.next(cell, min(cell + size - before.low, lattice.damaged.size))
-    last = alphabet.skip(lattice.damaged, cell, stop)
+    stop = next_spot(lattice, cell, min(cell + size - before.low, lattice.damaged.size))
+    last = scan(lattice, alphabet, cell, stop)
     first = cell + max(size - before.high, 1)
     if first <= last {
       visit(Stretch { first: Node { cell: first }, more: last - first })
@@ -136,18 +139,34 @@ inline fn leap(lattice: Lattice, cell: Int, most: Int, unwanted: Int, alphabet: 
     )
   }
 
+  furthest = landing
   while landing > cell and lattice.damaged[landing - 1] is '\r' | '\n' { landing -= 1 }
+  Meter.spend(:leap, 1)
+  Meter.spend(:byte_stepped, furthest - landing)
   landing
+}
+
+// Returns the first cell in `from..limit` whose byte is outside the alphabet, or else `limit`.
+pub inline fn scan(lattice: Lattice, alphabet: Alphabet, from: Size, limit: Size) -> Size {
+  end = alphabet.skip(lattice.damaged, from, limit)
+  if not alphabet.allows_all { Meter.spend(:byte_scanned, end - from) }
+  end
+}
+
+inline fn next_spot(lattice: Lattice, from: Size, limit: Size) -> Size {
+  cell = lattice.spots.next(from, limit)
+  Meter.spend(:mark_scanned, cell - from)
+  cell
 }
 
 // Calls `visit` with runs of any size that end before the terminator, or at the end of the file if
 // there's none. They cover all such paths, and may overlap.
-pub fn each_until(
+pub fn each_until<E>(
   lattice: Lattice,
   from: Node,
   terminator: u8?,
   alphabet: Alphabet,
-  visit: fn(Run),
+  visit: fn(Run) fails E,
 ) {
   if can_stop(lattice, from, terminator) { visit(Run { from, to: from, sizes: Span.only(0) }) }
   each_hop(lattice, from, lattice.damaged.size, alphabet, hop => {
@@ -201,6 +220,7 @@ pub inline fn EvenRun.readings(self) -> Endings {
 pub inline fn EvenRun.can_choose(self, lattice: Lattice, run: Run) -> Bool {
   if not (@lone.has(:cr) and lattice.sources.has(:crlf)) { return true }
   if @end_spot - @first_spot < 2 { return true }
+  Meter.spend(:mark_scanned, run.to.cell - run.from.cell)
   for at in run.from.cell..run.to.cell by 62 {
     spots = lattice.spots.window(at)
     if spots & (spots >> lattice.spot_width) != 0 { return false }
@@ -243,13 +263,24 @@ pub fn choose_readings(lattice: Lattice, run: Run, alphabet: Alphabet, visit: fn
 
 fn hops_of(lattice: Lattice, run: Run, alphabet: Alphabet) -> List<Hop> {
   var hops = List<Hop>()
-  each_hop(lattice, run.from, lattice.next_whole_cell(run.to), alphabet, hop => hops.push(hop))
+  each_hop(lattice, run.from, lattice.next_whole_cell(run.to), alphabet, hop => {
+    hops.push(hop)
+    Meter.spend(:hop_kept, 1)
+    Meter.need(hop_bytes * hops.size)
+  })
+
   hops
 }
 
 // Visits each hop that a run can make within the cells before `limit`. The hops into a node come
 // before those out of it.
-fn each_hop(lattice: Lattice, start: Node, limit: Int, alphabet: Alphabet, visit: fn(Hop)) {
+fn each_hop<E>(
+  lattice: Lattice,
+  start: Node,
+  limit: Int,
+  alphabet: Alphabet,
+  visit: fn(Hop) fails E,
+) {
   var cell = start.cell, here = unreached
   here[Int(start.phase)] = Span.only(0)
   while cell < limit and not here.all(counts => counts.is_empty()) {
@@ -259,7 +290,7 @@ fn each_hop(lattice: Lattice, start: Node, limit: Int, alphabet: Alphabet, visit
       continue
     }
 
-    stop = alphabet.skip(lattice.damaged, cell, lattice.spots.next(cell, limit))
+    stop = scan(lattice, alphabet, cell, next_spot(lattice, cell, limit))
     if stop == cell { return }
     edit before = here[Int(Phase.before)]
     visit(Hop {
@@ -276,13 +307,14 @@ fn each_hop(lattice: Lattice, start: Node, limit: Int, alphabet: Alphabet, visit
 }
 
 // Visits the hops within a spot, and returns the counts at the next cell.
-inline fn cross_spot(
+inline fn cross_spot<E>(
   lattice: Lattice,
   cell: Int,
   arriving: Counts,
   alphabet: Alphabet,
-  visit: fn(Hop),
+  visit: fn(Hop) fails E,
 ) -> Counts {
+  Meter.spend(:spot_crossed, 1)
   var here = copy arriving, next = unreached
   for phase in Phase.all {
     from = Node { cell, phase }
@@ -290,6 +322,7 @@ inline fn cross_spot(
     if before.is_empty() { continue }
 
     lattice.each_step(from, step => if alphabet.has(step.byte) {
+      Meter.spend(:hop, 1)
       visit(Hop { from, to: step.to, size: 1, reading: step.reading, before })
       edit counts = if step.to.cell == cell { here } else { next }
       counts[Int(step.to.phase)] = counts[Int(step.to.phase)].joined(before.plus(1))

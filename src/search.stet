@@ -7,6 +7,7 @@
 // A state is an instruction and its live registers. Whether the rest of the file can fit depends
 // on nothing else, so each state's outcome is worked out once, and remembered. A move is possible
 // just when the search reaches it and the state after it fits.
+import ./budgets { Meter }
 import ./expressions { Overflow }
 import ./findings { Findings, Footprint }
 import ./lattices { Lattice, Node }
@@ -45,7 +46,9 @@ pub type Search {
   moves: List<Move> = [],            // The untried moves of each choice, one after another.
   findings: Findings? = none,
   furthest: DeadEnd = DeadEnd { cell: -1, line: none },
-  work: Int = 0,  // The effort so far, apart from the states.
+  terms: List<Int>,       // For each instruction.
+  most_stacked: Int = 0,  // The most bytes that the stacks have had. They don't give them back.
+  work: Int = 0,          // The effort so far, apart from the states.
 }
 
 // The whole search, which the tests use. The command runs it in parts.
@@ -66,10 +69,11 @@ pub fn Search.new(layout: Layout, lattice: Lattice) -> Search {
     lattice,
     memo: Memo(layout, lattice.bytes_after(Node { cell: 0 })),
     registers: List.filled(layout.register_count, i128(0)),
+    terms: layout.instructions.map(instruction => instruction.operation.terms()),
   }
 }
 
-// Goes on with a search that isn't over yet, for as long as it takes.
+// Goes on with a search that isn't over yet, for as long as the budget lasts.
 pub fn Search.complete(take self, warn_above: Int = heavy_effort) -> Findings {
   if not @run(warn_above) {
     Log.line("unmangle: the layout rules out little, so this may take much time and memory.")
@@ -87,6 +91,7 @@ pub fn Search.answer(take self) -> Findings { @findings.take() else fail @furthe
 pub fn Search.run(edit self, most_effort: Int) -> Bool {
   instructions = @layout.instructions[..]
   while @work + 10 * @memo.state_count() <= most_effort {
+    Meter.spend(:plain_step, 1)
     outcome = if instructions.get(@instruction) is some(instruction) {
       (@execute(instruction) catch Overflow {} { fail OverflowAt { line: instruction.line } })
         else continue
@@ -95,10 +100,26 @@ pub fn Search.run(edit self, most_effort: Int) -> Bool {
     }
 
     @work += 1
+    Meter.need(0)
     if not @backtrack(outcome) { return true }
   }
 
   false
+}
+
+pub fn Search.memory(self) -> Int { @memo.memory() + @most_stacked }
+
+inline fn Search.report_memory(edit self) {
+  stacked = 64 * @trail.size + 32 * @choices.size + 16 * @saved_registers.size + 56 * @moves.size
+  @most_stacked = max(@most_stacked, stacked)
+  Meter.hold(@memory())
+}
+
+// One instruction can have millions of these.
+inline fn Search.add_run(edit self, run: Run) {
+  @moves.push(:run(run))
+  Meter.spend(:move_listed, 1)
+  if @moves.size % 4096 == 0 { @report_memory() }
 }
 
 // Returns the outcome of an attempt that has got to the end of the program.
@@ -122,6 +143,7 @@ fn Search.will_miss(self, stated: StatedSize) -> Bool {
 
 // Returns none if the program has moved on to another instruction.
 fn Search.execute(edit self, instruction: Instruction) -> Outcome? {
+  Meter.spend(:term, @terms[@instruction])
   next = @instruction + 1
   moves_size = @moves.size
   match instruction.operation {
@@ -163,7 +185,7 @@ fn Search.list_runs(edit self, field: BytesField) {
       size = Size.of(stated.value(@registers)) else return  // No file has room for any other size.
       runs.each_end(@lattice, from, size, field.alphabet, ends => {
         for index in 0..=ends.more {
-          @moves.push(:run(Run { from, to: ends.node(index), sizes: Span.only(size) }))
+          @add_run(Run { from, to: ends.node(index), sizes: Span.only(size) })
         }
       })
     }
@@ -171,9 +193,9 @@ fn Search.list_runs(edit self, field: BytesField) {
       size_matters = @memo.is_live(@instruction + 1, field.stream.bytes_read)
       runs.each_until(@lattice, from, terminator, field.alphabet, run => {
         @work += @lattice.spots_between(from.cell, run.to.cell)
-        if not size_matters { return @moves.push(:run(run)) }
+        if not size_matters { return @add_run(run) }
         for size in run.sizes.low..=run.sizes.high {
-          @moves.push(:run(Run { ..run, sizes: Span.only(size) }))
+          @add_run(Run { ..run, sizes: Span.only(size) })
         }
       })
     }
@@ -207,6 +229,7 @@ fn Search.recall_or_open_choice(edit self, moves_size: Int) -> Outcome? {
       })
 
       @saved_registers.extend(@registers)
+      @report_memory()
       none
     }
   }
@@ -261,6 +284,8 @@ fn Search.backtrack(edit self, latest: Outcome) -> Bool {
   while @choices.last() is some(choice) {
     @retreat(choice.trail_size, outcome)
     saved_at = @saved_registers.size - @registers.size
+    Meter.spend(:plain_step, 1)
+    Meter.spend(:byte_stepped, @registers.size)
     @registers.copy_from(@saved_registers[saved_at..])
     @instruction = choice.instruction
     @memo.add(choice.entry, outcome)

@@ -2,6 +2,7 @@
 //
 // A wrong repair is caught when it's read back, but nothing else would catch a reading that the
 // sweep had lost, or a transfer that it had wrongly ruled out. Either could make a spot certain.
+import ./budgets { Exhausted }
 import ./lattices { Lattice }
 import ./layouts { Layout }
 import ./search { DeadEnd, OverflowAt }
@@ -27,6 +28,7 @@ pub fn allows(
     return match e {
       DeadEnd { .. } => outcome is :misfit
       OverflowAt { .. } => false
+      Exhausted(limit) => fail limit
     }
   }
 

@@ -8,6 +8,7 @@
 part sweep_fields, sweep_laps, sweep_threads
 
 import ./agendas { Agenda }
+import ./budgets { Meter }
 import ./ceilings { Care, Ceilings }
 import ./clues { Clue }
 import ./expressions { Condition, Expression }
@@ -159,12 +160,20 @@ simd fn explore(
 
   for _ in 0..8 * room {
     while state.coast(has_place: true) and state.take_step() {}
+    state.report_memory()
     if not state.resume() { return (take state.graph, take state.chunk_limits) }
     if state.graph.size() > room { break }
   }
 
   fail TooLarge {}
 }
+
+// A parked thread has a place in the agenda too.
+inline fn Sweep.report_memory(self) {
+  Meter.hold(@graph.memory() + (88 + 16 * @key_size) * @parked.size + @move_memory())
+}
+
+inline fn Sweep.move_memory(self) -> Int { 16 * @ends.size + 48 * @runs.size }
 
 // Takes the steps that have one move and are quick. Without `has_place`, a run has been
 // counted but its end hasn't been found. Returns false if the thread has ended or been parked.
@@ -174,6 +183,8 @@ inline fn Sweep.coast(edit self, has_place: Bool) -> Bool {
     step = steps[@thread.at]
     if step.needs_place and not has_place { return true }
 
+    Meter.spend(:sweep_step, 1)
+    Meter.spend(:term, step.terms)
     if step.lap is some(lap) and not @run_laps(step, lap) { return false }
 
     var next = step.next
@@ -243,6 +254,7 @@ inline fn Sweep.take_step(edit self) -> Bool {
 
 // Returns whether a loop can end here, and whether it can have another round.
 inline fn Sweep.ways_on(edit self, round: Round) -> (Bool, Bool) {
+  @report_memory()
   var can_end = not round.ends_file or @node(main_stream) == @lattice.end(), can_go_on = true
   if round.rounds_left is some(register) {
     (can_end, can_go_on) = (can_end and @registers[register] == 0, @registers[register] > 0)

@@ -99,12 +99,13 @@ inline fn Sweep.read_run(edit self, step: Step, run: RunField, stated: i128) -> 
 
   steps = @plan.steps[..]
   waiting = steps[@thread.at]
+  Meter.spend(:sweep_run, 1)
   @ends.clear()
   anchor = if is_main { waiting.anchor } else { none }
   alphabet = run.field.alphabet
   if anchor is some(known) and known.suits(@lattice, from, size, alphabet) {
     known.each_end(@lattice, from, size, alphabet, @bytes_left(waiting), end => {
-      if @can_come_to_size(waiting, end, 0) { @ends.push(end) }
+      if @can_come_to_size(waiting, end, 0) { @add_end(end) }
     })
   } else {
     runs.each_end(@lattice, from, size, alphabet, ends => {
@@ -115,10 +116,10 @@ inline fn Sweep.read_run(edit self, step: Step, run: RunField, stated: i128) -> 
       }
 
       if anchor is some(known) {
-        return known.sift(@lattice, ends, usable, end => @ends.push(end))
+        return known.sift(@lattice, ends, usable, end => @add_end(end))
       }
 
-      for index in usable.low..usable.high + 1 { @ends.push(ends.node(index)) }
+      for index in usable.low..usable.high + 1 { @add_end(ends.node(index)) }
     })
   }
 
@@ -134,6 +135,18 @@ inline fn Sweep.read_run(edit self, step: Step, run: RunField, stated: i128) -> 
   goes_on and not @gives_way()
 }
 
+inline fn Sweep.add_end(edit self, end: Node) {
+  @ends.push(end)
+  Meter.spend(:move_listed, 1)
+  Meter.need(@move_memory())
+}
+
+inline fn Sweep.add_run(edit self, run: Run) {
+  @runs.push(run)
+  Meter.spend(:move_listed, 1)
+  Meter.need(@move_memory())
+}
+
 inline fn Sweep.pass_run(edit self, step: Step, field: RunField, run: Run) {
   @move_to(field.field.stream, run.to)
   after = @lattice.next_whole_cell(run.to)
@@ -146,8 +159,8 @@ fn Sweep.read_until(edit self, step: Step, field: RunField, terminator: u8?) -> 
   stream = field.field.stream
   @runs.clear()
   runs.each_until(@lattice, @node(stream), terminator, field.field.alphabet, run => {
-    if field.sizes is not :told_apart { return @runs.push(run) }
-    for size in run.sizes.low..=run.sizes.high { @runs.push(Run { ..run, sizes: Span.only(size) }) }
+    if field.sizes is not :told_apart { return @add_run(run) }
+    for size in run.sizes.low..=run.sizes.high { @add_run(Run { ..run, sizes: Span.only(size) }) }
   })
 
   if @graph.size() + @runs.size > @room { fail TooLarge {} }
@@ -185,7 +198,7 @@ fn Sweep.guess(edit self, step: Step, cursor: Size, clue: Clue?, tail: Tail?) ->
 
     // Each start has a thread that's parked, as well as an edge.
     if @graph.size() + 4 * @ends.size > @room { fail TooLarge {} }
-    @ends.push(node)
+    @add_end(node)
   })
 
   @ends.reverse()

@@ -29,6 +29,8 @@ simd fn Sweep.run_laps(edit self, step: Step, lap: Lap) -> Bool {
   var cell = start.cell, passed = 0, laps = 0, gives_way = false
   var all_lone = EvenRun.empty(lattice, lattice.spot_at(cell), lap.alphabet)
   while laps < most_laps and lap.row.is_clear(lattice, cell) {
+    Meter.spend(:lap, 1)
+    Meter.spend(:term, @plan.steps[lap.run_instruction].terms)
     for line in 0..3 { damaged.prefetch(cell + prefetch_distance + 64 * line) }
     lattice.spots.prefetch(cell + 4 * prefetch_distance)
     if not lap.row.read(damaged[cell..], edit @registers) { return false }
@@ -49,7 +51,7 @@ simd fn Sweep.run_laps(edit self, step: Step, lap: Lap) -> Bool {
     }
 
     if ends.is_empty() { return false }
-    ends.high = lap.alphabet.skip(damaged, from, ends.high)
+    ends.high = runs.scan(lattice, lap.alphabet, from, ends.high)
     if ends.is_empty() { return false }
     count = ends.high - ends.low + 1
     if count > 32 { break }

@@ -28,12 +28,14 @@ inline fn Sweep.fork(edit self, move_count: Size, make: fn(edit Sweep, Int)) -> 
   }
 
   if move_count == 0 { return false }
+  Meter.need(graphs.edge_bytes * move_count)
   @add_junction(move_count)
   parent = copy @thread
   for index in 0..move_count {
     @thread = Thread { ..parent, edge: parent.edge + i32(index) }
     make(edit self, move_count - 1 - index)
     @park()
+    @report_memory()
   }
 
   false
@@ -56,6 +58,7 @@ inline fn Sweep.pin(edit self, lane: Int, value: i128) -> Bool {
 // Ends the thread's edge at a junction that has its bounds, and puts it on the first edge from
 // there.
 inline fn Sweep.add_junction(edit self, edge_count: Size, slack: i32 = 0) {
+  Meter.spend(:junction, 1)
   @graph.close_edge(@thread.edge, @thread.trail, @thread.gain, slack)
   @thread.edge = @graph.add_junction(@thread.bounds, edge_count)
   @thread.trail = missing
@@ -82,6 +85,9 @@ inline fn Sweep.park(edit self) {
   var hash = mix(@thread.at, if step.is_offset_key { u64(@thread.offsets().low) } else { 0 })
   for register in step.key { hash = mix(hash, u64.wrap(@registers[register])) }
 
+  Meter.spend(:park, 1)
+  Meter.spend(:slow_park, budgets.doublings(@parked.size, cached: 64))
+  Meter.spend(:register, step.key.size)
   slot = @agenda.add(u32(@progress()), u32(hash >> 32))
   if slot == @parked.size {
     @parked.push(@thread)

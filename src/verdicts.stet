@@ -1,9 +1,10 @@
 // Settles on one repair when it isn't known which of several transfers did the damage.
-import parallel
+import ./budgets { Budget }
 import ./endings { Ending }
 import ./layouts { Layout }
 import ./meanings
-import ./repairs { Fit, Misfit, Repair }
+import ./repairs { Attempt, Fit, Misfit, Repair }
+import ./schedules
 import ./transfers { Transfer }
 
 // The repair's spots have the readings that are possible under any of the `fitting` transfers.
@@ -42,19 +43,25 @@ spec fn has_only_readings_of(fit: Fit, others: [Fit]) -> Bool {
 
 fn shares_spots(fit: Fit, other: Fit) -> Bool { fit.transfer.target == other.transfer.target }
 
-pub fn settle(layout: Layout, take damaged: List<u8>, candidates: [Transfer]) -> Verdict {
+pub fn settle(
+  layout: Layout,
+  take damaged: List<u8>,
+  candidates: [Transfer],
+  limit: Budget = Budget.unlimited(),
+) -> Verdict uses Log {
   claim if succeeds { result.repair.reproduces(old damaged) }
   claim if succeeds { meanings.fits(layout, result.repair.bytes) }
   claim if succeeds { result.repair.fit.findings.allows_picks() }
   claim if succeeds { candidates.has(result.repair.fit.transfer) }
   claim if succeeds {
-    any find_fits(_, _, _) returned fits {
+    any find_fits(_, _, _, _) returned fits {
       (every other in fits { result.accounts_for(other, old damaged) })
         and has_only_readings_of(result.repair.fit, fits)
     }
   }
 
-  var found = find_fits(layout, damaged, candidates)
+  var budget = copy limit
+  var found = find_fits(layout, damaged, candidates, edit budget)
   fitting = found.map(fit => fit.transfer)
   chosen = pool(edit found)
 
@@ -96,37 +103,57 @@ fn pool(edit found: List<Fit>) -> Fit {
   chosen
 }
 
+// Whether a transfer is among those that were found to fit, unless a search has ruled it out.
+spec fn is_kept(transfer: Transfer, attempt: Attempt, found: [Fit]) -> Bool {
+  match attempt {
+    :fits(fit) => found.has(fit)
+    :impossible | :misfit => true
+    :gave_up =>
+      found.any(fit => fit.transfer == transfer) or repairs.find_fit(_, _, transfer) failed Misfit
+  }
+}
+
 // Returns the candidates that fit, in order, and fails if there are none.
-fn find_fits(layout: Layout, damaged: [u8], candidates: [Transfer]) -> List<Fit> {
+fn find_fits(
+  layout: Layout,
+  damaged: [u8],
+  candidates: [Transfer],
+  edit budget: Budget,
+) -> List<Fit> {
   claim if succeeds {
     every fit in result { candidates.has(fit.transfer) }
   }
 
   // A transfer is only left out if one of the searches has ruled it out.
   claim if succeeds {
-    every transfer in candidates {
-      match repairs.attempt(layout, damaged, transfer) {
-        :fits(fit) => result.has(fit)
-        :impossible | :misfit => true
-        :gave_up => result.any(fit => fit.transfer == transfer)
-          or repairs.find_fit(_, _, transfer) failed Misfit
+    any schedules.attempt_all(_, _, _, _) returned attempts {
+      attempts.size == candidates.size
+        and every index, transfer in candidates { is_kept(transfer, attempts[index], result) }
+    }
+  }
+
+  // Nobody waits on the slow search, once the answer is known.
+  claim before repairs.find_fit(_, _, transfer) {
+    any schedules.attempt_all(_, _, _, _) returned attempts {
+      any index, candidate in candidates {
+        candidate == transfer and attempts.get(index) is some(:gave_up)
       }
     }
   }
 
-  // Nobody waits on a search that has no limit, once the answer is known.
-  claim before repairs.find_fit(_, _, transfer) {
-    repairs.attempt(layout, damaged, transfer) is :gave_up
-  }
-
-  attempts = parallel.map(candidates, transfer => repairs.attempt(layout, damaged, transfer))
+  attempts = schedules.attempt_all(layout, damaged, candidates, edit budget)
   var found = List<Fit>(), misfits = Map<Transfer, Misfit>()
+  spec tried = attempts
   for index, attempt in take attempts {
+    invariant every done in 0..index { is_kept(candidates[done], tried[done], found) }
+
     transfer = candidates[index]
     match take attempt {
       :fits(fit) => found.push(fit)
       :impossible | :misfit => {}
-      :gave_up => found.push(repairs.find_fit(layout, damaged, transfer)) catch Misfit(misfit) {
+      :gave_up => found.push(
+        schedules.find_fit(layout, damaged, transfer, edit budget)
+      ) catch Misfit(misfit) {
         misfits[transfer] = misfit
       }
     }
@@ -134,6 +161,9 @@ fn find_fits(layout: Layout, damaged: [u8], candidates: [Transfer]) -> List<Fit>
 
   if not found.is_empty() { return found }
   fail Unsettled.none_fits(candidates.map(transfer => {
-    (transfer, misfits.get(transfer) else repairs.locate_misfit(layout, damaged, transfer))
+    (
+      transfer,
+      misfits.get(transfer) else schedules.locate_misfit(layout, damaged, transfer, edit budget),
+    )
   }))
 }

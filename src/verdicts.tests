@@ -2,7 +2,11 @@ import random
 import ./brute_force
 import ./endings { Endings }
 import ./formats { Format }
+import ./interviews { Shape }
 import ./parser
+import ./report
+import ./schedules { CutShort }
+import ./search
 
 test "a spot is in doubt if two transfers read it differently" {
   verdict = settle(parser.parse("u8 a"), "\r\n", Transfer.all)
@@ -97,4 +101,77 @@ test "the plain search takes over where the sweep gives up" {
   expect repairs.attempt(layout, damaged, :lf_to_crlf) is :gave_up
   verdict = settle(layout, damaged, [:crlf_to_cr, :lf_to_crlf])
   expect verdict.fitting == [:lf_to_crlf] and verdict.repair.bytes[8..] == "\n".bytes
+}
+
+// Returns all that a user would be given, or none if the search was cut short.
+fn answer_within(
+  budget: Budget,
+  layout: Layout,
+  damaged: [u8],
+  candidates: [Transfer],
+) -> List<u8>? {
+  verdict = settle(layout, damaged, candidates, budget) catch e {
+    return match e {
+      Unsettled(reason) => some(copy report.explain(reason).bytes)
+      CutShort { transfer } => {
+        expect candidates.has(transfer)
+        none
+      }
+      search.OverflowAt { .. } => panic("these layouts don't overflow")
+    }
+  }
+
+  var answer = copy verdict.repair.bytes
+  _ = report.write(verdict, layout, part => answer.extend(part))
+  answer
+}
+
+test "wherever the limit falls, a run gives up or has the answer that it has with none" (
+  seed: u64,
+  transfer: Transfer,
+  shape: Shape,
+  is_named: Bool,
+) {
+  set_time_limit(120s)
+  var rng = random.new(seed)
+  only_plain = "\nif 0 > 1 \{\nat 0x100000000 * 0x100000000 * 0x100000000 * 0x100000000\n}"
+  layout = parser.parse(shape.layout(edit rng) + if rng.below(3) == 0 { only_plain } else { "" })
+  damaged =
+    transfer.apply(shape.sample(edit rng) + if rng.below(4) == 0 { [u8(7)].list() } else { [] })
+  candidates = Transfer.all.filter(other => not is_named or other == transfer)
+  expected = answer_within(Budget.unlimited(), layout, damaged, candidates)
+  expect expected is not none
+
+  // Raise the time or the memory from nothing, until it's enough.
+  for is_time in [true, false] {
+    var amount = 0
+    loop {
+      budget = if is_time { Budget(1000 * amount, 1 << 40) } else { Budget(1 << 60, amount) }
+      if answer_within(budget, layout, damaged, candidates) is some(answer) {
+        expect amount > 0 and expected == answer
+        break
+      }
+
+      amount += 100 + amount / 2 + rng.below(amount + 1)
+    }
+  }
+}
+
+test "it gives up even if another transfer has fitted" {
+  layout = parser.parse("repeat \{\nu8 n\nbytes text n\n}")
+  damaged = "\n".repeat(220).bytes.list()
+  budget = Budget(1 << 60, 30_000)
+  expect settle(layout, damaged, [:cr_to_crlf], budget).fitting == [:cr_to_crlf]
+  expect settle(layout, damaged, [:cr_to_crlf, :any_to_lf], budget) fails CutShort {
+    transfer: :any_to_lf,
+  }
+}
+
+test "the limit is for all transfers together" {
+  layout = parser.parse("u64le n\nat n * n * n - n * n * n + 8\nrepeat \{\nu8 any\n}")
+  damaged = concat([u64(1).le_bytes(), "a".repeat(200)])
+  var time = 1_000_000
+  while answer_within(Budget(time, 1 << 40), layout, damaged, [:lf_to_crlf]) is none { time *= 2 }
+  expect answer_within(Budget(time, 1 << 40), layout, damaged, Transfer.all) is none
+  expect answer_within(Budget(11 * time, 1 << 40), layout, damaged, Transfer.all) is not none
 }
