@@ -4,7 +4,7 @@
 usage: runaways.py [PATTERN]
 
 Each case spends its time or its memory in another part of the search. Run it in an empty folder, on
-a quiet machine with four cores. All of them take a quarter of an hour.
+a quiet machine with four cores. All of them take about ten minutes.
 """
 import random
 import re
@@ -13,9 +13,10 @@ import sys
 from pathlib import Path
 
 sys.path.insert(0, str(Path(__file__).resolve().parent.parent / "test"))
-from exact_readings import ONLY_PLAIN, damage
+from exact_readings import damage
+from long_interviews import counted, turns as strict_turns
 from runaway import run, times_last
-from shaped_interviews import interview, turns
+from shaped_interviews import turns
 
 SECONDS_ALLOWED = 75
 LARGEST = 30_000_000
@@ -79,17 +80,11 @@ def runaways():
 
 
 def finishers():
-    """The same, for runs that took up to 20 s or 1.5 GB with no limit."""
+    """The same, for runs that have to finish. The last is too large for the fast search."""
     yield "slow loose", "lf-to-crlf", lambda: damaged(*loose(3000))
     yield "slow padded", None, lambda: damaged(*padded(5000))
     yield "slow times_last", None, lambda: damaged(*times_last(5000))
-
-    def huge(suffix, count):
-        layout, original = interview("plain", "printable", "lf", count)
-        return damaged(layout + suffix, original)
-
-    yield "only plain", "lf-to-crlf", lambda: huge(ONLY_PLAIN, 200_000)
-    yield "huge and strict", None, lambda: huge("", 2_000_000)
+    yield "huge and strict", "lf-to-crlf", lambda: damaged(*counted(strict_turns(100_000) * 50))
 
 
 def main(pattern=""):

@@ -25,7 +25,8 @@ pub table Work  | picoseconds: Int {
   term          | 11_000
   register      | 2_500
   leap          | 8_000
-  spot_crossed  | 15_000
+  pair_sought   | 3_000
+  spot_crossed  | 19_000
   hop           | 4_000
   hop_kept      | 12_000
   anchor_test   | 5_000
@@ -33,7 +34,8 @@ pub table Work  | picoseconds: Int {
   footprint     | 12_000
   plain_step    | 5_000
   look_up       | 12_000
-  slow_look_up  | 24_000
+  slow_outcome  | 29_000
+  slow_ceiling  | 14_000
   state_kept    | 200_000
   sweep_step    | 2_000
   sweep_run     | 30_000
@@ -57,7 +59,7 @@ const millisecond = 1_000_000_000
 
 // A run that takes 20 s and 1.5 GB has to finish, and none may take much over a minute or 2 GB. The
 // count of time can be out by half either way, and that of memory by a tenth.
-const usual_milliseconds = 38_000
+const usual_milliseconds = 40_000
 const usual_bytes = 1_800_000_000
 
 // A larger file has more of both, in proportion.

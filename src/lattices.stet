@@ -5,6 +5,7 @@
 // that may have been there before. Each possible original is spelled by exactly one path.
 //
 // A cell is known by its offset in the damaged file, which isn't copied.
+import ./budgets { Meter }
 import ./endings { Ending, Endings, cr, lf }
 import ./marks { Marks }
 import ./spans { Span }
@@ -142,5 +143,6 @@ pub inline fn Lattice.forced_between(self, from: Int, to: Int) -> Int {
 }
 
 fn count_between(cells: [Int], from: Int, to: Int) -> Int {
+  Meter.spend(:pair_sought, budgets.doublings(cells.size, cached: 1))
   cells.partition_point(cell => cell < to) - cells.partition_point(cell => cell < from)
 }

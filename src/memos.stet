@@ -4,7 +4,7 @@
 // length can jump over some records and land on a real one, and without them the search would read
 // the rest of the file again for each wrong count of the records that are left.
 import leb128
-import ./budgets { Meter }
+import ./budgets { Meter, Work }
 import ./expressions { Register }
 import ./layouts { Layout, StatedSize, main_stream }
 import ./liveness
@@ -71,7 +71,7 @@ fn counts_records_with_lengths(layout: Layout) -> Bool {
 
 pub fn Memo.state_count(self) -> Int { @outcomes.size }
 
-pub fn Memo.memory(self) -> Int { 72 * @outcomes.size + 60 * @ceilings.size + @key_bytes }
+pub fn Memo.memory(self) -> Int { 78 * @outcomes.size + 60 * @ceilings.size + @key_bytes }
 
 pub fn Memo.is_live(self, instruction: Int, register: Register) -> Bool {
   @live[instruction].has(register)
@@ -84,7 +84,7 @@ pub fn Memo.look_up(edit self, instruction: Int, registers: [i128]) -> Lookup {
   if @loops[instruction] is some(counted) {
     rounds_left = registers[counted.rounds_left]
     @write_ceiling_key(instruction, registers)
-    count_look_up(@ceilings.size)
+    count_look_up(:slow_ceiling, @ceilings.size)
     if @ceilings.get(@key) is some(ceiling) and rounds_left > ceiling {
       return :known(Outcome { lowest: (counted.depth, rounds_left - ceiling) })
     }
@@ -93,7 +93,7 @@ pub fn Memo.look_up(edit self, instruction: Int, registers: [i128]) -> Lookup {
   }
 
   write_key(edit @key, instruction, @live[instruction], registers)
-  count_look_up(@outcomes.size)
+  count_look_up(:slow_outcome, @outcomes.size)
   entry_count = @outcomes.size
   entry = @outcomes.position_or_insert(@key, outcome)
   if entry < entry_count { return :known(@outcomes.value_at(entry)) }
@@ -157,9 +157,9 @@ fn Memo.write_ceiling_key(edit self, instruction: Int, registers: [i128]) {
   }
 }
 
-inline fn count_look_up(entries: Size) {
+inline fn count_look_up(slow_work: Work, entries: Size) {
   Meter.spend(:look_up, 1)
-  Meter.spend(:slow_look_up, budgets.doublings(entries, cached: 1 << 14))
+  Meter.spend(slow_work, budgets.doublings(entries, cached: 1 << 14))
 }
 
 // This is what the allocator gives it.

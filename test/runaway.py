@@ -9,7 +9,7 @@ from pathlib import Path
 from exact_readings import damage
 from shaped_interviews import turns
 
-MOST_BYTES = 2_000_000_000
+MOST_BYTES = 2_000_000_000  # For each 30 MB of a larger file.
 
 
 def run(layout, damaged, options, seconds_allowed):
@@ -31,7 +31,7 @@ def run(layout, damaged, options, seconds_allowed):
     code = child.returncode = os.waitstatus_to_exitcode(ended[1])
     message = Path("err").read_text()
     print(f"exit {code}, {seconds:.1f} s, {peak // 1_000_000} MB", flush=True)
-    assert peak <= MOST_BYTES, f"it took {peak} bytes"
+    assert peak <= MOST_BYTES * max(len(damaged) / 30_000_000, 1), f"it took {peak} bytes"
     assert Path("repaired").exists() == (code <= 1), message
     if code == 4:
         assert Path("out").read_bytes() == b"" and "no repair" not in message, message
