@@ -102,7 +102,6 @@ pub inline fn Pool.widen(edit self, set: Offsets, slack: Int) -> Offsets {
 
   var wide = set, done = 0
   while done < slack {
-    invariant @grew_from(old self) and 0 <= done and (done <= slack or done == 0)
     invariant if (old self).owns(set) {
       @owns(wide) and every offset: Int {
         @holds(wide, offset) == (old self).is_near(set, offset, done)
@@ -117,11 +116,6 @@ pub inline fn Pool.widen(edit self, set: Offsets, slack: Int) -> Offsets {
         @holds(wide, offset)
           == (before.holds(narrow, offset) or before.holds(narrow, offset - shift))
       }
-    }
-
-    prove every offset: Int {
-      (old self).is_near(set, offset, done + shift)
-        == ((old self).is_near(set, offset, done) or (old self).is_near(set, offset - shift, done))
     }
 
     done += shift

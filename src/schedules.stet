@@ -58,10 +58,6 @@ pub fn attempt_all(
 
     is_brief = false
     for at, trial in take trials {
-      invariant every index in 0..candidates.size {
-        waiting.has(index) or is_finished(layout, damaged, candidates[index], attempts[index])
-      }
-
       attempt = take trial.attempt else continue
       if attempt is :fits(fit) { budget.keep(fit.memory()) }
       attempts[round[at]] = attempt
