@@ -92,10 +92,7 @@ fn main() -> u8 {
 
   // A search that was cut short leads to no file, no report, and no word that nothing fits.
   claim if result == 4 { save never called and io.write_stdout never called }
-  claim (result == 4)
-    == (schedules.attempt_all failed CutShort
-      or schedules.find_fit failed CutShort
-      or schedules.locate_misfit failed CutShort)
+  claim (result == 4) == (verdicts.settle failed CutShort)
 
   claim (result <= 1) == (run returned _)
   claim if result <= 1 {
@@ -164,6 +161,12 @@ fn read_damaged(path: Path) -> Damaged {
       file.name == path.display() and result.bytes == bytes
     }
   }
+
+  claim if succeeds {
+    any file_details.metadata_of<io.File>(file) returned _ { file.name == path.display() }
+  }
+
+  claim io.open.calls.size <= 1
 
   file = io.open(path)
   bytes = file.read_all()

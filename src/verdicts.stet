@@ -4,7 +4,7 @@ import ./endings { Ending }
 import ./layouts { Layout }
 import ./meanings
 import ./repairs { Attempt, Fit, Misfit, Repair }
-import ./schedules
+import ./schedules { CutShort }
 import ./transfers { Transfer }
 
 // The repair's spots have the readings that are possible under any of the `fitting` transfers.
@@ -59,6 +59,12 @@ pub fn settle(
         and has_only_readings_of(result.repair.fit, fits)
     }
   }
+
+  // It gives up if any transfer's search does, whatever the others have found.
+  claim (fails CutShort)
+    == (schedules.attempt_all failed CutShort
+      or schedules.find_fit failed CutShort
+      or schedules.locate_misfit failed CutShort)
 
   var budget = copy limit
   var found = find_fits(layout, damaged, candidates, edit budget)

@@ -5,7 +5,6 @@ import ./formats { Format }
 import ./interviews { Shape }
 import ./parser
 import ./report
-import ./schedules { CutShort }
 import ./search
 
 test "a spot is in doubt if two transfers read it differently" {
