@@ -1,21 +1,25 @@
 # Notes
 
 ## Open questions
-None.
+- What if a run would be refused without its decisions, and they have a mistake too? The ticket gives both an exit code. For now the search's refusal comes first, and the decisions are only looked at once there's a repair without them. Trouble with the output file still comes last, so it's only reported if the decisions are sound.
+- Without `--transfer`, transfers that write different endings can all fit an undamaged file, each with spots of its own. For now an offset has to name a spot of the report without decisions. A transfer that writes another ending allows just the repair without decisions, so it stays on the `also fits:` line if that repair agrees with them.
 
 ## Rules that must always hold
 1. Putting a repaired file through the same faulty transfer reproduces the damaged file exactly. That's the transfer on the report's `transfer:` line, and the one that was asked for, if any.
-2. A spot is called certain only when the layout allows one reading of it.
+2. A spot is called certain only when the layout allows one reading of it, so never because of a decision. It's called settled only if the decisions leave just one of several.
 3. The damaged original is never changed.
-4. A repaired file fits the layout, and if any file does, a repair is found. There are two exceptions: a result beyond 128 bits stops the run with exit code 2, even on a wrong reading, and the limit on searching stops it with exit code 4.
-5. Every reading that's listed for a spot in doubt is one that the layout allows.
+4. A repaired file fits the layout and agrees with every decision. If any file does both, a repair is found. There are two exceptions: a result beyond 128 bits stops the run with exit code 2, even on a wrong reading, and the limit on searching stops it with exit code 4.
+5. Every reading that's listed for a spot in doubt is one that the layout and the decisions allow.
 6. A long interview is repaired quickly, or refused quickly if no repair fits.
 7. The exit code, the counts and the table all agree on which spots are in doubt.
 8. The repair of a private file is never readable by anyone else, even briefly.
-9. A search that was cut short never leads to a saved file, a spot called certain, or the word that no repair fits.
+9. A search that was cut short never leads to a saved file, a spot called certain or settled, or the word that no repair fits or that a decision clashes.
 10. A run that doesn't give up has the same answer with `--no-limit` as without it.
 11. Without `--no-limit`, a run on a file of up to 30 MB ends within about a minute and 2 GB. One that would end within 20 s and 1.5 GB doesn't give up.
 12. The same files have the same outcome on every run, however busy the machine is.
+13. A decision is said to clash only if it's the first that, with those above it, leaves no original.
+14. If the repair without decisions agrees with them all, it's kept. Their order, and repeats, change neither the repair nor the report.
+15. Decisions never rescue a run that's refused without them.
 
 ## Other rules
 - A file is taken to have gone through one of the 11 transfers, once.
@@ -31,3 +35,6 @@ None.
 - A name lasts to the end of its `if` or `repeat`, and can't be declared again meanwhile. The name of a `bytes` field is only a label.
 - Each `repeat` needs a field of its own that always takes a byte. `size` and `table` can't be inside a block.
 - A divisor is a plain positive number, and division rounds down. A negative length or count means that the reading doesn't fit.
+- In the decisions, an offset is decimal, endings are in capitals, and `#` begins a comment anywhere in a line. A comment can have any bytes, and a byte-order mark is skipped. Of several lines with mistakes, the first is reported.
+- Two decisions on one field both hold, so `text LF` and `text CR` clash only if a text has to have an ending.
+- If the layout can read an original in several ways, that original agrees with the decisions on fields if one of those ways does.
