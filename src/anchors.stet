@@ -119,7 +119,7 @@ pub inline fn Anchor.suits(
 ) -> Bool {
   size >= shortest_scanned
     and from.phase is :before
-    and alphabet.endings.has(:crlf)
+    and runs.can_count(lattice, alphabet)
     and lattice.sources.has(:crlf)
     and not @allows(cr)
     and not @allows(lf)

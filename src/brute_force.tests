@@ -1,5 +1,6 @@
 // Finds the originals of a damaged file the slow way, knowing nothing of spots or readings.
-import ./endings { Ending }
+import random { Rng }
+import ./endings { Ending, Endings }
 import ./transfers { Transfer }
 
 pub table Symbol | byte: u8 {
@@ -46,6 +47,16 @@ pub fn replaced_endings(original: [u8], transfer: Transfer) -> List<Ending> {
   }
 
   found
+}
+
+// Returns some readings for each spot of an original's damaged copy, nearly always with its own.
+pub fn some_readings(original: [u8], transfer: Transfer, edit rng: Rng) -> List<Endings> {
+  replaced = replaced_endings(original, transfer)
+  replaced.map(ending => {
+    var readings = Endings.all()[min(rng.below(12), 7)]
+    if rng.below(4 * replaced.size) > 0 { readings.add(ending) }
+    readings
+  })
 }
 
 test "the originals of a few files, worked by hand" {

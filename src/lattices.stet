@@ -5,6 +5,9 @@
 // that may have been there before. Each possible original is spelled by exactly one path.
 //
 // A cell is known by its offset in the damaged file, which isn't copied.
+//
+// A lattice can be narrowed to some of each spot's readings. Its counts of bytes are then only
+// bounds, so a run has to be walked.
 import ./budgets { Meter }
 import ./endings { Ending, Endings, cr, lf }
 import ./marks { Marks }
@@ -43,9 +46,10 @@ pub type Lattice {
   pub readonly spot_width: Int where 1 <= it <= 2,
   pub readonly sources: Endings,  // The readings of a spot that isn't a forced pair.
   forced_pairs: List<Int>,        // The spots that can only be read as CR LF.
+  allowed: [Endings],             // For each spot, if the lattice is narrowed.
 }
 
-pub fn Lattice.new(damaged: [u8], transfer: Transfer) -> Lattice {
+pub fn Lattice.new(damaged: [u8], transfer: Transfer, allowed: [Endings] = []) -> Lattice {
   claim if succeeds {
     every offset: Int {
       result.spots.include(offset) == surveys.is_spot(damaged, transfer, offset)
@@ -59,12 +63,14 @@ pub fn Lattice.new(damaged: [u8], transfer: Transfer) -> Lattice {
     spot_width: transfer.target.text.size,
     sources: Endings.of(transfer.sources),
     forced_pairs,
+    allowed,
   }
 }
 
 pub fn Lattice.into_spots(take self) -> Marks { take @spots }
 pub fn Lattice.memory(self) -> Int { @spots.memory() + 8 * @forced_pairs.size }
 pub fn Lattice.is_spot(self, cell: Int) -> Bool { @spots.has(cell) }
+pub fn Lattice.is_narrowed(self) -> Bool { not @allowed.is_empty() }
 pub fn Lattice.end(self) -> Node { Node { cell: @damaged.size } }
 
 // Goes through the nodes in order, including any that no path reaches.
@@ -96,18 +102,21 @@ pub inline fn Lattice.each_step<E>(self, from: Node, visit: fn(Step) fails E) {
   next = Node { cell: from.cell + @spot_width }
   if from.phase is :halfway { return visit(Step { byte: lf, to: next }) }
 
+  var readings = @sources
+  if @is_narrowed() { readings = readings.overlap(@allowed[@spot_at(from.cell)]) }
+
   can_be_lone = @forced_between(from.cell, next.cell) == 0
-  if can_be_lone and @sources.has(:cr) {
+  if can_be_lone and readings.has(:cr) {
     could_pair = @sources.has(:crlf) and @is_spot(next.cell)
     to = if could_pair { Node { ..next, phase: :after_cr } } else { next }
     visit(Step { byte: cr, to, reading: :cr })
   }
 
-  if @sources.has(:crlf) {
+  if readings.has(:crlf) {
     visit(Step { byte: cr, to: Node { ..from, phase: :halfway }, reading: :crlf })
   }
 
-  if can_be_lone and @sources.has(:lf) and from.phase is :before {
+  if can_be_lone and readings.has(:lf) and from.phase is :before {
     visit(Step { byte: lf, to: next, reading: :lf })
   }
 }

@@ -2,8 +2,8 @@
 //
 // A run with k spots has some 2^k paths, and k^2 pairs of a node and a count of bytes. But the
 // counts with which a node can be reached have no gaps, because changing a lone ending to CR LF
-// adds one byte and never spoils a path. So one Span for each node is exact, and the work is
-// linear.
+// adds one byte and never spoils a path, wherever the spot allows that. So one Span for each node
+// is exact, and the work is linear.
 import ./alphabets { Alphabet }
 import ./budgets { Meter }
 import ./endings { Ending, Endings }
@@ -31,6 +31,11 @@ pub data Stretch { first: Node, more: Int = 0 }
 
 pub fn Stretch.node(self, index: Int) -> Node { Node { ..@first, cell: @first.cell + index } }
 
+// Whether a run can take every reading of a spot, so that counting spots can stand in for a walk.
+pub inline fn can_count(lattice: Lattice, alphabet: Alphabet) -> Bool {
+  alphabet.endings.has(:crlf) and not lattice.is_narrowed()
+}
+
 // Calls `visit` with the nodes at which a run of exactly `size` bytes can end.
 pub inline fn each_end<E>(
   lattice: Lattice,
@@ -40,7 +45,7 @@ pub inline fn each_end<E>(
   visit: fn(Stretch) fails E,
 ) {
   if from.phase is :before
-      and alphabet.endings.has(:crlf)
+      and can_count(lattice, alphabet)
       and clear_ends(lattice, from.cell, lattice.spot_at(from.cell), size) is some(ends) {
     first = ends.cells.low
     last = scan(lattice, alphabet, from.cell, ends.cells.high)
@@ -129,7 +134,7 @@ pub simd fn walk_to_ends<E>(
 // bytes to reach it, or because it's no later than `unwanted`. It follows a copied byte, or else is
 // the cell that the leap starts from.
 inline fn leap(lattice: Lattice, cell: Int, most: Int, unwanted: Int, alphabet: Alphabet) -> Int {
-  if not alphabet.endings.has(:crlf) { return cell }
+  if not can_count(lattice, alphabet) { return cell }
   var landing = max(cell, unwanted)
   if most >= shortest_leap and cell + most > landing {
     far = min(cell + most, lattice.damaged.size)
@@ -190,7 +195,7 @@ pub data EvenRun { first_spot: Int, end_spot: Int, lone: Endings, pairs: Span }
 pub inline fn even_run(lattice: Lattice, run: Run, alphabet: Alphabet) -> EvenRun? {
   Run { from, to, sizes } = run
   if from.phase is not :before or to.phase is not :before { return none }
-  if lattice.forced_between(from.cell, to.cell) > 0 { return none }
+  if lattice.is_narrowed() or lattice.forced_between(from.cell, to.cell) > 0 { return none }
 
   // If there are spots on both sides of the end, its phase rules out a CR before it.
   if lattice.is_spot(to.cell) and lattice.damaged.get(to.cell - 1) is some('\r' | '\n') {

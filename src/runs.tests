@@ -49,8 +49,11 @@ test "runs agree with a list of all the paths" (
   file: ShortFile,
   transfer: Transfer,
   banned: Symbol?,
+  seed: u64,
 ) {
-  lattice = Lattice(brute_force.damage(file, transfer), transfer)
+  var rng = random.new(seed)
+  allowed = brute_force.some_readings(file.map(symbol => symbol.byte), transfer, edit rng)
+  lattice = Lattice(brute_force.damage(file, transfer), transfer, each(List<Endings>(), allowed))
   alphabet = Alphabet.of(byte => banned?.byte != byte)
   starts = all_walks(lattice, Node { cell: 0 }, Alphabet.of(_ => true)).map(walk => walk.end)
   for from in Set.of(starts) {
@@ -100,8 +103,10 @@ test "counting spots finds the same ends as walking" (
   banned: Symbol?,
 ) {
   var rng = random.new(seed)
-  damaged = transfer.apply(lines(edit rng))
-  lattice = Lattice(damaged, transfer)
+  text = lines(edit rng)
+  damaged = transfer.apply(text)
+  allowed = brute_force.some_readings(text, transfer, edit rng)
+  lattice = Lattice(damaged, transfer, each(List<Endings>(), allowed))
   alphabet = Alphabet.of(byte => banned?.byte != byte)
   for from in plain_ends(lattice, Node { cell: 0 }, rng.below(40), Alphabet.of(_ => true)) {
     for _ in 0..10 {

@@ -6,12 +6,19 @@ import ./formats { Format }
 import ./parser
 import ./transfers { Transfer }
 
-fn check_against_brute_force(format: Format, layout: Layout, transfer: Transfer, file: [u8]) {
+fn check_against_brute_force(
+  format: Format,
+  layout: Layout,
+  transfer: Transfer,
+  file: [u8],
+  allowed: [Endings] = [],
+) {
   damaged = transfer.apply(file)
-  lattice = Lattice(damaged, transfer)
+  lattice = Lattice(damaged, transfer, allowed)
   fitting = brute_force.originals(damaged, transfer)
     .filter(original => format.accepts(original))
     .map(original => brute_force.replaced_endings(original, transfer))
+    .filter(readings => every spot in 0..allowed.size { allowed[spot].has(readings[spot]) })
 
   if fitting.is_empty() {
     expect search(layout, lattice) fails DeadEnd { .. }
@@ -30,6 +37,15 @@ test "the readings are exactly those of the originals that fit" (seed: u64, tran
     layout = parser.parse(format.layout())
     check_against_brute_force(format, layout, transfer, format.sample(edit rng))
     check_against_brute_force(format, layout, transfer, formats.noise(edit rng))
+  }
+}
+
+test "a narrowed lattice has just the originals that it allows" (seed: u64, transfer: Transfer) {
+  var rng = random.new(seed)
+  for format in Format.all {
+    file = format.sample(edit rng)
+    allowed = brute_force.some_readings(file, transfer, edit rng)
+    check_against_brute_force(format, parser.parse(format.layout()), transfer, file, allowed)
   }
 }
 

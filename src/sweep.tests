@@ -1,6 +1,8 @@
 // The plain search is tested against brute force. The sweep has to give exactly what that does,
 // including which repair is picked.
 import random
+import ./brute_force
+import ./endings { Endings }
 import ./formats { Format }
 import ./interviews { Shape }
 import ./parser
@@ -18,10 +20,10 @@ fn agree(take first: Outcome, take second: Outcome) -> Bool {
   outcomes[0] == outcomes[1]
 }
 
-fn check_against_search(source: Str, file: [u8], transfer: Transfer) {
+fn check_against_search(source: Str, file: [u8], transfer: Transfer, allowed: [Endings] = []) {
   layout = parser.parse(source)
   damaged = transfer.apply(file)
-  lattice = Lattice(damaged, transfer)
+  lattice = Lattice(damaged, transfer, allowed)
   expected: Outcome = :fits(search.search(layout, lattice)) catch DeadEnd { .. } { :misfit }
   if not agree(sweep(layout, lattice), expected) {
     panic("they differ on {damaged} with\n{source}")
@@ -56,6 +58,23 @@ test "random layouts" (seed: u64, transfer: Transfer) {
       file = List.filled_by(count, _ => formats.noise(edit rng)).flatten()
       check_against_search(source, file, transfer)
     }
+  }
+}
+
+test "narrowed lattices" (seed: u64, transfer: Transfer, shape: Shape) {
+  var rng = random.new(seed)
+  for (source, file) in [
+    (shape.layout(edit rng), shape.sample(edit rng)),
+    interviews.with_late_table(edit rng, filler: ""),
+    (interviews.any_layout(edit rng), formats.noise(edit rng) + formats.noise(edit rng)),
+    (interviews.any_nest(edit rng), formats.noise(edit rng) + formats.noise(edit rng)),
+  ] {
+    check_against_search(
+      source,
+      file,
+      transfer,
+      brute_force.some_readings(file, transfer, edit rng),
+    )
   }
 }
 

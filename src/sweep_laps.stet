@@ -8,7 +8,7 @@ const prefetch_distance = 1536
 // Returns false if the thread has ended or been parked. Otherwise it's at the start of a lap.
 simd fn Sweep.run_laps(edit self, step: Step, lap: Lap) -> Bool {
   start = @node(main_stream)
-  if start.phase is not :before or not lap.alphabet.endings.has(:crlf) { return true }
+  if start.phase is not :before or not runs.can_count(@lattice, lap.alphabet) { return true }
   offsets = @thread.offsets()
   if lap.entry is not none and not offsets.is_single() { return true }
   if lap.needs_guess is some(condition) and @holds(condition) { return true }
