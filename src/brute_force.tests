@@ -49,6 +49,11 @@ pub fn replaced_endings(original: [u8], transfer: Transfer) -> List<Ending> {
   found
 }
 
+// Whether a field's bytes have no other ending than this.
+pub fn has_only(field: [u8], ending: Ending) -> Bool {
+  field.replace(ending.text, "x").all(byte => byte is not '\r' | '\n')
+}
+
 // Returns some readings for each spot of an original's damaged copy, nearly always with its own.
 pub fn some_readings(original: [u8], transfer: Transfer, edit rng: Rng) -> List<Endings> {
   replaced = replaced_endings(original, transfer)

@@ -9,6 +9,12 @@ pub table Ending | text: Str | label: Str {
   lf             | "\n"      | "LF"
 }
 
+// Whether a byte is half of a CR LF that lies wholly inside these bytes.
+pub spec fn is_in_pair(bytes: [u8], at: Int) -> Bool {
+  (bytes.get(at) == cr and bytes.get(at + 1) == lf)
+    or (bytes.get(at) == lf and bytes.get(at - 1) == cr)
+}
+
 // This takes one byte, since there's one for each spot of a damaged file.
 pub type Endings { bits: u8 }
   claim @bits < 8

@@ -66,7 +66,7 @@ pub spec fn reads_number(field: NumberField, file: [u8], before: State, after: S
 pub spec fn reads_bytes(field: BytesField, file: [u8], before: State, after: State) -> Bool {
   bytes = bytes_passed(field.stream, file, before, after) else return false
   end = value_in(after, field.stream.cursor)
-  (every byte in bytes { field.alphabet.has(byte) })
+  field.alphabet.spells(bytes)
     and changes_only(before, after, [field.stream.cursor, field.stream.bytes_read])
     and match field.extent {
       :size(size) => bytes.size == exact_value(size, before.registers)

@@ -100,7 +100,7 @@ inline fn read_bytes(field: BytesField, file: [u8], edit state: State) {
   }
 
   // A field's terminator isn't in its alphabet.
-  end = field.alphabet.skip(file, start, limit)
+  end = field.alphabet.skip_with_pairs(file, start, limit)
   is_whole = if field.extent is :until(some(byte)) { file.get(end) == byte } else { end == limit }
   if not is_whole { fail Stuck {} }
   pass(field.stream, Size(end - start), edit state)

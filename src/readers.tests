@@ -1,3 +1,5 @@
+import ./brute_force { ShortFile }
+import ./endings { Ending }
 import ./parser
 
 // `choices` has a line of the layout and an offset for each choice, in order.
@@ -30,4 +32,22 @@ test is_confirmed {
   `from t {; u8 n; }; bytes x n; table t 1`, "\u{2}b\u{2}", [(1, 0)]       => false
   `table t 2; repeat {; from t {; u8 n; }; }`, "ab", [(2, 2)]              => true
   `table t 2; repeat {; from t {; u8 n; }; }`, "ab", [(2, 1)]              => false
+}
+
+test "a field is kept to the endings that are named for it" (file: ShortFile, only: List<Ending>) {
+  source = each("u8 a; bytes x 3", "bytes a 1; bytes x until 10", "u8 x; bytes x until 98")
+  plain = parser.parse("{source}; bytes rest until eof".replace(";", "\n"))
+  var layout = copy plain
+  for ending in only.first_items(2) { layout.keep_only("x", ending) }
+
+  bytes = concat(["\r", file.map(symbol => symbol.byte), "\nb"])
+  route = List.filled(layout.instructions.size, List<Size>())
+  text = if source.ends_with("3") {
+    bytes[1..].first_items(3)
+  } else {
+    bytes[1..].cut(if source.ends_with("10") { '\n' } else { 'b' }).0
+  }
+
+  agrees = only.first_items(2).all(ending => brute_force.has_only(text, ending))
+  expect confirms(layout, bytes, route) == (confirms(plain, bytes, route) and agrees)
 }

@@ -6,8 +6,8 @@
 // is exact, and the work is linear.
 import ./alphabets { Alphabet }
 import ./budgets { Meter }
-import ./endings { Ending, Endings }
-import ./lattices { Lattice, Node, Phase }
+import ./endings { Ending, Endings, cr, lf }
+import ./lattices { Lattice, Node, Phase, Step }
 import ./spans { Span }
 
 // The paths from one node to another whose count of bytes is in `sizes`.
@@ -52,6 +52,9 @@ pub inline fn each_end<E>(
     if first <= last {
       visit(Stretch { first: Node { cell: first }, more: last - first })
     }
+  } else if alphabet.has_pairs {
+    end = walk_pairs(lattice, from, lattice.damaged.size, size, alphabet, _ => {})
+    if end is some(node) { visit(Stretch { first: node }) }
   } else {
     anywhere = Span { low: from.cell, high: lattice.damaged.size }
     walk_to_ends(lattice, from, size, alphabet, anywhere, visit)
@@ -195,7 +198,8 @@ pub data EvenRun { first_spot: Int, end_spot: Int, lone: Endings, pairs: Span }
 pub inline fn even_run(lattice: Lattice, run: Run, alphabet: Alphabet) -> EvenRun? {
   Run { from, to, sizes } = run
   if from.phase is not :before or to.phase is not :before { return none }
-  if lattice.is_narrowed() or lattice.forced_between(from.cell, to.cell) > 0 { return none }
+  if lattice.is_narrowed() or alphabet.has_pairs { return none }
+  if lattice.forced_between(from.cell, to.cell) > 0 { return none }
 
   // If there are spots on both sides of the end, its phase rules out a CR before it.
   if lattice.is_spot(to.cell) and lattice.damaged.get(to.cell - 1) is some('\r' | '\n') {
@@ -286,6 +290,11 @@ fn each_hop<E>(
   alphabet: Alphabet,
   visit: fn(Hop) fails E,
 ) {
+  if alphabet.has_pairs {
+    _ = walk_pairs(lattice, start, limit, Int.max_value(), alphabet, visit)
+    return
+  }
+
   var cell = start.cell, here = unreached
   here[Int(start.phase)] = Span.only(0)
   while cell < limit and not here.all(counts => counts.is_empty()) {
@@ -309,6 +318,55 @@ fn each_hop<E>(
     before = before.plus(stop - cell)
     cell = stop
   }
+}
+
+// The same, for a run whose CRs and LFs all come in pairs, and which so has just one path. Returns
+// the node at which it has exactly `size` bytes, unless that's inside a pair. A run with no size
+// can't stop inside one either, since an alphabet with pairs has no LF for its terminator.
+fn walk_pairs<E>(
+  lattice: Lattice,
+  start: Node,
+  limit: Int,
+  size: Int,
+  alphabet: Alphabet,
+  visit: fn(Hop) fails E,
+) -> Node? {
+  var from = start, done = 0
+  while from.cell < limit and done < size {
+    before = Span.only(done)
+    stop = scan(lattice, alphabet, from.cell, from.cell + min(limit - from.cell, size - done))
+    if stop > from.cell {
+      visit(Hop { from, to: Node { cell: stop }, size: stop - from.cell, reading: none, before })
+      (from, done) = (Node { cell: stop }, done + stop - from.cell)
+      continue
+    }
+
+    Meter.spend(:spot_crossed, 1)
+    Meter.spend(:hop, 2)
+    (first, second) = try pair_at(lattice, from)
+    visit(Hop { from, to: first.to, size: 1, reading: first.reading, before })
+    visit(Hop {
+      from: first.to,
+      to: second.to,
+      size: 1,
+      reading: second.reading,
+      before: before.plus(1),
+    })
+
+    (from, done) = (second.to, done + 2)
+  }
+
+  if done == size { from } else { none }
+}
+
+// Returns the steps that spell CR LF. Under some transfers they're in two cells.
+inline fn pair_at(lattice: Lattice, from: Node) -> (Step, Step)? {
+  var pair: (Step, Step)? = none
+  lattice.each_step(from, first => if first.byte == cr {
+    lattice.each_step(first.to, second => if second.byte == lf { pair = (first, second) })
+  })
+
+  pair
 }
 
 // Visits the hops within a spot, and returns the counts at the next cell.

@@ -2,7 +2,7 @@ import random { Rng }
 import ./brute_force { ShortFile, Symbol }
 import ./transfers { Transfer }
 
-data Walk { end: Node, size: Int, readings: List<(Int, Ending)> }
+data Walk { end: Node, size: Int, bytes: List<u8> = [], readings: List<(Int, Ending)> }
 
 // Lists every path from a node whose bytes are in the alphabet.
 fn all_walks(lattice: Lattice, from: Node, alphabet: Alphabet) -> List<Walk> {
@@ -11,7 +11,12 @@ fn all_walks(lattice: Lattice, from: Node, alphabet: Alphabet) -> List<Walk> {
     lattice.each_step(walk.end, step => if alphabet.has(step.byte) {
       var readings = copy walk.readings
       if step.reading is some(reading) { readings.push((walk.end.cell, reading)) }
-      waiting.push(Walk { end: step.to, size: walk.size + 1, readings })
+      waiting.push(Walk {
+        end: step.to,
+        size: walk.size + 1,
+        bytes: walk.bytes + [step.byte],
+        readings,
+      })
     })
 
     walks.push(walk)
@@ -52,12 +57,15 @@ test "runs agree with a list of all the paths" (
   seed: u64,
 ) {
   var rng = random.new(seed)
+  only: Ending? = each(none, :cr, :crlf, :lf)
   allowed = brute_force.some_readings(file.map(symbol => symbol.byte), transfer, edit rng)
   lattice = Lattice(brute_force.damage(file, transfer), transfer, each(List<Endings>(), allowed))
-  alphabet = Alphabet.of(byte => banned?.byte != byte)
+  loose = Alphabet.of(byte => banned?.byte != byte)
+  alphabet = if only is some(ending) { loose.with_only(ending) } else { loose }
   starts = all_walks(lattice, Node { cell: 0 }, Alphabet.of(_ => true)).map(walk => walk.end)
   for from in Set.of(starts) {
-    walks = all_walks(lattice, from, alphabet)
+    walks = all_walks(lattice, from, loose)
+      .filter(walk => only is not some(ending) or brute_force.has_only(walk.bytes, ending))
     for size in -1..=2 * file.size + 1 {
       ends = list_ends(lattice, from, size, alphabet)
       expected = Set.of(walks.filter(walk => walk.size == size).map(walk => walk.end))

@@ -2,7 +2,7 @@
 // including which repair is picked.
 import random
 import ./brute_force
-import ./endings { Endings }
+import ./endings { Ending, Endings }
 import ./formats { Format }
 import ./interviews { Shape }
 import ./parser
@@ -20,8 +20,18 @@ fn agree(take first: Outcome, take second: Outcome) -> Bool {
   outcomes[0] == outcomes[1]
 }
 
-fn check_against_search(source: Str, file: [u8], transfer: Transfer, allowed: [Endings] = []) {
-  layout = parser.parse(source)
+fn check_against_search(
+  source: Str,
+  file: [u8],
+  transfer: Transfer,
+  allowed: [Endings] = [],
+  only: Ending? = none,
+) {
+  var layout = parser.parse(source)
+  if only is some(ending) {
+    for name in ["x", "text"] { layout.keep_only(name, ending) }
+  }
+
   damaged = transfer.apply(file)
   lattice = Lattice(damaged, transfer, allowed)
   expected: Outcome = :fits(search.search(layout, lattice)) catch DeadEnd { .. } { :misfit }
@@ -61,7 +71,7 @@ test "random layouts" (seed: u64, transfer: Transfer) {
   }
 }
 
-test "narrowed lattices" (seed: u64, transfer: Transfer, shape: Shape) {
+test "narrowed lattices, and fields with one ending" (seed: u64, transfer: Transfer, shape: Shape) {
   var rng = random.new(seed)
   for (source, file) in [
     (shape.layout(edit rng), shape.sample(edit rng)),
@@ -69,12 +79,17 @@ test "narrowed lattices" (seed: u64, transfer: Transfer, shape: Shape) {
     (interviews.any_layout(edit rng), formats.noise(edit rng) + formats.noise(edit rng)),
     (interviews.any_nest(edit rng), formats.noise(edit rng) + formats.noise(edit rng)),
   ] {
-    check_against_search(
-      source,
-      file,
-      transfer,
-      brute_force.some_readings(file, transfer, edit rng),
-    )
+    allowed = brute_force.some_readings(file, transfer, edit rng)
+    check_against_search(source, file, transfer, allowed)
+    for only in Ending.all {
+      check_against_search(
+        source,
+        file,
+        transfer,
+        if rng.below(2) == 0 { allowed } else { [] },
+        only,
+      )
+    }
   }
 }
 
