@@ -54,6 +54,9 @@ pub spec fn Marks.include(self, offset: Int) -> Bool { is_marked(@words, offset)
 
 pub fn Marks.memory(self) -> Int { 10 * @words.size }
 
+// Whether `has` and `rank` can be asked about an offset.
+pub fn Marks.covers(self, offset: Int) -> Bool { 0 <= offset < 64 * @words.size }
+
 pub inline fn Marks.has(self, offset: Size) -> Bool {
   claim result == @include(offset)
 
