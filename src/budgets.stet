@@ -113,6 +113,9 @@ inline fn Budget.check(self, more: Int) {
 
 pub fn Budget.keep(edit self, bytes: Int) { @kept += bytes }
 
+// This is for when the results of earlier searches have been dropped.
+pub fn Budget.keep_only(edit self, bytes: Int) { @kept = bytes }
+
 // Returns what each of some searches may take, if they run side by side.
 pub fn Budget.share(self, count: Int) -> Budget {
   require count > 0

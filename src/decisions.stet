@@ -10,6 +10,9 @@ pub data Decision { line: Int, subject: Subject, ending: Ending }
 
 pub data BadDecision { line: Int, message: Text }
 
+// A name takes more than an offset, and a list grows by doubling.
+pub fn memory(decisions: [Decision]) -> Int { 96 * decisions.size }
+
 const blanks = ascii_set(" \t")
 const line_breaks = ascii_set("\r\n")
 

@@ -37,6 +37,7 @@ pub fn Endings.has(self, ending: Ending) -> Bool { @bits & bit(ending) != 0 }
 pub fn Endings.is_empty(self) -> Bool { @bits == 0 }
 pub fn Endings.list(self) -> List<Ending> { Ending.all.filter(ending => @has(ending)) }
 pub fn Endings.overlap(self, others: Endings) -> Endings { Endings { bits: @bits & others.bits } }
+pub fn Endings.keep_only(edit self, ending: Ending) { @bits &= bit(ending) }
 pub fn Endings.remove(edit self, ending: Ending) { @bits &= ~bit(ending) }
 
 pub fn Endings.add(edit self, ending: Ending) {

@@ -14,7 +14,12 @@ import ./sweep
 import ./transfers { Transfer, transferred }
 
 // A transfer that can have made the damaged file from one that fits the layout.
-pub data Fit { transfer: Transfer, spots: Marks, findings: Findings }
+pub data Fit {
+  transfer: Transfer,
+  spots: Marks,
+  findings: Findings,
+  undecided: List<Endings>? = none,  // If there are decisions, each spot's readings without them.
+}
 
 pub fn Fit.memory(self) -> Int { @spots.memory() + @findings.memory() }
 
@@ -40,7 +45,13 @@ fn misfit_at(end: DeadEnd) -> Misfit {
 // impossible, then the transfer can't have made the damaged file from any file at all.
 pub type Attempt = fits(Fit) | impossible | misfit | gave_up
 
-pub fn attempt(layout: Layout, damaged: [u8], transfer: Transfer) -> Attempt {
+// Unless `allowed` is empty, it has the readings that may be tried for each spot.
+pub fn attempt(
+  layout: Layout,
+  damaged: [u8],
+  transfer: Transfer,
+  allowed: [Endings] = [],
+) -> Attempt {
   claim if succeeds and result is :fits(fit) { fit.transfer == transfer }
   claim if succeeds and result is :impossible {
     every original: List<u8> { transferred(transfer, original) != damaged }
@@ -48,7 +59,7 @@ pub fn attempt(layout: Layout, damaged: [u8], transfer: Transfer) -> Attempt {
 
   claim if succeeds and result is :fits(_) | :misfit { second_opinions.allows returned true }
 
-  var lattice = Lattice(damaged, transfer) catch e {
+  var lattice = Lattice(damaged, transfer, allowed) catch e {
     if not transfer.never_leaves(damaged, e.offset) { panic("the ending isn't a stray one") }
     proof transfers.stray_rules_out(transfer, damaged, e.offset)
     return :impossible
@@ -65,10 +76,13 @@ pub fn attempt(layout: Layout, damaged: [u8], transfer: Transfer) -> Attempt {
 }
 
 // This is for when `attempt` has given up. It's much slower, but only the budget stops it.
-pub fn find_fit(layout: Layout, damaged: [u8], transfer: Transfer) -> Fit {
+pub fn find_fit(layout: Layout, damaged: [u8], transfer: Transfer, allowed: [Endings] = []) -> Fit {
   claim if succeeds { result.transfer == transfer }
 
-  var lattice = Lattice(damaged, transfer) catch e { fail Misfit.stray_ending(e.offset, e.ending) }
+  var lattice = Lattice(damaged, transfer, allowed) catch e {
+    fail Misfit.stray_ending(e.offset, e.ending)
+  }
+
   set_aside_for(lattice)
   findings = persist(layout, lattice) catch DeadEnd(end) { fail misfit_at(end) }
   Fit { transfer, spots: lattice.into_spots(), findings }
@@ -143,6 +157,8 @@ pub fn Repair.new(take fit: Fit, take file: List<u8>, piece_size: Size = 1 << 16
 
   Repair { fit, bytes: file, cuts }
 }
+
+pub fn Repair.into_fit(take self) -> Fit { take @fit }
 
 // No cut comes straight after a CR or an LF, so none splits an ending in either file.
 fn cut_into_pieces(fit: Fit, damaged: [u8], piece_size: Size) -> List<Cut> {

@@ -1,6 +1,7 @@
 // Runs the searches for all the transfers on one budget.
 import parallel
 import ./budgets { Budget, Exhausted, Meter }
+import ./endings { Endings }
 import ./layouts { Layout }
 import ./repairs { Attempt, Fit, Misfit }
 import ./transfers { Transfer }
@@ -12,9 +13,15 @@ pub data CutShort { transfer: Transfer }
 data Trial { attempt: Attempt?, used: Budget }
 
 // Whether this is what came of trying a transfer, with a share that was enough.
-spec fn is_finished(layout: Layout, damaged: [u8], transfer: Transfer, attempt: Attempt) -> Bool {
+spec fn is_finished(
+  layout: Layout,
+  damaged: [u8],
+  transfer: Transfer,
+  allowed: [Endings],
+  attempt: Attempt,
+) -> Bool {
   any share: Budget {
-    try_within(layout, damaged, transfer, share).attempt == attempt
+    try_within(layout, damaged, transfer, allowed, share).attempt == attempt
   }
 }
 
@@ -26,11 +33,14 @@ pub fn attempt_all(
   layout: Layout,
   damaged: [u8],
   candidates: [Transfer],
+  allowed: [Endings],
   edit budget: Budget,
 ) -> List<Attempt> {
   claim if succeeds { result.size == candidates.size }
   claim if succeeds {
-    every index, attempt in result { is_finished(layout, damaged, candidates[index], attempt) }
+    every index, attempt in result {
+      is_finished(layout, damaged, candidates[index], allowed, attempt)
+    }
   }
 
   claim if succeeds {
@@ -44,12 +54,14 @@ pub fn attempt_all(
   var width = waiting.size, is_brief = waiting.size > 1
   while not waiting.is_empty() {
     invariant every index in 0..candidates.size {
-      waiting.has(index) or is_finished(layout, damaged, candidates[index], attempts[index])
+      waiting.has(index)
+        or is_finished(layout, damaged, candidates[index], allowed, attempts[index])
     }
 
     round = copy waiting.first_items(width)
     share = if is_brief { budget.brief_share(round.size) } else { budget.share(round.size) }
-    trials = parallel.map(round, index => try_within(layout, damaged, candidates[index], share))
+    trials =
+      parallel.map(round, index => try_within(layout, damaged, candidates[index], allowed, share))
     budget.charge(trials.map(trial => trial.used))
     if not is_brief and trials.all(trial => trial.attempt is none) {
       if round.size == 1 { fail CutShort { transfer: candidates[round[0]] } }
@@ -68,23 +80,37 @@ pub fn attempt_all(
   attempts
 }
 
-fn try_within(layout: Layout, damaged: [u8], transfer: Transfer, take share: Budget) -> Trial {
+fn try_within(
+  layout: Layout,
+  damaged: [u8],
+  transfer: Transfer,
+  allowed: [Endings],
+  take share: Budget,
+) -> Trial {
   claim if result.attempt is some(attempt) {
-    repairs.attempt(layout, damaged, transfer) returned attempt
+    repairs.attempt(layout, damaged, transfer, allowed) returned attempt
   }
 
   claim if result.attempt is some(:fits(fit)) { fit.transfer == transfer }
 
   attempt = with Meter = edit share {
-    some(repairs.attempt(layout, damaged, transfer)) catch Exhausted {} { none }
+    some(repairs.attempt(layout, damaged, transfer, allowed)) catch Exhausted {} { none }
   }
 
   Trial { attempt, used: share }
 }
 
-pub fn find_fit(layout: Layout, damaged: [u8], transfer: Transfer, edit budget: Budget) -> Fit {
+pub fn find_fit(
+  layout: Layout,
+  damaged: [u8],
+  transfer: Transfer,
+  allowed: [Endings],
+  edit budget: Budget,
+) -> Fit {
   fit = with Meter = edit budget {
-    repairs.find_fit(layout, damaged, transfer) catch Exhausted {} { fail CutShort { transfer } }
+    repairs.find_fit(layout, damaged, transfer, allowed) catch Exhausted {} {
+      fail CutShort { transfer }
+    }
   }
 
   budget.keep(fit.memory())

@@ -1,6 +1,6 @@
 // Settles on one repair when it isn't known which of several transfers did the damage.
 import ./budgets { Budget }
-import ./endings { Ending }
+import ./endings { Ending, Endings }
 import ./layouts { Layout }
 import ./meanings
 import ./repairs { Attempt, Fit, Misfit, Repair }
@@ -8,7 +8,8 @@ import ./schedules { CutShort }
 import ./transfers { Transfer }
 
 // The repair's spots have the readings that are possible under any of the `fitting` transfers.
-pub data Verdict { repair: Repair, fitting: List<Transfer> }
+// `budget` is what the searches have left.
+pub data Verdict { repair: Repair, fitting: List<Transfer>, budget: Budget }
 
 pub type Unsettled = none_fits(List<(Transfer, Misfit)>) | disagreement(List<Transfer>)
 
@@ -54,7 +55,7 @@ pub fn settle(
   claim if succeeds { result.repair.fit.findings.allows_picks() }
   claim if succeeds { candidates.has(result.repair.fit.transfer) }
   claim if succeeds {
-    any find_fits(_, _, _, _) returned fits {
+    any find_fits(_, _, _, _, _, _) returned fits {
       (every other in fits { result.accounts_for(other, old damaged) })
         and has_only_readings_of(result.repair.fit, fits)
     }
@@ -66,8 +67,17 @@ pub fn settle(
       or schedules.find_fit failed CutShort
       or schedules.locate_misfit failed CutShort)
 
-  var budget = copy limit
-  var found = find_fits(layout, damaged, candidates, edit budget)
+  var budget = copy limit, misfits = Map<Transfer, Misfit>()
+  var found = find_fits(layout, damaged, candidates, [], edit misfits, edit budget)
+  if found.is_empty() {
+    fail Unsettled.none_fits(candidates.map(transfer => {
+      (
+        transfer,
+        misfits.get(transfer) else schedules.locate_misfit(layout, damaged, transfer, edit budget),
+      )
+    }))
+  }
+
   fitting = found.map(fit => fit.transfer)
   chosen = pool(edit found)
 
@@ -83,11 +93,11 @@ pub fn settle(
   if not chosen.findings.is_consistent() { panic("a spot lacks the reading that's picked for it") }
   repair = Repair(chosen, damaged)
   if not repair.is_confirmed(layout) { panic("the repair doesn't fit the layout") }
-  Verdict { repair, fitting }
+  Verdict { repair, fitting, budget }
 }
 
 // Takes a fit out of `found`, and adds the readings of all the others that have the same spots.
-fn pool(edit found: List<Fit>) -> Fit {
+pub fn pool(edit found: List<Fit>) -> Fit {
   claim any fit in old found { fit.transfer == result.transfer }
   claim has_only_readings_of(result, old found)
   claim every other in old found {
@@ -114,16 +124,18 @@ spec fn is_kept(transfer: Transfer, attempt: Attempt, found: [Fit]) -> Bool {
   match attempt {
     :fits(fit) => found.has(fit)
     :impossible | :misfit => true
-    :gave_up =>
-      found.any(fit => fit.transfer == transfer) or repairs.find_fit(_, _, transfer) failed Misfit
+    :gave_up => found.any(fit => fit.transfer == transfer)
+      or repairs.find_fit(_, _, transfer, _) failed Misfit
   }
 }
 
-// Returns the candidates that fit, in order, and fails if there are none.
-fn find_fits(
+// Returns the candidates that fit, in order. It notes where others go wrong, if it finds that out.
+pub fn find_fits(
   layout: Layout,
   damaged: [u8],
   candidates: [Transfer],
+  allowed: [Endings],
+  edit misfits: Map<Transfer, Misfit>,
   edit budget: Budget,
 ) -> List<Fit> {
   claim if succeeds {
@@ -132,23 +144,23 @@ fn find_fits(
 
   // A transfer is only left out if one of the searches has ruled it out.
   claim if succeeds {
-    any schedules.attempt_all(_, _, _, _) returned attempts {
+    any schedules.attempt_all(_, _, _, _, _) returned attempts {
       attempts.size == candidates.size
         and every index, transfer in candidates { is_kept(transfer, attempts[index], result) }
     }
   }
 
   // Nobody waits on the slow search, once the answer is known.
-  claim before repairs.find_fit(_, _, transfer) {
-    any schedules.attempt_all(_, _, _, _) returned attempts {
+  claim before repairs.find_fit(_, _, transfer, _) {
+    any schedules.attempt_all(_, _, _, _, _) returned attempts {
       any index, candidate in candidates {
         candidate == transfer and attempts.get(index) is some(:gave_up)
       }
     }
   }
 
-  attempts = schedules.attempt_all(layout, damaged, candidates, edit budget)
-  var found = List<Fit>(), misfits = Map<Transfer, Misfit>()
+  attempts = schedules.attempt_all(layout, damaged, candidates, allowed, edit budget)
+  var found = List<Fit>()
   spec tried = attempts
   for index, attempt in take attempts {
     invariant every done in 0..index { is_kept(candidates[done], tried[done], found) }
@@ -158,18 +170,12 @@ fn find_fits(
       :fits(fit) => found.push(fit)
       :impossible | :misfit => {}
       :gave_up => found.push(
-        schedules.find_fit(layout, damaged, transfer, edit budget)
+        schedules.find_fit(layout, damaged, transfer, allowed, edit budget)
       ) catch Misfit(misfit) {
         misfits[transfer] = misfit
       }
     }
   }
 
-  if not found.is_empty() { return found }
-  fail Unsettled.none_fits(candidates.map(transfer => {
-    (
-      transfer,
-      misfits.get(transfer) else schedules.locate_misfit(layout, damaged, transfer, edit budget),
-    )
-  }))
+  found
 }
