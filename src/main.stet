@@ -4,11 +4,13 @@ import file_details
 import io
 import system
 import ./budgets { Budget }
+import ./decisions { BadDecision }
 import ./layouts { Layout }
 import ./meanings
 import ./parser
 import ./repairs { Repair }
 import ./report
+import ./rulings { Clash }
 import ./schedules { CutShort }
 import ./search { OverflowAt }
 import ./transfers { Transfer }
@@ -18,16 +20,25 @@ import ./verdicts { Unsettled }
 // that are still in doubt. Exits with 0 if there are none, 1 if there are some, 3 if it can't
 // settle on a repair, 4 if it gives up, and 2 for any other trouble. It gives up after about a
 // minute or 2 GB of searching, a limit that grows with files of over 30 MB.
+//
+// A file of decisions has one on each line. `139 CRLF` says that the spot that's damaged at 139 was
+// CR LF, and `text LF` that the bytes fields named text had no other ending than LF.
 data Options {
   layout: cli.File,     // the record layout
   damaged: cli.File,    // the damaged file, which is only read
   repaired: cli.File,   // the new file to write
   transfer: Transfer?,  // what the transfer did (default: try them all)
-  no_limit: Bool,       // search to the end, however much time and memory that takes
+  // the endings (LF, CR or CRLF) that some spots or fields are known to have had
+  decisions: cli.File?,
+  no_limit: Bool,  // search to the end, however much time and memory that takes
 }
 
 Options is cli.Cli {
-  layout as "LAYOUT", damaged as "DAMAGED", repaired as "REPAIRED", transfer as "-t --transfer"
+  layout as "LAYOUT",
+  damaged as "DAMAGED",
+  repaired as "REPAIRED",
+  transfer as "-t --transfer",
+  decisions as "--decisions FILE"
 }
 
 table Exit  | code: u8 {
@@ -92,7 +103,7 @@ fn main() -> u8 {
 
   // A search that was cut short leads to no file, no report, and no word that nothing fits.
   claim if result == 4 { save never called and io.write_stdout never called }
-  claim (result == 4) == (verdicts.settle failed CutShort)
+  claim (result == 4) == (verdicts.settle failed CutShort or rulings.decide failed CutShort)
 
   claim (result <= 1) == (run returned _)
   claim if result <= 1 {
@@ -107,6 +118,9 @@ fn main() -> u8 {
     stop = match e {
       Stop(reason) => reason
       Unsettled(reason) => Stop { exit: :no_repair, message: report.explain(reason) }
+      BadDecision { line, message } => decision_stop(:trouble, line, message)
+      Clash { line } =>
+        decision_stop(:no_repair, line, "no original agrees with this decision and those above it")
       CutShort { transfer } => Stop { exit: :gave_up, message: report.explain_limit(transfer) }
       io.Error(error) => Stop { exit: :trouble, message: "{error.unquoted()}" }
       OverflowAt { line } => layout_trouble(line, "a result doesn't fit in 128 bits")
@@ -139,7 +153,13 @@ fn run(options: Options) -> Exit {
   candidates =
     Transfer.all.filter(transfer => options.transfer is none or options.transfer == transfer)
   budget = if options.no_limit { Budget.unlimited() } else { Budget.for_file(bytes.size) }
-  verdict = verdicts.settle(layout, bytes, candidates, budget)
+  decided = options.decisions.map(file => io.read(file.path()))
+  var verdict = verdicts.settle(layout, bytes, candidates, budget)
+  if take decided is some(text) {
+    made = decisions.parse(text, layout, verdict.repair.fit.spots)
+    verdict = rulings.decide(verdict, layout, made)
+  }
+
   save(options.repaired.path(), verdict.repair, is_private)
   _ = report.write(verdict, layout, part => io.write_stdout(part))
   if verdict.repair.fit.has_doubts() { :in_doubt } else { :certain }
@@ -152,6 +172,10 @@ fn read_layout(path: Path) -> Layout {
 
 fn layout_trouble(line: Int, message: Str) -> Stop {
   Stop { exit: :trouble, message: "line {line} of the layout: {message}" }
+}
+
+fn decision_stop(exit: Exit, line: Int, message: Str) -> Stop {
+  Stop { exit, message: "line {line} of the decisions: {message}" }
 }
 
 // The mode comes from the open file, since a name may lead to another by the time it's looked up.

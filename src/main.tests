@@ -54,6 +54,7 @@ test "places in doubt are listed, and the exit code is 1" with scenarios {
 
 const example_layout: [u8] = embed "../example/interview.layout"
 const example_damaged: [u8] = embed "../example/damaged.oht"
+const example_decisions: [u8] = embed "../example/typescript.decisions"
 
 test "the example in README.md" with scenarios {
   with_tool(() => {
@@ -61,6 +62,10 @@ test "the example in README.md" with scenarios {
     write_file("damaged", example_damaged)
     answer = run_command("layout damaged out --transfer lf-to-crlf")
     expect answer.exit_code == 1 and answer.stdout.contains("7 (5 certain, 2 in doubt)")
+
+    write_file("k", example_decisions)
+    decided = run_command("layout damaged decided --transfer lf-to-crlf --decisions k")
+    expect decided.exit_code == 0 and decided.stdout.contains("(5 certain, 2 settled, 0 in doubt)")
   })
 }
 
@@ -207,6 +212,134 @@ test "--no-limit changes no refusal" with scenarios {
     answer = run_command("--no-limit l d {output} -t lf-to-crlf")
     expect answer.exit_code == exit_code and answer.stdout == "" and answer.stderr.contains(message)
     expect read_file("r") is none and read_file("earlier") == "\u{3}a\nb"
+  })
+}
+
+const one_text = "u8 n\nbytes text n\n"
+const two_doubts = "\u{6}a\r\nb\r\nc"
+const turns = "u8 turns\nrepeat turns \{\n  u8 n\n  bytes text n in 10, 13, 32..126\n}\n"
+
+// Runs the command on three files, and checks that it leaves them alone.
+fn run_decided(layout: Str, damaged: Str, decided: Str, options: Str) -> CommandResult {
+  for (name, text) in [("l", layout), ("d", damaged), ("k", decided)] { write_file(name, text) }
+  answer = run_command("l d r --decisions k {options}")
+  expect read_file("d") == damaged and read_file("k") == decided
+  answer
+}
+
+data Decided { layout: Str, damaged: Str, decided: Str, transfer: Str, counts: Str, repaired: Str }
+
+test "decisions settle spots" with scenarios {
+  case = each(
+    Decided {
+      layout: one_text,
+      damaged: two_doubts,
+      decided: "2 CRLF\n",
+      transfer: "lf-to-crlf",
+      counts: "2 (0 certain, 2 settled, 0 in doubt)\nspots changed: 1",
+      repaired: "\u{6}a\r\nb\nc",
+    },
+    Decided {
+      layout: turns,
+      damaged: "\u{2}\r\nthe\r\nflood!\u{6}a\r\nb\r\nc!",
+      decided: "text LF\n",
+      transfer: "any-to-crlf",
+      counts: "4 (1 certain, 3 settled, 0 in doubt)\nspots changed: 4",
+      repaired: "\u{2}\nthe\nflood!\u{6}a\nb\nc!",
+    },
+    Decided {
+      layout: "bytes text until 0\nbytes note until 0\n",
+      damaged: "a\nb\nc\0d\ne\0",
+      decided: "text CRLF\nnote LF\n",
+      transfer: "crlf-to-lf",
+      counts: "3 (0 certain, 3 settled, 0 in doubt)\nspots changed: 2",
+      repaired: "a\r\nb\r\nc\0d\ne\0",
+    },
+    Decided {
+      layout: "bytes text until 10\n",
+      damaged: "a\nb\n",
+      decided: "text CR\n3 LF",
+      transfer: "cr-to-lf",
+      counts: "2 (2 certain, 0 settled, 0 in doubt)\nspots changed: 1",
+      repaired: "a\rb\n",
+    },
+  )
+  with_tool(() => {
+    stdout = "transfer: {case.transfer}\nsuspect spots: {case.counts}\n"
+    expect run_decided(case.layout, case.damaged, case.decided, "-t {case.transfer}")
+      == CommandResult { stdout }
+    expect read_file("r") == case.repaired
+  })
+}
+
+test "confirming a guess changes no other, and the rest are still listed" with scenarios {
+  stdout = """
+    transfer: lf-to-crlf
+    suspect spots: 5 (1 certain, 2 settled, 2 in doubt)
+    spots changed: 3
+
+    damaged at  repaired at  wrote  could be  field          after
+            16           14  LF     CRLF      text (line 4)  ..a.b..c.d.e.f
+            19           16  CRLF   LF        text (line 4)  ..a.b..c.d.e.f.g
+
+    """
+  damaged = "\u{3}\u{6}a\r\nb\r\nc\u{3}d\r\ne\u{6}f\r\ng\r\nh"
+  decided = "# From the typescript\r6\tCRLF  # page 1\r\r11 LF\r\n6 CRLF"
+  with_tool(() => {
+    expect run_decided(turns, damaged, decided, "-t lf-to-crlf")
+      == CommandResult { exit_code: 1, stdout }
+    expect run_command("l d plain -t lf-to-crlf").exit_code == 1
+    expect read_file("r") == read_file("plain")
+  })
+}
+
+test "a transfer that has no agreeing original is dropped" with scenarios {
+  counts = "2 (0 certain, 2 settled, 0 in doubt)\nspots changed: 2"
+  with_tool(() => {
+    expect run_decided(one_text, "\u{5}a\r\nb\r\nc", "2 CR\n5 LF\n", "")
+      == CommandResult { stdout: "transfer: any-to-crlf\nsuspect spots: {counts}\n" }
+    expect read_file("r") == "\u{5}a\rb\nc"
+  })
+}
+
+test "a clash or a mistake in the decisions names its line" with scenarios {
+  (layout, damaged, decided, exit_code, line) = each(
+    (one_text, two_doubts, "2 LF\n# From the tape\n5 LF\n2 CRLF\n", 3, 3),
+    ("bytes text 2\nu8 mark\n", "a\r\n", "text CRLF\n", 3, 1),
+    (one_text, two_doubts, "2 CR\n3 LF\n", 2, 2),
+    (one_text, two_doubts, "2 CR\n\nn LF\n", 2, 3),
+    (one_text, two_doubts, "2 CR\r\n5\r\n", 2, 2),
+  )
+  with_tool(() => {
+    answer = run_decided(layout, damaged, decided, "-t lf-to-crlf")
+    expect answer.exit_code == exit_code and answer.stdout == "" and read_file("r") is none
+    expect answer.stderr.starts_with("unmangle: line {line} of the decisions: ")
+    expect not answer.stderr.contains("fits")
+  })
+}
+
+test "decisions change no refusal" with scenarios {
+  (layout, damaged, option) = each(
+    (one_text, "\ta\r\nb", "-t lf-to-crlf"),
+    ("bytes text until eof", "ab\r\n", ""),
+    ("u64le n\nat n * n * n\nbytes text 0", "zzzzzzzz", ""),
+  )
+  decided = each("", "2 LF\ntext LF", "2 LF\n2 CR", "malformed")
+  with_tool(() => {
+    answer = run_decided(layout, damaged, decided, option)
+    expect answer.exit_code > 1 and answer == run_command("l d r {option}")
+    expect read_file("r") is none
+  })
+}
+
+test "the decisions have to be there, and are never replaced" with scenarios {
+  with_tool(() => {
+    expect run_command("layout certain out --decisions gone")
+      == CommandResult { exit_code: 2, stderr: "unmangle: gone: no such file or folder\n" }
+
+    write_file("k", "6 LF")
+    expect run_command("layout certain k -t lf-to-crlf --decisions k").exit_code == 2
+    expect read_file("k") == "6 LF" and read_file("out") is none
   })
 }
 

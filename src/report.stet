@@ -1,6 +1,6 @@
 // Words the outcome for the person who ran the command.
 import ./doubts
-import ./endings
+import ./endings { Endings }
 import ./layouts { Layout }
 import ./repairs { Fit, Misfit, Spot }
 import ./transfers { Transfer }
@@ -25,10 +25,23 @@ pub spec fn sums_up(lines: [u8], fit: Fit) -> Bool {
 
 spec fn true_counts(fit: Fit) -> [u8] {
   spots = fit.findings.possible
-  certain = spots.count(readings => not readings.leaves_doubt())
+  certain = (fit.undecided else spots).count(readings => not readings.leaves_doubt())
   in_doubt = spots.count(readings => readings.leaves_doubt())
   changed = fit.findings.picks.count(pick => pick != fit.transfer.target)
+  if fit.undecided is some(undecided) {
+    settled = range_list(0, spots.size).count(spot => is_settled(undecided, spots, spot))
+    return "suspect spots: {spots.size} ({certain} certain, {settled} settled, {in_doubt} in doubt)\nspots changed: {changed}\n"
+  }
+
   "suspect spots: {spots.size} ({certain} certain, {in_doubt} in doubt)\nspots changed: {changed}\n"
+}
+
+// Whether a spot has several readings without the decisions, and not with them.
+spec fn is_settled(undecided: [Endings], decided: [Endings], spot: Int) -> Bool {
+  undecided.get(spot) is some(before)
+    and decided.get(spot) is some(after)
+    and before.leaves_doubt()
+    and not after.leaves_doubt()
 }
 
 fn summary(verdict: Verdict) -> Text {
@@ -45,9 +58,16 @@ fn counts(fit: Fit) -> Text {
 
   total = fit.findings.possible.size
   in_doubt = endings.count_in_doubt(fit.findings.possible)
-  certain = total - in_doubt
+  first_doubts = if fit.undecided is some(undecided) {
+    endings.count_in_doubt(undecided)
+  } else {
+    in_doubt
+  }
+
+  certain = total - first_doubts
+  settled = if fit.undecided is none { "" } else { "{first_doubts - in_doubt} settled, " }
   changed = fit.findings.picks.count(pick => pick != fit.transfer.target)
-  "suspect spots: {total} ({certain} certain, {in_doubt} in doubt)\nspots changed: {changed}\n"
+  "suspect spots: {total} ({certain} certain, {settled}{in_doubt} in doubt)\nspots changed: {changed}\n"
 }
 
 fn labels(transfers: [Transfer]) -> Text { transfers.map(transfer => transfer.label()).join(", ") }

@@ -47,4 +47,6 @@ done
 expect_exit 0 "$PROGRAM" --help
 expect_text out usage
 expect_text out --no-limit
+expect_text out '--decisions FILE'
+expect_text out '139 CRLF'
 expect_text out '4 if it gives up'

@@ -1,0 +1,2 @@
+# Checked against the typescript
+139 CRLF
