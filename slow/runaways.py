@@ -4,7 +4,7 @@
 usage: runaways.py [PATTERN]
 
 Each case spends its time or its memory in another part of the search. Run it in an empty folder, on
-a quiet machine with four cores. All of them take about ten minutes.
+a quiet machine with four cores. All of them take about twelve minutes.
 """
 import random
 import re
@@ -87,7 +87,23 @@ def finishers():
     yield "huge and strict", "lf-to-crlf", lambda: damaged(*counted(strict_turns(100_000) * 50))
 
 
+def decided_runaways():
+    """Yields a name, a transfer, a layout, a file and a decision. With no decision, these take seconds."""
+    anywhere = "repeat {; u8 a; }; bytes x 100000; repeat {; u8 b; }"
+    yield "decided walks", "cr-to-lf", anywhere, b"and then\n" * 45_000, "x LF"
+    yield "decided pairs", "every-cr-to-crlf", anywhere, b"and then\r\n\n" * 40_000, "x CRLF"
+    yield "decided hops", "cr-to-lf", "bytes x 30000000", b"a\n" * (LARGEST // 2), "1 CR"
+
+
 def main(pattern=""):
+    for name, transfer, layout, file, decision in decided_runaways():
+        if re.search(pattern, name):
+            print(f"{name}: ", end="")
+            Path("decisions").write_text(decision)
+            options = ["-t", transfer]
+            assert run(layout, file, options, SECONDS_ALLOWED) <= 1, name
+            assert run(layout, file, [*options, "--decisions", "decisions"], SECONDS_ALLOWED) == 4, name
+
     for cases, codes in (runaways(), {4}), (finishers(), {0, 1}):
         for name, transfer, make in cases:
             if re.search(pattern, name):

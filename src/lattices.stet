@@ -71,6 +71,7 @@ pub fn Lattice.into_spots(take self) -> Marks { take @spots }
 pub fn Lattice.memory(self) -> Int { @spots.memory() + 8 * @forced_pairs.size }
 pub fn Lattice.is_spot(self, cell: Int) -> Bool { @spots.has(cell) }
 pub fn Lattice.is_narrowed(self) -> Bool { not @allowed.is_empty() }
+pub fn Lattice.widened(self) -> Lattice { Lattice { ..self, allowed: [] } }
 pub fn Lattice.end(self) -> Node { Node { cell: @damaged.size } }
 
 // Goes through the nodes in order, including any that no path reaches.

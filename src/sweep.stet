@@ -104,6 +104,9 @@ fn outcome_of(graph: Graph, layout: Layout, lattice: Lattice, room: Int) -> Outc
 // Returns the offsets at which chunks end in the originals that fit an outline, or none if none
 // fits.
 fn usable_limits(outline: Plan, lattice: Lattice, room: Int) -> Set<Int>? {
+  // An outline is only quick if it can leap, and it may as well be looser still.
+  if lattice.is_narrowed() { return usable_limits(outline, lattice.widened(), room) }
+
   (graph, limits) = explore(outline, lattice, room, :noted([]))
   :noted(entered) = limits else panic("the limits were noted")
   var paths = try Paths.find(graph, room)

@@ -85,13 +85,18 @@ def moves(damaged, at, state, after_cr, transfer):
             yield piece, (at + width, later, piece == CR)
 
 
-def true_readings(damaged, transfer):
-    """Returns each spot's readings by its offset. This takes a byte at a time, with no shortcuts."""
+def true_readings(damaged, transfer, decided={}):
+    """Returns each spot's readings by its offset. This takes a byte at a time, with no shortcuts.
+
+    `decided` has the readings that some spots are known to have had.
+    """
     reached, steps = defaultdict(set), []
     reached[0].add((0, ("count", 0, 0, 0, 0), False))
     for at in range(len(damaged)):
         for place in reached.pop(at, ()):
             for piece, later in moves(damaged, *place, transfer):
+                if decided.get(at, piece) != piece:
+                    continue
                 reached[later[0]].add(later)
                 steps.append((place, piece, later))
 
