@@ -39,6 +39,10 @@ pub spec fn Alphabet.spells(self, bytes: [u8]) -> Bool {
 
 // Rules out the other two endings.
 pub fn Alphabet.with_only(self, ending: Ending) -> Alphabet {
+  claim every bytes: List<u8> {
+    result.spells(bytes) == (@spells(bytes) and endings.has_only(bytes, ending))
+  }
+
   var bits = copy @bits, spelled = Endings.of([])
   if ending is not :cr { bits[cr >> 3] &= ~bit_at[cr & 7] }
   if ending is not :lf { bits[lf >> 3] &= ~bit_at[lf & 7] }

@@ -9,6 +9,17 @@ pub table Ending | text: Str | label: Str {
   lf             | "\n"      | "LF"
 }
 
+// Whether a field's bytes have no other ending than this.
+pub spec fn has_only(bytes: [u8], ending: Ending) -> Bool {
+  every at in 0..bytes.size {
+    match ending {
+      :lf => bytes[at] != cr
+      :cr => bytes[at] != lf
+      :crlf => (bytes[at] != cr and bytes[at] != lf) or is_in_pair(bytes, at)
+    }
+  }
+}
+
 // Whether a byte is half of a CR LF that lies wholly inside these bytes.
 pub spec fn is_in_pair(bytes: [u8], at: Int) -> Bool {
   (bytes.get(at) == cr and bytes.get(at + 1) == lf)

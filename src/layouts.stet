@@ -1,7 +1,6 @@
 // A record layout, in the form of a program that reads a file from its first byte to its last.
 // A file fits the layout if the program can reach its own end just as it reaches the file's.
 import ./alphabets { Alphabet }
-import ./endings { Ending }
 import ./expressions { Condition, Expression, Register, Values }
 
 // Every register starts as 0.
@@ -94,16 +93,6 @@ pub fn Layout.count_of_loop(self, at: Int) -> read Expression {
 pub fn Layout.alphabet(self, at: Int) -> read Alphabet {
   :bytes(field) = @instructions[at].operation else panic("only a run has an alphabet")
   field.alphabet
-}
-
-// Lets the `bytes` fields that have this name have no other ending.
-pub fn Layout.keep_only(edit self, name: Str, ending: Ending) {
-  for edit instruction in @instructions {
-    if instruction.field != name { continue }
-    if edit instruction.operation is :bytes(field) {
-      field.alphabet = field.alphabet.with_only(ending)
-    }
-  }
 }
 
 // A place from which fields are read. `cursor` has the number of a node in the lattice.

@@ -3,6 +3,7 @@ import cli
 import file_details
 import io
 import system
+import ./agreements
 import ./budgets { Budget }
 import ./decisions { BadDecision }
 import ./layouts { Layout }
@@ -144,8 +145,27 @@ fn run(options: Options) -> Exit {
   }
 
   claim before save(_, repair, _) {
-    repair.fit.findings.allows_picks()
-      and any verdicts.settle(_, _, _, _) returned settled { identical(settled.repair, repair) }
+    repair.fit.findings.allows_picks() and any verdicts.settle(_, _, _, _) returned settled {
+      if options.decisions is none {
+        identical(settled.repair, repair)
+      } else {
+        // Certainty is judged by the readings that there are without the decisions.
+        repair.fit.undecided == settled.repair.fit.findings.possible
+          and any rulings.decide(_, _, _) returned ruled { identical(ruled.repair, repair) }
+      }
+    }
+  }
+
+  // The repair agrees with all the decisions that were read.
+  claim before save(_, repair, _) {
+    options.decisions is none or any read_layout(_) returned parsed {
+      any decisions.parse(_, _, _) returned made { agreements.agrees(repair, parsed, made) }
+    }
+  }
+
+  // The searches with decisions have just what the others have left of the limit.
+  claim before rulings.decide(first, _, _) {
+    any verdicts.settle(_, _, _, _) returned settled { identical(settled, first) }
   }
 
   layout = read_layout(options.layout.path())

@@ -76,7 +76,7 @@ pub spec fn reads_bytes(field: BytesField, file: [u8], before: State, after: Sta
 }
 
 // The bytes that a stream's cursor has moved over, if it has counted them.
-spec fn bytes_passed(stream: Stream, file: [u8], before: State, after: State) -> [u8]? {
+pub spec fn bytes_passed(stream: Stream, file: [u8], before: State, after: State) -> [u8]? {
   (start, end) = (value_in(before, stream.cursor), value_in(after, stream.cursor))
   counted = value_in(after, stream.bytes_read) - value_in(before, stream.bytes_read)
   if 0 <= start <= end <= file.size and counted == end - start { file[start..end] } else { none }

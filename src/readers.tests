@@ -1,4 +1,6 @@
+import ./agreements
 import ./brute_force { ShortFile }
+import ./decisions { Decision }
 import ./endings { Ending }
 import ./parser
 
@@ -37,8 +39,8 @@ test is_confirmed {
 test "a field is kept to the endings that are named for it" (file: ShortFile, only: List<Ending>) {
   source = each("u8 a; bytes x 3", "bytes a 1; bytes x until 10", "u8 x; bytes x until 98")
   plain = parser.parse("{source}; bytes rest until eof".replace(";", "\n"))
-  var layout = copy plain
-  for ending in only.first_items(2) { layout.keep_only("x", ending) }
+  made = only.first_items(2).map(ending => Decision { line: 1, subject: :field("x"), ending })
+  layout = agreements.narrowed(plain, made)
 
   bytes = concat(["\r", file.map(symbol => symbol.byte), "\nb"])
   route = List.filled(layout.instructions.size, List<Size>())

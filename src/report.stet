@@ -28,12 +28,11 @@ spec fn true_counts(fit: Fit) -> [u8] {
   certain = (fit.undecided else spots).count(readings => not readings.leaves_doubt())
   in_doubt = spots.count(readings => readings.leaves_doubt())
   changed = fit.findings.picks.count(pick => pick != fit.transfer.target)
-  if fit.undecided is some(undecided) {
-    settled = range_list(0, spots.size).count(spot => is_settled(undecided, spots, spot))
-    return "suspect spots: {spots.size} ({certain} certain, {settled} settled, {in_doubt} in doubt)\nspots changed: {changed}\n"
-  }
-
-  "suspect spots: {spots.size} ({certain} certain, {in_doubt} in doubt)\nspots changed: {changed}\n"
+  first = "suspect spots: {spots.size} ({certain} certain, "
+  last = "{in_doubt} in doubt)\nspots changed: {changed}\n"
+  undecided = fit.undecided else return first.bytes + last.bytes
+  settled = range_list(0, spots.size).count(spot => is_settled(undecided, spots, spot))
+  first.bytes + "{settled} settled, ".bytes + last.bytes
 }
 
 // Whether a spot has several readings without the decisions, and not with them.
@@ -56,18 +55,30 @@ fn summary(verdict: Verdict) -> Text {
 fn counts(fit: Fit) -> Text {
   claim result.bytes == true_counts(fit)
 
-  total = fit.findings.possible.size
-  in_doubt = endings.count_in_doubt(fit.findings.possible)
-  first_doubts = if fit.undecided is some(undecided) {
-    endings.count_in_doubt(undecided)
+  spots = fit.findings.possible[..]
+  in_doubt = endings.count_in_doubt(spots)
+  certain = if fit.undecided is some(undecided) {
+    undecided.size - endings.count_in_doubt(undecided)
   } else {
-    in_doubt
+    spots.size - in_doubt
   }
 
-  certain = total - first_doubts
-  settled = if fit.undecided is none { "" } else { "{first_doubts - in_doubt} settled, " }
   changed = fit.findings.picks.count(pick => pick != fit.transfer.target)
-  "suspect spots: {total} ({certain} certain, {settled}{in_doubt} in doubt)\nspots changed: {changed}\n"
+  first = "suspect spots: {spots.size} ({certain} certain, "
+  last = "{in_doubt} in doubt)\nspots changed: {changed}\n"
+  undecided = fit.undecided else return first + last
+  first + "{count_settled(undecided, spots)} settled, " + last
+}
+
+fn count_settled(undecided: [Endings], decided: [Endings]) -> Int {
+  claim result == range_list(0, decided.size).count(spot => is_settled(undecided, decided, spot))
+
+  var count = 0
+  for spot, readings in decided {
+    if undecided[spot].has_several() and not readings.has_several() { count += 1 }
+  }
+
+  count
 }
 
 fn labels(transfers: [Transfer]) -> Text { transfers.map(transfer => transfer.label()).join(", ") }

@@ -2,25 +2,36 @@
 //
 // The same searches run again. A decision on a field narrows the layout, and one on a spot narrows
 // the lattice. So does all that the first searches ruled out, which leaves few misreadings to try.
+import ./agreements
 import ./budgets { Budget }
 import ./decisions { Decision }
 import ./endings { Endings }
 import ./findings { Findings }
 import ./layouts { Layout }
+import ./meanings
 import ./repairs { Fit, Repair }
-import ./transfers { Transfer }
+import ./schedules { CutShort }
+import ./transfers { Transfer, transferred }
 import ./verdicts { Verdict }
 
 // No original agrees with the decision on this line and all those above it.
 pub data Clash { line: Int }
 
-// What some decisions leave of the layout, and of each spot's readings.
-data Terms { layout: Layout, allowed: List<Endings> }
-
 // `undecided` has the pooled readings that there are with no decisions.
 data Inquiry { layout: read Layout, damaged: [u8], undecided: read Fit, decisions: [Decision] }
 
 pub fn decide(take verdict: Verdict, layout: Layout, decisions: [Decision]) -> Verdict uses Log {
+  claim if succeeds {
+    first = old verdict.repair
+    result.repair.reproduces(transferred(first.fit.transfer, first.bytes))
+      and result.repair.fit.undecided == first.fit.findings.possible
+  }
+
+  claim if succeeds { (old verdict).fitting.has(result.repair.fit.transfer) }
+  claim if succeeds { result.repair.fit.findings.allows_picks() }
+  claim if succeeds { meanings.fits(layout, result.repair.bytes) }
+  claim if succeeds { agreements.agrees(result.repair, layout, decisions) }
+
   // The first repair took over the damaged file's memory.
   damaged = verdict.repair.fit.transfer.apply(verdict.repair.bytes)
   undecided = (take verdict.repair).into_fit()
@@ -28,8 +39,7 @@ pub fn decide(take verdict: Verdict, layout: Layout, decisions: [Decision]) -> V
   var budget = copy verdict.budget
 
   candidates = verdict.fitting.filter(transfer => transfer.target == undecided.transfer.target)
-  terms = inquiry.terms(decisions.size)
-  var found = inquiry.find_fits(terms, candidates, edit budget)
+  var found = inquiry.fits_after(decisions.size, candidates, edit budget)
   if found.is_empty() {
     fail Clash { line: decisions[inquiry.first_clash(candidates, edit budget)].line }
   }
@@ -37,7 +47,8 @@ pub fn decide(take verdict: Verdict, layout: Layout, decisions: [Decision]) -> V
   agreeing = found.map(fit => fit.transfer)
   var chosen = verdicts.pool(edit found)
   found.clear()
-  is_kept = inquiry.keep_guesses(terms.layout, edit chosen, edit budget)
+  narrow = agreements.narrowed(layout, decisions)
+  is_kept = inquiry.keep_guesses(narrow, edit chosen, edit budget)
 
   // A transfer that writes another ending allows no original but the first repair.
   fitting = verdict.fitting.filter(transfer => {
@@ -46,35 +57,47 @@ pub fn decide(take verdict: Verdict, layout: Layout, decisions: [Decision]) -> V
 
   chosen.undecided = undecided.findings.possible
   if not chosen.findings.is_consistent() { panic("a spot lacks the reading that's picked for it") }
+  if not agreements.confirms_spots(chosen, decisions) { panic("a spot goes against its decision") }
   repair = Repair(chosen, damaged)
-  if not repair.is_confirmed(terms.layout) { panic("the repair doesn't fit the layout") }
+  if not repair.is_confirmed(narrow) {
+    panic("the repair doesn't fit the layout and the decisions")
+  }
+
+  proof agreements.narrowing_agrees(narrow, layout, repair.bytes, decisions)
   Verdict { repair, fitting, budget }
 }
 
-// Returns what's left by the first few decisions.
-fn Inquiry.terms(self, count: Size) -> Terms {
-  var terms = Terms { layout: @layout, allowed: @undecided.findings.possible }
-  for decision in @decisions[..count] {
-    match decision.subject {
-      :spot(offset) => terms.allowed[@undecided.spots.rank(offset)].keep_only(decision.ending)
-      :field(name) => terms.layout.keep_only(name, decision.ending)
+// Returns the candidates that have an original which agrees with the first few decisions.
+fn Inquiry.fits_after(self, count: Size, candidates: [Transfer], edit budget: Budget) -> List<Fit> {
+  made = @decisions[..count]
+  var allowed = copy @undecided.findings.possible
+  for decision in made {
+    if decision.subject is :spot(offset) {
+      allowed[@undecided.spots.rank(offset)].keep_only(decision.ending)
     }
   }
 
-  terms
+  @fits_within(agreements.narrowed(@layout, made), allowed, candidates, edit budget)
 }
 
-// Returns the candidates that have an original within the terms, in order.
-fn Inquiry.find_fits(self, terms: Terms, candidates: [Transfer], edit budget: Budget) -> List<Fit> {
-  if terms.allowed.any(readings => readings.is_empty()) { return [] }
+// Returns the candidates that have an original which fits a narrowed layout, and has only the
+// allowed readings.
+fn Inquiry.fits_within(
+  self,
+  narrow: Layout,
+  allowed: [Endings],
+  candidates: [Transfer],
+  edit budget: Budget,
+) -> List<Fit> {
+  if allowed.any(readings => readings.is_empty()) { return [] }
 
   // Of all that the earlier searches found, at most two fits are still in memory.
   budget.keep_only(
-    @damaged.size + 2 * @undecided.memory() + terms.allowed.size + decisions.memory(@decisions)
+    @damaged.size + 2 * @undecided.memory() + allowed.size + decisions.memory(@decisions)
   )
 
   var misfits = Map<Transfer, repairs.Misfit>()
-  verdicts.find_fits(terms.layout, @damaged, candidates, terms.allowed, edit misfits, edit budget)
+  verdicts.find_fits(narrow, @damaged, candidates, allowed, edit misfits, edit budget)
 }
 
 // Returns the position of the first decision that leaves no original. One of them has to.
@@ -83,7 +106,7 @@ fn Inquiry.first_clash(self, take candidates: List<Transfer>, edit budget: Budge
   var agreeing = 0, clashing = @decisions.size
   while clashing - agreeing > 1 {
     middle = agreeing + (clashing - agreeing) / 2
-    found = @find_fits(@terms(middle), candidates, edit budget)
+    found = @fits_after(middle, candidates, edit budget)
     if found.is_empty() {
       clashing = middle
     } else {
@@ -96,14 +119,14 @@ fn Inquiry.first_clash(self, take candidates: List<Transfer>, edit budget: Budge
 
 // Picks the first repair again if it agrees with the decisions, and returns whether it does. That
 // takes a search, since the layout may have several ways to read it.
-fn Inquiry.keep_guesses(self, narrowed: Layout, edit chosen: Fit, edit budget: Budget) -> Bool {
+fn Inquiry.keep_guesses(self, narrow: Layout, edit chosen: Fit, edit budget: Budget) -> Bool {
   guesses = @undecided.findings.picks[..]
   if chosen.transfer != @undecided.transfer { return false }
   if chosen.findings.picks == guesses { return true }
 
-  var terms = Terms { layout: narrowed, allowed: chosen.findings.possible }
-  for spot, edit readings in terms.allowed { readings.keep_only(guesses[spot]) }
-  var found = @find_fits(terms, [chosen.transfer], edit budget)
+  var allowed = copy chosen.findings.possible
+  for spot, edit readings in allowed { readings.keep_only(guesses[spot]) }
+  var found = @fits_within(narrow, allowed, [chosen.transfer], edit budget)
   kept = found.pop() else return false
   chosen.findings = Findings { ..kept.findings, possible: chosen.findings.possible }
   true

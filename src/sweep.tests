@@ -1,7 +1,9 @@
 // The plain search is tested against brute force. The sweep has to give exactly what that does,
 // including which repair is picked.
 import random
+import ./agreements
 import ./brute_force
+import ./decisions { Decision }
 import ./endings { Ending, Endings }
 import ./formats { Format }
 import ./interviews { Shape }
@@ -29,7 +31,8 @@ fn check_against_search(
 ) {
   var layout = parser.parse(source)
   if only is some(ending) {
-    for name in ["x", "text"] { layout.keep_only(name, ending) }
+    made = ["x", "text"].map(name => Decision { line: 1, subject: :field(name), ending })
+    layout = agreements.narrowed(layout, made)
   }
 
   damaged = transfer.apply(file)

@@ -55,6 +55,10 @@ pub fn settle(
   claim if succeeds { result.repair.fit.findings.allows_picks() }
   claim if succeeds { candidates.has(result.repair.fit.transfer) }
   claim if succeeds {
+    every transfer in result.fitting { candidates.has(transfer) }
+  }
+
+  claim if succeeds {
     any find_fits(_, _, _, _, _, _) returned fits {
       (every other in fits { result.accounts_for(other, old damaged) })
         and has_only_readings_of(result.repair.fit, fits)
