@@ -1,8 +1,8 @@
-// What it means for a repair to agree with an archivist's decisions, and how a layout is narrowed
-// so that every file which fits it does.
+// What it means for a repair to agree with an archivist's decisions, and how they narrow the
+// layout and each spot's readings.
 import ./alphabets { Alphabet }
 import ./decisions { Decision }
-import ./endings { Ending }
+import ./endings { Ending, Endings }
 import ./layouts { Instruction, Layout }
 import ./meanings { Reading, State, can_follow }
 import ./repairs { Fit, Repair }
@@ -15,7 +15,7 @@ pub spec fn agrees(repair: Repair, layout: Layout, made: [Decision]) -> Bool {
 pub spec fn spots_agree(fit: Fit, made: [Decision]) -> Bool {
   every decision in made {
     if decision.subject is :spot(offset) {
-      spot = range_list(0, offset).count(earlier => fit.spots.include(earlier))
+      spot = spot_number(fit, offset)
       fit.spots.include(offset)
         and fit.findings.picks.get(spot) == decision.ending
         and every other: Ending {
@@ -23,6 +23,10 @@ pub spec fn spots_agree(fit: Fit, made: [Decision]) -> Bool {
         }
     }
   }
+}
+
+spec fn spot_number(fit: Fit, offset: Int) -> Int {
+  range_list(0, offset).count(earlier => fit.spots.include(earlier))
 }
 
 pub fn confirms_spots(fit: Fit, made: [Decision]) -> Bool {
@@ -37,6 +41,33 @@ pub fn confirms_spots(fit: Fit, made: [Decision]) -> Bool {
       and readings.has(decision.ending)
       and not readings.has_several()
   })
+}
+
+// Whether each spot is left just those of its readings that no decision on it goes against.
+pub spec fn leaves(left: [Endings], fit: Fit, made: [Decision]) -> Bool {
+  left.size == fit.findings.possible.size and every spot in 0..left.size {
+    every reading: Ending {
+      left[spot].has(reading)
+        == (fit.findings.allows(spot, reading) and every decision in made {
+          if decision.subject is :spot(offset) and spot_number(fit, offset) == spot {
+            decision.ending == reading
+          }
+        })
+    }
+  }
+}
+
+pub fn readings_left(fit: Fit, made: [Decision]) -> List<Endings> {
+  claim leaves(result, fit, made)
+
+  var left = copy fit.findings.possible
+  for at, decision in made {
+    invariant leaves(left, fit, made[..at])
+
+    if decision.subject is :spot(offset) { left[fit.spots.rank(offset)].keep_only(decision.ending) }
+  }
+
+  left
 }
 
 // Whether the layout can read a file so that each `bytes` field has only the endings that are

@@ -48,13 +48,18 @@ pub fn Endings.has(self, ending: Ending) -> Bool { @bits & bit(ending) != 0 }
 pub fn Endings.is_empty(self) -> Bool { @bits == 0 }
 pub fn Endings.list(self) -> List<Ending> { Ending.all.filter(ending => @has(ending)) }
 pub fn Endings.overlap(self, others: Endings) -> Endings { Endings { bits: @bits & others.bits } }
-pub fn Endings.keep_only(edit self, ending: Ending) { @bits &= bit(ending) }
 pub fn Endings.remove(edit self, ending: Ending) { @bits &= ~bit(ending) }
 
 pub fn Endings.add(edit self, ending: Ending) {
   claim every other: Ending { @has(other) == (other == ending or (old self).has(other)) }
 
   @bits |= bit(ending)
+}
+
+pub fn Endings.keep_only(edit self, ending: Ending) {
+  claim every other: Ending { @has(other) == (other == ending and (old self).has(other)) }
+
+  @bits &= bit(ending)
 }
 
 pub fn Endings.add_all(edit self, others: Endings) {

@@ -32,6 +32,16 @@ pub fn decide(take verdict: Verdict, layout: Layout, decisions: [Decision]) -> V
   claim if succeeds { meanings.fits(layout, result.repair.bytes) }
   claim if succeeds { agreements.agrees(result.repair, layout, decisions) }
 
+  // It gives up if any search does, and only finished ones can make a clash.
+  claim (fails CutShort) == (verdicts.find_fits failed CutShort)
+  claim if fails Clash(clash) {
+    any at, decision in decisions {
+      decision.line == clash.line
+        and was_found(at + 1, leaves_none: true)
+        and (at == 0 or was_found(at, leaves_none: false))
+    }
+  }
+
   // The first repair took over the damaged file's memory.
   damaged = verdict.repair.fit.transfer.apply(verdict.repair.bytes)
   undecided = (take verdict.repair).into_fit()
@@ -67,16 +77,23 @@ pub fn decide(take verdict: Verdict, layout: Layout, decisions: [Decision]) -> V
   Verdict { repair, fitting, budget }
 }
 
+// Whether the searches have found that the first few decisions leave some original, or leave none.
+spec fn was_found(count: Int, leaves_none: Bool) -> Bool {
+  any Inquiry.fits_after(_, tried, _, _) returned found {
+    tried == count and found.is_empty() == leaves_none
+  }
+}
+
 // Returns the candidates that have an original which agrees with the first few decisions.
 fn Inquiry.fits_after(self, count: Size, candidates: [Transfer], edit budget: Budget) -> List<Fit> {
-  made = @decisions[..count]
-  var allowed = copy @undecided.findings.possible
-  for decision in made {
-    if decision.subject is :spot(offset) {
-      allowed[@undecided.spots.rank(offset)].keep_only(decision.ending)
-    }
+  // Nothing is kept from the search but what's been ruled out already, or goes against a decision.
+  claim before Inquiry.fits_within(_, narrow, left, _, _) {
+    agreements.narrows(narrow, @layout, @decisions[..count])
+      and agreements.leaves(left, @undecided, @decisions[..count])
   }
 
+  made = @decisions[..count]
+  allowed = agreements.readings_left(@undecided, made)
   @fits_within(agreements.narrowed(@layout, made), allowed, candidates, edit budget)
 }
 
@@ -89,6 +106,10 @@ fn Inquiry.fits_within(
   candidates: [Transfer],
   edit budget: Budget,
 ) -> List<Fit> {
+  claim if succeeds and not allowed.any(readings => readings.is_empty()) {
+    any verdicts.find_fits(_, _, _, _, _, _) returned found { identical(found, result) }
+  }
+
   if allowed.any(readings => readings.is_empty()) { return [] }
 
   // Of all that the earlier searches found, at most two fits are still in memory.
@@ -102,9 +123,17 @@ fn Inquiry.fits_within(
 
 // Returns the position of the first decision that leaves no original. One of them has to.
 fn Inquiry.first_clash(self, take candidates: List<Transfer>, edit budget: Budget) -> Size {
+  claim if succeeds {
+    (result == 0 or was_found(result, leaves_none: false))
+      and (result + 1 >= @decisions.size or was_found(result + 1, leaves_none: true))
+  }
+
   // So many decisions are known to leave an original, and so many to leave none.
   var agreeing = 0, clashing = @decisions.size
   while clashing - agreeing > 1 {
+    invariant agreeing == 0 or was_found(agreeing, leaves_none: false)
+    invariant clashing == @decisions.size or was_found(clashing, leaves_none: true)
+
     middle = agreeing + (clashing - agreeing) / 2
     found = @fits_after(middle, candidates, edit budget)
     if found.is_empty() {
