@@ -27,7 +27,7 @@
 - A pipe has a mode too, so the repair of what comes through an unnamed one is private. The umask can make a private repair stricter than 0600, but never looser.
 - The repaired file is saved before the report is printed. If the report is lost, the file stays and the exit code is 2.
 - If no repair fits, the message says for each transfer how far the best reading got. It leaves that out where finding it would take more than a second or two. That search counts toward the limit too, and a run that reaches the limit there gives up like any other.
-- A search that gets heavy prints a warning first, with or without `--no-limit`.
+- Each search that gets heavy prints a warning first, with or without `--no-limit`.
 - If the limit is reached while several transfers are being tried side by side, the message names the first that hadn't finished.
 - A spot in doubt gets a reading that fits along with all the others. It's the same on every run, but no likelier than the rest.
 - The other readings of a spot are each possible, but taking one may force a change at another spot.

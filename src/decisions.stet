@@ -10,8 +10,8 @@ pub data Decision { line: Int, subject: Subject, ending: Ending }
 
 pub data BadDecision { line: Int, message: Text }
 
-// A name takes more than an offset, and a list grows by doubling.
-pub fn memory(decisions: [Decision]) -> Int { 96 * decisions.size }
+// This is about what each takes, with its line of the file.
+pub fn memory(decisions: [Decision]) -> Int { 64 * decisions.size }
 
 const blanks = ascii_set(" \t")
 const line_breaks = ascii_set("\r\n")
