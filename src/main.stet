@@ -15,7 +15,7 @@ import ./rulings { Clash }
 import ./schedules { CutShort }
 import ./search { OverflowAt }
 import ./transfers { Transfer }
-import ./verdicts { Unsettled }
+import ./verdicts { Unsettled, Verdict }
 
 // Repairs a binary file whose line endings were changed by a text transfer, and lists the places
 // that are still in doubt. Exits with 0 if there are none, 1 if there are some, 3 if it can't
@@ -135,32 +135,34 @@ fn main() -> u8 {
 }
 
 fn run(options: Options) -> Exit {
+  claim before save(_, repair, _) {
+    any find_verdict(_, _, _) returned found { identical(found.repair, repair) }
+  }
+
+  layout = read_layout(options.layout.path())
+  Damaged { bytes, is_private } = take read_damaged(options.damaged.path())
+  verdict = find_verdict(options, layout, bytes)
+  save(options.repaired.path(), verdict.repair, is_private)
+  _ = report.write(verdict, layout, part => io.write_stdout(part))
+  if verdict.repair.fit.has_doubts() { :in_doubt } else { :certain }
+}
+
+fn find_verdict(options: Options, layout: Layout, take damaged: List<u8>) -> Verdict {
+  claim if succeeds {
+    options.transfer is none or options.transfer == result.repair.fit.transfer
+  }
+
+  claim if succeeds { result.repair.reproduces(old damaged) }
+  claim if succeeds { meanings.fits(layout, result.repair.bytes) }
+  claim if succeeds { result.repair.fit.findings.allows_picks() }
+
   // A spot could seem certain if a transfer were never tried.
   claim before verdicts.settle(_, _, tried, _) {
     options.transfer is not none or every transfer: Transfer { tried.has(transfer) }
   }
 
-  claim before verdicts.settle(_, damaged, _, limit) {
-    limit == if options.no_limit { Budget.unlimited() } else { Budget.for_file(damaged.size) }
-  }
-
-  claim before save(_, repair, _) {
-    repair.fit.findings.allows_picks() and any verdicts.settle(_, _, _, _) returned settled {
-      if options.decisions is none {
-        identical(settled.repair, repair)
-      } else {
-        // Certainty is judged by the readings that there are without the decisions.
-        repair.fit.undecided == settled.repair.fit.findings.possible
-          and any rulings.decide(_, _, _) returned ruled { identical(ruled.repair, repair) }
-      }
-    }
-  }
-
-  // The repair agrees with all the decisions that were read.
-  claim before save(_, repair, _) {
-    options.decisions is none or any read_layout(_) returned parsed {
-      any decisions.parse(_, _, _) returned made { agreements.agrees(repair, parsed, made) }
-    }
+  claim before verdicts.settle(_, file, _, limit) {
+    limit == if options.no_limit { Budget.unlimited() } else { Budget.for_file(file.size) }
   }
 
   // The searches with decisions have just what the others have left of the limit.
@@ -168,21 +170,30 @@ fn run(options: Options) -> Exit {
     any verdicts.settle(_, _, _, _) returned settled { identical(settled, first) }
   }
 
-  layout = read_layout(options.layout.path())
-  Damaged { bytes, is_private } = take read_damaged(options.damaged.path())
-  candidates =
-    Transfer.all.filter(transfer => options.transfer is none or options.transfer == transfer)
-  budget = if options.no_limit { Budget.unlimited() } else { Budget.for_file(bytes.size) }
-  decided = options.decisions.map(file => io.read(file.path()))
-  var verdict = verdicts.settle(layout, bytes, candidates, budget)
-  if take decided is some(text) {
-    made = decisions.parse(text, layout, verdict.repair.fit.spots)
-    verdict = rulings.decide(verdict, layout, made)
+  // Certainty is judged by the readings that there are without the decisions.
+  claim if succeeds {
+    any verdicts.settle(_, _, _, _) returned settled {
+      if options.decisions is none {
+        identical(settled.repair, result.repair)
+      } else {
+        result.repair.fit.undecided == settled.repair.fit.findings.possible
+          and any rulings.decide(_, _, _) returned ruled { identical(ruled.repair, result.repair) }
+      }
+    }
   }
 
-  save(options.repaired.path(), verdict.repair, is_private)
-  _ = report.write(verdict, layout, part => io.write_stdout(part))
-  if verdict.repair.fit.has_doubts() { :in_doubt } else { :certain }
+  claim if succeeds and options.decisions is not none {
+    any decisions.parse(_, _, _) returned made { agreements.agrees(result.repair, layout, made) }
+  }
+
+  decided = options.decisions.map(file => io.read(file.path()))
+  candidates =
+    Transfer.all.filter(transfer => options.transfer is none or options.transfer == transfer)
+  budget = if options.no_limit { Budget.unlimited() } else { Budget.for_file(damaged.size) }
+  verdict = verdicts.settle(layout, damaged, candidates, budget)
+  text = decided else return verdict
+  made = decisions.parse(text, layout, verdict.repair.fit.spots)
+  rulings.decide(verdict, layout, made)
 }
 
 fn read_layout(path: Path) -> Layout {
