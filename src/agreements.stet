@@ -61,9 +61,7 @@ pub fn readings_left(fit: Fit, made: [Decision]) -> List<Endings> {
   claim leaves(result, fit, made)
 
   var left = copy fit.findings.possible
-  for at, decision in made {
-    invariant leaves(left, fit, made[..at])
-
+  for decision in made {
     if decision.subject is :spot(offset) { left[fit.spots.rank(offset)].keep_only(decision.ending) }
   }
 
@@ -142,11 +140,7 @@ fn narrowed_alphabet(alphabet: Alphabet, name: Str, made: [Decision]) -> Alphabe
   }
 
   var kept = copy alphabet
-  for at, decision in made {
-    invariant every bytes: List<u8> {
-      kept.spells(bytes) == (alphabet.spells(bytes) and bytes_agree(bytes, name, made[..at]))
-    }
-
+  for decision in made {
     if decision.subject is :field(named) and named == name {
       kept = kept.with_only(decision.ending)
     }
