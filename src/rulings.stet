@@ -106,6 +106,13 @@ fn Inquiry.fits_within(
   candidates: [Transfer],
   edit budget: Budget,
 ) -> List<Fit> {
+  claim before verdicts.find_fits(layout, damaged, tried, readings, _, _) {
+    identical(layout, narrow)
+      and damaged == @damaged
+      and tried == candidates
+      and readings == allowed
+  }
+
   claim if succeeds and not allowed.any(readings => readings.is_empty()) {
     any verdicts.find_fits(_, _, _, _, _, _) returned found { identical(found, result) }
   }

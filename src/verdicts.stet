@@ -65,6 +65,9 @@ pub fn settle(
     }
   }
 
+  // Every reading of every spot is tried.
+  claim before find_fits(_, _, _, allowed, _, _) { allowed.is_empty() }
+
   // It gives up if any transfer's search does, whatever the others have found.
   claim (fails CutShort)
     == (schedules.attempt_all failed CutShort
