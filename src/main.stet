@@ -1,8 +1,10 @@
 // unmangle LAYOUT DAMAGED REPAIRED
 import cli
+import file_changes { SaveOptions }
 import file_details
 import io
 import system
+import unix { Metadata }
 import ./agreements
 import ./budgets { Budget }
 import ./decisions { BadDecision }
@@ -27,10 +29,11 @@ import ./verdicts { Unsettled, Verdict }
 data Options {
   layout: cli.File,     // the record layout
   damaged: cli.File,    // the damaged file, which is only read
-  repaired: cli.File,   // the new file to write
+  repaired: cli.File,   // the file to write, which has to be new unless there's --replace
   transfer: Transfer?,  // what the transfer did (default: try them all)
   // the endings (LF, CR or CRLF) that some spots or fields are known to have had
   decisions: cli.File?,
+  replace: Bool,   // if REPAIRED exists, put the new repair in its place, and keep no backup
   no_limit: Bool,  // search to the end, however much time and memory that takes
 }
 
@@ -52,7 +55,7 @@ table Exit  | code: u8 {
 
 const group_and_others_read = 0o044
 
-data Damaged { bytes: List<u8>, is_private: Bool }
+data Damaged { bytes: List<u8>, details: Metadata }
 
 data Stop { exit: Exit, message: Text }
 
@@ -140,9 +143,9 @@ fn run(options: Options) -> Exit {
   }
 
   layout = read_layout(options.layout.path())
-  Damaged { bytes, is_private } = take read_damaged(options.damaged.path())
+  Damaged { bytes, details } = take read_damaged(options.damaged.path())
   verdict = find_verdict(options, layout, bytes)
-  save(options.repaired.path(), verdict.repair, is_private)
+  save(options, verdict.repair, details)
   _ = report.write(verdict, layout, part => io.write_stdout(part))
   if verdict.repair.fit.has_doubts() { :in_doubt } else { :certain }
 }
@@ -186,7 +189,7 @@ fn find_verdict(options: Options, layout: Layout, take damaged: List<u8>) -> Ver
     any decisions.parse(_, _, _) returned made { agreements.agrees(result.repair, layout, made) }
   }
 
-  decided = options.decisions.map(file => io.read(file.path()))
+  decided = if options.decisions is some(file) { io.read(file.path()) } else { none }
   candidates =
     Transfer.all.filter(transfer => options.transfer is none or options.transfer == transfer)
   budget = if options.no_limit { Budget.unlimited() } else { Budget.for_file(damaged.size) }
@@ -225,11 +228,61 @@ fn read_damaged(path: Path) -> Damaged {
 
   file = io.open(path)
   bytes = file.read_all()
-  mode = file_details.metadata_of(file).mode
-  Damaged { bytes, is_private: mode & group_and_others_read != group_and_others_read }
+  Damaged { bytes, details: file_details.metadata_of(file) }
 }
 
-fn save(path: Path, repair: Repair, is_private: Bool) {
+fn save(options: Options, repair: Repair, damaged: Metadata) {
+  path = options.repaired.path()
+  is_private = damaged.mode & group_and_others_read != group_and_others_read
+  save_new(path, repair, is_private) catch io.Error { reason: :exists, .. } {
+    if not options.replace {
+      fail output_trouble(path, "it already exists. To replace it, add --replace")
+    }
+
+    check_replaceable(options, damaged)
+    save_over(path, repair, is_private)
+  }
+}
+
+fn output_trouble(path: Path, message: Str) -> Stop {
+  Stop { exit: :trouble, message: "{path.display()}: {message}" }
+}
+
+// Fails if REPAIRED leads to one of the run's inputs, or to anything but a file.
+fn check_replaceable(options: Options, damaged: Metadata) {
+  path = options.repaired.path()
+  earlier = io.stat(path) else return
+  if earlier.kind is :folder { fail io.error(path, :is_folder) }
+  if earlier.kind is not :file { fail io.error(path, :not_file) }
+
+  // The file that was read may have been given another name during the search.
+  was_read = earlier.device == damaged.device and earlier.inode == damaged.inode
+  if was_read or io.is_same_file(path, options.damaged.path()) {
+    fail output_trouble(path, "it's the damaged file, which is never replaced")
+  }
+
+  if io.is_same_file(path, options.layout.path()) {
+    fail output_trouble(path, "it's the layout, which is never replaced")
+  }
+
+  if options.decisions is some(file) and io.is_same_file(path, file.path()) {
+    fail output_trouble(path, "it's the file of decisions, which is never replaced")
+  }
+}
+
+// Writes a new file, and renames it to `path`. An `io.save` would follow a link, keep the earlier
+// file's permissions, and write in place to a name such as /dev/stdout.
+fn save_over(path: Path, repair: Repair, is_private: Bool) {
+  how = SaveOptions { mode: if is_private { 0o600 } else { 0o666 }, overwrite: :anything }
+  file_details.with_parent(path, (folder, name) => {
+    file_changes.with_uncommitted_file_in(folder, name, how, pending => {
+      pending.file.write_at(0, repair.bytes)
+      pending.commit()
+    })
+  })
+}
+
+fn save_new(path: Path, repair: Repair, is_private: Bool) {
   claim before io.save_new(_, written, _) { written == repair.bytes }
   claim before io.save_new_private(_, written, _) { written == repair.bytes }
 

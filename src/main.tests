@@ -97,12 +97,13 @@ test "with no --transfer, the layout decides that too" with scenarios {
   })
 }
 
-test "no file is ever replaced" with scenarios {
+test "without --replace, no file is replaced" with scenarios {
   name = each("certain", "./certain", "doubtful", "layout")
   with_tool(() => {
     before = read_file(name)
     answer = run_command("layout certain {name} -t lf-to-crlf")
     expect answer.exit_code == 2 and answer.stderr.contains("exists") and answer.stdout == ""
+    expect answer.stderr.contains("--replace")
     expect read_file(name) == before and read_file("certain") == certain_file
   })
 }
@@ -351,4 +352,153 @@ test "of two runs with the same output, one wins" with scenarios {
   with_tool(
     () => check_concurrent("layout certain out -t lf-to-crlf", "layout doubtful out -t lf-to-crlf")
   )
+}
+
+test "each round replaces the repair of the one before" with scenarios {
+  doubts = """
+    transfer: lf-to-crlf
+    suspect spots: 2 (0 certain, 2 in doubt)
+    spots changed: 1
+
+    damaged at  repaired at  wrote  could be  field          after
+             2            2  LF     CRLF      text (line 2)  .a
+             5            4  CRLF   LF        text (line 2)  .a.b
+
+    """
+  settled = "transfer: lf-to-crlf\nsuspect spots: 2 (0 certain, 2 settled, 0 in doubt)\n"
+    + "spots changed: 1\n"
+  with_tool(() => {
+    write_file("l", one_text)
+    write_file("d", two_doubts)
+    expect run_command("l d r -t lf-to-crlf --replace")
+      == CommandResult { exit_code: 1, stdout: doubts }
+    expect read_file("r") == "\u{6}a\nb\r\nc"
+
+    expect run_decided(one_text, two_doubts, "2 CRLF\n", "-t lf-to-crlf --replace")
+      == CommandResult { stdout: settled }
+    expect read_file("r") == "\u{6}a\r\nb\nc"
+
+    clash = run_decided(one_text, two_doubts, "2 LF\n5 LF\n", "-t lf-to-crlf --replace")
+    expect clash.exit_code == 3 and clash.stdout == ""
+    expect clash.stderr.contains("line 2 of the decisions")
+    expect read_file("r") == "\u{6}a\r\nb\nc"
+
+    expect run_decided(one_text, two_doubts, "2 LF\n", "-t lf-to-crlf") == CommandResult {
+      exit_code: 2,
+      stderr: "unmangle: r: it already exists. To replace it, add --replace\n",
+    }
+
+    expect read_file("r") == "\u{6}a\r\nb\nc"
+  })
+}
+
+const earlier_repair = "an earlier repair, longer than the new one\n"
+
+test "nothing is left of a longer earlier repair" with scenarios {
+  counts = "suspect spots: 1 (1 certain, 0 in doubt)\nspots changed"
+  with_tool(() => {
+    write_file("l", one_text)
+    write_file("d", "\u{3}a\r\nb")
+    write_file("r", earlier_repair)
+    write_file("exact", `magic 3 "a" 10 "b"`)
+    expect run_command("--replace l d r -t lf-to-crlf")
+      == CommandResult { stdout: "transfer: lf-to-crlf\n{counts}: 1\n" }
+    expect read_file("r") == "\u{3}a\nb"
+    expect run_command("exact r again -t cr-to-lf")
+      == CommandResult { stdout: "transfer: cr-to-lf\n{counts}: 0\n" }
+  })
+}
+
+test "a run that saves no repair leaves the earlier one" with scenarios {
+  (layout, damaged, option, exit_code, message) = each(
+    (one_text, "\u{7}a\r\nb", "", 3, "no repair fits"),
+    (one_text, two_doubts, "--decisions clash", 3, "line 1 of the decisions"),
+    (one_text, two_doubts, "--decisions mistake", 2, "line 1 of the decisions"),
+    ("bytes text n", two_doubts, "", 2, "line 1 of the layout"),
+    ("u64le n\nat n * n * n", "zzzzzzzz", "", 2, "128 bits"),
+  )
+  with_tool(() => {
+    write_file("l", layout)
+    write_file("d", damaged)
+    write_file("clash", "2 CR")
+    write_file("mistake", "3 LF")
+    write_file("r", earlier_repair)
+    answer = run_command("l d r -t lf-to-crlf --replace {option}")
+    expect answer.exit_code == exit_code and answer.stdout == "" and answer.stderr.contains(message)
+    expect read_file("r") == earlier_repair
+  })
+}
+
+// Unlike `read_file`, this follows links.
+fn text_at(path: Path) -> Text { main_host().run_function(() => io.read_text(path)) }
+
+test "--replace spares the inputs, under any of their names" with scenarios {
+  inputs: List<(Path, Text)> = [
+    ("certain", "damaged file"),
+    ("layout", "layout"),
+    ("k", "decisions"),
+  ]
+  (input, role) = inputs[each(0..inputs.size)]
+  name = each("{input}", "./{input}", "hard", "soft")
+  with_tool(() => {
+    write_file("k", "6 LF")
+    main_host().run_function(() => {
+      file_details.make_hard_link(input, "hard")
+      file_details.make_symlink(input, "soft")
+    })
+
+    before = text_at(input)
+    answer = run_command("layout certain {name} -t lf-to-crlf --decisions k --replace")
+    expect answer.exit_code == 2 and answer.stdout == ""
+    expect answer.stderr.ends_with("{role}, which is never replaced\n")
+    expect text_at(input) == before and text_at("hard") == before and text_at("soft") == before
+  })
+}
+
+test "--replace spares anything that isn't a file" with scenarios {
+  (name, message) =
+    each(("r", "folder"), ("link", "folder"), ("pipe", "pipe"), ("/dev/null", "device"))
+  with_tool(() => {
+    write_file("r/note", "keep this\n")
+    main_host().run_function(() => {
+      file_details.make_symlink("r", "link")
+      file_details.make_pipe("pipe", 0o644)
+    })
+
+    answer = run_command("layout certain {name} -t lf-to-crlf --replace")
+    expect answer.exit_code == 2 and answer.stdout == "" and answer.stderr.contains(message)
+    expect read_file("r/note") == "keep this\n" and text_at("link/note") == "keep this\n"
+  })
+}
+
+test "a link is replaced, and not the file that it leads to" with scenarios {
+  name = each("hard", "soft", "dangling")
+  with_tool(() => {
+    write_file("kept", earlier_repair)
+    main_host().run_function(() => {
+      file_details.make_hard_link("kept", "hard")
+      file_details.make_symlink("kept", "soft")
+      file_details.make_symlink("gone", "dangling")
+    })
+
+    expect run_command("layout certain {name} -t lf-to-crlf --replace").exit_code == 0
+    expect read_file(name) == "\u{6}Hello\n\u{0}"
+    expect text_at("kept") == earlier_repair and read_file("gone") is none
+  })
+}
+
+test "a repair takes no permissions from the file that it replaces" with scenarios {
+  (damaged_mode, repaired_mode) = each((0o600, 0o600), (0o640, 0o600), (0o644, 0o664))
+  earlier_mode = each(0o000, 0o444, 0o600, 0o777)
+  with_tool(() => {
+    write_file("out", earlier_repair)
+    main_host().edit_disk(disk => { disk.default_umask = 0o002 })
+    main_host().run_function(() => {
+      file_details.chmod("certain", damaged_mode)
+      file_details.chmod("out", earlier_mode)
+    })
+
+    expect run_command("layout certain out -t lf-to-crlf --replace").exit_code == 0
+    expect mode_of("out") == repaired_mode and read_file("out") == "\u{6}Hello\n\u{0}"
+  })
 }
