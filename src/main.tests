@@ -4,6 +4,7 @@ import server/scenarios {
   run_command, write_file,
 }
 import file_details
+import sim
 
 // After lf-to-crlf. The first text's length settles its ending. The second has one added CR, which
 // could be either of its two.
@@ -500,5 +501,73 @@ test "a repair takes no permissions from the file that it replaces" with scenari
 
     expect run_command("layout certain out -t lf-to-crlf --replace").exit_code == 0
     expect mode_of("out") == repaired_mode and read_file("out") == "\u{6}Hello\n\u{0}"
+  })
+}
+
+test "whatever fails, there's the whole earlier file or the whole repair" with scenarios {
+  mode = each(0o644, 0o600)
+  with_tool(() => {
+    write_file("out", earlier_repair)
+    main_host().run_function(() => file_details.chmod("certain", mode))
+    check_all_or_nothing("layout certain out -t lf-to-crlf --replace")
+  })
+}
+
+test "a full disk leaves the earlier file, and nothing beside it" with scenarios {
+  room = each(0, 3)
+  with_tool(() => {
+    write_file("out", earlier_repair)
+    before = names()
+    main_host().edit_disk(disk => { disk.free_bytes = room })
+    answer = run_command("layout certain out -t lf-to-crlf --replace")
+    expect answer.exit_code == 2 and answer.stdout == ""
+    expect answer.stderr.ends_with("unmangle: out: the disk is full\n")
+    expect read_file("out") == earlier_repair and names() == before
+  })
+}
+
+fn names() -> List<Text> { main_host().run_function(() => io.list_names(".")) }
+
+test "a name such as /dev/stdout isn't written in place, or replaced" with scenarios {
+  with_tool(() => {
+    write_file("out", earlier_repair)
+    main_host().run_function(() => file_details.make_symlink("/here/out", "/dev/output"))
+    answer = run_command("layout certain /dev/output -t lf-to-crlf --replace")
+    expect answer.exit_code == 2 and answer.stdout == ""
+    expect read_file("out") == earlier_repair and text_at("/dev/output") == earlier_repair
+  })
+}
+
+test "two runs with the same output take effect in turn" with scenarios {
+  (has_earlier, option) = (each(false, true), each("", "--replace"))
+  with_tool(() => {
+    if has_earlier { write_file("out", earlier_repair) }
+    check_concurrent(
+      "layout certain out -t lf-to-crlf {option}",
+      "layout doubtful out -t lf-to-crlf --replace",
+    )
+  })
+}
+
+const last_pause = 40
+
+test "a private repair is never readable as it replaces a public one" with scenarios {
+  operation = each(1..=last_pause)
+  with_tool(() => {
+    others = names()
+    write_file("out", earlier_repair)
+    main_host().run_function(() => file_details.chmod("certain", 0o600))
+    (answer, paused) = sim.pause_at_file_operation(
+      operation,
+      1m,
+      () => run_command("layout certain out -t lf-to-crlf --replace"),
+      _ => for name in names() {
+        is_earlier = name == "out" and read_file(name) == earlier_repair
+        expect others.has(name) or is_earlier or mode_of("./{name}") == 0o600
+      },
+    )
+
+    expect answer.exit_code == 0
+    if operation == last_pause { expect paused is none }  // So no operation was left out.
   })
 }

@@ -33,7 +33,26 @@ ln -s damaged soft-link
 for name in damaged hard-link soft-link; do
   expect_exit 2 "$PROGRAM" layout damaged "$name" -t lf-to-crlf
   cmp kept damaged
+  expect_exit 2 "$PROGRAM" layout damaged "$name" -t lf-to-crlf --replace
+  expect_text err 'the damaged file'
+  cmp kept damaged
 done
+
+# So it is if it's renamed after it was read. The run waits for its decisions meanwhile.
+cp damaged moving
+mkfifo waiting
+(mv moving moved) > waiting &
+expect_exit 2 "$PROGRAM" layout moving moved -t lf-to-crlf --decisions waiting --replace
+expect_text err 'the damaged file'
+cmp kept moved
+
+# The earlier file is never written, so a reader that has it open still sees all of it.
+echo 'an earlier repair' > repaired
+exec 3< repaired
+expect_exit 0 "$PROGRAM" --replace layout damaged repaired -t lf-to-crlf
+cmp original repaired
+cat <&3 > seen
+expect_text seen 'an earlier repair'
 
 # A private interview stays private.
 umask 022
@@ -42,11 +61,17 @@ for mode in 600 640 400; do
   expect_exit 0 "$PROGRAM" layout damaged "repaired-$mode" -t lf-to-crlf
   ls -l "repaired-$mode" > listing
   expect_text listing -rw-------
+
+  chmod 666 repaired
+  expect_exit 0 "$PROGRAM" layout damaged repaired -t lf-to-crlf --replace
+  ls -l repaired > listing
+  expect_text listing -rw-------
 done
 
 expect_exit 0 "$PROGRAM" --help
 expect_text out usage
 expect_text out --no-limit
+expect_text out --replace
 expect_text out '--decisions FILE'
 expect_text out '139 CRLF'
 expect_text out '4 if it gives up'

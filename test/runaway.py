@@ -12,11 +12,14 @@ from shaped_interviews import turns
 MOST_BYTES = 2_000_000_000  # For each 30 MB of a larger file.
 
 
-def run(layout, damaged, options, seconds_allowed):
-    """Returns the exit code, once it has checked how the run ended."""
+def run(layout, damaged, options, seconds_allowed, earlier=None):
+    """Returns the exit code, once it has checked how the run ended. `earlier` is a repair to replace."""
     Path("layout").write_text(layout.replace(";", "\n"))
     Path("damaged").write_bytes(damaged)
     Path("repaired").unlink(missing_ok=True)
+    if earlier is not None:
+        Path("repaired").write_bytes(earlier)
+        options = [*options, "--replace"]
     command = [os.environ["PROGRAM"], "layout", "damaged", "repaired", *options]
     began = time.monotonic()
     with open("out", "wb") as out, open("err", "wb") as err:
@@ -32,7 +35,8 @@ def run(layout, damaged, options, seconds_allowed):
     message = Path("err").read_text()
     print(f"exit {code}, {seconds:.1f} s, {peak // 1_000_000} MB", flush=True)
     assert peak <= MOST_BYTES * max(len(damaged) / 30_000_000, 1), f"it took {peak} bytes"
-    assert Path("repaired").exists() == (code <= 1), message
+    left = Path("repaired").read_bytes() if Path("repaired").exists() else None
+    assert (left != earlier) == (code <= 1), message
     if code == 4:
         assert Path("out").read_bytes() == b"" and "no repair" not in message, message
         assert "\nunmangle: gave up while trying " in "\n" + message, message
@@ -49,7 +53,9 @@ def times_last(count):
 
 
 if __name__ == "__main__":
-    # This takes about 20 s alone. The other scripts run beside it, and slow/runaways.py times it.
+    # Each run takes about 20 s alone. The other scripts run beside it, and slow/runaways.py times it.
     layout, original = times_last(10_000)
-    code = run(layout, damage(original, "lf-to-crlf"), ["-t", "lf-to-crlf"], seconds_allowed=150)
-    assert code == 4 and "trying lf-to-crlf," in Path("err").read_text()
+    damaged = damage(original, "lf-to-crlf")
+    for earlier in None, b"an earlier repair":
+        code = run(layout, damaged, ["-t", "lf-to-crlf"], seconds_allowed=150, earlier=earlier)
+        assert code == 4 and "trying lf-to-crlf," in Path("err").read_text()
