@@ -77,6 +77,22 @@ fn main() -> u8 {
     any file_details.metadata_of(_) returned details { details.mode & 0o044 == 0o044 }
   }
 
+  claim before file_changes.with_uncommitted_file_in(_, _, how, _) {
+    how.mode == 0o600
+      or any file_details.metadata_of(_) returned details { details.mode & 0o044 == 0o044 }
+  }
+
+  // A file is only replaced if the user asked for that, and it wasn't the one that was read.
+  claim before save_over(path, _, _) {
+    any cli.read<Options>(_, _, _, _, _) returned options {
+      options.replace and path == options.repaired.path()
+    }
+  }
+
+  claim before save_over(path, _, _) {
+    any file_details.metadata_of(_) returned damaged { is_another_file(path, damaged) }
+  }
+
   claim read_damaged.calls.size <= 1 and file_details.metadata_of.calls.size <= 1
 
   // It fits the layout that was named.
@@ -232,6 +248,14 @@ fn read_damaged(path: Path) -> Damaged {
 }
 
 fn save(options: Options, repair: Repair, damaged: Metadata) {
+  claim never uses files except [files.read, save_new, save_over]
+  claim before save_new(_, saved, _) { identical(saved, repair) }
+  claim before save_over(_, saved, _) { identical(saved, repair) }
+  claim if succeeds { save_new returned _ or save_over returned _ }
+
+  // If the name is free, --replace makes no difference.
+  claim before save_over(_, _, _) { save_new failed io.Error { reason: :exists, .. } }
+
   path = options.repaired.path()
   is_private = damaged.mode & group_and_others_read != group_and_others_read
   save_new(path, repair, is_private) catch io.Error { reason: :exists, .. } {
@@ -246,6 +270,14 @@ fn save(options: Options, repair: Repair, damaged: Metadata) {
 
 fn output_trouble(path: Path, message: Str) -> Stop {
   Stop { exit: :trouble, message: "{path.display()}: {message}" }
+}
+
+// Whether `path` was seen to lead to nothing, or to some other file than `damaged`.
+spec fn is_another_file(path: Path, damaged: Metadata) -> Bool {
+  any io.stat(seen) returned found {
+    seen == path
+      and if found is some(file) { (file.device, file.inode) != (damaged.device, damaged.inode) }
+  }
 }
 
 // Fails if REPAIRED leads to one of the run's inputs, or to anything but a file.
@@ -273,6 +305,23 @@ fn check_replaceable(options: Options, damaged: Metadata) {
 // Writes a new file, and renames it to `path`. An `io.save` would follow a link, keep the earlier
 // file's permissions, and write in place to a name such as /dev/stdout.
 fn save_over(path: Path, repair: Repair, is_private: Bool) {
+  claim never uses files except [
+    file_details.with_parent,
+    file_changes.with_uncommitted_file_in,
+    system.OpenFile.write_at,
+    file_changes.PendingFile.commit,
+  ]
+
+  claim before file_details.with_parent(named, _) { named == path }
+
+  // The new file inherits none of the earlier one's permissions.
+  claim before file_changes.with_uncommitted_file_in(_, _, how, _) { how.overwrite is :anything }
+
+  // The name only changes once the whole repair has been written.
+  claim before system.OpenFile.write_at(_, at, written) { at == 0 and written == repair.bytes }
+  claim before file_changes.PendingFile.commit(_) { system.OpenFile.write_at returned _ }
+  claim if succeeds { file_changes.PendingFile.commit returned _ }
+
   how = SaveOptions { mode: if is_private { 0o600 } else { 0o666 }, overwrite: :anything }
   file_details.with_parent(path, (folder, name) => {
     file_changes.with_uncommitted_file_in(folder, name, how, pending => {
@@ -286,7 +335,7 @@ fn save_new(path: Path, repair: Repair, is_private: Bool) {
   claim before io.save_new(_, written, _) { written == repair.bytes }
   claim before io.save_new_private(_, written, _) { written == repair.bytes }
 
-  // Neither can replace a file, so the damaged one is safe whatever names it has.
+  // Neither can replace a file.
   claim never uses files except [io.save_new, io.save_new_private]
 
   if is_private { io.save_new_private(path, repair.bytes) } else { io.save_new(path, repair.bytes) }
