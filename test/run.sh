@@ -46,6 +46,21 @@ expect_exit 2 "$PROGRAM" layout moving moved -t lf-to-crlf --decisions waiting -
 expect_text err 'the damaged file'
 cmp kept moved
 
+# So it is if it's piped in, when only a new name will do.
+cat damaged | expect_exit 2 "$PROGRAM" layout /dev/stdin damaged -t lf-to-crlf --replace
+cmp kept damaged
+cmp /dev/null out
+expect_text err pipe
+cat damaged | expect_exit 0 "$PROGRAM" layout /dev/stdin new -t lf-to-crlf --replace
+printf 'transfer: lf-to-crlf\nsuspect spots: 1 (1 certain, 0 in doubt)\nspots changed: 1\n' | cmp - out
+cmp original new
+
+# So it is if it has the name under which the repair is first written.
+hidden=.r.af63ef4c86020cd5.saving~
+cp damaged "$hidden"
+expect_exit 2 "$PROGRAM" layout "$hidden" r -t lf-to-crlf
+cmp kept "$hidden"
+
 # The earlier file is never written, so a reader that has it open still sees all of it.
 echo 'an earlier repair' > repaired
 exec 3< repaired
