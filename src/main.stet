@@ -272,9 +272,10 @@ fn output_trouble(path: Path, message: Str) -> Stop {
   Stop { exit: :trouble, message: "{path.display()}: {message}" }
 }
 
-// Whether `path` was seen to lead to nothing, or to some other file than `damaged`.
+// Whether `path` was seen to lead to nothing, or to some other file than `damaged`. That can't be
+// seen if its bytes came through a pipe or a device.
 spec fn is_another_file(path: Path, damaged: Metadata) -> Bool {
-  any io.stat(seen) returned found {
+  damaged.kind is :file and any io.stat(seen) returned found {
     seen == path
       and if found is some(file) { (file.device, file.inode) != (damaged.device, damaged.inode) }
   }
