@@ -1,12 +1,12 @@
 # Notes
 
 ## Open questions
-- What if REPAIRED is the layout or the file of decisions, with `--replace`? The ticket has any existing file replaced, and only the damaged one has a rule that outranks it. For now all three are refused with 2, since they're only to be read, and a slip would cost the archivist every round's decisions.
+None.
 
 ## Rules that must always hold
 1. Putting a repaired file through the same faulty transfer reproduces the damaged file exactly. That's the transfer on the report's `transfer:` line, and the one that was asked for, if any.
 2. A spot is called certain only when the layout allows one reading of it, so never because of a decision. It's called settled only if the decisions leave just one of several.
-3. The damaged original is never changed, not even by `--replace`.
+3. The damaged original is never changed or removed, however it reaches the command, not even by `--replace`. Nor are the layout and the decisions.
 4. A repaired file fits the layout and agrees with every decision. If any file does both, a repair is found. There are two exceptions: a result beyond 128 bits stops the run with exit code 2, even on a wrong reading, and the limit on searching stops it with exit code 4.
 5. Every reading that's listed for a spot in doubt is one that the layout and the decisions allow.
 6. A long interview is repaired quickly, or refused quickly if no repair fits.
@@ -27,7 +27,7 @@
 - A search's refusal comes first, and the decisions are only looked at once there's a repair without them. Trouble with REPAIRED comes last, so it's only reported if the decisions are sound.
 - With `--replace`, the repair is a new file under the old name. It takes no permissions from the earlier one, which may be read-only. If REPAIRED is a link, only that name is replaced, and the file that it led to stays as it was.
 - A folder, a pipe, a device or one of the run's inputs is never replaced, and nor is a link to one.
-- A run that's killed as it saves may leave a hidden file beside REPAIRED, which the next save removes.
+- A run that's killed as it saves may leave a hidden file beside REPAIRED, which the next save to that name removes. If that file is one of the run's inputs, or DAMAGED isn't an ordinary file, the run leaves it and exits with 2.
 - A pipe has a mode too, so the repair of what comes through an unnamed one is private. The umask can make a private repair stricter than 0600, but never looser.
 - The repaired file is saved before the report is printed. If the report is lost, the file stays and the exit code is 2.
 - If no repair fits, the message says for each transfer how far the best reading got. It leaves that out where finding it would take more than a second or two. That search counts toward the limit too, and a run that reaches the limit there gives up like any other.

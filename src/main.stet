@@ -3,11 +3,12 @@ import cli
 import file_changes { SaveOptions }
 import file_details
 import io
-import system
+import system { Stat }
 import unix { Metadata }
 import ./agreements
 import ./budgets { Budget }
 import ./decisions { BadDecision }
+import ./drafts
 import ./layouts { Layout }
 import ./meanings
 import ./parser
@@ -55,7 +56,11 @@ table Exit  | code: u8 {
 
 const group_and_others_read = 0o044
 
+data LayoutFile { text: Text, layout: Layout }
 data Damaged { bytes: List<u8>, details: Metadata }
+
+// What a save needs to know of the files that were read, in order to spare them.
+data Inputs { layout: [u8], damaged: Metadata, decisions: [u8] }
 
 data Stop { exit: Exit, message: Text }
 
@@ -93,13 +98,17 @@ fn main() -> u8 {
     any file_details.metadata_of(_) returned damaged { is_another_file(path, damaged) }
   }
 
+  // Any save may remove a file that has its draft's name.
+  claim before save_new(_, _, _) { check_drafts returned _ }
+  claim before save_over(_, _, _) { check_drafts returned _ }
+
   claim read_damaged.calls.size <= 1 and file_details.metadata_of.calls.size <= 1
 
   // It fits the layout that was named.
   claim before save(_, repair, _) {
     any cli.read<Options>(_, _, _, _, _) returned options {
-      any read_layout(path) returned layout {
-        path == options.layout.path() and meanings.fits(layout, repair.bytes)
+      any read_layout(path) returned file {
+        path == options.layout.path() and meanings.fits(file.layout, repair.bytes)
       }
     }
   }
@@ -155,18 +164,26 @@ fn main() -> u8 {
 
 fn run(options: Options) -> Exit {
   claim before save(_, repair, _) {
-    any find_verdict(_, _, _) returned found { identical(found.repair, repair) }
+    any find_verdict(_, _, _, _) returned found { identical(found.repair, repair) }
   }
 
-  layout = read_layout(options.layout.path())
+  LayoutFile { text, layout } = take read_layout(options.layout.path())
   Damaged { bytes, details } = take read_damaged(options.damaged.path())
-  verdict = find_verdict(options, layout, bytes)
-  save(options, verdict.repair, details)
+  decided = if options.decisions is some(file) { io.read(file.path()) } else { none }
+  verdict = find_verdict(options, layout, bytes, decided)
+  inputs = Inputs { layout: text.bytes, damaged: details, decisions: decided else [] }
+  save(options, verdict.repair, inputs)
   _ = report.write(verdict, layout, part => io.write_stdout(part))
   if verdict.repair.fit.has_doubts() { :in_doubt } else { :certain }
 }
 
-fn find_verdict(options: Options, layout: Layout, take damaged: List<u8>) -> Verdict {
+fn find_verdict(
+  options: Options,
+  layout: Layout,
+  take damaged: List<u8>,
+  decided: [u8]?,
+) -> Verdict {
+  proved require (decided is none) == (options.decisions is none)
   claim if succeeds {
     options.transfer is none or options.transfer == result.repair.fit.transfer
   }
@@ -205,7 +222,6 @@ fn find_verdict(options: Options, layout: Layout, take damaged: List<u8>) -> Ver
     any decisions.parse(_, _, _) returned made { agreements.agrees(result.repair, layout, made) }
   }
 
-  decided = if options.decisions is some(file) { io.read(file.path()) } else { none }
   candidates =
     Transfer.all.filter(transfer => options.transfer is none or options.transfer == transfer)
   budget = if options.no_limit { Budget.unlimited() } else { Budget.for_file(damaged.size) }
@@ -215,9 +231,10 @@ fn find_verdict(options: Options, layout: Layout, take damaged: List<u8>) -> Ver
   rulings.decide(verdict, layout, made)
 }
 
-fn read_layout(path: Path) -> Layout {
+fn read_layout(path: Path) -> LayoutFile {
   text = io.read_text(path)
-  parser.parse(text) catch e { fail layout_trouble(e.line, e.message) }
+  layout = parser.parse(text) catch e { fail layout_trouble(e.line, e.message) }
+  LayoutFile { text, layout }
 }
 
 fn layout_trouble(line: Int, message: Str) -> Stop {
@@ -247,8 +264,8 @@ fn read_damaged(path: Path) -> Damaged {
   Damaged { bytes, details: file_details.metadata_of(file) }
 }
 
-fn save(options: Options, repair: Repair, damaged: Metadata) {
-  claim never uses files except [files.read, save_new, save_over]
+fn save(options: Options, repair: Repair, inputs: Inputs) {
+  claim never uses files except [files.read, file_details.with_parent, save_new, save_over]
   claim before save_new(_, saved, _) { identical(saved, repair) }
   claim before save_over(_, saved, _) { identical(saved, repair) }
   claim if succeeds { save_new returned _ or save_over returned _ }
@@ -257,13 +274,12 @@ fn save(options: Options, repair: Repair, damaged: Metadata) {
   claim before save_over(_, _, _) { save_new failed io.Error { reason: :exists, .. } }
 
   path = options.repaired.path()
-  is_private = damaged.mode & group_and_others_read != group_and_others_read
-  save_new(path, repair, is_private) catch io.Error { reason: :exists, .. } {
-    if not options.replace {
-      fail output_trouble(path, "it already exists. To replace it, add --replace")
-    }
+  if file_details.metadata(path, follow: false) is not none { check_replaceable(options, inputs) }
+  check_drafts(options, inputs)
 
-    check_replaceable(options, damaged)
+  is_private = inputs.damaged.mode & group_and_others_read != group_and_others_read
+  save_new(path, repair, is_private) catch io.Error { reason: :exists, .. } {
+    check_replaceable(options, inputs)  // It may only just have appeared.
     save_over(path, repair, is_private)
   }
 }
@@ -281,26 +297,81 @@ spec fn is_another_file(path: Path, damaged: Metadata) -> Bool {
   }
 }
 
-// Fails if REPAIRED leads to one of the run's inputs, or to anything but a file.
-fn check_replaceable(options: Options, damaged: Metadata) {
+const may_be_piped = "DAMAGED may be a pipe, whose bytes could have come from there"
+
+// Fails without --replace, or if REPAIRED may lead to an input, or leads to anything but a file.
+fn check_replaceable(options: Options, inputs: Inputs) {
+  claim if fails Stop(stop) { stop.exit is :trouble }
+
   path = options.repaired.path()
+  if not options.replace {
+    fail output_trouble(path, "it already exists. To replace it, add --replace")
+  }
+
+  if inputs.damaged.kind is not :file {
+    fail output_trouble(path, "it already exists, and {may_be_piped}. Choose a new name")
+  }
+
   earlier = io.stat(path) else return
   if earlier.kind is :folder { fail io.error(path, :is_folder) }
   if earlier.kind is not :file { fail io.error(path, :not_file) }
+  if which_input(options, inputs, earlier, () => io.read(path)) is some(input) {
+    fail output_trouble(path, "it's {input}, which is never replaced")
+  }
+}
 
+// Fails if a save of REPAIRED could remove one of the run's inputs.
+fn check_drafts(options: Options, inputs: Inputs) {
+  claim if fails Stop(stop) { stop.exit is :trouble }
+
+  path = options.repaired.path()
+  file_details.with_parent(path, (folder, name) => {
+    var number = 1
+    loop {
+      draft = drafts.name_of(name, number)
+      found = folder.stat(draft) else return
+      removal = "saving it would remove {draft}"
+      if inputs.damaged.kind is not :file {
+        fail output_trouble(path, "{removal}, and {may_be_piped}. Choose another name")
+      }
+
+      if which_input(options, inputs, found, () => folder.read(draft)) is some(input) {
+        fail output_trouble(path, "{removal}, which is {input}. Choose another name")
+      }
+
+      number += 1
+    }
+  })
+}
+
+fn which_input(
+  options: Options,
+  inputs: Inputs,
+  file: Stat,
+  contents: fn() -> List<u8> fails io.Error,
+) -> Text? {
   // The file that was read may have been given another name during the search.
-  was_read = earlier.device == damaged.device and earlier.inode == damaged.inode
-  if was_read or io.is_same_file(path, options.damaged.path()) {
-    fail output_trouble(path, "it's the damaged file, which is never replaced")
+  was_read = file.device == inputs.damaged.device and file.inode == inputs.damaged.inode
+  if was_read or (io.stat(options.damaged.path()) is some(named) and named.is_same_file(file)) {
+    return "the damaged file"
   }
 
-  if io.is_same_file(path, options.layout.path()) {
-    fail output_trouble(path, "it's the layout, which is never replaced")
-  }
+  if is_source(file, contents, options.layout.path(), inputs.layout) { return "the layout" }
+  decided = try options.decisions
+  if is_source(file, contents, decided.path(), inputs.decisions) { return "the file of decisions" }
+  none
+}
 
-  if options.decisions is some(file) and io.is_same_file(path, file.path()) {
-    fail output_trouble(path, "it's the file of decisions, which is never replaced")
-  }
+// Whether a file is where `text` came from, when `path` was read. If that's a pipe, there's only
+// the text to go by.
+fn is_source(
+  file: Stat,
+  contents: fn() -> List<u8> fails io.Error,
+  path: Path,
+  text: [u8],
+) -> Bool {
+  if io.stat(path) is some(named) and named.kind is :file { return named.is_same_file(file) }
+  not text.is_empty() and file.size == text.size and contents() == text
 }
 
 // Writes a new file, and renames it to `path`. An `io.save` would follow a link, keep the earlier
