@@ -571,3 +571,33 @@ test "a private repair is never readable as it replaces a public one" with scena
     if operation == last_pause { expect paused is none }  // So no operation was left out.
   })
 }
+
+test "a second --decisions or --transfer is refused, however it's spelled" with scenarios {
+  spellings: List<(Text, List<Text>)> = [
+    ("--decisions", ["--decisions first", "--decisions=first", "--decisions second"]),
+    (
+      "--transfer",
+      ["-t lf-to-crlf", "-tlf-to-crlf", "--transfer lf-to-crlf", "--transfer=cr-to-crlf"],
+    ),
+  ]
+  (option, uses) = spellings[each(0..spellings.size)]
+  (earlier, later) = (uses[each(0..uses.size)], uses[each(0..uses.size)])
+  other = if option == "--decisions" { "-t lf-to-crlf" } else { "" }
+  with_tool(() => {
+    write_file("l", one_text)
+    write_file("d", two_doubts)
+    write_file("first", "2 CRLF\n")
+    write_file("second", "2 LF\n")
+    before = names()
+    answer = run_command("{earlier} l d r {other} {later}")
+    expect answer.exit_code == 2 and answer.stdout == "" and names() == before
+    expect answer.stderr.contains("{option} was given twice")
+  })
+}
+
+test "a flag may be repeated, since that drops nothing" with scenarios {
+  flag = each("--replace", "--no-limit")
+  with_tool(() => {
+    expect run_command("layout certain out -t lf-to-crlf {flag} {flag}").exit_code == 0
+  })
+}
