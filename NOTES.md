@@ -21,9 +21,11 @@ None.
 15. Decisions never rescue a run that's refused without them.
 16. REPAIRED is always the whole earlier file or the whole new repair, even if the run is killed or the disk fills. A run that saves no repair leaves it as it was.
 17. Without `--replace`, no file is replaced.
+18. No decision, and no line of a layout, is silently ignored.
 
 ## Other rules
 - A file is taken to have gone through one of the 11 transfers, once.
+- Giving `--transfer` or `--decisions` twice exits with 2, even with the same value. `--replace` and `--no-limit` may be repeated.
 - A search's refusal comes first, and the decisions are only looked at once there's a repair without them. Trouble with REPAIRED comes last, so it's only reported if the decisions are sound.
 - With `--replace`, the repair is a new file under the old name. It takes no permissions from the earlier one, which may be read-only. If REPAIRED is a link, only that name is replaced, and the file that it led to stays as it was.
 - A folder, a pipe, a device or one of the run's inputs is never replaced, and nor is a link to one.

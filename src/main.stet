@@ -142,7 +142,7 @@ fn main() -> u8 {
     }
   }
 
-  options = cli.read<Options>("unmangle") catch e { return cli.report(e) }
+  options = cli.read<Options>("unmangle", reject_repeats: true) catch e { return cli.report(e) }
   exit = run(options) catch e {
     stop = match e {
       Stop(reason) => reason
