@@ -601,3 +601,32 @@ test "a flag may be repeated, since that drops nothing" with scenarios {
     expect run_command("layout certain out -t lf-to-crlf {flag} {flag}").exit_code == 0
   })
 }
+
+test "a layout's lines may end in CR" with scenarios {
+  doubts = """
+    transfer: lf-to-crlf
+    suspect spots: 2 (0 certain, 2 in doubt)
+    spots changed: 1
+
+    damaged at  repaired at  wrote  could be  field          after
+             2            2  LF     CRLF      text (line 3)  .a
+             5            4  CRLF   LF        text (line 3)  .a.b
+
+    """
+  with_tool(() => {
+    write_file("d", two_doubts)
+    write_file("l", "u8 n\r\nbytes text n\n# Every text has seven bytes\rcheck n == 7\r")
+    refusal = run_command("l d r -t lf-to-crlf")
+    expect refusal.exit_code == 3 and refusal.stdout == "" and read_file("r") is none
+    expect refusal.stderr.contains("line 4 of the layout")
+
+    write_file("l", "# An interview\ru8 n\rbytes text n\r")
+    expect run_command("l d r -t lf-to-crlf") == CommandResult { exit_code: 1, stdout: doubts }
+
+    write_file("d", "\u{3}a\r\nb")
+    write_file("l", "u8 n\rbytes text n")
+    expect run_command("l d other -t lf-to-crlf") == CommandResult {
+      stdout: "transfer: lf-to-crlf\nsuspect spots: 1 (1 certain, 0 in doubt)\nspots changed: 1\n",
+    }
+  })
+}
