@@ -1,4 +1,5 @@
 // What a layout means is tested in search.tests, by the files that it accepts.
+import ./endings { Ending }
 
 fn problem(text: Str) -> Text {
   _ = parse(text) catch e { return "{e.line}: {e.message}" }
@@ -42,4 +43,36 @@ test "a layout may have comments, blank lines, CR LF and a byte-order mark" {
   layout =
     parse("\u{feff}# header\r\n\r\nmagic \"A#\" 0x1a # end\r\nu16be n\r\nbytes text n\r\nat 9")
   expect layout.instructions.map(instruction => instruction.line) == [3, 4, 5, 6]
+}
+
+table Line  | text: Str               | is_statement: Bool {
+  blank     | ""                      | false
+  indented  | " \t"                   | false
+  comment   | "# check 1 == 2"        | false
+  quoting   | `# "`                   | false
+  statement | "check 1 == 1"          | true
+  commented | "check 1 == 1 # always" | true
+  quoted    | `magic "#"`             | true
+}
+
+test "each statement is read, with its line's number, however each line ends" (
+  lines: List<(Line, Ending)>,
+) {
+  var text = "", expected = List<Int>(), count = 0
+  for (line, ending) in lines {
+    // This would be the second half of a CR LF.
+    if line is :blank and ending is :lf and text.ends_with("\r") { continue }
+
+    text.add(line.text + ending.text)
+    count += 1
+    if line.is_statement { expected.push(count) }
+  }
+
+  expect parse(text).instructions.map(instruction => instruction.line) == expected
+  expect problem(text + "float x") == "{count + 1}: a line can't begin with float"
+}
+
+test "a line ends even inside quotes" {
+  ending = each(Ending.all)
+  expect problem("u8 n\nmagic \"a{ending.text}b\"").starts_with("2: expected ")
 }
