@@ -49,7 +49,8 @@ type Parser {
 
 pub fn parse(text: Str) -> Layout fails BadLayout {
   var parser = Parser { names: Map.of_pairs([("here", main_stream.bytes_read)]) }
-  for line in text.trim_prefix("\u{feff}").lines() {
+  with_lfs = text.replace("\r\n", "\n").replace("\r", "\n")
+  for line in with_lfs.trim_prefix("\u{feff}").lines() {
     parser.read_line(line) catch e { fail BadLayout { line: parser.line, message: e.message } }
   }
 
