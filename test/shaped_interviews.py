@@ -91,3 +91,8 @@ def worded(count, allowed=""):
     body = timed_words(count)
     layout = f"u32le total; size total; u32le turns; repeat turns {{; {turn}; }}"
     return layout, struct.pack("<II", 8 + len(body), count) + body
+
+
+def mill_texts(count):
+    """Returns texts of one to three lines."""
+    return [b"we lived by the mill " * (1 + i % 5) + b"\nand then it rained" * (i % 3) for i in range(count)]
