@@ -1,15 +1,19 @@
 #!/usr/bin/env python3
-"""Checks that $PROGRAM ends within about a minute and 2 GB, however its search runs away.
+"""Checks that $PROGRAM ends within about a minute and 2 GB, however its search runs away, and that
+it only gives up on a search that needs more than 20 s or 1.5 GB.
 
 usage: runaways.py [PATTERN]
 
 Each case spends its time or its memory in another part of the search. Run it in an empty folder, on
-a quiet machine with four cores. All of them take about twelve minutes.
+a quiet machine with four cores. All of them take about fifteen minutes.
 """
+import os
 import random
 import re
 import struct
+import subprocess
 import sys
+import time
 from pathlib import Path
 
 sys.path.insert(0, str(Path(__file__).resolve().parent.parent / "test"))
@@ -17,8 +21,10 @@ from exact_readings import damage
 from long_interviews import counted, turns as strict_turns
 from runaway import run, times_last
 from shaped_interviews import turns
+from within_limit import lines as short_lines
 
 SECONDS_ALLOWED = 75
+SECONDS_PROMISED, BYTES_PROMISED = 20, 1_500_000_000
 LARGEST = 30_000_000
 TURN = "u32le start; u8 speaker in 1..4; u16le length; bytes text length"
 PRINTABLE = "in 10, 13, 32..126"
@@ -87,6 +93,37 @@ def finishers():
     yield "huge and strict", "lf-to-crlf", lambda: damaged(*counted(strict_turns(100_000) * 50))
 
 
+def borderline():
+    """The same, for runs near the limit, which may finish or give up."""
+    for count in 5000, 7000, 10_000:
+        yield f"{count} lines", "any-to-crlf", lambda: damaged(*short_lines(count))
+
+    # Each reading of these has a run that covers most of the spots.
+    for spots, places in (20_000, 5000), (300_000, 1500), (10_000_000, 300), (10_000_000, 3000):
+        yield f"{places} places for {spots} spots", "cr-to-lf", lambda: (
+            f"repeat {{; u8 a in 97; }}; bytes x {2 * spots + places * 10}; repeat {{; u8 b in 97; }}",
+            b"a" * (places * 10) + b"b\n" * spots + b"a" * (places * 10))
+
+    for count in 100_000, 200_000:
+        texts = (b"we lived by the mill " * (1 + i % 11) for i in range(count))
+        yield f"{count} turns with no spots", "lf-to-crlf", lambda: (
+            f"u32le n; repeat n {{; u8 speaker in 1..4; bytes text until 0 {PRINTABLE}; }}",
+            struct.pack("<I", count) + b"".join(b"\1" + text + b"\0" for text in texts))
+
+
+def check_gave_up_fairly(name, options):
+    """Runs the latest case with no limit, until it has taken more than a run is promised."""
+    command = [os.environ["PROGRAM"], "layout", "damaged", "repaired", *options, "--no-limit"]
+    began = time.monotonic()
+    with subprocess.Popen(command, stdout=subprocess.DEVNULL, stderr=subprocess.DEVNULL) as child:
+        while child.poll() is None:
+            peak = re.search(r"VmHWM:\s*(\d+)", Path(f"/proc/{child.pid}/status").read_text())
+            if time.monotonic() - began > SECONDS_PROMISED or peak and int(peak[1]) * 1024 > BYTES_PROMISED:
+                return child.kill()
+            time.sleep(0.05)
+    raise AssertionError(f"{name}: gave up on a search that takes {time.monotonic() - began:.1f} s")
+
+
 def decided_runaways():
     """Yields a name, a transfer, a layout, a file and a decision. With no decision, these take seconds."""
     anywhere = "repeat {; u8 a; }; bytes x 100000; repeat {; u8 b; }"
@@ -103,13 +140,17 @@ def main(pattern=""):
             options = ["-t", transfer]
             assert run(layout, file, options, SECONDS_ALLOWED) <= 1, name
             assert run(layout, file, [*options, "--decisions", "decisions"], SECONDS_ALLOWED) == 4, name
+            check_gave_up_fairly(name, [*options, "--decisions", "decisions"])
 
-    for cases, codes in (runaways(), {4}), (finishers(), {0, 1}):
+    for cases, codes in (runaways(), {4}), (finishers(), {0, 1}), (borderline(), {0, 1, 4}):
         for name, transfer, make in cases:
             if re.search(pattern, name):
                 print(f"{name}: ", end="")
-                code = run(*make(), ["-t", transfer] if transfer else [], SECONDS_ALLOWED)
+                options = ["-t", transfer] if transfer else []
+                code = run(*make(), options, SECONDS_ALLOWED)
                 assert code in codes, name
+                if code == 4:
+                    check_gave_up_fairly(name, options)
 
 
 if __name__ == "__main__":
