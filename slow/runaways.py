@@ -142,7 +142,7 @@ def main(pattern=""):
             assert run(layout, file, [*options, "--decisions", "decisions"], SECONDS_ALLOWED) == 4, name
             check_gave_up_fairly(name, [*options, "--decisions", "decisions"])
 
-    for cases, codes in (runaways(), {4}), (finishers(), {0, 1}), (borderline(), {0, 1, 4}):
+    for cases, codes in (runaways(), {4}), (borderline(), {0, 1, 4}), (finishers(), {0, 1}):
         for name, transfer, make in cases:
             if re.search(pattern, name):
                 print(f"{name}: ", end="")

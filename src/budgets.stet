@@ -19,8 +19,9 @@ pub port Meter {
 // These were fitted to the times of several hundred slow runs. slow/runaways.py checks them.
 pub table Work  | picoseconds: Int {
   byte_scanned  | 60
-  mark_scanned  | 25
+  mark_scanned  | 17
   byte_stepped  | 600
+  spot_allowed  | 20
   number_read   | 18_000
   term          | 11_000
   register      | 2_500

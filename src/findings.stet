@@ -73,7 +73,7 @@ fn Findings.allow_run(edit self, lattice: Lattice, run: Run, alphabet: Alphabet)
 }
 
 inline fn Findings.allow_even(edit self, even: EvenRun) {
-  Meter.spend(:byte_stepped, even.end_spot - even.first_spot)
+  Meter.spend(:spot_allowed, even.end_spot - even.first_spot)
   readings = even.readings()
   for edit possible in @possible[even.first_spot..even.end_spot] { possible.add_all(readings) }
 }
