@@ -1,0 +1,84 @@
+#!/usr/bin/env python3
+"""Has the built program, $PROGRAM, repair texts that lie back to back, with their lengths ahead of them all."""
+import random
+import struct
+import time
+from itertools import accumulate
+
+from exact_readings import CRLF, LF, damage, repair
+from long_interviews import TEXT
+from shaped_interviews import mill_texts
+
+# Alone, each takes well under a second. The other scripts run beside this one.
+SECONDS_ALLOWED = 5
+
+
+def u32(*numbers):
+    return struct.pack(f"<{len(numbers)}I", *numbers)
+
+
+def lengths(texts):
+    turn = f"from lengths {{; u32le length in 0..2000; }}; bytes text length {TEXT}"
+    return f"u32le n; table lengths 4 * n; repeat n {{; {turn}; }}", [u32(len(texts), *map(len, texts)), *texts]
+
+
+def end_offsets(texts):
+    turn = f"from ends {{; u32le end; }}; bytes text end - here {TEXT}"
+    ends = list(accumulate(map(len, texts), initial=4 + 4 * len(texts)))[1:]
+    return f"u32le n; table ends 4 * n; repeat n {{; {turn}; }}", [u32(len(texts), *ends), *texts]
+
+
+def short_lengths(texts):
+    turn = f"from lengths {{; u8 length in 0..100; }}; bytes text length {TEXT}"
+    header = struct.pack("<H", len(texts)) + bytes(map(len, texts))
+    return f"u16le n; table lengths n; repeat n {{; {turn}; }}", [header, *texts]
+
+
+def two(texts):
+    layout = f"u32le a; u32le b; bytes text a {TEXT}; bytes notes b {TEXT}"
+    return layout, [u32(*map(len, texts)), *texts]
+
+
+def transcript_and_notes(count):
+    return [b"".join(b"we lived by the mill " * (1 + i % 11) + LF for i in range(k)) for k in (count, count // 10)]
+
+
+def brief_texts(count):
+    """Many of these have 10 bytes, so a table of their lengths has spots. None has 13."""
+    rng = random.Random(count)
+    return [b"so\nno we lived by the mill\nand then it rained"[:rng.choice([2, 5, 10, 20, 30, 45])] for _ in range(count)]
+
+
+def check(store, texts, transfer="lf-to-crlf"):
+    """Every spot has to be certain, and right. Returns the report."""
+    layout, parts = store(texts)
+    original = b"".join(parts)
+    damaged = damage(original, transfer)
+    began = time.monotonic()
+    code, report, repaired = repair(layout, damaged, transfer)
+    seconds = time.monotonic() - began
+    print(f"{store.__name__}, {len(texts)} texts, {transfer}: {len(damaged)} bytes, {seconds:.2f} s")
+    assert code == 0 and repaired == original and seconds < SECONDS_ALLOWED, report[:200]
+    return report
+
+
+def all_changed(spots):
+    return f"transfer: lf-to-crlf\nsuspect spots: {spots} ({spots} certain, 0 in doubt)\nspots changed: {spots}\n"
+
+
+if __name__ == "__main__":
+    assert check(lengths, mill_texts(5000)) == all_changed(4999)
+    assert check(short_lengths, [b"so" + b"\nno" * (i % 3) for i in range(5120)]) == all_changed(5119)
+    assert check(two, transcript_and_notes(100_000)) == all_changed(110_000)
+
+    for store, texts in (
+        (lengths, mill_texts(100_000)),
+        (lengths, brief_texts(100_000)),
+        (end_offsets, mill_texts(5000)),
+        (end_offsets, mill_texts(100_000)),
+        (short_lengths, brief_texts(60_000)),
+        (two, transcript_and_notes(100_000)),
+    ):
+        for transfer in "lf-to-crlf", "crlf-to-lf":
+            check(store, texts, transfer)
+            check(store, [text.replace(LF, CRLF) for text in texts], transfer)
