@@ -99,6 +99,55 @@ pub fn with_late_table(edit rng: Rng, filler: Str) -> (Text, List<u8>) {
   ("u8 count; repeat count \{; {turn}; }; {place}".replace(";", "\n"), file + ending)
 }
 
+// Ways to store the lengths of some texts ahead of them all. TEXT stands for their allowed values.
+pub table Ahead | source: Str {
+  header        | `u16le a; u16le b; TITLE; bytes text a TEXT; bytes x b TEXT`
+  header_ends   | `u16le a; u16le b; TITLE; bytes text a - here TEXT; bytes x b - here TEXT`
+  lengths       | `u16le n; table t 2 * n; TITLE; repeat n {; from t {; u16le k in 0..99; }; bytes text k TEXT; }`
+  short_lengths | `u16le n; table t n; TITLE; repeat n {; from t {; u8 k; }; bytes text k TEXT; }`
+  uncounted     | `u16le n; table t n; TITLE; repeat {; from t {; u8 k; }; bytes text k TEXT; }`
+  end_offsets   | `u16le n; table t 2 * n; TITLE; repeat n {; from t {; u16le e; }; bytes text e - here TEXT; }`
+  named         | `u16le n; table t 3 * n; TITLE; repeat n {; from t {; u8 k; bytes x until 0; }; bytes text k TEXT; }`
+}
+
+// Returns a layout, and a file that fits it and has these texts. A header joins them into two.
+pub fn Ahead.store(self, texts: [Text], allowed: Str, edit rng: Rng) -> (Text, List<u8>) {
+  (title_source, title): (Text, Text) = match rng.below(5) {
+    0 => (`magic 1 2`, "\u{1}\u{2}")
+    1 => ("bytes title until 0 in 10, 13, 97", "a\na\0")
+    else => ("", "")
+  }
+
+  (tail_source, tail): (Text, Text) = match rng.below(5) {
+    0 => (`magic "END"`, "END")
+    1 => ("u8 z; check z == 7; bytes x 2", "\u{7}\0\0")
+    else => ("", "")
+  }
+
+  (first, second) = (texts[..texts.size / 2].join("").size, texts[texts.size / 2..].join("").size)
+  var head = List<u8>()
+  if self is :header | :header_ends {
+    start = 4 + title.size
+    head.put_le16(u16(if self is :header { first } else { start + first }))
+    head.put_le16(u16(if self is :header { second } else { start + first + second }))
+  } else {
+    head.put_le16(u16(texts.size))
+    var end = 2 + 2 * texts.size + title.size
+    for text in texts {
+      end += text.size
+      match self {
+        :lengths => head.put_le16(u16(text.size))
+        :end_offsets => head.put_le16(u16(end))
+        :named => head.extend([u8(text.size), 'a', 0])
+        else => head.push(u8(text.size))
+      }
+    }
+  }
+
+  source = @source.replace("TITLE", title_source).replace("TEXT", allowed)
+  ("{source}; {tail_source}".replace(";", "\n"), concat([head, title, texts.join(""), tail]))
+}
+
 // Returns a layout that's put together at random, and that a good many files fit.
 pub fn any_layout(edit rng: Rng) -> Text {
   var names = 0

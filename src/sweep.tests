@@ -6,7 +6,7 @@ import ./brute_force
 import ./decisions { Decision }
 import ./endings { Ending, Endings }
 import ./formats { Format }
-import ./interviews { Shape }
+import ./interviews { Ahead, Shape }
 import ./parser
 import ./search { DeadEnd }
 import ./transfers { Transfer }
@@ -107,6 +107,34 @@ test "longer texts make such a table no harder to find" (seed: u64, transfer: Tr
   (source, file) = interviews.with_late_table(edit rng, filler: "a".repeat(40_000))
   damaged = transfer.apply(file)
   expect find(parser.parse(source), Lattice(damaged, transfer), room: 30_000) is :fits(_)
+}
+
+test "texts whose lengths are ahead of them all" (seed: u64, transfer: Transfer, ahead: Ahead) {
+  var rng = random.new(seed)
+  pieces: List<Text> = ["\n", "\r\n", "\r", "a", "aaaaa", "aaaaaaaaa"]
+  usual = List.filled_by(3, _ => pieces[rng.below(pieces.size)])
+  texts = List.filled_by(
+    rng.below(14),
+    _ => List.filled_by(rng.below(5), _ => usual[rng.below(3)]).join(""),
+  )
+  (source, file) = ahead.store(texts, ["", "in 10, 13, 97"][rng.below(2)], edit rng)
+  check_against_search(source, file, transfer)
+  check_against_search(source, file[..file.size - 1], transfer)
+  check_against_search(source, file, transfer, brute_force.some_readings(file, transfer, edit rng))
+  check_against_search(source, file, transfer, only: Ending.all[rng.below(3)])
+}
+
+test "such texts take linear room, if they have one kind of ending" (
+  seed: u64,
+  transfer: Transfer,
+  ahead: Ahead,
+) {
+  var rng = random.new(seed)
+  ending = ["\n", "\r\n"][rng.below(2)]
+  texts = List.filled_by(1000, _ => "aaaaaaaaaaaaaa{ending.repeat(rng.below(3))}a{ending}a")
+  (source, file) = ahead.store(texts, "in 10, 13, 97", edit rng)
+  damaged = transfer.apply(file)
+  expect find(parser.parse(source), Lattice(damaged, transfer), room: 50 * texts.size) is :fits(_)
 }
 
 test "a nest's records can begin inside a spot, or straight after a lone CR" {
