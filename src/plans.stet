@@ -13,6 +13,7 @@ import ./layouts {
 import ./liveness
 import ./nests { Nest }
 import ./rows { Row }
+import ./seams { Seam }
 import ./shapes { RunningCount }
 import ./tails { Tail }
 
@@ -38,6 +39,7 @@ pub data Step {
   needs_place: Bool = false,    // Whether it matters where the main stream is.
   anchor: Anchor? = none,       // This holds there, unless the file ends.
   lap: Box<Lap>? = none,
+  seam: Seam? = none,  // That of the table which it reads from.
 }
 
 pub type Action =
@@ -104,6 +106,7 @@ pub fn Plan.new(
       key: live[at].filter(register => register >= layouts.fixed_registers),
       cursors: cursors.filter(cursor => live[at].has(cursor)),
       is_offset_live: live[at].has(here),
+      seam: if at < end { Seam.of(layout, layout.instructions[at].operation) } else { none },
     }),
     register_count: layout.register_count,
     stream_count: 1 + cursors.size,

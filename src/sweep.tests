@@ -137,6 +137,15 @@ test "such texts take linear room, if they have one kind of ending" (
   expect find(parser.parse(source), Lattice(damaged, transfer), room: 50 * texts.size) is :fits(_)
 }
 
+test "a misread spot in a table of bytes is dropped at once" {
+  turn = "from t \{; u8 k; }; bytes text k in 97"
+  layout = parser.parse("u16le n; table t n; repeat n \{; {turn}; }".replace(";", "\n"))
+  file = concat([u16(1001).le_bytes(), "\n".repeat(1000), "\u{1}", "a".repeat(10_001)])
+  transfer = each(:lf_to_crlf, Transfer.crlf_to_lf)
+  damaged = transfer.apply(file)
+  expect find(layout, Lattice(damaged, transfer), room: 20_000) is :fits(_)
+}
+
 test "a nest's records can begin inside a spot, or straight after a lone CR" {
   (first, record) = each((10, "\n\r"), (13, "\r\r"))
   source = "repeat 6 \{\nu8 words in {first}\nrepeat words % 3 \{\nu8 last in 13\n}\n}"

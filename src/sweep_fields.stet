@@ -34,6 +34,11 @@ fn Sweep.list_numbers(edit self, step: Step, field: NumberField) {
   steps = @plan.steps[..]
   @numbers.clear()
   numbers.each_value(@lattice, @node(field.stream), field, number => {
+    if step.seam is some(seam)
+        and not seam.is_in_reach(@lattice, @registers, number.to, field.width) {
+      return
+    }
+
     if field.stream.is_main() {
       if not @can_come_to_size(step, number.to, field.width) { return }
       if steps[step.next].anchor is some(anchor) and not anchor.may_hold(@lattice, number.to) {
