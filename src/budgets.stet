@@ -49,6 +49,7 @@ pub table Work  | picoseconds: Int {
   offset_word   | 3_000
   ceiling_step  | 12_000
   ceiling_round | 80_000
+  forecast_step | 8_000
 }
 
 // Each doubling of a table that has outgrown the cache makes its items a little slower to reach.

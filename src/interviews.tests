@@ -177,6 +177,43 @@ pub fn any_nest(edit rng: Rng) -> Text {
   "u8 v; let w = 0; {size}; repeat v % 7 \{; {record}; }; {ending}".replace(";", "\n")
 }
 
+// The same, for a layout that mostly ends in runs whose sizes are known before them.
+pub fn any_series(edit rng: Rng) -> Text {
+  var names = 0
+  size = ["", "", "", "size v + 12"][rng.below(4)]
+  before = if rng.below(2) == 0 { "" } else { any_statement(edit rng, edit names, depth: 2) }
+  var parts = List<Text>()
+  for at in 0..1 + rng.below(3) {
+    n = "s{at}"
+    allowed = ["", "", "in 2..13"][rng.below(3)]
+    entry = [
+      "u8 {n}",
+      "u8 {n}; bytes y {n} % 3",
+      "u8 {n}; bytes y until 0",
+      "u8 {n} in 0..11",
+    ][rng.below(4)]
+    record = "from t \{; {entry}; }; bytes x {n} % 6 {allowed}"
+    parts.push(match rng.below(12) {
+      0 | 1 => "bytes x v % {2 + rng.below(12)} {allowed}"
+      2 => "bytes x here % 5"
+      3 => "u8 {n}; check {n} != v"
+      4 => "if v > 10 \{; bytes x 3; u8 {n}; }"
+      5 => "repeat v % 4 \{; bytes x 2 {allowed}; set w = w + 1; }"
+      6 => "at v + {rng.below(4)}"
+      7 => record
+      8 => "repeat v % 5 \{; {record}; }"
+      9 => "repeat until v + 3 \{; {record}; }"
+      else => "repeat \{; {record}; }"
+    })
+  }
+
+  body = parts.join("; ")
+  table = if body.contains("from") { "table t v % 7" } else { "" }
+  tally = ["", "", "check w == v % 3"][rng.below(3)]
+  first = if rng.below(2) == 0 { "{table}; {before}" } else { "{before}; {table}" }
+  "u8 v; let w = 0; {size}; {first}; {body}; {tally}".replace(";", "\n")
+}
+
 fn any_block(edit rng: Rng, edit names: Int, depth: Int) -> Text {
   List.filled_by(1 + rng.below(3), _ => any_statement(edit rng, edit names, depth)).join("; ")
 }

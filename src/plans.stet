@@ -14,6 +14,7 @@ import ./liveness
 import ./nests { Nest }
 import ./rows { Row }
 import ./seams { Seam }
+import ./series { Series }
 import ./shapes { RunningCount }
 import ./tails { Tail }
 
@@ -39,6 +40,9 @@ pub data Step {
   needs_place: Bool = false,    // Whether it matters where the main stream is.
   anchor: Anchor? = none,       // This holds there, unless the file ends.
   lap: Box<Lap>? = none,
+  // After a forecast, this register and the next have the least and the most that the offset can
+  // come to.
+  last_offset: Register? = none,
   seam: Seam? = none,  // That of the table which it reads from.
 }
 
@@ -46,6 +50,7 @@ pub type Action =
   | number(NumberField, row: Row, after_row: Int)
   | run(RunField)
   | guess(cursor: Register, clue: Clue?, tail: Tail?)
+  | forecast(Box<Series>)
   | check(Condition)
   | set(Register, Expression)
   | move(cursor: Expression)    // This sets the main stream's cursor.
@@ -128,6 +133,7 @@ pub fn Plan.new(
   }
 
   if shapes.running_count(layout) is some(count) { plan.keep_count(count) }
+  if Series.of(layout, live) is some(series) { plan.add_forecast(series) }
   plan.tell_offsets_apart()
   plan.link()
   for at in 0..plan.steps.size {
@@ -191,6 +197,21 @@ fn Plan.keep_count(edit self, count: RunningCount) {
   @steps[count.check].action = :pin(last_lane, count.rounds)
 }
 
+// The forecast takes the place of the series' first step, which moves to the end.
+fn Plan.add_forecast(edit self, take series: Series) {
+  (start, moved, last_offset) = (series.start, @steps.size, @register_count)
+  @register_count += 2
+  @steps.push(@steps[start])
+  for at, edit step in @steps {
+    if step.instruction <= start and at != moved { continue }
+    if step.next == start { step.next = moved }
+    (step.last_offset, step.is_offset_live) = (last_offset, true)
+    step.key.extend([last_offset, last_offset + 1])
+  }
+
+  (@steps[start].action, @steps[start].next) = (:forecast(Box.of(series)), moved)
+}
+
 fn Plan.arrange_loop(edit self, layout: Layout, at: Int, head: Repeat, nest: read Nest?) {
   :repeat(first_round) = @steps[at].action else panic("a loop has a head")
   var round = copy first_round
@@ -251,8 +272,14 @@ fn Action.uses(self, register: Register) -> Bool {
     :run(run) => run.field.extent is :size(size) and size.reads(register)
     :check(condition) | :branch(condition, _) => condition.subject.reads(register)
     :set(_, value) | :move(value) | :add(_, value) | :pin(_, value) => value.reads(register)
-    :number(_, _, _) | :guess(_, _, _) | :count(_, _) | :repeat(_) | :meet | :pass | :finish =>
-      false
+    :number(_, _, _)
+      | :guess(_, _, _)
+      | :forecast(_)
+      | :count(_, _)
+      | :repeat(_)
+      | :meet
+      | :pass
+      | :finish => false
   }
 }
 
@@ -278,7 +305,7 @@ fn Plan.link(edit self) {
     step.next = next
     step.needs_place = match step.action {
       :number(field, _, _) => field.stream == main_stream
-      :run(_) | :guess(_, _, _) | :move(_) => true
+      :run(_) | :guess(_, _, _) | :forecast(_) | :move(_) => true
       :repeat(round) => round.ends_file or round.least_bytes is not none
       else => step.action.uses(main_stream.cursor)
     }
@@ -300,7 +327,7 @@ fn Plan.fields_ahead(self, start: Int) -> List<NumberField> {
       :number(field, _, _) => if field.stream == main_stream { fields.push(field) }
       :check(_) | :set(_, _) | :add(_, _) | :count(_, _) | :pin(_, _) | :meet | :pass => {}
       :repeat(round) => if not round.ends_file or at != start { break }
-      :run(_) | :guess(_, _, _) | :move(_) | :branch(_, _) | :finish => break
+      :run(_) | :guess(_, _, _) | :forecast(_) | :move(_) | :branch(_, _) | :finish => break
     }
 
     at = step.next

@@ -15,6 +15,7 @@ fn outline_of(source: Str) -> Text {
         | :move(_)
         | :count(_, _)
         | :guess(_, _, _)
+        | :forecast(_)
         | :branch(_, _)
         | :meet
         | :pass

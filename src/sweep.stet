@@ -13,6 +13,7 @@ import ./ceilings { Care, Ceilings }
 import ./clues { Clue }
 import ./expressions { Condition, Expression }
 import ./findings { Findings, Footprint, Passage }
+import ./forecasts
 import ./graphs { Bounds, Graph, Totals, missing, no_totals, offset_lane }
 import ./laps { Lap }
 import ./lattices { Lattice, Node }
@@ -25,6 +26,7 @@ import ./paths { Paths, TooLarge }
 import ./plans { Plan, Round, RunField, Step }
 import ./rows { Row }
 import ./runs { EvenRun, Run, Stretch }
+import ./series { Series }
 import ./spans { Span }
 import ./tails { Tail }
 
@@ -123,6 +125,7 @@ type Sweep {
   plan: read Plan,
   lattice: read Lattice,
   room: Int,
+  forecast_effort: Int,  // What's left for all the threads' forecasts.
   chunk_limits: ChunkLimits,
   ceilings: Ceilings?,
   latest_limit: Int = -1,  // This one is known to be allowed.
@@ -152,6 +155,7 @@ simd fn explore(
     plan,
     lattice,
     room,
+    forecast_effort: 16 * room,
     chunk_limits,
     ceilings: most_records,
     graph,
@@ -223,7 +227,7 @@ inline fn Sweep.coast(edit self, has_place: Bool) -> Bool {
         if @numbers.size != 1 { return @numbers.size > 1 }
         @pass_number(step, field, @numbers[0], @bytes_read(field.stream))
       }
-      :run(_) | :guess(_, _, _) | :finish => return true
+      :run(_) | :guess(_, _, _) | :forecast(_) | :finish => return true
     }
 
     @thread.at = u32(next)
@@ -241,6 +245,7 @@ inline fn Sweep.take_step(edit self) -> Bool {
       :until(terminator) => @read_until(step, run, terminator)
     }
     :guess(cursor, clue, tail) => @guess(step, cursor, clue, tail)
+    :forecast(series) => @forecast(step, series)
     :repeat(round) => @fork(2, (edit sweep, move) => {
       sweep.thread.at = u32(if move == 0 { round.exit } else { step.next })
       if move == 0 and round.rounds_left is none and round.lane is none {

@@ -124,6 +124,20 @@ test "texts whose lengths are ahead of them all" (seed: u64, transfer: Transfer,
   check_against_search(source, file, transfer, only: Ending.all[rng.below(3)])
 }
 
+test "random layouts that end in a series" (seed: u64, transfer: Transfer) {
+  var rng = random.new(seed)
+  source = interviews.any_series(edit rng)
+  for count in 0..12 {
+    file = List.filled_by(1 + count % 3, _ => formats.noise(edit rng)).flatten()
+    check_against_search(source, file, transfer)
+  }
+}
+
+test "a count that begins before a series is checked after it" {
+  source = "let k = 0; repeat \{; u8 a in 1; set k = k + 1; }; bytes x 2; bytes y 2; check k == 2"
+  check_against_search(source.replace(";", "\n"), "\u{1}\u{1}a\na\n", each(Transfer.all))
+}
+
 test "such texts take linear room, if they have one kind of ending" (
   seed: u64,
   transfer: Transfer,

@@ -227,6 +227,24 @@ fn Sweep.total_of(edit self, sizes: Tail) -> Int? {
   total
 }
 
+// Notes what the offset can come to by the end of a series, for `bytes_left`.
+fn Sweep.forecast(edit self, step: Step, series: Series) -> Bool {
+  offsets = @thread.offsets()
+  @registers[main_stream.cursor] = @thread.cursor
+  @registers[main_stream.bytes_read] = offsets.low
+  var last = Span { low: 0, high: @plan.most_bytes }
+  if (offsets.is_single() or not step.is_offset_live)
+      and forecasts.bytes_left(series, @lattice, @registers, edit @forecast_effort) is some(left) {
+    if left.is_empty() { return false }
+    last = Span { low: offsets.low + left.low, high: offsets.high + left.high }
+  }
+
+  register = @plan.steps[step.next].last_offset else panic("a series has a last offset")
+  (@registers[register], @registers[register + 1]) = (last.low, last.high)
+  @thread.at = u32(step.next)
+  true
+}
+
 // Whether the stated size can still be met, if the main stream gets to a node in `size` more bytes.
 inline fn Sweep.can_come_to_size(self, step: Step, node: Node, size: Int) -> Bool {
   left = @bytes_left(step) else return true
@@ -241,11 +259,16 @@ inline fn Sweep.ends_in_reach(self, step: Step, ends: Stretch) -> Span {
   all.overlap(Span { low: after.low - left.high, high: after.high - left.low })
 }
 
-// Returns how many more bytes the original must have, if its size has been stated by this step.
+// Returns how many more bytes the original must have, if its size has been stated or forecast by
+// this step.
 inline fn Sweep.bytes_left(self, step: Step) -> Span? {
-  stated = try @plan.stated_size
-  if step.instruction <= stated.instruction { return none }
-  total = @registers[stated.register]
-  if not 0 <= total <= @plan.most_bytes { return Span.only(-1) }
-  Span { low: Int(total) - @thread.offsets().high, high: Int(total) - @thread.offsets().low }
+  (least, most) = if @plan.stated_size is some(stated) and step.instruction > stated.instruction {
+    (@registers[stated.register], @registers[stated.register])
+  } else {
+    register = try step.last_offset
+    (@registers[register], @registers[register + 1])
+  }
+
+  if most < 0 or least > @plan.most_bytes { return Span.only(-1) }
+  Span { low: Int(least) - @thread.offsets().high, high: Int(most) - @thread.offsets().low }
 }
