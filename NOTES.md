@@ -1,7 +1,7 @@
 # Notes
 
 ## Open questions
-None.
+- Should a piped layout or file of decisions stop `--replace`, as a piped DAMAGED does? The ticket has them still work, and also never be replaced. For now, a file that has exactly the bytes that were piped in is refused with 2. One that was changed on its way through the pipe isn't recognized.
 
 ## Rules that must always hold
 1. Putting a repaired file through the same faulty transfer reproduces the damaged file exactly. That's the transfer on the report's `transfer:` line, and the one that was asked for, if any.

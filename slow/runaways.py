@@ -17,10 +17,11 @@ import time
 from pathlib import Path
 
 sys.path.insert(0, str(Path(__file__).resolve().parent.parent / "test"))
+from back_to_back import end_offsets, lengths
 from exact_readings import damage
 from long_interviews import counted, turns as strict_turns
 from runaway import run, times_last
-from shaped_interviews import turns
+from shaped_interviews import mill_texts, turns
 from within_limit import lines as short_lines
 
 SECONDS_ALLOWED = 75
@@ -54,6 +55,16 @@ def loose(count):
     return layout, struct.pack("<I", count) + b"".join(records(count))
 
 
+def mixed_lengths(count):
+    layout, parts = lengths([text.replace(b"\n", b"\r\n", 1) for text in mill_texts(count)])
+    return layout, b"".join(parts)
+
+
+def loose_end_offsets(count):
+    layout, parts = end_offsets(mill_texts(count))
+    return layout.replace(PRINTABLE, ""), b"".join(parts)
+
+
 def damaged(layout, original):
     return layout, damage(original, "lf-to-crlf")
 
@@ -63,6 +74,9 @@ def runaways():
     for store in times_last, padded, grouped, loose:
         yield store.__name__, "lf-to-crlf", lambda: damaged(*store(10_000))
         yield f"largest {store.__name__}", None, lambda: damaged(*store(200_000))
+
+    yield "mixed texts", "lf-to-crlf", lambda: damaged(*mixed_lengths(10_000))
+    yield "forecasts", "lf-to-crlf", lambda: damaged(*loose_end_offsets(100_000))
 
     anywhere = "repeat {; u8 a; }"
     lines = b"and then\r\n" * (LARGEST // 10)
