@@ -17,52 +17,45 @@ import time
 from pathlib import Path
 
 sys.path.insert(0, str(Path(__file__).resolve().parent.parent / "test"))
-from back_to_back import end_offsets, lengths
-from exact_readings import damage
-from long_interviews import counted, turns as strict_turns
-from runaway import run, times_last
-from shaped_interviews import mill_texts, turns
-from within_limit import lines as short_lines
+from helpers.interviews import (
+    IN_ASCII, back_to_back_ends, back_to_back_lengths, counted, ended_by_lf, mill_texts, records_of, times_last,
+    turn_layout, turns, u32, wide_records,
+)
+from helpers.transfers import damage
+from runaway import run
 
 SECONDS_ALLOWED = 75
 SECONDS_PROMISED, BYTES_PROMISED = 20, 1_500_000_000
 LARGEST = 30_000_000
-TURN = "u32le start; u8 speaker in 1..4; u16le length; bytes text length"
-PRINTABLE = "in 10, 13, 32..126"
+TURN = turn_layout(allowed="")
 
 
-def records(count):
-    return [fixed + struct.pack("<H", len(text)) + text for fixed, text in turns(count, "utf-8", "mixed")]
+def late_times(count):
+    return times_last(turns(count), "in 10, 13, 32..255")
 
 
 def padded(count):
-    file = bytearray(struct.pack("<I", count))
-    for record in records(count):
+    file = bytearray(u32(count))
+    for record in records_of(turns(count)):
         file += record
         file += bytes(-len(file) % 4)
     return f"u32le n; repeat n {{; {TURN}; bytes pad (4 - here % 4) % 4 in 0; }}", bytes(file)
 
 
 def grouped(count):
-    made = records(count)
+    made = records_of(turns(count))
     groups = [struct.pack("<H", 100) + b"".join(made[at:at + 100]) for at in range(0, count, 100)]
     layout = f"u32le n; repeat n {{; u16le k; repeat k {{; {TURN}; }}; }}"
-    return layout, struct.pack("<I", len(groups)) + b"".join(groups)
+    return layout, u32(len(groups)) + b"".join(groups)
 
 
 def loose(count):
     layout = f"u32le n; repeat n {{; {TURN.replace('in 1..4', '')}; }}"
-    return layout, struct.pack("<I", count) + b"".join(records(count))
+    return layout, u32(count) + b"".join(records_of(turns(count)))
 
 
 def mixed_lengths(count):
-    layout, parts = lengths([text.replace(b"\n", b"\r\n", 1) for text in mill_texts(count)])
-    return layout, b"".join(parts)
-
-
-def loose_end_offsets(count):
-    layout, parts = end_offsets(mill_texts(count))
-    return layout.replace(PRINTABLE, ""), b"".join(parts)
+    return back_to_back_lengths([text.replace(b"\n", b"\r\n", 1) for text in mill_texts(count)])
 
 
 def damaged(layout, original):
@@ -71,17 +64,17 @@ def damaged(layout, original):
 
 def runaways():
     """Yields a name, a transfer if it's named, and a function that makes a layout and a file."""
-    for store in times_last, padded, grouped, loose:
+    for store in late_times, padded, grouped, loose:
         yield store.__name__, "lf-to-crlf", lambda: damaged(*store(10_000))
         yield f"largest {store.__name__}", None, lambda: damaged(*store(200_000))
 
     yield "mixed texts", "lf-to-crlf", lambda: damaged(*mixed_lengths(10_000))
-    yield "forecasts", "lf-to-crlf", lambda: damaged(*loose_end_offsets(100_000))
+    yield "forecasts", "lf-to-crlf", lambda: damaged(*back_to_back_ends(mill_texts(100_000), allowed=""))
 
     anywhere = "repeat {; u8 a; }"
     lines = b"and then\r\n" * (LARGEST // 10)
-    yield "long walks", None, lambda: (f"{anywhere}; bytes rest until eof {PRINTABLE}; u8 z", lines)
-    yield "long scans", None, lambda: (f"{anywhere}; bytes rest until 0 {PRINTABLE}", b"a" * LARGEST)
+    yield "long walks", None, lambda: (f"{anywhere}; bytes rest until eof {IN_ASCII}; u8 z", lines)
+    yield "long scans", None, lambda: (f"{anywhere}; bytes rest until 0 {IN_ASCII}", b"a" * LARGEST)
     yield "one run's ends", None, lambda: ("bytes x 45000000", b"\n" * LARGEST)
     yield "one run's hops", None, lambda: ("bytes x until eof", b"\n" * LARGEST)
     yield "one run's sizes", None, lambda: ("bytes x until 10; bytes y here", b"a\n" * 500_000)
@@ -103,14 +96,14 @@ def finishers():
     """The same, for runs that have to finish. The last is too large for the fast search."""
     yield "slow loose", "lf-to-crlf", lambda: damaged(*loose(3000))
     yield "slow padded", None, lambda: damaged(*padded(5000))
-    yield "slow times_last", None, lambda: damaged(*times_last(5000))
-    yield "huge and strict", "lf-to-crlf", lambda: damaged(*counted(strict_turns(100_000) * 50))
+    yield "slow late_times", None, lambda: damaged(*late_times(5000))
+    yield "huge and strict", "lf-to-crlf", lambda: damaged(*counted(wide_records(100_000) * 50))
 
 
 def borderline():
     """The same, for runs near the limit, which may finish or give up."""
     for count in 5000, 7000, 10_000:
-        yield f"{count} lines", "any-to-crlf", lambda: damaged(*short_lines(count))
+        yield f"{count} lines", "any-to-crlf", lambda: damaged(*ended_by_lf(mill_texts(count)))
 
     # Each reading of these has a run that covers most of the spots.
     for spots, places in (20_000, 5000), (300_000, 1500), (10_000_000, 300), (10_000_000, 3000):
@@ -121,8 +114,8 @@ def borderline():
     for count in 100_000, 200_000:
         texts = (b"we lived by the mill " * (1 + i % 11) for i in range(count))
         yield f"{count} turns with no spots", "lf-to-crlf", lambda: (
-            f"u32le n; repeat n {{; u8 speaker in 1..4; bytes text until 0 {PRINTABLE}; }}",
-            struct.pack("<I", count) + b"".join(b"\1" + text + b"\0" for text in texts))
+            f"u32le n; repeat n {{; u8 speaker in 1..4; bytes text until 0 {IN_ASCII}; }}",
+            u32(count) + b"".join(b"\1" + text + b"\0" for text in texts))
 
 
 def check_gave_up_fairly(name, options):

@@ -19,18 +19,15 @@ from itertools import product
 from pathlib import Path
 
 sys.path.insert(0, str(Path(__file__).resolve().parent.parent / "test"))
-from shaped_interviews import ENDINGS, SHAPES, TEXTS, interview
+from helpers.interviews import ENDINGS, SHAPES, TEXTS, interview
+from helpers.transfers import damage
 
-TRANSFERS = {
-    "lf-to-crlf": (rb"\r?\n", b"\r\n"),
-    "crlf-to-lf": (rb"\r\n", b"\n"),
-    "any-to-crlf": (rb"\r\n|\r|\n", b"\r\n"),
-}
+TIMED_TRANSFERS = ["lf-to-crlf", "crlf-to-lf", "any-to-crlf"]
 
 
 def cases():
-    yield from product(SHAPES, TEXTS, ENDINGS, TRANSFERS, ["named", "unnamed"])
-    yield from product(["zero"], ["printable", "utf8"], ["mixed"], TRANSFERS, ["named", "unnamed"])
+    yield from product(SHAPES, TEXTS, ENDINGS, TIMED_TRANSFERS, ["named", "unnamed"])
+    yield from product(["zero"], ["printable", "utf8"], ["mixed"], TIMED_TRANSFERS, ["named", "unnamed"])
 
 
 def run(program, arguments):
@@ -70,7 +67,7 @@ def main(folder, pattern, *programs):
         if not damaged.exists():
             source, original = interview(shape, text, endings)
             layout.write_text(source.replace("; ", "\n") + "\n")
-            damaged.write_bytes(re.sub(*TRANSFERS[transfer], original))
+            damaged.write_bytes(damage(original, transfer))
         options = ["-t", transfer] if naming == "named" else []
         results = best_runs(programs, [*options, layout, damaged])
         print(f"{name + '-' + naming:44}", *results, sep=" | ", flush=True)

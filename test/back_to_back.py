@@ -3,40 +3,24 @@
 import random
 import struct
 import time
-from itertools import accumulate
 
-from exact_readings import CRLF, LF, damage, repair
-from long_interviews import TEXT
-from shaped_interviews import mill_texts
+from exact_readings import repair
+from helpers.interviews import IN_ASCII, back_to_back_ends, back_to_back_lengths, mill_texts, u32
+from helpers.transfers import CRLF, LF, damage
 
 # Alone, each takes well under a second. The other scripts run beside this one.
 SECONDS_ALLOWED = 5
 
 
-def u32(*numbers):
-    return struct.pack(f"<{len(numbers)}I", *numbers)
-
-
-def lengths(texts):
-    turn = f"from lengths {{; u32le length in 0..2000; }}; bytes text length {TEXT}"
-    return f"u32le n; table lengths 4 * n; repeat n {{; {turn}; }}", [u32(len(texts), *map(len, texts)), *texts]
-
-
-def end_offsets(texts):
-    turn = f"from ends {{; u32le end; }}; bytes text end - here {TEXT}"
-    ends = list(accumulate(map(len, texts), initial=4 + 4 * len(texts)))[1:]
-    return f"u32le n; table ends 4 * n; repeat n {{; {turn}; }}", [u32(len(texts), *ends), *texts]
-
-
 def short_lengths(texts):
-    turn = f"from lengths {{; u8 length in 0..100; }}; bytes text length {TEXT}"
+    turn = f"from lengths {{; u8 length in 0..100; }}; bytes text length {IN_ASCII}"
     header = struct.pack("<H", len(texts)) + bytes(map(len, texts))
-    return f"u16le n; table lengths n; repeat n {{; {turn}; }}", [header, *texts]
+    return f"u16le n; table lengths n; repeat n {{; {turn}; }}", header + b"".join(texts)
 
 
 def two(texts):
-    layout = f"u32le a; u32le b; bytes text a {TEXT}; bytes notes b {TEXT}"
-    return layout, [u32(*map(len, texts)), *texts]
+    layout = f"u32le a; u32le b; bytes text a {IN_ASCII}; bytes notes b {IN_ASCII}"
+    return layout, u32(*map(len, texts)) + b"".join(texts)
 
 
 def transcript_and_notes(count):
@@ -51,8 +35,7 @@ def brief_texts(count):
 
 def check(store, texts, transfer="lf-to-crlf"):
     """Every spot has to be certain, and right. Returns the report."""
-    layout, parts = store(texts)
-    original = b"".join(parts)
+    layout, original = store(texts)
     damaged = damage(original, transfer)
     began = time.monotonic()
     code, report, repaired = repair(layout, damaged, transfer)
@@ -67,15 +50,15 @@ def all_changed(spots):
 
 
 if __name__ == "__main__":
-    assert check(lengths, mill_texts(5000)) == all_changed(4999)
+    assert check(back_to_back_lengths, mill_texts(5000)) == all_changed(4999)
     assert check(short_lengths, [b"so" + b"\nno" * (i % 3) for i in range(5120)]) == all_changed(5119)
     assert check(two, transcript_and_notes(100_000)) == all_changed(110_000)
 
     for store, texts in (
-        (lengths, mill_texts(100_000)),
-        (lengths, brief_texts(100_000)),
-        (end_offsets, mill_texts(5000)),
-        (end_offsets, mill_texts(100_000)),
+        (back_to_back_lengths, mill_texts(100_000)),
+        (back_to_back_lengths, brief_texts(100_000)),
+        (back_to_back_ends, mill_texts(5000)),
+        (back_to_back_ends, mill_texts(100_000)),
         (short_lengths, brief_texts(60_000)),
         (two, transcript_and_notes(100_000)),
     ):

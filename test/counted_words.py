@@ -3,8 +3,8 @@
 
 A misread count is thousands of words, and with any bytes allowed, no false word fails.
 """
+from helpers.interviews import worded
 from long_interviews import check
-from shaped_interviews import worded
 
 for count in 10_000, 100_000:
     check(f"{count} turns of words", *worded(count), ["lf-to-crlf"])

@@ -7,10 +7,10 @@ import subprocess
 import time
 from pathlib import Path
 
-from exact_readings import CR, CRLF, LABELS, LF, TRANSFERS, damage, true_readings
-from layout_reader import check_fits
-from long_interviews import counted, turns
-from shaped_interviews import SHAPES, interview
+from exact_readings import true_readings
+from helpers.interviews import SHAPES, counted, interview, wide_records
+from helpers.layout_reader import check_fits
+from helpers.transfers import CR, CRLF, LABELS, LF, TRANSFERS, damage, endings_of
 
 # Alone, a repair takes half a second and a clash two. The other scripts run beside this one.
 SECONDS_ALLOWED = 20
@@ -32,13 +32,6 @@ def run(layout, damaged, transfer, decisions):
     return done
 
 
-def endings_of(original, transfer):
-    """Returns what each spot of the damaged copy was, by its offset."""
-    sources, target = TRANSFERS[transfer]
-    spots = (found.start() for found in re.finditer(target, damage(original, transfer)))
-    return dict(zip(spots, re.findall(b"|".join(sources), original), strict=True))
-
-
 def readings_in(done, transfer):
     """Returns each spot's readings, as the report and the repair have them."""
     assert done.stderr == "", done.stderr
@@ -57,7 +50,7 @@ def check_clash(done, line):
 
 
 def check_against_bytewise(transfer):
-    layout, original = counted(turns(700))
+    layout, original = counted(wide_records(700))
     damaged = damage(original, transfer)
     truth = endings_of(original, transfer)
     decided = dict(random.Random(1).sample(sorted(truth.items()), len(truth) // 3))
@@ -85,7 +78,7 @@ def check_spots(layout, original, transfer, is_named):
 
 def check_field(ending, transfer):
     """The start times are all 0, so the decision leaves no doubts."""
-    layout, original = counted([bytes(4) + turn[4:] for turn in turns(100_000, [ending.decode()])])
+    layout, original = counted([bytes(4) + record[4:] for record in wide_records(100_000, [ending.decode()])])
     done = run(layout, damage(original, transfer), transfer, [("text", ending)])
     assert done.returncode == 0 and Path("repaired").read_bytes() == original, done.stdout[:200]
 

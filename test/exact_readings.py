@@ -10,29 +10,13 @@ import subprocess
 from collections import defaultdict
 from pathlib import Path
 
-from long_interviews import counted, turns
-from shaped_interviews import SHAPES, interview, worded
+from helpers.interviews import SHAPES, counted, interview, wide_records, worded
+from helpers.transfers import CR, CRLF, LABELS, LF, TRANSFERS, damage
 
-CR, LF, CRLF = b"\r", b"\n", b"\r\n"
-LABELS = {"CR": CR, "LF": LF, "CRLF": CRLF}
-TRANSFERS = {
-    "lf-to-crlf": ([CRLF, LF], CRLF),
-    "every-lf-to-crlf": ([LF], CRLF),
-    "cr-to-crlf": ([CRLF, CR], CRLF),
-    "any-to-crlf": ([CRLF, CR, LF], CRLF),
-    "crlf-to-lf": ([CRLF, LF], LF),
-    "cr-to-lf": ([CR, LF], LF),
-    "any-to-cr": ([CRLF, CR, LF], CR),
-}
-PRINTABLE = {10, 13, *range(32, 127)}
+TEXT_BYTES = {10, 13, *range(32, 127)}
 
 # The fast search gives up on arithmetic that might overflow, even if it's never run.
 ONLY_PLAIN = "; if 0 > 1 {; at 0x100000000 * 0x100000000 * 0x100000000 * 0x100000000; }"
-
-
-def damage(original, transfer):
-    sources, target = TRANSFERS[transfer]
-    return re.sub(b"|".join(sources), target, original)
 
 
 def repair(layout, damaged, transfer):
@@ -52,7 +36,7 @@ def read_byte(state, byte):
     field, done, value, turns_left, bytes_left = state
     bytes_left -= 1
     if field == "text":
-        if byte not in PRINTABLE:
+        if byte not in TEXT_BYTES:
             return None
         return ("text" if value > 1 else "start"), 0, value - 1, turns_left, bytes_left
     if field == "speaker":
@@ -111,7 +95,7 @@ def true_readings(damaged, transfer, decided={}):
 
 
 def check_against_bytewise(transfer):
-    layout, original = counted(turns(700))
+    layout, original = counted(wide_records(700))
     damaged = damage(original, transfer)
     assert len(damaged) > 1 << 16
     code, report, repaired = repair(layout, damaged, transfer)

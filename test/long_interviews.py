@@ -1,70 +1,38 @@
 #!/usr/bin/env python3
 """Damages long interviews, and has the built program, $PROGRAM, repair them in good time."""
 import os
-import random
-import re
-import struct
 import subprocess
 import time
 from itertools import accumulate
 from pathlib import Path
 
-from layout_reader import check_fits
-from shaped_interviews import SHAPES, interview
+from helpers.interviews import IN_ASCII, SHAPES, counted, interview, u32, wide_layout, wide_records
+from helpers.layout_reader import check_fits
+from helpers.transfers import damage, endings_of
 
 # Most cases take well under a second. One whose search stopped being linear would take many minutes.
 SECONDS_ALLOWED = 30
-WORDS = "we lived by the mill and my mother said that winter was the hardest one".split()
-TEXT = "in 10, 13, 32..126"
-TRANSFERS = {
-    "lf-to-crlf": (rb"\r?\n", b"\r\n"),
-    "any-to-crlf": (rb"\r\n|\r|\n", b"\r\n"),
-    "crlf-to-lf": (rb"\r?\n", b"\n"),
-    "cr-to-lf": (rb"\r|\n", b"\n"),
-}
-
-
-def turns(count, endings=("\n", "\r\n")):
-    """Returns records of a start time, a speaker, a length and some text."""
-    rng = random.Random(count)
-    records, start = [], 0
-    for _ in range(count):
-        lines = [" ".join(rng.choices(WORDS, k=rng.randint(1, 20))) for _ in range(rng.randint(1, 3))]
-        text = rng.choice(endings).join(lines).encode()
-        records.append(struct.pack("<IBI", start, rng.randint(1, 4), len(text)) + text)
-        start += rng.randint(500, 9000)
-    return records
-
-
-def turn_layout(text):
-    return f"u32le start; u8 speaker in 1..4; u32le length; bytes text length {text}"
-
-
-def counted(records, text=TEXT):
-    body = b"".join(records)
-    layout = f"u32le count; u32le total; size total; repeat count {{; {turn_layout(text)}; }}"
-    return layout, struct.pack("<II", len(records), 8 + len(body)) + body
+USUAL_TRANSFERS = ["lf-to-crlf", "any-to-crlf", "crlf-to-lf", "cr-to-lf"]
 
 
 def indexed(records, index_first):
     first = 4 + 4 * len(records) if index_first else 4
     offsets = accumulate(map(len, records[:-1]), initial=first)
     parts = [
-        ("table index 4 * count", b"".join(struct.pack("<I", offset) for offset in offsets)),
+        ("table index 4 * count", u32(*offsets)),
         (
-            f"repeat count {{; from index {{; u32le offset; }}; at offset; {turn_layout('')}; }}",
+            f"repeat count {{; from index {{; u32le offset; }}; at offset; {wide_layout('')}; }}",
             b"".join(records),
         ),
     ]
     layouts, contents = zip(*(parts if index_first else reversed(parts)))
-    return "u32le count; " + "; ".join(layouts), struct.pack("<I", len(records)) + b"".join(contents)
+    return "u32le count; " + "; ".join(layouts), u32(len(records)) + b"".join(contents)
 
 
-def check(name, layout, original, transfers=TRANSFERS, is_transfer_known=True):
+def check(name, layout, original, transfers=USUAL_TRANSFERS, is_transfer_known=True):
     Path("layout").write_text(layout.replace(";", "\n"))
     for transfer in transfers:
-        source, target = TRANSFERS[transfer]
-        damaged = re.sub(source, target, original)
+        damaged = damage(original, transfer)
         Path("damaged").write_bytes(damaged)
         Path("repaired").unlink(missing_ok=True)
 
@@ -78,14 +46,14 @@ def check(name, layout, original, transfers=TRANSFERS, is_transfer_known=True):
         doubts = {int(row.split()[0]) for row in rows}
         assert (run.returncode, run.stderr) == (1 if doubts else 0, ""), run.stderr
         repaired = Path("repaired").read_bytes()
-        assert re.sub(source, target, repaired) == damaged == Path("damaged").read_bytes()
+        assert damage(repaired, transfer) == damaged == Path("damaged").read_bytes()
         assert len(repaired) == len(original)
         check_fits(layout, repaired)
 
         # Wherever the repair differs from the truth, it has to have said that it wasn't sure.
-        spots = [found.start() for found in re.finditer(target, damaged)]
-        for spot, was, now in zip(spots, re.findall(source, original), re.findall(source, repaired)):
-            assert was == now or spot in doubts, f"{name}, {transfer}: wrong at {spot}"
+        spots, written = endings_of(original, transfer), endings_of(repaired, transfer)
+        for spot, ending in spots.items():
+            assert ending == written[spot] or spot in doubts, f"{name}, {transfer}: wrong at {spot}"
         # The other transfers mix up CR with LF, and these layouts allow both almost everywhere.
         if transfer in ("lf-to-crlf", "crlf-to-lf"):
             assert len(doubts) < len(spots) / 20
@@ -94,7 +62,7 @@ def check(name, layout, original, transfers=TRANSFERS, is_transfer_known=True):
 
 
 def check_indexed(count):
-    records = turns(count)
+    records = wide_records(count)
     check("index first", *indexed(records, index_first=True), ["lf-to-crlf", "crlf-to-lf"])
     check("index last", *indexed(records, index_first=False), ["lf-to-crlf", "crlf-to-lf"])
 
@@ -109,7 +77,7 @@ def check_loose_text():
 
 def check_reader():
     """The reader has to refuse a file with a byte added, or with a wrong byte in its first turn."""
-    records = turns(5)
+    records = wide_records(5)
     for layout, original in counted(records), indexed(records, True), indexed(records, False):
         check_fits(layout, original)
         first = original.index(records[0])
@@ -124,23 +92,23 @@ def check_reader():
 
 def main():
     check_reader()
-    records = turns(100_000)
+    records = wide_records(100_000)
     check("counted", *counted(records))
     check("transfer unknown", *counted(records), is_transfer_known=False)
-    check("any text", *counted(turns(10_000), text=""), ["lf-to-crlf", "crlf-to-lf"])
+    check("any text", *counted(wide_records(10_000), allowed=""), ["lf-to-crlf", "crlf-to-lf"])
     check_indexed(100_000)
     check_loose_text()
 
-    body = b"".join(record[:5] + record[9:] + b"\0" for record in turns(10_000, ["\r\n"]))
-    layout = f"u32le n; size n; repeat {{; u32le start; u8 who in 1..4; bytes text until 0 {TEXT}; }}"
-    check("terminated text", layout, struct.pack("<I", 4 + len(body)) + body, ["lf-to-crlf"])
+    body = b"".join(record[:5] + record[9:] + b"\0" for record in wide_records(10_000, ["\r\n"]))
+    layout = f"u32le n; size n; repeat {{; u32le start; u8 who in 1..4; bytes text until 0 {IN_ASCII}; }}"
+    check("terminated text", layout, u32(4 + len(body)) + body, ["lf-to-crlf"])
 
     cells = b"and so,\n" * 100_000
     layout = "u32le count; size 4 + 8 * count; repeat count {; bytes cell 8; }"
-    check("only a size", layout, struct.pack("<I", 100_000) + cells, ["lf-to-crlf"])
+    check("only a size", layout, u32(100_000) + cells, ["lf-to-crlf"])
 
     text = b"and then\n" * 500_000
-    check("one text", "u32le n; bytes text n", struct.pack("<I", len(text)) + text, ["lf-to-crlf"])
+    check("one text", "u32le n; bytes text n", u32(len(text)) + text, ["lf-to-crlf"])
     check("text to the end", "bytes text until eof in 10, 32..126", text, ["any-to-crlf"])
 
 

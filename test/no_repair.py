@@ -5,9 +5,10 @@ import subprocess
 import time
 from pathlib import Path
 
-from exact_readings import damage
-from long_interviews import SECONDS_ALLOWED
-from shaped_interviews import SHAPES, interview
+from helpers.interviews import SHAPES, interview
+from helpers.transfers import damage
+
+SECONDS_ALLOWED = 30
 
 
 def refusal(name, layout, damaged, *options):

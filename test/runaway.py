@@ -1,13 +1,12 @@
 #!/usr/bin/env python3
 """The built program, $PROGRAM, has to give up on a search that would fill the memory."""
 import os
-import struct
 import subprocess
 import time
 from pathlib import Path
 
-from exact_readings import damage
-from shaped_interviews import turns
+from helpers.interviews import times_last, turns
+from helpers.transfers import damage
 
 MOST_BYTES = 2_000_000_000  # For each 30 MB of a larger file.
 
@@ -44,17 +43,9 @@ def run(layout, damaged, options, seconds_allowed, earlier=None):
     return code
 
 
-def times_last(count):
-    made = turns(count, "utf-8", "mixed")
-    turn = "u8 speaker in 1..4; u16le length; bytes text length in 10, 13, 32..255"
-    layout = f"u32le n; repeat n {{; from times {{; u32le start; }}; {turn}; }}; table times 4 * n"
-    records = [fixed[4:] + struct.pack("<H", len(text)) + text for fixed, text in made]
-    return layout, b"".join([struct.pack("<I", count), *records, *(fixed[:4] for fixed, _ in made)])
-
-
 if __name__ == "__main__":
     # Each run takes about 20 s alone. The other scripts run beside it, and slow/runaways.py times it.
-    layout, original = times_last(10_000)
+    layout, original = times_last(turns(10_000), "in 10, 13, 32..255")
     damaged = damage(original, "lf-to-crlf")
     for earlier in None, b"an earlier repair":
         code = run(layout, damaged, ["-t", "lf-to-crlf"], seconds_allowed=150, earlier=earlier)
