@@ -7,7 +7,6 @@ usage: runaways.py [PATTERN]
 Each case spends its time or its memory in another part of the search. Run it in an empty folder, on
 a quiet machine with four cores. All of them take about fifteen minutes.
 """
-import os
 import random
 import re
 import struct
@@ -17,12 +16,12 @@ import time
 from pathlib import Path
 
 sys.path.insert(0, str(Path(__file__).resolve().parent.parent / "test"))
+from helpers.checks import run_within_limit
 from helpers.interviews import (
     IN_ASCII, back_to_back_ends, back_to_back_lengths, counted, ended_by_lf, mill_texts, records_of, times_last,
     turn_layout, turns, u32, wide_records,
 )
 from helpers.transfers import damage
-from runaway import run
 
 SECONDS_ALLOWED = 75
 SECONDS_PROMISED, BYTES_PROMISED = 20, 1_500_000_000
@@ -118,9 +117,9 @@ def borderline():
             u32(count) + b"".join(b"\1" + text + b"\0" for text in texts))
 
 
-def check_gave_up_fairly(name, options):
-    """Runs the latest case with no limit, until it has taken more than a run is promised."""
-    command = [os.environ["PROGRAM"], "layout", "damaged", "repaired", *options, "--no-limit"]
+def check_gave_up_fairly(name, done):
+    """Repeats the latest run with no limit, until it has taken more than a run is promised."""
+    command = [*done.command, "--no-limit"]
     began = time.monotonic()
     with subprocess.Popen(command, stdout=subprocess.DEVNULL, stderr=subprocess.DEVNULL) as child:
         while child.poll() is None:
@@ -143,21 +142,19 @@ def main(pattern=""):
     for name, transfer, layout, file, decision in decided_runaways():
         if re.search(pattern, name):
             print(f"{name}: ", end="")
-            Path("decisions").write_text(decision)
-            options = ["-t", transfer]
-            assert run(layout, file, options, SECONDS_ALLOWED) <= 1, name
-            assert run(layout, file, [*options, "--decisions", "decisions"], SECONDS_ALLOWED) == 4, name
-            check_gave_up_fairly(name, [*options, "--decisions", "decisions"])
+            assert run_within_limit(layout, file, transfer, SECONDS_ALLOWED).code in (0, 1), name
+            done = run_within_limit(layout, file, transfer, SECONDS_ALLOWED, decisions=decision)
+            assert done.code == 4, name
+            check_gave_up_fairly(name, done)
 
     for cases, codes in (runaways(), {4}), (borderline(), {0, 1, 4}), (finishers(), {0, 1}):
         for name, transfer, make in cases:
             if re.search(pattern, name):
                 print(f"{name}: ", end="")
-                options = ["-t", transfer] if transfer else []
-                code = run(*make(), options, SECONDS_ALLOWED)
-                assert code in codes, name
-                if code == 4:
-                    check_gave_up_fairly(name, options)
+                done = run_within_limit(*make(), transfer, SECONDS_ALLOWED)
+                assert done.code in codes, name
+                if done.code == 4:
+                    check_gave_up_fairly(name, done)
 
 
 if __name__ == "__main__":

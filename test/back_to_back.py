@@ -2,10 +2,9 @@
 """Has the built program, $PROGRAM, repair texts that lie back to back, with their lengths ahead of them all."""
 import random
 import struct
-import time
 
-from exact_readings import repair
 from helpers.interviews import IN_ASCII, back_to_back_ends, back_to_back_lengths, mill_texts, u32
+from helpers.program import run
 from helpers.transfers import CRLF, LF, damage
 
 # Alone, each takes well under a second. The other scripts run beside this one.
@@ -37,12 +36,10 @@ def check(store, texts, transfer="lf-to-crlf"):
     """Every spot has to be certain, and right. Returns the report."""
     layout, original = store(texts)
     damaged = damage(original, transfer)
-    began = time.monotonic()
-    code, report, repaired = repair(layout, damaged, transfer)
-    seconds = time.monotonic() - began
-    print(f"{store.__name__}, {len(texts)} texts, {transfer}: {len(damaged)} bytes, {seconds:.2f} s")
-    assert code == 0 and repaired == original and seconds < SECONDS_ALLOWED, report[:200]
-    return report
+    done = run(layout, damaged, transfer, SECONDS_ALLOWED)
+    print(f"{store.__name__}, {len(texts)} texts, {transfer}: {len(damaged)} bytes, {done.seconds:.2f} s")
+    assert done.code == 0 and done.repaired == original, done.message or done.report[:200]
+    return done.report
 
 
 def all_changed(spots):

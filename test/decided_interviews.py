@@ -1,15 +1,11 @@
 #!/usr/bin/env python3
 """Has the built program, $PROGRAM, apply decisions to long interviews, exactly and in good time."""
-import os
 import random
-import re
-import subprocess
-import time
-from pathlib import Path
 
-from exact_readings import true_readings
+from helpers.bytewise_search import true_readings
 from helpers.interviews import SHAPES, counted, interview, wide_records
 from helpers.layout_reader import check_fits
+from helpers.program import run
 from helpers.transfers import CR, CRLF, LABELS, LF, TRANSFERS, damage, endings_of
 
 # Alone, a repair takes half a second and a clash two. The other scripts run beside this one.
@@ -17,36 +13,29 @@ SECONDS_ALLOWED = 20
 NAMES = {ending: label for label, ending in LABELS.items()}
 
 
-def run(layout, damaged, transfer, decisions):
+def decide(layout, damaged, transfer, decisions):
     """`decisions` has an offset or a name, and an ending, for each line."""
-    Path("layout").write_text(layout.replace(";", "\n"))
-    Path("damaged").write_bytes(damaged)
-    Path("decisions").write_text("".join(f"{what} {NAMES[ending]}\n" for what, ending in decisions))
-    Path("repaired").unlink(missing_ok=True)
-    command = [os.environ["PROGRAM"], "layout", "damaged", "repaired", "--decisions", "decisions"]
-    began = time.monotonic()
-    done = subprocess.run(command + (["-t", transfer] if transfer else []),
-                          capture_output=True, text=True, timeout=SECONDS_ALLOWED)
-    print(f"{len(damaged)} bytes, {len(decisions)} decisions, {transfer}: "
-          f"exit {done.returncode}, {time.monotonic() - began:.2f} s")
+    text = "".join(f"{what} {NAMES[ending]}\n" for what, ending in decisions)
+    done = run(layout, damaged, transfer, SECONDS_ALLOWED, decisions=text)
+    print(f"{len(damaged)} bytes, {len(decisions)} decisions, {transfer}: exit {done.code}, {done.seconds:.2f} s")
     return done
 
 
 def readings_in(done, transfer):
     """Returns each spot's readings, as the report and the repair have them."""
-    assert done.stderr == "", done.stderr
-    written = endings_of(Path("repaired").read_bytes(), transfer)
+    assert done.message == "", done.message
+    written = endings_of(done.repaired, transfer)
     readings = {spot: {ending} for spot, ending in written.items()}
-    rows = re.findall(r"^ *(\d+) +\d+  \w+ +(\w+)(?: or (\w+))?", done.stdout, re.MULTILINE)
-    for spot, *others in rows:
-        readings[int(spot)] |= {LABELS[other] for other in others if other}
-    assert done.returncode == min(len(rows), 1)
+    rows = done.doubts()
+    for spot, _, _, others in rows:
+        readings[spot] |= {LABELS[other] for other in others}
+    assert done.code == min(len(rows), 1)
     return readings
 
 
 def check_clash(done, line):
-    assert (done.returncode, done.stdout) == (3, "") and not Path("repaired").exists()
-    assert f"line {line} of the decisions" in done.stderr, done.stderr
+    assert (done.code, done.report) == (3, "") and done.repaired is None
+    assert f"line {line} of the decisions" in done.message, done.message
 
 
 def check_against_bytewise(transfer):
@@ -54,33 +43,34 @@ def check_against_bytewise(transfer):
     damaged = damage(original, transfer)
     truth = endings_of(original, transfer)
     decided = dict(random.Random(1).sample(sorted(truth.items()), len(truth) // 3))
-    done = run(layout, damaged, transfer, decided.items())
+    done = decide(layout, damaged, transfer, decided.items())
 
     before, after = true_readings(damaged, transfer), true_readings(damaged, transfer, decided)
     assert readings_in(done, transfer) == after, f"{transfer}: wrong readings"
     certain, sure = (sum(len(it) == 1 for it in readings.values()) for readings in (before, after))
-    assert f"({certain} certain, {sure - certain} settled, {len(truth) - sure} in doubt)" in done.stdout
+    assert f"({certain} certain, {sure - certain} settled, {len(truth) - sure} in doubt)" in done.report
 
 
 def check_spots(layout, original, transfer, is_named):
     damaged, option = damage(original, transfer), transfer if is_named else None
     truth = endings_of(original, transfer)
     decisions = random.Random(2).sample(sorted(truth.items()), min(len(truth), 100_000))
-    readings = readings_in(run(layout, damaged, option, decisions), transfer)
+    done = decide(layout, damaged, option, decisions)
+    readings = readings_in(done, transfer)
     assert all(readings[spot] == {ending} for spot, ending in decisions)
     assert all(ending in readings[spot] for spot, ending in truth.items())
-    check_fits(layout, Path("repaired").read_bytes())
+    check_fits(layout, done.repaired)
 
     # Only a search can refuse this line, and each line above it needs one to accept it.
     decisions.insert(len(decisions) - 7, ("text", CR))
-    check_clash(run(layout, damaged, option, decisions), len(decisions) - 7)
+    check_clash(decide(layout, damaged, option, decisions), len(decisions) - 7)
 
 
 def check_field(ending, transfer):
     """The start times are all 0, so the decision leaves no doubts."""
     layout, original = counted([bytes(4) + record[4:] for record in wide_records(100_000, [ending.decode()])])
-    done = run(layout, damage(original, transfer), transfer, [("text", ending)])
-    assert done.returncode == 0 and Path("repaired").read_bytes() == original, done.stdout[:200]
+    done = decide(layout, damage(original, transfer), transfer, [("text", ending)])
+    assert done.code == 0 and done.repaired == original, done.report[:200]
 
 
 def main():

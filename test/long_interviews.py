@@ -1,18 +1,10 @@
 #!/usr/bin/env python3
 """Damages long interviews, and has the built program, $PROGRAM, repair them in good time."""
-import os
-import subprocess
-import time
 from itertools import accumulate
-from pathlib import Path
 
+from helpers.checks import check_repairs
 from helpers.interviews import IN_ASCII, SHAPES, counted, interview, u32, wide_layout, wide_records
 from helpers.layout_reader import check_fits
-from helpers.transfers import damage, endings_of
-
-# Most cases take well under a second. One whose search stopped being linear would take many minutes.
-SECONDS_ALLOWED = 30
-USUAL_TRANSFERS = ["lf-to-crlf", "any-to-crlf", "crlf-to-lf", "cr-to-lf"]
 
 
 def indexed(records, index_first):
@@ -29,50 +21,18 @@ def indexed(records, index_first):
     return "u32le count; " + "; ".join(layouts), u32(len(records)) + b"".join(contents)
 
 
-def check(name, layout, original, transfers=USUAL_TRANSFERS, is_transfer_known=True):
-    Path("layout").write_text(layout.replace(";", "\n"))
-    for transfer in transfers:
-        damaged = damage(original, transfer)
-        Path("damaged").write_bytes(damaged)
-        Path("repaired").unlink(missing_ok=True)
-
-        began = time.monotonic()
-        command = [os.environ["PROGRAM"], "layout", "damaged", "repaired"]
-        command += ["-t", transfer] if is_transfer_known else []
-        run = subprocess.run(command, capture_output=True, text=True, timeout=SECONDS_ALLOWED)
-        seconds = time.monotonic() - began
-
-        rows = run.stdout.partition("\n\n")[2].splitlines()[1:]
-        doubts = {int(row.split()[0]) for row in rows}
-        assert (run.returncode, run.stderr) == (1 if doubts else 0, ""), run.stderr
-        repaired = Path("repaired").read_bytes()
-        assert damage(repaired, transfer) == damaged == Path("damaged").read_bytes()
-        assert len(repaired) == len(original)
-        check_fits(layout, repaired)
-
-        # Wherever the repair differs from the truth, it has to have said that it wasn't sure.
-        spots, written = endings_of(original, transfer), endings_of(repaired, transfer)
-        for spot, ending in spots.items():
-            assert ending == written[spot] or spot in doubts, f"{name}, {transfer}: wrong at {spot}"
-        # The other transfers mix up CR with LF, and these layouts allow both almost everywhere.
-        if transfer in ("lf-to-crlf", "crlf-to-lf"):
-            assert len(doubts) < len(spots) / 20
-        print(f"{name}, {transfer}: {len(damaged)} bytes, {len(spots)} spots, "
-              f"{len(doubts)} in doubt, {seconds:.2f} s")
-
-
 def check_indexed(count):
     records = wide_records(count)
-    check("index first", *indexed(records, index_first=True), ["lf-to-crlf", "crlf-to-lf"])
-    check("index last", *indexed(records, index_first=False), ["lf-to-crlf", "crlf-to-lf"])
+    check_repairs("index first", *indexed(records, index_first=True), ["lf-to-crlf", "crlf-to-lf"])
+    check_repairs("index last", *indexed(records, index_first=False), ["lf-to-crlf", "crlf-to-lf"])
 
 
 def check_loose_text():
-    """The plain search would take minutes on some of these, and `check` allows no warning."""
+    """The plain search would take minutes on some of these, and `check_repairs` allows no warning."""
     for shape in SHAPES:
-        check(f"{shape}, UTF-8", *interview(shape, "utf8", "mixed"), ["any-to-crlf"])
-        check(f"{shape}, UTF-16", *interview(shape, "utf16", "lf"), ["crlf-to-lf"])
-    check("zero after each text", *interview("zero", "utf8", "mixed"), ["any-to-crlf"])
+        check_repairs(f"{shape}, UTF-8", *interview(shape, "utf8", "mixed"), ["any-to-crlf"])
+        check_repairs(f"{shape}, UTF-16", *interview(shape, "utf16", "lf"), ["crlf-to-lf"])
+    check_repairs("zero after each text", *interview("zero", "utf8", "mixed"), ["any-to-crlf"])
 
 
 def check_reader():
@@ -93,23 +53,23 @@ def check_reader():
 def main():
     check_reader()
     records = wide_records(100_000)
-    check("counted", *counted(records))
-    check("transfer unknown", *counted(records), is_transfer_known=False)
-    check("any text", *counted(wide_records(10_000), allowed=""), ["lf-to-crlf", "crlf-to-lf"])
+    check_repairs("counted", *counted(records))
+    check_repairs("transfer unknown", *counted(records), is_named=False)
+    check_repairs("any text", *counted(wide_records(10_000), allowed=""), ["lf-to-crlf", "crlf-to-lf"])
     check_indexed(100_000)
     check_loose_text()
 
     body = b"".join(record[:5] + record[9:] + b"\0" for record in wide_records(10_000, ["\r\n"]))
     layout = f"u32le n; size n; repeat {{; u32le start; u8 who in 1..4; bytes text until 0 {IN_ASCII}; }}"
-    check("terminated text", layout, u32(4 + len(body)) + body, ["lf-to-crlf"])
+    check_repairs("terminated text", layout, u32(4 + len(body)) + body, ["lf-to-crlf"])
 
     cells = b"and so,\n" * 100_000
     layout = "u32le count; size 4 + 8 * count; repeat count {; bytes cell 8; }"
-    check("only a size", layout, u32(100_000) + cells, ["lf-to-crlf"])
+    check_repairs("only a size", layout, u32(100_000) + cells, ["lf-to-crlf"])
 
     text = b"and then\n" * 500_000
-    check("one text", "u32le n; bytes text n", u32(len(text)) + text, ["lf-to-crlf"])
-    check("text to the end", "bytes text until eof in 10, 32..126", text, ["any-to-crlf"])
+    check_repairs("one text", "u32le n; bytes text n", u32(len(text)) + text, ["lf-to-crlf"])
+    check_repairs("text to the end", "bytes text until eof in 10, 32..126", text, ["any-to-crlf"])
 
 
 if __name__ == "__main__":

@@ -1,12 +1,11 @@
 #!/usr/bin/env python3
 """Has the built program, $PROGRAM, repair long interviews that are stored in less usual ways."""
-import re
-import time
 from itertools import accumulate
 
-from exact_readings import repair
+from helpers.checks import check_true_or_in_doubt
 from helpers.interviews import FIELDS, IN_UTF8, records_of, times_last, turn_layout, turns, u32
-from helpers.transfers import damage, endings_of
+from helpers.program import run
+from helpers.transfers import damage
 
 
 def lengths_last(made, allowed):
@@ -61,20 +60,12 @@ def linked(made, allowed):
 
 
 def check(store, count, allowed, transfer="lf-to-crlf"):
-    """`repair` fails if it takes a minute, where these should take seconds at most."""
     layout, original = store(turns(count), allowed)
-    damaged = damage(original, transfer)
     name = f"{store.__name__}, {count} turns, {'printable' if allowed else 'any'} text, {transfer}"
-    began = time.monotonic()
-    _, report, repaired = repair(layout, damaged, transfer)
-    print(f"{name}: {time.monotonic() - began:.2f} s")
-    assert damage(repaired, transfer) == damaged
-
-    # Wherever the repair differs from the truth, it has to have said that it wasn't sure.
-    doubts = set(map(int, re.findall(r"^ *(\d+) ", report, re.MULTILINE)))
-    written = endings_of(repaired, transfer)
-    for spot, ending in endings_of(original, transfer).items():
-        assert ending == written[spot] or spot in doubts, f"{name}: wrong at {spot}"
+    # Alone, each takes seconds at most.
+    done = run(layout, damage(original, transfer), transfer, seconds_allowed=60)
+    print(f"{name}: {done.seconds:.2f} s")
+    check_true_or_in_doubt(name, done, original, transfer)
 
 
 for store in count_last, lengths_first, end_mark, even_sizes, summed_lengths, linked:
