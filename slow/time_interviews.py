@@ -1,7 +1,7 @@
 #!/usr/bin/env python3
-"""Times programs on the interviews that TICKET.md describes, and compares all that they write.
+"""Times programs on long interviews in each of the usual shapes, and compares all that they write.
 
-usage: ticket_load.py [FOLDER PATTERN PROGRAM...]
+usage: time_interviews.py [FOLDER PATTERN PROGRAM...]
 
 The interviews are made in FOLDER, unless they're already there. PATTERN is a regular expression
 that picks cases by name, such as 'plain-utf16-.*-named'. With no arguments it times $PROGRAM on
