@@ -1,10 +1,10 @@
 import random
 import ./formats
-import ./parser
+import ./helpers { layout_of }
 import ./transfers { Transfer }
 
 fn best_of(source: Str) -> (Int, u8, u8)? {
-  fields = parser.parse(source.replace(";", "\n")).instructions.filter_map(instruction => {
+  fields = layout_of(source).instructions.filter_map(instruction => {
     if instruction.operation is :number(field) { some(field) } else { none }
   })
 

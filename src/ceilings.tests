@@ -2,13 +2,13 @@
 import random
 import ./brute_force
 import ./formats
-import ./parser
+import ./helpers { layout_of }
 import ./transfers { Transfer }
 
-const source = "repeat 9 \{\nu8 words\nrepeat words % 3 \{\nu8 n\nbytes word n % 2\n}\n}"
+const source = `repeat 9 {; u8 words; repeat words % 3 {; u8 n; bytes word n % 2; }; }`
 
 fn ceilings_of(lattice: Lattice, care: Care = Care {}, most_effort: Int = 1 << 20) -> Ceilings {
-  layout = parser.parse(source)
+  layout = layout_of(source)
   nest = Nest.of(layout) else panic("the layout has a nest")
   Ceilings(nest, lattice, layout.register_count, most_effort, care)
 }

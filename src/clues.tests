@@ -1,8 +1,8 @@
-import ./parser
+import ./helpers { layout_of }
 
 // Returns the cells at which the table is tried, if the first record is at an offset.
 fn starts(entry: Str, offset: Int, damaged: Str) -> List<Int> {
-  layout = parser.parse("from t \{; {entry}; }; at o; table t 9".replace(";", "\n"))
+  layout = layout_of("from t \{; {entry}; }; at o; table t 9")
   guess_at = layout.instructions.find_where(it => it.operation is :guess(_)) else panic("a guess")
   clue = find(layout, guess_at)
   landmark = if clue is some(known) { known.landmark(offset) } else { no_landmark() }

@@ -1,10 +1,10 @@
+import ./helpers { layout_of }
 import ./lattices { Lattice }
-import ./parser
 
 // The spots are at 2 and 5.
 fn parse_example(text: [u8]) -> List<Decision> {
-  source = "u8 n\ntable t 0\nbytes text n\nfrom t \{\nbytes entry 0\n}\nmagic 0"
-  parse(text, parser.parse(source), Lattice("\u{6}a\r\nb\r\nc\0", :lf_to_crlf).spots)
+  source = `u8 n; table t 0; bytes text n; from t {; bytes entry 0; }; magic 0`
+  parse(text, layout_of(source), Lattice("\u{6}a\r\nb\r\nc\0", :lf_to_crlf).spots)
 }
 
 test "lines may end in any way, and blank ones and comments are counted" {

@@ -1,7 +1,7 @@
 import random
 import unicode
 import ./formats { Format }
-import ./parser
+import ./helpers { layout_of }
 import ./transfers { Transfer }
 
 // Makes the table a cell at a time.
@@ -33,7 +33,7 @@ fn plain_row(spot: Spot, repair: Repair, layout: Layout) -> List<Text> {
 }
 
 fn check_table(source: Str, original: [u8], transfer: Transfer) {
-  layout = parser.parse(source)
+  layout = layout_of(source)
   damaged = transfer.apply(original)
   repair = Repair(repairs.find_fit(layout, damaged, transfer), damaged, piece_size: 2)
   if not repair.fit.has_doubts() { return }
@@ -50,7 +50,7 @@ test "the table is the one that a cell at a time gives" (
 ) {
   var rng = random.new(seed)
   for format in Format.all {
-    check_table(format.layout(), format.sample(edit rng), transfer)
+    check_table(format.source, format.sample(edit rng), transfer)
   }
 
   check_table("bytes text until eof", concat([lines.join("\n"), " ".repeat(40), "\n"]), transfer)

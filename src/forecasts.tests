@@ -1,9 +1,9 @@
+import ./helpers { layout_of }
 import ./liveness
-import ./parser
 
 // That a forecast loses no original is tested in sweep.tests.
 fn forecast_of(source: Str, damaged: Str, take effort: Int = 1000) -> Span? {
-  layout = parser.parse(source.replace(";", "\n"))
+  layout = layout_of(source)
   series = Series.of(layout, liveness.live_registers(layout)) else panic("there's a series")
   registers = List.filled(layout.register_count, i128(0))
   bytes_left(series, Lattice(damaged, :crlf_to_lf), registers, edit effort)

@@ -2,7 +2,7 @@
 // Their lengths and offsets are near 10 and 13, so that those get damaged too.
 import random { Rng }
 
-// A semicolon stands for a line break.
+// The sources are for `helpers.layout_of`.
 pub table Format | source: Str {
   free_bytes     | `u16le a; bytes b 4`
   two_lengths    | `u8 a; bytes x a % 4; u8 b; bytes y b - 9 in 1, 10, 13`
@@ -19,8 +19,6 @@ pub table Format | source: Str {
   terminated     | `u8 s; size s - 5; bytes name until 0; bytes rest until eof in 1..13`
   lines          | `repeat 2 {; bytes line until 10; }; bytes last until 13; u8 z`
 }
-
-pub fn Format.layout(self) -> Text { @source.replace(";", "\n") }
 
 pub fn Format.accepts(self, file: [u8]) -> Bool {
   size_read(self, file.map(byte => Int(byte))) == file.size

@@ -1,9 +1,9 @@
 // Small interviews in the usual shapes. Their numbers are near 10 and 13, and their texts are full
 // of bytes that could be a turn's first fields, so they can be misread in far more ways than real
-// ones.
+// ones. The layouts are for `helpers.layout_of`.
 import random { Rng }
 
-// A semicolon stands for a line break, and TURN for the fields of a turn.
+// TURN stands for the fields of a turn.
 pub table Shape | source: Str {
   counted       | `repeat count {; TURN; }`
   uncounted     | `repeat {; TURN; }`
@@ -20,7 +20,7 @@ pub fn Shape.layout(self, edit rng: Rng) -> Text {
   allowed = ["", "", "in 10, 13, 97", "in 1..97", "in 1..10, 97"][rng.below(5)]
   turn = "u8 start; u8 speaker in 1..4; u8 length; bytes text length {allowed}"
   size = if rng.below(4) == 0 { "" } else { "size total" }
-  "u16le total; {size}; u8 count; {@source.replace("TURN", turn)}".replace(";", "\n")
+  "u16le total; {size}; u8 count; {@source.replace("TURN", turn)}"
 }
 
 pub fn Shape.sample(self, edit rng: Rng) -> List<u8> {
@@ -96,7 +96,7 @@ pub fn with_late_table(edit rng: Rng, filler: Str) -> (Text, List<u8>) {
     else => ("from u \{; u8 e in 7; }; table t 2 * count; table u 1", concat([entries, "\u{7}"]))
   }
 
-  ("u8 count; repeat count \{; {turn}; }; {place}".replace(";", "\n"), file + ending)
+  ("u8 count; repeat count \{; {turn}; }; {place}", file + ending)
 }
 
 // Ways to store the lengths of some texts ahead of them all. TEXT stands for their allowed values.
@@ -145,7 +145,7 @@ pub fn Ahead.store(self, texts: [Text], allowed: Str, edit rng: Rng) -> (Text, L
   }
 
   source = @source.replace("TITLE", title_source).replace("TEXT", allowed)
-  ("{source}; {tail_source}".replace(";", "\n"), concat([head, title, texts.join(""), tail]))
+  ("{source}; {tail_source}", concat([head, title, texts.join(""), tail]))
 }
 
 // Returns a layout that's put together at random, and that a good many files fit.
@@ -161,7 +161,7 @@ pub fn any_layout(edit rng: Rng) -> Text {
   }
 
   tally = ["", "", "", "check w == v % 3"][rng.below(4)]
-  "u8 v; let w = 0; {size}; {source}; {ending}; {tally}".replace(";", "\n")
+  "u8 v; let w = 0; {size}; {source}; {ending}; {tally}"
 }
 
 // The same, for a counted loop whose records have counts of their own.
@@ -174,7 +174,7 @@ pub fn any_nest(edit rng: Rng) -> Text {
   size = ["", "", "size v + 12", "size 3 * v"][rng.below(4)]
   ending = ["", "bytes rest until eof", "check w == v % 3; repeat \{; u8 z; }"][rng.below(3)]
   record = "u8 c; {extras[0]}; repeat c % 4 \{; u8 d; {extras[1]}; }; {extras[2]}"
-  "u8 v; let w = 0; {size}; repeat v % 7 \{; {record}; }; {ending}".replace(";", "\n")
+  "u8 v; let w = 0; {size}; repeat v % 7 \{; {record}; }; {ending}"
 }
 
 // The same, for a layout that mostly ends in runs whose sizes are known before them.
@@ -211,7 +211,7 @@ pub fn any_series(edit rng: Rng) -> Text {
   table = if body.contains("from") { "table t v % 7" } else { "" }
   tally = ["", "", "check w == v % 3"][rng.below(3)]
   first = if rng.below(2) == 0 { "{table}; {before}" } else { "{before}; {table}" }
-  "u8 v; let w = 0; {size}; {first}; {body}; {tally}".replace(";", "\n")
+  "u8 v; let w = 0; {size}; {first}; {body}; {tally}"
 }
 
 fn any_block(edit rng: Rng, edit names: Int, depth: Int) -> Text {

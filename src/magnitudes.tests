@@ -1,8 +1,6 @@
-import ./parser
+import ./helpers { layout_of }
 
-fn is_safe(source: Str) -> Bool {
-  cannot_overflow(parser.parse(source.replace(";", "\n")), 1 << 32)
-}
+fn is_safe(source: Str) -> Bool { cannot_overflow(layout_of(source), 1 << 32) }
 
 test is_safe {
   `u64le n; u32le k; at n * k + here`                    => true

@@ -1,9 +1,9 @@
-import ./parser
+import ./helpers { layout_of }
 
 // Returns the least that a round of each inner loop reads, or none if there's no nest.
 fn least_rounds(record: Str) -> List<Int>? {
   source = "u8 k; repeat k \{; u8 c; {record}; }"
-  nest = try Nest.of(parser.parse(source.replace(";", "\n")))
+  nest = try Nest.of(layout_of(source))
   nest.body.filter_map(part => if part is :inner(inner) { some(inner.least_bytes) } else { none })
 }
 

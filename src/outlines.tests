@@ -1,8 +1,8 @@
-import ./parser
+import ./helpers { layout_of }
 
 // That an outline loses no original is tested in sweep.tests.
 fn chunk_count(source: Str) -> Int {
-  outline = Outline.of(parser.parse("u8 k; {source}".replace(";", "\n"))) else return 0
+  outline = Outline.of(layout_of("u8 k; {source}")) else return 0
   outline.chunks.size
 }
 

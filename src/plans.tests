@@ -1,8 +1,8 @@
-import ./parser
+import ./helpers { layout_of }
 
 // Has a word for each step that does something. A * means that offsets are told apart there.
 fn outline_of(source: Str) -> Text {
-  plan = Plan(parser.parse(source.replace(";", "\n")), most_bytes: 1000)
+  plan = Plan(layout_of(source), most_bytes: 1000)
   words = plan.steps.filter_map(step => {
     word: Text = match step.action {
       :number(_, _, _) => "number"

@@ -2,11 +2,11 @@ import ./agreements
 import ./brute_force { ShortFile }
 import ./decisions { Decision }
 import ./endings { Ending }
-import ./parser
+import ./helpers { layout_of }
 
 // `choices` has a line of the layout and an offset for each choice, in order.
 fn is_confirmed(source: Str, file: Str, choices: [(Int, Size)]) -> Bool {
-  layout = parser.parse(source.replace(";", "\n"))
+  layout = layout_of(source)
   route = layout.instructions.map(instruction => {
     if instruction.operation is not :repeat(_) | :guess(_) { return [] }
     choices.filter(((line, _)) => line == instruction.line).map(((_, at)) => at).reversed()
@@ -38,7 +38,7 @@ test is_confirmed {
 
 test "a field is kept to the endings that are named for it" (file: ShortFile, only: List<Ending>) {
   source = each("u8 a; bytes x 3", "bytes a 1; bytes x until 10", "u8 x; bytes x until 98")
-  plain = parser.parse("{source}; bytes rest until eof".replace(";", "\n"))
+  plain = layout_of("{source}; bytes rest until eof")
   made = only.first_items(2).map(ending => Decision { line: 1, subject: :field("x"), ending })
   layout = agreements.narrowed(plain, made)
 

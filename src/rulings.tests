@@ -2,15 +2,15 @@ import random { Rng }
 import ./brute_force
 import ./endings { Ending }
 import ./formats { Format }
+import ./helpers { layout_of, only_plain }
 import ./interviews { Shape }
-import ./parser
 import ./schedules { CutShort }
 
 // A file that some transfer turns into the damaged one. `ways` has the bytes of the fields named x,
 // for each way that the layout can read it.
 data Original { transfer: Transfer, bytes: List<u8>, ways: List<List<List<u8>>> }
 
-// These are read by `ways_to_read`. A semicolon stands for a line break.
+// These are read by `ways_to_read`.
 table Sample | source: Str {
   whole      | `bytes x until eof`
   middle     | `u8 n; bytes x n % 4; bytes rest until eof`
@@ -75,7 +75,7 @@ fn any_decisions(edit rng: Rng, offsets: [Size], truth: [Ending], has_x: Bool) -
 
 fn check_decisions(source: Str, damaged: [u8], originals: [Original], has_x: Bool, edit rng: Rng) {
   if originals.is_empty() { return }
-  layout = parser.parse(source.replace(";", "\n"))
+  layout = layout_of(source)
   candidates = Set.of(originals.map(original => original.transfer)).keys()
   first = verdicts.settle(layout, damaged, candidates) catch :disagreement(_) { return }
   transfer = first.repair.fit.transfer
@@ -143,10 +143,8 @@ test "so do decisions on spots, in each format" (seed: u64, format: Format, tran
   check_decisions(source, damaged, originals, has_x: false, edit rng)
 }
 
-const only_plain = "; if 0 > 1 \{; at 0x100000000 * 0x100000000 * 0x100000000 * 0x100000000; }"
-
 fn decide_text(source: Str, damaged: [u8], candidates: [Transfer], text: Str) -> Verdict {
-  layout = parser.parse(source.replace(";", "\n"))
+  layout = layout_of(source)
   first = verdicts.settle(layout, damaged, candidates)
   made = decisions.parse(text, layout, first.repair.fit.spots)
   decide(first, layout, made)
@@ -190,31 +188,17 @@ test "wherever the limit falls, decisions give up or have the outcome that they 
   set_time_limit(120s)
   var rng = random.new(seed)
   source = shape.layout(edit rng) + if rng.below(3) == 0 { only_plain } else { "" }
-  layout = parser.parse(source.replace(";", "\n").replace("bytes text", "bytes x"))
+  layout = layout_of(source.replace("bytes text", "bytes x"))
   original = shape.sample(edit rng)
   damaged = transfer.apply(original)
   first = verdicts.settle(layout, damaged, [transfer]) catch :none_fits(_) { return }
   truth = brute_force.replaced_endings(original, transfer)
   made = any_decisions(edit rng, spot_offsets(damaged, transfer), truth, has_x: true)
-  expected = outcome_within(Budget.unlimited(), first, layout, made)
-  expect expected is not none
-
-  for is_time in [true, false] {
-    var amount = 0
-    loop {
-      budget = if is_time { Budget(1000 * amount, 1 << 40) } else { Budget(1 << 60, amount) }
-      if outcome_within(budget, first, layout, made) is some(outcome) {
-        expect expected == outcome
-        break
-      }
-
-      amount += 100 + amount / 2 + rng.below(amount + 1)
-    }
-  }
+  _ = helpers.check_rising_limits(edit rng, budget => outcome_within(budget, first, layout, made))
 }
 
 test "the limit is for the searches with and without decisions together" {
-  layout = parser.parse("repeat \{\nu8 any\n}\nbytes x 0")
+  layout = layout_of(`repeat {; u8 any; }; bytes x 0`)
   damaged = "a\n".repeat(200)
   made = [Decision { line: 1, subject: :field("x"), ending: :lf }]
   var budget = Budget(0, 1 << 40), time = 1_000_000

@@ -3,7 +3,7 @@ import system { FakeLog }
 import ./brute_force
 import ./endings { Endings }
 import ./formats { Format }
-import ./parser
+import ./helpers { layout_of }
 import ./transfers { Transfer }
 
 fn check_against_brute_force(
@@ -34,7 +34,7 @@ fn check_against_brute_force(
 test "the readings are exactly those of the originals that fit" (seed: u64, transfer: Transfer) {
   var rng = random.new(seed)
   for format in Format.all {
-    layout = parser.parse(format.layout())
+    layout = layout_of(format.source)
     check_against_brute_force(format, layout, transfer, format.sample(edit rng))
     check_against_brute_force(format, layout, transfer, formats.noise(edit rng))
   }
@@ -45,12 +45,12 @@ test "a narrowed lattice has just the originals that it allows" (seed: u64, tran
   for format in Format.all {
     file = format.sample(edit rng)
     allowed = brute_force.some_readings(file, transfer, edit rng)
-    check_against_brute_force(format, parser.parse(format.layout()), transfer, file, allowed)
+    check_against_brute_force(format, layout_of(format.source), transfer, file, allowed)
   }
 }
 
 // Pairs of layouts that mean the same. The first lets the search take a shortcut, and the second
-// doesn't. A semicolon stands for a line break.
+// doesn't.
 const shortcuts: List<(Text, Text)> = [
   (
     `u8 c; repeat c {; u8 n; bytes x n % 9; }; repeat {; u8 z in 1..13; }`,
@@ -73,9 +73,7 @@ const shortcuts: List<(Text, Text)> = [
 ]
 
 fn possible_readings(layout: Str, lattice: Lattice) -> List<Endings>? {
-  found = search(parser.parse(layout.replace(";", "\n")), lattice) catch DeadEnd { .. } {
-    return none
-  }
+  found = search(layout_of(layout), lattice) catch DeadEnd { .. } { return none }
 
   found.possible
 }
@@ -93,27 +91,27 @@ test "shortcuts change no answer in longer files" (seed: u64, transfer: Transfer
 
 // Searches a file that has had each CR LF turned into LF.
 fn search_text(layout: Str, damaged: [u8]) -> Findings {
-  search(parser.parse(layout), Lattice(damaged, :crlf_to_lf))
+  search(layout_of(layout), Lattice(damaged, :crlf_to_lf))
 }
 
 test "readings that don't matter later are merged, so 2^200 originals take no time" {
-  layout = List.filled_by(200, i => "u8 field{i}").join("\n")
-  found = search(parser.parse(layout), Lattice("\n".repeat(200), :cr_to_lf))
+  layout = List.filled_by(200, i => "u8 field{i}").join("; ")
+  found = search(layout_of(layout), Lattice("\n".repeat(200), :cr_to_lf))
   expect found.possible == List.filled(200, Endings.of([:cr, :lf]))
 }
 
 test "a file that can't fit is reported where the best attempt ended" {
-  expect search_text("u8 a\nu8 b in 0", "xy") fails DeadEnd { cell: 1, line: some(2) }
+  expect search_text("u8 a; u8 b in 0", "xy") fails DeadEnd { cell: 1, line: some(2) }
   expect search_text("u8 a", "xy") fails DeadEnd { cell: 1, line: none }
-  expect search_text("u64le n\nbytes text n", [0xff; 8]) fails DeadEnd { cell: 8, line: some(2) }
+  expect search_text("u64le n; bytes text n", [0xff; 8]) fails DeadEnd { cell: 8, line: some(2) }
 }
 
 test "an overflow isn't taken for a misfit" {
-  expect search_text("u64le n\nat n * n", [0xff; 8]) fails OverflowAt { line: 2 }
+  expect search_text("u64le n; at n * n", [0xff; 8]) fails OverflowAt { line: 2 }
 }
 
 test "a crowded search warns once, and goes on" with Log = FakeLog.new() {
-  layout = parser.parse("repeat \{\nu8 any\n}")
+  layout = layout_of(`repeat {; u8 any; }`)
   lattice = Lattice("\n".repeat(20), :cr_to_lf)
   expect search(layout, lattice, warn_above: 5) == search(layout, lattice)
   expect Log.line.calls.size == 2

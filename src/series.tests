@@ -1,10 +1,10 @@
+import ./helpers { layout_of }
 import ./liveness
-import ./parser
 
 // Returns the line at which the series starts. That a forecast loses no original is tested in
 // sweep.tests.
 fn first_line(source: Str) -> Int? {
-  layout = parser.parse(source.replace(";", "\n"))
+  layout = layout_of(source)
   series = try Series.of(layout, liveness.live_registers(layout))
   layout.instructions[series.start].line
 }

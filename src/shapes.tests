@@ -1,7 +1,7 @@
-import ./parser
+import ./helpers { layout_of }
 
 fn has_running_count(source: Str) -> Bool {
-  running_count(parser.parse("u8 n; let k = n; {source}".replace(";", "\n"))) is not none
+  running_count(layout_of("u8 n; let k = n; {source}")) is not none
 }
 
 test has_running_count {
@@ -19,7 +19,7 @@ test has_running_count {
 }
 
 fn longest_chunk(source: Str) -> List<i128> {
-  chunk_lengths(parser.parse(source.replace(";", "\n")), most_bytes: 100).values()
+  chunk_lengths(layout_of(source), most_bytes: 100).values()
 }
 
 test longest_chunk {

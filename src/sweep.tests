@@ -6,8 +6,8 @@ import ./brute_force
 import ./decisions { Decision }
 import ./endings { Ending, Endings }
 import ./formats { Format }
+import ./helpers { layout_of, only_plain }
 import ./interviews { Ahead, Shape }
-import ./parser
 import ./search { DeadEnd }
 import ./transfers { Transfer }
 
@@ -29,7 +29,7 @@ fn check_against_search(
   allowed: [Endings] = [],
   only: Ending? = none,
 ) {
-  var layout = parser.parse(source)
+  var layout = layout_of(source)
   if only is some(ending) {
     made = ["x", "text"].map(name => Decision { line: 1, subject: :field(name), ending })
     layout = agreements.narrowed(layout, made)
@@ -54,8 +54,8 @@ fn check_against_search(
 test "short files in each format" (seed: u64, transfer: Transfer) {
   var rng = random.new(seed)
   for format in Format.all {
-    check_against_search(format.layout(), format.sample(edit rng), transfer)
-    check_against_search(format.layout(), formats.noise(edit rng), transfer)
+    check_against_search(format.source, format.sample(edit rng), transfer)
+    check_against_search(format.source, formats.noise(edit rng), transfer)
   }
 }
 
@@ -106,7 +106,7 @@ test "longer texts make such a table no harder to find" (seed: u64, transfer: Tr
   var rng = random.new(seed)
   (source, file) = interviews.with_late_table(edit rng, filler: "a".repeat(40_000))
   damaged = transfer.apply(file)
-  expect find(parser.parse(source), Lattice(damaged, transfer), room: 30_000) is :fits(_)
+  expect find(layout_of(source), Lattice(damaged, transfer), room: 30_000) is :fits(_)
 }
 
 test "texts whose lengths are ahead of them all" (seed: u64, transfer: Transfer, ahead: Ahead) {
@@ -135,7 +135,7 @@ test "random layouts that end in a series" (seed: u64, transfer: Transfer) {
 
 test "a count that begins before a series is checked after it" {
   source = "let k = 0; repeat \{; u8 a in 1; set k = k + 1; }; bytes x 2; bytes y 2; check k == 2"
-  check_against_search(source.replace(";", "\n"), "\u{1}\u{1}a\na\n", each(Transfer.all))
+  check_against_search(source, "\u{1}\u{1}a\na\n", each(Transfer.all))
 }
 
 test "such texts take linear room, if they have one kind of ending" (
@@ -148,12 +148,12 @@ test "such texts take linear room, if they have one kind of ending" (
   texts = List.filled_by(1000, _ => "aaaaaaaaaaaaaa{ending.repeat(rng.below(3))}a{ending}a")
   (source, file) = ahead.store(texts, "in 10, 13, 97", edit rng)
   damaged = transfer.apply(file)
-  expect find(parser.parse(source), Lattice(damaged, transfer), room: 50 * texts.size) is :fits(_)
+  expect find(layout_of(source), Lattice(damaged, transfer), room: 50 * texts.size) is :fits(_)
 }
 
 test "a misread spot in a table of bytes is dropped at once" {
   turn = "from t \{; u8 k; }; bytes text k in 97"
-  layout = parser.parse("u16le n; table t n; repeat n \{; {turn}; }".replace(";", "\n"))
+  layout = layout_of("u16le n; table t n; repeat n \{; {turn}; }")
   file = concat([u16(1001).le_bytes(), "\n".repeat(1000), "\u{1}", "a".repeat(10_001)])
   transfer = each(:lf_to_crlf, Transfer.crlf_to_lf)
   damaged = transfer.apply(file)
@@ -162,23 +162,22 @@ test "a misread spot in a table of bytes is dropped at once" {
 
 test "a nest's records can begin inside a spot, or straight after a lone CR" {
   (first, record) = each((10, "\n\r"), (13, "\r\r"))
-  source = "repeat 6 \{\nu8 words in {first}\nrepeat words % 3 \{\nu8 last in 13\n}\n}"
+  source = "repeat 6 \{; u8 words in {first}; repeat words % 3 \{; u8 last in 13; }; }"
   check_against_search(source, record.repeat(6), each(Transfer.all))
 }
 
 test "it gives up on a layout that can overflow, or that needs too much room" {
   lattice = Lattice("\n".repeat(200), :any_to_lf)
-  expect sweep(parser.parse("u64le n\nat n * n"), lattice) is :gave_up
+  expect sweep(layout_of("u64le n; at n * n"), lattice) is :gave_up
 
-  // test/exact_readings.py relies on this to make the built program use the plain search.
-  never_run = "if 0 > 1 \{\nat 0x100000000 * 0x100000000 * 0x100000000 * 0x100000000\n}"
-  expect sweep(parser.parse(never_run), lattice) is :gave_up
+  // test/exact_readings.py uses the same lines to make the built program use the plain search.
+  expect sweep(layout_of(only_plain), lattice) is :gave_up
 
-  loose = parser.parse("repeat \{\nu8 n\nbytes x n\n}")
+  loose = layout_of(`repeat {; u8 n; bytes x n; }`)
   expect sweep(loose, lattice, least_room: 0) is :gave_up
   expect sweep(loose, lattice) is :fits(_)
   expect agree(sweep_with_ample_room(loose, lattice), sweep(loose, lattice))
-  expect sweep_with_ample_room(parser.parse(never_run), lattice) is :gave_up
+  expect sweep_with_ample_room(layout_of(only_plain), lattice) is :gave_up
 }
 
 test "a running total is swept however its sum is spelled" (seed: u64, transfer: Transfer) {
@@ -190,6 +189,6 @@ test "a running total is swept however its sum is spelled" (seed: u64, transfer:
 
   source = "u8 n; let k = n % 3; repeat \{; u8 a; set k = {sum}; }; u8 m; check k == m % 5"
   for _ in 0..10 {
-    check_against_search(source.replace(";", "\n"), formats.noise(edit rng), transfer)
+    check_against_search(source, formats.noise(edit rng), transfer)
   }
 }

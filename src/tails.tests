@@ -1,10 +1,10 @@
-import ./parser
+import ./helpers { layout_of }
 
 // Adds up the tail of the table t, with every name as 5. That a tail loses no original is tested in
 // sweep.tests.
 fn tail_size(source: Str) -> i128? {
   records = "repeat \{; from t \{; u8 e; }; u8 a; }"
-  layout = parser.parse("u8 n; {source.replace("RECORDS", records)}".replace(";", "\n"))
+  layout = layout_of("u8 n; {source.replace("RECORDS", records)}")
   guess_at = layout.instructions.find_where(it => it.operation is :guess(_)) else panic("a guess")
   var total: i128 = 0
   for size in try find(layout, guess_at) {

@@ -2,31 +2,31 @@ import random
 import ./brute_force
 import ./endings { Endings }
 import ./formats { Format }
+import ./helpers { layout_of, only_plain }
 import ./interviews { Shape }
-import ./parser
 import ./report
 import ./search
 
 test "a spot is in doubt if two transfers read it differently" {
-  verdict = settle(parser.parse("u8 a"), "\r\n", Transfer.all)
+  verdict = settle(layout_of("u8 a"), "\r\n", Transfer.all)
   expect verdict.repair.fit.transfer == :lf_to_crlf and verdict.fitting.size == 5
   expect verdict.repair.fit.findings.possible.map(readings => readings.list()) == [[:cr, :lf]]
 }
 
 test "an undamaged file is certain, however many transfers would have left it alone" {
-  verdict = settle(parser.parse("bytes text 3 in 10, 32..126"), "a\nb", Transfer.all)
+  verdict = settle(layout_of("bytes text 3 in 10, 32..126"), "a\nb", Transfer.all)
   expect verdict.repair.bytes == "a\nb".bytes and not verdict.repair.fit.has_doubts()
 }
 
 test "transfers that can't be pooled are reported" {
-  expect settle(parser.parse("bytes all until eof"), "\r\n", [
+  expect settle(layout_of("bytes all until eof"), "\r\n", [
     :lf_to_crlf,
     :crlf_to_lf,
   ]) fails Unsettled.disagreement([:lf_to_crlf, :crlf_to_lf])
 }
 
 test "another transfer's doubts aren't dropped because its best guess agrees" {
-  layout = parser.parse("magic 13 0\nu8 a\nbytes rest until eof")
+  layout = layout_of("magic 13 0; u8 a; bytes rest until eof")
   damaged = "\r\u{0}\n"
   expect settle(layout, damaged.bytes, [each(:crlf_to_cr, :crlf_to_lf)]).repair.bytes
     == damaged.bytes
@@ -40,7 +40,7 @@ test "no original under any transfer differs from the repair before its first do
 ) {
   var rng = random.new(seed)
   damaged = transfer.apply(format.sample(edit rng))
-  verdict = settle(parser.parse(format.layout()), damaged, Transfer.all) catch :disagreement(_) {
+  verdict = settle(layout_of(format.source), damaged, Transfer.all) catch :disagreement(_) {
     return
   }
 
@@ -76,11 +76,7 @@ test "the transfers that fit, and their pooled readings, are those of brute forc
     }
   }
 
-  verdict = settle(
-    parser.parse(format.layout()),
-    damaged,
-    Transfer.all,
-  ) catch :disagreement(named) {
+  verdict = settle(layout_of(format.source), damaged, Transfer.all) catch :disagreement(named) {
     expect named == fitting and originals.any(((_, file)) => file != originals[0].1)
     return
   }
@@ -95,7 +91,7 @@ test "the transfers that fit, and their pooled readings, are those of brute forc
 }
 
 test "the plain search takes over where the sweep gives up" {
-  layout = parser.parse("u64le n\nbytes text n * n * n")
+  layout = layout_of("u64le n; bytes text n * n * n")
   damaged = concat([u64(1).le_bytes(), "\r\n"])
   expect repairs.attempt(layout, damaged, :lf_to_crlf) is :gave_up
   verdict = settle(layout, damaged, [:crlf_to_cr, :lf_to_crlf])
@@ -133,31 +129,18 @@ test "wherever the limit falls, a run gives up or has the answer that it has wit
 ) {
   set_time_limit(120s)
   var rng = random.new(seed)
-  only_plain = "\nif 0 > 1 \{\nat 0x100000000 * 0x100000000 * 0x100000000 * 0x100000000\n}"
-  layout = parser.parse(shape.layout(edit rng) + if rng.below(3) == 0 { only_plain } else { "" })
+  layout = layout_of(shape.layout(edit rng) + if rng.below(3) == 0 { only_plain } else { "" })
   damaged =
     transfer.apply(shape.sample(edit rng) + if rng.below(4) == 0 { [u8(7)].list() } else { [] })
   candidates = Transfer.all.filter(other => not is_named or other == transfer)
-  expected = answer_within(Budget.unlimited(), layout, damaged, candidates)
-  expect expected is not none
-
-  // Raise the time or the memory from nothing, until it's enough.
-  for is_time in [true, false] {
-    var amount = 0
-    loop {
-      budget = if is_time { Budget(1000 * amount, 1 << 40) } else { Budget(1 << 60, amount) }
-      if answer_within(budget, layout, damaged, candidates) is some(answer) {
-        expect amount > 0 and expected == answer
-        break
-      }
-
-      amount += 100 + amount / 2 + rng.below(amount + 1)
-    }
-  }
+  expect helpers.check_rising_limits(
+    edit rng,
+    limit => answer_within(limit, layout, damaged, candidates),
+  )
 }
 
 test "it gives up even if another transfer has fitted" {
-  layout = parser.parse("repeat \{\nu8 n\nbytes text n\n}")
+  layout = layout_of(`repeat {; u8 n; bytes text n; }`)
   damaged = "\n".repeat(220).bytes.list()
   budget = Budget(1 << 60, 30_000)
   expect settle(layout, damaged, [:cr_to_crlf], budget).fitting == [:cr_to_crlf]
@@ -167,7 +150,7 @@ test "it gives up even if another transfer has fitted" {
 }
 
 test "the limit is for all transfers together" {
-  layout = parser.parse("u64le n\nat n * n * n - n * n * n + 8\nrepeat \{\nu8 any\n}")
+  layout = layout_of(`u64le n; at n * n * n - n * n * n + 8; repeat {; u8 any; }`)
   damaged = concat([u64(1).le_bytes(), "a".repeat(200)])
   var time = 1_000_000
   while answer_within(Budget(time, 1 << 40), layout, damaged, [:lf_to_crlf]) is none { time *= 2 }
