@@ -168,8 +168,7 @@ fn run(options: Options) -> Exit {
   Damaged { bytes, details } = take read_damaged(options.damaged.path())
   decided = if options.decisions is some(file) { io.read(file.path()) } else { none }
   verdict = find_verdict(options, layout, bytes, decided)
-  inputs = Inputs { layout: text.bytes, damaged: details, decisions: decided else [] }
-  save(options, verdict.repair, inputs)
+  save(options, verdict.repair, Inputs(options, details, text.bytes, decided))
   _ = report.write(verdict, layout, part => io.write_stdout(part))
   if verdict.repair.fit.has_doubts() { :in_doubt } else { :certain }
 }

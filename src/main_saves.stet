@@ -5,8 +5,35 @@ part of main
 
 const group_and_others_read = 0o044
 
-// What a save needs to know of the files that were read, in order to spare them.
-data Inputs { layout: [u8], damaged: Metadata, decisions: [u8] }
+table Role  | description: Str {
+  damaged   | "the damaged file"
+  layout    | "the layout"
+  decisions | "the file of decisions"
+}
+
+// A file that the run has read. The damaged one has no `text`, since the repair has taken over its
+// memory.
+data Input { role: Role, path: Path, text: [u8]? }
+
+// What a save needs to know in order to spare them. `damaged` describes that file as it was opened.
+data Inputs { damaged: Metadata, all: List<Input> }
+
+// Why a file mustn't be replaced or removed.
+type Risk = maybe_piped | input(Role)
+
+const may_be_piped = "DAMAGED may be a pipe, whose bytes could have come from there"
+
+fn Inputs.new(options: Options, damaged: Metadata, layout: [u8], decided: [u8]?) -> Inputs {
+  var all: List<Input> = [
+    Input { role: :damaged, path: options.damaged.path(), text: none },
+    Input { role: :layout, path: options.layout.path(), text: layout },
+  ]
+  if options.decisions is some(file) {
+    all.push(Input { role: :decisions, path: file.path(), text: decided })
+  }
+
+  Inputs { damaged, all }
+}
 
 fn save(options: Options, repair: Repair, inputs: Inputs) {
   claim never uses files except [files.read, file_details.with_parent, save_new, save_over]
@@ -41,8 +68,6 @@ spec fn is_another_file(path: Path, damaged: Metadata) -> Bool {
   }
 }
 
-const may_be_piped = "DAMAGED may be a pipe, whose bytes could have come from there"
-
 // Fails without --replace, or if REPAIRED may lead to an input, or leads to anything but a file.
 fn check_replaceable(options: Options, inputs: Inputs) {
   claim if fails Stop(stop) { stop.exit is :trouble }
@@ -52,16 +77,19 @@ fn check_replaceable(options: Options, inputs: Inputs) {
     fail output_trouble(path, "it already exists. To replace it, add --replace")
   }
 
-  if inputs.damaged.kind is not :file {
-    fail output_trouble(path, "it already exists, and {may_be_piped}. Choose a new name")
-  }
+  risk = inputs.risk_of(() => ordinary_file(path), () => io.read(path)) else return
+  fail output_trouble(path, match risk {
+    :maybe_piped => "it already exists, and {may_be_piped}. Choose a new name"
+    :input(role) => "it's {role.description}, which is never replaced"
+  })
+}
 
-  earlier = io.stat(path) else return
-  if earlier.kind is :folder { fail io.error(path, :is_folder) }
-  if earlier.kind is not :file { fail io.error(path, :not_file) }
-  if which_input(options, inputs, earlier, () => io.read(path)) is some(input) {
-    fail output_trouble(path, "it's {input}, which is never replaced")
-  }
+// Returns none if the name leads to nothing, and fails if it leads to anything but a file.
+fn ordinary_file(path: Path) -> Stat? {
+  found = try io.stat(path)
+  if found.kind is :folder { fail io.error(path, :is_folder) }
+  if found.kind is not :file { fail io.error(path, :not_file) }
+  found
 }
 
 // Fails if a save of REPAIRED could remove one of the run's inputs.
@@ -74,13 +102,13 @@ fn check_drafts(options: Options, inputs: Inputs) {
     loop {
       draft = drafts.name_of(name, number)
       found = folder.stat(draft) else return
-      removal = "saving it would remove {draft}"
-      if inputs.damaged.kind is not :file {
-        fail output_trouble(path, "{removal}, and {may_be_piped}. Choose another name")
-      }
+      if inputs.risk_of(() => found, () => folder.read(draft)) is some(risk) {
+        reason = match risk {
+          :maybe_piped => "and {may_be_piped}"
+          :input(role) => "which is {role.description}"
+        }
 
-      if which_input(options, inputs, found, () => folder.read(draft)) is some(input) {
-        fail output_trouble(path, "{removal}, which is {input}. Choose another name")
+        fail output_trouble(path, "saving it would remove {draft}, {reason}. Choose another name")
       }
 
       number += 1
@@ -88,34 +116,34 @@ fn check_drafts(options: Options, inputs: Inputs) {
   })
 }
 
-fn which_input(
-  options: Options,
-  inputs: Inputs,
-  file: Stat,
+// Says why a name that's in use has to be left alone, if it does. `look` returns the file that the
+// name leads to, and `contents` reads it.
+fn Inputs.risk_of(
+  self,
+  look: fn() -> Stat? fails io.Error,
   contents: fn() -> List<u8> fails io.Error,
-) -> Text? {
+) -> Risk? {
+  if @damaged.kind is not :file { return :maybe_piped }
+  file = try look()
+
   // The file that was read may have been given another name during the search.
-  was_read = file.device == inputs.damaged.device and file.inode == inputs.damaged.inode
-  if was_read or (io.stat(options.damaged.path()) is some(named) and named.is_same_file(file)) {
-    return "the damaged file"
+  if file.device == @damaged.device and file.inode == @damaged.inode { return :input(:damaged) }
+
+  for input in @all {
+    if input.came_from(file, contents) { return :input(input.role) }
   }
 
-  if is_source(file, contents, options.layout.path(), inputs.layout) { return "the layout" }
-  decided = try options.decisions
-  if is_source(file, contents, decided.path(), inputs.decisions) { return "the file of decisions" }
   none
 }
 
-// Whether a file is where `text` came from, when `path` was read. If that's a pipe, there's only
-// the text to go by.
-fn is_source(
-  file: Stat,
-  contents: fn() -> List<u8> fails io.Error,
-  path: Path,
-  text: [u8],
-) -> Bool {
-  if io.stat(path) is some(named) and named.kind is :file { return named.is_same_file(file) }
-  not text.is_empty() and file.size == text.size and contents() == text
+// An input is known by its name. If that's a pipe's, there's only the text to go by.
+fn Input.came_from(self, file: Stat, contents: fn() -> List<u8> fails io.Error) -> Bool {
+  named = io.stat(@path)
+  if named?.kind is not some(:file) and @text is some(text) {
+    return not text.is_empty() and file.size == text.size and contents() == text
+  }
+
+  named is some(source) and source.is_same_file(file)
 }
 
 // Writes a new file, and renames it to `path`. An `io.save` would follow a link, keep the earlier
