@@ -6,31 +6,72 @@ import server/scenarios {
 import file_details
 import sim
 
-// After lf-to-crlf. The first text's length settles its ending. The second has one added CR, which
-// could be either of its two.
-const certain_file = "\u{6}Hello\r\n\u{0}"
-const doubtful_file = "\u{6}Hello\r\n\u{b}Yes\r\nmaybe\r\n"
+// The files "layout", "certain" and "doubtful" have these three. After lf-to-crlf, the length
+// settles the first text's ending. The second has one added CR, which could be either of its two.
+const one_text = "u8 n\nbytes text n\n"
+const certain_file = "\u{3}a\r\nb"
+const doubtful_file = "\u{6}a\r\nb\r\nc"
+
+const certain_repair = "\u{3}a\nb"
+const earlier_repair = "an earlier repair, longer than the new one\n"
+const turns = "u8 turns\nrepeat turns \{\n  u8 n\n  bytes text n in 10, 13, 32..126\n}\n"
 
 fn with_tool(scene: fn()) {
   scenarios.run(
     main,
     autostart: false,
-    files: [
-      ("layout", "u8 a\nbytes question a\nu8 b\nbytes answer b\n"),
-      ("certain", certain_file),
-      ("doubtful", doubtful_file),
-    ],
+    files: [("layout", one_text), ("certain", certain_file), ("doubtful", doubtful_file)],
     scene,
   )
 }
 
+// Runs the command on another layout and file, and checks that it leaves them alone.
+fn run_on(layout: Str, damaged: Str, options: Str) -> CommandResult {
+  write_file("layout", layout)
+  write_file("damaged", damaged)
+  answer = run_command("layout damaged out {options}")
+  expect read_file("layout") == layout and read_file("damaged") == damaged
+  answer
+}
+
+// The same, with a file of decisions.
+fn run_decided(layout: Str, damaged: Str, decided: Str, options: Str) -> CommandResult {
+  write_file("decisions", decided)
+  answer = run_on(layout, damaged, "--decisions decisions {options}")
+  expect read_file("decisions") == decided
+  answer
+}
+
+// Returns the report of a run that leaves no doubts.
+fn summary(transfer: Str, spots: Str, changed: Int) -> Text {
+  "transfer: {transfer}\nsuspect spots: {spots}\nspots changed: {changed}\n"
+}
+
+fn certain_answer() -> CommandResult {
+  CommandResult { stdout: summary("lf-to-crlf", "1 (1 certain, 0 in doubt)", changed: 1) }
+}
+
+// `line` is the line of the layout that has the text.
+fn doubtful_answer(line: Int = 2) -> CommandResult {
+  stdout = """
+    transfer: lf-to-crlf
+    suspect spots: 2 (0 certain, 2 in doubt)
+    spots changed: 1
+
+    damaged at  repaired at  wrote  could be  field          after
+             2            2  LF     CRLF      text (line {line})  .a
+             5            4  CRLF   LF        text (line {line})  .a.b
+
+    """
+  CommandResult { exit_code: 1, stdout }
+}
+
+fn names() -> List<Text> { main_host().run_function(() => io.list_names(".")) }
+
 test "a repair with no doubts exits with 0" with scenarios {
   with_tool(() => {
-    expect run_command("layout certain out -t lf-to-crlf") == CommandResult {
-      stdout: "transfer: lf-to-crlf\nsuspect spots: 1 (1 certain, 0 in doubt)\nspots changed: 1\n",
-    }
-
-    expect read_file("out") == "\u{6}Hello\n\u{0}"
+    expect run_command("layout certain out -t lf-to-crlf") == certain_answer()
+    expect read_file("out") == certain_repair
     expect read_file("certain") == certain_file
   })
 }
@@ -46,8 +87,9 @@ test "places in doubt are listed, and the exit code is 1" with scenarios {
             19           17  CRLF   LF        answer (line 4)  .Hello..Yes.maybe
 
     """
+  layout = "u8 a\nbytes question a\nu8 b\nbytes answer b\n"
   with_tool(() => {
-    expect run_command("layout doubtful out -t lf-to-crlf")
+    expect run_on(layout, "\u{6}Hello\r\n\u{b}Yes\r\nmaybe\r\n", "-t lf-to-crlf")
       == CommandResult { exit_code: 1, stdout }
     expect read_file("out") == "\u{6}Hello\n\u{b}Yes\nmaybe\r\n"
   })
@@ -64,8 +106,8 @@ test "the example in README.md" with scenarios {
     answer = run_command("layout damaged out --transfer lf-to-crlf")
     expect answer.exit_code == 1 and answer.stdout.contains("7 (5 certain, 2 in doubt)")
 
-    write_file("k", example_decisions)
-    decided = run_command("layout damaged decided --transfer lf-to-crlf --decisions k")
+    write_file("decisions", example_decisions)
+    decided = run_command("layout damaged decided --transfer lf-to-crlf --decisions decisions")
     expect decided.exit_code == 0 and decided.stdout.contains("(5 certain, 2 settled, 0 in doubt)")
   })
 }
@@ -84,9 +126,8 @@ test "the transfer that's asked for is the one that's undone and reported" with 
 
 test "with no --transfer, the layout decides that too" with scenarios {
   with_tool(() => {
-    write_file("layout", "u8 n\nbytes text n in 10, 32..126\nmagic 0")
-    answer = run_command("layout certain out")
-    expect answer.exit_code == 0 and read_file("out") == "\u{6}Hello\n\u{0}"
+    answer = run_on("u8 n\nbytes text n in 10, 32..126\nmagic 0", certain_file + "\0", "")
+    expect answer.exit_code == 0 and read_file("out") == certain_repair + "\0"
     expect answer.stdout.starts_with(
       "transfer: lf-to-crlf\nalso fits: every-lf-to-crlf, any-to-crlf\n"
     )
@@ -133,7 +174,7 @@ test "nothing is written if no repair fits" with scenarios {
     expect run_command("layout certain out -t cr-to-lf") == CommandResult {
       exit_code: 3,
       stderr: "unmangle: no repair fits the layout\n"
-        + "  cr-to-lf: it would have replaced the CR at byte 6\n",
+        + "  cr-to-lf: it would have replaced the CR at byte 2\n",
     }
 
     expect read_file("out") is none
@@ -147,8 +188,7 @@ test "a misfit or an overflow says where it is" with scenarios {
     ("u64le n\nat n * n * n", 2, "line 2 of the layout: a result doesn't fit in 128 bits\n"),
   )
   with_tool(() => {
-    write_file("layout", layout)
-    answer = run_command("layout certain out -t lf-to-crlf")
+    answer = run_on(layout, "\u{6}Hello\r\n\0", "-t lf-to-crlf")
     expect answer.exit_code == exit_code and answer.stderr.ends_with(message)
   })
 }
@@ -158,8 +198,7 @@ test "a missing file or a bad layout exits with 2" with scenarios {
     expect run_command("layout gone out -t lf-to-crlf")
       == CommandResult { exit_code: 2, stderr: "unmangle: gone: no such file or folder\n" }
 
-    write_file("layout", "u8 a\nbytes text b")
-    expect run_command("layout certain out -t lf-to-crlf") == CommandResult {
+    expect run_on("u8 a\nbytes text b", certain_file, "-t lf-to-crlf") == CommandResult {
       exit_code: 2,
       stderr: "unmangle: line 2 of the layout: no number named b is known here\n",
     }
@@ -168,77 +207,66 @@ test "a missing file or a bad layout exits with 2" with scenarios {
 
 test "--no-limit changes no answer" with scenarios {
   option = each("", " --no-limit")
-  text = "u8 n\nbytes text n\n"
   padded = "u8 turns\nrepeat turns \{\nu8 length\nbytes text length\n"
     + "bytes pad (4 - here % 4) % 4 in 0\n}\n"
   timed = "u8 turns\nrepeat turns \{\nfrom times \{\nu8 start\n}\nu8 length\n"
     + "bytes text length in 10, 13, 32..126\n}\ntable times turns\n"
-  doubts = """
-    2 (0 certain, 2 in doubt)
-    spots changed: 1
-
-    damaged at  repaired at  wrote  could be  field          after
-             2            2  LF     CRLF      text (line 2)  .a
-             5            4  CRLF   LF        text (line 2)  .a.b
-    """
-  cases: List<(Text, Text, Int, Text)> = [
-    (text, "\u{3}a\r\nb", 0, "1 (1 certain, 0 in doubt)\nspots changed: 1"),
-    (text, "\u{6}a\r\nb\r\nc", 1, doubts),
+  both = "2 (2 certain, 0 in doubt)"
+  cases: List<(Text, Text, CommandResult)> = [
+    (one_text, certain_file, certain_answer()),
+    (one_text, doubtful_file, doubtful_answer()),
     (
       padded,
       "\u{2}\u{3}a\r\nb\0\0\0\u{4}c\r\nd\0\0\0",
-      0,
-      "2 (2 certain, 0 in doubt)\nspots changed: 1",
+      CommandResult { stdout: summary("lf-to-crlf", both, changed: 1) },
     ),
-    (timed, "\u{2}\u{3}a\r\nb\u{2}cd\u{5}\r\n", 0, "2 (2 certain, 0 in doubt)\nspots changed: 2"),
+    (
+      timed,
+      "\u{2}\u{3}a\r\nb\u{2}cd\u{5}\r\n",
+      CommandResult { stdout: summary("lf-to-crlf", both, changed: 2) },
+    ),
   ]
-  (layout, damaged, exit_code, spots) = cases[each(0..cases.size)]
+  (layout, damaged, expected) = cases[each(0..cases.size)]
   with_tool(() => {
-    write_file("l", layout)
-    write_file("d", damaged)
-    expect run_command("l d r -t lf-to-crlf{option}")
-      == CommandResult { exit_code, stdout: "transfer: lf-to-crlf\nsuspect spots: {spots}\n" }
+    expect run_on(layout, damaged, "-t lf-to-crlf{option}") == expected
   })
 }
 
 test "--no-limit changes no refusal" with scenarios {
   (layout, damaged, output, exit_code, message) = each(
-    ("u8 n\nbytes text n\n", "\u{3}a\r\nb", "earlier", 2, "exists"),
-    ("u8 n\nbytes text n\n", "\ta\r\nb", "r", 3, "no repair fits"),
-    ("u64le n\nat n * n * n\n", "zzzzzzzz", "r", 2, "128 bits"),
+    (one_text, certain_file, "earlier", 2, "exists"),
+    (one_text, "\ta\r\nb", "out", 3, "no repair fits"),
+    ("u64le n\nat n * n * n\n", "zzzzzzzz", "out", 2, "128 bits"),
   )
   with_tool(() => {
-    write_file("l", layout)
-    write_file("d", damaged)
-    write_file("earlier", "\u{3}a\nb")
-    answer = run_command("--no-limit l d {output} -t lf-to-crlf")
+    write_file("layout", layout)
+    write_file("damaged", damaged)
+    write_file("earlier", certain_repair)
+    answer = run_command("--no-limit layout damaged {output} -t lf-to-crlf")
     expect answer.exit_code == exit_code and answer.stdout == "" and answer.stderr.contains(message)
-    expect read_file("r") is none and read_file("earlier") == "\u{3}a\nb"
+    expect read_file("out") is none and read_file("earlier") == certain_repair
   })
 }
 
-const one_text = "u8 n\nbytes text n\n"
-const two_doubts = "\u{6}a\r\nb\r\nc"
-const turns = "u8 turns\nrepeat turns \{\n  u8 n\n  bytes text n in 10, 13, 32..126\n}\n"
-
-// Runs the command on three files, and checks that it leaves them alone.
-fn run_decided(layout: Str, damaged: Str, decided: Str, options: Str) -> CommandResult {
-  for (name, text) in [("l", layout), ("d", damaged), ("k", decided)] { write_file(name, text) }
-  answer = run_command("l d r --decisions k {options}")
-  expect read_file("d") == damaged and read_file("k") == decided
-  answer
+data Decided {
+  layout: Str,
+  damaged: Str,
+  decided: Str,
+  transfer: Str,
+  spots: Str,
+  changed: Int,
+  repaired: Str,
 }
-
-data Decided { layout: Str, damaged: Str, decided: Str, transfer: Str, counts: Str, repaired: Str }
 
 test "decisions settle spots" with scenarios {
   case = each(
     Decided {
       layout: one_text,
-      damaged: two_doubts,
+      damaged: doubtful_file,
       decided: "2 CRLF\n",
       transfer: "lf-to-crlf",
-      counts: "2 (0 certain, 2 settled, 0 in doubt)\nspots changed: 1",
+      spots: "2 (0 certain, 2 settled, 0 in doubt)",
+      changed: 1,
       repaired: "\u{6}a\r\nb\nc",
     },
     Decided {
@@ -246,7 +274,8 @@ test "decisions settle spots" with scenarios {
       damaged: "\u{2}\r\nthe\r\nflood!\u{6}a\r\nb\r\nc!",
       decided: "text LF\n",
       transfer: "any-to-crlf",
-      counts: "4 (1 certain, 3 settled, 0 in doubt)\nspots changed: 4",
+      spots: "4 (1 certain, 3 settled, 0 in doubt)",
+      changed: 4,
       repaired: "\u{2}\nthe\nflood!\u{6}a\nb\nc!",
     },
     Decided {
@@ -254,7 +283,8 @@ test "decisions settle spots" with scenarios {
       damaged: "a\nb\nc\0d\ne\0",
       decided: "text CRLF\nnote LF\n",
       transfer: "crlf-to-lf",
-      counts: "3 (0 certain, 3 settled, 0 in doubt)\nspots changed: 2",
+      spots: "3 (0 certain, 3 settled, 0 in doubt)",
+      changed: 2,
       repaired: "a\r\nb\r\nc\0d\ne\0",
     },
     Decided {
@@ -262,15 +292,16 @@ test "decisions settle spots" with scenarios {
       damaged: "a\nb\n",
       decided: "text CR\n3 LF",
       transfer: "cr-to-lf",
-      counts: "2 (2 certain, 0 settled, 0 in doubt)\nspots changed: 1",
+      spots: "2 (2 certain, 0 settled, 0 in doubt)",
+      changed: 1,
       repaired: "a\rb\n",
     },
   )
   with_tool(() => {
-    stdout = "transfer: {case.transfer}\nsuspect spots: {case.counts}\n"
+    stdout = summary(case.transfer, case.spots, case.changed)
     expect run_decided(case.layout, case.damaged, case.decided, "-t {case.transfer}")
       == CommandResult { stdout }
-    expect read_file("r") == case.repaired
+    expect read_file("out") == case.repaired
   })
 }
 
@@ -290,31 +321,30 @@ test "confirming a guess changes no other, and the rest are still listed" with s
   with_tool(() => {
     expect run_decided(turns, damaged, decided, "-t lf-to-crlf")
       == CommandResult { exit_code: 1, stdout }
-    expect run_command("l d plain -t lf-to-crlf").exit_code == 1
-    expect read_file("r") == read_file("plain")
+    expect run_command("layout damaged plain -t lf-to-crlf").exit_code == 1
+    expect read_file("out") == read_file("plain")
   })
 }
 
 test "a transfer that has no agreeing original is dropped" with scenarios {
-  counts = "2 (0 certain, 2 settled, 0 in doubt)\nspots changed: 2"
+  stdout = summary("any-to-crlf", "2 (0 certain, 2 settled, 0 in doubt)", changed: 2)
   with_tool(() => {
-    expect run_decided(one_text, "\u{5}a\r\nb\r\nc", "2 CR\n5 LF\n", "")
-      == CommandResult { stdout: "transfer: any-to-crlf\nsuspect spots: {counts}\n" }
-    expect read_file("r") == "\u{5}a\rb\nc"
+    expect run_decided(one_text, "\u{5}a\r\nb\r\nc", "2 CR\n5 LF\n", "") == CommandResult { stdout }
+    expect read_file("out") == "\u{5}a\rb\nc"
   })
 }
 
 test "a clash or a mistake in the decisions names its line" with scenarios {
   (layout, damaged, decided, exit_code, line) = each(
-    (one_text, two_doubts, "2 LF\n# From the tape\n5 LF\n2 CRLF\n", 3, 3),
+    (one_text, doubtful_file, "2 LF\n# From the tape\n5 LF\n2 CRLF\n", 3, 3),
     ("bytes text 2\nu8 mark\n", "a\r\n", "text CRLF\n", 3, 1),
-    (one_text, two_doubts, "2 CR\n3 LF\n", 2, 2),
-    (one_text, two_doubts, "2 CR\n\nn LF\n", 2, 3),
-    (one_text, two_doubts, "2 CR\r\n5\r\n", 2, 2),
+    (one_text, doubtful_file, "2 CR\n3 LF\n", 2, 2),
+    (one_text, doubtful_file, "2 CR\n\nn LF\n", 2, 3),
+    (one_text, doubtful_file, "2 CR\r\n5\r\n", 2, 2),
   )
   with_tool(() => {
     answer = run_decided(layout, damaged, decided, "-t lf-to-crlf")
-    expect answer.exit_code == exit_code and answer.stdout == "" and read_file("r") is none
+    expect answer.exit_code == exit_code and answer.stdout == "" and read_file("out") is none
     expect answer.stderr.starts_with("unmangle: line {line} of the decisions: ")
     expect not answer.stderr.contains("fits")
   })
@@ -329,8 +359,8 @@ test "decisions change no refusal" with scenarios {
   decided = each("", "2 LF\ntext LF", "2 LF\n2 CR", "malformed")
   with_tool(() => {
     answer = run_decided(layout, damaged, decided, option)
-    expect answer.exit_code > 1 and answer == run_command("l d r {option}")
-    expect read_file("r") is none
+    expect answer.exit_code > 1 and answer == run_command("layout damaged out {option}")
+    expect read_file("out") is none
   })
 }
 
@@ -339,9 +369,10 @@ test "the decisions have to be there, and are never replaced" with scenarios {
     expect run_command("layout certain out --decisions gone")
       == CommandResult { exit_code: 2, stderr: "unmangle: gone: no such file or folder\n" }
 
-    write_file("k", "6 LF")
-    expect run_command("layout certain k -t lf-to-crlf --decisions k").exit_code == 2
-    expect read_file("k") == "6 LF" and read_file("out") is none
+    write_file("decisions", "2 LF")
+    expect run_command("layout certain decisions -t lf-to-crlf --decisions decisions").exit_code
+      == 2
+    expect read_file("decisions") == "2 LF" and read_file("out") is none
   })
 }
 
@@ -356,77 +387,55 @@ test "of two runs with the same output, one wins" with scenarios {
 }
 
 test "each round replaces the repair of the one before" with scenarios {
-  doubts = """
-    transfer: lf-to-crlf
-    suspect spots: 2 (0 certain, 2 in doubt)
-    spots changed: 1
-
-    damaged at  repaired at  wrote  could be  field          after
-             2            2  LF     CRLF      text (line 2)  .a
-             5            4  CRLF   LF        text (line 2)  .a.b
-
-    """
-  settled = "transfer: lf-to-crlf\nsuspect spots: 2 (0 certain, 2 settled, 0 in doubt)\n"
-    + "spots changed: 1\n"
+  settled = summary("lf-to-crlf", "2 (0 certain, 2 settled, 0 in doubt)", changed: 1)
   with_tool(() => {
-    write_file("l", one_text)
-    write_file("d", two_doubts)
-    expect run_command("l d r -t lf-to-crlf --replace")
-      == CommandResult { exit_code: 1, stdout: doubts }
-    expect read_file("r") == "\u{6}a\nb\r\nc"
+    expect run_command("layout doubtful out -t lf-to-crlf --replace") == doubtful_answer()
+    expect read_file("out") == "\u{6}a\nb\r\nc"
 
-    expect run_decided(one_text, two_doubts, "2 CRLF\n", "-t lf-to-crlf --replace")
+    expect run_decided(one_text, doubtful_file, "2 CRLF\n", "-t lf-to-crlf --replace")
       == CommandResult { stdout: settled }
-    expect read_file("r") == "\u{6}a\r\nb\nc"
+    expect read_file("out") == "\u{6}a\r\nb\nc"
 
-    clash = run_decided(one_text, two_doubts, "2 LF\n5 LF\n", "-t lf-to-crlf --replace")
+    clash = run_decided(one_text, doubtful_file, "2 LF\n5 LF\n", "-t lf-to-crlf --replace")
     expect clash.exit_code == 3 and clash.stdout == ""
     expect clash.stderr.contains("line 2 of the decisions")
-    expect read_file("r") == "\u{6}a\r\nb\nc"
+    expect read_file("out") == "\u{6}a\r\nb\nc"
 
-    expect run_decided(one_text, two_doubts, "2 LF\n", "-t lf-to-crlf") == CommandResult {
+    expect run_decided(one_text, doubtful_file, "2 LF\n", "-t lf-to-crlf") == CommandResult {
       exit_code: 2,
-      stderr: "unmangle: r: it already exists. To replace it, add --replace\n",
+      stderr: "unmangle: out: it already exists. To replace it, add --replace\n",
     }
 
-    expect read_file("r") == "\u{6}a\r\nb\nc"
+    expect read_file("out") == "\u{6}a\r\nb\nc"
   })
 }
 
-const earlier_repair = "an earlier repair, longer than the new one\n"
-
 test "nothing is left of a longer earlier repair" with scenarios {
-  counts = "suspect spots: 1 (1 certain, 0 in doubt)\nspots changed"
   with_tool(() => {
-    write_file("l", one_text)
-    write_file("d", "\u{3}a\r\nb")
-    write_file("r", earlier_repair)
+    write_file("out", earlier_repair)
     write_file("exact", `magic 3 "a" 10 "b"`)
-    expect run_command("--replace l d r -t lf-to-crlf")
-      == CommandResult { stdout: "transfer: lf-to-crlf\n{counts}: 1\n" }
-    expect read_file("r") == "\u{3}a\nb"
-    expect run_command("exact r again -t cr-to-lf")
-      == CommandResult { stdout: "transfer: cr-to-lf\n{counts}: 0\n" }
+    expect run_command("--replace layout certain out -t lf-to-crlf") == certain_answer()
+    expect read_file("out") == certain_repair
+    expect run_command("exact out again -t cr-to-lf")
+      == CommandResult { stdout: summary("cr-to-lf", "1 (1 certain, 0 in doubt)", changed: 0) }
   })
 }
 
 test "a run that saves no repair leaves the earlier one" with scenarios {
   (layout, damaged, option, exit_code, message) = each(
     (one_text, "\u{7}a\r\nb", "", 3, "no repair fits"),
-    (one_text, two_doubts, "--decisions clash", 3, "line 1 of the decisions"),
-    (one_text, two_doubts, "--decisions mistake", 2, "line 1 of the decisions"),
-    ("bytes text n", two_doubts, "", 2, "line 1 of the layout"),
+    (one_text, doubtful_file, "--decisions clash", 3, "line 1 of the decisions"),
+    (one_text, doubtful_file, "--decisions mistake", 2, "line 1 of the decisions"),
+    ("bytes text n", doubtful_file, "", 2, "line 1 of the layout"),
     ("u64le n\nat n * n * n", "zzzzzzzz", "", 2, "128 bits"),
   )
   with_tool(() => {
-    write_file("l", layout)
-    write_file("d", damaged)
     write_file("clash", "2 CR")
     write_file("mistake", "3 LF")
-    write_file("r", earlier_repair)
-    answer = run_command("l d r -t lf-to-crlf --replace {option}")
+    write_file("out", earlier_repair)
+    answer = run_on(layout, damaged, "-t lf-to-crlf --replace {option}")
     expect answer.exit_code == exit_code and answer.stdout == "" and answer.stderr.contains(message)
-    expect read_file("r") == earlier_repair
+    expect read_file("out") == earlier_repair
   })
 }
 
@@ -437,19 +446,19 @@ test "--replace spares the inputs, under any of their names" with scenarios {
   inputs: List<(Path, Text)> = [
     ("certain", "damaged file"),
     ("layout", "layout"),
-    ("k", "decisions"),
+    ("decisions", "decisions"),
   ]
   (input, role) = inputs[each(0..inputs.size)]
   name = each("{input}", "./{input}", "hard", "soft")
   with_tool(() => {
-    write_file("k", "6 LF")
+    write_file("decisions", "2 LF")
     main_host().run_function(() => {
       file_details.make_hard_link(input, "hard")
       file_details.make_symlink(input, "soft")
     })
 
     before = text_at(input)
-    answer = run_command("layout certain {name} -t lf-to-crlf --decisions k --replace")
+    answer = run_command("layout certain {name} -t lf-to-crlf --decisions decisions --replace")
     expect answer.exit_code == 2 and answer.stdout == ""
     expect answer.stderr.ends_with("{role}, which is never replaced\n")
     expect text_at(input) == before and text_at("hard") == before and text_at("soft") == before
@@ -483,7 +492,7 @@ test "a link is replaced, and not the file that it leads to" with scenarios {
     })
 
     expect run_command("layout certain {name} -t lf-to-crlf --replace").exit_code == 0
-    expect read_file(name) == "\u{6}Hello\n\u{0}"
+    expect read_file(name) == certain_repair
     expect text_at("kept") == earlier_repair and read_file("gone") is none
   })
 }
@@ -500,7 +509,7 @@ test "a repair takes no permissions from the file that it replaces" with scenari
     })
 
     expect run_command("layout certain out -t lf-to-crlf --replace").exit_code == 0
-    expect mode_of("out") == repaired_mode and read_file("out") == "\u{6}Hello\n\u{0}"
+    expect mode_of("out") == repaired_mode and read_file("out") == certain_repair
   })
 }
 
@@ -525,8 +534,6 @@ test "a full disk leaves the earlier file, and nothing beside it" with scenarios
     expect read_file("out") == earlier_repair and names() == before
   })
 }
-
-fn names() -> List<Text> { main_host().run_function(() => io.list_names(".")) }
 
 test "a name such as /dev/stdout isn't written in place, or replaced" with scenarios {
   with_tool(() => {
@@ -584,12 +591,10 @@ test "a second --decisions or --transfer is refused, however it's spelled" with 
   (earlier, later) = (uses[each(0..uses.size)], uses[each(0..uses.size)])
   other = if option == "--decisions" { "-t lf-to-crlf" } else { "" }
   with_tool(() => {
-    write_file("l", one_text)
-    write_file("d", two_doubts)
     write_file("first", "2 CRLF\n")
     write_file("second", "2 LF\n")
     before = names()
-    answer = run_command("{earlier} l d r {other} {later}")
+    answer = run_command("{earlier} layout doubtful out {other} {later}")
     expect answer.exit_code == 2 and answer.stdout == "" and names() == before
     expect answer.stderr.contains("{option} was given twice")
   })
@@ -603,30 +608,16 @@ test "a flag may be repeated, since that drops nothing" with scenarios {
 }
 
 test "a layout's lines may end in CR" with scenarios {
-  doubts = """
-    transfer: lf-to-crlf
-    suspect spots: 2 (0 certain, 2 in doubt)
-    spots changed: 1
-
-    damaged at  repaired at  wrote  could be  field          after
-             2            2  LF     CRLF      text (line 3)  .a
-             5            4  CRLF   LF        text (line 3)  .a.b
-
-    """
   with_tool(() => {
-    write_file("d", two_doubts)
-    write_file("l", "u8 n\r\nbytes text n\n# Every text has seven bytes\rcheck n == 7\r")
-    refusal = run_command("l d r -t lf-to-crlf")
-    expect refusal.exit_code == 3 and refusal.stdout == "" and read_file("r") is none
+    checked = "u8 n\r\nbytes text n\n# Every text has seven bytes\rcheck n == 7\r"
+    refusal = run_on(checked, doubtful_file, "-t lf-to-crlf")
+    expect refusal.exit_code == 3 and refusal.stdout == "" and read_file("out") is none
     expect refusal.stderr.contains("line 4 of the layout")
 
-    write_file("l", "# An interview\ru8 n\rbytes text n\r")
-    expect run_command("l d r -t lf-to-crlf") == CommandResult { exit_code: 1, stdout: doubts }
+    expect run_on("# An interview\ru8 n\rbytes text n\r", doubtful_file, "-t lf-to-crlf")
+      == doubtful_answer(line: 3)
 
-    write_file("d", "\u{3}a\r\nb")
-    write_file("l", "u8 n\rbytes text n")
-    expect run_command("l d other -t lf-to-crlf") == CommandResult {
-      stdout: "transfer: lf-to-crlf\nsuspect spots: 1 (1 certain, 0 in doubt)\nspots changed: 1\n",
-    }
+    write_file("layout", "u8 n\rbytes text n")
+    expect run_command("layout certain other -t lf-to-crlf") == certain_answer()
   })
 }
