@@ -136,6 +136,55 @@ test "with no --transfer, the layout decides that too" with scenarios {
   })
 }
 
+test "a spot may be in a length or a time, or move what an index points to" with scenarios {
+  spots = "2 (2 certain, 0 in doubt)"
+  rising = "u8 total\nsize total\nlet last = 0\nrepeat until total \{\nu8 time\ncheck time > last\n"
+    + "set last = time\nu8 kind in 0..1\nif kind == 1 \{\nbytes note until 0\n}\n}\n"
+  indexed = "u8 n\nu8 total\nsize total\ntable index n\nrepeat n \{\nfrom index \{\nu8 offset\n}\n"
+    + "at offset\nbytes text until 0\n}\n"
+  cases: List<(Text, Text, Text, Text)> = [
+    (
+      "magic \"OH\"\nu16be n\nbytes text n in 10, 32..126\n",
+      "OH\0\r\nthe\r\nflood!",
+      "",
+      summary("lf-to-crlf\nalso fits: every-lf-to-crlf, any-to-crlf", spots, changed: 2),
+    ),
+    (
+      rising,
+      "\u{c}\t\0\r\n\u{1}a\r\nb\0\u{b}\0",
+      "-t any-to-crlf",
+      summary("any-to-crlf", spots, changed: 1),
+    ),
+    (
+      indexed,
+      "\u{2}\u{e}\u{4}\ta\rb\0c\rde\0",
+      "-t crlf-to-cr",
+      summary("crlf-to-cr", spots, changed: 1),
+    ),
+  ]
+  (layout, damaged, option, stdout) = cases[each(0..cases.size)]
+  with_tool(() => {
+    expect run_on(layout, damaged, option) == CommandResult { stdout }
+  })
+}
+
+test "a spot that could be any ending lists the two that weren't written" with scenarios {
+  stdout = """
+    transfer: any-to-lf
+    suspect spots: 1 (0 certain, 1 in doubt)
+    spots changed: 1
+
+    damaged at  repaired at  wrote  could be  field          after
+            37           37  CRLF   CR or LF  text (line 2)  the mill until the flood
+
+    """
+  damaged = "\u{1}We lived by the mill until the flood\ncame.\0"
+  with_tool(() => {
+    expect run_on("u8 speaker in 1..4\nbytes text until 0\n", damaged, "-t any-to-lf")
+      == CommandResult { exit_code: 1, stdout }
+  })
+}
+
 test "a layout's lines may end in CR" with scenarios {
   with_tool(() => {
     checked = "u8 n\r\nbytes text n\n# Every text has seven bytes\rcheck n == 7\r"
@@ -161,6 +210,18 @@ test "nothing is written if no repair fits" with scenarios {
         + "  cr-to-lf: it would have replaced the CR at byte 2\n",
     }
 
+    expect read_file("out") is none
+  })
+}
+
+test "transfers that disagree, or a stray ending, leave no file" with scenarios {
+  (layout, damaged, option, message) = each(
+    ("bytes text until eof\n", "Yes\r\nNo", "", "choose one with --transfer"),
+    (one_text, "\u{5}a\r\nb\nc", "-t lf-to-crlf", "it would have replaced the LF at byte 5"),
+  )
+  with_tool(() => {
+    answer = run_on(layout, damaged, option)
+    expect answer.exit_code == 3 and answer.stdout == "" and answer.stderr.contains(message)
     expect read_file("out") is none
   })
 }

@@ -128,6 +128,20 @@ test "--replace spares the inputs, under any of their names" with scenarios {
   })
 }
 
+test "a save spares an input that has the name of its draft" with scenarios {
+  draft = ".r.af63ef4c86020cd5.saving~"
+  with_tool(() => {
+    write_file(draft, certain_file)
+    expect run_command("layout {draft} r -t lf-to-crlf") == CommandResult {
+      exit_code: 2,
+      stderr: "unmangle: r: saving it would remove {draft}, which is the damaged file. "
+        + "Choose another name\n",
+    }
+
+    expect read_file(draft) == certain_file and read_file("r") is none
+  })
+}
+
 test "--replace spares anything that isn't a file" with scenarios {
   (name, message) =
     each(("r", "folder"), ("link", "folder"), ("pipe", "pipe"), ("/dev/null", "device"))

@@ -61,6 +61,13 @@ cp damaged "$hidden"
 expect_exit 2 "$PROGRAM" layout "$hidden" r -t lf-to-crlf
 cmp kept "$hidden"
 
+# A layout that's piped in is recognized by its bytes.
+cp layout kept-layout
+cat layout | expect_exit 2 "$PROGRAM" /dev/stdin damaged layout -t lf-to-crlf --replace
+expect_text err 'the layout, which is never replaced'
+cmp /dev/null out
+cmp kept-layout layout
+
 # The earlier file is never written, so a reader that has it open still sees all of it.
 echo 'an earlier repair' > repaired
 exec 3< repaired
