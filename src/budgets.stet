@@ -1,11 +1,33 @@
 // Limits the time and the memory that searching may take.
 //
-// Neither is measured, since the same files have to have the same outcome however busy the machine
-// is. The searches count their work, and multiply the sizes of their lists by the bytes in an item.
-// A budget can only stop a search. It never steers one, so it can't change an answer.
+// Four things bound a search, and they differ in what happens at the bound.
+//
+// - The *budget* is the user's limit, on time and bytes for the whole run. At its end a search
+//   fails with Exhausted. Unless that was only a share of it (schedules.stet), the run gives up.
+//   It never steers a search, so it can't change an answer. It's the only one that --no-limit
+//   lifts.
+// - *Room* is how many items one try at a sweep may keep in its graph or its paths. Beyond that it
+//   fails with TooLarge, and another way is tried: ceilings, more room or the plain search.
+//   sweep.stet chooses it from the file's size.
+// - *Effort* is how many steps some optional work may take, and the run goes on without its result.
+//   Ceilings and forecasts get theirs in proportion to the room, and fail with TooLarge too. The
+//   plain search has its own unit (search.stet), and just pauses. It's given some for a second
+//   opinion, for locating a misfit, for its first turn at a file, and before it warns.
+// - *Care* (ceilings.stet) bounds the work on one record of a nest. Nothing fails there, but the
+//   ceiling is higher, and so rules out less.
+//
+// The last three only choose how the answer is found. But that decides how much of the budget is
+// spent, so changing any of them can change which runs give up.
+//
+// Time and memory aren't measured, since the same files have to have the same outcome however busy
+// the machine is. The searches count their work, and multiply the sizes of their lists by the bytes
+// in an item. Those are the constants named `…_bytes`, which stand beside the items' types.
 
-// A search has come to its limit, so nothing that it has found can be relied on.
+// A search has come to the end of its budget, so nothing that it has found can be relied on.
 pub data Exhausted {}
+
+// Part of a sweep needs more room or effort than it was given. The run isn't over.
+pub data TooLarge {}
 
 // The searches report to this. Only `hold` and `need` stop one, whether for time or for memory, so
 // it has to call one of them for each pass over the file, and as any list grows.

@@ -7,23 +7,24 @@
 // A node's *space* is the most bytes that an original can have after it. A ceiling may be too high,
 // which only costs time, but never too low.
 import ./anchors
-import ./budgets { Meter }
+import ./budgets { Meter, TooLarge }
 import ./expressions { Expression }
 import ./lattices { Lattice, Node, Phase }
 import ./layouts { Operation }
 import ./nests { InnerLoop, Nest }
 import ./numbers
-import ./paths { TooLarge }
 import ./runs
 
 // Item k is the least space from which k records in a row may be read.
 pub type Ceilings { least_space: List<Int> }
 
+const ceiling_bytes = 8
+
 pub inline fn Ceilings.allows(self, records: Int, space: Int) -> Bool {
   @least_space.get(max(records, 0)) is some(least) and least <= space
 }
 
-pub fn Ceilings.memory(self) -> Int { 8 * @least_space.size }
+pub fn Ceilings.memory(self) -> Int { ceiling_bytes * @least_space.size }
 
 fn Ceilings.highest(self) -> Int { @least_space.size - 1 }
 
@@ -48,6 +49,9 @@ type Scan {
   most_after: Int = 0,  // The most records that can follow the one that's being read.
   effort: Int = 0,      // The steps that this one has taken.
 }
+
+// An entry of `records_from`, with its share of the map.
+const records_entry_bytes = 32
 
 // Fails if it takes more than `most_effort` steps.
 pub simd fn Ceilings.new(
@@ -91,7 +95,7 @@ fn Scan.try_record(edit self, start: Node) -> Int {
   var no_rounds = List<Node>()
   @read(0, start, edit no_rounds)
 
-  Meter.hold(32 * @records_from.size + @ceilings.memory())
+  Meter.hold(records_entry_bytes * @records_from.size + @ceilings.memory())
   records = @most_after + 1
   if records > assumed { @records_from[start.number()] = records }
   if records > @ceilings.highest() { @ceilings.least_space.push(space_after(@lattice, start)) }
@@ -103,7 +107,7 @@ fn Scan.try_record(edit self, start: Node) -> Int {
 fn Scan.read(edit self, at: Int, node: Node, edit round_ends: List<Node>) {
   @effort += 1
   Meter.spend(:ceiling_step, 1)
-  Meter.need(16 * round_ends.size)
+  Meter.need(lattices.node_bytes * round_ends.size)
   if @effort > @care.record_effort { return @give_up(space_after(@lattice, node)) }
 
   body = @nest.body[..]

@@ -11,7 +11,9 @@ pub data Decision { line: Int, subject: Subject, ending: Ending }
 pub data BadDecision { line: Int, message: Text }
 
 // This is about what each takes, with its line of the file.
-pub fn memory(decisions: [Decision]) -> Int { 64 * decisions.size }
+const decision_bytes = 64
+
+pub fn memory(decisions: [Decision]) -> Int { decision_bytes * decisions.size }
 
 const blanks = ascii_set(" \t")
 const line_breaks = ascii_set("\r\n")

@@ -3,6 +3,8 @@
 // Each of a layout's names stands for a register, which holds an i128 so that sums of u64s fit.
 pub type Register = Size
 
+pub const register_bytes = 16
+
 pub table Operator | symbol: Str | binding: Int {
   add              | "+"         | 1
   subtract         | "-"         | 1

@@ -14,6 +14,8 @@ pub type Passage = number(Spelling) | spare(Spelling) | run(Run) | even(EvenRun)
 // A field that was read, by its instruction.
 pub data Footprint { instruction: Int, passage: Passage }
 
+pub const footprint_bytes = 64
+
 // Each of the first three lists has an item for each spot, in order.
 pub data Findings {
   picks: List<Ending>,         // These make up one original that fits.

@@ -4,12 +4,11 @@
 // until the file ends. So after k spots the sweep would have k threads. But their sizes can be
 // added up without reading them, and a thread that knows how many bytes are left can drop each end
 // that leaves too many or too few. If the texts had one kind of ending, that's every wrong one.
-import ./budgets { Meter }
-import ./expressions { Expression, Register }
+import ./budgets { Meter, TooLarge }
+import ./expressions { Expression, Register, register_bytes }
 import ./lattices { Lattice, Node }
 import ./layouts { BytesField, Stream, main_stream }
 import ./numbers
-import ./paths { TooLarge }
 import ./runs
 import ./series { Series }
 import ./spans { Span }
@@ -18,8 +17,13 @@ const here = main_stream.bytes_read
 
 data State { at: Int, registers: List<i128> }
 
+// A state that waits, or the key of one that has been seen, apart from its registers.
+const state_bytes = 64
+
 // One way to read a table's field.
 data Move { to: Node, size: Int, value: u64 = 0 }
+
+const move_bytes = 32
 
 // This follows every reading of the tables. The main stream stays at its first node, and only its
 // offset moves.
@@ -176,7 +180,8 @@ fn Forecast.postpone(edit self, take state: State) {
 
 inline fn Forecast.exert(edit self, effort: Int) {
   Meter.spend(:forecast_step, effort)
-  Meter.need((@seen.size + @waiting.size) * (64 + 16 * @state.registers.size) + 32 * @moves.size)
+  for_each_state = state_bytes + register_bytes * @state.registers.size
+  Meter.need(for_each_state * (@seen.size + @waiting.size) + move_bytes * @moves.size)
   @effort_left -= effort
   if @effort_left < 0 { fail TooLarge {} }
 }

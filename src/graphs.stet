@@ -50,6 +50,8 @@ pub const missing: i32 = -1
 
 pub data Junction { bounds: Bounds, first_edge: i32 }
 
+const junction_bytes = 36
+
 // `gain` is what the edge adds to the totals. If it ends with a run whose size isn't fixed, then it
 // may add up to `slack` more to the offset. `trail` is its last footprint.
 pub data Edge { to: i32 = missing, trail: i32 = missing, slack: i32 = 0, gain: Totals = no_totals }
@@ -77,7 +79,7 @@ pub type Graph {
 
 pub fn Graph.new() -> Graph { Graph {} }
 pub fn Graph.size(self) -> Int { @edges.size + @prints.size }
-pub fn Graph.memory(self) -> Int { 36 * @junctions.size + edge_bytes * @size() }
+pub fn Graph.memory(self) -> Int { junction_bytes * @junctions.size + edge_bytes * @size() }
 
 // Returns the first of the new junction's edges, none of which leads anywhere yet.
 pub inline fn Graph.add_junction(edit self, bounds: Bounds, edge_count: Size) -> i32 {

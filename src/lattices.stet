@@ -23,6 +23,8 @@ pub type Phase =
 // A place between two bytes of an original.
 pub data Node { cell: Size, phase: Phase = :before }
 
+pub const node_bytes = 16
+
 // Each node has its own number, so that it can be kept in a register. The first node's is 0.
 pub fn Node.number(self) -> Int { @cell * 4 + Int(@phase) }
 
@@ -49,6 +51,8 @@ pub type Lattice {
   allowed: [Endings],             // For each spot, if the lattice is narrowed.
 }
 
+const forced_pair_bytes = 8
+
 pub fn Lattice.new(damaged: [u8], transfer: Transfer, allowed: [Endings] = []) -> Lattice {
   claim if succeeds {
     every offset: Int {
@@ -68,7 +72,7 @@ pub fn Lattice.new(damaged: [u8], transfer: Transfer, allowed: [Endings] = []) -
 }
 
 pub fn Lattice.into_spots(take self) -> Marks { take @spots }
-pub fn Lattice.memory(self) -> Int { @spots.memory() + 8 * @forced_pairs.size }
+pub fn Lattice.memory(self) -> Int { @spots.memory() + forced_pair_bytes * @forced_pairs.size }
 pub fn Lattice.is_spot(self, cell: Int) -> Bool { @spots.has(cell) }
 pub fn Lattice.is_narrowed(self) -> Bool { not @allowed.is_empty() }
 pub fn Lattice.widened(self) -> Lattice { Lattice { ..self, allowed: [] } }

@@ -52,7 +52,10 @@ pub spec fn is_marked(words: [u64], offset: Int) -> Bool {
 
 pub spec fn Marks.include(self, offset: Int) -> Bool { is_marked(@words, offset) }
 
-pub fn Marks.memory(self) -> Int { 10 * @words.size }
+// A word and its rank.
+const word_bytes = 10
+
+pub fn Marks.memory(self) -> Int { word_bytes * @words.size }
 
 // Whether `has` and `rank` can be asked about an offset.
 pub fn Marks.covers(self, offset: Int) -> Bool { 0 <= offset < 64 * @words.size }

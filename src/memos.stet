@@ -36,6 +36,10 @@ pub type Memo {
   key: List<u8> = [],  // This is only kept to save allocations.
 }
 
+// An entry of each map, with its share of the map's spare room, but without its key's own bytes.
+const outcome_bytes = 78
+const ceiling_bytes = 60
+
 pub fn Memo.new(layout: Layout, possible_sizes: Span) -> Memo {
   loops = List.filled_by(layout.instructions.size, at => counted_loop(layout, at))
   Memo {
@@ -71,7 +75,9 @@ fn counts_records_with_lengths(layout: Layout) -> Bool {
 
 pub fn Memo.state_count(self) -> Int { @outcomes.size }
 
-pub fn Memo.memory(self) -> Int { 78 * @outcomes.size + 60 * @ceilings.size + @key_bytes }
+pub fn Memo.memory(self) -> Int {
+  outcome_bytes * @outcomes.size + ceiling_bytes * @ceilings.size + @key_bytes
+}
 
 pub fn Memo.is_live(self, instruction: Int, register: Register) -> Bool {
   @live[instruction].has(register)

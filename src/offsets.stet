@@ -24,8 +24,11 @@ pub inline fn Offsets.plus(self, shift: Int) -> Offsets {
 // The bits of the sets that have gaps. They never change, so sets can share them.
 pub type Pool { words: List<u64> = [] }
 
+const word_bytes = 8
+
 pub fn Pool.new() -> Pool { Pool {} }
 pub fn Pool.word_count(self) -> Size { @words.size }
+pub fn Pool.memory(self) -> Int { word_bytes * @words.size }
 
 pub spec fn Pool.holds(self, set: Offsets, offset: Int) -> Bool {
   set.low <= offset <= set.high

@@ -3,18 +3,18 @@
 // A backward pass works out the totals with which each junction can still reach an end. A forward
 // pass then keeps those that the start can reach. The bounds discard most wrong counts at once: a
 // misread length that skips some records leaves too few for the count.
-import ./budgets { Exhausted, Meter }
+import ./budgets { Exhausted, Meter, TooLarge }
 import ./findings { Footprint }
 import ./graphs { Bounds, Edge, Graph, Totals, lane_count, missing, offset_lane }
 import ./offsets { Offsets, Pool }
 import ./spans { Span }
 
-// The search needs more room than it was given.
-pub data TooLarge {}
-
 // Some counts with which a junction can reach an end, and the offsets that go with them. The
 // offset's lane of `counts` is 0.
 data Entry { counts: Totals, finishing: Offsets, reached: Offsets = offsets.empty }
+
+const entry_bytes = 48
+const entry_end_bytes = 4
 
 pub type Paths {
   graph: read Graph,
@@ -76,7 +76,8 @@ inline fn Paths.add_entry(edit self, start: Int, entry: Entry) {
 }
 
 inline fn Paths.report_memory(self) {
-  Meter.hold(@graph.memory() + 4 * @entry_ends.size + 48 * @entries.size + 8 * @pool.word_count())
+  entries = entry_bytes * @entries.size + entry_end_bytes * @entry_ends.size
+  Meter.hold(@graph.memory() + entries + @pool.memory())
 }
 
 inline fn Paths.check_room(self) {

@@ -13,6 +13,8 @@ import ./spans { Span }
 // The paths from one node to another whose count of bytes is in `sizes`.
 pub data Run { from: Node, to: Node, sizes: Span }
 
+pub const run_bytes = 48
+
 // One step, or all the steps over a stretch of copied bytes. `before` has the counts of bytes with
 // which the run can arrive at `from`.
 data Hop { from: Node, to: Node, size: Int, reading: Ending?, before: Span }

@@ -8,8 +8,8 @@
 // on nothing else, so each state's outcome is worked out once, and remembered. A move is possible
 // just when the search reaches it and the state after it fits.
 import ./budgets { Meter }
-import ./expressions { Overflow }
-import ./findings { Findings, Footprint }
+import ./expressions { Overflow, register_bytes }
+import ./findings { Findings, Footprint, footprint_bytes }
 import ./lattices { Lattice, Node }
 import ./layouts { BytesField, Instruction, Layout, Repeat, StatedSize, Stream, main_stream }
 import ./memos { Memo, Outcome }
@@ -33,6 +33,9 @@ type Move = number(Number) | run(Run) | jump(target: Int) | guess(Node)
 
 // A state whose moves are being tried. The sizes are those of `moves` and `trail` before it.
 data Choice { instruction: Int, moves_size: Int, trail_size: Int, entry: Int }
+
+const move_bytes = 56
+const choice_bytes = 32
 
 pub type Search {
   layout: read Layout,
@@ -110,7 +113,10 @@ pub fn Search.run(edit self, most_effort: Int) -> Bool {
 pub fn Search.memory(self) -> Int { @memo.memory() + @most_stacked }
 
 inline fn Search.report_memory(edit self) {
-  stacked = 64 * @trail.size + 32 * @choices.size + 16 * @saved_registers.size + 56 * @moves.size
+  stacked = footprint_bytes * @trail.size
+    + choice_bytes * @choices.size
+    + register_bytes * @saved_registers.size
+    + move_bytes * @moves.size
   @most_stacked = max(@most_stacked, stacked)
   Meter.hold(@memory())
 }

@@ -8,10 +8,10 @@
 part sweep_fields, sweep_laps, sweep_threads
 
 import ./agendas { Agenda }
-import ./budgets { Meter }
+import ./budgets { Meter, TooLarge }
 import ./ceilings { Care, Ceilings }
 import ./clues { Clue }
-import ./expressions { Condition, Expression }
+import ./expressions { Condition, Expression, register_bytes }
 import ./findings { Findings, Footprint, Passage }
 import ./forecasts
 import ./graphs { Bounds, Graph, Totals, missing, no_totals, offset_lane }
@@ -22,7 +22,7 @@ import ./magnitudes
 import ./nests { Nest }
 import ./numbers { Number }
 import ./outlines { Outline }
-import ./paths { Paths, TooLarge }
+import ./paths { Paths }
 import ./plans { Plan, Round, RunField, Step }
 import ./rows { Row }
 import ./runs { EvenRun, Run, Stretch }
@@ -175,12 +175,14 @@ simd fn explore(
   fail TooLarge {}
 }
 
-// A parked thread has a place in the agenda too.
 inline fn Sweep.report_memory(self) {
-  Meter.hold(@graph.memory() + (88 + 16 * @key_size) * @parked.size + @move_memory())
+  parked = (parked_thread_bytes + register_bytes * @key_size) * @parked.size
+  Meter.hold(@graph.memory() + parked + @move_memory())
 }
 
-inline fn Sweep.move_memory(self) -> Int { 16 * @ends.size + 48 * @runs.size }
+inline fn Sweep.move_memory(self) -> Int {
+  lattices.node_bytes * @ends.size + runs.run_bytes * @runs.size
+}
 
 // Takes the steps that have one move and are quick. Without `has_place`, a run has been
 // counted but its end hasn't been found. Returns false if the thread has ended or been parked.

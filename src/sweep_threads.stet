@@ -10,6 +10,9 @@ data Thread {
   bounds: Bounds,
 }
 
+// This includes its place in the agenda, but not its key.
+const parked_thread_bytes = 88
+
 inline fn Thread.add(edit self, lane: Int, amount: i32) {
   @gain[lane] += amount
   @bounds.low[lane] += amount

@@ -21,8 +21,8 @@ pub table Transfer | sources: [Ending] | target: Ending {
 // The name that the command line and the report use.
 pub fn Transfer.label(self) -> Text { @name.replace("_", "-") }
 
-// Returns the damaged file that this transfer makes of `original`. The tests use this, and the
-// command uses `turns`.
+// Returns the damaged file that this transfer makes of `original`. `rulings.decide` gets the
+// damaged file back from the first repair with this. To check a repair, `turns` is quicker.
 pub fn Transfer.apply(self, original: [u8]) -> List<u8> {
   claim result == transferred(self, original)
 
