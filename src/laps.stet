@@ -44,7 +44,7 @@ pub fn Lap.starting_at(steps: [Step], start: Int) -> Lap? {
       :repeat(round) if head is none => head = copy round
       :count(lane, change) => counts[lane] += change
       :number(field, entry_row, after) if field.stream != main_stream and entry is none => {
-        :pin(0, offset) = steps[after].action else return none
+        :pin(graphs.offset_lane, offset) = steps[after].action else return none
         entry = IndexEntry { stream: field.stream, row: entry_row, offset }
         at = steps[after].next
       }

@@ -3,11 +3,36 @@
 import ./alphabets { Alphabet }
 import ./expressions { Condition, Expression, Register, Values }
 
-// Every register starts as 0.
-pub data Layout { instructions: List<Instruction>, register_count: Size, stated_size: StatedSize? }
+// Every register starts as 0. The instructions alone say which files fit. The fields after
+// `register_count` are the parser's notes on what some of them are for, which shortcuts rely on.
+pub data Layout {
+  instructions: List<Instruction>,
+  register_count: Size,
+  stated_size: StatedSize?,
+  counters: List<Counter>,
+  early_tables: List<EarlyTable>,
+  late_tables: List<LateTable>,
+}
 
 // The size of the whole original is in this register, once this instruction has run.
 pub data StatedSize { register: Register, instruction: Int }
+
+// The register that has a loop's rounds left, and the positions of all that's done to it. It's set
+// to `count`, checked not to be negative, and has 1 taken from it as each round begins.
+pub data Counter {
+  register: Register,
+  count: Expression,
+  set_at: Int,
+  check_at: Int,
+  decrement_at: Int,
+}
+
+// A table that comes before its records. Once the main stream has skipped it, `end` has the number
+// of the node after it, and `size` has its size.
+pub data EarlyTable { stream: Stream, end: Register, size: Register }
+
+// A table that comes after its records. The instruction at `added_at` adds its size to the offset.
+pub data LateTable { stream: Stream, size: Expression, added_at: Int }
 
 // `line` is the line of the layout's text that an instruction came from, and `field` is the name of
 // the field there, if any.
@@ -82,11 +107,8 @@ pub fn Layout.table_cursors(self) -> List<Register> {
   Set.of(@instructions.filter_map(instruction => instruction.operation.table_cursor())).keys()
 }
 
-// Returns the count of the loop whose head is at this position. The parser sets the counter, checks
-// it, and takes 1 from it after the head.
-pub fn Layout.count_of_loop(self, at: Int) -> read Expression {
-  :set(_, count) = @instructions[at - 2].operation else panic("a count is set")
-  count
+pub fn Layout.counter(self, rounds_left: Register) -> read Counter {
+  @counters.first_where(it => it.register == rounds_left) else panic("each count has a counter")
 }
 
 // Returns the alphabet of the run that this instruction reads.
@@ -118,7 +140,8 @@ pub data BytesField { stream: Stream, extent: Extent, alphabet: Alphabet }
 // A field with no size stops just before its terminator, or at the file's end if it has none.
 pub type Extent = size(Expression) | until(terminator: u8?)
 
-// The head of a loop, whose body comes next and reads at least one byte. With no count, the loop
-// may end after any round. `depth` counts the blocks around it, and `stream` is one that every
-// round reads from.
-pub data Repeat { exit: Int, rounds_left: Register?, depth: Int, stream: Stream }
+// The head of a loop, whose body comes next and reads at least one byte. The body ends with the
+// instruction at `last`, and then there's a jump back to the head. With no count, the loop may end
+// after any round. `depth` counts the blocks around it, and `stream` is one that every round reads
+// from.
+pub data Repeat { last: Int, exit: Int, rounds_left: Register?, depth: Int, stream: Stream }

@@ -55,8 +55,8 @@ fn body_of(layout: Layout, start: Int, end: Int) -> List<Part>? {
       }
       :jump(target) => if target < at { :end_of_round } else { :left_out }
       :repeat(head) => {
-        if head.rounds_left is none or shapes.loops_around(layout, at).size > 1 { return none }
-        count = layout.count_of_loop(at)
+        if shapes.loops_around(layout, at).size > 1 { return none }
+        count = layout.counter(try head.rounds_left).count
         if not is_known(count, known) { return none }
         :inner(InnerLoop {
           count,

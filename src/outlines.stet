@@ -48,7 +48,7 @@ fn Outline.leap(edit self, at: Int, head: Repeat, take limit: Expression) {
     else panic("a loop ends with a jump")
 
   // Records that are only numbers can't skip anything.
-  if kept == body.size - 1 { return }
+  if at + 1 + kept > head.last { return }
 
   body[kept].operation = :skip(BytesField {
     stream: main_stream,

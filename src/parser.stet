@@ -1,12 +1,19 @@
 // Turns a layout's text into its program, a line at a time. README.md describes the language.
+//
+// The sweep's shortcuts have to know what some instructions are for. So note that in the Layout, as
+// is done for counters and tables, and don't have them look at an instruction's neighbors. They do
+// rely on the shape of a block, which parser.tests checks:
+// - Its instructions lie together, after its head. A loop's end with the only kind of backward
+//   jump.
+// - Any other `jump` leads to the next instruction. Each `from` block begins with one.
 part parser_tables
 
 import scan { Scanner }
 import ./alphabets { Alphabet }
 import ./expressions { Condition, Expression, Register, Values }
 import ./layouts {
-  BytesField, Extent, Instruction, Layout, NumberField, Operation, Repeat, StatedSize, Stream,
-  Width, main_stream,
+  BytesField, Counter, EarlyTable, Extent, Instruction, LateTable, Layout, NumberField, Operation,
+  Repeat, StatedSize, Stream, Width, main_stream,
 }
 import ./syntax { Names }
 
@@ -44,6 +51,9 @@ type Parser {
   blocks: List<Block> = [],
   tables: Map<Text, Table> = Map(),
   stated_size: StatedSize? = none,
+  counters: List<Counter> = [],
+  early_tables: List<EarlyTable> = [],
+  late_tables: List<LateTable> = [],
   line: Int = 0,
 }
 
@@ -64,6 +74,9 @@ pub fn parse(text: Str) -> Layout fails BadLayout {
     instructions: parser.instructions,
     register_count: parser.register_count,
     stated_size: parser.stated_size,
+    counters: parser.counters,
+    early_tables: parser.early_tables,
+    late_tables: parser.late_tables,
   }
 }
 
@@ -207,12 +220,14 @@ fn Parser.open_repeat(edit self, edit input: Scanner) {
 
   is_until = syntax.eat_keyword(edit input, "until")
   register = @new_register()
-  @emit(:set(register, @expression(edit input)))
+  value = @expression(edit input)
+  set_at = @emit_noted(:set(register, value))
   if is_until { return @open_block(edit input, :repeat_until(register)) }
 
-  @emit(:check(Condition.at_least(:register(register), :constant(0))))
+  check_at = @emit_noted(:check(Condition.at_least(:register(register), :constant(0))))
   @open_block(edit input, :repeat_counted(register))
-  @emit(:set(register, :binary(:register(register), :subtract, :constant(1))))
+  decrement_at = @emit_noted(:set(register, :binary(:register(register), :subtract, :constant(1))))
+  @counters.push(Counter { register, count: value, set_at, check_at, decrement_at })
 }
 
 fn Parser.close_block(edit self, input: Scanner) {
@@ -240,8 +255,9 @@ fn Parser.close_block(edit self, input: Scanner) {
 fn Parser.close_repeat(edit self, input: Scanner, block: Block, rounds_left: Register?) {
   stream = block.reads_from else fail input.error("a repeat needs a field that always takes a byte")
 
+  last = @instructions.size - 1
   @emit(:jump(block.head))
-  head = Repeat { exit: @instructions.size, rounds_left, depth: @blocks.size, stream }
+  head = Repeat { last, exit: @instructions.size, rounds_left, depth: @blocks.size, stream }
   @instructions[block.head].operation = :repeat(head)
 }
 
@@ -274,6 +290,12 @@ fn Parser.new_register(edit self) -> Register {
 fn Parser.emit(edit self, take operation: Operation, field: Str = "") {
   if always_reads_a_byte(operation) { @note_byte_read(@stream) }
   @instructions.push(Instruction { operation, line: @line, field })
+}
+
+// The same, but returns the instruction's position.
+fn Parser.emit_noted(edit self, take operation: Operation) -> Int {
+  @emit(operation)
+  @instructions.size - 1
 }
 
 fn Parser.note_byte_read(edit self, stream: Stream) {

@@ -1,5 +1,8 @@
 // What a layout means is tested in search.tests, by the files that it accepts.
+import random
 import ./endings { Ending }
+import ./helpers { layout_of }
+import ./interviews
 
 fn problem(text: Str) -> Text {
   _ = parse(text) catch e { return "{e.line}: {e.message}" }
@@ -75,4 +78,53 @@ test "each statement is read, with its line's number, however each line ends" (
 test "a line ends even inside quotes" {
   ending = each(Ending.all)
   expect problem("u8 n\nmagic \"a{ending.text}b\"").starts_with("2: expected ")
+}
+
+fn any_layouts(seed: u64) -> List<Layout> {
+  var rng = random.new(seed)
+  sources = [interviews.any_layout(edit rng), interviews.any_series(edit rng)]
+  sources.map(source => layout_of(source))
+}
+
+test "only a loop's end jumps back, and no other jump skips anything" (seed: u64) {
+  for layout in any_layouts(seed) {
+    operations = layout.instructions.map(it => it.operation)
+    for at, operation in operations {
+      if operation is :repeat(head) {
+        expect at < head.last and operations[head.last + 1..head.exit] == [:jump(at)]
+      }
+
+      if operation is :jump(target) and target != at + 1 {
+        expect operations[target] is :repeat(head) and head.exit == at + 1
+      }
+    }
+  }
+}
+
+test "a counter's note has every instruction that uses it" (seed: u64) {
+  for layout in any_layouts(seed) {
+    operations = layout.instructions.map(it => it.operation)
+    for head_at, operation in operations {
+      :repeat(Repeat { rounds_left: some(register), .. }) = operation else continue
+      counter = layout.counter(register)
+      users = List.filled_by(operations.size, at => at).filter(at => {
+        operations[at].reads(register) or operations[at].assigned() == register
+      })
+
+      expect users == [counter.set_at, counter.check_at, head_at, counter.decrement_at]
+      expect operations[counter.set_at] == :set(register, counter.count)
+    }
+  }
+}
+
+test "each table is noted, and only a late one's place adds to the offset" (seed: u64) {
+  for layout in any_layouts(seed) {
+    cursors = layout.early_tables.map(it => it.stream.cursor)
+      + layout.late_tables.map(it => it.stream.cursor)
+    expect cursors.sorted() == layout.table_cursors().sorted()
+    for at, instruction in layout.instructions {
+      expect (instruction.operation.assigned() == main_stream.bytes_read)
+        == layout.late_tables.any(table => table.added_at == at)
+    }
+  }
 }

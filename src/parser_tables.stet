@@ -35,9 +35,9 @@ fn Parser.place_table(edit self, edit input: Scanner) {
   table = @table_named(name)
   if table.state is not :unplaced { fail input.error("there's already a table named {name}") }
 
-  size = @new_register()
-  @emit(:set(size, @expression(edit input)))
-  if is_read { @join_table(table, size) } else { @skip_table(table, size) }
+  (size, stated) = (@new_register(), @expression(edit input))
+  @emit(:set(size, stated))
+  if is_read { @join_table(table, size, stated) } else { @skip_table(table, size) }
   @tables[name].state = if is_read { :placed_last } else { :placed_first(size, false) }
 }
 
@@ -51,15 +51,17 @@ fn Parser.skip_table(edit self, table: Table, size: Register) {
   }))
 
   @emit(:set(table.seam, :register(main_stream.cursor)))
+  @early_tables.push(EarlyTable { stream: table.stream, end: table.seam, size })
 }
 
 // Passes over a table that has been read, or else is empty.
-fn Parser.join_table(edit self, table: Table, size: Register) {
+fn Parser.join_table(edit self, table: Table, size: Register, take stated: Expression) {
   @locate_once(table, :set(table.stream.cursor, :register(main_stream.cursor)))
   @check_equal(:register(table.seam), :register(main_stream.cursor))
   @check_equal(:register(table.stream.bytes_read), :register(size))
   @emit(:set(main_stream.cursor, :register(table.stream.cursor)))
-  @emit(:set(main_stream.bytes_read, :binary(here(), :add, :register(size))))
+  added_at = @emit_noted(:set(main_stream.bytes_read, :binary(here(), :add, :register(size))))
+  @late_tables.push(LateTable { stream: table.stream, size: stated, added_at })
 }
 
 // Has `locate` say where the table starts, unless that's already known.

@@ -217,7 +217,7 @@ fn Plan.arrange_loop(edit self, layout: Layout, at: Int, head: Repeat, nest: rea
   var round = copy first_round
 
   // The head keeps to the limit, so `repeat until` needn't check it again at the end of a round.
-  edit last = @steps[head.exit - 2]
+  edit last = @steps[head.last]
   if round.limit is some(limit)
       and last.action == :check(Condition.at_least(limit, :register(here))) {
     last.action = :pass
@@ -227,11 +227,12 @@ fn Plan.arrange_loop(edit self, layout: Layout, at: Int, head: Repeat, nest: rea
     outermost_lane + shapes.loops_around(layout, at).count(outer => outer.rounds_left is not none)
   if nest is some(outer) and outer.inner_loop(at) is some(inner) {
     round.least_bytes = inner.least_bytes
-  } else if head.rounds_left is some(counter) and lane < last_lane {
-    @steps[at - 2].action = :add(lane, layout.count_of_loop(at))
-    @steps[at - 1].action = :pass
-    @steps[at + 1].action = :count(lane, -1)
-    for edit step in @steps { step.key.retain(kept => kept != counter) }
+  } else if head.rounds_left is some(register) and lane < last_lane {
+    counter = layout.counter(register)
+    @steps[counter.set_at].action = :add(lane, counter.count)
+    @steps[counter.check_at].action = :pass
+    @steps[counter.decrement_at].action = :count(lane, -1)
+    for edit step in @steps { step.key.retain(kept => kept != register) }
 
     round = Round { ..round, exit: @steps.size, rounds_left: none, lane }
     @steps.push(Step { ..@steps[head.exit], action: :pin(lane, :constant(0)), next: head.exit })
@@ -245,7 +246,7 @@ fn Plan.tell_offsets_apart(edit self) {
   var is_used = @steps.map(step => step.action.uses(here)), has_changed = true
   while replace(edit has_changed, false) {
     for at, step in reverse @steps {
-      if is_used[at] or step.action is :pin(0, _) { continue }
+      if is_used[at] or step.action is :pin(graphs.offset_lane, _) { continue }
       if step.successors().any(next => is_used[next]) { (is_used[at], has_changed) = (true, true) }
     }
   }

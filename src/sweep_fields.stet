@@ -44,7 +44,8 @@ fn Sweep.list_numbers(edit self, step: Step, field: NumberField) {
       if steps[step.next].anchor is some(anchor) and not anchor.may_hold(@lattice, number.to) {
         return
       }
-    } else if steps[step.next].action is :pin(0, offset) and field.into is some(register) {
+    } else if steps[step.next].action is :pin(graphs.offset_lane, offset)
+        and field.into is some(register) {
       // An index says where a record is, and it's cheaper to look at that now than to fork.
       @registers[register] = number.value
       stated = @value(offset)

@@ -1,7 +1,7 @@
 // Narrows down where a table that comes after its records can begin, by its distance from the end
 // of the file. That's often known from a count in the header.
 import ./expressions { Expression, Register }
-import ./layouts { Layout, Operation, main_stream }
+import ./layouts { Layout, main_stream }
 import ./shapes
 
 // The sizes of a table and of all that comes after it.
@@ -13,20 +13,24 @@ const here = main_stream.bytes_read
 pub fn find(layout: Layout, guess_at: Int) -> Tail? {
   instructions = layout.instructions[..]
   :guess(cursor) = instructions[guess_at].operation else panic("a tail is for a guess")
-  joined = Operation.set(main_stream.cursor, :register(cursor))
-  start = instructions.find_where(it => it.operation == joined) else panic("a table has a place")
+  table = layout.late_tables.first_where(it => it.stream.cursor == cursor)
+    else panic("a guess is for a late table")
 
   var sizes = List<Expression>()
-  for at in start..instructions.size {
+  for at in table.added_at..instructions.size {
+    if layout.late_tables.first_where(it => it.added_at == at) is some(passed) {
+      sizes.push(passed.size)
+      continue
+    }
+
     match instructions[at].operation {
       :number(field) if field.stream.is_main() => sizes.push(:constant(field.width))
       :bytes(field) if field.stream.is_main() => {
         :size(size) = field.extent else return none
         sizes.push(size)
       }
-      :set(register, value) if register == here => sizes.push(table_size(layout, value))
       :check(_) | :set(_, _) => {}
-      // Each table's place begins with one of these.
+      // A branch that only sets registers, as a table's place has, changes no size.
       :jump_unless(_, target)
         if instructions[at + 1..target].all(it => it.operation is :set(_, _)) => {}
       else => return none
@@ -36,16 +40,6 @@ pub fn find(layout: Layout, guess_at: Int) -> Tail? {
   var inputs = Set<Register>()
   for size in sizes { size.add_inputs(edit inputs) }
   if inputs.all(input => is_settled(layout, input, guess_at)) { sizes } else { none }
-}
-
-// The parser puts a table's size in a register of its own, and adds that to the offset.
-fn table_size(layout: Layout, new_offset: Expression) -> Expression {
-  some(:register(size)) = new_offset.change_to(here) else panic("a table's size is added")
-  for instruction in layout.instructions {
-    if instruction.operation is :set(register, value) and register == size { return value }
-  }
-
-  panic("a table's size is set")
 }
 
 // Whether a name keeps its value once this instruction has been reached.
