@@ -7,9 +7,7 @@ import ./clues { Clue }
 import ./expressions { Condition, Expression, Register }
 import ./graphs { lane_count, offset_lane }
 import ./laps { Lap }
-import ./layouts {
-  BytesField, Layout, NumberField, Operation, Repeat, StatedSize, Stream, main_stream,
-}
+import ./layouts { BytesField, Instruction, Layout, NumberField, Repeat, Stream, main_stream }
 import ./liveness
 import ./nests { Nest }
 import ./rows { Row }
@@ -18,12 +16,13 @@ import ./series { Series }
 import ./shapes { RunningCount }
 import ./tails { Tail }
 
-// The first steps stand for the layout's instructions, in the same order.
+// The first steps stand for the layout's instructions, in the same order, and then for its end. Any
+// others have been added between those, and have the `instruction` of the one that they lead to.
 pub data Plan {
   steps: List<Step>,
+  first_step: Int = 0,
   register_count: Size,
   stream_count: Size,
-  stated_size: StatedSize?,
   most_bytes: Int,  // No original is longer than this.
 }
 
@@ -31,6 +30,9 @@ pub data Step {
   action: Action,
   next: Int,
   instruction: Int,
+  // No two steps have the same. Threads that have got equally far run in the order of a hash of
+  // this and their key, and the earlier ones may use up the effort for forecasts.
+  label: u32,
   terms: Int = 0,  // Those of its instruction.
   // Two states at this step have the same future if these and the cursor are equal.
   key: List<Register>,
@@ -40,17 +42,19 @@ pub data Step {
   needs_place: Bool = false,    // Whether it matters where the main stream is.
   anchor: Anchor? = none,       // This holds there, unless the file ends.
   lap: Box<Lap>? = none,
-  // After a forecast, this register and the next have the least and the most that the offset can
-  // come to.
-  last_offset: Register? = none,
+  goal: Goal? = none,
   seam: Seam? = none,  // That of the table which it reads from.
 }
+
+// These registers have the least and the most that the offset can come to by the end of the file.
+// They're from the stated size, or else from a forecast.
+pub data Goal { least: Register, most: Register }
 
 pub type Action =
   | number(NumberField, row: Row, after_row: Int)
   | run(RunField)
   | guess(cursor: Register, clue: Clue?, tail: Tail?)
-  | forecast(Box<Series>)
+  | forecast(Box<Series>, into: Goal)
   | check(Condition)
   | set(Register, Expression)
   | move(cursor: Expression)    // This sets the main stream's cursor.
@@ -96,56 +100,69 @@ pub fn Plan.new(
   nest: read Nest? = none,
 ) -> Plan {
   live = liveness.live_registers(layout)
-  end = layout.instructions.size
   cursors = layout.table_cursors()
   var plan = Plan {
-    steps: List.filled_by(end + 1, at => Step {
-      action: if at < end { first_action(layout, at, live[at + 1]) } else { :finish },
-      next: if at < end and layout.instructions[at].operation is :jump(head) {
-        head
-      } else {
-        at + 1
-      },
-      instruction: at,
-      terms: if at < end { layout.instructions[at].operation.terms() } else { 0 },
-      key: live[at].filter(register => register >= layouts.fixed_registers),
-      cursors: cursors.filter(cursor => live[at].has(cursor)),
-      is_offset_live: live[at].has(here),
-      seam: if at < end { Seam.of(layout, layout.instructions[at].operation) } else { none },
-    }),
+    steps: List.filled_by(
+      layout.instructions.size + 1,
+      at => plain_step(layout, at, live, cursors),
+    ),
     register_count: layout.register_count,
     stream_count: 1 + cursors.size,
-    stated_size: layout.stated_size,
     most_bytes,
   }
 
+  // These three decide what each step does, and may add steps or leave some with nothing to do.
   for at, instruction in layout.instructions {
     if instruction.operation is :repeat(head) { plan.arrange_loop(layout, at, head, nest) }
   }
 
-  for at in chunks {
-    if edit plan.steps[at].action is :repeat(round) { round.is_chunk = true }
-  }
-
-  // This gives a chunk's header an anchor.
-  for at, most in shapes.chunk_lengths(layout, most_bytes) {
-    if edit plan.steps[at].action is :number(field, _, _) { field.allowed.drop_above(most) }
-  }
-
+  plan.mark_chunks(layout, chunks)
   if shapes.running_count(layout) is some(count) { plan.keep_count(count) }
+
+  // This changes every step of the series, and every way into it, so no step can be added later.
   if Series.of(layout, live) is some(series) { plan.add_forecast(series) }
+
+  // These two follow the ways between the steps, and need to know which ones pin or pass.
   plan.tell_offsets_apart()
   plan.link()
+
+  // Anchors and rows look ahead along those links, and a lap is made of rows.
   for at in 0..plan.steps.size {
     plan.steps[at].anchor = anchors.best(plan.fields_ahead(at))
     plan.gather_row(at)
   }
 
-  for at in 0..end {
+  for at in 0..layout.instructions.size {
     plan.steps[at].lap = Lap.starting_at(plan.steps, at).map(lap => Box.of(lap))
   }
 
   plan
+}
+
+// Returns the step for one instruction, or for the layout's end, with no regard to the others.
+fn plain_step(layout: Layout, at: Int, live: [List<Register>], cursors: [Register]) -> Step {
+  var step = Step {
+    action: :finish,
+    next: at + 1,
+    instruction: at,
+    label: u32(at),
+    key: live[at].filter(register => register >= layouts.fixed_registers),
+    cursors: cursors.filter(cursor => live[at].has(cursor)),
+    is_offset_live: live[at].has(here),
+  }
+
+  if layout.stated_size is some(stated) and at > stated.instruction {
+    step.goal = Goal { least: stated.register, most: stated.register }
+  }
+
+  if layout.instructions.get(at) is some(Instruction { operation, .. }) {
+    step.action = first_action(layout, at, live[at + 1])
+    if operation is :jump(target) { step.next = target }
+    step.terms = operation.terms()
+    step.seam = Seam.of(layout, operation)
+  }
+
+  step
 }
 
 fn first_action(layout: Layout, at: Int, live_after: [Register]) -> Action {
@@ -197,19 +214,58 @@ fn Plan.keep_count(edit self, count: RunningCount) {
   @steps[count.check].action = :pin(last_lane, count.rounds)
 }
 
-// The forecast takes the place of the series' first step, which moves to the end.
-fn Plan.add_forecast(edit self, take series: Series) {
-  (start, moved, last_offset) = (series.start, @steps.size, @register_count)
-  @register_count += 2
-  @steps.push(@steps[start])
-  for at, edit step in @steps {
-    if step.instruction <= start and at != moved { continue }
-    if step.next == start { step.next = moved }
-    (step.last_offset, step.is_offset_live) = (last_offset, true)
-    step.key.extend([last_offset, last_offset + 1])
+fn Plan.mark_chunks(edit self, layout: Layout, chunks: [Int]) {
+  for at in chunks {
+    if edit @steps[at].action is :repeat(round) { round.is_chunk = true }
   }
 
-  (@steps[start].action, @steps[start].next) = (:forecast(Box.of(series)), moved)
+  // This gives a chunk's header an anchor.
+  for at, most in shapes.chunk_lengths(layout, @most_bytes) {
+    if edit @steps[at].action is :number(field, _, _) { field.allowed.drop_above(most) }
+  }
+}
+
+// Has every way into a series go through a forecast, whose goal the series' steps then carry.
+fn Plan.add_forecast(edit self, take series: Series) {
+  start = series.start
+  goal = Goal { least: @new_register(), most: @new_register() }
+  forecast = @add_step_before(start, :forecast(Box.of(series), goal))
+  if start == @first_step { @first_step = forecast }
+  for at, edit step in @steps[..forecast] {
+    if at == start or step.instruction > start {
+      step.carry(goal)
+    } else {
+      step.divert(start, forecast)
+    }
+  }
+
+  // Threads come to the forecast in the order that they would have come to the series.
+  (@steps[start].label, @steps[forecast].label) = (u32(forecast), u32(start))
+}
+
+fn Plan.new_register(edit self) -> Register {
+  @register_count += 1
+  @register_count - 1
+}
+
+// Returns the position of a new step, which leads to the one at `next`. Nothing leads to it yet.
+fn Plan.add_step_before(edit self, next: Int, take action: Action) -> Int {
+  at = @steps.size
+  @steps.push(Step { ..@steps[next], action, next, label: u32(at) })
+  at
+}
+
+fn Step.carry(edit self, forecast: Goal) {
+  if @goal is none { @goal = forecast }
+  @is_offset_live = true
+  @key.extend([forecast.least, forecast.most])
+}
+
+// Wherever this led to one step, it now leads to another.
+fn Step.divert(edit self, from: Int, to: Int) {
+  if @next == from { @next = to }
+  if edit @action is :branch(_, otherwise) and otherwise == from { otherwise = to }
+  if edit @action is :repeat(round) and round.exit == from { round.exit = to }
 }
 
 fn Plan.arrange_loop(edit self, layout: Layout, at: Int, head: Repeat, nest: read Nest?) {
@@ -234,8 +290,8 @@ fn Plan.arrange_loop(edit self, layout: Layout, at: Int, head: Repeat, nest: rea
     @steps[counter.decrement_at].action = :count(lane, -1)
     for edit step in @steps { step.key.retain(kept => kept != register) }
 
-    round = Round { ..round, exit: @steps.size, rounds_left: none, lane }
-    @steps.push(Step { ..@steps[head.exit], action: :pin(lane, :constant(0)), next: head.exit })
+    exit = @add_step_before(head.exit, :pin(lane, :constant(0)))
+    round = Round { ..round, exit, rounds_left: none, lane }
   }
 
   @steps[at].action = :repeat(round)
@@ -275,7 +331,7 @@ fn Action.uses(self, register: Register) -> Bool {
     :set(_, value) | :move(value) | :add(_, value) | :pin(_, value) => value.reads(register)
     :number(_, _, _)
       | :guess(_, _, _)
-      | :forecast(_)
+      | :forecast(_, _)
       | :count(_, _)
       | :repeat(_)
       | :meet
@@ -306,7 +362,7 @@ fn Plan.link(edit self) {
     step.next = next
     step.needs_place = match step.action {
       :number(field, _, _) => field.stream == main_stream
-      :run(_) | :guess(_, _, _) | :forecast(_) | :move(_) => true
+      :run(_) | :guess(_, _, _) | :forecast(_, _) | :move(_) => true
       :repeat(round) => round.ends_file or round.least_bytes is not none
       else => step.action.uses(main_stream.cursor)
     }
@@ -328,7 +384,7 @@ fn Plan.fields_ahead(self, start: Int) -> List<NumberField> {
       :number(field, _, _) => if field.stream == main_stream { fields.push(field) }
       :check(_) | :set(_, _) | :add(_, _) | :count(_, _) | :pin(_, _) | :meet | :pass => {}
       :repeat(round) => if not round.ends_file or at != start { break }
-      :run(_) | :guess(_, _, _) | :forecast(_) | :move(_) | :branch(_, _) | :finish => break
+      :run(_) | :guess(_, _, _) | :forecast(_, _) | :move(_) | :branch(_, _) | :finish => break
     }
 
     at = step.next

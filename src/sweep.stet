@@ -23,7 +23,7 @@ import ./nests { Nest }
 import ./numbers { Number }
 import ./outlines { Outline }
 import ./paths { Paths }
-import ./plans { Plan, Round, RunField, Step }
+import ./plans { Goal, Plan, Round, RunField, Step }
 import ./rows { Row }
 import ./runs { EvenRun, Run, Stretch }
 import ./series { Series }
@@ -159,7 +159,7 @@ simd fn explore(
     chunk_limits,
     ceilings: most_records,
     graph,
-    thread: Thread { edge, bounds },
+    thread: Thread { at: u32(plan.first_step), edge, bounds },
     registers: List.filled(plan.register_count, i128(0)),
     agenda: Agenda(lattice.end().number() * plan.stream_count),
     key_size: plan.steps.map(step => step.key.size).max() else 0,
@@ -229,7 +229,7 @@ inline fn Sweep.coast(edit self, has_place: Bool) -> Bool {
         if @numbers.size != 1 { return @numbers.size > 1 }
         @pass_number(step, field, @numbers[0], @bytes_read(field.stream))
       }
-      :run(_) | :guess(_, _, _) | :forecast(_) | :finish => return true
+      :run(_) | :guess(_, _, _) | :forecast(_, _) | :finish => return true
     }
 
     @thread.at = u32(next)
@@ -247,7 +247,7 @@ inline fn Sweep.take_step(edit self) -> Bool {
       :until(terminator) => @read_until(step, run, terminator)
     }
     :guess(cursor, clue, tail) => @guess(step, cursor, clue, tail)
-    :forecast(series) => @forecast(step, series)
+    :forecast(series, goal) => @forecast(step, series, goal)
     :repeat(round) => @fork(2, (edit sweep, move) => {
       sweep.thread.at = u32(if move == 0 { round.exit } else { step.next })
       if move == 0 and round.rounds_left is none and round.lane is none {

@@ -40,7 +40,7 @@ fn Sweep.list_numbers(edit self, step: Step, field: NumberField) {
     }
 
     if field.stream.is_main() {
-      if not @can_come_to_size(step, number.to, field.width) { return }
+      if not @can_meet_goal(step, number.to, field.width) { return }
       if steps[step.next].anchor is some(anchor) and not anchor.may_hold(@lattice, number.to) {
         return
       }
@@ -111,12 +111,12 @@ inline fn Sweep.read_run(edit self, step: Step, run: RunField, stated: i128) -> 
   alphabet = run.field.alphabet
   if anchor is some(known) and known.suits(@lattice, from, size, alphabet) {
     known.each_end(@lattice, from, size, alphabet, @bytes_left(waiting), end => {
-      if @can_come_to_size(waiting, end, 0) { @add_end(end) }
+      if @can_meet_goal(waiting, end, 0) { @add_end(end) }
     })
   } else {
     runs.each_end(@lattice, from, size, alphabet, ends => {
       usable = if is_main {
-        @ends_in_reach(waiting, ends)
+        @ends_that_meet_goal(waiting, ends)
       } else {
         Span { low: 0, high: ends.more }
       }
@@ -228,8 +228,8 @@ fn Sweep.total_of(edit self, sizes: Tail) -> Int? {
   total
 }
 
-// Notes what the offset can come to by the end of a series, for `bytes_left`.
-fn Sweep.forecast(edit self, step: Step, series: Series) -> Bool {
+// Notes what the offset can come to by the end of a series, as the goal of its steps.
+fn Sweep.forecast(edit self, step: Step, series: Series, goal: Goal) -> Bool {
   offsets = @thread.offsets()
   @registers[main_stream.cursor] = @thread.cursor
   @registers[main_stream.bytes_read] = offsets.low
@@ -240,36 +240,29 @@ fn Sweep.forecast(edit self, step: Step, series: Series) -> Bool {
     last = Span { low: offsets.low + left.low, high: offsets.high + left.high }
   }
 
-  register = @plan.steps[step.next].last_offset else panic("a series has a last offset")
-  (@registers[register], @registers[register + 1]) = (last.low, last.high)
+  (@registers[goal.least], @registers[goal.most]) = (last.low, last.high)
   @thread.at = u32(step.next)
   true
 }
 
-// Whether the stated size can still be met, if the main stream gets to a node in `size` more bytes.
-inline fn Sweep.can_come_to_size(self, step: Step, node: Node, size: Int) -> Bool {
+// Whether a step's goal can still be met, if the main stream gets to a node in `size` more bytes.
+inline fn Sweep.can_meet_goal(self, step: Step, node: Node, size: Int) -> Bool {
   left = @bytes_left(step) else return true
   not left.plus(-size).overlap(@lattice.bytes_after(node)).is_empty()
 }
 
-// Returns the positions in a stretch from which the stated size can still be met.
-inline fn Sweep.ends_in_reach(self, step: Step, ends: Stretch) -> Span {
+// Returns the positions in a stretch from which a step's goal can still be met.
+inline fn Sweep.ends_that_meet_goal(self, step: Step, ends: Stretch) -> Span {
   all = Span { low: 0, high: ends.more }
   left = @bytes_left(step) else return all
   after = @lattice.bytes_after(ends.first)
   all.overlap(Span { low: after.low - left.high, high: after.high - left.low })
 }
 
-// Returns how many more bytes the original must have, if its size has been stated or forecast by
-// this step.
+// Returns how many more bytes the original must have, if this step has a goal.
 inline fn Sweep.bytes_left(self, step: Step) -> Span? {
-  (least, most) = if @plan.stated_size is some(stated) and step.instruction > stated.instruction {
-    (@registers[stated.register], @registers[stated.register])
-  } else {
-    register = try step.last_offset
-    (@registers[register], @registers[register + 1])
-  }
-
+  goal = try step.goal
+  (least, most) = (@registers[goal.least], @registers[goal.most])
   if most < 0 or least > @plan.most_bytes { return Span.only(-1) }
   Span { low: Int(least) - @thread.offsets().high, high: Int(most) - @thread.offsets().low }
 }

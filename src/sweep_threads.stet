@@ -2,7 +2,7 @@
 part of sweep
 
 data Thread {
-  at: u32 = 0,               // Its next step.
+  at: u32,                   // Its next step.
   cursor: i32 = 0,           // The number of the main stream's node.
   edge: i32,                 // The edge that it's on.
   trail: i32 = missing,      // What it has read on that edge.
@@ -85,7 +85,7 @@ inline fn Sweep.progress(self) -> Int {
 inline fn Sweep.park(edit self) {
   steps = @plan.steps[..]
   step = steps[@thread.at]
-  var hash = mix(@thread.at, if step.is_offset_key { u64(@thread.offsets().low) } else { 0 })
+  var hash = mix(step.label, if step.is_offset_key { u64(@thread.offsets().low) } else { 0 })
   for register in step.key { hash = mix(hash, u64.wrap(@registers[register])) }
 
   Meter.spend(:park, 1)
